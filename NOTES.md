@@ -1,0 +1,13 @@
+# Notes
+
+## Open questions
+- **Should pairings ever leave the pool?** SPEC.md says that an id lasts "for as long as the pool holds it", but its solver only adds and screens. So there is no removal, and a pool holds a pairing for good.
+- **What is stored for a cost below -65,504,** the lowest finite half? The only half at or below it is minus infinity, so that is stored. Every screen returns the pairing, and the largest gap becomes infinite.
+
+## Rules that must always hold
+1. A screen never discards a pairing whose true reduced cost is negative, however slightly. That is its cost as it was given, minus the duals of its flights, with no rounding at all.
+2. A stored cost is never above the true cost. It is the nearest half at or below it, so a cost above 65,504 is stored as 65,504.
+3. An id always means the same pairing, with the same stored cost and the same flights.
+4. The screen, which takes costs two at a time, returns exactly the ids that a plain loop over one pairing at a time returns.
+5. A screen does screen: it only returns a pairing if rounding leaves room for a negative reduced cost.
+6. The storage and the largest rounding gap that a screen reports are those of the pairings in the pool.

@@ -1,0 +1,3 @@
+// A compact pool of candidate crew pairings, for column generation.
+
+pub module
