@@ -2,6 +2,7 @@
 //
 // Every F64 is a whole multiple of 2^-1074, so a value here is that multiple, as an unbounded
 // integer. These definitions come straight from IEEE 754, and share nothing with the code.
+import half { F16 }
 
 // An infinity counts as 2^1024, which is beyond every finite F64.
 pub spec fn value(x: F64) -> Int {
@@ -12,4 +13,31 @@ pub spec fn magnitude(x: F64) -> Int {
   exponent = Int((x.bits() >> 52) & 0x7ff)
   fraction = Int(x.bits() & 0xf_ffff_ffff_ffff)
   if exponent == 0 { fraction } else { ((1 << 52) + fraction) * (1 << (exponent - 1)) }
+}
+
+// A finite half's value, in units of 2^-24.
+pub spec fn half_units(x: F16) -> Int {
+  exponent = Int((x.bits() >> 10) & 0x1f)
+  fraction = Int(x.bits() & 0x3ff)
+  units = if exponent == 0 { fraction } else { (1024 + fraction) << (exponent - 1) }
+  if x.bits() >> 15 == 1 { -units } else { units }
+}
+
+pub spec fn half_value(x: F16) -> Int { half_units(x) * (1 << 1050) }
+
+pub spec fn is_finite(x: F16) -> Bool { ((x.bits() >> 10) & 0x1f) != 0x1f }
+
+pub spec fn is_minus_infinity(x: F16) -> Bool { x.bits() == 0xfc00 }
+
+pub spec fn is_at_most(x: F16, limit: Int) -> Bool {
+  is_minus_infinity(x) or is_finite(x) and half_value(x) <= limit
+}
+
+// Whether x is the greatest half, short of infinity, that is at or below the limit.
+pub spec fn is_rounded_down(x: F16, limit: Int) -> Bool {
+  is_at_most(x, limit) and every other: F16 {
+    if is_finite(other) and half_value(other) <= limit {
+      is_finite(x) and half_units(other) <= half_units(x)
+    }
+  }
 }

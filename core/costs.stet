@@ -1,0 +1,49 @@
+// Costs as 16-bit floats. std's conversion rounds to the nearest, which may be up, so this module
+// rounds down for itself.
+//
+// Past its sign, a half's bits are (dropped << 10) + kept, and its size is kept << dropped ticks.
+import half { F16 }
+import ./exact
+import ./ticks { Ticks }
+
+const largest_ticks = 65_504 << 24
+const largest_bits = 0x7bff
+const minus_infinity_bits = 0xfc00
+const sign_bit = 0x8000
+const fraction_bits = 10
+
+// Returns the nearest half at or below the cost, which mustn't be a NaN. That is 65,504 for any
+// greater cost, and minus infinity for a cost below -65,504.
+pub fn round_down(cost: F64) -> F16 {
+  claim exact.is_rounded_down(result, exact.value(cost))
+
+  from_ticks(ticks.at_most(cost, ticks.finest_scale))
+}
+
+// Returns how far a cost is above the half that it was stored as.
+pub fn gap(cost: F64, stored: F16) -> F64 {
+  // Subtracting an infinite cost from itself would give a NaN.
+  if cost == to_f64(stored) { 0.0 } else { cost - to_f64(stored) }
+}
+
+pub fn to_f64(stored: F16) -> F64 { F64(stored.to_f32()) }
+
+fn from_ticks(count: Ticks) -> F16 {
+  claim exact.is_minus_infinity(result)
+    or exact.is_finite(result) and exact.half_units(result) <= count
+  claim every other: F16 {
+    if exact.is_finite(other) and exact.half_units(other) <= count {
+      exact.is_finite(result) and exact.half_units(other) <= exact.half_units(result)
+    }
+  }
+
+  if count >= largest_ticks { return F16.from_bits(largest_bits) }
+  if count < -largest_ticks { return F16.from_bits(minus_infinity_bits) }
+
+  // The shift rounds a negative count away from zero. If that carries out of the fraction, it goes
+  // into the exponent, as it should.
+  dropped = max(u64(count.abs()).bit_width() - (fraction_bits + 1), 0)
+  kept = (count >> dropped).abs()
+  sign = if count < 0 { sign_bit } else { 0 }
+  F16.from_bits(u16(sign + (dropped << fraction_bits) + kept))
+}
