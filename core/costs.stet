@@ -28,6 +28,18 @@ pub fn gap(cost: F64, stored: F16) -> F64 {
 
 pub fn to_f64(stored: F16) -> F64 { F64(stored.to_f32()) }
 
+pub inline fn is_minus_infinity(stored: F16) -> Bool { stored.bits() == minus_infinity_bits }
+
+// Returns a finite half's exact value, in ticks of the finest scale.
+pub inline fn to_ticks(stored: F16) -> Int {
+  claim result == exact.half_units(stored)
+
+  bits = Int(stored.bits()) & ~sign_bit
+  dropped = max((bits >> fraction_bits) - 1, 0)
+  size = (bits - (dropped << fraction_bits)) << dropped
+  if stored.bits() >= sign_bit { -size } else { size }
+}
+
 fn from_ticks(count: Ticks) -> F16 {
   claim exact.is_minus_infinity(result)
     or exact.is_finite(result) and exact.half_units(result) <= count

@@ -1,0 +1,43 @@
+// One round's dual prices, rounded up to whole ticks.
+//
+// A sum of floats can round down, and so hide a reduced cost that is only just negative. A sum of
+// ticks is exact in any order, and is never below the sum of the true duals.
+import half { F16 }
+import ./costs
+import ./exact
+import ./ticks { Scale, Ticks }
+
+pub type Prices { pub readonly by_flight: List<Ticks>, pub readonly scale: Scale }
+
+// Uses the finest tick at which the highest dual fits. A dual too low to fit is raised to the
+// limit, which is the safe direction, so a huge negative dual doesn't coarsen the others.
+pub fn round_up(duals: [F64]) -> Prices {
+  claim result.by_flight.size == duals.size
+  claim every flight, dual in duals {
+    exact.value(dual) <= result.by_flight[flight] * (1 << result.scale)
+  }
+
+  var scale: Scale = ticks.finest_scale
+  for dual in duals { scale = max(scale, ticks.scale_to_cover(dual)) }
+  Prices { by_flight: duals.map(dual => ticks.at_least(dual, scale)), scale }
+}
+
+// Whether a stored cost is less than a total of these prices. The comparison is exact.
+pub inline fn Prices.is_below(self, cost: F16, total: Int) -> Bool {
+  claim if exact.is_minus_infinity(cost) { result }
+  claim if exact.is_finite(cost) { result == (exact.half_value(cost) < total * (1 << @scale)) }
+
+  fine = costs.to_ticks(cost)
+  coarse = ticks.shift_down(fine, @scale - ticks.finest_scale)
+  proof shift_of_sum(@scale - ticks.finest_scale, ticks.finest_scale)
+  proof floor_keeps_order(fine, coarse, total, 1 << (@scale - ticks.finest_scale), 1 << @scale)
+  costs.is_minus_infinity(cost) or coarse < total
+}
+
+// Rounding a count down to coarser ticks doesn't change which whole numbers of those it is below.
+proof fn floor_keeps_order(fine: Int, coarse: Int, total: Int, ratio: Int, tick: Int) {
+  require ratio > 0, tick == ratio * (1 << ticks.finest_scale)
+  require coarse * ratio <= fine < (coarse + 1) * ratio
+
+  claim (coarse < total) == (fine * (1 << ticks.finest_scale) < total * tick)
+}
