@@ -1,0 +1,68 @@
+// A list of flight numbers, at two bytes each if the schedule is small enough, and otherwise four.
+
+const max_narrow_count = 1 << 16
+
+pub type Numbers = narrow(List<u16>) | wide(List<u32>)
+
+// Every number in the list is below flight_count.
+pub type FlightList { pub readonly flight_count: u32, pub readonly numbers: Numbers }
+  claim every flight in @items() { flight < @flight_count }
+  claim if @numbers is :narrow(_) { @flight_count <= max_narrow_count }
+
+pub spec fn FlightList.items(self) -> [u32] {
+  match @numbers {
+    :narrow(numbers) => numbers.map(number => u32(number))
+    :wide(numbers) => numbers
+  }
+}
+
+pub fn bytes_per_flight(flight_count: u32) -> Size {
+  if flight_count <= max_narrow_count { 2 } else { 4 }
+}
+
+pub fn FlightList.new(flight_count: u32) -> FlightList {
+  claim result.flight_count == flight_count and result.items().size == 0
+
+  numbers: Numbers = if bytes_per_flight(flight_count) == 2 { :narrow([]) } else { :wide([]) }
+  FlightList { flight_count, numbers }
+}
+
+pub fn FlightList.size(self) -> Size {
+  claim result == @items().size
+
+  match @numbers {
+    :narrow(numbers) => numbers.size
+    :wide(numbers) => numbers.size
+  }
+}
+
+pub fn FlightList.at(self, index: Size) -> u32 {
+  require index < @size()
+
+  claim result == @items()[index]
+
+  match @numbers {
+    :narrow(numbers) => numbers[index]
+    :wide(numbers) => numbers[index]
+  }
+}
+
+pub fn FlightList.extend(edit self, flights: [u32]) {
+  proved require every flight in flights { flight < @flight_count }
+
+  claim @items() == (old self).items() + flights and @flight_count == old @flight_count
+
+  match edit @numbers {
+    :narrow(numbers) => for flight in flights { numbers.push(u16(flight)) }
+    :wide(numbers) => numbers.extend(flights)
+  }
+}
+
+pub fn FlightList.shrink_to_fit(edit self) {
+  claim identical(self, old self)
+
+  match edit @numbers {
+    :narrow(numbers) => numbers.shrink_to_fit()
+    :wide(numbers) => numbers.shrink_to_fit()
+  }
+}
