@@ -1,3 +1,155 @@
 // A compact pool of candidate crew pairings, for column generation.
+//
+// A pairing is a cost and a sequence of flights. Its cost is stored as a 16-bit float, rounded
+// down, so that a screen never discards a pairing whose true reduced cost is negative.
 
 pub module
+
+must only panic explicitly
+
+import half { F16 }
+import ./core/blocks { Block }
+import ./core/costs
+import ./core/exact
+import ./core/flight_lists
+
+// The most flights in one pairing. Positions in a flight list are stored in 16 bits.
+pub const max_flights = blocks.max_flights
+
+// Flights are numbered from 0, and a flight's number is the position of its dual.
+pub type Flight = u32
+
+// Pairings are numbered from 0, in the order that they were added.
+pub type Id = Size
+
+pub type AddError = cost_is_nan | too_many_flights(Size) | unknown_flight(Flight)
+
+AddError is Shown {
+  fn text(self) -> Text {
+    match self {
+      :cost_is_nan => "the pairing's cost isn't a number"
+      :too_many_flights(count) =>
+        "the pairing has {count} flights, and max_flights is {max_flights}"
+      :unknown_flight(flight) => "flight {flight} isn't in the schedule"
+    }
+  }
+}
+
+// What a caller added, and the half that stands for its cost. Only claims see these.
+pub spec data Pairing { cost: F64, stored: F16, flights: List<Flight> }
+
+pub type Pool {
+  pub readonly flight_count: u32,
+  pub readonly size: Size = 0,
+  // The most that any stored cost is below its true cost.
+  pub readonly largest_gap: F64 = 0.0,
+  // The number of flights in all the pairings together.
+  total_flights: Size = 0,
+  blocks: List<Block>,
+  pub readonly added: ProofOnly<List<Pairing>> = proof_only([]),
+}
+  claim @size == @added.size and @total_flights == @added.sum(pairing => pairing.flights.size)
+  claim every pairing in @added {
+    exact.is_rounded_down(pairing.stored, exact.value(pairing.cost))
+  }
+  claim are_consecutive(@blocks, @size)
+  claim every block in @blocks {
+    block.flights.flight_count == @flight_count and holds(block, @added)
+  }
+
+spec fn end_id(block: Block) -> Int { block.first_id + block.costs.size }
+
+spec fn are_consecutive(run: [Block], size: Int) -> Bool {
+  run.size > 0
+    and run[0].first_id == 0
+    and end_id(run[run.size - 1]) == size
+    and every k in 1..run.size { run[k].first_id == end_id(run[k - 1]) }
+}
+
+spec fn holds(block: Block, added: [Pairing]) -> Bool {
+  end_id(block) <= added.size and every i in 0..block.costs.size {
+    block.costs[i] == added[block.first_id + i].stored
+      and block.flights_of(i) == added[block.first_id + i].flights
+  }
+}
+
+// Returns an empty pool, for a schedule whose flights are numbered from 0 to flight_count - 1.
+pub fn Pool.new(flight_count: u32) -> Pool {
+  claim result.flight_count == flight_count and result.added.size == 0
+
+  Pool { flight_count, blocks: [Block.new(0, flight_count)] }
+}
+
+// Adds a pairing, and returns its id. A pairing that is refused leaves the pool as it was.
+pub fn Pool.add(edit self, cost: F64, flights: [Flight]) -> Id fails AddError {
+  claim fails
+    == (cost.is_nan() or flights.size > 65_535 or flights.any(f => f >= old @flight_count))
+  claim if fails { identical(self, old self) }
+  claim @flight_count == old @flight_count
+  claim if succeeds {
+    result == old @size
+      and @size == result + 1
+      and identical(@added[..result], old @added)
+      and identical(@added[result].cost, cost)
+      and @added[result].flights == flights
+  }
+
+  if cost.is_nan() { fail :cost_is_nan }
+  if flights.size > max_flights { fail :too_many_flights(flights.size) }
+  if flights.first_where(f => f >= @flight_count) is some(flight) { fail :unknown_flight(flight) }
+
+  id = @size
+  stored = costs.round_down(cost)
+  if not @blocks[@blocks.size - 1].has_room(flights.size) {
+    @blocks[@blocks.size - 1].shrink_to_fit()
+    @blocks.push(Block.new(id, @flight_count))
+  }
+
+  @blocks[@blocks.size - 1].add(stored, flights)
+  @size += 1
+  @total_flights =
+    Size.of(@total_flights + flights.size) else panic("2^56 flights fit in no memory")
+  @largest_gap = max(@largest_gap, costs.gap(cost, stored))
+  @added = proof_only(@added + [Pairing { cost, stored, flights }])
+  id
+}
+
+// Returns a pairing's cost as it is stored, or none if the pool has no such id.
+pub fn Pool.stored_cost(self, id: Id) -> F64? {
+  claim (result is none) == (id >= @size)
+  claim if result is some(cost) { identical(cost, F64(@added[id].stored.to_f32())) }
+
+  if id >= @size { return none }
+  block = @blocks[@block_index(id)]
+  costs.to_f64(block.costs[id - block.first_id])
+}
+
+// Returns a pairing's flights in the order that they were given, or none if the pool has no such
+// id.
+pub fn Pool.flights(self, id: Id) -> List<Flight>? {
+  claim (result is none) == (id >= @size)
+  claim if result is some(flights) { flights == @added[id].flights }
+
+  if id >= @size { return none }
+  block = @blocks[@block_index(id)]
+  block.copy_flights(id - block.first_id)
+}
+
+// Returns the bytes that the pairings take: four each, and two for each of their flights, or four
+// if the schedule has more than 65,536. The allocator's overhead and the blocks' headers are left
+// out.
+pub fn Pool.storage_bytes(self) -> Int {
+  claim result
+    == 4 * @added.size
+      + (if @flight_count <= 65_536 { 2 } else { 4 }) * @added.sum(pairing => pairing.flights.size)
+
+  blocks.bytes_per_pairing * @size + flight_lists.bytes_per_flight(@flight_count) * @total_flights
+}
+
+fn Pool.block_index(self, id: Id) -> Size {
+  proved require id < @size
+
+  claim result < @blocks.size and @blocks[result].first_id <= id < end_id(@blocks[result])
+
+  @blocks.partition_point(block => block.first_id <= id) - 1
+}
