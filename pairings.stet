@@ -12,6 +12,8 @@ import ./core/blocks { Block }
 import ./core/costs
 import ./core/exact
 import ./core/flight_lists
+import ./core/prices
+import ./core/screens
 
 // The most flights in one pairing. Positions in a flight list are stored in 16 bits.
 pub const max_flights = blocks.max_flights
@@ -20,7 +22,7 @@ pub const max_flights = blocks.max_flights
 pub type Flight = u32
 
 // Pairings are numbered from 0, in the order that they were added.
-pub type Id = Size
+pub type Id = Int
 
 pub type AddError = cost_is_nan | too_many_flights(Size) | unknown_flight(Flight)
 
@@ -33,6 +35,24 @@ AddError is Shown {
       :unknown_flight(flight) => "flight {flight} isn't in the schedule"
     }
   }
+}
+
+pub type ScreenError = wrong_dual_count(Size) | dual_not_finite(Size)
+
+ScreenError is Shown {
+  fn text(self) -> Text {
+    match self {
+      :wrong_dual_count(count) => "there are {count} duals, which isn't one for each flight"
+      :dual_not_finite(flight) => "the dual of flight {flight} isn't finite"
+    }
+  }
+}
+
+pub data Screening {
+  // The pairings that might have a negative reduced cost, in rising order.
+  ids: List<Id>,
+  storage_bytes: Int,
+  largest_gap: F64,
 }
 
 // What a caller added, and the half that stands for its cost. Only claims see these.
@@ -114,12 +134,27 @@ pub fn Pool.add(edit self, cost: F64, flights: [Flight]) -> Id fails AddError {
   id
 }
 
+// Finds every pairing that might have a negative reduced cost, which is its cost minus the duals of
+// its flights. It takes one dual for each flight in the schedule.
+pub fn Pool.screen(self, duals: [F64]) -> Screening fails ScreenError {
+  claim fails == (duals.size != @flight_count or duals.any(dual => not dual.is_finite()))
+
+  if duals.size != @flight_count { fail :wrong_dual_count(duals.size) }
+  if duals.find_where(dual => not dual.is_finite()) is some(flight) {
+    fail :dual_not_finite(flight)
+  }
+
+  round = prices.round_up(duals)
+  ids = @blocks.flat_map(block => screens.one_at_a_time(block, round))
+  Screening { ids, storage_bytes: @storage_bytes(), largest_gap: @largest_gap }
+}
+
 // Returns a pairing's cost as it is stored, or none if the pool has no such id.
 pub fn Pool.stored_cost(self, id: Id) -> F64? {
-  claim (result is none) == (id >= @size)
+  claim (result is not none) == (0 <= id < @size)
   claim if result is some(cost) { identical(cost, F64(@added[id].stored.to_f32())) }
 
-  if id >= @size { return none }
+  if id < 0 or id >= @size { return none }
   block = @blocks[@block_index(id)]
   costs.to_f64(block.costs[id - block.first_id])
 }
@@ -127,10 +162,10 @@ pub fn Pool.stored_cost(self, id: Id) -> F64? {
 // Returns a pairing's flights in the order that they were given, or none if the pool has no such
 // id.
 pub fn Pool.flights(self, id: Id) -> List<Flight>? {
-  claim (result is none) == (id >= @size)
+  claim (result is not none) == (0 <= id < @size)
   claim if result is some(flights) { flights == @added[id].flights }
 
-  if id >= @size { return none }
+  if id < 0 or id >= @size { return none }
   block = @blocks[@block_index(id)]
   block.copy_flights(id - block.first_id)
 }
@@ -147,7 +182,7 @@ pub fn Pool.storage_bytes(self) -> Int {
 }
 
 fn Pool.block_index(self, id: Id) -> Size {
-  proved require id < @size
+  proved require 0 <= id < @size
 
   claim result < @blocks.size and @blocks[result].first_id <= id < end_id(@blocks[result])
 

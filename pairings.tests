@@ -4,7 +4,8 @@ test "a pairing reads back by its id" {
   expect pool.add(70_000.0, []) == 1
   expect pool.stored_cost(0) == 1000.0 and pool.flights(0) == [3, 1, 9]
   expect pool.stored_cost(1) == 65_504.0 and pool.flights(1) == []
-  expect pool.stored_cost(2) is none and pool.flights(2) is none
+  missing = each(-1, 2)
+  expect pool.stored_cost(missing) is none and pool.flights(missing) is none
 }
 
 test "the storage and the largest gap follow what was added" {
@@ -36,4 +37,69 @@ test "ids keep their pairings as the pool grows over many blocks" {
   for id, route in routes {
     expect pool.flights(id) == route and pool.stored_cost(id) == F64(id % 2048)
   }
+}
+
+fn is_returned(cost: F64, duals: [F64]) -> Bool {
+  var pool = Pool.new(u32(duals.size))
+  id = pool.add(cost, List.filled_by(duals.size, flight => u32(flight)))
+  pool.screen(duals).ids.has(id)
+}
+
+test "a screen returns the ids, the storage and the largest gap" {
+  var pool = Pool.new(3)
+  _ = pool.add(900.0, [0, 1])
+  _ = pool.add(1200.25, [0, 2])
+  _ = pool.add(1000.0, [2, 2])
+  expect pool.screen([500.0, 450.0, 600.0])
+    == Screening { ids: [0, 2], storage_bytes: 24, largest_gap: 0.25 }
+  expect pool.screen([0.0, 0.0, 0.0]).ids.is_empty()
+}
+
+expect Pool.new(0).screen([]) == Screening { ids: [], storage_bytes: 0, largest_gap: 0.0 }
+
+test "duals have to be finite, and one for each flight" {
+  pool = Pool.new(2)
+  expect pool.screen([1.0]) fails :wrong_dual_count(1)
+  expect pool.screen([1.0, 2.0, 3.0]) fails :wrong_dual_count(3)
+  expect pool.screen([
+    1.0,
+    each(F64.nan(), F64.infinity(), -F64.infinity()),
+  ]) fails :dual_not_finite(1)
+}
+
+test "a reduced cost of exactly zero is discarded" {
+  expect not is_returned(1000.0, [400.0, 600.0]) and not is_returned(0.0, [])
+}
+
+test "a cost that the nearest half would overstate is kept" {
+  expect is_returned(2051.5, [2051.75])
+  expect is_returned(1e6, [6e5, 6e5])
+}
+
+test "a negative reduced cost that a sum of floats would lose is kept" {
+  expect is_returned(1000.0, [1000.0, 1e-300])
+  expect is_returned(1.0, [1e20, 2.0, -1e20])
+  expect is_returned(-1e-300, [])
+}
+
+test "a negative reduced cost is kept where a sum of floats would overflow" {
+  huge = F64.max_value()
+  expect is_returned(1.0, [-huge, -huge, huge, huge, 2.0])
+  expect is_returned(-huge, [-huge / 2.0])
+}
+
+test "a huge dual doesn't let in the pairings that don't have its flight" {
+  var pool = Pool.new(3)
+  _ = pool.add(100.0, [0])
+  _ = pool.add(101.0, [0])
+  _ = pool.add(100.0, [0, 1])
+  _ = pool.add(60_000.0, [2])
+  expect pool.screen([100.5, -1e300, 1e12]).ids == [0, 3]
+}
+
+test "the longest pairing can have the most extreme duals" {
+  var pool = Pool.new(2)
+  _ = pool.add(0.0, List.filled(max_flights, u32(0)))
+  _ = pool.add(0.0, List.filled(max_flights, u32(1)))
+  expect pool.screen([F64.max_value(), F64.min_value()]).ids == [0]
 }
