@@ -8,6 +8,7 @@ pub module
 must only panic explicitly
 
 import half { F16 }
+import parallel
 import ./core/blocks { Block }
 import ./core/costs
 import ./core/exact
@@ -145,7 +146,7 @@ pub fn Pool.screen(self, duals: [F64]) -> Screening fails ScreenError {
   }
 
   round = prices.round_up(duals)
-  ids = @blocks.flat_map(block => screens.one_at_a_time(block, round))
+  ids = parallel.map(@blocks, block => screens.two_at_a_time(block, round)).flatten()
   Screening { ids, storage_bytes: @storage_bytes(), largest_gap: @largest_gap }
 }
 
