@@ -8,7 +8,7 @@ pub const max_flights = 65_535
 
 // A block is full at this many flights or pairings, so that a screen's scratch space stays in the
 // processor's cache. A pairing that is longer still gets a block to itself.
-const full_size = 4096
+const full_size = 2048
 
 pub const bytes_per_pairing = 4
 
@@ -60,6 +60,15 @@ pub fn Block.copy_flights(self, index: Size) -> List<u32> {
 
   start = Int(@bounds[index])
   List.filled_by(@bounds[index + 1] - start, i => @flights.at(start + i))
+}
+
+// Starts to load the block into the processor's cache, which can't guess where the next list is.
+pub fn Block.prefetch(self) {
+  @flights.prefetch()
+  for at in 0..@costs.size by 32 {
+    @costs.prefetch(at)
+    @bounds.prefetch(at)
+  }
 }
 
 pub fn Block.shrink_to_fit(edit self) {

@@ -34,10 +34,16 @@ pub inline fn is_minus_infinity(stored: F16) -> Bool { stored.bits() == minus_in
 pub inline fn to_ticks(stored: F16) -> Int {
   claim result == exact.half_units(stored)
 
-  bits = Int(stored.bits()) & ~sign_bit
-  dropped = max((bits >> fraction_bits) - 1, 0)
-  size = (bits - (dropped << fraction_bits)) << dropped
+  size = size_in_ticks(stored.bits() & (sign_bit - 1))
   if stored.bits() >= sign_bit { -size } else { size }
+}
+
+// Does the same for the bits of a half that isn't negative.
+pub inline fn size_in_ticks(bits: u16) -> Int {
+  proved require bits < sign_bit
+
+  dropped = max((Int(bits) >> fraction_bits) - 1, 0)
+  (Int(bits) - (dropped << fraction_bits)) << dropped
 }
 
 fn from_ticks(count: Ticks) -> F16 {

@@ -58,6 +58,14 @@ pub fn FlightList.extend(edit self, flights: [u32]) {
   }
 }
 
+// Asks for each 64-byte cache line of the list.
+pub fn FlightList.prefetch(self) {
+  match @numbers {
+    :narrow(numbers) => for at in 0..numbers.size by 32 { numbers.prefetch(at) }
+    :wide(numbers) => for at in 0..numbers.size by 16 { numbers.prefetch(at) }
+  }
+}
+
 pub fn FlightList.shrink_to_fit(edit self) {
   claim identical(self, old self)
 

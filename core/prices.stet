@@ -2,7 +2,8 @@
 //
 // A sum of floats can round down, and so hide a reduced cost that is only just negative. A sum of
 // ticks is exact in any order, and is never below the sum of the true duals.
-import half { F16 }
+import half { F16, F16Pair }
+import hint
 import ./costs
 import ./exact
 import ./ticks { Scale, Ticks }
@@ -28,10 +29,29 @@ pub inline fn Prices.is_below(self, cost: F16, total: Int) -> Bool {
   claim if exact.is_finite(cost) { result == (exact.half_value(cost) < total * (1 << @scale)) }
 
   fine = costs.to_ticks(cost)
-  coarse = ticks.shift_down(fine, @scale - ticks.finest_scale)
+  coarse = @coarsen(fine)
   proof shift_of_sum(@scale - ticks.finest_scale, ticks.finest_scale)
   proof floor_keeps_order(fine, coarse, total, 1 << (@scale - ticks.finest_scale), 1 << @scale)
   costs.is_minus_infinity(cost) or coarse < total
+}
+
+// Does what is_below does, for two costs. One test of both sign bits finds the usual case, in which
+// neither cost is negative, and so neither is minus infinity.
+pub inline fn Prices.are_below(self, pair: F16Pair, first: Int, second: Int) -> (Bool, Bool) {
+  if (pair.bits() & 0x8000_8000) != 0 {
+    hint.cold_path()
+    return (@is_below(pair.first(), first), @is_below(pair.second(), second))
+  }
+
+  (
+    @coarsen(costs.size_in_ticks(pair.first().bits())) < first,
+    @coarsen(costs.size_in_ticks(pair.second().bits())) < second,
+  )
+}
+
+// Converts ticks of the finest scale to these prices' ticks, rounding down.
+inline fn Prices.coarsen(self, fine: Int) -> Int {
+  ticks.shift_down(fine, @scale - ticks.finest_scale)
 }
 
 // Rounding a count down to coarser ticks doesn't change which whole numbers of those it is below.

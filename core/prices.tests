@@ -24,3 +24,10 @@ test "a cost that equals the total isn't below it" {
 test "minus infinity is below any total" {
   expect round_up([each(1.0, 1e300)]).is_below(costs.round_down(-1e9), Int.min_value())
 }
+
+test "a pair of costs compares as each one does" (bits: u32, first: i32, second: i32) {
+  prices = round_up([each(1.0, 1e9)])
+  pair = F16Pair.from_bits(bits)
+  expect prices.are_below(pair, first, second)
+    == (prices.is_below(pair.first(), first), prices.is_below(pair.second(), second))
+}

@@ -1,5 +1,6 @@
 // Screens one block against a round's prices.
 import half { F16Pair }
+import hint
 import ./blocks { Block }
 import ./flight_lists { FlightList }
 import ./prices { Prices }
@@ -32,19 +33,27 @@ pub fn two_at_a_time(block: Block, prices: Prices) -> List<Int> {
 
   tested claim same as one_at_a_time
 
+  block.prefetch()
   totals = running_totals(block.flights, prices.by_flight)
+  costs = block.costs[..]
+  bounds = block.bounds[..costs.size + 1]
+
   var ids = List<Int>(), i: Size = 0, start = 0
-  while i + 2 <= block.costs.size {
-    pair = F16Pair.load(block.costs, i)
-    middle = totals[block.bounds[i + 1]]
-    end = totals[block.bounds[i + 2]]
-    if prices.is_below(pair.first(), middle - start) { ids.push(block.first_id + i) }
-    if prices.is_below(pair.second(), end - middle) { ids.push(block.first_id + i + 1) }
+  while i + 2 <= costs.size {
+    middle = totals[bounds[i + 1]]
+    end = totals[bounds[i + 2]]
+    (first, second) = prices.are_below(F16Pair.load(costs, i), middle - start, end - middle)
+    if first | second {
+      hint.cold_path()
+      if first { ids.push(block.first_id + i) }
+      if second { ids.push(block.first_id + i + 1) }
+    }
+
     start = end
     i += 2
   }
 
-  if i < block.costs.size and prices.is_below(block.costs[i], totals[block.bounds[i + 1]] - start) {
+  if i < costs.size and prices.is_below(costs[i], totals[bounds[i + 1]] - start) {
     ids.push(block.first_id + i)
   }
 
@@ -53,16 +62,23 @@ pub fn two_at_a_time(block: Block, prices: Prices) -> List<Int> {
 
 // Item n of the result is the total price of the first n flights.
 fn running_totals(flights: FlightList, by_flight: [Ticks]) -> List<Int> {
-  var totals = List.filled(flights.size() + 1, 0), total = 0
-  match flights.numbers {
-    :narrow(numbers) => for at, flight in numbers {
-      total += by_flight[flight]
-      totals[at + 1] = total
+  var totals = List.filled(flights.size() + 1, 0), total = 0, done: Size = 0
+
+  // Most of a screen's time is spent here, so the usual width goes eight flights at a step.
+  if flights.numbers is :narrow(numbers) {
+    while done + 8 <= numbers.size {
+      for k in 0..8 {
+        total += by_flight[numbers[done + k]]
+        totals[done + k + 1] = total
+      }
+
+      done += 8
     }
-    :wide(numbers) => for at, flight in numbers {
-      total += by_flight[flight]
-      totals[at + 1] = total
-    }
+  }
+
+  for at in done..flights.size() {
+    total += by_flight[flights.at(at)]
+    totals[at + 1] = total
   }
 
   totals
