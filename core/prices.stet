@@ -23,10 +23,19 @@ pub fn round_up(duals: [F64]) -> Prices {
   Prices { by_flight: duals.map(dual => ticks.at_least(dual, scale)), scale }
 }
 
+pub spec fn price_of(by_flight: [Ticks], flights: [u32]) -> Int {
+  flights.sum(flight => by_flight.get(flight) else 0)
+}
+
+pub spec fn Prices.exceeds(self, total: Int, cost: F16) -> Bool {
+  opaque
+
+  exact.is_below(cost, total * (1 << @scale))
+}
+
 // Whether a stored cost is less than a total of these prices. The comparison is exact.
 pub inline fn Prices.is_below(self, cost: F16, total: Int) -> Bool {
-  claim if exact.is_minus_infinity(cost) { result }
-  claim if exact.is_finite(cost) { result == (exact.half_value(cost) < total * (1 << @scale)) }
+  claim result == @exceeds(total, cost)
 
   fine = costs.to_ticks(cost)
   coarse = @coarsen(fine)
@@ -38,11 +47,18 @@ pub inline fn Prices.is_below(self, cost: F16, total: Int) -> Bool {
 // Does what is_below does, for two costs. One test of both sign bits finds the usual case, in which
 // neither cost is negative, and so neither is minus infinity.
 pub inline fn Prices.are_below(self, pair: F16Pair, first: Int, second: Int) -> (Bool, Bool) {
+  claim result.0 == @exceeds(first, pair.first()) and result.1 == @exceeds(second, pair.second())
+
   if (pair.bits() & 0x8000_8000) != 0 {
     hint.cold_path()
     return (@is_below(pair.first(), first), @is_below(pair.second(), second))
   }
 
+  prove pair.first().bits() < 0x8000 and pair.second().bits() < 0x8000
+  prove costs.size_in_ticks(pair.first().bits()) == costs.to_ticks(pair.first())
+  prove costs.size_in_ticks(pair.second().bits()) == costs.to_ticks(pair.second())
+  prove @is_below(pair.first(), first) == @exceeds(first, pair.first())
+  prove @is_below(pair.second(), second) == @exceeds(second, pair.second())
   (
     @coarsen(costs.size_in_ticks(pair.first().bits())) < first,
     @coarsen(costs.size_in_ticks(pair.second().bits())) < second,
