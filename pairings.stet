@@ -5,6 +5,8 @@
 
 pub module
 
+part proofs/screening
+
 must only panic explicitly
 
 import half { F16 }
@@ -13,7 +15,7 @@ import ./core/blocks { Block }
 import ./core/costs
 import ./core/exact
 import ./core/flight_lists
-import ./core/prices
+import ./core/prices { Prices }
 import ./core/screens
 
 // The most flights in one pairing. Positions in a flight list are stored in 16 bits.
@@ -94,6 +96,17 @@ spec fn holds(block: Block, added: [Pairing]) -> Bool {
   }
 }
 
+spec fn is_kept(pairing: Pairing, round: Prices) -> Bool {
+  round.exceeds(prices.price_of(round.by_flight, pairing.flights), pairing.stored)
+}
+
+// What a plain loop over the first `count` pairings returns.
+spec fn plain_ids(added: [Pairing], round: Prices, count: Int) -> [Int] {
+  require 0 <= count <= added.size
+
+  range_list(0, count).filter(id => is_kept(added[id], round))
+}
+
 // Returns an empty pool, for a schedule whose flights are numbered from 0 to flight_count - 1.
 pub fn Pool.new(flight_count: u32) -> Pool {
   claim result.flight_count == flight_count and result.added.size == 0
@@ -140,13 +153,58 @@ pub fn Pool.add(edit self, cost: F64, flights: [Flight]) -> Id fails AddError {
 pub fn Pool.screen(self, duals: [F64]) -> Screening fails ScreenError {
   claim fails == (duals.size != @flight_count or duals.any(dual => not dual.is_finite()))
 
+  // No pairing whose true reduced cost is negative is discarded.
+  claim if succeeds {
+    every id, pairing in @added {
+      if exact.value(pairing.cost) < exact.total(duals, pairing.flights) { result.ids.has(id) }
+    }
+  }
+
+  // With ordinary duals, one is only returned if its stored reduced cost is under 2^-24 a flight.
+  claim if succeeds and prices.are_ordinary(duals) {
+    every id, pairing in @added {
+      if result.ids.has(id) {
+        exact.is_below(
+          pairing.stored,
+          exact.total(duals, pairing.flights) + pairing.flights.size * (1 << 1050),
+        )
+      }
+    }
+  }
+
+  claim if succeeds {
+    result.ids == plain_ids(@added, prices.round_up(duals), @size)
+  }
+
+  claim if succeeds {
+    result.storage_bytes == @storage_bytes() and identical(result.largest_gap, @largest_gap)
+  }
+
   if duals.size != @flight_count { fail :wrong_dual_count(duals.size) }
   if duals.find_where(dual => not dual.is_finite()) is some(flight) {
     fail :dual_not_finite(flight)
   }
 
   round = prices.round_up(duals)
-  ids = parallel.map(@blocks, block => screens.two_at_a_time(block, round)).flatten()
+  ids = @screen_blocks(round)
+  prove every id, pairing in @added { ids.has(id) == is_kept(pairing, round) }
+  prove every pairing in @added {
+    if exact.value(pairing.cost) < exact.total(duals, pairing.flights) { is_kept(pairing, round) }
+  } by {
+    negative_is_kept(pairing, duals, round)
+  }
+
+  prove every pairing in @added {
+    if prices.are_ordinary(duals) and is_kept(pairing, round) {
+      exact.is_below(
+        pairing.stored,
+        exact.total(duals, pairing.flights) + pairing.flights.size * (1 << 1050),
+      )
+    }
+  } by {
+    if prices.are_ordinary(duals) { kept_is_near(pairing, duals, round) }
+  }
+
   Screening { ids, storage_bytes: @storage_bytes(), largest_gap: @largest_gap }
 }
 
@@ -180,6 +238,22 @@ pub fn Pool.storage_bytes(self) -> Int {
       + (if @flight_count <= 65_536 { 2 } else { 4 }) * @added.sum(pairing => pairing.flights.size)
 
   blocks.bytes_per_pairing * @size + flight_lists.bytes_per_flight(@flight_count) * @total_flights
+}
+
+fn Pool.screen_blocks(self, round: Prices) -> List<Id> {
+  proved require round.by_flight.size == @flight_count
+
+  claim result == plain_ids(@added, round, @size)
+
+  found = parallel.map(@blocks, block => screens.two_at_a_time(block, round))
+  prove every k, block in @blocks {
+    found[k] == range_list(block.first_id, end_id(block)).filter(id => is_kept(@added[id], round))
+  } by {
+    block_agrees(block, @added, round)
+  }
+
+  proof pieces_join(@blocks, found, @added, round, @blocks.size - 1)
+  found.flatten()
 }
 
 fn Pool.block_index(self, id: Id) -> Size {

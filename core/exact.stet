@@ -15,6 +15,11 @@ pub spec fn magnitude(x: F64) -> Int {
   if exponent == 0 { fraction } else { ((1 << 52) + fraction) * (1 << (exponent - 1)) }
 }
 
+// The sum of the duals of some flights.
+pub spec fn total(duals: [F64], flights: [u32]) -> Int {
+  flights.sum(flight => if flight < duals.size { value(duals[flight]) } else { 0 })
+}
+
 // A finite half's value, in units of 2^-24.
 pub spec fn half_units(x: F16) -> Int {
   exponent = Int((x.bits() >> 10) & 0x1f)

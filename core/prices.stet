@@ -18,9 +18,33 @@ pub fn round_up(duals: [F64]) -> Prices {
     exact.value(dual) <= result.by_flight[flight] * (1 << result.scale)
   }
 
+  claim if are_ordinary(duals) {
+    result.scale == ticks.finest_scale and every flight, dual in duals {
+      result.by_flight[flight] * (1 << 1050) <= exact.value(dual) + (1 << 1050)
+    }
+  }
+
   var scale: Scale = ticks.finest_scale
   for dual in duals { scale = max(scale, ticks.scale_to_cover(dual)) }
-  Prices { by_flight: duals.map(dual => ticks.at_least(dual, scale)), scale }
+  by_flight = duals.map(dual => ticks.at_least(dual, scale))
+  prove if are_ordinary(duals) { scale == 1050 }
+  prove every flight, dual in duals { by_flight[flight] == ticks.at_least(dual, scale) }
+  prove every flight, dual in duals {
+    (by_flight[flight] - 1) * (1 << scale) < exact.value(dual)
+      or by_flight[flight] == -ticks.max_ticks
+  }
+
+  prove if are_ordinary(duals) {
+    every dual in duals { -ticks.max_ticks * (1 << 1050) < exact.value(dual) }
+  }
+
+  prove if scale == 1050 { 1 << scale == 1 << 1050 }
+  Prices { by_flight, scale }
+}
+
+// Whether every dual is smaller in size than 2^22, which is 4,194,304.
+pub spec fn are_ordinary(duals: [F64]) -> Bool {
+  every dual in duals { exact.magnitude(dual) < 1 << (22 + 1074) }
 }
 
 pub spec fn price_of(by_flight: [Ticks], flights: [u32]) -> Int {
