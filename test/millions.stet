@@ -1,0 +1,34 @@
+// Screens two million pairings on real threads, and compares the ids with those of a plain loop.
+import pairings { Pool }
+import random
+
+const pairing_count = 2_000_000
+
+fn main() -> u8 {
+  for flight_count in [20_000, 200_000] {
+    var rng = random.new(1), pool = Pool.new(u32(flight_count)), expected = List<Int>()
+
+    // These are whole eighths, so that the plain loop's sums are exact.
+    duals = List.filled_by(flight_count, _ => F64(rng.below(12_000) - 2000) / 8.0)
+    for _ in 0..pairing_count {
+      flights = List.filled_by(2 + rng.below(13), _ => u32(rng.below(flight_count)))
+      total = flights.sum(flight => duals[flight])
+      cost = total + 40.0 * rng.float() - 4.0
+      id = pool.add(cost, flights)
+      stored = pool.stored_cost(id) else panic("the pairing was just added")
+      if stored > cost { return complain("pairing {id} is stored above its cost") }
+      if stored < total { expected.push(id) }
+    }
+
+    if pool.screen(duals).ids != expected {
+      return complain("the ids differ from the plain loop's")
+    }
+  }
+
+  0
+}
+
+fn complain(problem: Str) -> u8 {
+  Log.line("{problem}")
+  1
+}
