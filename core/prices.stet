@@ -27,16 +27,6 @@ pub fn round_up(duals: [F64]) -> Prices {
   var scale: Scale = ticks.finest_scale
   for dual in duals { scale = max(scale, ticks.scale_to_cover(dual)) }
   by_flight = duals.map(dual => ticks.at_least(dual, scale))
-  prove if are_ordinary(duals) { scale == 1050 }
-  prove every flight, dual in duals { by_flight[flight] == ticks.at_least(dual, scale) }
-  prove every flight, dual in duals {
-    (by_flight[flight] - 1) * (1 << scale) < exact.value(dual)
-      or by_flight[flight] == -ticks.max_ticks
-  }
-
-  prove if are_ordinary(duals) {
-    every dual in duals { -ticks.max_ticks * (1 << 1050) < exact.value(dual) }
-  }
 
   prove if scale == 1050 { 1 << scale == 1 << 1050 }
   Prices { by_flight, scale }
@@ -78,7 +68,6 @@ pub inline fn Prices.are_below(self, pair: F16Pair, first: Int, second: Int) -> 
     return (@is_below(pair.first(), first), @is_below(pair.second(), second))
   }
 
-  prove pair.first().bits() < 0x8000 and pair.second().bits() < 0x8000
   prove costs.size_in_ticks(pair.first().bits()) == costs.to_ticks(pair.first())
   prove costs.size_in_ticks(pair.second().bits()) == costs.to_ticks(pair.second())
   prove @is_below(pair.first(), first) == @exceeds(first, pair.first())

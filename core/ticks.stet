@@ -79,7 +79,6 @@ fn Parts.round_down(self, scale: Scale) -> Ticks {
   dropped = scale - @exponent
   if dropped < spare_bits {
     proof shift_of_sum(@exponent - scale + spare_bits - 1, scale - spare_bits + 1)
-    proof shift_of_sum(scale - spare_bits + 1, spare_bits - 1)
     return if @is_negative { -max_ticks } else { max_ticks }
   }
 

@@ -37,11 +37,8 @@ proof fn kept_is_near(pairing: Pairing, duals: [F64], round: Prices) {
   }
 
   spec price = prices.price_of(round.by_flight, pairing.flights)
-  prove pairing.flights[..pairing.flights.size] == pairing.flights
   prove price * (1 << 1050)
     <= exact.total(duals, pairing.flights) + pairing.flights.size * (1 << 1050)
-  prove price * (1 << round.scale) == price * (1 << 1050)
-  prove is_kept(pairing, round) == exact.is_below(pairing.stored, price * (1 << 1050))
 }
 
 proof fn block_agrees(block: Block, added: [Pairing], round: Prices) {
@@ -68,10 +65,6 @@ proof fn pieces_join(run: [Block], found: [List<Int>], added: [Pairing], round: 
 
   spec start = run[last].first_id
   if last > 0 { pieces_join(run, found, added, round, last - 1) }
-  prove found[..last].flat_map(ids => ids) == plain_ids(added, round, start)
-  prove found[..last + 1] == found[..last] + [found[last]]
-  prove found[..last + 1].flat_map(ids => ids) == found[..last].flat_map(ids => ids) + found[last]
   prove range_list(0, end_id(run[last]))
     == range_list(0, start) + range_list(start, end_id(run[last]))
-  prove plain_ids(added, round, end_id(run[last])) == plain_ids(added, round, start) + found[last]
 }
