@@ -17,6 +17,7 @@ import ./core/exact
 import ./core/flight_lists
 import ./core/prices { Prices }
 import ./core/screens
+import ./core/ticks
 
 // The most flights in one pairing. Positions in a flight list are stored in 16 bits.
 pub const max_flights = blocks.max_flights
@@ -96,6 +97,17 @@ spec fn holds(block: Block, added: [Pairing]) -> Bool {
   }
 }
 
+// Whether the true reduced cost is negative.
+spec fn is_negative(pairing: Pairing, duals: [F64]) -> Bool {
+  exact.value(pairing.cost) < exact.total(duals, pairing.flights)
+}
+
+// Whether the stored cost minus the duals is less than 2^-24 for each flight.
+spec fn is_nearly_negative(pairing: Pairing, duals: [F64]) -> Bool {
+  slack = pairing.flights.size * exact.smallest_half()
+  exact.is_below(pairing.stored, exact.total(duals, pairing.flights) + slack)
+}
+
 spec fn is_kept(pairing: Pairing, round: Prices) -> Bool {
   round.exceeds(prices.price_of(round.by_flight, pairing.flights), pairing.stored)
 }
@@ -156,19 +168,14 @@ pub fn Pool.screen(self, duals: [F64]) -> Screening fails ScreenError {
   // No pairing whose true reduced cost is negative is discarded.
   claim if succeeds {
     every id, pairing in @added {
-      if exact.value(pairing.cost) < exact.total(duals, pairing.flights) { result.ids.has(id) }
+      if is_negative(pairing, duals) { result.ids.has(id) }
     }
   }
 
-  // With ordinary duals, one is only returned if its stored reduced cost is under 2^-24 a flight.
+  // Returning every pairing wouldn't do.
   claim if succeeds and prices.are_ordinary(duals) {
     every id, pairing in @added {
-      if result.ids.has(id) {
-        exact.is_below(
-          pairing.stored,
-          exact.total(duals, pairing.flights) + pairing.flights.size * (1 << 1050),
-        )
-      }
+      if result.ids.has(id) { is_nearly_negative(pairing, duals) }
     }
   }
 
@@ -189,18 +196,13 @@ pub fn Pool.screen(self, duals: [F64]) -> Screening fails ScreenError {
   ids = @screen_blocks(round)
   prove every id, pairing in @added { ids.has(id) == is_kept(pairing, round) }
   prove every pairing in @added {
-    if exact.value(pairing.cost) < exact.total(duals, pairing.flights) { is_kept(pairing, round) }
+    if is_negative(pairing, duals) { is_kept(pairing, round) }
   } by {
     negative_is_kept(pairing, duals, round)
   }
 
   prove every pairing in @added {
-    if prices.are_ordinary(duals) and is_kept(pairing, round) {
-      exact.is_below(
-        pairing.stored,
-        exact.total(duals, pairing.flights) + pairing.flights.size * (1 << 1050),
-      )
-    }
+    if prices.are_ordinary(duals) and is_kept(pairing, round) { is_nearly_negative(pairing, duals) }
   } by {
     if prices.are_ordinary(duals) { kept_is_near(pairing, duals, round) }
   }

@@ -28,7 +28,10 @@ pub spec fn half_units(x: F16) -> Int {
   if x.bits() >> 15 == 1 { -units } else { units }
 }
 
-pub spec fn half_value(x: F16) -> Int { half_units(x) * (1 << 1050) }
+// The value of 2^-24.
+pub spec fn smallest_half() -> Int { 1 << 1050 }
+
+pub spec fn half_value(x: F16) -> Int { half_units(x) * smallest_half() }
 
 pub spec fn is_finite(x: F16) -> Bool { ((x.bits() >> 10) & 0x1f) != 0x1f }
 

@@ -20,7 +20,7 @@ pub fn round_up(duals: [F64]) -> Prices {
 
   claim if are_ordinary(duals) {
     result.scale == ticks.finest_scale and every flight, dual in duals {
-      result.by_flight[flight] * (1 << 1050) <= exact.value(dual) + (1 << 1050)
+      result.by_flight[flight] * exact.smallest_half() <= exact.value(dual) + exact.smallest_half()
     }
   }
 
@@ -28,7 +28,7 @@ pub fn round_up(duals: [F64]) -> Prices {
   for dual in duals { scale = max(scale, ticks.scale_to_cover(dual)) }
   by_flight = duals.map(dual => ticks.at_least(dual, scale))
 
-  prove if scale == 1050 { 1 << scale == 1 << 1050 }
+  prove if scale == ticks.finest_scale { 1 << scale == exact.smallest_half() }
   Prices { by_flight, scale }
 }
 

@@ -8,9 +8,7 @@ proof fn negative_is_kept(pairing: Pairing, duals: [F64], round: Prices) {
     exact.value(dual) <= round.by_flight[flight] * (1 << round.scale)
   }
 
-  claim if exact.value(pairing.cost) < exact.total(duals, pairing.flights) {
-    is_kept(pairing, round)
-  }
+  claim if is_negative(pairing, duals) { is_kept(pairing, round) }
 
   prove every n in 0..=pairing.flights.size {
     exact.total(duals, pairing.flights[..n])
@@ -19,26 +17,21 @@ proof fn negative_is_kept(pairing: Pairing, duals: [F64], round: Prices) {
 }
 
 proof fn kept_is_near(pairing: Pairing, duals: [F64], round: Prices) {
-  require round.by_flight.size == duals.size and round.scale == 1050
+  require round.by_flight.size == duals.size and round.scale == ticks.finest_scale
   require every flight, dual in duals {
-    round.by_flight[flight] * (1 << 1050) <= exact.value(dual) + (1 << 1050)
+    round.by_flight[flight] * exact.smallest_half() <= exact.value(dual) + exact.smallest_half()
   }
 
-  claim if is_kept(pairing, round) {
-    exact.is_below(
-      pairing.stored,
-      exact.total(duals, pairing.flights) + pairing.flights.size * (1 << 1050),
-    )
-  }
+  claim if is_kept(pairing, round) { is_nearly_negative(pairing, duals) }
 
   prove every n in 0..=pairing.flights.size {
-    prices.price_of(round.by_flight, pairing.flights[..n]) * (1 << 1050)
-      <= exact.total(duals, pairing.flights[..n]) + n * (1 << 1050)
+    prices.price_of(round.by_flight, pairing.flights[..n]) * exact.smallest_half()
+      <= exact.total(duals, pairing.flights[..n]) + n * exact.smallest_half()
   }
 
   spec price = prices.price_of(round.by_flight, pairing.flights)
-  prove price * (1 << 1050)
-    <= exact.total(duals, pairing.flights) + pairing.flights.size * (1 << 1050)
+  prove price * exact.smallest_half()
+    <= exact.total(duals, pairing.flights) + pairing.flights.size * exact.smallest_half()
 }
 
 proof fn block_agrees(block: Block, added: [Pairing], round: Prices) {
