@@ -3,7 +3,6 @@
 // A sum of floats can round down, and so hide a reduced cost that is only just negative. A sum of
 // ticks is exact in any order, and is never below the sum of the true duals.
 import half { F16, F16Pair }
-import hint
 import ./costs
 import ./exact
 import ./ticks { Scale, Ticks }
@@ -64,7 +63,6 @@ pub inline fn Prices.are_below(self, pair: F16Pair, first: Int, second: Int) -> 
   claim result.0 == @exceeds(first, pair.first()) and result.1 == @exceeds(second, pair.second())
 
   if (pair.bits() & 0x8000_8000) != 0 {
-    hint.cold_path()
     return (@is_below(pair.first(), first), @is_below(pair.second(), second))
   }
 

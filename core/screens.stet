@@ -1,6 +1,5 @@
 // Screens one block against a round's prices.
 import half { F16Pair }
-import hint
 import ./blocks { Block }
 import ./flight_lists { FlightList }
 import ./prices { Prices, price_of }
@@ -73,7 +72,6 @@ pub fn two_at_a_time(block: Block, prices: Prices) -> List<Int> {
     // One pass here stands for two passes of the plain loop.
     prove one_at_a_time.after(i + 1).ids == if first { ids + [block.first_id + i] } else { ids }
     if first | second {
-      hint.cold_path()
       if first { ids.push(block.first_id + i) }
       if second { ids.push(block.first_id + i + 1) }
     }
