@@ -11,3 +11,10 @@
 4. The screen, which takes costs two at a time, returns exactly the ids that a plain loop over one pairing at a time returns.
 5. A screen does screen: it only returns a pairing if rounding leaves room for a negative reduced cost.
 6. The storage and the largest rounding gap that a screen reports are those of the pairings in the pool.
+
+## Other rules
+- A reduced cost of exactly zero isn't negative, so such a pairing is discarded unless rounding lets it through.
+- A pairing may have no flights. It may also repeat a flight, whose dual then counts each time.
+- Adding the same pairing twice gives two ids.
+- An infinite cost is accepted. Plus infinity is stored as 65,504, which makes the largest gap infinite.
+- An empty pool reports no storage, and a largest gap of 0.
