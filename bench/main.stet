@@ -1,44 +1,84 @@
-// Times a pool of random pairings. Its arguments are the number of pairings and of flights.
+// Times a solver's run: it fills a pool, and then in each round screens it, reads back what the
+// screen returned, and adds a thousandth as many pairings again.
+//
+// It prints a digest of every answer, so that two builds can be compared, and logs the times.
 import pairings { Flight, Pool }
 import random
 
-const rounds = 10
+const rounds = 200
+
+data Load { pairing_count: Size, flight_count: u32, longest: Int = 14, spike: F64? = none }
 
 fn main() -> u8 {
-  [pairings_text, flights_text] = Env.args() else return usage()
-  pairing_count = pairings_text.to_int() else return usage()
-  flight_count = flights_text.to_int() else return usage()
-  if pairing_count < 0 or not (1 <= flight_count <= 0xffff_ffff) { return usage() }
-
-  var rng = random.new(1)
-  start = Clock.monotonic()
-  pool = random_pool(edit rng, pairing_count, u32(flight_count))
-  Console.print("added {pool.size.with_commas()} pairings in {(Clock.monotonic() - start).ms()} ms")
-  Console.print("{pool.storage_bytes().with_commas()} bytes, largest gap {pool.largest_gap}")
-
-  for _ in 0..rounds {
-    duals = List.filled_by(flight_count, _ => 1000.0 * rng.float())
-    before = Clock.monotonic()
-    found = pool.screen(duals).ids.size
-    Console.print("{found.with_commas()} ids in {(Clock.monotonic() - before).ms()} ms")
+  load = parse_load(Env.args().map(arg => arg.to_int() else -1)) else {
+    Log.line("usage: bench PAIRINGS FLIGHTS [LONGEST_PAIRING [ONE_FLIGHT'S_DUAL]]")
+    return 2
   }
+
+  var rng = random.new(1), pool = Pool.new(load.flight_count)
+  start = Clock.monotonic()
+  add_pairings(edit pool, edit rng, load.pairing_count, load.longest)
+  filling = Clock.monotonic() - start
+
+  var screening = 0s, reading = 0s, found = 0, digest: u64 = 0
+  for _ in 0..rounds {
+    duals = random_duals(edit rng, load)
+    before = Clock.monotonic()
+    ids = pool.screen(duals).ids
+    screened = Clock.monotonic()
+    digest = read_back(pool, ids, digest)
+    reading += Clock.monotonic() - screened
+    screening += screened - before
+    found += ids.size
+    add_pairings(edit pool, edit rng, load.pairing_count / 1000, load.longest)
+  }
+
+  Console.print("{found} ids, digest {digest}")
+  Console.print("{pool.storage_bytes()} bytes, largest gap {pool.largest_gap}")
+  Log.line(
+    "{(Clock.monotonic() - start).ms()} ms: fill {filling.ms()}, screen {screening.ms()}, read {reading.ms()}"
+  )
 
   0
 }
 
-// Each pairing has 2 to 14 flights, and costs about 1,000 for each.
-fn random_pool(edit rng: random.Rng, pairing_count: Int, flight_count: u32) -> Pool {
-  var pool = Pool.new(flight_count), flights = List<Flight>()
-  for _ in 0..pairing_count {
-    flights.clear()
-    for _ in 0..2 + rng.below(13) { flights.push(u32(rng.below(Int(flight_count)))) }
-    _ = pool.add(F64(flights.size) * (800.0 + 400.0 * rng.float()), flights)
+fn parse_load(numbers: [Int]) -> Load? {
+  if not (2 <= numbers.size <= 4) or numbers.any(number => number < 0) { return none }
+  load = Load {
+    pairing_count: try Size.of(numbers[0]),
+    flight_count: try u32.of(numbers[1]),
+    longest: numbers.get(2) else 14,
+    spike: numbers.get(3).map(dual => F64(dual)),
   }
 
-  pool
+  if load.flight_count >= 1 and 2 <= load.longest <= pairings.max_flights { load } else { none }
 }
 
-fn usage() -> u8 {
-  Log.line("usage: bench PAIRINGS FLIGHTS")
-  2
+// Each pairing has from 2 to `longest` flights, and costs 800 to 1,200 for each.
+fn add_pairings(edit pool: Pool, edit rng: random.Rng, count: Int, longest: Int) {
+  var flights = List<Flight>()
+  for _ in 0..count {
+    flights.clear()
+    for _ in 0..rng.between(2, longest) { flights.push(u32(rng.below(Int(pool.flight_count)))) }
+    _ = pool.add(F64(flights.size) * (800.0 + 400.0 * rng.float()), flights)
+  }
+}
+
+// Duals from -50 to 1,050 let about 3 pairings in 1,000 through.
+fn random_duals(edit rng: random.Rng, load: Load) -> List<F64> {
+  var duals = List.filled_by(Int(load.flight_count), _ => 1100.0 * rng.float() - 50.0)
+  if load.spike is some(dual) { duals[0] = dual }
+  duals
+}
+
+fn read_back(pool: Pool, ids: [Int], start: u64) -> u64 {
+  var digest = start
+  for id in ids {
+    flights = pool.flights(id) else panic("a screen only returns the pool's ids")
+    cost = pool.stored_cost(id) else panic("a screen only returns the pool's ids")
+    digest = digest *% 31 +% u64.wrap(id) +% cost.bits()
+    for flight in flights { digest = digest *% 31 +% u64(flight) }
+  }
+
+  digest
 }

@@ -1,8 +1,15 @@
 test "the benchmark's pool has the pairings that were asked for" {
-  var rng = random.new(1)
-  pool = random_pool(edit rng, 100, 50)
+  var rng = random.new(1), pool = Pool.new(50)
+  add_pairings(edit pool, edit rng, 100, 14)
   expect pool.size == 100
   for id in 0..100 {
     expect pool.flights(id) is some(flights) and 2 <= flights.size <= 14
   }
 }
+
+expect parse_load([100, 50]) == Load { pairing_count: 100, flight_count: 50 }
+
+expect parse_load([100, 50, 3, 9])
+  == Load { pairing_count: 100, flight_count: 50, longest: 3, spike: 9.0 }
+
+expect parse_load([100]) is none and parse_load([100, 0]) is none and parse_load([-1, 50]) is none
