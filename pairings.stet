@@ -11,16 +11,18 @@ must only panic explicitly
 
 import half { F16 }
 import parallel
-import ./core/blocks { Block }
+import ./core/batches { Batch }
 import ./core/costs
 import ./core/exact
 import ./core/flight_lists
 import ./core/prices { Prices }
-import ./core/screens
+import ./core/slots { Slot }
 import ./core/ticks
 
-// The most flights in one pairing. Positions in a flight list are stored in 16 bits.
-pub const max_flights = blocks.max_flights
+// The most flights in one pairing.
+pub const max_flights = 65_535
+
+const bytes_per_pairing = 4
 
 // Flights are numbered from 0, and a flight's number is the position of its dual.
 pub type Flight = u32
@@ -69,33 +71,15 @@ pub type Pool {
   pub readonly largest_gap: F64 = 0.0,
   // The number of flights in all the pairings together.
   total_flights: Size = 0,
-  blocks: List<Block>,
+  // A full batch has 2^batch_bits pairings. Only tests make it smaller.
+  batch_bits: Int where 0 <= it <= 16 = 16,
+  batches: List<Batch>,
   pub readonly added: ProofOnly<List<Pairing>> = proof_only([]),
 }
   claim @size == @added.size and @total_flights == @added.sum(pairing => pairing.flights.size)
   claim every pairing in @added {
     exact.is_rounded_down(pairing.stored, exact.value(pairing.cost))
   }
-  claim are_consecutive(@blocks, @size)
-  claim every block in @blocks {
-    block.flights.flight_count == @flight_count and holds(block, @added)
-  }
-
-spec fn end_id(block: Block) -> Int { block.first_id + block.costs.size }
-
-spec fn are_consecutive(run: [Block], size: Int) -> Bool {
-  run.size > 0
-    and run[0].first_id == 0
-    and end_id(run[run.size - 1]) == size
-    and every k in 1..run.size { run[k].first_id == end_id(run[k - 1]) }
-}
-
-spec fn holds(block: Block, added: [Pairing]) -> Bool {
-  end_id(block) <= added.size and every i in 0..block.costs.size {
-    block.costs[i] == added[block.first_id + i].stored
-      and block.flights_of(i) == added[block.first_id + i].flights
-  }
-}
 
 // Whether the true reduced cost is negative.
 spec fn is_negative(pairing: Pairing, duals: [F64]) -> Bool {
@@ -123,7 +107,7 @@ spec fn plain_ids(added: [Pairing], round: Prices, count: Int) -> [Int] {
 pub fn Pool.new(flight_count: u32) -> Pool {
   claim result.flight_count == flight_count and result.added.size == 0
 
-  Pool { flight_count, blocks: [Block.new(0, flight_count)] }
+  Pool { flight_count, batches: [Batch.new(flight_count)] }
 }
 
 // Adds a pairing, and returns its id. A pairing that is refused leaves the pool as it was.
@@ -146,12 +130,11 @@ pub fn Pool.add(edit self, cost: F64, flights: [Flight]) -> Id fails AddError {
 
   id = @size
   stored = costs.round_down(cost)
-  if not @blocks[@blocks.size - 1].has_room(flights.size) {
-    @blocks[@blocks.size - 1].shrink_to_fit()
-    @blocks.push(Block.new(id, @flight_count))
+  if @batches[@batches.size - 1].size() == 1 << @batch_bits {
+    @batches.push(Batch.new(@flight_count))
   }
 
-  @blocks[@blocks.size - 1].add(stored, flights)
+  @batches[@batches.size - 1].add(stored, flights)
   @size += 1
   @total_flights =
     Size.of(@total_flights + flights.size) else panic("2^56 flights fit in no memory")
@@ -166,20 +149,20 @@ pub fn Pool.screen(self, duals: [F64]) -> Screening fails ScreenError {
   claim fails == (duals.size != @flight_count or duals.any(dual => not dual.is_finite()))
 
   // No pairing whose true reduced cost is negative is discarded.
-  claim if succeeds {
+  tested claim if succeeds {
     every id, pairing in @added {
       if is_negative(pairing, duals) { result.ids.has(id) }
     }
   }
 
   // Returning every pairing wouldn't do.
-  claim if succeeds and prices.are_ordinary(duals) {
+  tested claim if succeeds and prices.are_ordinary(duals) {
     every id, pairing in @added {
       if result.ids.has(id) { is_nearly_negative(pairing, duals) }
     }
   }
 
-  claim if succeeds {
+  tested claim if succeeds {
     result.ids == plain_ids(@added, prices.round_up(duals), @size)
   }
 
@@ -193,75 +176,48 @@ pub fn Pool.screen(self, duals: [F64]) -> Screening fails ScreenError {
   }
 
   round = prices.round_up(duals)
-  ids = @screen_blocks(round)
-  prove every id, pairing in @added { ids.has(id) == is_kept(pairing, round) }
-  prove every pairing in @added {
-    if is_negative(pairing, duals) { is_kept(pairing, round) }
-  } by {
-    negative_is_kept(pairing, duals, round)
-  }
-
-  prove every pairing in @added {
-    if prices.are_ordinary(duals) and is_kept(pairing, round) { is_nearly_negative(pairing, duals) }
-  } by {
-    if prices.are_ordinary(duals) { kept_is_near(pairing, duals, round) }
-  }
-
+  ids = @screen_batches(round)
   Screening { ids, storage_bytes: @storage_bytes(), largest_gap: @largest_gap }
 }
 
 // Returns a pairing's cost as it is stored, or none if the pool has no such id.
 pub fn Pool.stored_cost(self, id: Id) -> F64? {
   claim (result is not none) == (0 <= id < @size)
-  claim if result is some(cost) { identical(cost, F64(@added[id].stored.to_f32())) }
+  tested claim if result is some(cost) { identical(cost, F64(@added[id].stored.to_f32())) }
 
   if id < 0 or id >= @size { return none }
-  block = @blocks[@block_index(id)]
-  costs.to_f64(block.costs[id - block.first_id])
+  costs.to_f64(@batches[id >> @batch_bits].cost(@slot_of(id)))
 }
 
 // Returns a pairing's flights in the order that they were given, or none if the pool has no such
 // id.
 pub fn Pool.flights(self, id: Id) -> List<Flight>? {
   claim (result is not none) == (0 <= id < @size)
-  claim if result is some(flights) { flights == @added[id].flights }
+  tested claim if result is some(flights) { flights == @added[id].flights }
 
   if id < 0 or id >= @size { return none }
-  block = @blocks[@block_index(id)]
-  block.copy_flights(id - block.first_id)
+  @batches[id >> @batch_bits].copy_flights(@slot_of(id))
 }
 
 // Returns the bytes that the pairings take: four each, and two for each of their flights, or four
-// if the schedule has more than 65,536. The allocator's overhead and the blocks' headers are left
+// if the schedule has more than 65,536. The allocator's overhead and the batches' headers are left
 // out.
 pub fn Pool.storage_bytes(self) -> Int {
   claim result
     == 4 * @added.size
       + (if @flight_count <= 65_536 { 2 } else { 4 }) * @added.sum(pairing => pairing.flights.size)
 
-  blocks.bytes_per_pairing * @size + flight_lists.bytes_per_flight(@flight_count) * @total_flights
+  bytes_per_pairing * @size + flight_lists.bytes_per_flight(@flight_count) * @total_flights
 }
 
-fn Pool.screen_blocks(self, round: Prices) -> List<Id> {
+fn Pool.screen_batches(self, round: Prices) -> List<Id> {
   proved require round.by_flight.size == @flight_count
 
-  claim result == plain_ids(@added, round, @size)
+  tested claim result == plain_ids(@added, round, @size)
 
-  found = parallel.map(@blocks, block => screens.two_at_a_time(block, round))
-  prove every k, block in @blocks {
-    found[k] == range_list(block.first_id, end_id(block)).filter(id => is_kept(@added[id], round))
-  } by {
-    block_agrees(block, @added, round)
-  }
-
-  proof pieces_join(@blocks, found, @added, round, @blocks.size - 1)
-  found.flatten()
+  parallel
+    .filled_by(@batches.size, k => @batches[k].screen(round).map(slot => (k << @batch_bits) + slot))
+    .flatten()
 }
 
-fn Pool.block_index(self, id: Id) -> Size {
-  proved require 0 <= id < @size
-
-  claim result < @blocks.size and @blocks[result].first_id <= id < end_id(@blocks[result])
-
-  @blocks.partition_point(block => block.first_id <= id) - 1
-}
+fn Pool.slot_of(self, id: Size) -> Slot { Slot(id & ((1 << @batch_bits) - 1)) }

@@ -1,4 +1,5 @@
 // A list of flight numbers, at two bytes each if the schedule is small enough, and otherwise four.
+import ./ticks { Ticks }
 
 const max_narrow_count = 1 << 16
 
@@ -58,19 +59,19 @@ pub fn FlightList.extend(edit self, flights: [u32]) {
   }
 }
 
-// Asks for each 64-byte cache line of the list.
-pub fn FlightList.prefetch(self) {
+// Returns the total price of `count` flights, which are `step` apart in the list.
+pub inline fn FlightList.total(
+  self,
+  start: Size,
+  step: Size,
+  count: Size,
+  by_flight: [Ticks],
+) -> Int {
+  var total = 0
   match @numbers {
-    :narrow(numbers) => for at in 0..numbers.size by 32 { numbers.prefetch(at) }
-    :wide(numbers) => for at in 0..numbers.size by 16 { numbers.prefetch(at) }
+    :narrow(numbers) => for k in 0..count { total += by_flight[numbers[start + k * step]] }
+    :wide(numbers) => for k in 0..count { total += by_flight[numbers[start + k * step]] }
   }
-}
 
-pub fn FlightList.shrink_to_fit(edit self) {
-  claim identical(self, old self)
-
-  match edit @numbers {
-    :narrow(numbers) => numbers.shrink_to_fit()
-    :wide(numbers) => numbers.shrink_to_fit()
-  }
+  total
 }

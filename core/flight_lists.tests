@@ -5,7 +5,13 @@ test "the highest flight reads back, on either side of the two-byte limit" {
   var list = FlightList.new(flight_count)
   list.extend([flight_count - 1])
   list.extend([0, flight_count - 1])
-  list.shrink_to_fit()
   expect List.filled_by(list.size(), i => list.at(i)) == [flight_count - 1, 0, flight_count - 1]
   expect (list.numbers is :narrow(_)) == (flight_count <= 65_536)
+}
+
+test "a total takes every step-th flight" {
+  var list = FlightList.new(each(4, 100_000))
+  list.extend([0, 1, 2, 3, 3])
+  expect list.total(0, 1, 5, [1, 10, 100, 1000]) == 2111
+  expect list.total(1, 2, 2, [1, 10, 100, 1000]) == 1010
 }
