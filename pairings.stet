@@ -11,6 +11,7 @@ must only panic explicitly
 
 import half { F16 }
 import parallel
+import ./core/archives { Archive }
 import ./core/batches { Batch }
 import ./core/costs
 import ./core/exact
@@ -71,9 +72,9 @@ pub type Pool {
   pub readonly largest_gap: F64 = 0.0,
   // The number of flights in all the pairings together.
   total_flights: Size = 0,
-  // A full batch has 2^batch_bits pairings. Only tests make it smaller.
-  batch_bits: Int where 0 <= it <= 16 = 16,
-  batches: List<Batch>,
+  archive: Archive,
+  // The newest pairings, which move to the archive once they fill a segment.
+  batch: Batch,
   pub readonly added: ProofOnly<List<Pairing>> = proof_only([]),
 }
   claim @size == @added.size and @total_flights == @added.sum(pairing => pairing.flights.size)
@@ -107,7 +108,7 @@ spec fn plain_ids(added: [Pairing], round: Prices, count: Int) -> [Int] {
 pub fn Pool.new(flight_count: u32) -> Pool {
   claim result.flight_count == flight_count and result.added.size == 0
 
-  Pool { flight_count, batches: [Batch.new(flight_count)] }
+  Pool { flight_count, archive: Archive.new(flight_count, 16), batch: Batch.new(flight_count) }
 }
 
 // Adds a pairing, and returns its id. A pairing that is refused leaves the pool as it was.
@@ -130,11 +131,12 @@ pub fn Pool.add(edit self, cost: F64, flights: [Flight]) -> Id fails AddError {
 
   id = @size
   stored = costs.round_down(cost)
-  if @batches[@batches.size - 1].size() == 1 << @batch_bits {
-    @batches.push(Batch.new(@flight_count))
+  @batch.add(stored, flights)
+  if @batch.size() == 1 << @archive.bits {
+    @archive.add(@batch)
+    @batch.clear()
   }
 
-  @batches[@batches.size - 1].add(stored, flights)
   @size += 1
   @total_flights =
     Size.of(@total_flights + flights.size) else panic("2^56 flights fit in no memory")
@@ -176,7 +178,7 @@ pub fn Pool.screen(self, duals: [F64]) -> Screening fails ScreenError {
   }
 
   round = prices.round_up(duals)
-  ids = @screen_batches(round)
+  ids = @kept_ids(round)
   Screening { ids, storage_bytes: @storage_bytes(), largest_gap: @largest_gap }
 }
 
@@ -186,7 +188,7 @@ pub fn Pool.stored_cost(self, id: Id) -> F64? {
   tested claim if result is some(cost) { identical(cost, F64(@added[id].stored.to_f32())) }
 
   if id < 0 or id >= @size { return none }
-  costs.to_f64(@batches[id >> @batch_bits].cost(@slot_of(id)))
+  costs.to_f64(if id < @archive.size() { @archive.cost(id) } else { @batch.cost(@slot_of(id)) })
 }
 
 // Returns a pairing's flights in the order that they were given, or none if the pool has no such
@@ -196,7 +198,7 @@ pub fn Pool.flights(self, id: Id) -> List<Flight>? {
   tested claim if result is some(flights) { flights == @added[id].flights }
 
   if id < 0 or id >= @size { return none }
-  @batches[id >> @batch_bits].copy_flights(@slot_of(id))
+  if id < @archive.size() { @archive.copy_flights(id) } else { @batch.copy_flights(@slot_of(id)) }
 }
 
 // Returns the bytes that the pairings take: four each, and two for each of their flights, or four
@@ -210,14 +212,18 @@ pub fn Pool.storage_bytes(self) -> Int {
   bytes_per_pairing * @size + flight_lists.bytes_per_flight(@flight_count) * @total_flights
 }
 
-fn Pool.screen_batches(self, round: Prices) -> List<Id> {
+fn Pool.kept_ids(self, round: Prices) -> List<Id> {
   proved require round.by_flight.size == @flight_count
 
   tested claim result == plain_ids(@added, round, @size)
 
+  count = @archive.segment_count()
   parallel
-    .filled_by(@batches.size, k => @batches[k].screen(round).map(slot => (k << @batch_bits) + slot))
+    .filled_by(count + 1, k => {
+      kept = if k < count { @archive.screen(k, round) } else { @batch.screen(round) }
+      kept.map(slot => (k << @archive.bits) + slot)
+    })
     .flatten()
 }
 
-fn Pool.slot_of(self, id: Size) -> Slot { Slot(id & ((1 << @batch_bits) - 1)) }
+fn Pool.slot_of(self, id: Size) -> Slot { Slot(id - @archive.size()) }

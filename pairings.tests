@@ -27,13 +27,14 @@ test "a pairing that is refused changes nothing" {
   expect pool.add(1.0, [9]) == 0
 }
 
-test "ids keep their pairings as the pool grows over many batches" {
-  var pool = Pool { ..Pool.new(each(70, 100_000)), batch_bits: 9 }
+test "ids keep their pairings as the pool grows over many segments" {
+  flight_count: u32 = each(70, 100_000)
+  var pool = Pool { ..Pool.new(flight_count), archive: Archive.new(flight_count, 9) }
   lengths = List.filled_by(3000, id => if id % 1500 == 0 { max_flights } else { id % 13 })
   routes = List.filled_by(3000, id => List.filled_by(lengths[id], k => u32((id + k) % 70)))
   for id, route in routes { expect pool.add(F64(id % 2048), route) == id }
 
-  expect pool.batches.size > 5
+  expect pool.archive.segment_count() == 5 and pool.batch.size() > 0
   for id, route in routes {
     expect pool.flights(id) == route and pool.stored_cost(id) == F64(id % 2048)
   }

@@ -43,6 +43,18 @@ inline fn Batch.group_of(edit self, length: Length) -> u16 {
   group
 }
 
+// The next batch probably has much the same lengths, so the groups that were used keep their
+// memory.
+pub fn Batch.clear(edit self) {
+  @places.clear()
+  @groups.retain(rows => not rows.slots.is_empty())
+  @group_by_length.fill(none)
+  for group, edit rows in @groups {
+    rows.clear()
+    @group_by_length[rows.length] = u16(group)
+  }
+}
+
 pub fn Batch.cost(self, slot: Slot) -> F16 {
   place = @places[slot]
   @groups[place.group].costs[place.row]

@@ -28,6 +28,11 @@ pub fn gap(cost: F64, stored: F16) -> F64 {
 
 pub fn to_f64(stored: F16) -> F64 { F64(stored.to_f32()) }
 
+// Returns a number that sorts as the cost does.
+pub inline fn sort_key(stored: F16) -> u16 {
+  if stored.bits() >= sign_bit { ~stored.bits() } else { stored.bits() + sign_bit }
+}
+
 pub inline fn is_minus_infinity(stored: F16) -> Bool { stored.bits() == minus_infinity_bits }
 
 // Returns a finite half's exact value, in ticks of the finest scale.

@@ -43,3 +43,9 @@ test "every finite half's ticks are the value that std gives it" {
     if to_f64(cost).is_finite() { expect F64(to_ticks(cost)) == to_f64(cost) * 16_777_216.0 }
   }
 }
+
+test "a lower cost has a lower sort key" (first: F64, second: F64) {
+  if stored(first) < stored(second) {
+    expect sort_key(round_down(first)) < sort_key(round_down(second))
+  }
+}

@@ -75,3 +75,53 @@ pub inline fn FlightList.total(
 
   total
 }
+
+pub fn FlightList.clear(edit self) {
+  match edit @numbers {
+    :narrow(numbers) => numbers.clear()
+    :wide(numbers) => numbers.clear()
+  }
+}
+
+pub fn FlightList.append(edit self, more: FlightList) {
+  require more.flight_count == @flight_count
+
+  match edit @numbers {
+    :narrow(numbers) if more.numbers is :narrow(others) => numbers.extend(others)
+    :wide(numbers) if more.numbers is :wide(others) => numbers.extend(others)
+    else => panic("a schedule's lists all have the same width")
+  }
+}
+
+// Repeats the last flight until the list's size is a multiple of `step`.
+pub fn FlightList.pad_to_multiple(edit self, step: Size) {
+  require step > 0
+
+  while @size() % step != 0 { @extend([@at(@size() - 1)]) }
+}
+
+// Takes the list as rows of `length` flights, and returns the rows in the given order, with each
+// `height` of them stored a column at a time.
+pub fn FlightList.transposed(self, length: u16, order: [u16], height: u8) -> FlightList {
+  require height > 0
+
+  numbers: Numbers = match @numbers {
+    :narrow(numbers) => :narrow(transpose(numbers, length, order, height))
+    :wide(numbers) => :wide(transpose(numbers, length, order, height))
+  }
+
+  FlightList { flight_count: @flight_count, numbers }
+}
+
+inline fn transpose<T: Plain>(items: [T], length: Size, order: [u16], height: Size) -> List<T> {
+  var out = copy items
+  for first in 0..order.size by height {
+    rows = order[first..min(first + height, order.size)]
+    edit tile = out[first * length..(first + rows.size) * length]
+    for lane, row in rows {
+      for k, item in items[row * length..(row + 1) * length] { tile[k * rows.size + lane] = item }
+    }
+  }
+
+  out
+}

@@ -30,6 +30,12 @@ pub fn Rows.add(edit self, slot: Slot, cost: F16, flights: [u32]) {
   @flights.extend(flights)
 }
 
+pub fn Rows.clear(edit self) {
+  @slots.clear()
+  @costs.clear()
+  @flights.clear()
+}
+
 pub fn Rows.copy_flights(self, row: Slot) -> List<u32> {
   List.filled_by(@length, k => @flights.at(row * @length + k))
 }

@@ -1,0 +1,97 @@
+import random
+import ./costs as halves
+import ./prices as duals
+
+const bits = 9
+
+// A round's duals are from `low` to `low + spread`, times `size`, apart from one outlier.
+data Market {
+  size: F64 = 1000.0,
+  low: F64 = 0.0,
+  spread: F64 = 1.0,
+  outlier: F64? = none,
+  shortest: Int = 0,
+  longest: Int = 4,
+}
+
+fn Market.duals(self, edit rng: random.Rng) -> List<F64> {
+  var all = List.filled_by(50, _ => @size * (@low + @spread * rng.float()))
+  if @outlier is some(dual) { all[0] = dual }
+  all
+}
+
+// A third of the costs tie with their flights' duals, or only just miss them.
+fn Market.batch(self, edit rng: random.Rng, flight_count: u32, near: [F64]) -> Batch {
+  var batch = Batch.new(flight_count)
+  for _ in 0..1 << bits {
+    flights = List.filled_by(rng.between(@shortest, @longest), _ => u32(rng.below(near.size)))
+    cost = if rng.below(3) == 0 {
+      flights.sum(flight => near[flight]) * (1.0 + 0.001 * rng.float())
+    } else {
+      F64(flights.size) * @size * (@low + @spread * (0.5 + 0.7 * rng.float()))
+    }
+
+    batch.add(halves.round_down(cost), flights)
+  }
+
+  batch
+}
+
+// A batch prices every flight of every pairing, so it is the plain version of a segment.
+fn expect_agreement(market: Market, seed: Int, flight_count: u32 = 50) {
+  var rng = random.new(seed), archive = Archive.new(flight_count, bits)
+  near = market.duals(edit rng)
+  both = List.filled_by(2, _ => market.batch(edit rng, flight_count, near))
+  for batch in both { archive.add(batch) }
+
+  for round in [near, market.duals(edit rng)] {
+    prices = duals.round_up(round + List.filled(flight_count - round.size, 0.0))
+    for k, batch in both { expect archive.screen(k, prices) == batch.screen(prices) }
+  }
+
+  for id in 0..archive.size() {
+    (batch, slot) = (both[id >> bits], Slot(id % (1 << bits)))
+    expect archive.cost(id).bits() == batch.cost(slot).bits()
+    expect archive.copy_flights(id) == batch.copy_flights(slot)
+  }
+}
+
+test "a segment agrees with its batch, in every kind of market" {
+  market = each(
+    Market {},
+    Market { shortest: 14, longest: 14 },
+    Market { shortest: 100, longest: 101, size: 10.0 },
+    Market { longest: 60 },
+    Market { low: -0.5 },
+    Market { low: -2.0 },
+    Market { low: 1.0, spread: 0.0 },
+    Market { size: 0.0 },
+    Market { size: 1e-7 },
+    Market { size: 1e5, low: -0.5 },
+    Market { outlier: each(3000.0, 1e6, 1e12, 1e300, -1e6, -1e300) },
+  )
+
+  expect_agreement(market, 1)
+}
+
+test "a segment of four-byte flights agrees with its batch" {
+  expect_agreement(Market {}, 1, 65_537)
+}
+
+test "a segment agrees with its batch, in generated markets" (
+  seed: Int,
+  size: i8,
+  low: i8,
+  outlier: i8?,
+  shortest: u8,
+) {
+  market = Market {
+    size: F64(1).ldexp(Int(size) / 4),
+    low: F64(low) / 64.0,
+    outlier: outlier.map(power => F64(power).ldexp(Int(power).abs() / 3)),
+    shortest: shortest % 8,
+    longest: shortest % 8 + 2,
+  }
+
+  expect_agreement(market, seed)
+}
