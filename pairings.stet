@@ -218,9 +218,12 @@ fn Pool.kept_ids(self, round: Prices) -> List<Id> {
   tested claim result == plain_ids(@added, round, @size)
 
   count = @archive.segment_count()
+  if count == 0 { return @batch.screen(round).map(slot => Int(slot)) }
+
+  sieve = @archive.sieve(round)
   parallel
     .filled_by(count + 1, k => {
-      kept = if k < count { @archive.screen(k, round) } else { @batch.screen(round) }
+      kept = if k < count { @archive.screen(k, sieve) } else { @batch.screen(round) }
       kept.map(slot => (k << @archive.bits) + slot)
     })
     .flatten()

@@ -5,9 +5,11 @@
 import half { F16 }
 import parallel
 import ./batches { Batch }
+import ./costs
 import ./flight_lists { FlightList }
 import ./prices { Prices }
 import ./screens
+import ./sieves { Sieve }
 import ./slots { Slot }
 import ./tiles { Run, lanes }
 
@@ -30,6 +32,9 @@ pub type Archive {
   // These are by segment and rank.
   slots: List<Slot> = [],
   flights: FlightList,
+  // The sum of the tiles' finite floors, without their signs, and the number of tiles.
+  floor_total: F64 = 0.0,
+  tile_count: Size = 0,
 }
 
 pub fn Archive.new(flight_count: u32, bits: Int) -> Archive {
@@ -66,6 +71,11 @@ pub fn Archive.add(edit self, batch: Batch) {
     }
   }
 
+  for floor in segment.floors {
+    if not costs.is_minus_infinity(floor) { @floor_total += costs.to_f64(floor).abs() }
+  }
+
+  @tile_count += segment.floors.size
   segment.floors.shrink_to_fit()
   @segments.push(segment)
 }
@@ -81,23 +91,40 @@ pub fn Archive.copy_flights(self, id: Size) -> List<u32> {
   List.filled_by(run.length, i => @flights.at(start + i * step))
 }
 
+pub fn Archive.sieve(self, prices: read Prices) -> Sieve {
+  usual_length = min(@flights.size() / max(@size(), 1) + 1, 65_535)
+  Sieve.new(prices, @floor_total / F64(max(@tile_count, 1)), usual_length)
+}
+
 // Returns the slots that a screen keeps in one segment, in rising order.
-pub fn Archive.screen(self, index: Size, prices: Prices) -> List<Slot> {
+pub fn Archive.screen(self, index: Size, sieve: Sieve) -> List<Slot> {
   segment = @segments[index]
   first_id = index << @bits
-  var candidates = List<Slot>(), totals = List<Int>(), first_tile = 0
-  highest = prices.by_flight.max() else 0
-  for k, run in segment.runs {
+  for i in 0..segment.floors.size by 32 { segment.floors.prefetch(i) }
+
+  var in_reach = List<[F16]>(), first_tile = 0
+  for run in segment.runs {
     floors = segment.floors[first_tile..first_tile + run.tile_count()]
+    in_reach.push(floors[..sieve.tiles_in_reach(run, floors)])
     first_tile += floors.size
-    in_reach = floors.partition_point(floor => prices.is_below(floor, run.length * highest))
-    for i in 0..min(in_reach * lanes, run.count) {
-      (start, step) = run.locate(Slot(i))
-      candidates.push(@slots[first_id + segment.first_ranks[k] + i])
-      totals.push(@flights.total(start, step, run.length, prices.by_flight))
-    }
   }
 
-  costs = candidates.map(slot => @entries[first_id + slot].cost)
-  slots.in_order(screens.two_at_a_time(candidates, costs, totals, prices))
+  var ranks = List<Size>(), totals = List<Int>()
+  for k, run in segment.runs {
+    if k + 1 < segment.runs.size {
+      sieves.prefetch(@flights, segment.runs[k + 1], in_reach[k + 1].size)
+    }
+
+    sieve.sift(@flights, run, in_reach[k], i => {
+      rank = first_id + segment.first_ranks[k] + i
+      @slots.prefetch(rank)
+      ranks.push(rank)
+      (start, step) = run.locate(i)
+      totals.push(@flights.total(start, step, run.length, sieve.prices.by_flight))
+    })
+  }
+
+  candidates = ranks.map(rank => @slots[rank])
+  stored = candidates.map(slot => @entries[first_id + slot].cost)
+  slots.in_order(screens.two_at_a_time(candidates, stored, totals, sieve.prices))
 }

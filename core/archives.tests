@@ -1,5 +1,4 @@
 import random
-import ./costs as halves
 import ./prices as duals
 
 const bits = 9
@@ -31,7 +30,7 @@ fn Market.batch(self, edit rng: random.Rng, flight_count: u32, near: [F64]) -> B
       F64(flights.size) * @size * (@low + @spread * (0.5 + 0.7 * rng.float()))
     }
 
-    batch.add(halves.round_down(cost), flights)
+    batch.add(costs.round_down(cost), flights)
   }
 
   batch
@@ -46,7 +45,8 @@ fn expect_agreement(market: Market, seed: Int, flight_count: u32 = 50) {
 
   for round in [near, market.duals(edit rng)] {
     prices = duals.round_up(round + List.filled(flight_count - round.size, 0.0))
-    for k, batch in both { expect archive.screen(k, prices) == batch.screen(prices) }
+    sieve = archive.sieve(prices)
+    for k, batch in both { expect archive.screen(k, sieve) == batch.screen(prices) }
   }
 
   for id in 0..archive.size() {

@@ -76,6 +76,30 @@ pub inline fn FlightList.total(
   total
 }
 
+// Returns the table's items for the n flights from `start`.
+pub inline fn FlightList.look_up<n>(self, start: Size, table: [u16]) -> [u16; n] {
+  var items = [u16(0); n]
+  match @numbers {
+    :narrow(numbers) => {
+      (row, narrow_table) = (numbers[start..start + n], table[..max_narrow_count])
+      for k in 0..n { items[k] = narrow_table[row[k]] }
+    }
+    :wide(numbers) => {
+      row = numbers[start..start + n]
+      for k in 0..n { items[k] = table[row[k]] }
+    }
+  }
+
+  items
+}
+
+pub inline fn FlightList.prefetch(self, index: Int) {
+  match @numbers {
+    :narrow(numbers) => numbers.prefetch(index)
+    :wide(numbers) => numbers.prefetch(index)
+  }
+}
+
 pub fn FlightList.clear(edit self) {
   match edit @numbers {
     :narrow(numbers) => numbers.clear()

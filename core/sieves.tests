@@ -1,0 +1,52 @@
+import ./prices as duals
+import ./rows { Rows }
+
+// Returns the pairings that pass, of one tile in which pairing i takes flight i at every turn.
+fn passing(all_duals: [F64], length: Length, cost: F64, usual_cost: F64) -> List<Slot> {
+  var rows = Rows.new(length, lanes)
+  for i in 0..lanes {
+    rows.add(Slot(i), costs.round_down(cost), List.filled(length, u32(i)))
+  }
+
+  prices = duals.round_up(all_duals)
+  sieve = Sieve.new(prices, usual_cost, length)
+  run = Run { length, count: lanes, start: 0 }
+  floors = [rows.costs[0]]
+  var passed = List<Slot>()
+  sieve.sift(
+    tiles.arrange(rows).flights,
+    run,
+    floors[..sieve.tiles_in_reach(run, floors)],
+    i => passed.push(i),
+  )
+
+  passed
+}
+
+fn rising() -> List<F64> { List.filled_by(lanes, i => 32.0 * F64(i)) }
+
+test "any number of lanes can pass, and the others are ruled out" {
+  length = each(1, 2, 14)
+  for first in 0..=lanes {
+    expect passing(rising(), length, F64(length) * (32.0 * F64(first) - 16.0), 500.0 * F64(length))
+      == List.filled_by(lanes - first, i => Slot(first + i))
+  }
+}
+
+test "a pairing passes if its duals are only a hair above its cost" {
+  expect passing(List.filled(lanes, 1000.000001), 3, 3000.0, 3000.0).size == lanes
+}
+
+test "an outlying dual doesn't let the other flights' pairings through" {
+  var all = rising()
+  (all[0], all[31]) = (each(1e4, 1e9), each(-1e4, -1e300))
+  expect passing(all, 3, 2800.0, 2800.0) == [0, 30]
+}
+
+test "a cost far above the usual one passes if its duals reach it" {
+  expect passing(rising(), 60, 58_000.0, 1.0).has(31)
+}
+
+test "a cost of minus infinity always passes" {
+  expect passing(List.filled(lanes, -1e6), 2, -1e9, 1000.0).size == lanes
+}
