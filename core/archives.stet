@@ -1,5 +1,5 @@
 // The pool's full batches, laid out for screening. Each becomes a segment, with a run for each
-// length. A pairing's rank is its position in its segment, counting through the runs in order.
+// length.
 //
 // The segments share three long lists, since only a long list is given huge pages.
 import half { F16 }
@@ -8,6 +8,7 @@ import ./batches { Batch }
 import ./costs
 import ./flight_lists { FlightList }
 import ./prices { Prices }
+import ./rows { Rows }
 import ./screens
 import ./sieves { Sieve }
 import ./slots { Slot }
@@ -17,10 +18,14 @@ import ./tiles { Run, lanes }
 data Entry { cost: F16, rank: Slot }
 
 data Segment {
+  // The shortest is first, so a search for a pairing's run takes no more steps than it has flights.
   runs: List<Run> = [],
-  first_ranks: List<Slot> = [],
   // The lowest cost in each tile, for one run after another.
   floors: List<F16> = [],
+}
+
+inline fn Segment.run_of(self, rank: Slot) -> Run {
+  @runs.first_where(run => rank < run.end_rank) else panic("a segment's runs cover all its ranks")
 }
 
 pub type Archive {
@@ -54,14 +59,23 @@ pub fn Archive.add(edit self, batch: Batch) {
   @entries.grow_by(batch.size(), Entry { cost: F16.from_bits(0), rank: 0 })
   edit entries = @entries[first_id..]
   var segment = Segment {}
-  for group, arranged in parallel.map(batch.groups, rows => tiles.arrange(rows)) {
-    count = arranged.slots.size
-    if count == 0 { continue }
+  var groups = List<read Rows>()
+  for rows in batch.groups {
+    if not rows.slots.is_empty() { groups.push(rows) }
+  }
 
-    first_rank = @slots.size - first_id
+  groups.sort_by(rows => rows.length)
+  for group, arranged in parallel.map(groups, rows => tiles.arrange(rows)) {
+    count = arranged.slots.size
+    first_rank = Slot(@slots.size - first_id)
     @flights.pad_to_multiple(lanes)
-    segment.runs.push(Run { length: batch.groups[group].length, count, start: @flights.size() })
-    segment.first_ranks.push(Slot(first_rank))
+    segment.runs.push(Run {
+      length: groups[group].length,
+      first_rank,
+      end_rank: first_rank + count,
+      start: @flights.size(),
+    })
+
     for i in 0..count by lanes { segment.floors.push(arranged.costs[i]) }
 
     @flights.append(arranged.flights)
@@ -83,11 +97,9 @@ pub fn Archive.add(edit self, batch: Batch) {
 pub fn Archive.cost(self, id: Size) -> F16 { @entries[id].cost }
 
 pub fn Archive.copy_flights(self, id: Size) -> List<u32> {
-  segment = @segments[id >> @bits]
   rank = @entries[id].rank
-  k = segment.first_ranks.partition_point(first => first <= rank) - 1
-  run = segment.runs[k]
-  (start, step) = run.locate(rank - segment.first_ranks[k])
+  run = @segments[id >> @bits].run_of(rank)
+  (start, step) = run.locate(rank)
   List.filled_by(run.length, i => @flights.at(start + i * step))
 }
 
@@ -102,29 +114,15 @@ pub fn Archive.screen(self, index: Size, sieve: Sieve) -> List<Slot> {
   first_id = index << @bits
   for i in 0..segment.floors.size by 32 { segment.floors.prefetch(i) }
 
-  var in_reach = List<[F16]>(), first_tile = 0
-  for run in segment.runs {
-    floors = segment.floors[first_tile..first_tile + run.tile_count()]
-    in_reach.push(floors[..sieve.tiles_in_reach(run, floors)])
-    first_tile += floors.size
-  }
+  ranks = sieve.sift(@flights, segment.runs, segment.floors)
+  for rank in ranks { @slots.prefetch(first_id + rank) }
+  totals = ranks.map(rank => {
+    run = segment.run_of(rank)
+    (start, step) = run.locate(rank)
+    @flights.total(start, step, run.length, sieve.prices.by_flight)
+  })
 
-  var ranks = List<Size>(), totals = List<Int>()
-  for k, run in segment.runs {
-    if k + 1 < segment.runs.size {
-      sieves.prefetch(@flights, segment.runs[k + 1], in_reach[k + 1].size)
-    }
-
-    sieve.sift(@flights, run, in_reach[k], i => {
-      rank = first_id + segment.first_ranks[k] + i
-      @slots.prefetch(rank)
-      ranks.push(rank)
-      (start, step) = run.locate(i)
-      totals.push(@flights.total(start, step, run.length, sieve.prices.by_flight))
-    })
-  }
-
-  candidates = ranks.map(rank => @slots[rank])
+  candidates = ranks.map(rank => @slots[first_id + rank])
   stored = candidates.map(slot => @entries[first_id + slot].cost)
   slots.in_order(screens.two_at_a_time(candidates, stored, totals, sieve.prices))
 }

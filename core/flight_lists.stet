@@ -93,10 +93,11 @@ pub inline fn FlightList.look_up<n>(self, start: Size, table: [u16]) -> [u16; n]
   items
 }
 
-pub inline fn FlightList.prefetch(self, index: Int) {
+// Asks for each 64-byte cache line of `count` flights.
+pub inline fn FlightList.prefetch(self, start: Int, count: Size) {
   match @numbers {
-    :narrow(numbers) => numbers.prefetch(index)
-    :wide(numbers) => numbers.prefetch(index)
+    :narrow(numbers) => for at in start..start + count by 32 { numbers.prefetch(at) }
+    :wide(numbers) => for at in start..start + count by 16 { numbers.prefetch(at) }
   }
 }
 

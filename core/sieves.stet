@@ -14,20 +14,26 @@ import ./slots { Slot }
 import ./ticks
 import ./tiles { Run, lanes }
 
+// A survivor has 8 bits to count its flights in. Longer pairings are only ruled out by their costs.
+const max_length = 255
+
 // The rest of these constants only affect speed.
 
 // The steps are sized so that a need of this many times the usual one still fits in 16 bits.
 const headroom = 8
 
-// Whole tiles are priced until the average pairing is this many standard deviations past being
+// A whole tile is priced until its average pairing is this many standard deviations past being
 // dropped, which leaves about a tenth of them to be followed one at a time.
 const margin = 1.0
 
 // How many tiles ahead to prefetch.
-const lookahead = 8
+const lookahead = 10
 
 // This many of a tile's lanes are copied out whether or not they survived, which saves a branch.
 const eager_lanes = 6
+
+// Survivors are followed once there are this many.
+const follow_at = 64
 
 pub type Sieve {
   pub readonly prices: read Prices,
@@ -37,8 +43,8 @@ pub type Sieve {
   // It has room for any two-byte flight, so that looking one up needs no test.
   levels: List<u16>,
   top: u16,
-  mean: F64,
-  deviation: F64,
+  // Item k is a total that k flights' levels seldom exceed.
+  likely_most: List<Int>,
 }
 
 // The usual cost, without its sign, and the usual length only affect how much is ruled out.
@@ -48,19 +54,26 @@ pub fn Sieve.new(prices: read Prices, usual_cost: F64, usual_length: Length) -> 
   shift = max(u64(headroom * cost - headroom * usual_length * base).bit_width() - 16, 0)
 
   var levels = List.filled(max(prices.by_flight.size, 1 << 16), u16(0))
-  var top: u16 = 0, sum = 0.0, squares = 0.0
   for flight, price in prices.by_flight {
-    level = u16((-((base - price) >> shift)).clamp(0, 65_535))
-    levels[flight] = level
-    top = max(top, level)
-    sum += F64(level)
-    squares += F64(level) * F64(level)
+    levels[flight] = u16((-((base - price) >> shift)).clamp(0, 65_535))
+  }
+
+  top = levels[..prices.by_flight.size].max() else 0
+  var sum = 0, squares = 0
+  for level in levels[..prices.by_flight.size] {
+    sum += level
+    squares += Int(level) * level
   }
 
   count = F64(max(prices.by_flight.size, 1))
-  mean = sum / count
-  deviation = max(squares / count - mean * mean, 0.0).sqrt()
-  Sieve { prices, base, shift, levels, top, mean, deviation }
+  mean = F64(sum) / count
+  variance = max(F64(squares) / count - mean * mean, 0.0)
+  likely_most = List.filled_by(
+    max_length,
+    k => (F64(k) * mean + margin * (F64(k) * variance).sqrt()).to_int_clamped(0, 65_536),
+  )
+
+  Sieve { prices, base, shift, levels, top, likely_most }
 }
 
 inline fn Sieve.need(self, length: Length, cost: F16) -> u16 {
@@ -72,135 +85,155 @@ inline fn Sieve.need(self, length: Length, cost: F16) -> u16 {
 // Returns the most that `count` flights can take from a need.
 inline fn Sieve.most(self, count: Length) -> u16 { u16(min(count * @top, 65_535)) }
 
-// Returns how many of a run's tiles have a floor that the top level could meet.
-pub fn Sieve.tiles_in_reach(self, run: Run, floors: [F16]) -> Size {
-  floors.partition_point(floor => @need(run.length, floor) <= @most(run.length))
-}
+// Returns the ranks of a segment's pairings that aren't ruled out, in no particular order. `floors`
+// has the lowest cost in each tile, for one run after another.
+pub fn Sieve.sift(self, flights: FlightList, runs: [Run], floors: [F16]) -> List<Slot> {
+  start = runs[0].start
+  var jobs = List<Job>(), passed = List<Slot>(), first_tile = 0
+  jobs.reserve_exact(floors.size)
+  for run in runs {
+    all = floors[first_tile..first_tile + run.tile_count()]
+    first_tile += all.size
+    in_reach = all.partition_point(floor => @need(run.length, floor) <= @most(run.length))
+    sifted = if 1 <= run.length <= max_length { min(run.count() / lanes, in_reach) } else { 0 }
+    if sifted > 0 {
+      @plan(run.length, run.start - start, all[..sifted], edit jobs)
+    }
 
-// Returns the lowest need at which pricing a tile's first `depth` flights should drop most of it.
-inline fn Sieve.settled_need(self, length: Length, depth: Length) -> Int {
-  if depth == length { return 0 }
-  taken = F64(depth) * @mean + margin * F64(depth).sqrt() * @deviation
-  (length - depth) * @top + taken.to_int_clamped(0, 65_536)
-}
-
-// Starts to load what `sift` reads first.
-pub fn prefetch(flights: FlightList, run: Run, tile_count: Size) {
-  for tile in max(tile_count - lookahead, 0)..tile_count {
-    start = run.start + tile * lanes * run.length
-    flights.prefetch(start)
-    flights.prefetch(start + lanes)
-  }
-}
-
-// Calls `keep` with each pairing that isn't ruled out, in the run's first tiles. `floors` has the
-// lowest cost in each of those.
-pub fn Sieve.sift(self, flights: FlightList, run: Run, floors: [F16], keep: fn(Slot)) {
-  full_tiles = if run.length == 0 { 0 } else { min(run.count / lanes, floors.size) }
-  for i in full_tiles * lanes..min(floors.size * lanes, run.count) { keep(Slot(i)) }
-  if full_tiles == 0 { return }
-
-  for survivor in @survivors(flights, run, floors[..full_tiles]) {
-    position = position_of(survivor)
-    keep(Slot(position / (lanes * run.length) * lanes + position % lanes))
-  }
-}
-
-// A survivor has what's left of its need in its high half, which may be negative. Its low half is
-// where its first flight is, from the start of the run.
-type Survivor = Int
-
-inline fn position_of(survivor: Survivor) -> u32 { u32.wrap(survivor) }
-
-// Goes from the dearest tile to the cheapest, so each is priced to at least the depth of the last.
-// When the depth grows, the earlier tiles' survivors catch up.
-simd fn Sieve.survivors(self, flights: FlightList, run: Run, floors: [F16]) -> List<Survivor> {
-  length = run.length
-  var survivors = List.filled(512, 0), count = 0, tile = floors.size
-  for depth in 1..=length {
-    if tile == 0 and count == 0 { break }
-    most = @most(length - depth)
-    count = @follow(flights, run.start + (depth - 1) * lanes, most, edit survivors[..count])
-
-    settled = @settled_need(length, depth)
-    while tile > 0 {
-      need = @need(length, floors[tile - 1])
-      if need < settled { break }
-      tile -= 1
-
-      position = tile * lanes * length
-      needs = @price_tile(flights, run.start + position, length, depth, need)
-      if count + lanes > survivors.size { survivors.grow_by(survivors.size, 0) }
-      count += copy_survivors(needs, most, position, edit survivors[count..count + lanes])
+    for i in sifted * lanes..min(in_reach * lanes, run.count()) {
+      passed.push(Slot(run.first_rank + i))
     }
   }
 
-  survivors.truncate(count)
-  survivors
-}
-
-// Returns what's left of each lane's need after a tile's first flights.
-inline fn Sieve.price_tile(
-  self,
-  flights: FlightList,
-  start: Size,
-  length: Length,
-  depth: Length,
-  need: u16,
-) -> [u16; lanes] {
-  var needs = [need; lanes]
-  ahead = lookahead * lanes * length
-  for at in start..start + depth * lanes by lanes {
-    flights.prefetch(at - ahead)
-    levels = flights.look_up<lanes>(at, @levels)
-    for k in 0..lanes { needs[k] = needs[k].saturating_sub(levels[k]) }
+  for last in @finishers(flights, start, jobs) {
+    run = runs.last_where(run => run.start <= start + last) else panic("the first run is at start")
+    passed.push(run.rank_at(start + last))
   }
 
-  flights.prefetch(start + depth * lanes - ahead)
-  needs
+  passed
 }
 
-// Writes the lanes that need no more than `most` to the start of `out`, and returns how many.
+// A tile's first `depth` columns are to be priced, which leaves `rest`. The position is from the
+// start of the segment.
+data Job { position: u32, need: u16, depth: u8, rest: u8 }
+
+simd fn Sieve.plan(self, length: Length, position: Size, floors: [F16], edit jobs: List<Job>) {
+  needs = floors.map(floor => @need(length, floor))
+  var tile: Size = 0
+  for depth in reverse 1..=length {
+    // From this need on, one column fewer is enough.
+    limit = if depth == 1 { 65_536 } else { (length - depth + 1) * @top + @likely_most[depth - 1] }
+    var job = Job {
+      position: u32(position + tile * lanes * length),
+      need: 0,
+      depth: u8(depth),
+      rest: u8(length - depth),
+    }
+
+    while tile < needs.size and needs[tile] < limit {
+      job.need = needs[tile]
+      jobs.push(job)
+      job.position += u32(lanes * length)
+      tile += 1
+    }
+  }
+}
+
+// A pairing that is followed by itself. From the top, it has how far its other flights could exceed
+// its need, 8 bits for how many those are, and 24 for the position of the next. So one addition
+// takes a step, and it turns negative when the pairing is ruled out.
+type Survivor = Int
+
+const position_bits = 0xff_ffff
+const rest_bits = 0xff00_0000
+
+// Returns the position of the last flight of each pairing that meets its need.
+simd fn Sieve.finishers(self, flights: FlightList, start: Size, jobs: [Job]) -> List<Size> {
+  var survivors = [0; follow_at + lanes], count = 0, finished = List<Size>()
+  for job in jobs.first_items(lookahead) { prefetch(flights, start, job) }
+  for i, job in jobs {
+    if i + lookahead < jobs.size { prefetch(flights, start, jobs[i + lookahead]) }
+
+    var needs = [job.need; lanes], at = Int(job.position)
+    for _ in 0..job.depth {
+      levels = flights.look_up<lanes>(start + at, @levels)
+      for k in 0..lanes { needs[k] = needs[k].saturating_sub(levels[k]) }
+      at += lanes
+    }
+
+    most = @most(job.rest)
+    alive = masks.bitmask_x32(k => needs[k] <= most)
+    first = ((Int(job.rest) * @top) << 32) + (Int(job.rest) << 24) + at
+    count += copy_survivors(alive, needs, first, edit survivors[count..count + lanes])
+    while count > follow_at {
+      count = @follow(flights, start, edit survivors[..count], edit finished)
+    }
+  }
+
+  while count > 0 {
+    count = @follow(flights, start, edit survivors[..count], edit finished)
+  }
+
+  finished
+}
+
+// The survivors nearly always need the column after the ones that are priced together.
+inline fn prefetch(flights: FlightList, start: Size, job: Job) {
+  flights.prefetch(start + job.position, (Int(job.depth) + min(job.rest, 1)) * lanes)
+}
+
+// Writes the lanes that are alive to the start of `out`, and returns how many there are. `first` is
+// what lane 0 would be if it needed nothing more.
 inline fn copy_survivors(
+  alive: u32,
   needs: [u16; lanes],
-  most: u16,
-  position: Size,
+  first: Survivor,
   edit out: [Survivor],
 ) -> Size {
   require out.size == lanes
 
-  var left = masks.bitmask_x32(k => needs[k] <= most)
-  count = left.count_ones()
+  var left = alive
   for i in 0..eager_lanes {
     lane = left.trailing_zeros() % lanes
-    out[i] = (Int(needs[lane]) << 32) | (position + lane)
+    out[i] = first + lane - (Int(needs[lane]) << 32)
     left &= left -% 1
   }
 
-  for i in eager_lanes..count {
+  for i in eager_lanes..alive.count_ones() {
     lane = left.trailing_zeros() % lanes
-    out[i] = (Int(needs[lane]) << 32) | (position + lane)
+    out[i] = first + lane - (Int(needs[lane]) << 32)
     left &= left -% 1
   }
 
-  count
+  alive.count_ones()
 }
 
-// Takes one more level from each survivor's need. It moves those that need no more than `most` to
-// the front, and returns how many there are.
+// Prices one more flight of each survivor. It moves those that are still alive to the front, and
+// returns how many there are.
 inline fn Sieve.follow(
   self,
   flights: FlightList,
-  column: Size,
-  most: u16,
+  start: Size,
   edit survivors: [Survivor],
+  edit finished: List<Size>,
 ) -> Size {
+  step = lanes - (1 << 24) - (Int(@top) << 32)
   var count = 0
   for i in 0..survivors.size {
-    level = @levels[flights.at(column + position_of(survivors[i]))]
-    survivor = survivors[i] - (Int(level) << 32)
-    survivors[count] = survivor
-    count += Int(survivor >> 32 <= most)
+    survivor = survivors[i]
+    position = survivor & position_bits
+    if (survivor & rest_bits) == 0 {
+      finished.push(position - lanes)
+      continue
+    }
+
+    next = survivor + step + (Int(@levels[flights.at(start + position)]) << 32)
+    survivors[count] = next
+
+    // This is all ones if the pairing is ruled out, and then nothing is fetched.
+    dropped = next >> 63
+    flights.prefetch((start + position + lanes) | dropped, 1)
+    count += 1 + dropped
   }
 
   count

@@ -12,21 +12,30 @@ import ./slots { Slot }
 // This many two-byte flights fill a cache line.
 pub const lanes = 32
 
-// A run's pairing i is in lane i % 32 of tile i / 32.
+// A rank is a pairing's position in its segment, counting through the runs in order.
 pub data Run {
   length: Length,
-  count: Int where 0 <= it <= slots.max_count,
+  first_rank: Slot,
+  end_rank: Int where 0 <= it <= slots.max_count,
   // Where its flights start in the list that holds them.
   start: Size,
 }
 
-pub fn Run.tile_count(self) -> Size { (@count + lanes - 1) / lanes }
+pub fn Run.count(self) -> Size { @end_rank - @first_rank }
+
+pub fn Run.tile_count(self) -> Size { (@count() + lanes - 1) / lanes }
+
+// Returns the pairing that has the flight at a position in one of the full tiles.
+pub fn Run.rank_at(self, position: Size) -> Slot {
+  offset = position - @start
+  Slot(@first_rank + offset / (lanes * @length) * lanes + offset % lanes)
+}
 
 // Returns the position of a pairing's first flight, and the step from each flight to the next.
-pub inline fn Run.locate(self, index: Slot) -> (Size, Size) {
+pub inline fn Run.locate(self, rank: Slot) -> (Size, Size) {
+  index = rank - @first_rank
   lane = index % lanes
-  first = index - lane
-  (@start + first * @length + lane, min(@count - first, lanes))
+  (@start + (index - lane) * @length + lane, min(@end_rank - rank + lane, lanes))
 }
 
 // A run that has been laid out, with its flights starting at 0.

@@ -11,7 +11,7 @@ test "a run has each row's flights where `locate` says, with the cheapest first"
   expect arranged.costs.map(cost => costs.to_f64(cost)).is_sorted()
   expect arranged.slots.sorted() == rows.slots
   for i, slot in arranged.slots {
-    (start, step) = Run { length, count, start: 0 }.locate(Slot(i))
+    (start, step) = Run { length, first_rank: 7, end_rank: 7 + count, start: 0 }.locate(Slot(7 + i))
     expect List.filled_by(length, k => arranged.flights.at(start + k * step))
       == rows.copy_flights(slot / 2)
     expect arranged.costs[i].bits() == rows.costs[slot / 2].bits()
