@@ -10,15 +10,12 @@ part proofs/screening
 must only panic explicitly
 
 import half { F16 }
-import parallel
-import ./core/archives { Archive }
-import ./core/batches { Batch }
 import ./core/costs
 import ./core/exact
-import ./core/flight_lists
 import ./core/prices { Prices }
-import ./core/slots { Slot }
+import ./core/stores { Store }
 import ./core/ticks
+import ./core/widths
 
 // The most flights in one pairing.
 pub const max_flights = 65_535
@@ -65,6 +62,8 @@ pub data Screening {
 // What a caller added, and the half that stands for its cost. Only claims see these.
 pub spec data Pairing { cost: F64, stored: F16, flights: List<Flight> }
 
+type Storage = narrow(Store<u16>) | wide(Store<u32>)
+
 pub type Pool {
   pub readonly flight_count: u32,
   pub readonly size: Size = 0,
@@ -72,9 +71,7 @@ pub type Pool {
   pub readonly largest_gap: F64 = 0.0,
   // The number of flights in all the pairings together.
   total_flights: Size = 0,
-  archive: Archive,
-  // The newest pairings, which move to the archive once they fill a segment.
-  batch: Batch,
+  storage: Storage,
   pub readonly added: ProofOnly<List<Pairing>> = proof_only([]),
 }
   claim @size == @added.size and @total_flights == @added.sum(pairing => pairing.flights.size)
@@ -108,7 +105,13 @@ spec fn plain_ids(added: [Pairing], round: Prices, count: Int) -> [Int] {
 pub fn Pool.new(flight_count: u32) -> Pool {
   claim result.flight_count == flight_count and result.added.size == 0
 
-  Pool { flight_count, archive: Archive.new(flight_count, 16), batch: Batch.new(flight_count) }
+  storage: Storage = if flight_count <= widths.max_narrow_count {
+    :narrow(Store<u16>.new())
+  } else {
+    :wide(Store<u32>.new())
+  }
+
+  Pool { flight_count, storage }
 }
 
 // Adds a pairing, and returns its id. A pairing that is refused leaves the pool as it was.
@@ -131,10 +134,9 @@ pub fn Pool.add(edit self, cost: F64, flights: [Flight]) -> Id fails AddError {
 
   id = @size
   stored = costs.round_down(cost)
-  @batch.add(stored, flights)
-  if @batch.size() == 1 << @archive.bits {
-    @archive.add(@batch)
-    @batch.clear()
+  match edit @storage {
+    :narrow(store) => store.add(stored, flights)
+    :wide(store) => store.add(stored, flights)
   }
 
   @size += 1
@@ -188,7 +190,10 @@ pub fn Pool.stored_cost(self, id: Id) -> F64? {
   tested claim if result is some(cost) { identical(cost, F64(@added[id].stored.to_f32())) }
 
   if id < 0 or id >= @size { return none }
-  costs.to_f64(if id < @archive.size() { @archive.cost(id) } else { @batch.cost(@slot_of(id)) })
+  match @storage {
+    :narrow(store) => costs.to_f64(store.cost(id))
+    :wide(store) => costs.to_f64(store.cost(id))
+  }
 }
 
 // Returns a pairing's flights in the order that they were given, or none if the pool has no such
@@ -198,7 +203,10 @@ pub fn Pool.flights(self, id: Id) -> List<Flight>? {
   tested claim if result is some(flights) { flights == @added[id].flights }
 
   if id < 0 or id >= @size { return none }
-  if id < @archive.size() { @archive.copy_flights(id) } else { @batch.copy_flights(@slot_of(id)) }
+  match @storage {
+    :narrow(store) => store.copy_flights(id)
+    :wide(store) => store.copy_flights(id)
+  }
 }
 
 // Returns the bytes that the pairings take: four each, and two for each of their flights, or four
@@ -209,7 +217,7 @@ pub fn Pool.storage_bytes(self) -> Int {
     == 4 * @added.size
       + (if @flight_count <= 65_536 { 2 } else { 4 }) * @added.sum(pairing => pairing.flights.size)
 
-  bytes_per_pairing * @size + flight_lists.bytes_per_flight(@flight_count) * @total_flights
+  bytes_per_pairing * @size + widths.bytes_per_flight(@flight_count) * @total_flights
 }
 
 fn Pool.kept_ids(self, round: Prices) -> List<Id> {
@@ -217,16 +225,8 @@ fn Pool.kept_ids(self, round: Prices) -> List<Id> {
 
   tested claim result == plain_ids(@added, round, @size)
 
-  count = @archive.segment_count()
-  if count == 0 { return @batch.screen(round).map(slot => Int(slot)) }
-
-  sieve = @archive.sieve(round)
-  parallel
-    .filled_by(count + 1, k => {
-      kept = if k < count { @archive.screen(k, sieve) } else { @batch.screen(round) }
-      kept.map(slot => (k << @archive.bits) + slot)
-    })
-    .flatten()
+  match @storage {
+    :narrow(store) => store.screen(round)
+    :wide(store) => store.screen(round)
+  }
 }
-
-fn Pool.slot_of(self, id: Size) -> Slot { Slot(id - @archive.size()) }

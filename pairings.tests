@@ -28,13 +28,12 @@ test "a pairing that is refused changes nothing" {
 }
 
 test "ids keep their pairings as the pool grows over many segments" {
-  flight_count: u32 = each(70, 100_000)
-  var pool = Pool { ..Pool.new(flight_count), archive: Archive.new(flight_count, 9) }
+  storage = each(Storage.narrow(Store<u16>.new(9)), Storage.wide(Store<u32>.new(9)))
+  var pool = Pool { ..Pool.new(70), storage }
   lengths = List.filled_by(3000, id => if id % 1500 == 0 { max_flights } else { id % 13 })
   routes = List.filled_by(3000, id => List.filled_by(lengths[id], k => u32((id + k) % 70)))
   for id, route in routes { expect pool.add(F64(id % 2048), route) == id }
 
-  expect pool.archive.segment_count() == 5 and pool.batch.size() > 0
   for id, route in routes {
     expect pool.flights(id) == route and pool.stored_cost(id) == F64(id % 2048)
   }
@@ -103,4 +102,12 @@ test "the longest pairing can have the most extreme duals" {
   _ = pool.add(0.0, List.filled(max_flights, u32(0)))
   _ = pool.add(0.0, List.filled(max_flights, u32(1)))
   expect pool.screen([F64.max_value(), F64.min_value()]).ids == [0]
+}
+
+test "the highest flight reads back, on either side of the two-byte limit" {
+  flight_count: u32 = each(1, 65_536, 65_537, 0xffff_ffff)
+  var pool = Pool.new(flight_count)
+  _ = pool.add(1.0, [flight_count - 1, 0, flight_count - 1])
+  expect pool.flights(0) == [flight_count - 1, 0, flight_count - 1]
+  expect (pool.storage is :narrow(_)) == (flight_count <= 65_536)
 }

@@ -20,8 +20,8 @@ fn Market.duals(self, edit rng: random.Rng) -> List<F64> {
 }
 
 // A third of the costs tie with their flights' duals, or only just miss them.
-fn Market.batch(self, edit rng: random.Rng, flight_count: u32, near: [F64]) -> Batch {
-  var batch = Batch.new(flight_count)
+fn Market.batch<W: Width + Plain>(self, edit rng: random.Rng, near: [F64]) -> Batch<W> {
+  var batch = Batch<W>.new()
   for _ in 0..1 << bits {
     flights = List.filled_by(rng.between(@shortest, @longest), _ => u32(rng.below(near.size)))
     cost = if rng.below(3) == 0 {
@@ -37,14 +37,14 @@ fn Market.batch(self, edit rng: random.Rng, flight_count: u32, near: [F64]) -> B
 }
 
 // A batch prices every flight of every pairing, so it is the plain version of a segment.
-fn expect_agreement(market: Market, seed: Int, flight_count: u32 = 50) {
-  var rng = random.new(seed), archive = Archive.new(flight_count, bits)
+fn expect_agreement<W: Width + Plain>(market: Market, seed: Int) {
+  var rng = random.new(seed), archive = Archive<W>.new(bits)
   near = market.duals(edit rng)
-  both = List.filled_by(2, _ => market.batch(edit rng, flight_count, near))
+  both = List.filled_by(2, _ => market.batch<W>(edit rng, near))
   for batch in both { archive.add(batch) }
 
   for round in [near, market.duals(edit rng)] {
-    prices = duals.round_up(round + List.filled(flight_count - round.size, 0.0))
+    prices = duals.round_up(round)
     sieve = archive.sieve(prices)
     for k, batch in both { expect archive.screen(k, sieve) == batch.screen(prices) }
   }
@@ -71,12 +71,10 @@ test "a segment agrees with its batch, in every kind of market" {
     Market { outlier: each(3000.0, 1e6, 1e12, 1e300, -1e6, -1e300) },
   )
 
-  expect_agreement(market, 1)
+  expect_agreement<u16>(market, 1)
 }
 
-test "a segment of four-byte flights agrees with its batch" {
-  expect_agreement(Market {}, 1, 65_537)
-}
+test "a segment of four-byte flights agrees with its batch" { expect_agreement<u32>(Market {}, 1) }
 
 test "a segment agrees with its batch, in generated markets" (
   seed: Int,
@@ -93,5 +91,5 @@ test "a segment agrees with its batch, in generated markets" (
     longest: shortest % 8 + 2,
   }
 
-  expect_agreement(market, seed)
+  expect_agreement<u16>(market, seed)
 }

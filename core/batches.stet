@@ -4,27 +4,26 @@ import parallel
 import ./prices { Prices }
 import ./rows { Length, Rows }
 import ./slots { Slot }
+import ./widths { Width }
 
 // A screen gives a core about this many flights at a time, and does fewer without other cores.
 const piece_size = 8192
 
 data Place { group: u16, row: Slot }
 
-pub type Batch {
-  flight_count: u32,
-  pub readonly groups: List<Rows> = [],
+pub type Batch<W: Width + Plain> {
+  pub readonly groups: List<Rows<W>> = [],
   group_by_length: List<u16?> = [],
   // Where each slot's pairing is.
   places: List<Place> = [],
 }
 
-pub fn Batch.new(flight_count: u32) -> Batch { Batch { flight_count } }
+pub fn Batch.new() -> Batch<W> { Batch {} }
 
 pub fn Batch.size(self) -> Size { @places.size }
 
-pub fn Batch.add(edit self, cost: F16, flights: [u32]) {
+pub inline fn Batch.add(edit self, cost: F16, flights: [u32]) {
   require @size() < slots.max_count and flights.size <= 65_535
-  proved require every flight in flights { flight < @flight_count }
 
   group = @group_of(flights.size)
   edit rows = @groups[group]
@@ -37,7 +36,7 @@ inline fn Batch.group_of(edit self, length: Length) -> u16 {
   if length < @group_by_length.size and @group_by_length[length] is some(group) { return group }
 
   group = u16(@groups.size)
-  @groups.push(Rows.new(length, @flight_count))
+  @groups.push(Rows<W>.new(length))
   @group_by_length.grow_to(length + 1, none)
   @group_by_length[length] = group
   group
@@ -74,7 +73,7 @@ pub fn Batch.screen(self, prices: Prices) -> List<Slot> {
       pieces.push((group, start, min(start + step, rows.slots.size)))
     }
 
-    flight_total += rows.flights.size()
+    flight_total += rows.flights.size
   }
 
   kept = if flight_total <= piece_size {

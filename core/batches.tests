@@ -2,7 +2,7 @@ import ./costs
 import ./prices as duals
 
 test "each pairing's cost and flights read back" (pairings: List<(u16, List<u8>)>) {
-  var batch = Batch.new(each(256, 100_000))
+  var batch = Batch<u16>.new()
   for (bits, flights) in pairings { batch.add(F16.from_bits(bits), flights.map(f => u32(f))) }
 
   for slot, (bits, flights) in pairings {
@@ -12,7 +12,7 @@ test "each pairing's cost and flights read back" (pairings: List<(u16, List<u8>)
 }
 
 test "a full batch is screened in pieces, and its slots come back in order" {
-  var batch = Batch.new(2), wanted = List<Slot>()
+  var batch = Batch<u16>.new(), wanted = List<Slot>()
   lengths = each(1, 3)
   for slot in 0..slots.max_count {
     length = slot % lengths
@@ -26,7 +26,7 @@ test "a full batch is screened in pieces, and its slots come back in order" {
 }
 
 test "a cleared batch starts again, and forgets a length that goes unused" {
-  var batch = Batch.new(9)
+  var batch = Batch<u16>.new()
   routes: List<List<u32>> = [[1], [2, 3], [4, 5, 6], [7]]
   for first in 0..3 {
     for route in routes[first..first + 2] { batch.add(F16.from_bits(0), route) }

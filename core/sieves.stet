@@ -7,12 +7,12 @@
 import half { F16 }
 import masks
 import ./costs
-import ./flight_lists { FlightList }
 import ./prices { Prices }
 import ./rows { Length }
 import ./slots { Slot }
 import ./ticks
 import ./tiles { Run, lanes }
+import ./widths { Width }
 
 // A survivor has 8 bits to count its flights in. Longer pairings are only ruled out by their costs.
 const max_length = 255
@@ -41,7 +41,7 @@ pub type Sieve {
   // A step is 2^shift of the prices' ticks.
   shift: Int where 0 <= it <= 62,
   // It has room for any two-byte flight, so that looking one up needs no test.
-  levels: List<u16>,
+  levels: List<u16> where it.size >= widths.max_narrow_count,
   top: u16,
   // Item k is a total that k flights' levels seldom exceed.
   likely_most: List<Int>,
@@ -53,7 +53,7 @@ pub fn Sieve.new(prices: read Prices, usual_cost: F64, usual_length: Length) -> 
   base = max(min(prices.by_flight.min() else 0, 0), -cost)
   shift = max(u64(headroom * cost - headroom * usual_length * base).bit_width() - 16, 0)
 
-  var levels = List.filled(max(prices.by_flight.size, 1 << 16), u16(0))
+  var levels = List.filled(max(prices.by_flight.size, widths.max_narrow_count), u16(0))
   for flight, price in prices.by_flight {
     levels[flight] = u16((-((base - price) >> shift)).clamp(0, 65_535))
   }
@@ -87,7 +87,7 @@ inline fn Sieve.most(self, count: Length) -> u16 { u16(min(count * @top, 65_535)
 
 // Returns the ranks of a segment's pairings that aren't ruled out, in no particular order. `floors`
 // has the lowest cost in each tile, for one run after another.
-pub fn Sieve.sift(self, flights: FlightList, runs: [Run], floors: [F16]) -> List<Slot> {
+pub fn Sieve.sift<W: Width + Plain>(self, flights: [W], runs: [Run], floors: [F16]) -> List<Slot> {
   start = runs[0].start
   var jobs = List<Job>(), passed = List<Slot>(), first_tile = 0
   jobs.reserve_exact(floors.size)
@@ -97,7 +97,7 @@ pub fn Sieve.sift(self, flights: FlightList, runs: [Run], floors: [F16]) -> List
     in_reach = all.partition_point(floor => @need(run.length, floor) <= @most(run.length))
     sifted = if 1 <= run.length <= max_length { min(run.count() / lanes, in_reach) } else { 0 }
     if sifted > 0 {
-      @plan(run.length, run.start - start, all[..sifted], edit jobs)
+      @plan(u8(run.length), u32(run.start - start), all[..sifted], edit jobs)
     }
 
     for i in sifted * lanes..min(in_reach * lanes, run.count()) {
@@ -105,7 +105,7 @@ pub fn Sieve.sift(self, flights: FlightList, runs: [Run], floors: [F16]) -> List
     }
   }
 
-  for last in @finishers(flights, start, jobs) {
+  for last in @finishers(flights[start..], jobs) {
     run = runs.last_where(run => run.start <= start + last) else panic("the first run is at start")
     passed.push(run.rank_at(start + last))
   }
@@ -113,95 +113,92 @@ pub fn Sieve.sift(self, flights: FlightList, runs: [Run], floors: [F16]) -> List
   passed
 }
 
-// A tile's first `depth` columns are to be priced, which leaves `rest`. The position is from the
-// start of the segment.
-data Job { position: u32, need: u16, depth: u8, rest: u8 }
-
-simd fn Sieve.plan(self, length: Length, position: Size, floors: [F16], edit jobs: List<Job>) {
-  needs = floors.map(floor => @need(length, floor))
-  var tile: Size = 0
-  for depth in reverse 1..=length {
-    // From this need on, one column fewer is enough.
-    limit = if depth == 1 { 65_536 } else { (length - depth + 1) * @top + @likely_most[depth - 1] }
-    var job = Job {
-      position: u32(position + tile * lanes * length),
-      need: 0,
-      depth: u8(depth),
-      rest: u8(length - depth),
-    }
-
-    while tile < needs.size and needs[tile] < limit {
-      job.need = needs[tile]
-      jobs.push(job)
-      job.position += u32(lanes * length)
-      tile += 1
-    }
-  }
-}
-
 // A pairing that is followed by itself. From the top, it has how far its other flights could exceed
-// its need, 8 bits for how many those are, and 24 for the position of the next. So one addition
-// takes a step, and it turns negative when the pairing is ruled out.
-type Survivor = Int
+// its need, 8 bits for how many those are, and 24 for where the next is in the segment. So one
+// addition takes a step, and it turns negative when the pairing is ruled out.
+type Survivor = Int where -(1 << 60) <= it <= 1 << 60
 
 const position_bits = 0xff_ffff
 const rest_bits = 0xff00_0000
 
-// Returns the position of the last flight of each pairing that meets its need.
-simd fn Sieve.finishers(self, flights: FlightList, start: Size, jobs: [Job]) -> List<Size> {
-  var survivors = [0; follow_at + lanes], count = 0, finished = List<Size>()
-  for job in jobs.first_items(lookahead) { prefetch(flights, start, job) }
-  for i, job in jobs {
-    if i + lookahead < jobs.size { prefetch(flights, start, jobs[i + lookahead]) }
+// Says how much of a tile to price. `survivor` is what its first lane will then be if it needs no
+// more, so the position in that is where to stop. A lane survives if it needs at most `most`.
+data Job { survivor: Int where 0 <= it < 1 << 58, start: u32, need: u16, most: u16 }
 
-    var needs = [job.need; lanes], at = Int(job.position)
-    for _ in 0..job.depth {
-      levels = flights.look_up<lanes>(start + at, @levels)
+inline fn Job.end(self) -> Size { @survivor & position_bits }
+
+// A dearer tile is dropped sooner, so the depth falls along a run.
+simd fn Sieve.plan(self, length: u8, start: u32, floors: [F16], edit jobs: List<Job>) {
+  needs = floors.map(floor => @need(length, floor))
+  var first: Size = 0
+  for depth in reverse 1..=Int(length) {
+    rest = length - depth
+    most = @most(rest)
+    survivor = ((rest * @top) << 32) + (rest << 24) + depth * lanes
+
+    // From this need on, one column fewer is enough.
+    limit = if depth == 1 { 65_536 } else { (rest + 1) * @top + @likely_most[depth - 1] }
+    while first < needs.size and needs[first] < limit {
+      position = u32(start + first * lanes * length)
+      jobs.push(Job { survivor: survivor + position, start: position, need: needs[first], most })
+      first += 1
+    }
+  }
+}
+
+// Returns the position of the last flight of each pairing that meets its need.
+simd fn Sieve.finishers<W: Width + Plain>(self, flights: [W], jobs: [Job]) -> List<Size> {
+  var survivors = [Survivor(0); follow_at + lanes], count: Size = 0, finished = List<Size>()
+  for job in jobs.first_items(lookahead) { prefetch(flights, job) }
+  for i, job in jobs {
+    if i + lookahead < jobs.size { prefetch(flights, jobs[i + lookahead]) }
+
+    var needs = [job.need; lanes], at: Size = job.start
+    while at < job.end() {
+      column = flights[at..at + lanes]
+      var levels = [u16(0); lanes]
+      for k in 0..lanes { levels[k] = @levels[column[k].flight()] }
       for k in 0..lanes { needs[k] = needs[k].saturating_sub(levels[k]) }
       at += lanes
     }
 
-    most = @most(job.rest)
-    alive = masks.bitmask_x32(k => needs[k] <= most)
-    first = ((Int(job.rest) * @top) << 32) + (Int(job.rest) << 24) + at
-    count += copy_survivors(alive, needs, first, edit survivors[count..count + lanes])
+    count += copy_survivors(job, needs, edit survivors[count..count + lanes])
     while count > follow_at {
-      count = @follow(flights, start, edit survivors[..count], edit finished)
+      count = @follow(flights, edit survivors[..count], edit finished)
     }
   }
 
   while count > 0 {
-    count = @follow(flights, start, edit survivors[..count], edit finished)
+    count = @follow(flights, edit survivors[..count], edit finished)
   }
 
   finished
 }
 
-// The survivors nearly always need the column after the ones that are priced together.
-inline fn prefetch(flights: FlightList, start: Size, job: Job) {
-  flights.prefetch(start + job.position, (Int(job.depth) + min(job.rest, 1)) * lanes)
+// This takes in the column after the job's last, which its survivors nearly always need.
+inline fn prefetch<W>(flights: [W], job: Job) {
+  var at: Size = job.start
+  while at <= job.end() {
+    flights.prefetch(at)
+    at += lanes
+  }
 }
 
-// Writes the lanes that are alive to the start of `out`, and returns how many there are. `first` is
-// what lane 0 would be if it needed nothing more.
-inline fn copy_survivors(
-  alive: u32,
-  needs: [u16; lanes],
-  first: Survivor,
-  edit out: [Survivor],
-) -> Size {
+// Writes a tile's survivors to the start of `out`, and returns how many there are.
+inline fn copy_survivors(job: Job, needs: [u16; lanes], edit out: [Survivor]) -> Size {
   require out.size == lanes
 
+  alive = masks.bitmask_x32(k => needs[k] <= job.most)
   var left = alive
   for i in 0..eager_lanes {
     lane = left.trailing_zeros() % lanes
-    out[i] = first + lane - (Int(needs[lane]) << 32)
+    out[i] = job.survivor + lane - (Int(needs[lane]) << 32)
     left &= left -% 1
   }
 
   for i in eager_lanes..alive.count_ones() {
     lane = left.trailing_zeros() % lanes
-    out[i] = first + lane - (Int(needs[lane]) << 32)
+    out[i] = job.survivor + lane - (Int(needs[lane]) << 32)
     left &= left -% 1
   }
 
@@ -210,15 +207,14 @@ inline fn copy_survivors(
 
 // Prices one more flight of each survivor. It moves those that are still alive to the front, and
 // returns how many there are.
-inline fn Sieve.follow(
+inline fn Sieve.follow<W: Width + Plain>(
   self,
-  flights: FlightList,
-  start: Size,
+  flights: [W],
   edit survivors: [Survivor],
   edit finished: List<Size>,
 ) -> Size {
   step = lanes - (1 << 24) - (Int(@top) << 32)
-  var count = 0
+  var count: Size = 0
   for i in 0..survivors.size {
     survivor = survivors[i]
     position = survivor & position_bits
@@ -227,12 +223,12 @@ inline fn Sieve.follow(
       continue
     }
 
-    next = survivor + step + (Int(@levels[flights.at(start + position)]) << 32)
+    next = survivor + step + (Int(@levels[flights[position].flight()]) << 32)
     survivors[count] = next
 
     // This is all ones if the pairing is ruled out, and then nothing is fetched.
     dropped = next >> 63
-    flights.prefetch((start + position + lanes) | dropped, 1)
+    flights.prefetch((position + lanes) | dropped)
     count += 1 + dropped
   }
 

@@ -3,7 +3,7 @@ import ./rows { Rows }
 
 // Returns the pairings that pass, of one tile in which pairing i takes flight i at every turn.
 fn passing(all_duals: [F64], length: Length, cost: F64, usual_cost: F64) -> List<Slot> {
-  var rows = Rows.new(length, lanes)
+  var rows = Rows<u16>.new(length)
   for i in 0..lanes {
     rows.add(Slot(i), costs.round_down(cost), List.filled(length, u32(i)))
   }

@@ -5,9 +5,9 @@
 // enough of a tile's first flights never loads the rest.
 import half { F16 }
 import ./costs
-import ./flight_lists { FlightList }
 import ./rows { Length, Rows }
 import ./slots { Slot }
+import ./widths { Width }
 
 // This many two-byte flights fill a cache line.
 pub const lanes = 32
@@ -39,14 +39,14 @@ pub inline fn Run.locate(self, rank: Slot) -> (Size, Size) {
 }
 
 // A run that has been laid out, with its flights starting at 0.
-pub data Arranged { slots: List<Slot>, costs: List<F16>, flights: FlightList }
+pub data Arranged<W> { slots: List<Slot>, costs: List<F16>, flights: List<W> }
 
-pub fn arrange(rows: Rows) -> Arranged {
+pub fn arrange<W: Width + Plain>(rows: Rows<W>) -> Arranged<W> {
   order = cheapest_first(rows.costs)
   Arranged {
     slots: order.map(row => rows.slots[row]),
     costs: order.map(row => rows.costs[row]),
-    flights: rows.flights.transposed(u16(rows.length), order, lanes),
+    flights: transpose(rows.flights, rows.length, order),
   }
 }
 
@@ -55,4 +55,17 @@ fn cheapest_first(stored: [F16]) -> List<Slot> {
   var order = List.filled_by(stored.size, i => Slot(i))
   order.sort_by_int(i => costs.sort_key(stored[i]))
   order
+}
+
+fn transpose<W: Plain>(flights: [W], length: Length, order: [Slot]) -> List<W> {
+  var out = copy flights
+  for first in 0..order.size by lanes {
+    rows = order[first..min(first + lanes, order.size)]
+    edit tile = out[first * length..(first + rows.size) * length]
+    for lane, row in rows {
+      for k, flight in flights.chunk(row, length) { tile[k * rows.size + lane] = flight }
+    }
+  }
+
+  out
 }

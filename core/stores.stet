@@ -1,0 +1,52 @@
+// All of a pool's pairings, by id.
+import half { F16 }
+import parallel
+import ./archives { Archive }
+import ./batches { Batch }
+import ./prices { Prices }
+import ./slots { Slot }
+import ./widths { Width }
+
+pub type Store<W: Width + Plain> {
+  archive: Archive<W>,
+  // The newest pairings, which move to the archive once they fill a segment.
+  batch: Batch<W>,
+}
+
+// A segment has 2^segment_bits pairings. Only tests make it smaller.
+pub fn Store.new(segment_bits: archives.Bits = 16) -> Store<W> {
+  Store { archive: Archive<W>.new(segment_bits), batch: Batch<W>.new() }
+}
+
+pub inline fn Store.add(edit self, cost: F16, flights: [u32]) {
+  @batch.add(cost, flights)
+  if @batch.size() == 1 << @archive.bits {
+    @archive.add(@batch)
+    @batch.clear()
+  }
+}
+
+pub inline fn Store.cost(self, id: Size) -> F16 {
+  if id < @archive.size() { @archive.cost(id) } else { @batch.cost(@slot_of(id)) }
+}
+
+pub inline fn Store.copy_flights(self, id: Size) -> List<u32> {
+  if id < @archive.size() { @archive.copy_flights(id) } else { @batch.copy_flights(@slot_of(id)) }
+}
+
+fn Store.slot_of(self, id: Size) -> Slot { Slot(id - @archive.size()) }
+
+// Returns the ids of the pairings whose stored cost is below their flights' prices, in rising
+// order.
+pub fn Store.screen(self, prices: Prices) -> List<Int> {
+  count = @archive.segment_count()
+  if count == 0 { return @batch.screen(prices).map(slot => Int(slot)) }
+
+  sieve = @archive.sieve(prices)
+  parallel
+    .filled_by(count + 1, k => {
+      kept = if k < count { @archive.screen(k, sieve) } else { @batch.screen(prices) }
+      kept.map(slot => (k << @archive.bits) + slot)
+    })
+    .flatten()
+}
