@@ -74,6 +74,7 @@ pub type Pool {
   storage: Storage,
   pub readonly added: ProofOnly<List<Pairing>> = proof_only([]),
 }
+  claim if @storage is :narrow(_) { @flight_count <= widths.max_narrow_count }
   claim @size == @added.size and @total_flights == @added.sum(pairing => pairing.flights.size)
   claim every pairing in @added {
     exact.is_rounded_down(pairing.stored, exact.value(pairing.cost))
@@ -130,7 +131,9 @@ pub fn Pool.add(edit self, cost: F64, flights: [Flight]) -> Id fails AddError {
 
   if cost.is_nan() { fail :cost_is_nan }
   if flights.size > max_flights { fail :too_many_flights(flights.size) }
-  if flights.first_where(f => f >= @flight_count) is some(flight) { fail :unknown_flight(flight) }
+  if not widths.are_below(flights, @flight_count) {
+    fail :unknown_flight(flights.first_where(flight => flight >= @flight_count) else never)
+  }
 
   id = @size
   stored = costs.round_down(cost)
@@ -142,7 +145,8 @@ pub fn Pool.add(edit self, cost: F64, flights: [Flight]) -> Id fails AddError {
   @size += 1
   @total_flights =
     Size.of(@total_flights + flights.size) else panic("2^56 flights fit in no memory")
-  @largest_gap = max(@largest_gap, costs.gap(cost, stored))
+  gap = costs.gap(cost, stored)
+  if gap > @largest_gap { @largest_gap = gap }
   @added = proof_only(@added + [Pairing { cost, stored, flights }])
   id
 }

@@ -30,7 +30,7 @@ inline fn Segment.run_of(self, rank: Slot) -> Run {
 
 pub type Bits = Int where 0 <= it <= 16
 
-pub type Archive<W: Width + Plain> {
+pub type Archive<W: Width> {
   // A segment has 2^bits pairings.
   pub readonly bits: Bits,
   segments: List<Segment> = [],

@@ -20,7 +20,7 @@ fn Market.duals(self, edit rng: random.Rng) -> List<F64> {
 }
 
 // A third of the costs tie with their flights' duals, or only just miss them.
-fn Market.batch<W: Width + Plain>(self, edit rng: random.Rng, near: [F64]) -> Batch<W> {
+fn Market.batch<W: Width>(self, edit rng: random.Rng, near: [F64]) -> Batch<W> {
   var batch = Batch<W>.new()
   for _ in 0..1 << bits {
     flights = List.filled_by(rng.between(@shortest, @longest), _ => u32(rng.below(near.size)))
@@ -37,7 +37,7 @@ fn Market.batch<W: Width + Plain>(self, edit rng: random.Rng, near: [F64]) -> Ba
 }
 
 // A batch prices every flight of every pairing, so it is the plain version of a segment.
-fn expect_agreement<W: Width + Plain>(market: Market, seed: Int) {
+fn expect_agreement<W: Width>(market: Market, seed: Int) {
   var rng = random.new(seed), archive = Archive<W>.new(bits)
   near = market.duals(edit rng)
   both = List.filled_by(2, _ => market.batch<W>(edit rng, near))

@@ -11,7 +11,7 @@ const piece_size = 8192
 
 data Place { group: u16, row: Slot }
 
-pub type Batch<W: Width + Plain> {
+pub type Batch<W: Width> {
   pub readonly groups: List<Rows<W>> = [],
   group_by_length: List<u16?> = [],
   // Where each slot's pairing is.
@@ -24,6 +24,7 @@ pub fn Batch.size(self) -> Size { @places.size }
 
 pub inline fn Batch.add(edit self, cost: F16, flights: [u32]) {
   require @size() < slots.max_count and flights.size <= 65_535
+  proved require flights.all(flight => flight < W.limit)
 
   group = @group_of(flights.size)
   edit rows = @groups[group]
@@ -73,7 +74,7 @@ pub fn Batch.screen(self, prices: Prices) -> List<Slot> {
       pieces.push((group, start, min(start + step, rows.slots.size)))
     }
 
-    flight_total += rows.flights.size
+    flight_total += rows.flights().size
   }
 
   kept = if flight_total <= piece_size {

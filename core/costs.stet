@@ -12,9 +12,24 @@ const minus_infinity_bits = 0xfc00
 const sign_bit = 0x8000
 const fraction_bits = 10
 
+// An F64's exponent field is this much more than that of an equal half.
+const exponent_offset = 1023 - 15
+
 // Returns the nearest half at or below the cost, which mustn't be a NaN. That is 65,504 for any
 // greater cost, and minus infinity for a cost below -65,504.
-pub fn round_down(cost: F64) -> F16 {
+pub inline fn round_down(cost: F64) -> F16 {
+  tested claim same as round_any_down
+
+  // For a positive half with an exponent, rounding down only drops the F64's last bits.
+  bits = Int(cost.bits() >> (52 - fraction_bits)) - (exponent_offset << fraction_bits)
+  if 1 << fraction_bits <= bits <= largest_bits {
+    F16.from_bits(u16(bits))
+  } else {
+    round_any_down(cost)
+  }
+}
+
+fn round_any_down(cost: F64) -> F16 {
   claim exact.is_rounded_down(result, exact.value(cost))
 
   from_ticks(ticks.at_most(cost, ticks.finest_scale))

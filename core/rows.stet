@@ -10,38 +10,45 @@ import ./widths { Width }
 pub type Length = Int where 0 <= it <= 65_535
 
 // Row i has the flights from i * length up to (i + 1) * length.
-pub type Rows<W: Width + Plain> {
+pub type Rows<W: Width> {
   pub readonly length: Length,
   pub readonly slots: List<Slot> = [],
   pub readonly costs: List<F16> = [],
-  pub readonly flights: List<W> = [],
+  // It has spare room at its end, so that adding a row seldom has to grow it.
+  buffer: List<W> = [],
 }
 
 pub fn Rows.new(length: Length) -> Rows<W> { Rows { length } }
 
 pub inline fn Rows.add(edit self, slot: Slot, cost: F16, flights: [u32]) {
   proved require flights.size == @length
+  proved require flights.all(flight => flight < W.limit)
 
+  start = @slots.size * @length
+  if start + flights.size > @buffer.size { @grow() }
+  widths.store(flights, edit @buffer[start..start + flights.size])
   @slots.push(slot)
   @costs.push(cost)
-  for flight in flights { @flights.push(W.of_flight(flight)) }
 }
+
+fn Rows.grow(edit self) { @buffer.grow_by(@buffer.size / 8 + @length, W.of_flight(0)) }
+
+pub fn Rows.flights(self) -> [W] { @buffer[..@slots.size * @length] }
 
 pub fn Rows.clear(edit self) {
   @slots.clear()
   @costs.clear()
-  @flights.clear()
 }
 
 pub fn Rows.copy_flights(self, row: Slot) -> List<u32> {
-  @flights.chunk(row, @length).map(stored => stored.flight())
+  @buffer.chunk(row, @length).map(stored => stored.flight())
 }
 
 // Returns the slots that a screen keeps, from the rows in start..end.
 pub fn Rows.screen(self, start: Size, end: Size, prices: Prices) -> List<Slot> {
   totals = List.filled_by(
     end - start,
-    i => @flights.chunk(start + i, @length).sum(stored => prices.by_flight[stored.flight()]),
+    i => @buffer.chunk(start + i, @length).sum(stored => prices.by_flight[stored.flight()]),
   )
 
   screens.two_at_a_time(@slots[start..end], @costs[start..end], totals, prices)

@@ -87,7 +87,7 @@ inline fn Sieve.most(self, count: Length) -> u16 { u16(min(count * @top, 65_535)
 
 // Returns the ranks of a segment's pairings that aren't ruled out, in no particular order. `floors`
 // has the lowest cost in each tile, for one run after another.
-pub fn Sieve.sift<W: Width + Plain>(self, flights: [W], runs: [Run], floors: [F16]) -> List<Slot> {
+pub fn Sieve.sift<W: Width>(self, flights: [W], runs: [Run], floors: [F16]) -> List<Slot> {
   start = runs[0].start
   var jobs = List<Job>(), passed = List<Slot>(), first_tile = 0
   jobs.reserve_exact(floors.size)
@@ -147,7 +147,7 @@ simd fn Sieve.plan(self, length: u8, start: u32, floors: [F16], edit jobs: List<
 }
 
 // Returns the position of the last flight of each pairing that meets its need.
-simd fn Sieve.finishers<W: Width + Plain>(self, flights: [W], jobs: [Job]) -> List<Size> {
+simd fn Sieve.finishers<W: Width>(self, flights: [W], jobs: [Job]) -> List<Size> {
   var survivors = [Survivor(0); follow_at + lanes], count: Size = 0, finished = List<Size>()
   for job in jobs.first_items(lookahead) { prefetch(flights, job) }
   for i, job in jobs {
@@ -207,7 +207,7 @@ inline fn copy_survivors(job: Job, needs: [u16; lanes], edit out: [Survivor]) ->
 
 // Prices one more flight of each survivor. It moves those that are still alive to the front, and
 // returns how many there are.
-inline fn Sieve.follow<W: Width + Plain>(
+inline fn Sieve.follow<W: Width>(
   self,
   flights: [W],
   edit survivors: [Survivor],

@@ -7,7 +7,7 @@ import ./prices { Prices }
 import ./slots { Slot }
 import ./widths { Width }
 
-pub type Store<W: Width + Plain> {
+pub type Store<W: Width> {
   archive: Archive<W>,
   // The newest pairings, which move to the archive once they fill a segment.
   batch: Batch<W>,
@@ -19,11 +19,15 @@ pub fn Store.new(segment_bits: archives.Bits = 16) -> Store<W> {
 }
 
 pub inline fn Store.add(edit self, cost: F16, flights: [u32]) {
+  proved require flights.all(flight => flight < W.limit)
+
   @batch.add(cost, flights)
-  if @batch.size() == 1 << @archive.bits {
-    @archive.add(@batch)
-    @batch.clear()
-  }
+  if @batch.size() == 1 << @archive.bits { @archive_batch() }
+}
+
+fn Store.archive_batch(edit self) {
+  @archive.add(@batch)
+  @batch.clear()
 }
 
 pub inline fn Store.cost(self, id: Size) -> F16 {

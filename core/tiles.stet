@@ -41,12 +41,12 @@ pub inline fn Run.locate(self, rank: Slot) -> (Size, Size) {
 // A run that has been laid out, with its flights starting at 0.
 pub data Arranged<W> { slots: List<Slot>, costs: List<F16>, flights: List<W> }
 
-pub fn arrange<W: Width + Plain>(rows: Rows<W>) -> Arranged<W> {
+pub fn arrange<W: Width>(rows: Rows<W>) -> Arranged<W> {
   order = cheapest_first(rows.costs)
   Arranged {
     slots: order.map(row => rows.slots[row]),
     costs: order.map(row => rows.costs[row]),
-    flights: transpose(rows.flights, rows.length, order),
+    flights: transpose(rows.flights(), rows.length, order),
   }
 }
 
