@@ -7,7 +7,6 @@ import parallel
 import ./batches { Batch }
 import ./costs
 import ./prices { Prices }
-import ./rows { Rows }
 import ./screens
 import ./sieves { Sieve }
 import ./slots { Slot }
@@ -19,9 +18,9 @@ data Entry { cost: F16, rank: Slot }
 
 data Segment {
   // The shortest is first, so a search for a pairing's run takes no more steps than it has flights.
-  runs: List<Run> = [],
+  runs: List<Run>,
   // The lowest cost in each tile, for one run after another.
-  floors: List<F16> = [],
+  floors: List<F16>,
 }
 
 inline fn Segment.run_of(self, rank: Slot) -> Run {
@@ -53,43 +52,51 @@ pub fn Archive.segment_count(self) -> Size { @segments.size }
 pub fn Archive.add(edit self, batch: Batch<W>) {
   require batch.size() == 1 << @bits
 
-  first_id = @entries.size
-  @entries.grow_by(batch.size(), Entry { cost: F16.from_bits(0), rank: 0 })
-  edit entries = @entries[first_id..]
-  var segment = Segment {}
-  var groups = List<read Rows<W>>()
-  for rows in batch.groups {
-    if not rows.slots.is_empty() { groups.push(rows) }
+  groups = batch.groups_by_length()
+  runs = tiles.runs_for(groups, @flights.size)
+  var bounds = runs.map(run => run.start)
+  bounds.push(runs[runs.size - 1].end())
+
+  // Waiting for new memory takes about as long as the sorts, and noting the ranks as laying out.
+  (_, sorted) = parallel.both_complete(
+    () => {
+      @flights.grow_to(bounds[runs.size], W.of_flight(0))
+      @entries.grow_by(batch.size(), Entry { cost: F16.from_bits(0), rank: 0 })
+    },
+    () => parallel.map(groups, rows => tiles.sort(rows)),
+  )
+
+  _ = parallel.both_complete(
+    () => {
+      edit entries = @entries.last_items(batch.size())
+      for k, group in sorted {
+        @slots.extend(group.slots)
+        for i, slot in group.slots {
+          entries[slot] = Entry { cost: group.costs[i], rank: Slot(runs[k].first_rank + i) }
+        }
+      }
+    },
+    () => parallel.parts(
+      edit @flights,
+      bounds,
+      (k, edit out) => tiles.lay_out(groups[k], sorted[k].order, edit out),
+    ),
+  )
+
+  var floors = List<F16>()
+  floors.reserve_exact(runs.sum(run => run.tile_count()))
+  for group in sorted {
+    for i in 0..group.costs.size by lanes { floors.push(group.costs[i]) }
   }
 
-  groups.sort_by(rows => rows.length)
-  for group, arranged in parallel.map(groups, rows => tiles.arrange(rows)) {
-    count = arranged.slots.size
-    first_rank = Slot(@slots.size - first_id)
-    @flights.grow_to(@flights.size.round_up(lanes), W.of_flight(0))
-    segment.runs.push(Run {
-      length: groups[group].length,
-      first_rank,
-      end_rank: first_rank + count,
-      start: @flights.size,
-    })
+  @floor_total += floors.sum(floor => if costs.is_minus_infinity(floor) {
+    0.0
+  } else {
+    costs.to_f64(floor).abs()
+  })
 
-    for i in 0..count by lanes { segment.floors.push(arranged.costs[i]) }
-
-    @flights.extend(arranged.flights)
-    @slots.extend(arranged.slots)
-    for i, slot in arranged.slots {
-      entries[slot] = Entry { cost: arranged.costs[i], rank: Slot(first_rank + i) }
-    }
-  }
-
-  for floor in segment.floors {
-    if not costs.is_minus_infinity(floor) { @floor_total += costs.to_f64(floor).abs() }
-  }
-
-  @tile_count += segment.floors.size
-  segment.floors.shrink_to_fit()
-  @segments.push(segment)
+  @tile_count += floors.size
+  @segments.push(Segment { runs, floors })
 }
 
 pub fn Archive.cost(self, id: Size) -> F16 { @entries[id].cost }

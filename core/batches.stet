@@ -55,6 +55,17 @@ pub fn Batch.clear(edit self) {
   }
 }
 
+// Returns the groups that aren't empty, with the shortest first.
+pub fn Batch.groups_by_length(self) -> List<read Rows<W>> {
+  var used = List<read Rows<W>>()
+  for rows in @groups {
+    if not rows.slots.is_empty() { used.push(rows) }
+  }
+
+  used.sort_by(rows => rows.length)
+  used
+}
+
 pub fn Batch.cost(self, slot: Slot) -> F16 {
   place = @places[slot]
   @groups[place.group].costs[place.row]

@@ -11,7 +11,9 @@ fn passing(all_duals: [F64], length: Length, cost: F64, usual_cost: F64) -> List
   prices = duals.round_up(all_duals)
   sieve = Sieve.new(prices, usual_cost, length)
   run = Run { length, first_rank: 0, end_rank: lanes, start: 0 }
-  sieve.sift(tiles.arrange(rows).flights, [run], [rows.costs[0]])
+  var flights = List.filled(lanes * length, u16(0))
+  tiles.lay_out(rows, rows.slots, edit flights)
+  sieve.sift(flights, [run], [rows.costs[0]])
 }
 
 fn rising() -> List<F64> { List.filled_by(lanes, i => 32.0 * F64(i)) }

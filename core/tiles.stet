@@ -21,6 +21,27 @@ pub data Run {
   start: Size,
 }
 
+// Returns a run for each group, one after another from `start`.
+pub fn runs_for<W: Width>(groups: [read Rows<W>], start: Size) -> List<Run> {
+  var runs = List<Run>(), next_start = start, rank: Size = 0
+  for rows in groups {
+    run = Run {
+      length: rows.length,
+      first_rank: Slot(rank),
+      end_rank: rank + rows.slots.size,
+      start: next_start,
+    }
+
+    runs.push(run)
+    (next_start, rank) = (run.end(), run.end_rank)
+  }
+
+  runs
+}
+
+// This includes padding, so that the next run's columns are whole cache lines.
+pub fn Run.end(self) -> Size { @start + (@count() * @length).round_up(lanes) }
+
 pub fn Run.count(self) -> Size { @end_rank - @first_rank }
 
 pub fn Run.tile_count(self) -> Size { (@count() + lanes - 1) / lanes }
@@ -38,34 +59,77 @@ pub inline fn Run.locate(self, rank: Slot) -> (Size, Size) {
   (@start + (index - lane) * @length + lane, min(@end_rank - rank + lane, lanes))
 }
 
-// A run that has been laid out, with its flights starting at 0.
-pub data Arranged<W> { slots: List<Slot>, costs: List<F16>, flights: List<W> }
+// A group's row numbers, slots and costs, in rising order of cost.
+pub data Sorted { order: List<Slot>, slots: List<Slot>, costs: List<F16> }
 
-pub fn arrange<W: Width>(rows: Rows<W>) -> Arranged<W> {
+pub fn sort<W: Width>(rows: Rows<W>) -> Sorted {
   order = cheapest_first(rows.costs)
-  Arranged {
+  Sorted {
     slots: order.map(row => rows.slots[row]),
     costs: order.map(row => rows.costs[row]),
-    flights: transpose(rows.flights(), rows.length, order),
+    order,
   }
 }
 
 // Returns the costs' positions, in rising order of cost.
 fn cheapest_first(stored: [F16]) -> List<Slot> {
+  require stored.size <= slots.max_count
+
+  tested claim same as plain_cheapest_first
+
+  keys = stored.map(cost => costs.sort_key(cost))
+  lowest = keys.min() else 0
+  span = Int(keys.max() else 0) - lowest + 1
+
+  // Pairings of one length usually share a few hundred halves, so counting those is quickest.
+  if span > 4 * keys.size { return plain_cheapest_first(stored) }
+
+  var starts = List.filled(span, u32(0)), total: u32 = 0
+  for key in keys { starts[key - lowest] += 1 }
+  for edit start in starts { (start, total) = (total, total + start) }
+
+  var order = List.filled(keys.size, Slot(0))
+  for i, key in keys {
+    edit start = starts[key - lowest]
+    order[start] = Slot(i)
+    start += 1
+  }
+
+  order
+}
+
+fn plain_cheapest_first(stored: [F16]) -> List<Slot> {
+  require stored.size <= slots.max_count
+
   var order = List.filled_by(stored.size, i => Slot(i))
   order.sort_by_int(i => costs.sort_key(stored[i]))
   order
 }
 
-fn transpose<W: Plain>(flights: [W], length: Length, order: [Slot]) -> List<W> {
-  var out = copy flights
+// Writes the rows' flights to `out` as a run, in the given order.
+pub simd fn lay_out<W: Width>(rows: Rows<W>, order: [Slot], edit out: [W]) {
+  (flights, length) = (rows.flights(), rows.length)
+
+  // Another core wrote the rows, and fetching them in order is quicker than as they're needed.
+  for at in 0..flights.size by lanes { flights.prefetch(at) }
+
   for first in 0..order.size by lanes {
-    rows = order[first..min(first + lanes, order.size)]
-    edit tile = out[first * length..(first + rows.size) * length]
-    for lane, row in rows {
-      for k, flight in flights.chunk(row, length) { tile[k * rows.size + lane] = flight }
+    tile_rows = order[first..min(first + lanes, order.size)]
+    edit tile = out[first * length..(first + tile_rows.size) * length]
+    if tile_rows.size < lanes {
+      for lane, row in tile_rows {
+        for k, flight in flights.chunk(row, length) { tile[k * tile_rows.size + lane] = flight }
+      }
+
+      break
+    }
+
+    var starts = [u32(0); lanes]
+    for lane in 0..lanes { starts[lane] = u32(tile_rows[lane] * length) }
+    for k in 0..length {
+      edit column = tile.chunk(k, lanes)
+      from = flights[k..]
+      for lane in 0..lanes { column[lane] = from[starts[lane]] }
     }
   }
-
-  out
 }

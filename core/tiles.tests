@@ -7,13 +7,20 @@ test "a run has each row's flights where `locate` says, with the cheapest first"
     rows.add(Slot(2 * row), cost, List.filled_by(length, k => u32(10 * row + k)))
   }
 
-  arranged = arrange(rows)
-  expect arranged.costs.map(cost => costs.to_f64(cost)).is_sorted()
-  expect arranged.slots.sorted() == rows.slots
-  for i, slot in arranged.slots {
+  sorted = sort(rows)
+  var flights = List.filled(count * length, u16(0))
+  lay_out(rows, sorted.order, edit flights)
+  expect sorted.costs.map(cost => costs.to_f64(cost)).is_sorted()
+  expect sorted.slots.sorted() == rows.slots
+  for i, slot in sorted.slots {
     (start, step) = Run { length, first_rank: 7, end_rank: 7 + count, start: 0 }.locate(Slot(7 + i))
-    expect List.filled_by(length, k => arranged.flights[start + k * step].flight())
+    expect List.filled_by(length, k => flights[start + k * step].flight())
       == rows.copy_flights(slot / 2)
-    expect arranged.costs[i].bits() == rows.costs[slot / 2].bits()
+    expect sorted.costs[i].bits() == rows.costs[slot / 2].bits()
   }
+}
+
+test "close costs are counted into the order that a plain sort gives" (near: List<u8>, first: u16) {
+  stored = near.map(step => F16.from_bits(first +% u16(step % 8)))
+  expect cheapest_first(stored) == plain_cheapest_first(stored)
 }
