@@ -99,6 +99,8 @@ pub fn Archive.add(edit self, batch: Batch<W>) {
   @segments.push(Segment { runs, floors })
 }
 
+pub fn Archive.prefetch(self, id: Int) { @entries.prefetch(id) }
+
 pub fn Archive.cost(self, id: Size) -> F16 { @entries[id].cost }
 
 pub inline fn Archive.copy_flights(self, id: Size) -> List<u32> {

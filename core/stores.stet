@@ -7,6 +7,9 @@ import ./prices { Prices }
 import ./slots { Slot }
 import ./widths { Width }
 
+// A core's own cache holds about this many lines, which is 2 MB.
+const cached_ids = 1 << 15
+
 pub type Store<W: Width> {
   archive: Archive<W>,
   // The newest pairings, which move to the archive once they fill a segment.
@@ -47,10 +50,14 @@ pub fn Store.screen(self, prices: Prices) -> List<Int> {
   if count == 0 { return @batch.screen(prices).map(slot => Int(slot)) }
 
   sieve = @archive.sieve(prices)
-  parallel
+  ids = parallel
     .filled_by(count + 1, k => {
       kept = if k < count { @archive.screen(k, sieve) } else { @batch.screen(prices) }
       kept.map(slot => (k << @archive.bits) + slot)
     })
     .flatten()
+
+  // A solver reads these back next, one at a time, and each would otherwise wait for memory twice.
+  for id in reverse ids.first_items(cached_ids) { @archive.prefetch(id) }
+  ids
 }
