@@ -121,17 +121,19 @@ pub fn Archive.screen(self, index: Size, sieve: Sieve) -> List<Slot> {
   first_id = index << @bits
   for i in 0..segment.floors.size by 32 { segment.floors.prefetch(i) }
 
-  ranks = sieve.sift(@flights, segment.runs, segment.floors)
-  for rank in ranks { @slots.prefetch(first_id + rank) }
-  totals = ranks.map(rank => {
-    run = segment.run_of(rank)
+  var ranks = List<Slot>(), totals = List<Int>()
+  ranks.reserve(256)
+  totals.reserve(256)
+  sieve.sift(@flights, segment.runs, segment.floors, (run, rank) => {
+    @slots.prefetch(first_id + rank)
+    ranks.push(rank)
     (start, step) = run.locate(rank)
     var total = 0
     for i in 0..run.length {
       total += sieve.prices.by_flight[@flights[start + i * step].flight()]
     }
 
-    total
+    totals.push(total)
   })
 
   candidates = ranks.map(rank => @slots[first_id + rank])

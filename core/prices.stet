@@ -77,7 +77,7 @@ pub inline fn Prices.are_below(self, pair: F16Pair, first: Int, second: Int) -> 
 }
 
 // Converts ticks of the finest scale to these prices' ticks, rounding down.
-pub inline fn Prices.coarsen(self, fine: Int) -> Int {
+inline fn Prices.coarsen(self, fine: Int) -> Int {
   ticks.shift_down(fine, @scale - ticks.finest_scale)
 }
 

@@ -37,9 +37,10 @@ const follow_at = 64
 
 pub type Sieve {
   pub readonly prices: read Prices,
-  base: Int,
-  // A step is 2^shift of the prices' ticks.
-  shift: Int where 0 <= it <= 62,
+  // The number of steps in a cost of 1. It is a power of two, so multiplying by it is exact.
+  steps_per_unit: F64,
+  // This is in steps, and is never above 0.
+  base: Int where -65_536 <= it <= 0,
   // It has room for any two-byte flight, so that looking one up needs no test.
   levels: List<u16> where it.size >= widths.max_narrow_count,
   top: u16,
@@ -48,14 +49,16 @@ pub type Sieve {
 }
 
 // The usual cost, without its sign, and the usual length only affect how much is ruled out.
-pub fn Sieve.new(prices: read Prices, usual_cost: F64, usual_length: Length) -> Sieve {
+pub simd fn Sieve.new(prices: read Prices, usual_cost: F64, usual_length: Length) -> Sieve {
   cost = ticks.at_most(usual_cost.abs(), prices.scale)
-  base = max(min(prices.by_flight.min() else 0, 0), -cost)
-  shift = max(u64(headroom * cost - headroom * usual_length * base).bit_width() - 16, 0)
+  lowest = prices.by_flight.min().map(price => price.clamp(-cost, 0)) else 0
+  shift = max(u64(headroom * cost - headroom * usual_length * lowest).bit_width() - 16, 0)
+  base = lowest >> shift
+  steps_per_unit = F64(1).ldexp(1074 - prices.scale - shift)
 
   var levels = List.filled(max(prices.by_flight.size, widths.max_narrow_count), u16(0))
   for flight, price in prices.by_flight {
-    levels[flight] = u16((-((base - price) >> shift)).clamp(0, 65_535))
+    levels[flight] = u16((-(-price >> shift) - base).clamp(0, 65_535))
   }
 
   top = levels[..prices.by_flight.size].max() else 0
@@ -73,44 +76,49 @@ pub fn Sieve.new(prices: read Prices, usual_cost: F64, usual_length: Length) -> 
     k => (F64(k) * mean + margin * (F64(k) * variance).sqrt()).to_int_clamped(0, 65_536),
   )
 
-  Sieve { prices, base, shift, levels, top, likely_most }
+  Sieve { prices, steps_per_unit, base, levels, top, likely_most }
 }
 
+// Nothing here is rounded but by `floor`. A cost of minus infinity needs nothing.
 inline fn Sieve.need(self, length: Length, cost: F16) -> u16 {
-  if costs.is_minus_infinity(cost) { return 0 }
-  above_base = @prices.coarsen(costs.to_ticks(cost)) - length * @base
-  u16(((above_base >> @shift) + 1).clamp(0, 65_535))
+  steps = (costs.to_f64(cost) * @steps_per_unit).floor()
+  u16((steps + F64(1 - length * @base)).to_int_clamped(0, 65_535))
 }
 
 // Returns the most that `count` flights can take from a need.
 inline fn Sieve.most(self, count: Length) -> u16 { u16(min(count * @top, 65_535)) }
 
-// Returns the ranks of a segment's pairings that aren't ruled out, in no particular order. `floors`
-// has the lowest cost in each tile, for one run after another.
-pub fn Sieve.sift<W: Width>(self, flights: [W], runs: [Run], floors: [F16]) -> List<Slot> {
+// Calls `keep` with each of a segment's pairings that isn't ruled out, in no particular order.
+// `floors` has the lowest cost in each tile, for one run after another.
+pub inline fn Sieve.sift<W: Width>(
+  self,
+  flights: [W],
+  runs: [Run],
+  floors: [F16],
+  keep: fn(Run, Slot),
+) {
   start = runs[0].start
-  var jobs = List<Job>(), passed = List<Slot>(), first_tile = 0
+  var jobs = List<Job>(), first_tile = 0
   jobs.reserve_exact(floors.size)
   for run in runs {
-    all = floors[first_tile..first_tile + run.tile_count()]
-    first_tile += all.size
-    in_reach = all.partition_point(floor => @need(run.length, floor) <= @most(run.length))
-    sifted = if 1 <= run.length <= max_length { min(run.count() / lanes, in_reach) } else { 0 }
+    run_floors = floors[first_tile..first_tile + run.tile_count()]
+    first_tile += run_floors.size
+    sifted = if 1 <= run.length <= max_length { run.count() / lanes } else { 0 }
     if sifted > 0 {
-      @plan(u8(run.length), u32(run.start - start), all[..sifted], edit jobs)
+      @plan(u8(run.length), u32(run.start - start), run_floors[..sifted], edit jobs)
     }
 
-    for i in sifted * lanes..min(in_reach * lanes, run.count()) {
-      passed.push(Slot(run.first_rank + i))
+    for tile in sifted..run_floors.size {
+      if @need(run.length, run_floors[tile]) > @most(run.length) { break }
+      first = run.first_rank + tile * lanes
+      for rank in first..min(first + lanes, run.end_rank) { keep(run, Slot(rank)) }
     }
   }
 
   for last in @finishers(flights[start..], jobs) {
-    run = runs.last_where(run => run.start <= start + last) else panic("the first run is at start")
-    passed.push(run.rank_at(start + last))
+    run = runs.first_where(run => start + last < run.end()) else panic("each job is in a run")
+    keep(run, run.rank_at(start + last))
   }
-
-  passed
 }
 
 // A pairing that is followed by itself. From the top, it has how far its other flights could exceed
@@ -136,11 +144,18 @@ simd fn Sieve.plan(self, length: u8, start: u32, floors: [F16], edit jobs: List<
     most = @most(rest)
     survivor = ((rest * @top) << 32) + (rest << 24) + depth * lanes
 
-    // From this need on, one column fewer is enough.
-    limit = if depth == 1 { 65_536 } else { (rest + 1) * @top + @likely_most[depth - 1] }
+    // From this need on, one column fewer is enough. With none left, the tile is out of reach.
+    limit = (rest + 1) * @top + @likely_most[depth - 1] + 1
+    var position = start + first * lanes * length
     while first < needs.size and needs[first] < limit {
-      position = u32(start + first * lanes * length)
-      jobs.push(Job { survivor: survivor + position, start: position, need: needs[first], most })
+      jobs.push(Job {
+        survivor: survivor + position,
+        start: u32(position),
+        need: needs[first],
+        most,
+      })
+
+      position += lanes * length
       first += 1
     }
   }

@@ -13,7 +13,9 @@ fn passing(all_duals: [F64], length: Length, cost: F64, usual_cost: F64) -> List
   run = Run { length, first_rank: 0, end_rank: lanes, start: 0 }
   var flights = List.filled(lanes * length, u16(0))
   tiles.lay_out(rows, rows.slots, edit flights)
-  sieve.sift(flights, [run], [rows.costs[0]])
+  var passed = List<Slot>()
+  sieve.sift(flights, [run], [rows.costs[0]], (_, rank) => passed.push(rank))
+  passed.sorted()
 }
 
 fn rising() -> List<F64> { List.filled_by(lanes, i => 32.0 * F64(i)) }
