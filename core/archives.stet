@@ -19,7 +19,7 @@ data Entry { cost: F16, rank: Slot }
 data Segment {
   // The shortest is first, so a search for a pairing's run takes no more steps than it has flights.
   runs: List<Run>,
-  // The lowest cost in each tile, for one run after another.
+  // The lowest cost of each 32 pairings, for one run after another.
   floors: List<F16>,
 }
 
@@ -38,9 +38,9 @@ pub type Archive<W: Width> {
   // These are by segment and rank.
   slots: List<Slot> = [],
   flights: List<W> = [],
-  // The sum of the tiles' finite floors, without their signs, and the number of tiles.
+  // The sum of the finite floors, without their signs, and the number of floors.
   floor_total: F64 = 0.0,
-  tile_count: Size = 0,
+  floor_count: Size = 0,
 }
 
 pub fn Archive.new(bits: Bits) -> Archive<W> { Archive { bits } }
@@ -84,7 +84,7 @@ pub fn Archive.add(edit self, batch: Batch<W>) {
   )
 
   var floors = List<F16>()
-  floors.reserve_exact(runs.sum(run => run.tile_count()))
+  floors.reserve_exact(runs.sum(run => run.floor_count()))
   for group in sorted {
     for i in 0..group.costs.size by lanes { floors.push(group.costs[i]) }
   }
@@ -95,7 +95,7 @@ pub fn Archive.add(edit self, batch: Batch<W>) {
     costs.to_f64(floor).abs()
   })
 
-  @tile_count += floors.size
+  @floor_count += floors.size
   @segments.push(Segment { runs, floors })
 }
 
@@ -112,7 +112,7 @@ pub inline fn Archive.copy_flights(self, id: Size) -> List<u32> {
 
 pub fn Archive.sieve(self, prices: read Prices) -> Sieve {
   usual_length = min(@flights.size / max(@size(), 1) + 1, 65_535)
-  Sieve.new(prices, @floor_total / F64(max(@tile_count, 1)), usual_length)
+  Sieve.new(prices, @floor_total / F64(max(@floor_count, 1)), usual_length)
 }
 
 // Returns the slots that a screen keeps in one segment, in rising order.

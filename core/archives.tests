@@ -60,7 +60,7 @@ test "a segment agrees with its batch, in every kind of market" {
   market = each(
     Market {},
     Market { shortest: 14, longest: 14 },
-    Market { shortest: 100, longest: 101, size: 10.0 },
+    Market { shortest: 64, longest: 65, size: 10.0 },
     Market { longest: 60 },
     Market { low: -0.5 },
     Market { low: -2.0 },

@@ -14,10 +14,7 @@ import ./ticks
 import ./tiles { Run, lanes }
 import ./widths { Width }
 
-// A survivor has 8 bits to count its flights in. Longer pairings are only ruled out by their costs.
-const max_length = 255
-
-// The rest of these constants only affect speed.
+// These constants only affect speed.
 
 // The steps are sized so that a need of this many times the usual one still fits in 16 bits.
 const headroom = 8
@@ -72,7 +69,7 @@ pub simd fn Sieve.new(prices: read Prices, usual_cost: F64, usual_length: Length
   mean = F64(sum) / count
   variance = max(F64(squares) / count - mean * mean, 0.0)
   likely_most = List.filled_by(
-    max_length,
+    tiles.max_tiled_length,
     k => (F64(k) * mean + margin * (F64(k) * variance).sqrt()).to_int_clamped(0, 65_536),
   )
 
@@ -89,7 +86,7 @@ inline fn Sieve.need(self, length: Length, cost: F16) -> u16 {
 inline fn Sieve.most(self, count: Length) -> u16 { u16(min(count * @top, 65_535)) }
 
 // Calls `keep` with each of a segment's pairings that isn't ruled out, in no particular order.
-// `floors` has the lowest cost in each tile, for one run after another.
+// `floors` has the lowest cost of each 32 pairings, for one run after another.
 pub inline fn Sieve.sift<W: Width>(
   self,
   flights: [W],
@@ -101,9 +98,9 @@ pub inline fn Sieve.sift<W: Width>(
   var jobs = List<Job>(), first_tile = 0
   jobs.reserve_exact(floors.size)
   for run in runs {
-    run_floors = floors[first_tile..first_tile + run.tile_count()]
+    run_floors = floors[first_tile..first_tile + run.floor_count()]
     first_tile += run_floors.size
-    sifted = if 1 <= run.length <= max_length { run.count() / lanes } else { 0 }
+    sifted = run.tiled / lanes
     if sifted > 0 {
       @plan(u8(run.length), u32(run.start - start), run_floors[..sifted], edit jobs)
     }

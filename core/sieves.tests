@@ -10,7 +10,7 @@ fn passing(all_duals: [F64], length: Length, cost: F64, usual_cost: F64) -> List
 
   prices = duals.round_up(all_duals)
   sieve = Sieve.new(prices, usual_cost, length)
-  run = Run { length, first_rank: 0, end_rank: lanes, start: 0 }
+  run = Run { length, first_rank: 0, end_rank: lanes, tiled: lanes, start: 0 }
   var flights = List.filled(lanes * length, u16(0))
   tiles.lay_out(rows, rows.slots, edit flights)
   var passed = List<Slot>()

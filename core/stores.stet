@@ -50,12 +50,18 @@ pub fn Store.screen(self, prices: Prices) -> List<Int> {
   if count == 0 { return @batch.screen(prices).map(slot => Int(slot)) }
 
   sieve = @archive.sieve(prices)
-  ids = parallel
-    .filled_by(count + 1, k => {
-      kept = if k < count { @archive.screen(k, sieve) } else { @batch.screen(prices) }
-      kept.map(slot => (k << @archive.bits) + slot)
-    })
-    .flatten()
+  kept = parallel.filled_by(count + 1, k => if k < count {
+    @archive.screen(k, sieve)
+  } else {
+    @batch.screen(prices)
+  })
+
+  var ids = List<Int>()
+  ids.reserve_exact(kept.sum(part => part.size))
+  for k, part in kept {
+    first_id = k << @archive.bits
+    for slot in part { ids.push(first_id + slot) }
+  }
 
   // A solver reads these back next, one at a time, and each would otherwise wait for memory twice.
   for id in reverse ids.first_items(cached_ids) { @archive.prefetch(id) }

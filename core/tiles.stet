@@ -1,8 +1,8 @@
 // The layout of a run, which is a full batch's pairings of one length, in rising order of cost.
 //
-// A run is cut into tiles of 32 pairings, and only its last may have fewer. A tile has the first
-// flight of each of its pairings, then the second of each, and so on. So a screen that has seen
-// enough of a tile's first flights never loads the rest.
+// A run is cut into tiles of 32 pairings. A tile has the first flight of each of its pairings, then
+// the second of each, and so on. So a screen that has seen enough of a tile's first flights never
+// loads the rest. The pairings that are left over follow, each with its flights together.
 import half { F16 }
 import ./costs
 import ./rows { Length, Rows }
@@ -12,11 +12,16 @@ import ./widths { Width }
 // This many two-byte flights fill a cache line.
 pub const lanes = 32
 
+// Longer pairings aren't tiled, since reading one back would take a cache line for each flight.
+pub const max_tiled_length = 64
+
 // A rank is a pairing's position in its segment, counting through the runs in order.
 pub data Run {
   length: Length,
   first_rank: Slot,
   end_rank: Int where 0 <= it <= slots.max_count,
+  // How many of its pairings are in tiles.
+  tiled: Int where 0 <= it <= slots.max_count,
   // Where its flights start in the list that holds them.
   start: Size,
 }
@@ -29,6 +34,7 @@ pub fn runs_for<W: Width>(groups: [read Rows<W>], start: Size) -> List<Run> {
       length: rows.length,
       first_rank: Slot(rank),
       end_rank: rank + rows.slots.size,
+      tiled: lanes * tile_count(rows.length, rows.slots.size),
       start: next_start,
     }
 
@@ -44,9 +50,15 @@ pub fn Run.end(self) -> Size { @start + (@count() * @length).round_up(lanes) }
 
 pub fn Run.count(self) -> Size { @end_rank - @first_rank }
 
-pub fn Run.tile_count(self) -> Size { (@count() + lanes - 1) / lanes }
+// Returns how many tiles `count` pairings of one length are stored in.
+pub inline fn tile_count(length: Length, count: Size) -> Size {
+  if 1 <= length <= max_tiled_length { count / lanes } else { 0 }
+}
 
-// Returns the pairing that has the flight at a position in one of the full tiles.
+// A run has a floor for each 32 pairings, and one for any that are left, tiled or not.
+pub fn Run.floor_count(self) -> Size { (@count() + lanes - 1) / lanes }
+
+// Returns the pairing that has the flight at a position in one of the tiles.
 pub fn Run.rank_at(self, position: Size) -> Slot {
   offset = position - @start
   Slot(@first_rank + offset / (lanes * @length) * lanes + offset % lanes)
@@ -54,9 +66,11 @@ pub fn Run.rank_at(self, position: Size) -> Slot {
 
 // Returns the position of a pairing's first flight, and the step from each flight to the next.
 pub inline fn Run.locate(self, rank: Slot) -> (Size, Size) {
-  index = rank - @first_rank
-  lane = index % lanes
-  (@start + (index - lane) * @length + lane, min(@end_rank - rank + lane, lanes))
+  index = Int(rank) - @first_rank
+  if index >= @tiled { return (@start + index * @length, 1) }
+
+  lane = index & (lanes - 1)
+  (@start + (index - lane) * @length + lane, lanes)
 }
 
 // A group's row numbers, slots and costs, in rising order of cost.
@@ -113,23 +127,18 @@ pub simd fn lay_out<W: Width>(rows: Rows<W>, order: [Slot], edit out: [W]) {
   // Another core wrote the rows, and fetching them in order is quicker than as they're needed.
   for at in 0..flights.size by lanes { flights.prefetch(at) }
 
-  for first in 0..order.size by lanes {
-    tile_rows = order[first..min(first + lanes, order.size)]
-    edit tile = out[first * length..(first + tile_rows.size) * length]
-    if tile_rows.size < lanes {
-      for lane, row in tile_rows {
-        for k, flight in flights.chunk(row, length) { tile[k * tile_rows.size + lane] = flight }
-      }
-
-      break
-    }
-
+  tiled = lanes * tile_count(length, order.size)
+  for first in 0..tiled by lanes {
     var starts = [u32(0); lanes]
-    for lane in 0..lanes { starts[lane] = u32(tile_rows[lane] * length) }
+    for lane in 0..lanes { starts[lane] = u32(order[first + lane] * length) }
     for k in 0..length {
-      edit column = tile.chunk(k, lanes)
+      edit column = out[first * length + k * lanes..][..lanes]
       from = flights[k..]
       for lane in 0..lanes { column[lane] = from[starts[lane]] }
     }
+  }
+
+  for i in tiled..order.size {
+    out.chunk(i, length).copy_from(flights.chunk(order[i], length))
   }
 }

@@ -1,6 +1,6 @@
 test "a run has each row's flights where `locate` says, with the cheapest first" {
   count = each(0, 1, 32, 33, 95)
-  length = each(0, 1, 3)
+  length = each(0, 1, 3, max_tiled_length, max_tiled_length + 1)
   var rows = Rows<u16>.new(length)
   for row in 0..count {
     cost = costs.round_down(F64(row * 37 % 101) - 50.0)
@@ -12,8 +12,11 @@ test "a run has each row's flights where `locate` says, with the cheapest first"
   lay_out(rows, sorted.order, edit flights)
   expect sorted.costs.map(cost => costs.to_f64(cost)).is_sorted()
   expect sorted.slots.sorted() == rows.slots
+  groups: List<read Rows<u16>> = [rows]
+  run = runs_for(groups, 0)[0]
   for i, slot in sorted.slots {
-    (start, step) = Run { length, first_rank: 7, end_rank: 7 + count, start: 0 }.locate(Slot(7 + i))
+    (start, step) = run.locate(Slot(i))
+    if i < run.tiled { expect run.rank_at(start + (length - 1) * step) == i }
     expect List.filled_by(length, k => flights[start + k * step].flight())
       == rows.copy_flights(slot / 2)
     expect sorted.costs[i].bits() == rows.costs[slot / 2].bits()
