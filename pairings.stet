@@ -7,8 +7,6 @@ pub module
 
 part proofs/screening
 
-must only panic explicitly
-
 import half { F16 }
 import ./core/costs
 import ./core/exact

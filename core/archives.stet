@@ -60,7 +60,7 @@ pub fn Archive.add(edit self, batch: Batch<W>) {
   // Waiting for new memory takes about as long as the sorts, and noting the ranks as laying out.
   (_, sorted) = parallel.both_complete(
     () => {
-      @flights.grow_to(bounds[runs.size], W.of_flight(0))
+      @flights.grow_to(bounds[runs.size], W.zero)
       @entries.grow_by(batch.size(), Entry { cost: F16.from_bits(0), rank: 0 })
     },
     () => parallel.map(groups, rows => tiles.sort(rows)),

@@ -2,6 +2,9 @@
 // rounds down for itself.
 //
 // Past its sign, a half's bits are (dropped << 10) + kept, and its size is kept << dropped ticks.
+
+must only panic explicitly
+
 import half { F16 }
 import ./exact
 import ./ticks { Ticks }
@@ -18,14 +21,36 @@ const exponent_offset = 1023 - 15
 // Returns the nearest half at or below the cost, which mustn't be a NaN. That is 65,504 for any
 // greater cost, and minus infinity for a cost below -65,504.
 pub inline fn round_down(cost: F64) -> F16 {
-  tested claim same as round_any_down
+  claim exact.is_rounded_down(result, exact.value(cost))
 
   // For a positive half with an exponent, rounding down only drops the F64's last bits.
   bits = Int(cost.bits() >> (52 - fraction_bits)) - (exponent_offset << fraction_bits)
   if 1 << fraction_bits <= bits <= largest_bits {
+    proof truncation_rounds_down(cost, F16.from_bits(u16(bits)), bits >> fraction_bits)
     F16.from_bits(u16(bits))
   } else {
     round_any_down(cost)
+  }
+}
+
+proof fn truncation_rounds_down(cost: F64, stored: F16, exponent: Int) {
+  require 1 <= exponent <= 30 and exponent == Int(stored.bits()) >> 10
+  require Int(cost.bits() >> 42) == Int(stored.bits()) + (exponent_offset << 10)
+
+  claim exact.is_rounded_down(stored, exact.value(cost))
+
+  spec next = exact.half_units(stored) + (1 << (exponent - 1))
+  prove exact.is_finite(stored)
+  prove exact.half_value(stored) <= exact.value(cost) < next * exact.smallest_half() by {
+    cases exponent
+  }
+
+  prove every other: F16 {
+    if exact.is_finite(other) and exact.half_units(other) < next {
+      exact.half_units(other) <= exact.half_units(stored)
+    }
+  } by {
+    cases exponent
   }
 }
 

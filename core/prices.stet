@@ -2,6 +2,9 @@
 //
 // A sum of floats can round down, and so hide a reduced cost that is only just negative. A sum of
 // ticks is exact in any order, and is never below the sum of the true duals.
+
+must only panic explicitly
+
 import half { F16, F16Pair }
 import ./costs
 import ./exact

@@ -21,7 +21,7 @@ pub type Rows<W: Width> {
 pub fn Rows.new(length: Length) -> Rows<W> { Rows { length } }
 
 pub inline fn Rows.add(edit self, slot: Slot, cost: F16, flights: [u32]) {
-  proved require flights.size == @length
+  require flights.size == @length
   proved require flights.all(flight => flight < W.limit)
 
   start = @slots.size * @length
@@ -31,7 +31,7 @@ pub inline fn Rows.add(edit self, slot: Slot, cost: F16, flights: [u32]) {
   @costs.push(cost)
 }
 
-fn Rows.grow(edit self) { @buffer.grow_by(@buffer.size / 8 + @length, W.of_flight(0)) }
+fn Rows.grow(edit self) { @buffer.grow_by(@buffer.size / 8 + @length, W.zero) }
 
 pub fn Rows.flights(self) -> [W] { @buffer[..@slots.size * @length] }
 

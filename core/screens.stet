@@ -1,4 +1,7 @@
 // The last step of every screen, which compares stored costs with their flights' total prices.
+
+must only panic explicitly
+
 import half { F16, F16Pair }
 import ./prices { Prices }
 import ./slots { Slot }

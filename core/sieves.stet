@@ -59,10 +59,10 @@ pub simd fn Sieve.new(prices: read Prices, usual_cost: F64, usual_length: Length
   }
 
   top = levels[..prices.by_flight.size].max() else 0
-  var sum = 0, squares = 0
+  var sum = 0, squares: u64 = 0
   for level in levels[..prices.by_flight.size] {
     sum += level
-    squares += Int(level) * level
+    squares += u64(level) * u64(level)
   }
 
   count = F64(max(prices.by_flight.size, 1))

@@ -1,5 +1,8 @@
 // Rounds an F64 to a whole number of ticks, in a chosen direction. Ticks are integers, so adding
 // and comparing them loses nothing more.
+
+must only panic explicitly
+
 import ./exact
 
 // A tick is 2^scale times the smallest F64, which is 2^-1074.

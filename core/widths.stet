@@ -1,10 +1,13 @@
 // A flight is stored in two bytes if the schedule is small enough, and otherwise in four. The code
 // that stores flights is built once for each width, so that no loop has to ask which it has.
 
+must only panic explicitly
+
 pub const max_narrow_count = 1 << 16
 
 pub trait Width: Plain {
   const limit: Int
+  const zero: Self
 
   of_flight(flight: u32) -> Self
     proved require flight < Self.limit
@@ -14,6 +17,7 @@ pub trait Width: Plain {
 
 u16 is Width {
   limit = max_narrow_count
+  zero = 0
 
   // Every caller proves that the flight fits, so this loses nothing, and needs no test.
   fn of_flight(flight: u32) -> u16 { u16.wrap(flight) }
@@ -22,6 +26,7 @@ u16 is Width {
 
 u32 is Width {
   limit = 1 << 32
+  zero = 0
   fn of_flight(flight: u32) -> u32 { flight }
   fn flight(self) -> u32 { self }
 }

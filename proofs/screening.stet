@@ -1,5 +1,19 @@
-// The lemmas that carry facts about one dual over to a whole pairing.
+// What the plain loop does with one pairing. With `Pool.screen`'s claim that it returns that loop's
+// ids, these give its first two claims.
 part of pairings
+
+pub proof fn plain_loop_screens_safely(cost: F64, flights: List<Flight>, duals: [F64]) {
+  spec pairing = Pairing { cost, stored: costs.round_down(cost), flights }
+  spec round = prices.round_up(duals)
+
+  claim if is_negative(pairing, duals) { is_kept(pairing, round) }
+  claim if prices.are_ordinary(duals) and is_kept(pairing, round) {
+    is_nearly_negative(pairing, duals)
+  }
+
+  negative_is_kept(pairing, duals, round)
+  if prices.are_ordinary(duals) { kept_is_near(pairing, duals, round) }
+}
 
 proof fn negative_is_kept(pairing: Pairing, duals: [F64], round: Prices) {
   require exact.is_at_most(pairing.stored, exact.value(pairing.cost))

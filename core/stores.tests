@@ -1,0 +1,40 @@
+import random
+import ./costs
+import ./prices as duals
+
+// The plain loop, which reads back and prices one pairing at a time.
+fn Store.plain_screen(self, prices: Prices) -> List<Int> {
+  var ids = List<Int>()
+  for id in 0..@archive.size() + @batch.size() {
+    total = @copy_flights(id).sum(flight => prices.by_flight[flight])
+    if prices.is_below(@cost(id), total) { ids.push(id) }
+  }
+
+  ids
+}
+
+test "a store agrees with the plain loop as it grows, whatever its segments' size" (
+  seed: Int,
+  bits: archives.Bits,
+  longest: u8,
+) {
+  var rng = random.new(seed), store = Store<u16>.new(bits / 2), added = List<(u16, List<u32>)>()
+  for _ in 0..4 {
+    for _ in 0..rng.below(200) {
+      flights = List.filled_by(
+        rng.between(longest % 5, longest % 5 + longest / 64),
+        _ => u32(rng.below(20)),
+      )
+      cost = costs.round_down(F64(flights.size) * 1200.0 * rng.float())
+      store.add(cost, flights)
+      added.push((cost.bits(), flights))
+    }
+
+    prices = duals.round_up(List.filled_by(20, _ => 1100.0 * rng.float() - 50.0))
+    expect store.screen(prices) == store.plain_screen(prices)
+  }
+
+  for id, pairing in added {
+    expect (store.cost(id).bits(), store.copy_flights(id)) == pairing
+  }
+}
