@@ -9,12 +9,19 @@ data Market {
   low: F64 = 0.0,
   spread: F64 = 1.0,
   outlier: F64? = none,
+  // Duals are round numbers, or a hair more, so that a pairing can meet its need with none to
+  // spare.
+  is_round: Bool = false,
   shortest: Int = 0,
   longest: Int = 4,
 }
 
 fn Market.duals(self, edit rng: random.Rng) -> List<F64> {
   var all = List.filled_by(50, _ => @size * (@low + @spread * rng.float()))
+  if @is_round {
+    all = all.map(dual => 64.0 * (dual / 64.0).floor() + 1e-6 * F64(rng.below(2)))
+  }
+
   if @outlier is some(dual) { all[0] = dual }
   all
 }
@@ -62,6 +69,7 @@ test "a segment agrees with its batch, in every kind of market" {
     Market { shortest: 14, longest: 14 },
     Market { shortest: 64, longest: 65, size: 10.0 },
     Market { longest: 60 },
+    Market { is_round: true, shortest: 3, longest: 5 },
     Market { low: -0.5 },
     Market { low: -2.0 },
     Market { low: 1.0, spread: 0.0 },

@@ -8,6 +8,11 @@ fn passing(all_duals: [F64], length: Length, cost: F64, usual_cost: F64) -> List
     rows.add(Slot(i), costs.round_down(cost), List.filled(length, u32(i)))
   }
 
+  sifted(rows, all_duals, usual_cost)
+}
+
+fn sifted(rows: Rows<u16>, all_duals: [F64], usual_cost: F64) -> List<Slot> {
+  length = rows.length
   prices = duals.round_up(all_duals)
   sieve = Sieve.new(prices, usual_cost, length)
   run = Run { length, first_rank: 0, end_rank: lanes, tiled: lanes, start: 0 }
@@ -40,6 +45,19 @@ test "an outlying dual doesn't let the other flights' pairings through" {
 
 test "a cost far above the usual one passes if its duals reach it" {
   expect passing(rising(), 60, 58_000.0, 1.0).has(31)
+  expect passing(rising(), 1, 980.0, 1.0).has(31)
+}
+
+test "a pairing that is followed by itself passes with nothing to spare" {
+  // Only the last flight of pairing 5 takes it past its cost, and the other lanes drop out early.
+  var rows = Rows<u16>.new(8), all = List.filled(1000, 0.0)
+  (all[1], all[2]) = (1024.0, 1024.000001)
+  for i in 0..lanes {
+    flights: List<u32> = if i == 5 { [1, 1, 1, 1, 1, 1, 1, 2] } else { List.filled(8, u32(0)) }
+    rows.add(Slot(i), costs.round_down(8192.0), flights)
+  }
+
+  expect sifted(rows, all, 8192.0) == [5]
 }
 
 test "a cost of minus infinity always passes" {
