@@ -49,8 +49,6 @@ proof fn truncation_rounds_down(cost: F64, stored: F16, exponent: Int) {
     if exact.is_finite(other) and exact.half_units(other) < next {
       exact.half_units(other) <= exact.half_units(stored)
     }
-  } by {
-    cases exponent
   }
 }
 
