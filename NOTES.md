@@ -3,6 +3,7 @@
 ## Open questions
 - **Should pairings ever leave the pool?** SPEC.md says that an id lasts "for as long as the pool holds it", but its solver only adds and screens. So there is no removal, and a pool holds a pairing for good.
 - **What is stored for a cost below -65,504,** the lowest finite half? The only half at or below it is minus infinity, so that is stored. Every screen returns the pairing, and the largest gap becomes infinite.
+- **Should the reported storage include the screen's index?** It doesn't. A screen reports 4 bytes for each pairing and 2 or 4 for each flight, and the index that makes it fast takes about 2 more for each pairing.
 
 ## Rules that must always hold
 1. A screen never discards a pairing whose true reduced cost is negative, however slightly. That is its cost as it was given, minus the duals of its flights, with no rounding at all.

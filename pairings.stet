@@ -212,8 +212,8 @@ pub fn Pool.flights(self, id: Id) -> List<Flight>? {
 }
 
 // Returns the bytes that the pairings take: four each, and two for each of their flights, or four
-// if the schedule has more than 65,536. The allocator's overhead and the batches' headers are left
-// out.
+// if the schedule has more than 65,536. The screen's index, which is about two more for each
+// pairing, and the allocator's overhead are left out.
 pub fn Pool.storage_bytes(self) -> Int {
   claim result
     == 4 * @added.size
