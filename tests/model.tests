@@ -30,10 +30,11 @@ fn half_below(cost: F64) -> F64 {
 
 fn check_screen(pool: Pool, model: [Pairing], duals: [F64]) {
   screening = pool.screen(duals)
+  returned = Set.of(screening.ids)
   var plain_ids = List<Int>(), largest_gap = 0.0
   for id, pairing in model {
     true_total = pairing.flights.sum(flight => units(duals[flight]))
-    if units(pairing.cost) < true_total { expect screening.ids.has(id) }
+    if units(pairing.cost) < true_total { expect returned.has(id) }
 
     // A screen rounds each dual up to a multiple of 2^-24.
     stored = half_below(pairing.cost)
@@ -67,13 +68,19 @@ test "a pool agrees with the model" (steps: List<Step>, magnitude: Magnitude) {
   }
 }
 
-test "a pool of many blocks agrees with the model" {
+// The pool sorts each 65,536 pairings into a segment, and only sifts those.
+test "a pool agrees with the model before, at and after the end of a segment" {
+  set_time_limit(120s)
   var pool = Pool.new(flight_count), model = List<Pairing>()
-  for id in 0..3001 {
-    flights = List.filled_by(id % 12, k => u32((id / 12 + k * k) % flight_count))
-    model.push(Pairing { cost: F64(id * 37 % 5000) - 300.7, flights })
-    _ = pool.add(model[id].cost, flights)
+  for size in [3001, 65_535, 65_536, 2 * 65_536 + 3001] {
+    for id in model.size..size {
+      flights = List.filled_by(id % 12, k => u32((id / 12 + k * k) % flight_count))
+      model.push(Pairing { cost: F64(id * 37 % 5000) - 300.7, flights })
+      _ = pool.add(model[id].cost, flights)
+    }
+
+    check_screen(pool, model, [410.3, -55.5, 902.25, 0.1])
   }
 
-  check_screen(pool, model, [410.3, -55.5, 902.25, 0.1])
+  check_screen(pool, model, [410.0, -1e5, 902.25, 0.0])
 }
