@@ -77,6 +77,16 @@ pub type Pool {
   claim every pairing in @added {
     exact.is_rounded_down(pairing.stored, exact.value(pairing.cost))
   }
+  // No pairing's gap is larger than the largest, and some pairing has that gap unless it is 0.
+  claim @largest_gap >= 0.0 and every pairing in @added { gap_of(pairing) <= @largest_gap }
+  claim identical(@largest_gap, 0.0)
+    or any pairing in @added { identical(gap_of(pairing), @largest_gap) }
+
+// The cost minus the stored cost, as F64s subtract. Minus infinity is stored with no gap.
+spec fn gap_of(pairing: Pairing) -> F64 {
+  stored = F64(pairing.stored.to_f32())
+  if pairing.cost == stored { 0.0 } else { pairing.cost - stored }
+}
 
 // Whether the true reduced cost is negative.
 spec fn is_negative(pairing: Pairing, duals: [F64]) -> Bool {

@@ -60,6 +60,10 @@ fn round_any_down(cost: F64) -> F16 {
 
 // Returns how far a cost is above the half that it was stored as.
 pub fn gap(cost: F64, stored: F16) -> F64 {
+  claim if not cost.is_nan() and (exact.is_finite(stored) or exact.is_minus_infinity(stored)) {
+    not result.is_nan()
+  }
+
   // Subtracting an infinite cost from itself would give a NaN.
   if cost == to_f64(stored) { 0.0 } else { cost - to_f64(stored) }
 }
