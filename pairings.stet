@@ -99,6 +99,20 @@ spec fn is_nearly_negative(pairing: Pairing, duals: [F64]) -> Bool {
   exact.is_below(pairing.stored, exact.total(duals, pairing.flights) + slack)
 }
 
+// Whether the stored cost is below the most that the flights' duals count for. Of the other
+// flights' duals, that only depends on the highest.
+spec fn is_within_rounding(pairing: Pairing, duals: [F64]) -> Bool {
+  exact.is_below(pairing.stored, most_counted(pairing.flights, duals))
+}
+
+spec fn most_counted(flights: [Flight], duals: [F64]) -> Int {
+  flights.sum(flight => if flight < duals.size {
+    prices.most_counted(duals[flight], prices.highest(duals))
+  } else {
+    0
+  })
+}
+
 spec fn is_kept(pairing: Pairing, round: Prices) -> Bool {
   round.exceeds(prices.price_of(round.by_flight, pairing.flights), pairing.stored)
 }

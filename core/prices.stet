@@ -26,17 +26,47 @@ pub fn round_up(duals: [F64]) -> Prices {
     }
   }
 
+  claim every flight, dual in duals {
+    result.by_flight[flight] * (1 << result.scale) <= most_counted(dual, highest(duals))
+  }
+
   var scale: Scale = ticks.finest_scale
-  for dual in duals { scale = max(scale, ticks.scale_to_cover(dual)) }
+  for dual in duals {
+    invariant scale == ticks.finest_scale or (1 << 45) * (1 << scale) <= highest(duals)
+
+    scale = max(scale, ticks.scale_to_cover(dual))
+  }
+
   by_flight = duals.map(dual => ticks.at_least(dual, scale))
 
   prove if scale == ticks.finest_scale { 1 << scale == exact.smallest_half() }
+  proof tick_is_small(scale, highest(duals))
+  proof highest_is_covered(duals, by_flight, 1 << scale)
   Prices { by_flight, scale }
 }
 
 // Whether every dual is smaller in size than 2^22, which is 4,194,304.
 pub spec fn are_ordinary(duals: [F64]) -> Bool {
   every dual in duals { exact.magnitude(dual) < 1 << (22 + 1074) }
+}
+
+// The highest dual, or 0 if none is positive.
+pub spec fn highest(duals: [F64]) -> Int {
+  claim result >= 0 and every dual in duals { exact.value(dual) <= result }
+  claim result == 0 or any dual in duals { exact.value(dual) == result }
+
+  last = duals.last() else return 0
+  max(highest(duals[..duals.size - 1]), exact.value(last))
+}
+
+// The most that a dual counts for in a round. A hugely negative one is raised, but never above
+// -2^22, or minus the highest. Rounding adds 2^-24, or the highest over 2^45 once that is 2^22.
+pub spec fn most_counted(dual: F64, highest_dual: Int) -> Int {
+  max(exact.value(dual), -max(1 << (22 + 1074), highest_dual)) + widest_tick(highest_dual)
+}
+
+pub spec fn widest_tick(highest_dual: Int) -> Int {
+  if highest_dual < 1 << (22 + 1074) { exact.smallest_half() } else { highest_dual / (1 << 45) }
 }
 
 pub spec fn price_of(by_flight: [Ticks], flights: [u32]) -> Int {
@@ -90,4 +120,23 @@ proof fn floor_keeps_order(fine: Int, coarse: Int, total: Int, ratio: Int, tick:
   require coarse * ratio <= fine < (coarse + 1) * ratio
 
   claim (coarse < total) == (fine * (1 << ticks.finest_scale) < total * tick)
+}
+
+proof fn tick_is_small(scale: Scale, highest_dual: Int) {
+  require scale == ticks.finest_scale or (1 << 45) * (1 << scale) <= highest_dual
+
+  claim exact.smallest_half() <= 1 << scale <= widest_tick(highest_dual)
+
+  if scale > ticks.finest_scale { shift_of_sum(scale - 1051, 1051) }
+}
+
+proof fn highest_is_covered(duals: [F64], by_flight: [Ticks], tick: Int) {
+  require by_flight.size == duals.size and tick > 0
+  require every flight, dual in duals { exact.value(dual) <= by_flight[flight] * tick }
+
+  claim highest(duals) <= ticks.max_ticks * tick
+
+  if duals.find_where(dual => exact.value(dual) == highest(duals)) is some(flight) {
+    mul_monotonic(by_flight[flight], ticks.max_ticks, tick)
+  }
 }

@@ -64,8 +64,10 @@ pub fn at_least(x: F64, scale: Scale) -> Ticks {
 // Returns the finest scale at which x is below max_ticks.
 pub fn scale_to_cover(x: F64) -> Scale {
   claim if exact.magnitude(x) < max_ticks * (1 << finest_scale) { result == finest_scale }
+  claim result == finest_scale or max_ticks / 2 * (1 << result) <= exact.value(x)
 
   parts = parts_of(x)
+  proof shift_of_sum(parts.exponent, spare_bits)
   proof if parts.exponent + spare_bits > finest_scale { shift_of_sum(parts.exponent - 1044, 1044) }
   if parts.is_negative { finest_scale } else { max(finest_scale, parts.exponent + spare_bits) }
 }

@@ -11,7 +11,10 @@ pub proof fn plain_loop_screens_safely(cost: F64, flights: List<Flight>, duals: 
     is_nearly_negative(pairing, duals)
   }
 
+  claim if is_kept(pairing, round) { is_within_rounding(pairing, duals) }
+
   negative_is_kept(pairing, duals, round)
+  kept_is_within_rounding(pairing, duals, round)
   if prices.are_ordinary(duals) { kept_is_near(pairing, duals, round) }
 }
 
@@ -46,4 +49,18 @@ proof fn kept_is_near(pairing: Pairing, duals: [F64], round: Prices) {
   spec price = prices.price_of(round.by_flight, pairing.flights)
   prove price * exact.smallest_half()
     <= exact.total(duals, pairing.flights) + pairing.flights.size * exact.smallest_half()
+}
+
+proof fn kept_is_within_rounding(pairing: Pairing, duals: [F64], round: Prices) {
+  require round.by_flight.size == duals.size
+  require every flight, dual in duals {
+    round.by_flight[flight] * (1 << round.scale) <= prices.most_counted(dual, prices.highest(duals))
+  }
+
+  claim if is_kept(pairing, round) { is_within_rounding(pairing, duals) }
+
+  prove every n in 0..=pairing.flights.size {
+    prices.price_of(round.by_flight, pairing.flights[..n]) * (1 << round.scale)
+      <= most_counted(pairing.flights[..n], duals)
+  }
 }
