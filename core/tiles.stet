@@ -3,6 +3,9 @@
 // A run is cut into tiles of 32 pairings. A tile has the first flight of each of its pairings, then
 // the second of each, and so on. So a screen that has seen enough of a tile's first flights never
 // loads the rest. The pairings that are left over follow, each with its flights together.
+
+part proofs/sorting
+
 import half { F16 }
 import ./costs
 import ./rows { Length, Rows }
@@ -77,6 +80,8 @@ pub inline fn Run.locate(self, rank: Slot) -> (Size, Size) {
 pub data Sorted { order: List<Slot>, slots: List<Slot>, costs: List<F16> }
 
 pub fn sort<W: Width>(rows: Rows<W>) -> Sorted {
+  require rows.costs.size <= slots.max_count
+
   order = cheapest_first(rows.costs)
   Sorted {
     slots: order.map(row => rows.slots[row]),
@@ -85,11 +90,23 @@ pub fn sort<W: Width>(rows: Rows<W>) -> Sorted {
   }
 }
 
+// Whether `order` has each position of `stored` once, by rising cost, and then by position.
+spec fn is_cheapest_first(order: [Slot], stored: [F16]) -> Bool {
+  order.size == stored.size
+    and (every row: Slot { order.has(row) == (row < stored.size) })
+    and order.strictly_sorted((a, b) => turn(stored, a) < turn(stored, b))
+}
+
+spec fn turn(stored: [F16], row: Slot) -> Int {
+  if row < stored.size { costs.sort_key(stored[row]) * slots.max_count + row } else { 0 }
+}
+
 // Returns the costs' positions, in rising order of cost.
 fn cheapest_first(stored: [F16]) -> List<Slot> {
   require stored.size <= slots.max_count
 
-  tested claim same as plain_cheapest_first
+  claim is_cheapest_first(result, stored)
+  claim same as plain_cheapest_first
 
   keys = stored.map(cost => costs.sort_key(cost))
   lowest = keys.min() else 0
@@ -98,24 +115,64 @@ fn cheapest_first(stored: [F16]) -> List<Slot> {
   // Pairings of one length usually share a few hundred halves, so counting those is quickest.
   if span > 4 * keys.size { return plain_cheapest_first(stored) }
 
-  var starts = List.filled(span, u32(0)), total: u32 = 0
-  for key in keys { starts[key - lowest] += 1 }
-  for edit start in starts { (start, total) = (total, total + start) }
-
-  var order = List.filled(keys.size, Slot(0))
+  var starts = first_places(keys, lowest, span), order = List.filled(keys.size, Slot(0))
   for i, key in keys {
+    invariant starts.size == span and order.size == keys.size
+    invariant every k in 0..span {
+      starts[k] == count_below(keys, lowest + k) + count_at(keys[..i], lowest + k)
+    }
+
+    invariant every j in 0..i { place(keys, j) < order.size and order[place(keys, j)] == j }
+
+    prove every j in 0..i { place(keys, j) != place(keys, i) } by { places_follow_keys(keys, j, i) }
     edit start = starts[key - lowest]
+    prove start == place(keys, i)
     order[start] = Slot(i)
     start += 1
   }
 
+  proof places_give_order(stored, keys, order)
+  proof one_order(order, plain_cheapest_first(stored), stored)
   order
+}
+
+// Returns how many keys are below each of the `span` keys from `lowest` on.
+inline fn first_places(keys: [u16], lowest: u16, span: Int) -> List<u32> {
+  proved require keys.size <= slots.max_count and 0 <= span <= 1 << 16
+  proved require every key in keys { lowest <= key < lowest + span }
+
+  claim result.size == span and every k in 0..span { result[k] == count_below(keys, lowest + k) }
+
+  var starts = List.filled(span, u32(0)), total: u32 = 0
+  for i, key in keys {
+    invariant starts.size == span
+    invariant every k in 0..span { starts[k] == count_at(keys[..i], lowest + k) }
+
+    starts[key - lowest] += 1
+  }
+
+  for at, edit start in starts {
+    invariant starts.size == span and total == count_below(keys, lowest + at)
+    invariant every k in 0..at { starts[k] == count_below(keys, lowest + k) }
+    invariant every k in at..span { starts[k] == count_at(keys, lowest + k) }
+
+    proof one_key_more(keys, lowest + at)
+    (start, total) = (total, total + start)
+  }
+
+  starts
 }
 
 fn plain_cheapest_first(stored: [F16]) -> List<Slot> {
   require stored.size <= slots.max_count
 
+  claim is_cheapest_first(result, stored)
+
   var order = List.filled_by(stored.size, i => Slot(i))
+  prove every row: Slot { order.has(row) == (row < stored.size) } by {
+    prove row >= stored.size or order[row] == row
+  }
+
   order.sort_by_int(i => costs.sort_key(stored[i]))
   order
 }
