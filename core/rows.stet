@@ -1,9 +1,14 @@
 // Pairings of one length, in the order that they were added. A loop over their flights always makes
 // the same number of passes, so the processor predicts it.
+
+must only panic explicitly
+
 import half { F16 }
-import ./prices { Prices }
+import ./items { Item, lie_in }
+import ./prices { Prices, price_of }
 import ./screens
-import ./slots { Slot }
+import ./slots { Slot, max_count }
+import ./ticks { max_ticks }
 import ./widths { Width }
 
 // The number of flights in a pairing.
@@ -16,40 +21,130 @@ pub type Rows<W: Width> {
   pub readonly costs: List<F16> = [],
   // It has spare room at its end, so that adding a row seldom has to grow it.
   buffer: List<W> = [],
+  pub readonly held: ProofOnly<List<Item>> = proof_only([]),
+}
+  claim @slots.size == @held.size and @costs.size == @held.size and @held.size <= max_count
+  claim every row, item in @held { item.cost == @costs[row] and item.flights.size == @length }
+  claim @held.size * @length <= @buffer.size and are_rows(@held, @length, @buffer)
+
+pub spec fn are_rows<W: Width>(held: [Item], length: Int, stored: [W]) -> Bool {
+  opaque
+
+  every row, item in held { lie_in(item.flights, stored, row * length, 1) }
 }
 
-pub fn Rows.new(length: Length) -> Rows<W> { Rows { length } }
+pub fn Rows.new(length: Length) -> Rows<W> {
+  claim result.length == length and result.held.size == 0
+
+  Rows { length }
+}
 
 pub inline fn Rows.add(edit self, slot: Slot, cost: F16, flights: [u32]) {
-  require flights.size == @length
+  proved require flights.size == @length and @slots.size < max_count
   proved require flights.all(flight => flight < W.limit)
 
+  claim @length == old @length and @slots == old @slots + [slot]
+  claim @held == old @held + [Item { cost, flights }]
+
+  spec before = @buffer
   start = @slots.size * @length
-  if start + flights.size > @buffer.size { @grow() }
+  if start + flights.size > @buffer.size { grow(edit @buffer, @length) }
   widths.store(flights, edit @buffer[start..start + flights.size])
+  proof rows_stay(@held, @length, before, @buffer)
+  prove lie_in(flights, @buffer, start, 1)
   @slots.push(slot)
   @costs.push(cost)
+  @held = proof_only(@held + [Item { cost, flights }])
 }
 
-fn Rows.grow(edit self) { @buffer.grow_by(@buffer.size / 8 + @length, W.zero) }
+fn grow<W: Width>(edit buffer: List<W>, length: Length) {
+  claim buffer.size >= old buffer.size + length and identical(buffer[..old buffer.size], old buffer)
 
-pub fn Rows.flights(self) -> [W] { @buffer[..@slots.size * @length] }
+  buffer.grow_by(buffer.size / 8 + length, W.zero)
+}
+
+pub fn Rows.flights(self) -> [W] {
+  claim result.size == @held.size * @length and are_rows(@held, @length, result)
+
+  proof rows_stay(@held, @length, @buffer, @buffer[..@slots.size * @length])
+  @buffer[..@slots.size * @length]
+}
 
 pub fn Rows.clear(edit self) {
+  claim @length == old @length and @held.size == 0
+
   @slots.clear()
   @costs.clear()
+  @held = proof_only([])
 }
 
 pub fn Rows.copy_flights(self, row: Slot) -> List<u32> {
-  @buffer.chunk(row, @length).map(stored => stored.flight())
+  proved require row < @held.size
+
+  claim result == @held[row].flights
+
+  @row_flights(row).map(stored => stored.flight())
+}
+
+inline fn Rows.row_flights(self, row: Size) -> [W] {
+  proved require row < @held.size
+
+  claim result.size == @length
+    and every k, stored in result { stored.flight() == @held[row].flights[k] }
+
+  proof mul_monotonic(row + 1, @held.size, @length)
+  prove lie_in(@held[row].flights, @buffer, row * @length, 1)
+  @buffer.chunk(row, @length)
 }
 
 // Returns the slots that a screen keeps, from the rows in start..end.
 pub fn Rows.screen(self, start: Size, end: Size, prices: Prices) -> List<Slot> {
-  totals = List.filled_by(
-    end - start,
-    i => @buffer.chunk(start + i, @length).sum(stored => prices.by_flight[stored.flight()]),
-  )
+  proved require start <= end <= @held.size and every item in @held { item.is_priced(prices) }
+
+  claim every row in start..end {
+    if @held[row].is_kept(prices) { result.has(@slots[row]) }
+  }
+
+  claim every slot in result {
+    any row in start..end { @slots[row] == slot and @held[row].is_kept(prices) }
+  }
+
+  totals = List.filled_by(end - start, i => @price(start + i, prices))
+  prove every row in start..end {
+    @held[row].is_kept(prices)
+        == prices.exceeds(totals[row - start], @costs[start..end][row - start])
+      and @slots[start..end][row - start] == @slots[row]
+  }
 
   screens.two_at_a_time(@slots[start..end], @costs[start..end], totals, prices)
+}
+
+inline fn Rows.price(self, row: Size, prices: Prices) -> Int {
+  proved require row < @held.size and @held[row].is_priced(prices)
+
+  claim result == price_of(prices.by_flight, @held[row].flights)
+
+  var total = 0
+  for k, stored in @row_flights(row) {
+    invariant total == price_of(prices.by_flight, @held[row].flights[..k])
+    invariant -k * max_ticks <= total <= k * max_ticks
+
+    total += prices.by_flight[stored.flight()]
+  }
+
+  total
+}
+
+// Rows stay as they are if the flights before their end do.
+proof fn rows_stay<W: Width>(held: [Item], length: Length, before: [W], after: [W]) {
+  require are_rows(held, length, before) and every item in held { item.flights.size == length }
+  require held.size * length <= min(before.size, after.size)
+  require every at in 0..held.size * length { identical(after[at], before[at]) }
+
+  claim are_rows(held, length, after)
+
+  prove every row, item in held { lie_in(item.flights, after, row * length, 1) } by {
+    mul_monotonic(row + 1, held.size, length)
+    prove lie_in(item.flights, before, row * length, 1)
+  }
 }

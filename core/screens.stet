@@ -26,6 +26,13 @@ pub fn two_at_a_time(slots: [Slot], costs: [F16], totals: [Int], prices: Prices)
   require costs.size == slots.size and totals.size == slots.size
 
   claim same as one_at_a_time
+  claim every i, slot in slots {
+    if prices.exceeds(totals[i], costs[i]) { result.has(slot) }
+  }
+
+  claim every found in result {
+    any i, slot in slots { slot == found and prices.exceeds(totals[i], costs[i]) }
+  }
 
   var kept = List<Slot>(), i: Size = 0
   while i + 2 <= slots.size {

@@ -72,6 +72,8 @@ pub inline fn store<W: Width>(flights: [u32], edit out: [W]) {
   require out.size == flights.size
   proved require flights.all(flight => flight < W.limit)
 
+  claim every at, flight in flights { out[at].flight() == flight }
+
   if 4 <= flights.size <= 16 {
     for at in fours(flights.size) {
       for k in 0..4 { out[at + k] = W.of_flight(flights[at + k]) }
