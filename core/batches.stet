@@ -1,6 +1,10 @@
 // Up to 65,536 pairings with consecutive ids, in a group for each length.
+
+must only panic explicitly
+
 import half { F16 }
 import parallel
+import ./items { Item }
 import ./prices { Prices }
 import ./rows { Length, Rows }
 import ./slots { Slot }
@@ -16,26 +20,79 @@ pub type Batch<W: Width> {
   group_by_length: List<u16?> = [],
   // Where each slot's pairing is.
   places: List<Place> = [],
+  // The pairings, by slot.
+  pub readonly held: ProofOnly<List<Item>> = proof_only([]),
+}
+  claim @places.size == @held.size and @held.size <= slots.max_count
+  claim @groups.sum(rows => rows.held.size) == @held.size
+  claim every rows in @groups { is_part_of(rows, @held) }
+  claim every slot, place in @places {
+    place.group < @groups.size
+      and place.row < @groups[place.group].slots.size
+      and @groups[place.group].slots[place.row] == slot
+  }
+  claim is_index(@group_by_length, @groups)
+
+// Whether each row is the pairing that its slot names.
+pub spec fn is_part_of<W: Width>(rows: Rows<W>, held: [Item]) -> Bool {
+  every row, slot in rows.slots { slot < held.size and rows.held[row] == held[slot] }
 }
 
-pub fn Batch.new() -> Batch<W> { Batch {} }
+// Whether the groups share out all the pairings, with the shortest first and no group empty.
+pub spec fn is_split<W: Width>(groups: [read Rows<W>], held: [Item]) -> Bool {
+  groups.sum(rows => rows.held.size) == held.size
+    and (every rows in groups { rows.held.size > 0 and is_part_of(rows, held) })
+    and (every slot: Slot {
+      slot >= held.size or any rows in groups { rows.slots.has(slot) }
+    })
+    and every k in 1..groups.size { groups[k - 1].length <= groups[k].length }
+}
 
-pub fn Batch.size(self) -> Size { @places.size }
+spec fn is_index<W: Width>(by_length: [u16?], groups: [Rows<W>]) -> Bool {
+  (every group, rows in groups {
+    rows.length < by_length.size and by_length[rows.length] is some(found) and found == group
+  })
+    and every length, entry in by_length {
+      if entry is some(group) { group < groups.size and groups[group].length == length }
+    }
+}
 
-pub inline fn Batch.add(edit self, cost: F16, flights: [u32]) {
-  require @size() < slots.max_count and flights.size <= 65_535
+internal fn Batch.new() -> Batch<W> {
+  claim result.held.size == 0
+
+  Batch {}
+}
+
+internal fn Batch.size(self) -> Size {
+  claim result == @held.size
+
+  @places.size
+}
+
+internal inline fn Batch.add(edit self, cost: F16, flights: [u32]) {
+  proved require @held.size < slots.max_count and flights.size <= 65_535
   proved require flights.all(flight => flight < W.limit)
 
+  claim @held == old @held + [Item { cost, flights }]
+
   group = @group_of(flights.size)
+  prove @groups[group].held.size <= @held.size
+  spec before = @groups
   edit rows = @groups[group]
   slot = Slot(@places.size)
   @places.push(Place { group, row: Slot(rows.slots.size) })
   rows.add(slot, cost, flights)
+  @held = proof_only(@held + [Item { cost, flights }])
+  prove every k, other in @groups { is_part_of(other, @held) } by { cases k == group }
 }
 
 inline fn Batch.group_of(edit self, length: Length) -> u16 {
+  claim result < @groups.size and @groups[result].length == length and @held == old @held
+
   if length < @group_by_length.size and @group_by_length[length] is some(group) { return group }
 
+  // Each group has a length of its own, and none has this one.
+  proof pigeonhole_in_range(@groups.map(rows => rows.length) + [length], each => each, 0, 65_536)
   group = u16(@groups.size)
   @groups.push(Rows<W>.new(length))
   @group_by_length.grow_to(length + 1, none)
@@ -45,20 +102,39 @@ inline fn Batch.group_of(edit self, length: Length) -> u16 {
 
 // The next batch probably has much the same lengths, so the groups that were used keep their
 // memory.
-pub fn Batch.clear(edit self) {
+internal fn Batch.clear(edit self) {
+  claim @held.size == 0
+
   @places.clear()
+  @held = proof_only([])
   @groups.retain(rows => not rows.slots.is_empty())
+  prove @groups.all_distinct(rows => rows.length)
+  proof pigeonhole_in_range(@groups, rows => rows.length, 0, 65_536)
   @group_by_length.fill(none)
+  spec kept = @groups
   for group, edit rows in @groups {
+    invariant @groups.size == kept.size and @group_by_length.size == old @group_by_length.size
+    invariant every k in 0..kept.size { @groups[k].length == kept[k].length }
+    invariant every k in 0..group { @groups[k].held.size == 0 }
+    invariant is_index(@group_by_length, kept[..group])
+
     rows.clear()
     @group_by_length[rows.length] = u16(group)
   }
 }
 
 // Returns the groups that aren't empty, with the shortest first.
-pub fn Batch.groups_by_length(self) -> List<read Rows<W>> {
+internal fn Batch.groups_by_length(self) -> List<read Rows<W>> {
+  claim is_split(result, @held)
+
   var used = List<read Rows<W>>()
-  for rows in @groups {
+  for at, rows in @groups {
+    invariant used.sum(found => found.held.size) == @groups[..at].sum(found => found.held.size)
+    invariant every found in used { found.held.size > 0 and is_part_of(found, @held) }
+    invariant every slot, place in @places {
+      place.group >= at or any found in used { found.slots.has(Slot(slot)) }
+    }
+
     if not rows.slots.is_empty() { used.push(rows) }
   }
 
@@ -66,33 +142,127 @@ pub fn Batch.groups_by_length(self) -> List<read Rows<W>> {
   used
 }
 
-pub fn Batch.cost(self, slot: Slot) -> F16 {
+internal fn Batch.cost(self, slot: Slot) -> F16 {
+  proved require slot < @held.size
+
+  claim result == @held[slot].cost
+
   place = @places[slot]
   @groups[place.group].costs[place.row]
 }
 
-pub fn Batch.copy_flights(self, slot: Slot) -> List<u32> {
+internal fn Batch.copy_flights(self, slot: Slot) -> List<u32> {
+  proved require slot < @held.size
+
+  claim result == @held[slot].flights
+
   place = @places[slot]
   @groups[place.group].copy_flights(place.row)
 }
 
+// Some of one group's rows.
+data Piece { group: Size, start: Size, end: Size }
+
 // Returns the slots that a screen keeps, in rising order.
-pub fn Batch.screen(self, prices: Prices) -> List<Slot> {
-  var pieces = List<(Size, Size, Size)>(), flight_total = 0
+internal fn Batch.screen(self, prices: Prices) -> List<Slot> {
+  proved require every item in @held { item.is_priced(prices) }
+
+  claim items.are_kept(result, @held, prices)
+
+  pieces = @pieces()
+  kept = if @groups.sum(rows => rows.flights().size) <= piece_size {
+    pieces.map(piece => @screen_piece(piece, prices))
+  } else {
+    parallel.map(pieces, piece => @screen_piece(piece, prices))
+  }
+
+  all = kept.flatten()
+  prove every k, part in kept { @is_answer(part, pieces[k], prices) }
+  proof pieces_join(self, pieces, kept, prices)
+  slots.in_order(all)
+}
+
+spec fn Batch.is_piece(self, piece: Piece) -> Bool {
+  piece.group < @groups.size and piece.start <= piece.end <= @groups[piece.group].slots.size
+}
+
+spec fn Piece.has(self, place: Place) -> Bool {
+  @group == place.group and @start <= place.row < @end
+}
+
+fn Batch.pieces(self) -> List<Piece> {
+  claim every piece in result { @is_piece(piece) }
+  claim every place in @places { result.any(piece => piece.has(place)) }
+
+  var pieces = List<Piece>()
   for group, rows in @groups {
-    step = max(piece_size / max(rows.length, 1), 1)
-    for start in 0..rows.slots.size by step {
-      pieces.push((group, start, min(start + step, rows.slots.size)))
+    invariant every piece in pieces { @is_piece(piece) }
+    invariant every place in @places {
+      place.group >= group or pieces.any(piece => piece.has(place))
     }
 
-    flight_total += rows.flights().size
+    step = max(piece_size / max(rows.length, 1), 1)
+    var start: Size = 0
+    while start < rows.slots.size {
+      invariant every piece in pieces { @is_piece(piece) }
+      invariant every place in @places {
+        place.group > group
+          or place.group == group and place.row >= start
+          or pieces.any(piece => piece.has(place))
+      }
+
+      end = min(start + step, rows.slots.size)
+      pieces.push(Piece { group, start, end })
+      start = end
+    }
   }
 
-  kept = if flight_total <= piece_size {
-    pieces.map(((group, start, end)) => @groups[group].screen(start, end, prices))
-  } else {
-    parallel.map(pieces, ((group, start, end)) => @groups[group].screen(start, end, prices))
+  pieces
+}
+
+// Whether `part` has all that a screen keeps of a piece, and nothing that it doesn't keep.
+spec fn Batch.is_answer(self, part: [Slot], piece: Piece, prices: Prices) -> Bool {
+  (every slot in part { slot < @held.size and @held[slot].is_kept(prices) })
+    and every slot, place in @places {
+      if piece.has(place) and @held[slot].is_kept(prices) { part.has(Slot(slot)) }
+    }
+}
+
+fn Batch.screen_piece(self, piece: Piece, prices: Prices) -> List<Slot> {
+  proved require @is_piece(piece) and every item in @held { item.is_priced(prices) }
+
+  claim @is_answer(result, piece, prices)
+
+  prove is_part_of(@groups[piece.group], @held)
+  prove every row, item in @groups[piece.group].held { item.is_priced(prices) } by {
+    prove item == @held[@groups[piece.group].slots[row]]
   }
 
-  slots.in_order(kept.flatten())
+  @groups[piece.group].screen(piece.start, piece.end, prices)
+}
+
+proof fn pieces_join<W: Width>(
+  batch: Batch<W>,
+  pieces: [Piece],
+  kept: [List<Slot>],
+  prices: Prices,
+) {
+  require kept.size == pieces.size
+  require every place in batch.places { pieces.any(piece => piece.has(place)) }
+  require every k, part in kept { batch.is_answer(part, pieces[k], prices) }
+
+  claim every slot: Slot {
+    kept.flat_map(part => part).has(slot)
+      == (slot < batch.held.size and batch.held[slot].is_kept(prices))
+  }
+
+  prove every slot: Slot {
+    if slot < batch.held.size and batch.held[slot].is_kept(prices) {
+      kept.any(part => part.has(slot))
+    }
+  } by {
+    if pieces.find_where(piece => piece.has(batch.places[slot])) is some(k) {
+      prove kept[k].has(slot)
+    }
+  }
 }

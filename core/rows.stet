@@ -33,13 +33,13 @@ pub spec fn are_rows<W: Width>(held: [Item], length: Int, stored: [W]) -> Bool {
   every row, item in held { lie_in(item.flights, stored, row * length, 1) }
 }
 
-pub fn Rows.new(length: Length) -> Rows<W> {
+internal fn Rows.new(length: Length) -> Rows<W> {
   claim result.length == length and result.held.size == 0
 
   Rows { length }
 }
 
-pub inline fn Rows.add(edit self, slot: Slot, cost: F16, flights: [u32]) {
+internal inline fn Rows.add(edit self, slot: Slot, cost: F16, flights: [u32]) {
   proved require flights.size == @length and @slots.size < max_count
   proved require flights.all(flight => flight < W.limit)
 
@@ -63,14 +63,14 @@ fn grow<W: Width>(edit buffer: List<W>, length: Length) {
   buffer.grow_by(buffer.size / 8 + length, W.zero)
 }
 
-pub fn Rows.flights(self) -> [W] {
+internal fn Rows.flights(self) -> [W] {
   claim result.size == @held.size * @length and are_rows(@held, @length, result)
 
   proof rows_stay(@held, @length, @buffer, @buffer[..@slots.size * @length])
   @buffer[..@slots.size * @length]
 }
 
-pub fn Rows.clear(edit self) {
+internal fn Rows.clear(edit self) {
   claim @length == old @length and @held.size == 0
 
   @slots.clear()
@@ -78,7 +78,7 @@ pub fn Rows.clear(edit self) {
   @held = proof_only([])
 }
 
-pub fn Rows.copy_flights(self, row: Slot) -> List<u32> {
+internal fn Rows.copy_flights(self, row: Slot) -> List<u32> {
   proved require row < @held.size
 
   claim result == @held[row].flights
@@ -98,7 +98,7 @@ inline fn Rows.row_flights(self, row: Size) -> [W] {
 }
 
 // Returns the slots that a screen keeps, from the rows in start..end.
-pub fn Rows.screen(self, start: Size, end: Size, prices: Prices) -> List<Slot> {
+internal fn Rows.screen(self, start: Size, end: Size, prices: Prices) -> List<Slot> {
   proved require start <= end <= @held.size and every item in @held { item.is_priced(prices) }
 
   claim every row in start..end {

@@ -11,6 +11,7 @@ pub trait Width: Plain {
 
   of_flight(flight: u32) -> Self
     proved require flight < Self.limit
+    claim result.flight() == flight
 
   flight(self) -> u32
 }
@@ -68,7 +69,7 @@ pub inline fn are_below(flights: [u32], limit: u32) -> Bool {
   }
 }
 
-pub inline fn store<W: Width>(flights: [u32], edit out: [W]) {
+internal inline fn store<W: Width>(flights: [u32], edit out: [W]) {
   require out.size == flights.size
   proved require flights.all(flight => flight < W.limit)
 
