@@ -55,7 +55,7 @@ pub fn Archive.add(edit self, batch: Batch<W>) {
   groups = batch.groups_by_length()
   runs = tiles.runs_for(groups, @flights.size)
   var bounds = runs.map(run => run.start)
-  bounds.push(runs[runs.size - 1].end())
+  bounds.push(runs[runs.size - 1].end)
 
   // Waiting for new memory takes about as long as the sorts, and noting the ranks as laying out.
   (_, sorted) = parallel.both_complete(
@@ -79,7 +79,7 @@ pub fn Archive.add(edit self, batch: Batch<W>) {
     () => parallel.parts(
       edit @flights,
       bounds,
-      (k, edit out) => tiles.lay_out(groups[k], sorted[k].order, edit out),
+      (k, edit out) => tiles.lay_out(groups[k], sorted[k], edit out),
     ),
   )
 

@@ -113,7 +113,7 @@ pub inline fn Sieve.sift<W: Width>(
   }
 
   for last in @finishers(flights[start..], jobs) {
-    run = runs.first_where(run => start + last < run.end()) else panic("each job is in a run")
+    run = runs.first_where(run => start + last < run.end) else panic("each job is in a run")
     keep(run, run.rank_at(start + last))
   }
 }

@@ -15,11 +15,11 @@ fn sifted(rows: Rows<u16>, all_duals: [F64], usual_cost: F64) -> List<Slot> {
   length = rows.length
   prices = duals.round_up(all_duals)
   sieve = Sieve.new(prices, usual_cost, length)
-  run = Run { length, first_rank: 0, end_rank: lanes, tiled: lanes, start: 0 }
+  groups: List<read Rows<u16>> = [rows]
   var flights = List.filled(lanes * length, u16(0))
-  tiles.lay_out(rows, rows.slots, edit flights)
+  tiles.lay_out(rows, tiles.sort(rows), edit flights)
   var passed = List<Slot>()
-  sieve.sift(flights, [run], [rows.costs[0]], (_, rank) => passed.push(rank))
+  sieve.sift(flights, tiles.runs_for(groups, 0), [rows.costs[0]], (_, rank) => passed.push(rank))
   passed.sorted()
 }
 

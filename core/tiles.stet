@@ -4,11 +4,14 @@
 // the second of each, and so on. So a screen that has seen enough of a tile's first flights never
 // loads the rest. The pairings that are left over follow, each with its flights together.
 
-part proofs/sorting
+must only panic explicitly
+
+part proofs/sorting, proofs/tiles
 
 import half { F16 }
 import ./costs
-import ./rows { Length, Rows }
+import ./items { Item, lie_in }
+import ./rows { Length, Rows, are_rows }
 import ./slots { Slot }
 import ./widths { Width }
 
@@ -19,37 +22,114 @@ pub const lanes = 32
 pub const max_tiled_length = 64
 
 // A rank is a pairing's position in its segment, counting through the runs in order.
-pub data Run {
-  length: Length,
-  first_rank: Slot,
-  end_rank: Int where 0 <= it <= slots.max_count,
+pub type Run {
+  pub readonly length: Length,
+  pub readonly first_rank: Slot,
+  pub readonly end_rank: Int where 0 <= it <= slots.max_count,
   // How many of its pairings are in tiles.
-  tiled: Int where 0 <= it <= slots.max_count,
-  // Where its flights start in the list that holds them.
-  start: Size,
+  pub readonly tiled: Int where 0 <= it <= slots.max_count,
+  // Where its flights start and end in the list that holds them. The end includes padding, so that
+  // the next run's columns are whole cache lines.
+  pub readonly start: Size,
+  pub readonly end: Size,
+  // Where its floors start, among its segment's.
+  pub readonly first_floor: Slot,
+}
+  claim @first_rank <= @end_rank and @tiled == in_tiles(@length, @end_rank - @first_rank)
+  claim @start + (@end_rank - @first_rank) * @length <= @end
+
+// How many of `count` pairings of one length are in tiles.
+pub spec fn in_tiles(length: Int, count: Int) -> Int {
+  if 1 <= length <= max_tiled_length { count / lanes * lanes } else { 0 }
 }
 
+// Where the first flight of a run's pairing is, from the run's start.
+pub spec fn offset(index: Int, length: Int, tiled: Int) -> Int {
+  if index >= tiled { index * length } else { index / lanes * lanes * length + index % lanes }
+}
+
+pub spec fn stride(index: Int, tiled: Int) -> Int {
+  if index >= tiled { 1 } else { lanes }
+}
+
+// Whether `stored` is a run of these pairings, as far as the first `count` go.
+pub spec fn is_laid_out<W: Width>(held: [Item], length: Int, count: Int, stored: [W]) -> Bool {
+  opaque
+
+  tiled = in_tiles(length, held.size)
+  every index, item in held {
+    item.flights.size == length
+      and (index >= count
+        or lie_in(item.flights, stored, offset(index, length, tiled), stride(index, tiled)))
+  }
+}
+
+// Whether the runs' ranks, flights and floors follow on from each other, and the ranks end at
+// `count`.
+pub spec fn are_consecutive(runs: [Run], count: Int) -> Bool {
+  runs.size > 0
+    and runs[0].first_rank == 0
+    and runs[0].first_floor == 0
+    and runs[runs.size - 1].end_rank == count
+    and (every k in 1..runs.size {
+      runs[k].first_rank == runs[k - 1].end_rank
+        and runs[k].start == runs[k - 1].end
+        and runs[k].first_floor == runs[k - 1].first_floor + runs[k - 1].floor_count()
+    })
+    and every run in runs { run.tiled == 0 or run.end <= runs[0].start + max_tiled_size }
+}
+
+// The tiled runs come first, so they end within this many flights of a segment's start.
+pub const max_tiled_size = slots.max_count * (max_tiled_length + lanes)
+
 // Returns a run for each group, one after another from `start`.
-pub fn runs_for<W: Width>(groups: [read Rows<W>], start: Size) -> List<Run> {
-  var runs = List<Run>(), next_start = start, rank: Size = 0
-  for rows in groups {
+internal fn runs_for<W: Width>(groups: [read Rows<W>], start: Size) -> List<Run> {
+  spec count = groups.sum(rows => rows.held.size)
+
+  proved require start <= 1 << 48 and 0 < count <= slots.max_count
+  proved require every rows in groups { rows.held.size > 0 }
+  proved require every k in 1..groups.size { groups[k - 1].length <= groups[k].length }
+
+  claim result.size == groups.size and are_consecutive(result, count) and result[0].start == start
+  claim every k, run in result {
+    run.length == groups[k].length and run.count() == groups[k].held.size
+  }
+
+  var runs = List<Run>(), end = start, rank: Size = 0, floor: Size = 0
+  for at, rows in groups {
+    invariant runs.size == at and rank == groups[..at].sum(done => done.held.size) and floor <= rank
+    invariant every k, run in runs {
+      run.length == groups[k].length and run.count() == groups[k].held.size
+    }
+
+    invariant at == 0 or are_consecutive(runs, rank) and runs[0].start == start
+    invariant at == 0 or runs[at - 1].end == end
+    invariant floor
+      == if at == 0 { 0 } else { runs[at - 1].first_floor + runs[at - 1].floor_count() }
+    invariant start <= end <= start + rank * (65_535 + lanes)
+    invariant at > 0 and groups[at - 1].length > max_tiled_length
+      or end <= start + rank * (max_tiled_length + lanes)
+
+    size = rows.slots.size
+    prove rank + size <= count
+    prove size * rows.length <= size * 65_535
+    prove rows.length > max_tiled_length or size * rows.length <= size * max_tiled_length
     run = Run {
       length: rows.length,
       first_rank: Slot(rank),
-      end_rank: rank + rows.slots.size,
-      tiled: lanes * tile_count(rows.length, rows.slots.size),
-      start: next_start,
+      end_rank: rank + size,
+      tiled: lanes * tile_count(rows.length, size),
+      start: end,
+      end: end + (size * rows.length).round_up(lanes),
+      first_floor: Slot(floor),
     }
 
     runs.push(run)
-    (next_start, rank) = (run.end(), run.end_rank)
+    (end, rank, floor) = (run.end, run.end_rank, floor + run.floor_count())
   }
 
   runs
 }
-
-// This includes padding, so that the next run's columns are whole cache lines.
-pub fn Run.end(self) -> Size { @start + (@count() * @length).round_up(lanes) }
 
 pub fn Run.count(self) -> Size { @end_rank - @first_rank }
 
@@ -63,29 +143,81 @@ pub fn Run.floor_count(self) -> Size { (@count() + lanes - 1) / lanes }
 
 // Returns the pairing that has the flight at a position in one of the tiles.
 pub fn Run.rank_at(self, position: Size) -> Slot {
-  offset = position - @start
-  Slot(@first_rank + offset / (lanes * @length) * lanes + offset % lanes)
+  proved require @start <= position < @start + @tiled * @length
+
+  claim result == @first_rank + index_at(position - @start, @length) and result < @end_rank
+
+  at = position - @start
+  proof index_is_tiled(at, @length, @tiled)
+  Slot(@first_rank + at / (lanes * @length) * lanes + at % lanes)
+}
+
+pub spec fn index_at(at: Int, length: Int) -> Int {
+  if length > 0 { at / (lanes * length) * lanes + at % lanes } else { 0 }
 }
 
 // Returns the position of a pairing's first flight, and the step from each flight to the next.
 pub inline fn Run.locate(self, rank: Slot) -> (Size, Size) {
+  proved require @first_rank <= rank < @end_rank
+
+  claim result.0 == @start + offset(rank - @first_rank, @length, @tiled)
+  claim result.1 == stride(rank - @first_rank, @tiled)
+
   index = Int(rank) - @first_rank
+  proof offset_is_inside(index, @length, @tiled, @count())
   if index >= @tiled { return (@start + index * @length, 1) }
 
   lane = index & (lanes - 1)
+  prove index - lane == index / lanes * lanes
   (@start + (index - lane) * @length + lane, lanes)
 }
 
 // A group's row numbers, slots and costs, in rising order of cost.
-pub data Sorted { order: List<Slot>, slots: List<Slot>, costs: List<F16> }
+pub type Sorted {
+  pub readonly order: List<Slot>,
+  pub readonly slots: List<Slot>,
+  pub readonly costs: List<F16>,
+  pub readonly held: ProofOnly<List<Item>>,
+}
+  claim @order.size == @held.size and @slots.size == @held.size and @costs.size == @held.size
+  claim every index, item in @held { item.cost == @costs[index] }
+  claim is_by_cost(@held)
 
-pub fn sort<W: Width>(rows: Rows<W>) -> Sorted {
-  require rows.costs.size <= slots.max_count
+pub spec fn is_by_cost(held: [Item]) -> Bool {
+  opaque
+
+  every j in 0..held.size {
+    every i in 0..j { costs.sort_key(held[i].cost) <= costs.sort_key(held[j].cost) }
+  }
+}
+
+// Whether it has these rows, and all of them.
+pub spec fn Sorted.is_of<W: Width>(self, rows: Rows<W>) -> Bool {
+  @held.size == rows.held.size
+    and (every index, row in @order {
+      row < rows.held.size and @slots[index] == rows.slots[row] and @held[index] == rows.held[row]
+    })
+    and every slot in rows.slots { @slots.has(slot) }
+}
+
+internal fn sort<W: Width>(rows: Rows<W>) -> Sorted {
+  claim result.is_of(rows)
 
   order = cheapest_first(rows.costs)
+  prove every row in order { order.has(row) and row < rows.held.size }
+  spec held = order.map(row => rows.held[row])
+  prove every j in 0..order.size {
+    every i in 0..j { costs.sort_key(held[i].cost) <= costs.sort_key(held[j].cost) }
+  } by {
+    prove turn(rows.costs, order[i]) < turn(rows.costs, order[j])
+  }
+
+  sorted_slots = order.map(row => rows.slots[row])
+  prove every row, slot in rows.slots { sorted_slots.has(slot) } by { prove order.has(Slot(row)) }
   Sorted {
-    slots: order.map(row => rows.slots[row]),
+    slots: sorted_slots,
     costs: order.map(row => rows.costs[row]),
+    held: proof_only(held),
     order,
   }
 }
@@ -177,25 +309,81 @@ fn plain_cheapest_first(stored: [F16]) -> List<Slot> {
   order
 }
 
-// Writes the rows' flights to `out` as a run, in the given order.
-pub simd fn lay_out<W: Width>(rows: Rows<W>, order: [Slot], edit out: [W]) {
-  (flights, length) = (rows.flights(), rows.length)
+// Writes the rows' flights to `out` as a run, in their sorted order.
+internal simd fn lay_out<W: Width>(rows: Rows<W>, sorted: Sorted, edit out: [W]) {
+  proved require sorted.is_of(rows) and rows.held.size * rows.length <= out.size
+
+  claim is_laid_out(sorted.held, rows.length, sorted.held.size, out)
+
+  (flights, length, order) = (rows.flights(), rows.length, sorted.order[..])
 
   // Another core wrote the rows, and fetching them in order is quicker than as they're needed.
   for at in 0..flights.size by lanes { flights.prefetch(at) }
 
-  tiled = lanes * tile_count(length, order.size)
-  for first in 0..tiled by lanes {
-    var starts = [u32(0); lanes]
-    for lane in 0..lanes { starts[lane] = u32(order[first + lane] * length) }
-    for k in 0..length {
-      edit column = out[first * length + k * lanes..][..lanes]
-      from = flights[k..]
-      for lane in 0..lanes { column[lane] = from[starts[lane]] }
-    }
+  prove every index, row in order { is_row(sorted.held[index], row, length, flights) } by {
+    row_is_inside(rows.held, row, length, flights)
   }
 
-  for i in tiled..order.size {
-    out.chunk(i, length).copy_from(flights.chunk(order[i], length))
+  count = tile_count(length, order.size)
+  for tile in 0..count {
+    invariant is_laid_out(sorted.held, length, tile * lanes, out)
+
+    spec before = out
+    first = tile * lanes
+    proof mul_monotonic(first + lanes, order.size, length)
+    prove every lane in 0..lanes { order[first + lane] * length + length <= flights.size } by {
+      prove is_row(sorted.held[first + lane], order[first + lane], length, flights)
+    }
+
+    fill_tile(flights, order[first..first + lanes], length, first * length, edit out)
+    proof one_tile_more(sorted.held, order, length, tile, flights, before, out)
   }
+
+  for i in count * lanes..order.size {
+    invariant is_laid_out(sorted.held, length, i, out)
+
+    spec before = out
+    proof mul_monotonic(i + 1, order.size, length)
+    prove is_row(sorted.held[i], order[i], length, flights)
+    out.chunk(i, length).copy_from(flights.chunk(order[i], length))
+    prove lie_in(sorted.held[i].flights, out, i * length, 1)
+    proof laid_out_stays(sorted.held, length, i, before, out)
+  }
+}
+
+// Writes the flights of 32 rows to `out` as a tile, from `start` on.
+inline fn fill_tile<W: Width>(
+  flights: [W],
+  order: [Slot],
+  length: Length,
+  start: Size,
+  edit out: [W],
+) {
+  proved require order.size == lanes and start + length * lanes <= out.size
+  proved require every row in order { row * length + length <= flights.size }
+
+  claim every at in 0..start { identical(out[at], (old out)[at]) }
+  claim is_tile(flights, order, length, length, start, out)
+
+  var starts = [u32(0); lanes]
+  for lane in 0..lanes {
+    invariant every done in 0..lane { starts[done] == order[done] * length }
+
+    starts[lane] = u32(order[lane] * length)
+  }
+
+  for k in 0..length {
+    invariant every at in 0..start { identical(out[at], (old out)[at]) }
+    invariant is_tile(flights, order, length, k, start, out)
+
+    fill_column(flights[k..], starts, edit out[start + k * lanes..start + k * lanes + lanes])
+  }
+}
+
+inline fn fill_column<W: Width>(from: [W], starts: [u32; lanes], edit column: [W]) {
+  proved require column.size == lanes and every start in starts { start < from.size }
+
+  claim every lane in 0..lanes { identical(column[lane], from[starts[lane]]) }
+
+  for lane in 0..lanes { column[lane] = from[starts[lane]] }
 }

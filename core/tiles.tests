@@ -9,7 +9,7 @@ test "a run has each row's flights where `locate` says, with the cheapest first"
 
   sorted = sort(rows)
   var flights = List.filled(count * length, u16(0))
-  lay_out(rows, sorted.order, edit flights)
+  lay_out(rows, sorted, edit flights)
   expect sorted.costs.map(cost => costs.to_f64(cost)).is_sorted()
   expect sorted.slots.sorted() == rows.slots
   groups: List<read Rows<u16>> = [rows]
