@@ -2,30 +2,25 @@
 // length.
 //
 // The segments share three long lists, since only a long list is given huge pages.
+
+part proofs/archives
+
 import half { F16 }
 import parallel
 import ./batches { Batch }
 import ./costs
+import ./items { Item }
 import ./prices { Prices }
+import ./rows { Rows }
 import ./screens
+import ./segments { Segment }
 import ./sieves { Sieve }
 import ./slots { Slot }
-import ./tiles { Run, lanes }
+import ./tiles { Run, Sorted }
 import ./widths { Width }
 
 // All that reading a pairing back needs, besides its flights, is in one cache line.
 data Entry { cost: F16, rank: Slot }
-
-data Segment {
-  // The shortest is first, so a search for a pairing's run takes no more steps than it has flights.
-  runs: List<Run>,
-  // The lowest cost of each 32 pairings, for one run after another.
-  floors: List<F16>,
-}
-
-inline fn Segment.run_of(self, rank: Slot) -> Run {
-  @runs.first_where(run => rank < run.end_rank) else panic("a segment's runs cover all its ranks")
-}
 
 pub type Bits = Int where 0 <= it <= 16
 
@@ -41,82 +36,286 @@ pub type Archive<W: Width> {
   // The sum of the finite floors, without their signs, and the number of floors.
   floor_total: F64 = 0.0,
   floor_count: Size = 0,
+  // The pairings, by id.
+  pub readonly held: ProofOnly<List<Item>> = proof_only([]),
+}
+  claim @entries.size == @held.size and @slots.size == @held.size and @floor_count <= @held.size
+  claim @held.size == @segments.size * (1 << @bits)
+  claim every segment in @segments { segment.lies_in(@flights) }
+  claim are_indexed(@segments, 1 << @bits, @slots, @entries, @held)
+
+// Whether a segment has the pairings in `held`, with `slots` and `entries` to lead from a rank to
+// its slot and back.
+spec fn is_indexed(segment: Segment, slots: [Slot], entries: [Entry], held: [Item]) -> Bool {
+  opaque
+
+  slots.size == held.size
+    and entries.size == held.size
+    and segment.size() == held.size
+    and (every k, run in segment.runs { has_slots(run, segment.by_run[k], slots, held) })
+    and every slot in 0..held.size { leads_back(slot, entries, slots, held) }
 }
 
-pub fn Archive.new(bits: Bits) -> Archive<W> { Archive { bits } }
+spec fn has_slots(run: Run, in_run: [Item], slots: [Slot], held: [Item]) -> Bool {
+  every index, item in in_run {
+    slots.get(run.first_rank + index) is some(slot) and slot < held.size and held[slot] == item
+  }
+}
 
-pub fn Archive.size(self) -> Size { @entries.size }
+spec fn leads_back(slot: Int, entries: [Entry], slots: [Slot], held: [Item]) -> Bool {
+  0 <= slot < min(entries.size, held.size)
+    and entries[slot].cost == held[slot].cost
+    and entries[slot].rank < slots.size
+    and slots[entries[slot].rank] == slot
+}
 
-pub fn Archive.segment_count(self) -> Size { @segments.size }
+spec fn are_indexed(
+  all: [Segment],
+  size: Int,
+  slots: [Slot],
+  entries: [Entry],
+  held: [Item],
+) -> Bool {
+  opaque
 
-pub fn Archive.add(edit self, batch: Batch<W>) {
-  require batch.size() == 1 << @bits
+  every k, segment in all {
+    is_indexed_at(segment, k * size, k * size + size, slots, entries, held)
+  }
+}
+
+spec fn is_indexed_at(
+  segment: Segment,
+  from: Int,
+  to: Int,
+  slots: [Slot],
+  entries: [Entry],
+  held: [Item],
+) -> Bool {
+  0 <= from <= to <= min(held.size, min(slots.size, entries.size))
+    and is_indexed(segment, slots[from..to], entries[from..to], held[from..to])
+}
+
+internal fn Archive.new(bits: Bits) -> Archive<W> {
+  claim result.bits == bits and result.held.size == 0
+
+  Archive { bits }
+}
+
+internal fn Archive.size(self) -> Size {
+  claim result == @held.size
+
+  @entries.size
+}
+
+internal fn Archive.segment_count(self) -> Size {
+  claim result * (1 << @bits) == @held.size
+
+  @segments.size
+}
+
+internal fn Archive.add(edit self, batch: Batch<W>) {
+  proved require batch.held.size == 1 << @bits
+
+  claim @bits == old @bits and @held == old @held + batch.held
 
   groups = batch.groups_by_length()
   runs = tiles.runs_for(groups, @flights.size)
-  var bounds = runs.map(run => run.start)
-  bounds.push(runs[runs.size - 1].end)
+  end = runs[runs.size - 1].end
+  first_id = @entries.size
 
   // Waiting for new memory takes about as long as the sorts, and noting the ranks as laying out.
   (_, sorted) = parallel.both_complete(
     () => {
-      @flights.grow_to(bounds[runs.size], W.zero)
+      @flights.grow_to(end, W.zero)
       @entries.grow_by(batch.size(), Entry { cost: F16.from_bits(0), rank: 0 })
     },
     () => parallel.map(groups, rows => tiles.sort(rows)),
   )
 
+  prove every k, group in sorted { group.is_of(groups[k]) }
+  proof sorting_keeps_all(groups, sorted, batch.held)
+  segment = Segment.new(runs, sorted)
   _ = parallel.both_complete(
-    () => {
-      edit entries = @entries.last_items(batch.size())
-      for k, group in sorted {
-        @slots.extend(group.slots)
-        for i, slot in group.slots {
-          entries[slot] = Entry { cost: group.costs[i], rank: Slot(runs[k].first_rank + i) }
-        }
-      }
-    },
-    () => parallel.parts(
-      edit @flights,
-      bounds,
-      (k, edit out) => tiles.lay_out(groups[k], sorted[k], edit out),
-    ),
+    () => note_ranks(segment, sorted, batch.held, edit @slots, edit @entries[first_id..]),
+    () => lay_out(segment, groups, sorted, edit @flights),
   )
 
-  var floors = List<F16>()
-  floors.reserve_exact(runs.sum(run => run.floor_count()))
-  for group in sorted {
-    for i in 0..group.costs.size by lanes { floors.push(group.costs[i]) }
+  prove identical(@flights[..old @flights.size], old @flights)
+  prove every earlier in @segments { earlier.lies_in(@flights) } by {
+    segments.still_lies_in(earlier, old @flights, @flights)
   }
 
-  @floor_total += floors.sum(floor => if costs.is_minus_infinity(floor) {
+  proof one_segment_more(old self, segment, @slots, @entries, batch.held)
+  @floor_total += segment.floors.sum(floor => if costs.is_minus_infinity(floor) {
     0.0
   } else {
     costs.to_f64(floor).abs()
   })
 
-  @floor_count += floors.size
-  @segments.push(Segment { runs, floors })
+  @floor_count += segment.floors.size
+  @segments.push(segment)
+  @held = proof_only(@held + batch.held)
 }
 
-pub fn Archive.prefetch(self, id: Int) { @entries.prefetch(id) }
+// Adds a segment's slots to `slots`, and fills in its entries.
+fn note_ranks(
+  segment: Segment,
+  sorted: [Sorted],
+  held: ProofOnly<List<Item>>,
+  edit slots: List<Slot>,
+  edit entries: [Entry],
+) {
+  spec first_id = old slots.size
 
-pub fn Archive.cost(self, id: Size) -> F16 { @entries[id].cost }
+  proved require is_made_of(segment, sorted) and have_all(sorted, held)
+  proved require entries.size == held.size and segment.size() == held.size
 
-pub inline fn Archive.copy_flights(self, id: Size) -> List<u32> {
+  claim slots.size == first_id + held.size and slots[..first_id] == old slots
+  claim is_indexed(segment, slots[first_id..], entries, held)
+
+  for k, group in sorted {
+    invariant slots.size == first_id + if k == 0 { 0 } else { segment.runs[k - 1].end_rank }
+    invariant slots[..first_id] == old slots
+    invariant every done in 0..k {
+      has_slots(segment.runs[done], sorted[done].held, slots[first_id..], held)
+    }
+
+    invariant every done in 0..k {
+      every slot in sorted[done].slots { leads_back(slot, entries, slots[first_id..], held) }
+    }
+
+    spec ranked = slots[first_id..]
+    spec before = entries
+    run = segment.runs[k]
+    prove ranked.size == run.first_rank and run.count() == group.held.size and is_from(group, held)
+    slots.extend(group.slots)
+    prove slots[first_id..] == ranked + group.slots
+    note_run(run.first_rank, group, proof_only(ranked), held, edit entries)
+    prove has_slots(run, group.held, ranked + group.slots, held)
+    prove every done in 0..k {
+      has_slots(segment.runs[done], sorted[done].held, ranked + group.slots, held)
+    } by {
+      prove has_slots(segment.runs[done], sorted[done].held, ranked, held)
+    }
+
+    prove every slot in 0..held.size {
+      if leads_back(slot, before, ranked, held) {
+        leads_back(slot, entries, ranked + group.slots, held)
+      }
+    }
+  }
+
+  prove every slot in 0..held.size { leads_back(slot, entries, slots[first_id..], held) } by {
+    prove any group in sorted { group.slots.has(Slot(slot)) }
+  }
+}
+
+// Fills in the entries of one run, which comes after the slots in `ranked`.
+inline fn note_run(
+  first_rank: Slot,
+  group: Sorted,
+  ranked: ProofOnly<List<Slot>>,
+  held: ProofOnly<List<Item>>,
+  edit entries: [Entry],
+) {
+  spec all = ranked + group.slots
+
+  proved require ranked.size == first_rank and all.size <= slots.max_count
+  proved require is_from(group, held) and entries.size == held.size
+
+  claim every slot in group.slots { leads_back(slot, entries, all, held) }
+  claim every slot, entry in entries {
+    entry == (old entries)[slot] or leads_back(slot, entries, all, held)
+  }
+
+  for i, slot in group.slots {
+    invariant every done in 0..i { leads_back(group.slots[done], entries, all, held) }
+    invariant every other, entry in entries {
+      entry == (old entries)[other] or leads_back(other, entries, all, held)
+    }
+
+    entries[slot] = Entry { cost: group.costs[i], rank: Slot(first_rank + i) }
+  }
+}
+
+// Writes each group's flights to its run's part of `flights`.
+fn lay_out<W: Width>(
+  segment: Segment,
+  groups: [read Rows<W>],
+  sorted: [Sorted],
+  edit flights: [W],
+) {
+  spec start = segment.runs[0].start
+
+  proved require is_made_of(segment, sorted) and groups.size == sorted.size
+  proved require segment.runs[segment.runs.size - 1].end <= flights.size
+  proved require every k, rows in groups {
+    sorted[k].is_of(rows) and segment.runs[k].length == rows.length
+  }
+
+  claim segment.lies_in(flights)
+  claim start <= flights.size and identical(flights[..start], (old flights)[..start])
+
+  runs = segment.runs
+  proof tiles.runs_rise(runs, segment.size())
+  bounds = List.filled_by(runs.size + 1, k => if k == 0 { runs[0].start } else { runs[k - 1].end })
+  prove every k, run in runs { bounds[k] == run.start and bounds[k + 1] == run.end }
+  parallel.parts(edit flights, bounds, (k, edit out) => {
+    invariant identical(flights[..start], (old flights)[..start])
+    invariant every done in 0..k { segments.run_lies_in(runs[done], sorted[done].held, flights) }
+
+    tiles.lay_out(groups[k], sorted[k], edit out)
+  })
+}
+
+internal fn Archive.prefetch(self, id: Int) { @entries.prefetch(id) }
+
+internal fn Archive.cost(self, id: Size) -> F16 {
+  proved require id < @held.size
+
+  claim result == @held[id].cost
+
+  proof id_is_found(self, id)
+  @entries[id].cost
+}
+
+internal inline fn Archive.copy_flights(self, id: Size) -> List<u32> {
+  proved require id < @held.size
+
+  claim result == @held[id].flights
+
+  proof id_is_found(self, id)
   rank = @entries[id].rank
-  run = @segments[id >> @bits].run_of(rank)
+  segment = @segments[id >> @bits]
+  k = segment.run_of(rank)
+  run = segment.runs[k]
+  prove segment.by_run[k][rank - run.first_rank] == @held[id]
+  proof segments.is_located(segment, k, rank - run.first_rank, @flights)
   (start, step) = run.locate(rank)
-  List.filled_by(run.length, i => @flights[start + i * step].flight())
+  copy_spaced(@flights, start, step, run.length, proof_only(@held[id].flights))
 }
 
-pub fn Archive.sieve(self, prices: read Prices) -> Sieve {
+inline fn copy_spaced<W: Width>(
+  stored: [W],
+  start: Size,
+  step: Size,
+  length: Size,
+  flights: ProofOnly<List<u32>>,
+) -> List<u32> {
+  proved require flights.size == length and items.lie_in(flights, stored, start, step)
+
+  claim result == flights
+
+  List.filled_by(length, i => stored[start + i * step].flight())
+}
+
+internal fn Archive.sieve(self, prices: read Prices) -> Sieve {
   usual_length = min(@flights.size / max(@size(), 1) + 1, 65_535)
   Sieve.new(prices, @floor_total / F64(max(@floor_count, 1)), usual_length)
 }
 
 // Returns the slots that a screen keeps in one segment, in rising order.
-pub fn Archive.screen(self, index: Size, sieve: Sieve) -> List<Slot> {
+internal fn Archive.screen(self, index: Size, sieve: Sieve) -> List<Slot> {
   segment = @segments[index]
   first_id = index << @bits
   for i in 0..segment.floors.size by 32 { segment.floors.prefetch(i) }

@@ -116,3 +116,15 @@ proof fn index_is_tiled(at: Int, length: Length, tiled: Int) {
 
   prove at / (lanes * length) < tiled / lanes
 }
+
+pub proof fn runs_rise(runs: [Run], count: Int) {
+  require are_consecutive(runs, count)
+
+  claim every j in 0..runs.size {
+    every i in 0..j {
+      runs[i].end_rank <= runs[j].first_rank and runs[i].end <= runs[j].start
+    }
+  }
+
+  prove every run in runs { run.start <= run.end } by { mul_nonnegative(run.count(), run.length) }
+}
