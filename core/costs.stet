@@ -9,7 +9,7 @@ import half { F16 }
 import ./exact
 import ./ticks { Ticks }
 
-const largest_ticks = 65_504 << 24
+pub const largest_ticks = 65_504 << 24
 const largest_bits = 0x7bff
 const minus_infinity_bits = 0xfc00
 const sign_bit = 0x8000
@@ -77,6 +77,9 @@ pub inline fn sort_key(stored: F16) -> u16 {
 
 pub inline fn is_minus_infinity(stored: F16) -> Bool { stored.bits() == minus_infinity_bits }
 
+// Whether nothing sorts before it but NaNs.
+pub inline fn is_lowest(stored: F16) -> Bool { stored.bits() >= minus_infinity_bits }
+
 // Returns a finite half's exact value, in ticks of the finest scale.
 pub inline fn to_ticks(stored: F16) -> Int {
   claim result == exact.half_units(stored)
@@ -111,4 +114,11 @@ fn from_ticks(count: Ticks) -> F16 {
   kept = (count >> dropped).abs()
   sign = if count < 0 { sign_bit } else { 0 }
   F16.from_bits(u16(sign + (dropped << fraction_bits) + kept))
+}
+
+pub proof fn keys_follow_costs(low: F16, high: F16) {
+  require sort_key(low) <= sort_key(high)
+
+  claim exact.half_units(low) <= exact.half_units(high)
+  claim is_lowest(low) or not exact.is_minus_infinity(high)
 }

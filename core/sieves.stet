@@ -4,9 +4,14 @@
 // A pairing's need is the least that its levels add up to if a screen keeps it. The sieve takes one
 // level after another from that need, and drops the pairing once its other flights couldn't make up
 // the rest, even at the top level. Both limits at 65,535 err toward keeping a pairing.
+
+part proofs/levels
+
 import half { F16 }
 import masks
 import ./costs
+import ./exact
+import ./items { Item }
 import ./prices { Prices }
 import ./rows { Length }
 import ./slots { Slot }
@@ -34,52 +39,125 @@ const follow_at = 64
 
 pub type Sieve {
   pub readonly prices: read Prices,
-  // The number of steps in a cost of 1. It is a power of two, so multiplying by it is exact.
-  steps_per_unit: F64,
+  // A step is 2^shift of the prices' ticks.
+  shift: Int where 0 <= it <= 48,
   // This is in steps, and is never above 0.
   base: Int where -65_536 <= it <= 0,
   // It has room for any two-byte flight, so that looking one up needs no test.
   levels: List<u16> where it.size >= widths.max_narrow_count,
   top: u16,
   // Item k is a total that k flights' levels seldom exceed.
-  likely_most: List<Int>,
+  likely_most: List<u16> where it.size == tiles.max_tiled_length,
+}
+  claim @prices.by_flight.size <= @levels.size and every level in @levels { level <= @top }
+  claim every flight, price in @prices.by_flight { covers(@levels[flight], price, @base, @shift) }
+
+// Whether a level is at or above a price, or is enough for any need.
+spec fn covers(level: Int, price: Int, base: Int, shift: Size) -> Bool {
+  level == 65_535 or price <= (level + base) * (1 << shift)
 }
 
 // The usual cost, without its sign, and the usual length only affect how much is ruled out.
 pub simd fn Sieve.new(prices: read Prices, usual_cost: F64, usual_length: Length) -> Sieve {
-  cost = ticks.at_most(usual_cost.abs(), prices.scale)
+  proved require prices.by_flight.size <= 1 << 32
+
+  claim result.prices == prices
+
+  cost = ticks.at_most(usual_cost, prices.scale).clamp(0, costs.largest_ticks)
   lowest = prices.by_flight.min().map(price => price.clamp(-cost, 0)) else 0
-  shift = max(u64(headroom * cost - headroom * usual_length * lowest).bit_width() - 16, 0)
-  base = lowest >> shift
-  steps_per_unit = F64(1).ldexp(1074 - prices.scale - shift)
+  (shift, base) = steps_for(cost, lowest, usual_length)
 
   var levels = List.filled(max(prices.by_flight.size, widths.max_narrow_count), u16(0))
   for flight, price in prices.by_flight {
-    levels[flight] = u16((-(-price >> shift) - base).clamp(0, 65_535))
+    invariant levels.size == max(prices.by_flight.size, widths.max_narrow_count)
+    invariant every done in 0..flight { covers(levels[done], prices.by_flight[done], base, shift) }
+    invariant every spare in prices.by_flight.size..levels.size { levels[spare] == 0 }
+
+    levels[flight] = level_of(price, base, shift)
   }
 
-  top = levels[..prices.by_flight.size].max() else 0
+  used = levels[..prices.by_flight.size]
+  (top, likely_most) = (used.max() else 0, likely_totals(used))
+  prove every flight, level in levels { level <= top } by {
+    prove flight >= used.size or used[flight] <= top
+  }
+
+  Sieve { prices, shift, base, levels, top, likely_most }
+}
+
+// Returns a sieve's shift and base, given the usual cost and the lowest price that matters.
+inline fn steps_for(cost: Int, lowest: Int, usual_length: Length) -> (Size, Int) {
+  proved require 0 <= -lowest <= cost <= costs.largest_ticks
+
+  claim result.0 <= 48 and -65_536 <= result.1 <= 0
+
+  prove 0 <= usual_length * -lowest <= 65_535 * costs.largest_ticks
+  range = headroom * (cost + usual_length * -lowest)
+  shift = max(u64(range).bit_width() - 16, 0)
+  prove lowest >> shift >= -65_536 by { cases shift }
+  (shift, lowest >> shift)
+}
+
+inline fn level_of(price: ticks.Ticks, base: Int, shift: Size) -> u16 {
+  proved require -65_536 <= base <= 0 and shift <= 48
+
+  claim covers(result, price, base, shift)
+
+  steps = -(-price >> shift)
+  level = u16((steps - base).clamp(0, 65_535))
+  proof if level < 65_535 { mul_monotonic(steps, level + base, 1 << shift) }
+  level
+}
+
+inline fn likely_totals(levels: [u16]) -> List<u16> {
+  proved require levels.size <= 1 << 32
+
+  claim result.size == tiles.max_tiled_length
+
   var sum = 0, squares: u64 = 0
-  for level in levels[..prices.by_flight.size] {
+  for at, level in levels {
+    invariant 0 <= sum <= at * 65_535 and squares <= at * 65_535 * 65_535
+
     sum += level
     squares += u64(level) * u64(level)
   }
 
-  count = F64(max(prices.by_flight.size, 1))
+  count = F64(max(levels.size, 1))
   mean = F64(sum) / count
   variance = max(F64(squares) / count - mean * mean, 0.0)
-  likely_most = List.filled_by(
+  List.filled_by(
     tiles.max_tiled_length,
-    k => (F64(k) * mean + margin * (F64(k) * variance).sqrt()).to_int_clamped(0, 65_536),
+    k => u16((F64(k) * mean + margin * (F64(k) * variance).sqrt()).to_int_clamped(0, 65_535)),
   )
-
-  Sieve { prices, steps_per_unit, base, levels, top, likely_most }
 }
 
-// Nothing here is rounded but by `floor`. A cost of minus infinity needs nothing.
-inline fn Sieve.need(self, length: Length, cost: F16) -> u16 {
-  steps = (costs.to_f64(cost) * @steps_per_unit).floor()
-  u16((steps + F64(1 - length * @base)).to_int_clamped(0, 65_535))
+// What a pairing's levels add up to.
+spec fn Sieve.level_sum(self, flights: [u32]) -> Int {
+  flights.sum(flight => @levels.get(flight) else 0)
+}
+
+// Whether each pairing of this length that a screen keeps meets the need, if it costs at least
+// `floor`.
+spec fn Sieve.is_need(self, need: Int, length: Int, floor: F16) -> Bool {
+  opaque
+
+  need == 0
+    or not costs.is_lowest(floor)
+      and (need + length * @base - 1) * (1 << @shift) * (1 << @prices.scale)
+        <= exact.half_value(floor)
+}
+
+inline fn Sieve.need(self, length: Length, floor: F16) -> u16 {
+  claim @is_need(result, length, floor)
+
+  fine = costs.to_ticks(floor)
+  steps = ticks.shift_down(fine, @prices.scale - ticks.finest_scale + @shift)
+  need = u16((steps + 1 - length * @base).clamp(0, 65_535))
+  proof if need > 0 {
+    steps_are_below(need + length * @base - 1, steps, fine, @prices.scale, @shift)
+  }
+
+  if costs.is_lowest(floor) { 0 } else { need }
 }
 
 // Returns the most that `count` flights can take from a need.

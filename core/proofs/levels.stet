@@ -1,0 +1,54 @@
+// Why a pairing that a screen keeps has levels that meet its need.
+part of sieves
+
+proof fn steps_are_below(fewer: Int, steps: Int, fine: Int, scale: ticks.Scale, shift: Size) {
+  spec dropped = scale - ticks.finest_scale + shift
+
+  require fewer <= steps and steps * (1 << dropped) <= fine
+
+  claim fewer * (1 << shift) * (1 << scale) <= fine * exact.smallest_half()
+
+  shift_of_sum(shift, scale)
+  shift_of_sum(dropped, ticks.finest_scale)
+  mul_monotonic(fewer, steps, 1 << dropped)
+  multiply_both_sides((1 << shift) * (1 << scale), (1 << dropped) * exact.smallest_half(), fewer)
+}
+
+proof fn levels_cover_prices(sieve: Sieve, flights: [u32]) {
+  require every flight in flights { flight < sieve.prices.by_flight.size }
+
+  spec sum = sieve.level_sum(flights)
+
+  claim 0 <= sum <= flights.size * sieve.top
+  claim sum >= 65_535
+    or prices.price_of(sieve.prices.by_flight, flights)
+      <= (sum + flights.size * sieve.base) * (1 << sieve.shift)
+
+  decreases flights.size
+
+  if flights.last() is some(last) {
+    levels_cover_prices(sieve, flights[..flights.size - 1])
+    prove covers(sieve.levels[last], sieve.prices.by_flight[last], sieve.base, sieve.shift)
+    prove sum == sieve.level_sum(flights[..flights.size - 1]) + sieve.levels[last]
+  }
+}
+
+// The sieve's reason for dropping a pairing is never true of one that a screen keeps.
+proof fn kept_meets_need(sieve: Sieve, item: Item, need: u16, floor: F16) {
+  require sieve.is_need(need, item.flights.size, floor)
+  require costs.sort_key(floor) <= costs.sort_key(item.cost)
+  require item.is_priced(sieve.prices) and item.is_kept(sieve.prices)
+
+  claim need <= sieve.level_sum(item.flights) <= item.flights.size * sieve.top
+
+  spec (sum, lift) = (sieve.level_sum(item.flights), item.flights.size * sieve.base)
+  spec (step, tick) = (1 << sieve.shift, 1 << sieve.prices.scale)
+  spec price = prices.price_of(sieve.prices.by_flight, item.flights)
+  levels_cover_prices(sieve, item.flights)
+  if sum < need {
+    costs.keys_follow_costs(floor, item.cost)
+    prove (need + lift - 1) * step * tick <= exact.half_value(item.cost) < price * tick
+    mul_monotonic(sum + lift, need + lift - 1, step)
+    mul_monotonic(price, (need + lift - 1) * step, tick)
+  }
+}
