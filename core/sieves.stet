@@ -5,7 +5,7 @@
 // level after another from that need, and drops the pairing once its other flights couldn't make up
 // the rest, even at the top level. Both limits at 65,535 err toward keeping a pairing.
 
-part proofs/levels
+part survivors, proofs/levels, proofs/survivors
 
 import half { F16 }
 import masks
@@ -27,15 +27,6 @@ const headroom = 8
 // A whole tile is priced until its average pairing is this many standard deviations past being
 // dropped, which leaves about a tenth of them to be followed one at a time.
 const margin = 1.0
-
-// How many tiles ahead to prefetch.
-const lookahead = 10
-
-// This many of a tile's lanes are copied out whether or not they survived, which saves a branch.
-const eager_lanes = 6
-
-// Survivors are followed once there are this many.
-const follow_at = 64
 
 pub type Sieve {
   pub readonly prices: read Prices,
@@ -196,20 +187,6 @@ pub inline fn Sieve.sift<W: Width>(
   }
 }
 
-// A pairing that is followed by itself. From the top, it has how far its other flights could exceed
-// its need, 8 bits for how many those are, and 24 for where the next is in the segment. So one
-// addition takes a step, and it turns negative when the pairing is ruled out.
-type Survivor = Int where -(1 << 60) <= it <= 1 << 60
-
-const position_bits = 0xff_ffff
-const rest_bits = 0xff00_0000
-
-// Says how much of a tile to price. `survivor` is what its first lane will then be if it needs no
-// more, so the position in that is where to stop. A lane survives if it needs at most `most`.
-data Job { survivor: Int where 0 <= it < 1 << 58, start: u32, need: u16, most: u16 }
-
-inline fn Job.end(self) -> Size { @survivor & position_bits }
-
 // A dearer tile is dropped sooner, so the depth falls along a run.
 simd fn Sieve.plan(self, length: u8, start: u32, floors: [F16], edit jobs: List<Job>) {
   needs = floors.map(floor => @need(length, floor))
@@ -234,93 +211,4 @@ simd fn Sieve.plan(self, length: u8, start: u32, floors: [F16], edit jobs: List<
       first += 1
     }
   }
-}
-
-// Returns the position of the last flight of each pairing that meets its need.
-simd fn Sieve.finishers<W: Width>(self, flights: [W], jobs: [Job]) -> List<Size> {
-  var survivors = [Survivor(0); follow_at + lanes], count: Size = 0, finished = List<Size>()
-  for job in jobs.first_items(lookahead) { prefetch(flights, job) }
-  for i, job in jobs {
-    if i + lookahead < jobs.size { prefetch(flights, jobs[i + lookahead]) }
-
-    var needs = [job.need; lanes], at: Size = job.start
-    while at < job.end() {
-      column = flights[at..at + lanes]
-      var levels = [u16(0); lanes]
-      for k in 0..lanes { levels[k] = @levels[column[k].flight()] }
-      for k in 0..lanes { needs[k] = needs[k].saturating_sub(levels[k]) }
-      at += lanes
-    }
-
-    count += copy_survivors(job, needs, edit survivors[count..count + lanes])
-    while count > follow_at {
-      count = @follow(flights, edit survivors[..count], edit finished)
-    }
-  }
-
-  while count > 0 {
-    count = @follow(flights, edit survivors[..count], edit finished)
-  }
-
-  finished
-}
-
-// This takes in the column after the job's last, which its survivors nearly always need.
-inline fn prefetch<W>(flights: [W], job: Job) {
-  var at: Size = job.start
-  while at <= job.end() {
-    flights.prefetch(at)
-    at += lanes
-  }
-}
-
-// Writes a tile's survivors to the start of `out`, and returns how many there are.
-inline fn copy_survivors(job: Job, needs: [u16; lanes], edit out: [Survivor]) -> Size {
-  require out.size == lanes
-
-  alive = masks.bitmask_x32(k => needs[k] <= job.most)
-  var left = alive
-  for i in 0..eager_lanes {
-    lane = left.trailing_zeros() % lanes
-    out[i] = job.survivor + lane - (Int(needs[lane]) << 32)
-    left &= left -% 1
-  }
-
-  for i in eager_lanes..alive.count_ones() {
-    lane = left.trailing_zeros() % lanes
-    out[i] = job.survivor + lane - (Int(needs[lane]) << 32)
-    left &= left -% 1
-  }
-
-  alive.count_ones()
-}
-
-// Prices one more flight of each survivor. It moves those that are still alive to the front, and
-// returns how many there are.
-inline fn Sieve.follow<W: Width>(
-  self,
-  flights: [W],
-  edit survivors: [Survivor],
-  edit finished: List<Size>,
-) -> Size {
-  step = lanes - (1 << 24) - (Int(@top) << 32)
-  var count: Size = 0
-  for i in 0..survivors.size {
-    survivor = survivors[i]
-    position = survivor & position_bits
-    if (survivor & rest_bits) == 0 {
-      finished.push(position - lanes)
-      continue
-    }
-
-    next = survivor + step + (Int(@levels[flights[position].flight()]) << 32)
-    survivors[count] = next
-
-    // This is all ones if the pairing is ruled out, and then nothing is fetched.
-    dropped = next >> 63
-    flights.prefetch((position + lanes) | dropped)
-    count += 1 + dropped
-  }
-
-  count
 }

@@ -1,0 +1,232 @@
+// Prices the first columns of each tile for all its lanes at once, and then follows the pairings
+// that survive one flight at a time. A position here is counted from the start of the segment's
+// flights.
+part of sieves
+
+// These constants only affect speed.
+
+// How many tiles ahead to prefetch.
+const lookahead = 10
+
+// This many of a tile's lanes are copied out whether or not they survived, which saves a branch.
+const eager_lanes = 6
+
+// Survivors are followed once there are this many.
+const follow_at = 64
+
+// A pairing that is followed by itself. From the top, it has how far its other flights could exceed
+// its need, 8 bits for how many those are, and 24 for where the next is in the segment. So one
+// addition takes a step, and it turns negative when the pairing is ruled out.
+type Survivor = Int where -(1 << 60) <= it <= 1 << 60
+
+const position_bits = 0xff_ffff
+const rest_bits = 0xff00_0000
+
+// Says how much of a tile to price. `survivor` is what its first lane will then be if it needs no
+// more, so the position in that is where to stop. A lane survives if it needs at most `most`.
+data Job { survivor: Int where 0 <= it < 1 << 58, start: u32, need: u16, most: u16 }
+
+inline fn Job.end(self) -> Size { @survivor & position_bits }
+
+// Returns the position of the last flight of each pairing that meets its need.
+simd fn Sieve.finishers<W: Width>(self, flights: [W], jobs: [Job]) -> List<Size> {
+  proved require every job in jobs { @is_job(job) and @can_read(flights, job.start, job.stop()) }
+
+  claim every last in result { is_in_tile(jobs, last, last) }
+  claim every job in jobs {
+    every last: Size {
+      if @finishes(flights, job, last) { result.has(last) }
+    }
+  }
+
+  var survivors = [Survivor(0); follow_at + lanes], count: Size = 0, finished = List<Size>()
+  for job in jobs.first_items(lookahead) { prefetch(flights, job) }
+  for i, job in jobs {
+    invariant count <= follow_at and are_in_tiles(jobs, survivors[..count], finished)
+    invariant @tracks(flights, jobs[..i], survivors[..count], finished)
+
+    if i + lookahead < jobs.size { prefetch(flights, jobs[i + lookahead]) }
+
+    spec before = survivors[..count]
+    needs = @price_columns(flights, job)
+    count += copy_survivors(job, needs, edit survivors[count..count + lanes])
+    prove survivors[..count] == before + survivors[before.size..count]
+    proof one_job_more(
+      self,
+      flights,
+      jobs,
+      i,
+      needs,
+      before,
+      survivors[before.size..count],
+      finished,
+    )
+    while count > follow_at {
+      invariant count <= follow_at + lanes and are_in_tiles(jobs, survivors[..count], finished)
+      invariant @tracks(flights, jobs[..i + 1], survivors[..count], finished)
+
+      count = @follow(flights, proof_only(jobs), edit survivors[..count], edit finished)
+    }
+  }
+
+  while count > 0 {
+    invariant count <= follow_at and are_in_tiles(jobs, survivors[..count], finished)
+    invariant @tracks(flights, jobs, survivors[..count], finished)
+
+    count = @follow(flights, proof_only(jobs), edit survivors[..count], edit finished)
+  }
+
+  finished
+}
+
+// This takes in the column after the job's last, which its survivors nearly always need.
+inline fn prefetch<W>(flights: [W], job: Job) {
+  var at: Size = job.start
+  while at <= job.end() {
+    flights.prefetch(at)
+    at += lanes
+  }
+}
+
+// Returns what each of a tile's lanes still needs, after the columns that the job prices.
+inline fn Sieve.price_columns<W: Width>(self, flights: [W], job: Job) -> [u16; lanes] {
+  proved require @is_job(job) and @can_read(flights, job.start, job.stop())
+
+  claim @are_needs(flights, job, job.end(), result)
+
+  var needs = [job.need; lanes], at: Size = job.start
+  while at < job.end() {
+    invariant job.start <= at <= job.end() and (job.end() - at) % lanes == 0
+    invariant @are_needs(flights, job, at, needs)
+
+    spec before = needs
+    @take_column(flights[at..at + lanes], edit needs)
+    proof one_column_more(self, flights, job, at, before, needs)
+    at += lanes
+  }
+
+  needs
+}
+
+inline fn Sieve.take_column<W: Width>(self, column: [W], edit needs: [u16; lanes]) {
+  proved require column.size == lanes and every stored in column { stored.flight() < @levels.size }
+
+  claim every k in 0..lanes {
+    needs[k] == max((old needs)[k] - @levels[column[k].flight()], 0)
+  }
+
+  var levels = [u16(0); lanes]
+  for k in 0..lanes { levels[k] = @levels[column[k].flight()] }
+  for k in 0..lanes { needs[k] = needs[k].saturating_sub(levels[k]) }
+}
+
+// Writes a tile's survivors to the start of `out`, and returns how many there are.
+inline fn copy_survivors(job: Job, needs: [u16; lanes], edit out: [Survivor]) -> Size {
+  require out.size == lanes
+
+  claim result <= lanes and are_survivors(job, needs, 0, out[..result])
+
+  alive = masks.bitmask_x32(k => needs[k] <= job.most)
+  count = alive.count_ones()
+  var left = alive
+  for i in 0..eager_lanes {
+    invariant left.count_ones() == max(count - i, 0) and are_alive(job, needs, left)
+    invariant are_survivors(job, needs, left, out[..min(i, count)])
+
+    copy_next(job, needs, i, edit left, edit out, proof_only(count))
+  }
+
+  for i in eager_lanes..count {
+    invariant left.count_ones() == max(count - i, 0) and are_alive(job, needs, left)
+    invariant are_survivors(job, needs, left, out[..min(i, count)])
+
+    copy_next(job, needs, i, edit left, edit out, proof_only(count))
+  }
+
+  proof lowest_bit_goes(left)
+  count
+}
+
+// Writes the first lane that is left to `out[i]`, or any lane if none is.
+inline fn copy_next(
+  job: Job,
+  needs: [u16; lanes],
+  i: Size,
+  edit left: u32,
+  edit out: [Survivor],
+  count: ProofOnly<Int>,
+) {
+  proved require i < out.size and 0 <= count <= out.size
+  proved require left.count_ones() == max(count - i, 0) and are_alive(job, needs, left)
+  proved require are_survivors(job, needs, left, out[..min(i, count)])
+
+  claim left.count_ones() == max(count - i - 1, 0) and are_alive(job, needs, left)
+  claim are_survivors(job, needs, left, out[..min(i + 1, count)])
+
+  proof lowest_bit_goes(left)
+  lane = left.trailing_zeros() % lanes
+  out[i] = job.survivor + lane - (Int(needs[lane]) << 32)
+  left &= left -% 1
+  prove out[i] == job.seed(lane, needs[lane])
+  prove out[..min(i + 1, count)]
+    == (old out)[..min(i, count)] + if i < count { [out[i]] } else { [] }
+}
+
+// Prices one more flight of each survivor. It moves those that are still alive to the front, and
+// returns how many there are.
+inline fn Sieve.follow<W: Width>(
+  self,
+  flights: [W],
+  jobs: ProofOnly<List<Job>>,
+  edit survivors: [Survivor],
+  edit finished: List<Size>,
+) -> Size {
+  proved require every job in jobs { @can_read(flights, job.start, job.stop()) }
+  proved require are_in_tiles(jobs, survivors, finished)
+
+  claim result <= survivors.size and are_in_tiles(jobs, survivors[..result], finished)
+  claim every last: Size {
+    if @is_tracked(flights, last, old survivors, old finished) {
+      @is_tracked(flights, last, survivors[..result], finished)
+    }
+  }
+
+  step = lanes - (1 << 24) - (Int(@top) << 32)
+  var count: Size = 0
+  for i in 0..survivors.size {
+    invariant count <= i and survivors[i..] == (old survivors)[i..]
+    invariant are_in_tiles(jobs, survivors[..count], finished)
+    invariant every last: Size {
+      if @is_tracked(flights, last, (old survivors)[..i], old finished) {
+        @is_tracked(flights, last, survivors[..count], finished)
+      }
+    }
+
+    spec alive = survivors[..count]
+    survivor = survivors[i]
+    prove survivor == (old survivors)[i] and is_followed(jobs, survivor)
+    proof one_more_tracked(self, flights, (old survivors)[..i], survivor, old finished)
+    prove (old survivors)[..i + 1] == (old survivors)[..i] + [survivor]
+    proof fields_are_bits(survivor)
+    position = survivor & position_bits
+    if (survivor & rest_bits) == 0 {
+      proof one_more_finished(self, flights, alive, finished, position - lanes)
+      finished.push(position - lanes)
+      continue
+    }
+
+    proof one_step(self, flights, jobs, survivor)
+    next = survivor + step + (Int(@levels[flights[position].flight()]) << 32)
+    prove next == @stepped(flights, survivor)
+    survivors[count] = next
+
+    // This is all ones if the pairing is ruled out, and then nothing is fetched.
+    dropped = next >> 63
+    flights.prefetch((position + lanes) | dropped)
+    count += 1 + dropped
+    prove survivors[..count] == if next < 0 { alive } else { alive + [next] }
+    proof one_more_tracked(self, flights, alive, next, finished)
+  }
+
+  count
+}
