@@ -320,22 +320,20 @@ internal fn Archive.screen(self, index: Size, sieve: Sieve) -> List<Slot> {
   first_id = index << @bits
   for i in 0..segment.floors.size by 32 { segment.floors.prefetch(i) }
 
-  var ranks = List<Slot>(), totals = List<Int>()
-  ranks.reserve(256)
-  totals.reserve(256)
-  sieve.sift(@flights, segment.runs, segment.floors, (run, rank) => {
-    @slots.prefetch(first_id + rank)
-    ranks.push(rank)
-    (start, step) = run.locate(rank)
+  found = sieve.sift(@flights, segment)
+  totals = found.map(candidate => {
+    @slots.prefetch(first_id + candidate.rank)
+    run = segment.runs[candidate.run]
+    (start, step) = run.locate(candidate.rank)
     var total = 0
     for i in 0..run.length {
       total += sieve.prices.by_flight[@flights[start + i * step].flight()]
     }
 
-    totals.push(total)
+    total
   })
 
-  candidates = ranks.map(rank => @slots[first_id + rank])
+  candidates = found.map(candidate => @slots[first_id + candidate.rank])
   stored = candidates.map(slot => @entries[first_id + slot].cost)
   slots.in_order(screens.two_at_a_time(candidates, stored, totals, sieve.prices))
 }

@@ -4,6 +4,7 @@ must only panic explicitly
 
 import half { F16 }
 import ./items { Item }
+import ./prices { Prices }
 import ./slots { Slot }
 import ./tiles { Run, Sorted, lanes }
 import ./widths { Width }
@@ -18,11 +19,15 @@ pub type Segment {
 }
   claim @runs.size > 0 and tiles.are_consecutive(@runs, @runs[@runs.size - 1].end_rank)
   claim @by_run.size == @runs.size and @floors.size <= @runs[@runs.size - 1].end_rank
-  claim every k, run in @runs {
-    tiles.is_by_cost(@by_run[k]) and has_floors(run, @by_run[k], @floors)
-  }
+  claim every k, run in @runs { is_run_of(run, @by_run[k], @floors) }
 
-pub spec fn has_floors(run: Run, held: [Item], floors: [F16]) -> Bool {
+pub spec fn is_run_of(run: Run, held: [Item], floors: [F16]) -> Bool {
+  tiles.is_by_cost(held)
+    and (every item in held { item.flights.size == run.length })
+    and has_floors(run, held, floors)
+}
+
+spec fn has_floors(run: Run, held: [Item], floors: [F16]) -> Bool {
   held.size == run.count()
     and run.first_floor + run.floor_count() <= floors.size
     and every tile in 0..run.floor_count() {
@@ -31,6 +36,12 @@ pub spec fn has_floors(run: Run, held: [Item], floors: [F16]) -> Bool {
 }
 
 pub spec fn Segment.size(self) -> Int { @runs[@runs.size - 1].end_rank }
+
+pub spec fn Segment.is_priced(self, round: Prices) -> Bool {
+  every held in @by_run {
+    every item in held { item.is_priced(round) }
+  }
+}
 
 // Whether `flights` has the flights of all its pairings, where their runs say.
 pub spec fn Segment.lies_in<W: Width>(self, flights: [W]) -> Bool {
@@ -46,6 +57,9 @@ pub fn Segment.new(take runs: List<Run>, sorted: [Sorted]) -> Segment {
   proved require runs.size > 0 and tiles.are_consecutive(runs, runs[runs.size - 1].end_rank)
   proved require sorted.size == runs.size
     and every k, run in runs { run.count() == sorted[k].held.size }
+  proved require every k, run in runs {
+    every item in sorted[k].held { item.flights.size == run.length }
+  }
 
   claim result.runs == runs and every k, group in sorted { result.by_run[k] == group.held }
 
@@ -61,6 +75,18 @@ pub fn Segment.new(take runs: List<Run>, sorted: [Sorted]) -> Segment {
   }
 
   Segment { runs, floors, by_run: proof_only(sorted.map(group => group.held)) }
+}
+
+// Returns the floors of the run at this position.
+pub inline fn Segment.floors_of(self, k: Size) -> [F16] {
+  proved require k < @runs.size
+
+  claim result.size == @runs[k].floor_count() and @by_run[k].size == @runs[k].count()
+  claim every tile, floor in result { floor == @by_run[k][tile * lanes].cost }
+
+  run = @runs[k]
+  prove is_run_of(run, @by_run[k], @floors)
+  @floors[run.first_floor..run.first_floor + run.floor_count()]
 }
 
 // Returns the position in `runs` of the one that has this rank.

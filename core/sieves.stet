@@ -5,7 +5,9 @@
 // level after another from that need, and drops the pairing once its other flights couldn't make up
 // the rest, even at the top level. Both limits at 65,535 err toward keeping a pairing.
 
-part survivors, proofs/levels, proofs/survivors
+must only panic explicitly
+
+part plans, survivors, proofs/levels, proofs/plans, proofs/survivors
 
 import half { F16 }
 import masks
@@ -14,6 +16,7 @@ import ./exact
 import ./items { Item }
 import ./prices { Prices }
 import ./rows { Length }
+import ./segments { Segment }
 import ./slots { Slot }
 import ./ticks
 import ./tiles { Run, lanes }
@@ -154,61 +157,112 @@ inline fn Sieve.need(self, length: Length, floor: F16) -> u16 {
 // Returns the most that `count` flights can take from a need.
 inline fn Sieve.most(self, count: Length) -> u16 { u16(min(count * @top, 65_535)) }
 
-// Calls `keep` with each of a segment's pairings that isn't ruled out, in no particular order.
-// `floors` has the lowest cost of each 32 pairings, for one run after another.
-pub inline fn Sieve.sift<W: Width>(
-  self,
-  flights: [W],
-  runs: [Run],
-  floors: [F16],
-  keep: fn(Run, Slot),
-) {
-  start = runs[0].start
-  var jobs = List<Job>(), first_tile = 0
-  jobs.reserve_exact(floors.size)
-  for run in runs {
-    run_floors = floors[first_tile..first_tile + run.floor_count()]
-    first_tile += run_floors.size
-    sifted = run.tiled / lanes
-    if sifted > 0 {
-      @plan(u8(run.length), u32(run.start - start), run_floors[..sifted], edit jobs)
-    }
+// A pairing that isn't ruled out, with its run's position in the segment.
+pub data Candidate { run: u16, rank: Slot }
 
-    for tile in sifted..run_floors.size {
-      if @need(run.length, run_floors[tile]) > @most(run.length) { break }
-      first = run.first_rank + tile * lanes
-      for rank in first..min(first + lanes, run.end_rank) { keep(run, Slot(rank)) }
-    }
-  }
-
-  for last in @finishers(flights[start..], jobs) {
-    run = runs.first_where(run => start + last < run.end) else panic("each job is in a run")
-    keep(run, run.rank_at(start + last))
+pub spec fn are_in(found: [Candidate], segment: Segment) -> Bool {
+  every candidate in found {
+    candidate.run < segment.runs.size
+      and segment.runs[candidate.run].first_rank <= candidate.rank
+      and candidate.rank < segment.runs[candidate.run].end_rank
   }
 }
 
-// A dearer tile is dropped sooner, so the depth falls along a run.
-simd fn Sieve.plan(self, length: u8, start: u32, floors: [F16], edit jobs: List<Job>) {
-  needs = floors.map(floor => @need(length, floor))
-  var first: Size = 0
-  for depth in reverse 1..=Int(length) {
-    rest = length - depth
-    most = @most(rest)
-    survivor = ((rest * @top) << 32) + (rest << 24) + depth * lanes
+pub spec fn has_rank(found: [Candidate], rank: Int) -> Bool {
+  any candidate in found { candidate.rank == rank }
+}
 
-    // From this need on, one column fewer is enough. With none left, the tile is out of reach.
-    limit = (rest + 1) * @top + @likely_most[depth - 1] + 1
-    var position = start + first * lanes * length
-    while first < needs.size and needs[first] < limit {
-      jobs.push(Job {
-        survivor: survivor + position,
-        start: u32(position),
-        need: needs[first],
-        most,
-      })
+// Whether it has each of a run's pairings that a screen keeps, from one index on.
+pub spec fn Sieve.has_kept(self, found: [Candidate], run: Run, held: [Item], from: Int) -> Bool {
+  every index, item in held {
+    if index >= from and item.is_kept(@prices) { has_rank(found, run.first_rank + index) }
+  }
+}
 
-      position += lanes * length
-      first += 1
+// Returns the pairings of a segment that aren't ruled out, in no particular order.
+internal fn Sieve.sift<W: Width>(self, flights: [W], segment: Segment) -> List<Candidate> {
+  proved require segment.lies_in(flights) and segment.is_priced(@prices)
+
+  claim are_in(result, segment)
+
+  // No pairing that the plain loop keeps is ruled out.
+  claim every k, run in segment.runs { @has_kept(result, run, segment.by_run[k], 0) }
+
+  var found = List<Candidate>()
+  found.reserve(256)
+  for k in 0..segment.runs.size {
+    invariant are_in(found, segment) and @has_untiled(found, segment, k)
+
+    @push_untiled(segment, k, edit found)
+  }
+
+  start = segment.runs[0].start
+  jobs = @plan(segment)
+  prove segments.run_lies_in(segment.runs[0], segment.by_run[0], flights)
+  prove every job in jobs { @can_read(flights[start..], job.start, job.stop()) } by {
+    job_can_be_read(self, flights, segment, job)
+  }
+
+  finished = @finishers(flights[start..], jobs)
+  for i, last in finished {
+    invariant are_in(found, segment) and @has_untiled(found, segment, segment.runs.size)
+    invariant every done in finished[..i] { has_position(found, segment, start + done) }
+
+    prove is_in_tile(jobs, last, last) and is_tiled(segment, start + last, start + last + 1)
+    found.push(candidate_at(segment, start + last))
+  }
+
+  prove every k, run in segment.runs { @has_kept(found, run, segment.by_run[k], 0) } by {
+    run_is_sifted(self, flights, segment, k, jobs, finished, found)
+  }
+
+  found
+}
+
+// Adds a run's pairings that aren't in tiles, until they cost too much for any flights.
+inline fn Sieve.push_untiled(self, segment: Segment, k: Size, edit found: List<Candidate>) {
+  proved require k < segment.runs.size and segment.is_priced(@prices)
+  proved require are_in(found, segment) and @has_untiled(found, segment, k)
+
+  claim are_in(found, segment) and @has_untiled(found, segment, k + 1)
+
+  run = segment.runs[k]
+  floors = segment.floors_of(k)
+  var end = run.tiled
+  while end < run.count() and @need(run.length, floors[end / lanes]) <= @most(run.length) {
+    invariant run.tiled <= end <= run.count() and (end % lanes == 0 or end == run.count())
+
+    end = min(end + lanes, run.count())
+  }
+
+  proof if end < run.count() {
+    rest_is_out_of_reach(self, segment, k, end / lanes, @need(run.length, floors[end / lanes]))
+  }
+
+  for index in run.tiled..end {
+    invariant are_in(found, segment) and @has_untiled(found, segment, k)
+    invariant every done in run.tiled..index { has_rank(found, run.first_rank + done) }
+
+    found.push(Candidate { run: u16(k), rank: Slot(run.first_rank + index) })
+  }
+}
+
+// Returns the pairing that has the flight at a position in one of the tiles.
+inline fn candidate_at(segment: Segment, position: Size) -> Candidate {
+  proved require is_tiled(segment, position, position + 1)
+
+  claim are_in([result], segment)
+  claim every run in segment.runs {
+    if run.start <= position < run.end {
+      result.rank == run.first_rank + tiles.index_at(position - run.start, run.length)
     }
   }
+
+  proof tiles.runs_rise(segment.runs, segment.size())
+  prove every run in segment.runs { run.start + run.tiled * run.length <= run.end } by {
+    mul_monotonic(run.tiled, run.count(), run.length)
+  }
+
+  k = segment.runs.find_where(run => position < run.end) else never
+  Candidate { run: u16(k), rank: segment.runs[k].rank_at(position) }
 }

@@ -16,11 +16,11 @@ fn sifted(rows: Rows<u16>, all_duals: [F64], usual_cost: F64) -> List<Slot> {
   prices = duals.round_up(all_duals)
   sieve = Sieve.new(prices, usual_cost, length)
   groups: List<read Rows<u16>> = [rows]
+  sorted = tiles.sort(rows)
   var flights = List.filled(lanes * length, u16(0))
-  tiles.lay_out(rows, tiles.sort(rows), edit flights)
-  var passed = List<Slot>()
-  sieve.sift(flights, tiles.runs_for(groups, 0), [rows.costs[0]], (_, rank) => passed.push(rank))
-  passed.sorted()
+  tiles.lay_out(rows, sorted, edit flights)
+  segment = Segment.new(tiles.runs_for(groups, 0), [sorted])
+  sieve.sift(flights, segment).map(candidate => candidate.rank).sorted()
 }
 
 fn rising() -> List<F64> { List.filled_by(lanes, i => 32.0 * F64(i)) }

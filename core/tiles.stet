@@ -67,7 +67,7 @@ pub spec fn is_laid_out<W: Width>(held: [Item], length: Int, count: Int, stored:
 // Whether the runs' ranks, flights and floors follow on from each other, and the ranks end at
 // `count`.
 pub spec fn are_consecutive(runs: [Run], count: Int) -> Bool {
-  runs.size > 0
+  0 < runs.size <= count
     and runs[0].first_rank == 0
     and runs[0].first_floor == 0
     and runs[runs.size - 1].end_rank == count
@@ -212,14 +212,17 @@ internal fn sort<W: Width>(rows: Rows<W>) -> Sorted {
     prove turn(rows.costs, order[i]) < turn(rows.costs, order[j])
   }
 
-  sorted_slots = order.map(row => rows.slots[row])
+  sorted_slots = pick(rows.slots, order)
   prove every row, slot in rows.slots { sorted_slots.has(slot) } by { prove order.has(Slot(row)) }
-  Sorted {
-    slots: sorted_slots,
-    costs: order.map(row => rows.costs[row]),
-    held: proof_only(held),
-    order,
-  }
+  Sorted { slots: sorted_slots, costs: pick(rows.costs, order), held: proof_only(held), order }
+}
+
+inline fn pick<T: Plain>(all: [T], order: [Slot]) -> List<T> {
+  proved require every row in order { row < all.size }
+
+  claim result.size == order.size and every i, row in order { identical(result[i], all[row]) }
+
+  order.map(row => all[row])
 }
 
 // Whether `order` has each position of `stored` once, by rising cost, and then by position.

@@ -109,12 +109,31 @@ proof fn one_tile_more<W: Width>(
   }
 }
 
-proof fn index_is_tiled(at: Int, length: Length, tiled: Int) {
+pub spec fn column_at(at: Int, length: Int) -> Int {
+  if length > 0 { at % (lanes * length) / lanes } else { 0 }
+}
+
+// Each position in a run's tiles is one of a tiled pairing's flights.
+pub proof fn index_is_tiled(at: Int, length: Length, tiled: Int) {
   require 0 <= at < tiled * length and tiled % lanes == 0
 
-  claim length > 0 and 0 <= index_at(at, length) < tiled
+  claim 0 <= index_at(at, length) < tiled and 0 <= column_at(at, length) < length
+  claim at == offset(index_at(at, length), length, tiled) + column_at(at, length) * lanes
 
-  prove at / (lanes * length) < tiled / lanes
+  spec (tile, within) = (at / (lanes * length), at % (lanes * length))
+  prove tile < tiled / lanes
+  prove at == tile * length * lanes + within and at % lanes == within % lanes
+  prove index_at(at, length) / lanes == tile
+}
+
+pub proof fn last_leads_back(index: Int, length: Length) {
+  require index >= 0 and length > 0
+
+  spec last = index / lanes * lanes * length + index % lanes + (length - 1) * lanes
+
+  claim index_at(last, length) == index
+
+  prove last / (lanes * length) == index / lanes and last % lanes == index % lanes
 }
 
 pub proof fn runs_rise(runs: [Run], count: Int) {
