@@ -3,6 +3,8 @@
 //
 // The segments share three long lists, since only a long list is given huge pages.
 
+must only panic explicitly
+
 part proofs/archives
 
 import half { F16 }
@@ -14,8 +16,9 @@ import ./prices { Prices }
 import ./rows { Rows }
 import ./screens
 import ./segments { Segment }
-import ./sieves { Sieve }
+import ./sieves { Candidate, Sieve }
 import ./slots { Slot }
+import ./ticks
 import ./tiles { Run, Sorted }
 import ./widths { Width }
 
@@ -120,6 +123,7 @@ internal fn Archive.add(edit self, batch: Batch<W>) {
 
   groups = batch.groups_by_length()
   runs = tiles.runs_for(groups, @flights.size)
+  prove runs.size > 0
   end = runs[runs.size - 1].end
   first_id = @entries.size
 
@@ -152,6 +156,7 @@ internal fn Archive.add(edit self, batch: Batch<W>) {
     costs.to_f64(floor).abs()
   })
 
+  prove @floor_count + segment.floors.size <= @entries.size
   @floor_count += segment.floors.size
   @segments.push(segment)
   @held = proof_only(@held + batch.held)
@@ -310,30 +315,109 @@ inline fn copy_spaced<W: Width>(
 }
 
 internal fn Archive.sieve(self, prices: read Prices) -> Sieve {
+  proved require prices.by_flight.size <= 1 << 32
+
+  claim result.prices == prices
+
   usual_length = min(@flights.size / max(@size(), 1) + 1, 65_535)
   Sieve.new(prices, @floor_total / F64(max(@floor_count, 1)), usual_length)
 }
 
 // Returns the slots that a screen keeps in one segment, in rising order.
 internal fn Archive.screen(self, index: Size, sieve: Sieve) -> List<Slot> {
-  segment = @segments[index]
-  first_id = index << @bits
+  spec size = 1 << @bits
+
+  proved require index * size + size <= @held.size
+  proved require every item in @held { item.is_priced(sieve.prices) }
+
+  claim items.are_kept(result, @held[index * size..index * size + size], sieve.prices)
+
+  prove index < @segments.size and index << @bits == index * size
+  (from, to) = (index << @bits, (index << @bits) + (1 << @bits))
+  prove is_indexed_at(@segments[index], from, to, @slots, @entries, @held)
+  screen_segment(
+    @segments[index],
+    @flights,
+    @slots[from..to],
+    @entries[from..to],
+    proof_only(@held[from..to]),
+    sieve,
+  )
+}
+
+fn screen_segment<W: Width>(
+  segment: Segment,
+  flights: [W],
+  ranked: [Slot],
+  entries: [Entry],
+  held: ProofOnly<List<Item>>,
+  sieve: Sieve,
+) -> List<Slot> {
+  proved require is_indexed(segment, ranked, entries, held) and segment.lies_in(flights)
+  proved require every item in held { item.is_priced(sieve.prices) }
+
+  claim items.are_kept(result, held, sieve.prices)
+
   for i in 0..segment.floors.size by 32 { segment.floors.prefetch(i) }
 
-  found = sieve.sift(@flights, segment)
-  totals = found.map(candidate => {
-    @slots.prefetch(first_id + candidate.rank)
-    run = segment.runs[candidate.run]
-    (start, step) = run.locate(candidate.rank)
-    var total = 0
-    for i in 0..run.length {
-      total += sieve.prices.by_flight[@flights[start + i * step].flight()]
-    }
+  proof segment_is_priced(segment, ranked, entries, held, sieve.prices)
+  found = sieve.sift(flights, segment)
+  prove every candidate in found { is_pairing(candidate, segment, ranked, held) } by {
+    candidate_is_pairing(candidate, segment, ranked, entries, held)
+  }
 
-    total
-  })
+  for candidate in found { ranked.prefetch(candidate.rank) }
+  totals = found.map(candidate => price(segment, candidate, flights, sieve.prices))
+  candidates = found.map(candidate => ranked[candidate.rank])
+  prove every slot in candidates { leads_back(slot, entries, ranked, held) }
+  stored = candidates.map(slot => entries[slot].cost)
+  prove every i, slot in candidates {
+    held[slot].is_kept(sieve.prices) == sieve.prices.exceeds(totals[i], stored[i])
+  } by {
+    prove is_pairing(found[i], segment, ranked, held) and slot == ranked[found[i].rank]
+    prove stored[i] == held[slot].cost
+  }
 
-  candidates = found.map(candidate => @slots[first_id + candidate.rank])
-  stored = candidates.map(slot => @entries[first_id + slot].cost)
-  slots.in_order(screens.two_at_a_time(candidates, stored, totals, sieve.prices))
+  prove every slot, item in held {
+    if item.is_kept(sieve.prices) { candidates.has(Slot(slot)) }
+  } by {
+    kept_is_candidate(segment, ranked, entries, held, sieve, found, slot)
+  }
+
+  kept = screens.two_at_a_time(candidates, stored, totals, sieve.prices)
+  prove every slot in kept { slot < held.size and held[slot].is_kept(sieve.prices) }
+  prove every slot, item in held {
+    if item.is_kept(sieve.prices) { kept.has(Slot(slot)) }
+  }
+
+  slots.in_order(kept)
+}
+
+// Returns the sum of a candidate's prices.
+inline fn price<W: Width>(
+  segment: Segment,
+  candidate: Candidate,
+  stored: [W],
+  round: Prices,
+) -> Int {
+  spec flights = item_of(candidate, segment).flights
+
+  proved require candidate.is_in(segment) and segment.lies_in(stored) and segment.is_priced(round)
+
+  claim result == prices.price_of(round.by_flight, flights)
+
+  run = segment.runs[candidate.run]
+  proof segments.is_located(segment, candidate.run, candidate.rank - run.first_rank, stored)
+  prove item_of(candidate, segment).is_priced(round)
+  (start, step) = run.locate(candidate.rank)
+  var total = 0
+  for i in 0..run.length {
+    invariant total == prices.price_of(round.by_flight, flights[..i])
+    invariant -i * ticks.max_ticks <= total <= i * ticks.max_ticks
+
+    prove start + i * step < stored.size and stored[start + i * step].flight() == flights[i]
+    total += round.by_flight[stored[start + i * step].flight()]
+  }
+
+  total
 }

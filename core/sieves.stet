@@ -160,12 +160,12 @@ inline fn Sieve.most(self, count: Length) -> u16 { u16(min(count * @top, 65_535)
 // A pairing that isn't ruled out, with its run's position in the segment.
 pub data Candidate { run: u16, rank: Slot }
 
+pub spec fn Candidate.is_in(self, segment: Segment) -> Bool {
+  @run < segment.runs.size and segment.runs[@run].first_rank <= @rank < segment.runs[@run].end_rank
+}
+
 pub spec fn are_in(found: [Candidate], segment: Segment) -> Bool {
-  every candidate in found {
-    candidate.run < segment.runs.size
-      and segment.runs[candidate.run].first_rank <= candidate.rank
-      and candidate.rank < segment.runs[candidate.run].end_rank
-  }
+  every candidate in found { candidate.is_in(segment) }
 }
 
 pub spec fn has_rank(found: [Candidate], rank: Int) -> Bool {

@@ -93,3 +93,76 @@ proof fn id_is_found<W: Width>(archive: Archive<W>, id: Size) {
   prove leads_back(id - from, archive.entries[from..to], ranked, held)
   prove every k, run in segment.runs { has_slots(run, segment.by_run[k], ranked, held) }
 }
+
+spec fn item_of(candidate: Candidate, segment: Segment) -> Item {
+  require candidate.is_in(segment)
+
+  segment.by_run[candidate.run][candidate.rank - segment.runs[candidate.run].first_rank]
+}
+
+// Whether the candidate is the pairing that its rank's slot names.
+spec fn is_pairing(candidate: Candidate, segment: Segment, ranked: [Slot], held: [Item]) -> Bool {
+  candidate.is_in(segment)
+    and candidate.rank < ranked.size
+    and ranked[candidate.rank] < held.size
+    and held[ranked[candidate.rank]] == item_of(candidate, segment)
+}
+
+proof fn candidate_is_pairing(
+  candidate: Candidate,
+  segment: Segment,
+  ranked: [Slot],
+  entries: [Entry],
+  held: [Item],
+) {
+  require is_indexed(segment, ranked, entries, held) and candidate.is_in(segment)
+
+  claim is_pairing(candidate, segment, ranked, held)
+
+  prove has_slots(segment.runs[candidate.run], segment.by_run[candidate.run], ranked, held)
+}
+
+proof fn segment_is_priced(
+  segment: Segment,
+  ranked: [Slot],
+  entries: [Entry],
+  held: [Item],
+  round: Prices,
+) {
+  require is_indexed(segment, ranked, entries, held)
+    and every item in held { item.is_priced(round) }
+
+  claim segment.is_priced(round)
+
+  prove every k, in_run in segment.by_run {
+    every index, item in in_run { item == held[ranked[segment.runs[k].first_rank + index]] }
+  } by {
+    prove has_slots(segment.runs[k], in_run, ranked, held)
+  }
+}
+
+proof fn kept_is_candidate(
+  segment: Segment,
+  ranked: [Slot],
+  entries: [Entry],
+  held: [Item],
+  sieve: Sieve,
+  found: [Candidate],
+  slot: Int,
+) {
+  require is_indexed(segment, ranked, entries, held)
+  require 0 <= slot < held.size and held[slot].is_kept(sieve.prices)
+  require every k, run in segment.runs { sieve.has_kept(found, run, segment.by_run[k], 0) }
+
+  claim any candidate in found {
+    candidate.rank < ranked.size and ranked[candidate.rank] == slot
+  }
+
+  prove leads_back(slot, entries, ranked, held)
+
+  spec rank = entries[slot].rank
+  spec k = segment.run_of(rank)
+  prove has_slots(segment.runs[k], segment.by_run[k], ranked, held)
+  prove segment.by_run[k][rank - segment.runs[k].first_rank] == held[slot]
+  prove sieves.has_rank(found, rank)
+}
