@@ -5,13 +5,16 @@
 
 pub module
 
+must only panic explicitly
+
 part proofs/screening
 
 import half { F16 }
 import ./core/costs
 import ./core/exact
+import ./core/items { Item }
 import ./core/prices { Prices }
-import ./core/stores { Store }
+import ./core/stores { Storage }
 import ./core/ticks
 import ./core/widths
 
@@ -60,8 +63,6 @@ pub data Screening {
 // What a caller added, and the half that stands for its cost. Only claims see these.
 pub spec data Pairing { cost: F64, stored: F16, flights: List<Flight> }
 
-type Storage = narrow(Store<u16>) | wide(Store<u32>)
-
 pub type Pool {
   pub readonly flight_count: u32,
   pub readonly size: Size = 0,
@@ -74,6 +75,11 @@ pub type Pool {
 }
   claim if @storage is :narrow(_) { @flight_count <= widths.max_narrow_count }
   claim @size == @added.size and @total_flights == @added.sum(pairing => pairing.flights.size)
+  // The storage holds what was added.
+  claim holds(@storage.held(), @added)
+  claim every pairing in @added {
+    every flight in pairing.flights { flight < @flight_count }
+  }
   claim every pairing in @added {
     exact.is_rounded_down(pairing.stored, exact.value(pairing.cost))
   }
@@ -81,6 +87,12 @@ pub type Pool {
   claim @largest_gap >= 0.0 and every pairing in @added { gap_of(pairing) <= @largest_gap }
   claim identical(@largest_gap, 0.0)
     or any pairing in @added { identical(gap_of(pairing), @largest_gap) }
+
+spec fn holds(held: [Item], added: [Pairing]) -> Bool {
+  held.size == added.size and every id, pairing in added {
+    held[id].cost == pairing.stored and held[id].flights == pairing.flights
+  }
+}
 
 // The cost minus the stored cost, as F64s subtract. Minus infinity is stored with no gap.
 spec fn gap_of(pairing: Pairing) -> F64 {
@@ -128,13 +140,7 @@ spec fn plain_ids(added: [Pairing], round: Prices, count: Int) -> [Int] {
 pub fn Pool.new(flight_count: u32) -> Pool {
   claim result.flight_count == flight_count and result.added.size == 0
 
-  storage: Storage = if flight_count <= widths.max_narrow_count {
-    :narrow(Store<u16>.new())
-  } else {
-    :wide(Store<u32>.new())
-  }
-
-  Pool { flight_count, storage }
+  Pool { flight_count, storage: Storage.new(flight_count) }
 }
 
 // Adds a pairing, and returns its id. A pairing that is refused leaves the pool as it was.
@@ -159,11 +165,7 @@ pub fn Pool.add(edit self, cost: F64, flights: [Flight]) -> Id fails AddError {
 
   id = @size
   stored = costs.round_down(cost)
-  match edit @storage {
-    :narrow(store) => store.add(stored, flights)
-    :wide(store) => store.add(stored, flights)
-  }
-
+  @storage.add(stored, flights)
   @size += 1
   @total_flights =
     Size.of(@total_flights + flights.size) else panic("2^56 flights fit in no memory")
@@ -179,20 +181,27 @@ pub fn Pool.screen(self, duals: [F64]) -> Screening fails ScreenError {
   claim fails == (duals.size != @flight_count or duals.any(dual => not dual.is_finite()))
 
   // No pairing whose true reduced cost is negative is discarded.
-  tested claim if succeeds {
+  claim if succeeds {
     every id, pairing in @added {
       if is_negative(pairing, duals) { result.ids.has(id) }
     }
   }
 
   // Returning every pairing wouldn't do.
-  tested claim if succeeds and prices.are_ordinary(duals) {
+  claim if succeeds and prices.are_ordinary(duals) {
     every id, pairing in @added {
       if result.ids.has(id) { is_nearly_negative(pairing, duals) }
     }
   }
 
-  tested claim if succeeds {
+  // Whatever the duals are, only their rounding lets a pairing through.
+  claim if succeeds {
+    every id, pairing in @added {
+      if result.ids.has(id) { is_within_rounding(pairing, duals) }
+    }
+  }
+
+  claim if succeeds {
     result.ids == plain_ids(@added, prices.round_up(duals), @size)
   }
 
@@ -207,32 +216,31 @@ pub fn Pool.screen(self, duals: [F64]) -> Screening fails ScreenError {
 
   round = prices.round_up(duals)
   ids = @kept_ids(round)
+  prove every id, pairing in @added { ids.has(id) == is_kept(pairing, round) }
+  prove every pairing in @added { is_screened(pairing, duals, round) } by {
+    plain_loop_screens(pairing, duals)
+  }
+
   Screening { ids, storage_bytes: @storage_bytes(), largest_gap: @largest_gap }
 }
 
 // Returns a pairing's cost as it is stored, or none if the pool has no such id.
 pub fn Pool.stored_cost(self, id: Id) -> F64? {
   claim (result is not none) == (0 <= id < @size)
-  tested claim if result is some(cost) { identical(cost, F64(@added[id].stored.to_f32())) }
+  claim if result is some(cost) { identical(cost, F64(@added[id].stored.to_f32())) }
 
   if id < 0 or id >= @size { return none }
-  match @storage {
-    :narrow(store) => costs.to_f64(store.cost(id))
-    :wide(store) => costs.to_f64(store.cost(id))
-  }
+  costs.to_f64(@storage.cost(id))
 }
 
 // Returns a pairing's flights in the order that they were given, or none if the pool has no such
 // id.
 pub fn Pool.flights(self, id: Id) -> List<Flight>? {
   claim (result is not none) == (0 <= id < @size)
-  tested claim if result is some(flights) { flights == @added[id].flights }
+  claim if result is some(flights) { flights == @added[id].flights }
 
   if id < 0 or id >= @size { return none }
-  match @storage {
-    :narrow(store) => store.copy_flights(id)
-    :wide(store) => store.copy_flights(id)
-  }
+  @storage.copy_flights(id)
 }
 
 // Returns the bytes that the pairings take: four each, and two for each of their flights, or four
@@ -249,10 +257,13 @@ pub fn Pool.storage_bytes(self) -> Int {
 fn Pool.kept_ids(self, round: Prices) -> List<Id> {
   proved require round.by_flight.size == @flight_count
 
-  tested claim result == plain_ids(@added, round, @size)
+  claim result == plain_ids(@added, round, @size)
 
-  match @storage {
-    :narrow(store) => store.screen(round)
-    :wide(store) => store.screen(round)
+  prove every id, item in @storage.held() { item.is_priced(round) } by {
+    prove item.flights == @added[id].flights
   }
+
+  ids = @storage.screen(round)
+  proof ids_are_plain(ids, @storage.held(), @added, round)
+  ids
 }

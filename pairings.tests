@@ -28,8 +28,8 @@ test "a pairing that is refused changes nothing" {
 }
 
 test "ids keep their pairings as the pool grows over many segments" {
-  storage = each(Storage.narrow(Store<u16>.new(9)), Storage.wide(Store<u32>.new(9)))
-  var pool = Pool { ..Pool.new(70), storage }
+  flight_count: u32 = each(70, 70_000)
+  var pool = Pool { ..Pool.new(flight_count), storage: Storage.new(flight_count, segment_bits: 9) }
   lengths = List.filled_by(3000, id => if id % 1500 == 0 { max_flights } else { id % 13 })
   routes = List.filled_by(3000, id => List.filled_by(lengths[id], k => u32((id + k) % 70)))
   for id, route in routes { expect pool.add(F64(id % 2048), route) == id }

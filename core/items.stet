@@ -26,9 +26,36 @@ pub spec fn are_kept(found: [Slot], held: [Item], round: Prices) -> Bool {
   }
 }
 
+// The same for ids, as far as `end`.
+pub spec fn are_kept_ids(ids: [Int], held: [Item], round: Prices, end: Int) -> Bool {
+  opaque
+
+  ids.strictly_sorted((a, b) => a < b)
+    and (every id in ids { 0 <= id < min(end, held.size) and held[id].is_kept(round) })
+    and every id, item in held { id >= end or not item.is_kept(round) or ids.has(id) }
+}
+
 // Whether `stored` has these flights, with the first at `start` and each `step` after the last.
 pub spec fn lie_in<W: Width>(flights: [u32], stored: [W], start: Int, step: Int) -> Bool {
   every k, flight in flights {
     0 <= start + k * step < stored.size and stored[start + k * step].flight() == flight
+  }
+}
+
+pub proof fn ids_join(ids: [Int], part: [Slot], held: [Item], round: Prices, from: Int, to: Int) {
+  require 0 <= from <= to <= held.size and to - from <= slots.max_count
+  require are_kept_ids(ids, held, round, from) and are_kept(part, held[from..to], round)
+
+  claim are_kept_ids(ids + part.map(slot => from + slot), held, round, to)
+
+  spec more = part.map(slot => from + slot)
+  prove every slot in part {
+    part.has(slot) and from + slot < to and held[from + slot].is_kept(round)
+  }
+
+  prove every id in from..to {
+    if held[id].is_kept(round) { more.has(id) }
+  } by {
+    prove held[from..to][id - from] == held[id] and part.has(Slot(id - from))
   }
 }

@@ -1,9 +1,14 @@
 // All of a pool's pairings, by id.
+
+must only panic explicitly
+
 import half { F16 }
 import parallel
 import ./archives { Archive }
 import ./batches { Batch }
+import ./items { Item }
 import ./prices { Prices }
+import ./sieves { Sieve }
 import ./slots { Slot }
 import ./widths { Width }
 
@@ -15,55 +20,231 @@ pub type Store<W: Width> {
   // The newest pairings, which move to the archive once they fill a segment.
   batch: Batch<W>,
 }
+  claim @batch.held.size < 1 << @archive.bits
 
-// A segment has 2^segment_bits pairings. Only tests make it smaller.
-pub fn Store.new(segment_bits: archives.Bits = 16) -> Store<W> {
+// The pairings, by id.
+pub spec fn Store.held(self) -> [Item] { @archive.held + @batch.held }
+
+internal fn Store.new(segment_bits: archives.Bits) -> Store<W> {
+  claim result.held().size == 0
+
   Store { archive: Archive<W>.new(segment_bits), batch: Batch<W>.new() }
 }
 
-pub inline fn Store.add(edit self, cost: F16, flights: [u32]) {
-  proved require flights.all(flight => flight < W.limit)
+internal inline fn Store.add(edit self, cost: F16, flights: [u32]) {
+  proved require flights.size <= 65_535 and flights.all(flight => flight < W.limit)
+
+  claim @held() == (old self).held() + [Item { cost, flights }]
 
   @batch.add(cost, flights)
-  if @batch.size() == 1 << @archive.bits { @archive_batch() }
+  if @batch.size() == 1 << @archive.bits { archive_batch(edit @archive, edit @batch) }
 }
 
-fn Store.archive_batch(edit self) {
-  @archive.add(@batch)
-  @batch.clear()
+fn archive_batch<W: Width>(edit archive: Archive<W>, edit batch: Batch<W>) {
+  proved require batch.held.size == 1 << archive.bits
+
+  claim archive.held == old archive.held + old batch.held and batch.held.size == 0
+
+  archive.add(batch)
+  batch.clear()
 }
 
-pub inline fn Store.cost(self, id: Size) -> F16 {
-  if id < @archive.size() { @archive.cost(id) } else { @batch.cost(@slot_of(id)) }
+internal inline fn Store.cost(self, id: Size) -> F16 {
+  proved require id < @held().size
+
+  claim result == @held()[id].cost
+
+  if id < @archive.size() { @archive.cost(id) } else { @batch.cost(Slot(id - @archive.size())) }
 }
 
-pub inline fn Store.copy_flights(self, id: Size) -> List<u32> {
-  if id < @archive.size() { @archive.copy_flights(id) } else { @batch.copy_flights(@slot_of(id)) }
-}
+internal inline fn Store.copy_flights(self, id: Size) -> List<u32> {
+  proved require id < @held().size
 
-fn Store.slot_of(self, id: Size) -> Slot { Slot(id - @archive.size()) }
+  claim result == @held()[id].flights
+
+  if id < @archive.size() {
+    @archive.copy_flights(id)
+  } else {
+    @batch.copy_flights(Slot(id - @archive.size()))
+  }
+}
 
 // Returns the ids of the pairings whose stored cost is below their flights' prices, in rising
 // order.
-pub fn Store.screen(self, prices: Prices) -> List<Int> {
-  count = @archive.segment_count()
-  if count == 0 { return @batch.screen(prices).map(slot => Int(slot)) }
+internal fn Store.screen(self, prices: Prices) -> List<Int> {
+  proved require prices.by_flight.size <= 1 << 32
+  proved require every item in @held() { item.is_priced(prices) }
 
-  sieve = @archive.sieve(prices)
-  kept = parallel.filled_by(count + 1, k => if k < count {
-    @archive.screen(k, sieve)
-  } else {
-    @batch.screen(prices)
-  })
+  claim items.are_kept_ids(result, @held(), prices, @held().size)
 
-  var ids = List<Int>()
-  ids.reserve_exact(kept.sum(part => part.size))
+  spec size = 1 << @archive.bits
+  kept = @screen_parts(prices)
+  var ids = List<Int>(), count: Size = 0
   for k, part in kept {
+    invariant count <= k * size
+
+    proof part_is_small(self, part, k, prices)
+    count += part.size
+  }
+
+  ids.reserve_exact(count)
+  for k, part in kept {
+    invariant items.are_kept_ids(ids, @held(), prices, min(k * size, @held().size))
+
+    spec before = ids
     first_id = k << @archive.bits
-    for slot in part { ids.push(first_id + slot) }
+    prove first_id == k * size and @is_part(part, k, prices)
+    for i, slot in part {
+      invariant ids == before + part[..i].map(done => first_id + done)
+
+      ids.push(first_id + slot)
+    }
+
+    proof items.ids_join(
+      before,
+      part,
+      @held(),
+      prices,
+      first_id,
+      min(first_id + size, @held().size),
+    )
   }
 
   // A solver reads these back next, one at a time, and each would otherwise wait for memory twice.
   for id in reverse ids.first_items(cached_ids) { @archive.prefetch(id) }
   ids
+}
+
+// Whether these are the slots that a screen keeps in segment k, or in the batch if that is next.
+spec fn Store.is_part(self, part: [Slot], k: Int, prices: Prices) -> Bool {
+  opaque
+
+  (from, to) = (k * (1 << @archive.bits), min((k + 1) * (1 << @archive.bits), @held().size))
+  0 <= from <= @archive.held.size and items.are_kept(part, @held()[from..to], prices)
+}
+
+proof fn part_is_small<W: Width>(store: Store<W>, part: [Slot], k: Int, prices: Prices) {
+  require store.is_part(part, k, prices)
+
+  claim part.size <= 1 << store.archive.bits
+
+  prove every slot in part { part.has(slot) and slot < 1 << store.archive.bits }
+
+  pigeonhole_in_range(part, slot => slot, 0, 1 << store.archive.bits)
+}
+
+// Returns the slots that a screen keeps in each segment, and then in the batch.
+inline fn Store.screen_parts(self, prices: Prices) -> List<List<Slot>> {
+  proved require prices.by_flight.size <= 1 << 32
+  proved require every item in @held() { item.is_priced(prices) }
+
+  claim (result.size - 1) * (1 << @archive.bits) == @archive.held.size
+  claim every k, part in result { @is_part(part, k, prices) }
+
+  count = @archive.segment_count()
+  if count == 0 { return [@screen_batch(prices)] }
+
+  sieve = @archive.sieve(prices)
+  parallel.filled_by(count + 1, k => if k < count {
+    @screen_segment(k, sieve)
+  } else {
+    @screen_batch(prices)
+  })
+}
+
+fn Store.screen_segment(self, k: Size, sieve: Sieve) -> List<Slot> {
+  spec size = 1 << @archive.bits
+
+  proved require k * size + size <= @archive.held.size
+  proved require every item in @held() { item.is_priced(sieve.prices) }
+
+  claim @is_part(result, k, sieve.prices)
+
+  prove every id, item in @archive.held { item == @held()[id] }
+  prove @held()[k * size..k * size + size] == @archive.held[k * size..k * size + size]
+  @archive.screen(k, sieve)
+}
+
+fn Store.screen_batch(self, prices: Prices) -> List<Slot> {
+  proved require every item in @held() { item.is_priced(prices) }
+
+  claim every k: Size {
+    if k * (1 << @archive.bits) == @archive.held.size { @is_part(result, k, prices) }
+  }
+
+  prove every slot, item in @batch.held { item == @held()[@archive.held.size + slot] }
+  prove @held()[@archive.held.size..@held().size] == @batch.held
+  @batch.screen(prices)
+}
+
+// A store of whichever width the schedule needs.
+//
+// Claims can only prove the guards of a generic function that no importer could call. So all of
+// those are internal, and the package reaches them through this type.
+pub type Storage = narrow(Store<u16>) | wide(Store<u32>)
+
+pub spec fn Storage.held(self) -> [Item] {
+  match self {
+    :narrow(store) => store.held()
+    :wide(store) => store.held()
+  }
+}
+
+// A segment has 2^segment_bits pairings. Only tests make it smaller.
+pub fn Storage.new(flight_count: u32, segment_bits: archives.Bits = 16) -> Storage {
+  claim result.held().size == 0
+  claim (result is :narrow(_)) == (flight_count <= widths.max_narrow_count)
+
+  if flight_count <= widths.max_narrow_count {
+    :narrow(Store<u16>.new(segment_bits))
+  } else {
+    :wide(Store<u32>.new(segment_bits))
+  }
+}
+
+pub inline fn Storage.add(edit self, cost: F16, flights: [u32]) {
+  proved require flights.size <= 65_535
+  proved require self is :wide(_) or flights.all(flight => flight < widths.max_narrow_count)
+
+  claim @held() == (old self).held() + [Item { cost, flights }]
+  claim (self is :narrow(_)) == (old self is :narrow(_))
+
+  match edit self {
+    :narrow(store) => store.add(cost, flights)
+    :wide(store) => store.add(cost, flights)
+  }
+}
+
+pub inline fn Storage.cost(self, id: Size) -> F16 {
+  proved require id < @held().size
+
+  claim result == @held()[id].cost
+
+  match self {
+    :narrow(store) => store.cost(id)
+    :wide(store) => store.cost(id)
+  }
+}
+
+pub inline fn Storage.copy_flights(self, id: Size) -> List<u32> {
+  proved require id < @held().size
+
+  claim result == @held()[id].flights
+
+  match self {
+    :narrow(store) => store.copy_flights(id)
+    :wide(store) => store.copy_flights(id)
+  }
+}
+
+pub fn Storage.screen(self, prices: Prices) -> List<Int> {
+  proved require prices.by_flight.size <= 1 << 32
+  proved require every item in @held() { item.is_priced(prices) }
+
+  claim items.are_kept_ids(result, @held(), prices, @held().size)
+
+  match self {
+    :narrow(store) => store.screen(prices)
+    :wide(store) => store.screen(prices)
+  }
 }

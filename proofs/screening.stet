@@ -18,6 +18,27 @@ pub proof fn plain_loop_screens_safely(cost: F64, flights: List<Flight>, duals: 
   if prices.are_ordinary(duals) { kept_is_near(pairing, duals, round) }
 }
 
+spec fn is_screened(pairing: Pairing, duals: [F64], round: Prices) -> Bool {
+  if is_kept(pairing, round) {
+    is_within_rounding(pairing, duals)
+      and (not prices.are_ordinary(duals) or is_nearly_negative(pairing, duals))
+  } else {
+    not is_negative(pairing, duals)
+  }
+}
+
+proof fn plain_loop_screens(pairing: Pairing, duals: [F64]) {
+  spec round = prices.round_up(duals)
+
+  require exact.is_at_most(pairing.stored, exact.value(pairing.cost))
+
+  claim is_screened(pairing, duals, round)
+
+  negative_is_kept(pairing, duals, round)
+  kept_is_within_rounding(pairing, duals, round)
+  if prices.are_ordinary(duals) { kept_is_near(pairing, duals, round) }
+}
+
 proof fn negative_is_kept(pairing: Pairing, duals: [F64], round: Prices) {
   require exact.is_at_most(pairing.stored, exact.value(pairing.cost))
   require round.by_flight.size == duals.size
@@ -63,4 +84,20 @@ proof fn kept_is_within_rounding(pairing: Pairing, duals: [F64], round: Prices) 
     prices.price_of(round.by_flight, pairing.flights[..n]) * (1 << round.scale)
       <= most_counted(pairing.flights[..n], duals)
   }
+}
+
+proof fn ids_are_plain(ids: [Int], held: [Item], added: [Pairing], round: Prices) {
+  require holds(held, added) and items.are_kept_ids(ids, held, round, held.size)
+
+  claim ids == plain_ids(added, round, added.size)
+
+  spec plain = plain_ids(added, round, added.size)
+  prove every id, pairing in added { held[id].is_kept(round) == is_kept(pairing, round) }
+  prove plain.strictly_sorted((a, b) => a < b)
+  prove every id in ids { plain.has(id) } by {
+    prove 0 <= id < added.size and is_kept(added[id], round) and range_list(0, added.size)[id] == id
+  }
+
+  prove every id in plain { ids.has(id) }
+  same_members_sorted(ids, plain, (a, b) => a < b)
 }
