@@ -147,6 +147,7 @@ pub fn Pool.new(flight_count: u32) -> Pool {
 pub fn Pool.add(edit self, cost: F64, flights: [Flight]) -> Id fails AddError {
   claim fails
     == (cost.is_nan() or flights.size > 65_535 or flights.any(f => f >= old @flight_count))
+  claim terminates
   claim if fails { identical(self, old self) }
   claim @flight_count == old @flight_count
   claim if succeeds {
@@ -179,6 +180,7 @@ pub fn Pool.add(edit self, cost: F64, flights: [Flight]) -> Id fails AddError {
 // its flights. It takes one dual for each flight in the schedule.
 pub fn Pool.screen(self, duals: [F64]) -> Screening fails ScreenError {
   claim fails == (duals.size != @flight_count or duals.any(dual => not dual.is_finite()))
+  claim terminates
 
   // No pairing whose true reduced cost is negative is discarded.
   claim if succeeds {

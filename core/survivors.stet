@@ -64,6 +64,7 @@ simd fn Sieve.finishers<W: Width>(self, flights: [W], jobs: [Job]) -> List<Size>
     while count > follow_at {
       invariant count <= follow_at + lanes and are_in_tiles(jobs, survivors[..count], finished)
       invariant @tracks(flights, jobs[..i + 1], survivors[..count], finished)
+      decreases steps_left(survivors[..count])
 
       count = @follow(flights, proof_only(jobs), edit survivors[..count], edit finished)
     }
@@ -72,6 +73,7 @@ simd fn Sieve.finishers<W: Width>(self, flights: [W], jobs: [Job]) -> List<Size>
   while count > 0 {
     invariant count <= follow_at and are_in_tiles(jobs, survivors[..count], finished)
     invariant @tracks(flights, jobs, survivors[..count], finished)
+    decreases steps_left(survivors[..count])
 
     count = @follow(flights, proof_only(jobs), edit survivors[..count], edit finished)
   }
@@ -185,6 +187,7 @@ inline fn Sieve.follow<W: Width>(
   proved require are_in_tiles(jobs, survivors, finished)
 
   claim result <= survivors.size and are_in_tiles(jobs, survivors[..result], finished)
+  claim steps_left(survivors[..result]) + survivors.size <= steps_left(old survivors)
   claim every last: Size {
     if @is_tracked(flights, last, old survivors, old finished) {
       @is_tracked(flights, last, survivors[..result], finished)
@@ -195,6 +198,7 @@ inline fn Sieve.follow<W: Width>(
   var count: Size = 0
   for i in 0..survivors.size {
     invariant count <= i and survivors[i..] == (old survivors)[i..]
+    invariant steps_left(survivors[..count]) + i <= steps_left((old survivors)[..i])
     invariant are_in_tiles(jobs, survivors[..count], finished)
     invariant every last: Size {
       if @is_tracked(flights, last, (old survivors)[..i], old finished) {

@@ -13,6 +13,13 @@ spec fn slack_of(survivor: Int) -> Int { survivor / (1 << 32) }
 // The position one column past the pairing's last flight.
 spec fn stop_of(survivor: Int) -> Int { position_of(survivor) + rest_of(survivor) * lanes }
 
+// A survivor takes at most a step for each of its other flights, and one to finish.
+spec fn steps_left(survivors: [Survivor]) -> Int {
+  claim result >= 0
+
+  survivors.sum(survivor => max(rest_of(survivor), 0) + 1)
+}
+
 // Where the job's tile ends.
 spec fn Job.stop(self) -> Int { stop_of(@survivor) }
 
@@ -219,6 +226,7 @@ proof fn one_step<W: Width>(sieve: Sieve, flights: [W], jobs: [Job], survivor: I
 
   claim position < flights.size and flights[position].flight() < sieve.levels.size
   claim -(1 << 59) <= next < survivor and (next < 0 or is_followed(jobs, next))
+  claim next < 0 or rest_of(next) == rest_of(survivor) - 1
   claim every last: Size {
     if sieve.is_due(flights, last, survivor) { next >= 0 and sieve.is_due(flights, last, next) }
   }
