@@ -18,6 +18,14 @@ test "the storage and the largest gap follow what was added" {
   expect pool.storage_bytes() == bytes and pool.largest_gap == 3.0
 }
 
+test "an infinite cost has an infinite gap, unless it is stored as it is" {
+  (cost, gap) =
+    each((F64.infinity(), F64.infinity()), (-1e9, F64.infinity()), (-F64.infinity(), 0.25))
+  var pool = Pool.new(0)
+  for each_cost in [1000.25, cost, 1.0] { _ = pool.add(each_cost, []) }
+  expect pool.largest_gap == gap
+}
+
 test "a pairing that is refused changes nothing" {
   var pool = Pool.new(10)
   expect pool.add(F64.nan(), [0]) fails :cost_is_nan
@@ -95,6 +103,19 @@ test "a huge dual doesn't let in the pairings that don't have its flight" {
   _ = pool.add(100.0, [0, 1])
   _ = pool.add(60_000.0, [2])
   expect pool.screen([100.5, -1e300, 1e12]).ids == [0, 3]
+}
+
+test "a hugely negative dual leaves the other flights alone, in sifted segments too" {
+  var pool = Pool { ..Pool.new(3), storage: Storage.new(3, segment_bits: 8) }
+  var wanted = List<Id>()
+  for id in 0..1100 {
+    // Flight 1 has the huge dual. The other pairings' duals add up to 1,000.25.
+    cost = 990.0 + F64(id % 41) / 2.0
+    _ = pool.add(cost, [0, if id % 3 == 0 { 1 } else { 2 }])
+    if id % 3 != 0 and cost <= 1000.0 { wanted.push(id) }
+  }
+
+  expect pool.screen([400.25, each(-4_194_304.0, -1e12, F64.min_value()), 600.0]).ids == wanted
 }
 
 test "the longest pairing can have the most extreme duals" {
