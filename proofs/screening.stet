@@ -1,5 +1,5 @@
 // What the plain loop does with one pairing. With `Pool.screen`'s claim that it returns that loop's
-// ids, these give its first two claims.
+// ids, these give its other claims on them.
 part of pairings
 
 pub proof fn plain_loop_screens_safely(cost: F64, flights: List<Flight>, duals: [F64]) {
@@ -13,9 +13,7 @@ pub proof fn plain_loop_screens_safely(cost: F64, flights: List<Flight>, duals: 
 
   claim if is_kept(pairing, round) { is_within_rounding(pairing, duals) }
 
-  negative_is_kept(pairing, duals, round)
-  kept_is_within_rounding(pairing, duals, round)
-  if prices.are_ordinary(duals) { kept_is_near(pairing, duals, round) }
+  plain_loop_screens(pairing, duals)
 }
 
 spec fn is_screened(pairing: Pairing, duals: [F64], round: Prices) -> Bool {
