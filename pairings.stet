@@ -261,10 +261,6 @@ fn Pool.kept_ids(self, round: Prices) -> List<Id> {
 
   claim result == plain_ids(@added, round, @size)
 
-  prove every id, item in @storage.held() { item.is_priced(round) } by {
-    prove item.flights == @added[id].flights
-  }
-
   ids = @storage.screen(round)
   proof ids_are_plain(ids, @storage.held(), @added, round)
   ids

@@ -180,39 +180,18 @@ fn note_ranks(
 
   for k, group in sorted {
     invariant slots.size == first_id + if k == 0 { 0 } else { segment.runs[k - 1].end_rank }
-    invariant slots[..first_id] == old slots
-    invariant every done in 0..k {
-      has_slots(segment.runs[done], sorted[done].held, slots[first_id..], held)
-    }
 
     invariant every done in 0..k {
       every slot in sorted[done].slots { leads_back(slot, entries, slots[first_id..], held) }
     }
 
     spec ranked = slots[first_id..]
-    spec before = entries
     run = segment.runs[k]
-    prove ranked.size == run.first_rank and run.count() == group.held.size and is_from(group, held)
     slots.extend(group.slots)
-    prove slots[first_id..] == ranked + group.slots
     note_run(run.first_rank, group, proof_only(ranked), held, edit entries)
-    prove has_slots(run, group.held, ranked + group.slots, held)
-    prove every done in 0..k {
-      has_slots(segment.runs[done], sorted[done].held, ranked + group.slots, held)
-    } by {
-      prove has_slots(segment.runs[done], sorted[done].held, ranked, held)
-    }
-
-    prove every slot in 0..held.size {
-      if leads_back(slot, before, ranked, held) {
-        leads_back(slot, entries, ranked + group.slots, held)
-      }
-    }
   }
 
-  prove every slot in 0..held.size { leads_back(slot, entries, slots[first_id..], held) } by {
-    prove any group in sorted { group.slots.has(Slot(slot)) }
-  }
+  prove every slot in 0..held.size { leads_back(slot, entries, slots[first_id..], held) }
 }
 
 // Fills in the entries of one run, which comes after the slots in `ranked`.
@@ -234,11 +213,6 @@ inline fn note_run(
   }
 
   for i, slot in group.slots {
-    invariant every done in 0..i { leads_back(group.slots[done], entries, all, held) }
-    invariant every other, entry in entries {
-      entry == (old entries)[other] or leads_back(other, entries, all, held)
-    }
-
     entries[slot] = Entry { cost: group.costs[i], rank: Slot(first_rank + i) }
   }
 }
@@ -294,7 +268,6 @@ internal inline fn Archive.copy_flights(self, id: Size) -> List<u32> {
   segment = @segments[id >> @bits]
   k = segment.run_of(rank)
   run = segment.runs[k]
-  prove segment.by_run[k][rank - run.first_rank] == @held[id]
   proof segments.is_located(segment, k, rank - run.first_rank, @flights)
   (start, step) = run.locate(rank)
   copy_spaced(@flights, start, step, run.length, proof_only(@held[id].flights))

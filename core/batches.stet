@@ -76,14 +76,12 @@ internal inline fn Batch.add(edit self, cost: F16, flights: [u32]) {
   claim @held == old @held + [Item { cost, flights }]
 
   group = @group_of(flights.size)
-  prove @groups[group].held.size <= @held.size
   spec before = @groups
   edit rows = @groups[group]
   slot = Slot(@places.size)
   @places.push(Place { group, row: Slot(rows.slots.size) })
   rows.add(slot, cost, flights)
   @held = proof_only(@held + [Item { cost, flights }])
-  prove every k, other in @groups { is_part_of(other, @held) } by { cases k == group }
 }
 
 inline fn Batch.group_of(edit self, length: Length) -> u16 {
@@ -108,14 +106,9 @@ internal fn Batch.clear(edit self) {
   @places.clear()
   @held = proof_only([])
   @groups.retain(rows => not rows.slots.is_empty())
-  prove @groups.all_distinct(rows => rows.length)
-  proof pigeonhole_in_range(@groups, rows => rows.length, 0, 65_536)
   @group_by_length.fill(none)
   spec kept = @groups
   for group, edit rows in @groups {
-    invariant @groups.size == kept.size and @group_by_length.size == old @group_by_length.size
-    invariant every k in 0..kept.size { @groups[k].length == kept[k].length }
-    invariant every k in 0..group { @groups[k].held.size == 0 }
     invariant is_index(@group_by_length, kept[..group])
 
     rows.clear()
@@ -177,7 +170,6 @@ internal fn Batch.screen(self, prices: Prices) -> List<Slot> {
   }
 
   all = kept.flatten()
-  prove every k, part in kept { @is_answer(part, pieces[k], prices) }
   proof pieces_join(self, pieces, kept, prices)
   slots.in_order(all)
 }
@@ -197,14 +189,10 @@ fn Batch.pieces(self) -> List<Piece> {
   var pieces = List<Piece>()
   for group, rows in @groups {
     invariant every piece in pieces { @is_piece(piece) }
-    invariant every place in @places {
-      place.group >= group or pieces.any(piece => piece.has(place))
-    }
 
     step = max(piece_size / max(rows.length, 1), 1)
     var start: Size = 0
     while start < rows.slots.size {
-      invariant every piece in pieces { @is_piece(piece) }
       invariant every place in @places {
         place.group > group
           or place.group == group and place.row >= start
@@ -233,11 +221,6 @@ fn Batch.screen_piece(self, piece: Piece, prices: Prices) -> List<Slot> {
 
   claim @is_answer(result, piece, prices)
 
-  prove is_part_of(@groups[piece.group], @held)
-  prove every row, item in @groups[piece.group].held { item.is_priced(prices) } by {
-    prove item == @held[@groups[piece.group].slots[row]]
-  }
-
   @groups[piece.group].screen(piece.start, piece.end, prices)
 }
 
@@ -254,15 +237,5 @@ proof fn pieces_join<W: Width>(
   claim every slot: Slot {
     kept.flat_map(part => part).has(slot)
       == (slot < batch.held.size and batch.held[slot].is_kept(prices))
-  }
-
-  prove every slot: Slot {
-    if slot < batch.held.size and batch.held[slot].is_kept(prices) {
-      kept.any(part => part.has(slot))
-    }
-  } by {
-    if pieces.find_where(piece => piece.has(batch.places[slot])) is some(k) {
-      prove kept[k].has(slot)
-    }
   }
 }

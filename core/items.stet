@@ -47,15 +47,4 @@ pub proof fn ids_join(ids: [Int], part: [Slot], held: [Item], round: Prices, fro
   require are_kept_ids(ids, held, round, from) and are_kept(part, held[from..to], round)
 
   claim are_kept_ids(ids + part.map(slot => from + slot), held, round, to)
-
-  spec more = part.map(slot => from + slot)
-  prove every slot in part {
-    part.has(slot) and from + slot < to and held[from + slot].is_kept(round)
-  }
-
-  prove every id in from..to {
-    if held[id].is_kept(round) { more.has(id) }
-  } by {
-    prove held[from..to][id - from] == held[id] and part.has(Slot(id - from))
-  }
 }

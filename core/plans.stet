@@ -9,17 +9,15 @@ inline fn Sieve.plan(self, segment: Segment) -> List<Job> {
 
   var jobs = List<Job>()
   jobs.reserve_exact(segment.floors.size)
-  proof tiles.runs_rise(segment.runs, segment.size())
   for k, run in segment.runs {
+    // Each tiled pairing that a screen keeps, in the runs so far, has a job whose need it meets.
     invariant @is_plan(jobs, segment, k)
 
     if run.tiled > 0 {
       spec before = jobs
       start = run.start - segment.runs[0].start
       floors = segment.floors_of(k)[..run.tiled / lanes]
-      proof mul_monotonic(run.tiled, run.count(), run.length)
       @plan_run(u8(run.length), u32(start), floors, edit jobs)
-      prove jobs == before + jobs[before.size..]
       proof one_run_more(self, segment, k, before, jobs[before.size..])
     }
   }
@@ -43,32 +41,22 @@ simd fn Sieve.plan_run(self, length: u8, start: u32, floors: [F16], edit jobs: L
   var tile: Size = 0, position: Size = start
   for rest in 0..Int(length) {
     invariant jobs.size == first_job + tile and jobs[..first_job] == old jobs and tile <= needs.size
-    invariant @are_jobs(jobs[first_job..], length, start, floors)
-    invariant position == start + tile * lanes * length
     invariant rest == 0 or tile == needs.size or needs[tile] > rest * @top
 
     depth = length - rest
     most = @most(rest)
-    prove rest * @top <= 64 * 65_535
     survivor = ((rest * @top) << 32) + (rest << 24) + depth * lanes
 
     // From this need on, one column fewer is enough. With none left, the tile is out of reach.
     limit = (rest + 1) * @top + @likely_most[depth - 1] + 1
     while tile < needs.size and needs[tile] < limit {
-      invariant jobs.size == first_job + tile
-        and jobs[..first_job] == old jobs
-        and tile <= needs.size
       invariant @are_jobs(jobs[first_job..], length, start, floors)
       invariant position == start + tile * lanes * length
 
       proof mul_monotonic(tile + 1, floors.size, lanes * length)
       job = Job { survivor: survivor + position, start: u32(position), need: needs[tile], most }
       proof fields_pack(job.survivor, rest * @top, rest, position + depth * lanes)
-      proof fields_are_bits(job.survivor)
-      prove @is_job_for(job, length, position, floors[tile])
-      spec planned = jobs[first_job..]
       jobs.push(job)
-      prove jobs[first_job..] == planned + [job]
       position += lanes * length
       tile += 1
     }

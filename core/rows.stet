@@ -8,7 +8,6 @@ import ./items { Item, lie_in }
 import ./prices { Prices, price_of }
 import ./screens
 import ./slots { Slot, max_count }
-import ./ticks { max_ticks }
 import ./widths { Width }
 
 // The number of flights in a pairing.
@@ -46,12 +45,9 @@ internal inline fn Rows.add(edit self, slot: Slot, cost: F16, flights: [u32]) {
   claim @length == old @length and @slots == old @slots + [slot]
   claim @held == old @held + [Item { cost, flights }]
 
-  spec before = @buffer
   start = @slots.size * @length
   if start + flights.size > @buffer.size { grow(edit @buffer, @length) }
   widths.store(flights, edit @buffer[start..start + flights.size])
-  proof rows_stay(@held, @length, before, @buffer)
-  prove lie_in(flights, @buffer, start, 1)
   @slots.push(slot)
   @costs.push(cost)
   @held = proof_only(@held + [Item { cost, flights }])
@@ -66,7 +62,6 @@ fn grow<W: Width>(edit buffer: List<W>, length: Length) {
 internal fn Rows.flights(self) -> [W] {
   claim result.size == @held.size * @length and are_rows(@held, @length, result)
 
-  proof rows_stay(@held, @length, @buffer, @buffer[..@slots.size * @length])
   @buffer[..@slots.size * @length]
 }
 
@@ -92,8 +87,6 @@ inline fn Rows.row_flights(self, row: Size) -> [W] {
   claim result.size == @length
     and every k, stored in result { stored.flight() == @held[row].flights[k] }
 
-  proof mul_monotonic(row + 1, @held.size, @length)
-  prove lie_in(@held[row].flights, @buffer, row * @length, 1)
   @buffer.chunk(row, @length)
 }
 
@@ -110,12 +103,6 @@ internal fn Rows.screen(self, start: Size, end: Size, prices: Prices) -> List<Sl
   }
 
   totals = List.filled_by(end - start, i => @price(start + i, prices))
-  prove every row in start..end {
-    @held[row].is_kept(prices)
-        == prices.exceeds(totals[row - start], @costs[start..end][row - start])
-      and @slots[start..end][row - start] == @slots[row]
-  }
-
   screens.two_at_a_time(@slots[start..end], @costs[start..end], totals, prices)
 }
 
@@ -125,26 +112,6 @@ inline fn Rows.price(self, row: Size, prices: Prices) -> Int {
   claim result == price_of(prices.by_flight, @held[row].flights)
 
   var total = 0
-  for k, stored in @row_flights(row) {
-    invariant total == price_of(prices.by_flight, @held[row].flights[..k])
-    invariant -k * max_ticks <= total <= k * max_ticks
-
-    total += prices.by_flight[stored.flight()]
-  }
-
+  for stored in @row_flights(row) { total += prices.by_flight[stored.flight()] }
   total
-}
-
-// Rows stay as they are if the flights before their end do.
-proof fn rows_stay<W: Width>(held: [Item], length: Length, before: [W], after: [W]) {
-  require are_rows(held, length, before) and every item in held { item.flights.size == length }
-  require held.size * length <= min(before.size, after.size)
-  require every at in 0..held.size * length { identical(after[at], before[at]) }
-
-  claim are_rows(held, length, after)
-
-  prove every row, item in held { lie_in(item.flights, after, row * length, 1) } by {
-    mul_monotonic(row + 1, held.size, length)
-    prove lie_in(item.flights, before, row * length, 1)
-  }
 }

@@ -85,7 +85,6 @@ pub inline fn Segment.floors_of(self, k: Size) -> [F16] {
   claim every tile, floor in result { floor == @by_run[k][tile * lanes].cost }
 
   run = @runs[k]
-  prove is_run_of(run, @by_run[k], @floors)
   @floors[run.first_floor..run.first_floor + run.floor_count()]
 }
 
@@ -129,9 +128,4 @@ pub proof fn still_lies_in<W: Width>(segment: Segment, before: [W], after: [W]) 
   require identical(after[..before.size], before)
 
   claim segment.lies_in(after)
-
-  prove every k, run in segment.runs { run_lies_in(run, segment.by_run[k], after) } by {
-    prove run_lies_in(run, segment.by_run[k], before)
-    prove identical(after[run.start..run.end], before[run.start..run.end])
-  }
 }

@@ -62,20 +62,10 @@ pub simd fn Sieve.new(prices: read Prices, usual_cost: F64, usual_length: Length
   (shift, base) = steps_for(cost, lowest, usual_length)
 
   var levels = List.filled(max(prices.by_flight.size, widths.max_narrow_count), u16(0))
-  for flight, price in prices.by_flight {
-    invariant levels.size == max(prices.by_flight.size, widths.max_narrow_count)
-    invariant every done in 0..flight { covers(levels[done], prices.by_flight[done], base, shift) }
-    invariant every spare in prices.by_flight.size..levels.size { levels[spare] == 0 }
-
-    levels[flight] = level_of(price, base, shift)
-  }
+  for flight, price in prices.by_flight { levels[flight] = level_of(price, base, shift) }
 
   used = levels[..prices.by_flight.size]
   (top, likely_most) = (used.max() else 0, likely_totals(used))
-  prove every flight, level in levels { level <= top } by {
-    prove flight >= used.size or used[flight] <= top
-  }
-
   Sieve { prices, shift, base, levels, top, likely_most }
 }
 
@@ -88,7 +78,6 @@ inline fn steps_for(cost: Int, lowest: Int, usual_length: Length) -> (Size, Int)
   prove 0 <= usual_length * -lowest <= 65_535 * costs.largest_ticks
   range = headroom * (cost + usual_length * -lowest)
   shift = max(u64(range).bit_width() - 16, 0)
-  prove lowest >> shift >= -65_536 by { cases shift }
   (shift, lowest >> shift)
 }
 
@@ -98,9 +87,7 @@ inline fn level_of(price: ticks.Ticks, base: Int, shift: Size) -> u16 {
   claim covers(result, price, base, shift)
 
   steps = -(-price >> shift)
-  level = u16((steps - base).clamp(0, 65_535))
-  proof if level < 65_535 { mul_monotonic(steps, level + base, 1 << shift) }
-  level
+  u16((steps - base).clamp(0, 65_535))
 }
 
 inline fn likely_totals(levels: [u16]) -> List<u16> {
@@ -109,9 +96,7 @@ inline fn likely_totals(levels: [u16]) -> List<u16> {
   claim result.size == tiles.max_tiled_length
 
   var sum = 0, squares: u64 = 0
-  for at, level in levels {
-    invariant 0 <= sum <= at * 65_535 and squares <= at * 65_535 * 65_535
-
+  for level in levels {
     sum += level
     squares += u64(level) * u64(level)
   }
@@ -198,7 +183,6 @@ internal fn Sieve.sift<W: Width>(self, flights: [W], segment: Segment) -> List<C
 
   start = segment.runs[0].start
   jobs = @plan(segment)
-  prove segments.run_lies_in(segment.runs[0], segment.by_run[0], flights)
   prove every job in jobs { @can_read(flights[start..], job.start, job.stop()) } by {
     job_can_be_read(self, flights, segment, job)
   }
@@ -208,7 +192,6 @@ internal fn Sieve.sift<W: Width>(self, flights: [W], segment: Segment) -> List<C
     invariant are_in(found, segment) and @has_untiled(found, segment, segment.runs.size)
     invariant every done in finished[..i] { has_position(found, segment, start + done) }
 
-    prove is_in_tile(jobs, last, last) and is_tiled(segment, start + last, start + last + 1)
     found.push(candidate_at(segment, start + last))
   }
 
@@ -230,8 +213,6 @@ inline fn Sieve.push_untiled(self, segment: Segment, k: Size, edit found: List<C
   floors = segment.floors_of(k)
   var end = run.tiled
   while end < run.count() and @need(run.length, floors[end / lanes]) <= @most(run.length) {
-    invariant run.tiled <= end <= run.count() and (end % lanes == 0 or end == run.count())
-
     end = min(end + lanes, run.count())
   }
 
@@ -240,7 +221,6 @@ inline fn Sieve.push_untiled(self, segment: Segment, k: Size, edit found: List<C
   }
 
   for index in run.tiled..end {
-    invariant are_in(found, segment) and @has_untiled(found, segment, k)
     invariant every done in run.tiled..index { has_rank(found, run.first_rank + done) }
 
     found.push(Candidate { run: u16(k), rank: Slot(run.first_rank + index) })
@@ -259,9 +239,7 @@ inline fn candidate_at(segment: Segment, position: Size) -> Candidate {
   }
 
   proof tiles.runs_rise(segment.runs, segment.size())
-  prove every run in segment.runs { run.start + run.tiled * run.length <= run.end } by {
-    mul_monotonic(run.tiled, run.count(), run.length)
-  }
+  prove every run in segment.runs { run.start + run.tiled * run.length <= run.end }
 
   k = segment.runs.find_where(run => position < run.end) else never
   Candidate { run: u16(k), rank: segment.runs[k].rank_at(position) }

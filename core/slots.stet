@@ -44,8 +44,6 @@ pub fn in_order(slots: [Slot]) -> List<Slot> {
       left = masks.clear_first_set_bit(left)
       spec from = middle + 1
     }
-
-    prove every slot in slots { not (high * 64 + from <= slot / 64 < high * 64 + 64) }
   }
 
   proof same_members_sorted(ordered, plain_in_order(slots), (a, b) => a < b)
@@ -72,7 +70,6 @@ inline fn mark<n>(edit words: [u64; n], bit: Slot) {
     is_marked(words, other) == (other == bit or is_marked(old words, other))
   }
 
-  proof set_bit_if(words[bit >> 6], bit & 63, true)
   words[bit >> 6] |= u64(1) << (bit & 63)
 }
 

@@ -128,8 +128,6 @@ proof fn part_is_small<W: Width>(store: Store<W>, part: [Slot], k: Int, prices: 
 
   claim part.size <= 1 << store.archive.bits
 
-  prove every slot in part { part.has(slot) and slot < 1 << store.archive.bits }
-
   pigeonhole_in_range(part, slot => slot, 0, 1 << store.archive.bits)
 }
 
@@ -160,8 +158,6 @@ fn Store.screen_segment(self, k: Size, sieve: Sieve) -> List<Slot> {
 
   claim @is_part(result, k, sieve.prices)
 
-  prove every id, item in @archive.held { item == @held()[id] }
-  prove @held()[k * size..k * size + size] == @archive.held[k * size..k * size + size]
   @archive.screen(k, sieve)
 }
 
@@ -172,8 +168,6 @@ fn Store.screen_batch(self, prices: Prices) -> List<Slot> {
     if k * (1 << @archive.bits) == @archive.held.size { @is_part(result, k, prices) }
   }
 
-  prove every slot, item in @batch.held { item == @held()[@archive.held.size + slot] }
-  prove @held()[@archive.held.size..@held().size] == @batch.held
   @batch.screen(prices)
 }
 

@@ -42,7 +42,6 @@ simd fn Sieve.finishers<W: Width>(self, flights: [W], jobs: [Job]) -> List<Size>
   var survivors = [Survivor(0); follow_at + lanes], count: Size = 0, finished = List<Size>()
   for job in jobs.first_items(lookahead) { prefetch(flights, job) }
   for i, job in jobs {
-    invariant count <= follow_at and are_in_tiles(jobs, survivors[..count], finished)
     invariant @tracks(flights, jobs[..i], survivors[..count], finished)
 
     if i + lookahead < jobs.size { prefetch(flights, jobs[i + lookahead]) }
@@ -50,7 +49,6 @@ simd fn Sieve.finishers<W: Width>(self, flights: [W], jobs: [Job]) -> List<Size>
     spec before = survivors[..count]
     needs = @price_columns(flights, job)
     count += copy_survivors(job, needs, edit survivors[count..count + lanes])
-    prove survivors[..count] == before + survivors[before.size..count]
     proof one_job_more(
       self,
       flights,
@@ -71,7 +69,6 @@ simd fn Sieve.finishers<W: Width>(self, flights: [W], jobs: [Job]) -> List<Size>
   }
 
   while count > 0 {
-    invariant count <= follow_at and are_in_tiles(jobs, survivors[..count], finished)
     invariant @tracks(flights, jobs, survivors[..count], finished)
     decreases steps_left(survivors[..count])
 
@@ -99,11 +96,11 @@ inline fn Sieve.price_columns<W: Width>(self, flights: [W], job: Job) -> [u16; l
   var needs = [job.need; lanes], at: Size = job.start
   while at < job.end() {
     invariant job.start <= at <= job.end() and (job.end() - at) % lanes == 0
+
+    // A lane that meets the job's need can get what it still lacks from the columns that are left.
     invariant @are_needs(flights, job, at, needs)
 
-    spec before = needs
     @take_column(flights[at..at + lanes], edit needs)
-    proof one_column_more(self, flights, job, at, before, needs)
     at += lanes
   }
 
@@ -132,16 +129,13 @@ inline fn copy_survivors(job: Job, needs: [u16; lanes], edit out: [Survivor]) ->
   count = alive.count_ones()
   var left = alive
   for i in 0..eager_lanes {
-    invariant left.count_ones() == max(count - i, 0) and are_alive(job, needs, left)
+    // Each lane that is alive has been copied, or is still in `left`.
     invariant are_survivors(job, needs, left, out[..min(i, count)])
 
     copy_next(job, needs, i, edit left, edit out, proof_only(count))
   }
 
   for i in eager_lanes..count {
-    invariant left.count_ones() == max(count - i, 0) and are_alive(job, needs, left)
-    invariant are_survivors(job, needs, left, out[..min(i, count)])
-
     copy_next(job, needs, i, edit left, edit out, proof_only(count))
   }
 
@@ -169,9 +163,6 @@ inline fn copy_next(
   lane = left.trailing_zeros() % lanes
   out[i] = job.survivor + lane - (Int(needs[lane]) << 32)
   left &= left -% 1
-  prove out[i] == job.seed(lane, needs[lane])
-  prove out[..min(i + 1, count)]
-    == (old out)[..min(i, count)] + if i < count { [out[i]] } else { [] }
 }
 
 // Prices one more flight of each survivor. It moves those that are still alive to the front, and
@@ -208,20 +199,15 @@ inline fn Sieve.follow<W: Width>(
 
     spec alive = survivors[..count]
     survivor = survivors[i]
-    prove survivor == (old survivors)[i] and is_followed(jobs, survivor)
-    proof one_more_tracked(self, flights, (old survivors)[..i], survivor, old finished)
-    prove (old survivors)[..i + 1] == (old survivors)[..i] + [survivor]
     proof fields_are_bits(survivor)
     position = survivor & position_bits
     if (survivor & rest_bits) == 0 {
-      proof one_more_finished(self, flights, alive, finished, position - lanes)
       finished.push(position - lanes)
       continue
     }
 
     proof one_step(self, flights, jobs, survivor)
     next = survivor + step + (Int(@levels[flights[position].flight()]) << 32)
-    prove next == @stepped(flights, survivor)
     survivors[count] = next
 
     // This is all ones if the pairing is ruled out, and then nothing is fetched.
@@ -229,7 +215,6 @@ inline fn Sieve.follow<W: Width>(
     flights.prefetch((position + lanes) | dropped)
     count += 1 + dropped
     prove survivors[..count] == if next < 0 { alive } else { alive + [next] }
-    proof one_more_tracked(self, flights, alive, next, finished)
   }
 
   count

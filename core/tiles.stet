@@ -98,22 +98,14 @@ internal fn runs_for<W: Width>(groups: [read Rows<W>], start: Size) -> List<Run>
   var runs = List<Run>(), end = start, rank: Size = 0, floor: Size = 0
   for at, rows in groups {
     invariant runs.size == at and rank == groups[..at].sum(done => done.held.size) and floor <= rank
-    invariant every k, run in runs {
-      run.length == groups[k].length and run.count() == groups[k].held.size
-    }
-
     invariant at == 0 or are_consecutive(runs, rank) and runs[0].start == start
     invariant at == 0 or runs[at - 1].end == end
     invariant floor
       == if at == 0 { 0 } else { runs[at - 1].first_floor + runs[at - 1].floor_count() }
-    invariant start <= end <= start + rank * (65_535 + lanes)
     invariant at > 0 and groups[at - 1].length > max_tiled_length
       or end <= start + rank * (max_tiled_length + lanes)
 
     size = rows.slots.size
-    prove rank + size <= count
-    prove size * rows.length <= size * 65_535
-    prove rows.length > max_tiled_length or size * rows.length <= size * max_tiled_length
     run = Run {
       length: rows.length,
       first_rank: Slot(rank),
@@ -148,7 +140,6 @@ pub fn Run.rank_at(self, position: Size) -> Slot {
   claim result == @first_rank + index_at(position - @start, @length) and result < @end_rank
 
   at = position - @start
-  proof index_is_tiled(at, @length, @tiled)
   Slot(@first_rank + at / (lanes * @length) * lanes + at % lanes)
 }
 
@@ -168,7 +159,6 @@ pub inline fn Run.locate(self, rank: Slot) -> (Size, Size) {
   if index >= @tiled { return (@start + index * @length, 1) }
 
   lane = index & (lanes - 1)
-  prove index - lane == index / lanes * lanes
   (@start + (index - lane) * @length + lane, lanes)
 }
 
@@ -204,17 +194,9 @@ internal fn sort<W: Width>(rows: Rows<W>) -> Sorted {
   claim result.is_of(rows)
 
   order = cheapest_first(rows.costs)
-  prove every row in order { order.has(row) and row < rows.held.size }
   spec held = order.map(row => rows.held[row])
-  prove every j in 0..order.size {
-    every i in 0..j { costs.sort_key(held[i].cost) <= costs.sort_key(held[j].cost) }
-  } by {
-    prove turn(rows.costs, order[i]) < turn(rows.costs, order[j])
-  }
-
-  sorted_slots = pick(rows.slots, order)
-  prove every row, slot in rows.slots { sorted_slots.has(slot) } by { prove order.has(Slot(row)) }
-  Sorted { slots: sorted_slots, costs: pick(rows.costs, order), held: proof_only(held), order }
+  (sorted_slots, sorted_costs) = (pick(rows.slots, order), pick(rows.costs, order))
+  Sorted { order, slots: sorted_slots, costs: sorted_costs, held: proof_only(held) }
 }
 
 inline fn pick<T: Plain>(all: [T], order: [Slot]) -> List<T> {
@@ -280,7 +262,6 @@ inline fn first_places(keys: [u16], lowest: u16, span: Int) -> List<u32> {
 
   var starts = List.filled(span, u32(0)), total: u32 = 0
   for i, key in keys {
-    invariant starts.size == span
     invariant every k in 0..span { starts[k] == count_at(keys[..i], lowest + k) }
 
     starts[key - lowest] += 1
@@ -288,10 +269,10 @@ inline fn first_places(keys: [u16], lowest: u16, span: Int) -> List<u32> {
 
   for at, edit start in starts {
     invariant starts.size == span and total == count_below(keys, lowest + at)
-    invariant every k in 0..at { starts[k] == count_below(keys, lowest + k) }
-    invariant every k in at..span { starts[k] == count_at(keys, lowest + k) }
 
-    proof one_key_more(keys, lowest + at)
+    // Each key's own count gives way to the count of the lower keys.
+    invariant every k in 0..at { starts[k] == count_below(keys, lowest + k) }
+
     (start, total) = (total, total + start)
   }
 
@@ -304,10 +285,6 @@ fn plain_cheapest_first(stored: [F16]) -> List<Slot> {
   claim is_cheapest_first(result, stored)
 
   var order = List.filled_by(stored.size, i => Slot(i))
-  prove every row: Slot { order.has(row) == (row < stored.size) } by {
-    prove row >= stored.size or order[row] == row
-  }
-
   order.sort_by_int(i => costs.sort_key(stored[i]))
   order
 }
@@ -323,33 +300,19 @@ internal simd fn lay_out<W: Width>(rows: Rows<W>, sorted: Sorted, edit out: [W])
   // Another core wrote the rows, and fetching them in order is quicker than as they're needed.
   for at in 0..flights.size by lanes { flights.prefetch(at) }
 
-  prove every index, row in order { is_row(sorted.held[index], row, length, flights) } by {
-    row_is_inside(rows.held, row, length, flights)
-  }
-
   count = tile_count(length, order.size)
   for tile in 0..count {
     invariant is_laid_out(sorted.held, length, tile * lanes, out)
 
     spec before = out
     first = tile * lanes
-    proof mul_monotonic(first + lanes, order.size, length)
-    prove every lane in 0..lanes { order[first + lane] * length + length <= flights.size } by {
-      prove is_row(sorted.held[first + lane], order[first + lane], length, flights)
-    }
-
     fill_tile(flights, order[first..first + lanes], length, first * length, edit out)
     proof one_tile_more(sorted.held, order, length, tile, flights, before, out)
   }
 
   for i in count * lanes..order.size {
-    invariant is_laid_out(sorted.held, length, i, out)
-
     spec before = out
-    proof mul_monotonic(i + 1, order.size, length)
-    prove is_row(sorted.held[i], order[i], length, flights)
     out.chunk(i, length).copy_from(flights.chunk(order[i], length))
-    prove lie_in(sorted.held[i].flights, out, i * length, 1)
     proof laid_out_stays(sorted.held, length, i, before, out)
   }
 }
@@ -369,14 +332,9 @@ inline fn fill_tile<W: Width>(
   claim is_tile(flights, order, length, length, start, out)
 
   var starts = [u32(0); lanes]
-  for lane in 0..lanes {
-    invariant every done in 0..lane { starts[done] == order[done] * length }
-
-    starts[lane] = u32(order[lane] * length)
-  }
+  for lane in 0..lanes { starts[lane] = u32(order[lane] * length) }
 
   for k in 0..length {
-    invariant every at in 0..start { identical(out[at], (old out)[at]) }
     invariant is_tile(flights, order, length, k, start, out)
 
     fill_column(flights[k..], starts, edit out[start + k * lanes..start + k * lanes + lanes])

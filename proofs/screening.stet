@@ -90,8 +90,6 @@ proof fn ids_are_plain(ids: [Int], held: [Item], added: [Pairing], round: Prices
   claim ids == plain_ids(added, round, added.size)
 
   spec plain = plain_ids(added, round, added.size)
-  prove every id, pairing in added { held[id].is_kept(round) == is_kept(pairing, round) }
-  prove plain.strictly_sorted((a, b) => a < b)
   prove every id in ids { plain.has(id) } by {
     prove 0 <= id < added.size and is_kept(added[id], round) and range_list(0, added.size)[id] == id
   }

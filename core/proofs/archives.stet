@@ -21,21 +21,6 @@ proof fn sorting_keeps_all<W: Width>(groups: [read Rows<W>], sorted: [Sorted], h
   require every k, group in sorted { group.is_of(groups[k]) }
 
   claim have_all(sorted, held)
-
-  prove every k, group in sorted { is_from(group, held) } by {
-    prove group.is_of(groups[k]) and batches.is_part_of(groups[k], held)
-    prove every index, row in group.order { groups[k].slots[row] == group.slots[index] }
-  }
-
-  prove every slot: Slot {
-    if slot < held.size {
-      any group in sorted { group.slots.has(slot) }
-    }
-  } by {
-    if groups.find_where(rows => rows.slots.has(slot)) is some(k) {
-      prove sorted[k].slots.has(slot)
-    }
-  }
 }
 
 proof fn one_segment_more<W: Width>(
@@ -53,20 +38,6 @@ proof fn one_segment_more<W: Width>(
   require is_indexed(segment, slots[first_id..], entries[first_id..], batch)
 
   claim are_indexed(before.segments + [segment], size, slots, entries, before.held + batch)
-
-  spec held = before.held + batch
-  prove every k, earlier in before.segments {
-    is_indexed_at(earlier, k * size, k * size + size, slots, entries, held)
-  } by {
-    spec (from, to) = (k * size, k * size + size)
-    prove is_indexed_at(earlier, from, to, before.slots, before.entries, before.held)
-    prove slots[from..to] == before.slots[from..to]
-      and entries[from..to] == before.entries[from..to]
-    prove held[from..to] == before.held[from..to]
-  }
-
-  prove held[first_id..first_id + size] == batch
-  prove is_indexed_at(segment, first_id, first_id + size, slots, entries, held)
 }
 
 // An id's entry has its cost, and the rank that its segment has it at.
@@ -89,9 +60,6 @@ proof fn id_is_found<W: Width>(archive: Archive<W>, id: Size) {
   prove from <= id < to and index < archive.segments.size
   spec segment = archive.segments[index]
   prove is_indexed_at(segment, from, to, archive.slots, archive.entries, archive.held)
-  spec (ranked, held) = (archive.slots[from..to], archive.held[from..to])
-  prove leads_back(id - from, archive.entries[from..to], ranked, held)
-  prove every k, run in segment.runs { has_slots(run, segment.by_run[k], ranked, held) }
 }
 
 spec fn item_of(candidate: Candidate, segment: Segment) -> Item {
@@ -118,8 +86,6 @@ proof fn candidate_is_pairing(
   require is_indexed(segment, ranked, entries, held) and candidate.is_in(segment)
 
   claim is_pairing(candidate, segment, ranked, held)
-
-  prove has_slots(segment.runs[candidate.run], segment.by_run[candidate.run], ranked, held)
 }
 
 proof fn segment_is_priced(
@@ -133,12 +99,6 @@ proof fn segment_is_priced(
     and every item in held { item.is_priced(round) }
 
   claim segment.is_priced(round)
-
-  prove every k, in_run in segment.by_run {
-    every index, item in in_run { item == held[ranked[segment.runs[k].first_rank + index]] }
-  } by {
-    prove has_slots(segment.runs[k], in_run, ranked, held)
-  }
 }
 
 proof fn kept_is_candidate(

@@ -10,7 +10,6 @@ proof fn steps_are_below(fewer: Int, steps: Int, fine: Int, scale: ticks.Scale, 
 
   shift_of_sum(shift, scale)
   shift_of_sum(dropped, ticks.finest_scale)
-  mul_monotonic(fewer, steps, 1 << dropped)
   multiply_both_sides((1 << shift) * (1 << scale), (1 << dropped) * exact.smallest_half(), fewer)
 }
 
@@ -26,11 +25,7 @@ proof fn levels_cover_prices(sieve: Sieve, flights: [u32]) {
 
   decreases flights.size
 
-  if flights.last() is some(last) {
-    levels_cover_prices(sieve, flights[..flights.size - 1])
-    prove covers(sieve.levels[last], sieve.prices.by_flight[last], sieve.base, sieve.shift)
-    prove sum == sieve.level_sum(flights[..flights.size - 1]) + sieve.levels[last]
-  }
+  if flights.last() is some(last) { levels_cover_prices(sieve, flights[..flights.size - 1]) }
 }
 
 // The sieve's reason for dropping a pairing is never true of one that a screen keeps.
@@ -48,7 +43,5 @@ proof fn kept_meets_need(sieve: Sieve, item: Item, need: u16, floor: F16) {
   if sum < need {
     costs.keys_follow_costs(floor, item.cost)
     prove (need + lift - 1) * step * tick <= exact.half_value(item.cost) < price * tick
-    mul_monotonic(sum + lift, need + lift - 1, step)
-    mul_monotonic(price, (need + lift - 1) * step, tick)
   }
 }

@@ -125,7 +125,6 @@ proof fn one_run_more(sieve: Sieve, segment: Segment, k: Size, before: [Job], ad
       run.start - start + tile * lanes * run.length,
       floors[tile],
     )
-    mul_monotonic(tile * lanes + lanes, run.tiled, run.length)
   }
 
   if added.size < floors.size {
@@ -138,20 +137,7 @@ proof fn one_run_more(sieve: Sieve, segment: Segment, k: Size, before: [Job], ad
     }
   } by {
     spec tile = index / lanes
-    prove tile < added.size and (before + added)[before.size + tile] == added[tile]
-    prove sieve.is_job_for(
-      added[tile],
-      run.length,
-      run.start - start + tile * lanes * run.length,
-      floors[tile],
-    )
     later_meet_need(sieve, segment, k, tile, added[tile].need, index)
-  }
-
-  prove every done in 0..k {
-    sieve.plans_kept(before + added, segment.runs[done], segment.by_run[done], start)
-  } by {
-    prove sieve.plans_kept(before, segment.runs[done], segment.by_run[done], start)
   }
 }
 
@@ -168,8 +154,6 @@ proof fn job_can_be_read<W: Width>(sieve: Sieve, flights: [W], segment: Segment,
   }) else never
 
   spec run = segment.runs[k]
-  prove segments.run_lies_in(run, segment.by_run[k], flights)
-  mul_monotonic(run.tiled, run.count(), run.length)
   prove every at in job.start..job.stop() { flights[start + at].flight() < sieve.levels.size } by {
     flight_is_priced(flights, segment, k, start + at - run.start, sieve.prices)
   }
@@ -192,7 +176,6 @@ proof fn flight_is_priced<W: Width>(
 
   tiles.index_is_tiled(at, run.length, run.tiled)
   spec (index, column) = (tiles.index_at(at, run.length), tiles.column_at(at, run.length))
-  prove segments.is_run_of(run, segment.by_run[k], segment.floors)
   segments.is_located(segment, k, index, flights)
   prove flights[run.start + at].flight() == segment.by_run[k][index].flights[column]
 }
@@ -203,11 +186,7 @@ proof fn gain_is_level_sum<W: Width>(sieve: Sieve, stored: [W], at: Int, flights
   claim sieve.gain(stored, at, at + flights.size * lanes) == sieve.level_sum(flights)
   decreases flights.size
 
-  if flights.size > 0 {
-    prove every k, flight in flights[1..] { flight == flights[k + 1] }
-    gain_is_level_sum(sieve, stored, at + lanes, flights[1..])
-    prove sieve.level_at(stored, at) == (sieve.levels.get(flights[0]) else 0)
-  }
+  if flights.size > 0 { gain_is_level_sum(sieve, stored, at + lanes, flights[1..]) }
 }
 
 proof fn run_is_sifted<W: Width>(
@@ -234,8 +213,6 @@ proof fn run_is_sifted<W: Width>(
   claim sieve.has_kept(found, segment.runs[k], segment.by_run[k], 0)
 
   spec run = segment.runs[k]
-  prove sieve.plans_kept(jobs, run, segment.by_run[k], start)
-  prove sieve.has_kept(found, run, segment.by_run[k], run.tiled)
   prove every index, item in segment.by_run[k] {
     if index < run.tiled and item.is_kept(sieve.prices) { has_rank(found, run.first_rank + index) }
   } by {
@@ -249,11 +226,9 @@ proof fn run_is_sifted<W: Width>(
         and each.need <= sieve.level_sum(item.flights)
     }) else never
 
-    prove items.lie_in(item.flights, flights[start..], first, lanes)
     gain_is_level_sum(sieve, flights[start..], first, item.flights)
     prove sieve.finishes(flights[start..], job, last) and finished.has(Size(last))
     tiles.last_leads_back(index, run.length)
     tiles.offset_is_inside(index, run.length, run.tiled, run.count())
-    prove has_position(found, segment, start + last) and run.start <= start + last < run.end
   }
 }

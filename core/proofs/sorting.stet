@@ -21,10 +21,6 @@ proof fn one_key_more(keys: [u16], key: Int) {
   claim count_below(keys, key + 1) == count_below(keys, key) + count_at(keys, key)
 }
 
-proof fn more_are_below(keys: [u16], low: Int, high: Int) {
-  claim if low <= high { count_below(keys, low) <= count_below(keys, high) }
-}
-
 proof fn places_follow_keys(keys: [u16], first: Int, second: Int) {
   require 0 <= first < second < keys.size
 
@@ -34,8 +30,6 @@ proof fn places_follow_keys(keys: [u16], first: Int, second: Int) {
     place(keys, first) > place(keys, second)
   }
 
-  more_are_below(keys, keys[first] + 1, keys[second])
-  more_are_below(keys, keys[second] + 1, keys[first])
   prove count_at(keys[..first], keys[first]) < count_at(keys[..second], keys[first])
 }
 
@@ -48,9 +42,7 @@ proof fn places_give_order(stored: [F16], keys: [u16], order: [Slot]) {
 
   // The rows' places are all different, so they fill the whole order.
   spec places = range_list(0, keys.size).map(row => place(keys, row))
-  prove every row in 0..keys.size { places[row] == place(keys, row) }
   pigeonhole_in_range(places, at => at, 0, keys.size)
-  prove every at, row in order { row < keys.size and place(keys, row) == at }
   prove every j in 0..order.size {
     every i in 0..j { turn(stored, order[i]) < turn(stored, order[j]) }
   } by {

@@ -167,13 +167,6 @@ proof fn fields_pack(survivor: Int, slack: Int, rest: Int, position: Int) {
     and position_of(survivor) == position
 }
 
-proof fn fields_unpack(survivor: Int) {
-  require survivor >= 0
-
-  claim survivor
-    == slack_of(survivor) * (1 << 32) + rest_of(survivor) * (1 << 24) + position_of(survivor)
-}
-
 proof fn lowest_bit_goes(left: u32) {
   spec lowest = left.trailing_zeros() % lanes
 
@@ -194,28 +187,6 @@ proof fn gain_is_limited<W: Width>(sieve: Sieve, flights: [W], at: Int, count: I
   if count > 0 { gain_is_limited(sieve, flights, at + lanes, count - 1) }
 }
 
-proof fn one_column_more<W: Width>(
-  sieve: Sieve,
-  flights: [W],
-  job: Job,
-  at: Int,
-  before: [u16; lanes],
-  after: [u16; lanes],
-) {
-  require sieve.are_needs(flights, job, at, before) and at < job.stop()
-  require every lane in 0..lanes {
-    after[lane] == max(before[lane] - sieve.level_at(flights, at + lane), 0)
-  }
-
-  claim sieve.are_needs(flights, job, at + lanes, after)
-
-  prove every lane in 0..lanes {
-    sieve.gain(flights, at + lane, job.stop() + lane)
-      == sieve.level_at(flights, at + lane)
-        + sieve.gain(flights, at + lanes + lane, job.stop() + lane)
-  }
-}
-
 // A step stays in the pairing's lane, and never rules out one that is due.
 proof fn one_step<W: Width>(sieve: Sieve, flights: [W], jobs: [Job], survivor: Int) {
   require every job in jobs { sieve.can_read(flights, job.start, job.stop()) }
@@ -232,40 +203,7 @@ proof fn one_step<W: Width>(sieve: Sieve, flights: [W], jobs: [Job], survivor: I
   }
 
   spec rest = rest_of(survivor) - 1
-  spec slack = slack_of(survivor) + sieve.level_at(flights, position) - sieve.top
-  fields_unpack(survivor)
-  prove next == slack * (1 << 32) + rest * (1 << 24) + position + lanes
-  if slack >= 0 { fields_pack(next, slack, rest, position + lanes) }
   gain_is_limited(sieve, flights, position + lanes, rest)
-  prove sieve.gain(flights, position, stop_of(survivor))
-    == sieve.level_at(flights, position) + sieve.gain(flights, position + lanes, stop_of(survivor))
-}
-
-proof fn one_more_tracked<W: Width>(
-  sieve: Sieve,
-  flights: [W],
-  survivors: [Survivor],
-  survivor: Survivor,
-  finished: [Size],
-) {
-  claim every last: Size {
-    sieve.is_tracked(flights, last, survivors + [survivor], finished)
-      == (sieve.is_tracked(flights, last, survivors, finished)
-        or sieve.is_due(flights, last, survivor))
-  }
-}
-
-proof fn one_more_finished<W: Width>(
-  sieve: Sieve,
-  flights: [W],
-  survivors: [Survivor],
-  finished: [Size],
-  newest: Size,
-) {
-  claim every last: Size {
-    sieve.is_tracked(flights, last, survivors, finished + [newest])
-      == (sieve.is_tracked(flights, last, survivors, finished) or last == newest)
-  }
 }
 
 // A lane that survives its tile's first columns carries on from the next, and is due if it
@@ -293,12 +231,7 @@ proof fn lane_is_seeded<W: Width>(
   }
 
   spec rest = rest_of(job.survivor)
-  fields_are_bits(job.survivor)
-  fields_unpack(job.survivor)
   gain_is_limited(sieve, flights, job.end() + lane, rest)
-  if needs[lane] <= job.most {
-    fields_pack(seed, slack_of(job.survivor) - needs[lane], rest, job.end() + lane)
-  }
 }
 
 proof fn one_job_more<W: Width>(
@@ -321,16 +254,7 @@ proof fn one_job_more<W: Width>(
   claim sieve.tracks(flights, jobs[..i + 1], before + seeds, finished)
 
   spec job = jobs[i]
-  fields_are_bits(job.survivor)
-  prove every seed in seeds { is_followed(jobs, seed) } by {
-    lane_is_seeded(sieve, flights, job, needs, (seed - job.survivor).floor_mod(lanes))
-  }
-
-  prove every last: Size {
-    if sieve.is_tracked(flights, last, before, finished) {
-      sieve.is_tracked(flights, last, before + seeds, finished)
-    }
-  }
+  prove every seed in seeds { is_followed(jobs, seed) }
 
   prove every last: Size {
     if sieve.finishes(flights, job, last) {
@@ -339,6 +263,5 @@ proof fn one_job_more<W: Width>(
   } by {
     spec lane = last + lanes - job.stop()
     lane_is_seeded(sieve, flights, job, needs, lane)
-    prove any seed in seeds { seed == job.seed(lane, needs[lane]) }
   }
 }

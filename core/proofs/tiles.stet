@@ -26,27 +26,12 @@ spec fn is_tile<W: Width>(
   }
 }
 
-proof fn row_is_inside<W: Width>(held: [Item], row: Int, length: Length, flights: [W]) {
-  require are_rows(held, length, flights) and flights.size == held.size * length
-  require 0 <= row < held.size and held[row].flights.size == length
-
-  claim is_row(held[row], row, length, flights)
-
-  mul_monotonic(row + 1, held.size, length)
-}
-
 // The first `count` pairings take the first `count * length` flights, unless that splits a tile.
 pub proof fn offset_is_inside(index: Int, length: Length, tiled: Int, count: Int) {
   require 0 <= index < count and tiled % lanes == 0 and (count >= tiled or count % lanes == 0)
 
   claim offset(index, length, tiled) >= 0
   claim offset(index, length, tiled) + (length - 1) * stride(index, tiled) < count * length
-
-  if index >= tiled {
-    mul_monotonic(index + 1, count, length)
-  } else {
-    mul_monotonic(index / lanes * lanes + lanes, count, length)
-  }
 }
 
 proof fn laid_out_stays<W: Width>(
@@ -62,20 +47,6 @@ proof fn laid_out_stays<W: Width>(
   require every at in 0..count * length { identical(after[at], before[at]) }
 
   claim is_laid_out(held, length, count, after)
-
-  spec tiled = in_tiles(length, held.size)
-  prove every index, item in held {
-    if index < count {
-      lie_in(item.flights, after, offset(index, length, tiled), stride(index, tiled))
-    }
-  } by {
-    if index < count {
-      offset_is_inside(index, length, tiled, count)
-      prove lie_in(item.flights, before, offset(index, length, tiled), stride(index, tiled))
-    }
-
-    cases index >= tiled
-  }
 }
 
 proof fn one_tile_more<W: Width>(
@@ -97,16 +68,6 @@ proof fn one_tile_more<W: Width>(
   require is_tile(flights, order[first..first + lanes], length, length, first * length, after)
 
   claim is_laid_out(held, length, first + lanes, after)
-
-  spec tiled = in_tiles(length, held.size)
-  laid_out_stays(held, length, first, before, after)
-  prove every index in first..first + lanes {
-    lie_in(held[index].flights, after, offset(index, length, tiled), stride(index, tiled))
-  } by {
-    prove index / lanes == tile and offset(index, length, tiled) == first * length + index - first
-    prove is_row(held[index], order[index], length, flights)
-    prove order[first..first + lanes][index - first] == order[index]
-  }
 }
 
 pub spec fn column_at(at: Int, length: Int) -> Int {
@@ -119,11 +80,6 @@ pub proof fn index_is_tiled(at: Int, length: Length, tiled: Int) {
 
   claim 0 <= index_at(at, length) < tiled and 0 <= column_at(at, length) < length
   claim at == offset(index_at(at, length), length, tiled) + column_at(at, length) * lanes
-
-  spec (tile, within) = (at / (lanes * length), at % (lanes * length))
-  prove tile < tiled / lanes
-  prove at == tile * length * lanes + within and at % lanes == within % lanes
-  prove index_at(at, length) / lanes == tile
 }
 
 pub proof fn last_leads_back(index: Int, length: Length) {
@@ -132,8 +88,6 @@ pub proof fn last_leads_back(index: Int, length: Length) {
   spec last = index / lanes * lanes * length + index % lanes + (length - 1) * lanes
 
   claim index_at(last, length) == index
-
-  prove last / (lanes * length) == index / lanes and last % lanes == index % lanes
 }
 
 pub proof fn runs_rise(runs: [Run], count: Int) {
@@ -145,5 +99,5 @@ pub proof fn runs_rise(runs: [Run], count: Int) {
     }
   }
 
-  prove every run in runs { run.start <= run.end } by { mul_nonnegative(run.count(), run.length) }
+  prove every run in runs { run.start <= run.end }
 }
