@@ -51,18 +51,23 @@ To time yours, with 20,000 flights:
     stet build bench/main.stet -o tmp/bench && tmp/bench 10000000 20000
 
 ## What's proved
-These are about the exact numbers that the floats stand for, as core/exact.stet defines them. The *plain loop* compares one pairing's stored cost at a time with the sum of its rounded duals.
-- A cost is rounded to the nearest half at or below it, and never to plus infinity.
-- The plain loop keeps every pairing whose true reduced cost is negative, however slightly. That a screen returns the plain loop's ids is only tested.
-- If every dual is smaller in size than 4,194,304, the plain loop only keeps a pairing if its stored cost minus its duals is less than 2^-24 for each of its flights.
-- A screen's last step, which takes costs two at a time, keeps exactly what comparing them one at a time would. Finding the costs and sums that it is given is only tested.
-- `add` and `screen` refuse just what the table says, and a refused pairing changes nothing.
-- Ids count up from 0, `stored_cost` and `flights` return none for just the unknown ones, and `storage_bytes` is the count given above.
+These hold for every pool, of any size, and are claims on `Pool` in pairings.stet. They are about the exact numbers that the floats stand for, as core/exact.stet defines them.
+- A screen returns every pairing whose true reduced cost is negative, however slightly.
+- A screen returns exactly the ids of a plain loop, which compares one pairing's stored cost at a time with the sum of its rounded duals. That covers the sorting, the sieve and the last step, which takes costs two at a time.
+- A screen only returns a pairing if its stored cost is below the sum of its duals, with one step added for each flight. The step is 2^-24, or the highest dual over 2^45 once that dual is 4,194,304 or more. In that sum a hugely negative dual counts as -4,194,304, or as minus the highest dual if that is lower, and it changes nothing for the other flights.
+- Each stored cost is the nearest half at or below the true cost, and is never plus infinity.
+- Ids count up from 0, and an id keeps its stored cost and its flights, whatever is added later. `stored_cost` and `flights` return none for just the unknown ids.
+- `largest_gap` is the largest of each cost minus its stored cost, as F64s subtract, or 0 if there is none above that. `storage_bytes` is the count given above. A screen reports both.
+- `add` and `screen` refuse just what the table says, and a refused pairing changes nothing. Both always come to an end.
+- No index, sum or conversion in the package is out of range, apart from the two counts below.
+
+The proofs assume that Stet's standard library does what it claims, that a parallel loop gives a plain loop's result, and that memory doesn't run out. They say nothing of time or memory, so `storage_bytes` is proved to be that count, and not to be the memory in use.
+
+## What's checked at run time
+`add` panics if the pool's count of pairings, or of all their flights, would pass 2^56.
 
 ## What's only tested
-- That a screen returns exactly the plain loop's ids, and so that it never discards a negative reduced cost. Tests compare the two on generated pools, on ties and extreme duals, and on two million pairings.
-- That an id keeps its stored cost and its flights, whatever is added later.
-- That no index or sum in the pool's storage is out of range. Those are checked as the code runs, and one that was would panic.
-- The value of `largest_gap`.
-- How much gets through when some dual is 4,194,304 or more in size.
-- That core/exact.stet reads a float's bits as the processor does. This is tried for every finite half, and for generated F64s.
+- That core/exact.stet reads a float's bits as the processor does, and that `stored_cost` turns a half into the same number as an F64. This is tried for every finite half, and for generated F64s.
+- Which error a refusal gives, and the flight or count in it.
+- That the sieve rules pairings out early. One that ruled out none would give the same ids, more slowly.
+- The built program on real threads. The scripts in test/ compare it with a plain loop, on up to two million pairings.
