@@ -162,11 +162,12 @@ internal fn Batch.screen(self, prices: Prices) -> List<Slot> {
 
   claim items.are_kept(result, @held, prices)
 
+  // With `map` in place of `filled_by`, this proves here, but not in a program that imports it.
   pieces = @pieces()
   kept = if @groups.sum(rows => rows.flights().size) <= piece_size {
-    pieces.map(piece => @screen_piece(piece, prices))
+    List.filled_by(pieces.size, k => @screen_piece(pieces[k], prices))
   } else {
-    parallel.map(pieces, piece => @screen_piece(piece, prices))
+    parallel.filled_by(pieces.size, k => @screen_piece(pieces[k], prices))
   }
 
   all = kept.flatten()
