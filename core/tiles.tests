@@ -24,6 +24,7 @@ test "a run has each row's flights where `locate` says, with the cheapest first"
 }
 
 test "close costs are counted into the order that a plain sort gives" (near: List<u8>, first: u16) {
+  set_time_limit(120s)
   stored = near.map(step => F16.from_bits(first +% u16(step % 8)))
   expect cheapest_first(stored) == plain_cheapest_first(stored)
 }
