@@ -63,7 +63,7 @@ These hold for every pool, of any size, and are claims on `Pool` in pairings.ste
 
 The proofs assume that Stet's standard library does what it claims, that a parallel loop gives a plain loop's result, and that memory doesn't run out. They say nothing of time or memory, so `storage_bytes` is proved to be that count, and not to be the memory in use.
 
-Proving the package from scratch takes about five minutes on four cores. The first `stet prove` of a program that imports it proves much of it again, in about three.
+Proving the package from scratch takes about six minutes on four cores. The first `stet prove` of a program that imports it proves much of it again, in about four.
 
 ## What's checked at run time
 `add` panics if the pool's count of pairings, or of all their flights, would pass 2^56.
