@@ -1,3 +1,5 @@
+import sim
+
 test "a pairing reads back by its id" {
   var pool = Pool.new(10)
   expect pool.add(1000.4, [3, 1, 9]) == 0
@@ -45,6 +47,25 @@ test "ids keep their pairings as the pool grows over many segments" {
   for id, route in routes {
     expect pool.flights(id) == route and pool.stored_cost(id) == F64(id % 2048)
   }
+}
+
+// A copy takes as much memory as the pool's lists hold.
+fn bytes_held(pool: Pool) -> Int {
+  sim.bytes_allocated(() => {
+    twin = copy pool
+    expect twin.size == pool.size
+  })
+}
+
+test "a pool that is filled roughly in order of length stays near the storage that it reports" {
+  var pool = Pool { ..Pool.new(1), storage: Storage.new(1, segment_bits: 10) }
+  for usual in 20..30 {
+    for id in 0..1024 {
+      _ = pool.add(1.0, List.filled(if id < 10 { 20 + id } else { usual }, u32(0)))
+    }
+  }
+
+  expect pool.storage_bytes() <= bytes_held(pool) <= pool.storage_bytes() * 11 / 10
 }
 
 fn is_returned(cost: F64, duals: [F64]) -> Bool {
