@@ -68,6 +68,28 @@ test "a pool that is filled roughly in order of length stays near the storage th
   expect pool.storage_bytes() <= bytes_held(pool) <= pool.storage_bytes() * 11 / 10
 }
 
+// Pairings that are added one after another. The first few have the lengths of the earlier bursts.
+data Burst { length: Int where 0 <= it <= 100, hundreds: Int where 0 <= it <= 12 }
+type Bursts = List<Burst> where it.size <= 6
+
+test "a pool holds little more than it reports, in whatever order it is filled" (
+  bursts: Bursts,
+  is_wide: Bool,
+) {
+  flight_count: u32 = if is_wide { 70_000 } else { 1 }
+  var pool = Pool { ..Pool.new(flight_count), storage: Storage.new(flight_count, segment_bits: 9) }
+  for done, burst in bursts {
+    for i in 0..100 * burst.hundreds {
+      _ = pool.add(1.0, List.filled(bursts[min(i, done)].length, u32(0)))
+    }
+
+    // A buffer may be an eighth too long. The index takes up to four bytes for each pairing, and
+    // each length takes a little more.
+    reported = pool.storage_bytes()
+    expect reported <= bytes_held(pool) <= reported * 9 / 8 + 4 * pool.size + 1000 * (done + 1)
+  }
+}
+
 fn is_returned(cost: F64, duals: [F64]) -> Bool {
   var pool = Pool.new(u32(duals.size))
   id = pool.add(cost, List.filled_by(duals.size, flight => u32(flight)))
