@@ -98,24 +98,6 @@ inline fn Batch.group_of(edit self, length: Length) -> u16 {
   group
 }
 
-// The next batch probably has much the same lengths, so the groups that were used keep their
-// memory.
-internal fn Batch.clear(edit self) {
-  claim @held.size == 0
-
-  @places.clear()
-  @held = proof_only([])
-  @groups.retain(rows => not rows.slots.is_empty())
-  @group_by_length.fill(none)
-  spec kept = @groups
-  for group, edit rows in @groups {
-    invariant is_index(@group_by_length, kept[..group])
-
-    rows.clear()
-    @group_by_length[rows.length] = u16(group)
-  }
-}
-
 // Returns the groups that aren't empty, with the shortest first.
 internal fn Batch.groups_by_length(self) -> List<read Rows<W>> {
   claim is_split(result, @held)

@@ -24,14 +24,3 @@ test "a full batch is screened in pieces, and its slots come back in order" {
 
   expect batch.screen(duals.round_up([99.0, 10.0])) == wanted
 }
-
-test "a cleared batch starts again, and forgets a length that goes unused" {
-  var batch = Batch<u16>.new()
-  routes: List<List<u32>> = [[1], [2, 3], [4, 5, 6], [7]]
-  for first in 0..3 {
-    for route in routes[first..first + 2] { batch.add(F16.from_bits(0), route) }
-    expect batch.copy_flights(0) == routes[first] and batch.copy_flights(1) == routes[first + 1]
-    batch.clear()
-    expect batch.size() == 0 and batch.groups.size == 2
-  }
-}

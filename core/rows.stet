@@ -65,14 +65,6 @@ internal fn Rows.flights(self) -> [W] {
   @buffer[..@slots.size * @length]
 }
 
-internal fn Rows.clear(edit self) {
-  claim @length == old @length and @held.size == 0
-
-  @slots.clear()
-  @costs.clear()
-  @held = proof_only([])
-}
-
 internal fn Rows.copy_flights(self, row: Slot) -> List<u32> {
   proved require row < @held.size
 

@@ -46,7 +46,9 @@ fn archive_batch<W: Width>(edit archive: Archive<W>, edit batch: Batch<W>) {
   claim archive.held == old archive.held + old batch.held and batch.held.size == 0
 
   archive.add(batch)
-  batch.clear()
+
+  // The old buffers aren't reused, since each would stay as large as its length had ever needed.
+  batch = Batch<W>.new()
 }
 
 internal inline fn Store.cost(self, id: Size) -> F16 {
