@@ -25,7 +25,7 @@ pub type Batch<W: Width> {
 }
   claim @places.size == @held.size and @held.size <= slots.max_count
   claim @groups.sum(rows => rows.held.size) == @held.size
-  claim every rows in @groups { is_part_of(rows, @held) }
+  claim every rows in @groups { rows.held.size > 0 and is_part_of(rows, @held) }
   claim every slot, place in @places {
     place.group < @groups.size
       and place.row < @groups[place.group].slots.size
@@ -75,7 +75,7 @@ internal inline fn Batch.add(edit self, cost: F16, flights: [u32]) {
 
   claim @held == old @held + [Item { cost, flights }]
 
-  group = @group_of(flights.size)
+  group = group_of(flights.size, edit @groups, edit @group_by_length)
   spec before = @groups
   edit rows = @groups[group]
   slot = Slot(@places.size)
@@ -84,21 +84,32 @@ internal inline fn Batch.add(edit self, cost: F16, flights: [u32]) {
   @held = proof_only(@held + [Item { cost, flights }])
 }
 
-inline fn Batch.group_of(edit self, length: Length) -> u16 {
-  claim result < @groups.size and @groups[result].length == length and @held == old @held
+// Finds a length's group, or starts one. It isn't a method, since a batch has no empty group.
+inline fn group_of<W: Width>(
+  length: Length,
+  edit groups: List<Rows<W>>,
+  edit by_length: List<u16?>,
+) -> u16 {
+  proved require is_index(by_length, groups)
 
-  if length < @group_by_length.size and @group_by_length[length] is some(group) { return group }
+  claim is_index(by_length, groups) and result < groups.size and groups[result].length == length
+  claim identical(groups, old groups)
+    or result == old groups.size
+      and groups[result].held.size == 0
+      and identical(groups, old groups + [groups[result]])
+
+  if length < by_length.size and by_length[length] is some(group) { return group }
 
   // Each group has a length of its own, and none has this one.
-  proof pigeonhole_in_range(@groups.map(rows => rows.length) + [length], each => each, 0, 65_536)
-  group = u16(@groups.size)
-  @groups.push(Rows<W>.new(length))
-  @group_by_length.grow_to(length + 1, none)
-  @group_by_length[length] = group
+  proof pigeonhole_in_range(groups.map(rows => rows.length) + [length], each => each, 0, 65_536)
+  group = u16(groups.size)
+  groups.push(Rows<W>.new(length))
+  by_length.grow_to(length + 1, none)
+  by_length[length] = group
   group
 }
 
-// Returns the groups that aren't empty, with the shortest first.
+// Returns the groups, with the shortest first.
 internal fn Batch.groups_by_length(self) -> List<read Rows<W>> {
   claim is_split(result, @held)
 
@@ -110,7 +121,7 @@ internal fn Batch.groups_by_length(self) -> List<read Rows<W>> {
       place.group >= at or any found in used { found.slots.has(Slot(slot)) }
     }
 
-    if not rows.slots.is_empty() { used.push(rows) }
+    used.push(rows)
   }
 
   used.sort_by(rows => rows.length)
