@@ -29,13 +29,13 @@ A reduced cost is a pairing's cost minus the duals of its flights. The pool does
 
 ## What else gets through a screen
 - **Costs are rounded down,** to 11 significant bits. A cost above 65,504 is stored as 65,504. If many of yours are higher, divide all costs and duals by the same power of two. `largest_gap` is the most that any cost has lost.
-- **Duals are rounded up,** to multiples of 2^-24, and then added exactly. If the highest dual is 4,194,304 or more, that step grows for every flight, to at most the highest dual over 2^45. A dual of 10^12 makes it 1/64, and one of 10^30 lets nearly everything through.
-- **A hugely negative dual is raised** to -2^46 steps, which is -4,194,304 or lower. It doesn't affect the other flights.
+- **Duals are rounded up,** to multiples of 2^-24, and then added exactly. If the highest dual is 4,194,304 or more, that step grows for every flight, to at most the highest dual over 2^45. A dual of 10^12 makes it 1/64. In the benchmark below, one of 10^15 lets a tenth more pairings through, and one of 10^17 nearly all of them.
+- **A hugely negative dual is raised** to -2^46 steps, which is -4,194,304 or lower. It doesn't affect the other flights, but a pairing that has it gets through if its other duals make up that much.
 
 ## Size and speed
-A pairing takes 4 bytes, plus 2 for each flight, or 4 if the schedule has more than 65,536 flights. That is what `storage_bytes` counts. The screen's index takes about 2 more for each pairing, and the pool's buffers a few megabytes.
+A pairing takes 4 bytes, plus 2 for each flight, or 4 if the schedule has more than 65,536 flights. That is what `storage_bytes` counts. The screen's index takes about 2 more for each pairing, and the pool's buffers a few megabytes, in whatever order the pairings are added.
 
-Each 65,536 pairings are sorted by length and cost, so the `add` that completes them takes about a millisecond, and uses all cores. A screen then stops pricing a pairing as soon as the round's highest dual couldn't make it negative. So it is quickest when few pairings are close, and no dual is far above the others. Pairings of more than 64 flights are only skipped by their cost.
+Each 65,536 pairings are sorted by length and cost, so the `add` that completes them takes about a millisecond, and uses all cores. It holds their flights twice while it does. A screen then stops pricing a pairing as soon as the round's highest dual couldn't make it negative. So it is quickest when few pairings are close, and no dual is far above the others. Pairings of more than 64 flights are only skipped by their cost.
 
 The benchmark adds ten million pairings of 2 to 14 flights. In each of 200 rounds it then screens them, reads back the 3 in 1,000 that are returned, and adds 10,000 more. On a shared four-core Xeon, that takes 1.9 to 2.6 s:
 
@@ -44,7 +44,7 @@ The benchmark adds ten million pairings of 2 to 14 flights. In each of 200 round
 | Making up and adding the ten million | 0.5 s |
 | A screen | 4 to 6 ms, or 17 ms on one core |
 | Reading back a pairing's flights and cost | 65 to 90 ns |
-| Memory at the end, with twelve million pairings | 279 MB, of which `storage_bytes` counts 240 |
+| Memory at the end, with twelve million pairings | 284 MB, of which `storage_bytes` counts 240 |
 
 To time yours, with 20,000 flights:
 
@@ -61,9 +61,9 @@ These hold for every pool, of any size, and are claims on `Pool` in pairings.ste
 - `add` and `screen` refuse just what the table says, and a refused pairing changes nothing. Both always come to an end.
 - No index, sum or conversion in the package is out of range, apart from the two counts below.
 
-The proofs assume that Stet's standard library does what it claims, that a parallel loop gives a plain loop's result, and that memory doesn't run out. They say nothing of time or memory, so `storage_bytes` is proved to be that count, and not to be the memory in use.
+The proofs assume that Stet's standard library does what it claims, that a parallel loop gives a plain loop's result, that memory doesn't run out, and that the calling task isn't canceled. They say nothing of time or memory, so `storage_bytes` is proved to be that count, and not to be the memory in use.
 
-Proving the package from scratch takes about six minutes on four cores. The first `stet prove` of a program that imports it proves much of it again, in about four.
+Proving the package from scratch takes about six minutes on four cores. The first `stet prove` of a program that imports it proves much of it again, in four to six. slow/importer.sh tries that.
 
 ## What's checked at run time
 `add` panics if the pool's count of pairings, or of all their flights, would pass 2^56.
@@ -71,5 +71,7 @@ Proving the package from scratch takes about six minutes on four cores. The firs
 ## What's only tested
 - That core/exact.stet reads a float's bits as the processor does, and that `stored_cost` turns a half into the same number as an F64. This is tried for every finite half, and for generated F64s.
 - Which error a refusal gives, and the flight or count in it.
+- That a reduced cost of exactly zero is discarded when the cost and duals need no rounding. The proved bound allows a step for each flight.
+- That a pool holds little more memory than `storage_bytes` counts. This is tried on small segments, with generated orders of adding.
 - That the sieve rules pairings out early. One that ruled out none would give the same ids, more slowly.
 - The built program on real threads. The scripts in test/ compare it with a plain loop, on up to two million pairings.

@@ -196,7 +196,8 @@ pub fn Pool.screen(self, duals: [F64]) -> Screening fails ScreenError {
     }
   }
 
-  // Whatever the duals are, only their rounding lets a pairing through.
+  // Whatever the duals are, a pairing only gets through by rounding, or by having a hugely negative
+  // dual raised.
   claim if succeeds {
     every id, pairing in @added {
       if result.ids.has(id) { is_within_rounding(pairing, duals) }
