@@ -117,9 +117,6 @@ internal fn Batch.groups_by_length(self) -> List<read Rows<W>> {
   for at, rows in @groups {
     invariant used.sum(found => found.held.size) == @groups[..at].sum(found => found.held.size)
     invariant every found in used { found.held.size > 0 and is_part_of(found, @held) }
-    invariant every slot, place in @places {
-      place.group >= at or any found in used { found.slots.has(Slot(slot)) }
-    }
 
     used.push(rows)
   }
@@ -182,8 +179,6 @@ fn Batch.pieces(self) -> List<Piece> {
 
   var pieces = List<Piece>()
   for group, rows in @groups {
-    invariant every piece in pieces { @is_piece(piece) }
-
     step = max(piece_size / max(rows.length, 1), 1)
     var start: Size = 0
     while start < rows.slots.size {

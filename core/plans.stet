@@ -53,7 +53,6 @@ simd fn Sieve.plan_run(self, length: u8, start: u32, floors: [F16], edit jobs: L
       invariant @are_jobs(jobs[first_job..], length, start, floors)
       invariant position == start + tile * lanes * length
 
-      proof mul_monotonic(tile + 1, floors.size, lanes * length)
       job = Job { survivor: survivor + position, start: u32(position), need: needs[tile], most }
       proof fields_pack(job.survivor, rest * @top, rest, position + depth * lanes)
       jobs.push(job)

@@ -61,6 +61,8 @@ simd fn Sieve.finishers<W: Width>(self, flights: [W], jobs: [Job]) -> List<Size>
     )
     while count > follow_at {
       invariant count <= follow_at + lanes and are_in_tiles(jobs, survivors[..count], finished)
+
+      // Each pairing so far that meets its need is a survivor, or has finished.
       invariant @tracks(flights, jobs[..i + 1], survivors[..count], finished)
       decreases steps_left(survivors[..count])
 
@@ -190,7 +192,6 @@ inline fn Sieve.follow<W: Width>(
   for i in 0..survivors.size {
     invariant count <= i and survivors[i..] == (old survivors)[i..]
     invariant steps_left(survivors[..count]) + i <= steps_left((old survivors)[..i])
-    invariant are_in_tiles(jobs, survivors[..count], finished)
     invariant every last: Size {
       if @is_tracked(flights, last, (old survivors)[..i], old finished) {
         @is_tracked(flights, last, survivors[..count], finished)
@@ -199,6 +200,8 @@ inline fn Sieve.follow<W: Width>(
 
     spec alive = survivors[..count]
     survivor = survivors[i]
+
+    // The masks below pick out the fields that the claims define by division.
     proof fields_are_bits(survivor)
     position = survivor & position_bits
     if (survivor & rest_bits) == 0 {

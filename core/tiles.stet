@@ -302,6 +302,7 @@ internal simd fn lay_out<W: Width>(rows: Rows<W>, sorted: Sorted, edit out: [W])
 
   count = tile_count(length, order.size)
   for tile in 0..count {
+    // The pairings of the earlier tiles are in place.
     invariant is_laid_out(sorted.held, length, tile * lanes, out)
 
     spec before = out

@@ -174,6 +174,7 @@ proof fn flight_is_priced<W: Width>(
 
   claim run.start + at < flights.size and flights[run.start + at].flight() < round.by_flight.size
 
+  // The position is one of some pairing's flights, and all of those are priced.
   tiles.index_is_tiled(at, run.length, run.tiled)
   spec (index, column) = (tiles.index_at(at, run.length), tiles.column_at(at, run.length))
   segments.is_located(segment, k, index, flights)

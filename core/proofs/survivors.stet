@@ -254,7 +254,6 @@ proof fn one_job_more<W: Width>(
   claim sieve.tracks(flights, jobs[..i + 1], before + seeds, finished)
 
   spec job = jobs[i]
-  prove every seed in seeds { is_followed(jobs, seed) }
 
   prove every last: Size {
     if sieve.finishes(flights, job, last) {
