@@ -13,8 +13,8 @@ import half { F16 }
 import ./core/costs
 import ./core/exact
 import ./core/items { Item }
+import ./core/ledgers { Ledger }
 import ./core/prices { Prices }
-import ./core/stores { Storage }
 import ./core/ticks
 import ./core/widths
 
@@ -26,7 +26,7 @@ const bytes_per_pairing = 4
 // Flights are numbered from 0, and a flight's number is the position of its dual.
 pub type Flight = u32
 
-// Pairings are numbered from 0, in the order that they were added.
+// Pairings are numbered from 0, in the order that they were added. No id is given twice.
 pub type Id = Int
 
 pub type AddError = cost_is_nan | too_many_flights(Size) | unknown_flight(Flight)
@@ -53,6 +53,16 @@ ScreenError is Shown {
   }
 }
 
+pub type RemoveError = unknown_id(Id)
+
+RemoveError is Shown {
+  fn text(self) -> Text {
+    match self {
+      :unknown_id(id) => "the pool has never given the id {id}"
+    }
+  }
+}
+
 pub data Screening {
   // The pairings that might have a negative reduced cost, in rising order.
   ids: List<Id>,
@@ -65,33 +75,57 @@ pub spec data Pairing { cost: F64, stored: F16, flights: List<Flight> }
 
 pub type Pool {
   pub readonly flight_count: u32,
+  // The number of pairings that are held.
   pub readonly size: Size = 0,
-  // The most that any stored cost is below its true cost.
+  // The most that a stored cost was below its true cost, of all the pairings that have been added
+  // since the pool was last empty.
   pub readonly largest_gap: F64 = 0.0,
-  // The number of flights in all the pairings together.
-  total_flights: Size = 0,
-  storage: Storage,
+  ledger: Ledger,
+  // Every pairing that was ever added, by id.
   pub readonly added: ProofOnly<List<Pairing>> = proof_only([]),
+  // What the next id was when the pool was last empty.
+  pub readonly emptied_at: ProofOnly<Int> = proof_only(0),
 }
-  claim if @storage is :narrow(_) { @flight_count <= widths.max_narrow_count }
-  claim @size == @added.size and @total_flights == @added.sum(pairing => pairing.flights.size)
-  // The storage holds what was added.
-  claim holds(@storage.held(), @added)
+  claim @flight_count == @ledger.flight_count and @size == @ledger.size
+  // What the ledger still has of a pairing is what was added.
+  claim agrees(@ledger.by_id, @added)
   claim every pairing in @added {
     every flight in pairing.flights { flight < @flight_count }
   }
   claim every pairing in @added {
     exact.is_rounded_down(pairing.stored, exact.value(pairing.cost))
   }
-  // No pairing's gap is larger than the largest, and some pairing has that gap unless it is 0.
-  claim @largest_gap >= 0.0 and every pairing in @added { gap_of(pairing) <= @largest_gap }
+  claim 0 <= @emptied_at <= @added.size and (@size == 0) == (@emptied_at == @added.size)
+  claim every id in 0..@emptied_at { @ledger.item(id) is none }
+  // No gap since then is larger than the largest, and some pairing has that gap unless it is 0.
+  claim @largest_gap >= 0.0
+    and every id in @emptied_at..@added.size { gap_of(@added[id]) <= @largest_gap }
   claim identical(@largest_gap, 0.0)
-    or any pairing in @added { identical(gap_of(pairing), @largest_gap) }
+    or any id in @emptied_at..@added.size { identical(gap_of(@added[id]), @largest_gap) }
 
-spec fn holds(held: [Item], added: [Pairing]) -> Bool {
-  held.size == added.size and every id, pairing in added {
-    held[id].cost == pairing.stored and held[id].flights == pairing.flights
+spec fn agrees(by_id: [Item?], added: [Pairing]) -> Bool {
+  by_id.size == added.size and every id, pairing in added {
+    if by_id[id] is some(item) {
+      item.cost == pairing.stored and item.flights == pairing.flights
+    }
   }
+}
+
+// Whether the pool has given this id, and hasn't removed it.
+pub spec fn Pool.holds(self, id: Int) -> Bool { @ledger.item(id) is not none }
+
+pub spec fn Pool.held_ids(self) -> [Int] { range_list(0, @added.size).filter(id => @holds(id)) }
+
+// Whether this is the pool `before` without these ids, which it held, and which are in rising
+// order.
+pub spec fn Pool.has_lost(self, ids: [Int], before: Pool) -> Bool {
+  ids.strictly_sorted((a, b) => a < b)
+    and (every id in ids { before.holds(id) })
+    and (every id: Id { @holds(id) == (before.holds(id) and not ids.has(id)) })
+    and @flight_count == before.flight_count
+    and identical(@added, before.added)
+    and identical(@largest_gap, if @size == 0 { 0.0 } else { before.largest_gap })
+    and (@size == 0 or @emptied_at == before.emptied_at)
 }
 
 // The cost minus the stored cost, as F64s subtract. Minus infinity is stored with no gap.
@@ -129,18 +163,23 @@ spec fn is_kept(pairing: Pairing, round: Prices) -> Bool {
   round.exceeds(prices.price_of(round.by_flight, pairing.flights), pairing.stored)
 }
 
-// What a plain loop over the first `count` pairings returns.
-spec fn plain_ids(added: [Pairing], round: Prices, count: Int) -> [Int] {
-  require 0 <= count <= added.size
-
-  range_list(0, count).filter(id => is_kept(added[id], round))
+// What a plain loop over the held pairings returns.
+spec fn Pool.plain_ids(self, round: Prices) -> [Int] {
+  range_list(0, @added.size).filter(id => @holds(id) and is_kept(@added[id], round))
 }
 
 // Returns an empty pool, for a schedule whose flights are numbered from 0 to flight_count - 1.
 pub fn Pool.new(flight_count: u32) -> Pool {
   claim result.flight_count == flight_count and result.added.size == 0
 
-  Pool { flight_count, storage: Storage.new(flight_count) }
+  Pool { flight_count, ledger: Ledger.new(flight_count) }
+}
+
+// Returns the id that the next pairing will be given.
+pub fn Pool.next_id(self) -> Id {
+  claim result == @added.size
+
+  @ledger.next_id
 }
 
 // Adds a pairing, and returns its id. A pairing that is refused leaves the pool as it was.
@@ -151,11 +190,17 @@ pub fn Pool.add(edit self, cost: F64, flights: [Flight]) -> Id fails AddError {
   claim if fails { identical(self, old self) }
   claim @flight_count == old @flight_count
   claim if succeeds {
-    result == old @size
-      and @size == result + 1
+    result == old @added.size
+      and @added.size == result + 1
+      and @size == old @size + 1
       and identical(@added[..result], old @added)
       and identical(@added[result].cost, cost)
       and @added[result].flights == flights
+  }
+
+  claim if succeeds {
+    @emptied_at == old @emptied_at
+      and every id: Id { @holds(id) == (id == result or (old self).holds(id)) }
   }
 
   if cost.is_nan() { fail :cost_is_nan }
@@ -164,20 +209,18 @@ pub fn Pool.add(edit self, cost: F64, flights: [Flight]) -> Id fails AddError {
     fail :unknown_flight(flights.first_where(flight => flight >= @flight_count) else never)
   }
 
-  id = @size
+  id = @ledger.next_id
   stored = costs.round_down(cost)
-  @storage.add(stored, flights)
-  @size += 1
-  @total_flights =
-    Size.of(@total_flights + flights.size) else panic("2^56 flights fit in no memory")
+  @ledger.add(stored, flights)
+  @size = @ledger.size
   gap = costs.gap(cost, stored)
   if gap > @largest_gap { @largest_gap = gap }
   @added = proof_only(@added + [Pairing { cost, stored, flights }])
   id
 }
 
-// Finds every pairing that might have a negative reduced cost, which is its cost minus the duals of
-// its flights. It takes one dual for each flight in the schedule.
+// Finds every held pairing that might have a negative reduced cost, which is its cost minus the
+// duals of its flights. It takes one dual for each flight in the schedule.
 pub fn Pool.screen(self, duals: [F64]) -> Screening fails ScreenError {
   claim fails == (duals.size != @flight_count or duals.any(dual => not dual.is_finite()))
   claim terminates
@@ -185,7 +228,7 @@ pub fn Pool.screen(self, duals: [F64]) -> Screening fails ScreenError {
   // No pairing whose true reduced cost is negative is discarded.
   claim if succeeds {
     every id, pairing in @added {
-      if is_negative(pairing, duals) { result.ids.has(id) }
+      if @holds(id) and is_negative(pairing, duals) { result.ids.has(id) }
     }
   }
 
@@ -204,9 +247,7 @@ pub fn Pool.screen(self, duals: [F64]) -> Screening fails ScreenError {
     }
   }
 
-  claim if succeeds {
-    result.ids == plain_ids(@added, prices.round_up(duals), @size)
-  }
+  claim if succeeds { result.ids == @plain_ids(prices.round_up(duals)) }
 
   claim if succeeds {
     result.storage_bytes == @storage_bytes() and identical(result.largest_gap, @largest_gap)
@@ -219,7 +260,7 @@ pub fn Pool.screen(self, duals: [F64]) -> Screening fails ScreenError {
 
   round = prices.round_up(duals)
   ids = @kept_ids(round)
-  prove every id, pairing in @added { ids.has(id) == is_kept(pairing, round) }
+  prove every id, pairing in @added { ids.has(id) == (@holds(id) and is_kept(pairing, round)) }
   prove every pairing in @added { is_screened(pairing, duals, round) } by {
     plain_loop_screens(pairing, duals)
   }
@@ -227,42 +268,74 @@ pub fn Pool.screen(self, duals: [F64]) -> Screening fails ScreenError {
   Screening { ids, storage_bytes: @storage_bytes(), largest_gap: @largest_gap }
 }
 
-// Returns a pairing's cost as it is stored, or none if the pool has no such id.
+// Removes the pairings that have these ids, and returns the ids that it removed, in rising order.
+// It passes over an id that is repeated or has already left, and refuses one that was never given.
+pub fn Pool.remove_ids(edit self, ids: [Id]) -> List<Id> fails RemoveError {
+  claim fails == ids.any(id => id < 0 or id >= old @added.size)
+  claim terminates
+  claim if fails { identical(self, old self) }
+  claim if succeeds { @has_lost(result, old self) }
+  claim if succeeds {
+    every id: Id { result.has(id) == ((old self).holds(id) and ids.has(id)) }
+  }
+
+  if ids.first_where(id => id < 0 or id >= @ledger.next_id) is some(id) { fail :unknown_id(id) }
+
+  var held = ids.filter(id => @ledger.has(id))
+  held.sort()
+  held.dedup()
+  @remove(held)
+  held
+}
+
+// Returns a pairing's cost as it is stored, or none if the pool doesn't hold that id.
 pub fn Pool.stored_cost(self, id: Id) -> F64? {
-  claim (result is not none) == (0 <= id < @size)
+  claim (result is not none) == @holds(id)
   claim if result is some(cost) { identical(cost, F64(@added[id].stored.to_f32())) }
 
-  if id < 0 or id >= @size { return none }
-  costs.to_f64(@storage.cost(id))
+  costs.to_f64(try @ledger.cost(id))
 }
 
-// Returns a pairing's flights in the order that they were given, or none if the pool has no such
-// id.
+// Returns a pairing's flights in the order that they were given, or none if the pool doesn't hold
+// that id.
 pub fn Pool.flights(self, id: Id) -> List<Flight>? {
-  claim (result is not none) == (0 <= id < @size)
+  claim (result is not none) == @holds(id)
   claim if result is some(flights) { flights == @added[id].flights }
 
-  if id < 0 or id >= @size { return none }
-  @storage.copy_flights(id)
+  @ledger.copy_flights(id)
 }
 
-// Returns the bytes that the pairings take: four each, and two for each of their flights, or four
-// if the schedule has more than 65,536. The screen's index, which is about two more for each
+// Returns the bytes that the held pairings take: four each, and two for each of their flights, or
+// four if the schedule has more than 65,536. The screen's index, which is about two more for each
 // pairing, and the allocator's overhead are left out.
 pub fn Pool.storage_bytes(self) -> Int {
-  claim result
-    == 4 * @added.size
-      + (if @flight_count <= 65_536 { 2 } else { 4 }) * @added.sum(pairing => pairing.flights.size)
+  spec total_flights = @held_ids().sum(id => @added[id].flights.size)
 
-  bytes_per_pairing * @size + widths.bytes_per_flight(@flight_count) * @total_flights
+  claim @size == @held_ids().size
+  claim result == 4 * @size + (if @flight_count <= 65_536 { 2 } else { 4 }) * total_flights
+
+  bytes_per_pairing * @size + widths.bytes_per_flight(@flight_count) * @ledger.total_flights
 }
 
 fn Pool.kept_ids(self, round: Prices) -> List<Id> {
   proved require round.by_flight.size == @flight_count
 
-  claim result == plain_ids(@added, round, @size)
+  claim result == @plain_ids(round)
 
-  ids = @storage.screen(round)
-  proof ids_are_plain(ids, @storage.held(), @added, round)
+  ids = @ledger.screen(round)
+  proof ids_are_plain(self, ids, round)
   ids
+}
+
+fn Pool.remove(edit self, ids: [Id]) {
+  proved require ids.strictly_sorted((a, b) => a < b) and every id in ids { @holds(id) }
+
+  claim @has_lost(ids, old self)
+
+  @ledger.remove(ids)
+  @size = @ledger.size
+  if @size == 0 {
+    @largest_gap = 0.0
+    @emptied_at = proof_only(@added.size)
+  }
 }

@@ -39,7 +39,7 @@ test "a pairing that is refused changes nothing" {
 
 test "ids keep their pairings as the pool grows over many segments" {
   flight_count: u32 = each(70, 70_000)
-  var pool = Pool { ..Pool.new(flight_count), storage: Storage.new(flight_count, segment_bits: 9) }
+  var pool = Pool { ..Pool.new(flight_count), ledger: Ledger.new(flight_count, segment_bits: 9) }
   lengths = List.filled_by(3000, id => if id % 1500 == 0 { max_flights } else { id % 13 })
   routes = List.filled_by(3000, id => List.filled_by(lengths[id], k => u32((id + k) % 70)))
   for id, route in routes { expect pool.add(F64(id % 2048), route) == id }
@@ -58,7 +58,7 @@ fn bytes_held(pool: Pool) -> Int {
 }
 
 test "a pool that is filled roughly in order of length stays near the storage that it reports" {
-  var pool = Pool { ..Pool.new(1), storage: Storage.new(1, segment_bits: 10) }
+  var pool = Pool { ..Pool.new(1), ledger: Ledger.new(1, segment_bits: 10) }
   for usual in 20..30 {
     for id in 0..1024 {
       _ = pool.add(1.0, List.filled(if id < 10 { 20 + id } else { usual }, u32(0)))
@@ -77,7 +77,7 @@ test "a pool holds little more than it reports, in whatever order it is filled" 
   is_wide: Bool,
 ) {
   flight_count: u32 = if is_wide { 70_000 } else { 1 }
-  var pool = Pool { ..Pool.new(flight_count), storage: Storage.new(flight_count, segment_bits: 9) }
+  var pool = Pool { ..Pool.new(flight_count), ledger: Ledger.new(flight_count, segment_bits: 9) }
   for done, burst in bursts {
     for i in 0..100 * burst.hundreds {
       _ = pool.add(1.0, List.filled(bursts[min(i, done)].length, u32(0)))
@@ -149,7 +149,7 @@ test "a huge dual doesn't let in the pairings that don't have its flight" {
 }
 
 test "a hugely negative dual leaves the other flights alone, in sifted segments too" {
-  var pool = Pool { ..Pool.new(3), storage: Storage.new(3, segment_bits: 8) }
+  var pool = Pool { ..Pool.new(3), ledger: Ledger.new(3, segment_bits: 8) }
   var wanted = List<Id>()
   for id in 0..1100 {
     // Flight 1 has the huge dual. The other pairings' duals add up to 1,000.25.
@@ -173,5 +173,5 @@ test "the highest flight reads back, on either side of the two-byte limit" {
   var pool = Pool.new(flight_count)
   _ = pool.add(1.0, [flight_count - 1, 0, flight_count - 1])
   expect pool.flights(0) == [flight_count - 1, 0, flight_count - 1]
-  expect (pool.storage is :narrow(_)) == (flight_count <= 65_536)
+  expect (pool.ledger.storage is :narrow(_)) == (flight_count <= 65_536)
 }

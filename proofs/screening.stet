@@ -84,12 +84,15 @@ proof fn kept_is_within_rounding(pairing: Pairing, duals: [F64], round: Prices) 
   }
 }
 
-proof fn ids_are_plain(ids: [Int], held: [Item], added: [Pairing], round: Prices) {
-  require holds(held, added) and items.are_kept_ids(ids, held, round, held.size)
+proof fn ids_are_plain(pool: Pool, ids: [Int], round: Prices) {
+  require ids.strictly_sorted((a, b) => a < b)
+  require every id: Id {
+    ids.has(id) == (pool.ledger.item(id) is some(item) and item.is_kept(round))
+  }
 
-  claim ids == plain_ids(added, round, added.size)
+  claim ids == pool.plain_ids(round)
 
-  spec plain = plain_ids(added, round, added.size)
+  spec (added, plain) = (pool.added, pool.plain_ids(round))
   prove every id in ids { plain.has(id) } by {
     prove 0 <= id < added.size and is_kept(added[id], round) and range_list(0, added.size)[id] == id
   }

@@ -1,0 +1,119 @@
+// Which ids a pool holds, and their pairings.
+//
+// The storage only grows, so a removal marks its pairings, and a marked one is left out of every
+// answer.
+
+must only panic explicitly
+
+import bitset { BitSet }
+import half { F16 }
+import ./archives
+import ./items { Item }
+import ./prices { Prices }
+import ./stores { Storage }
+import ./widths
+
+pub type Ledger {
+  pub readonly flight_count: u32,
+  pub readonly next_id: Size = 0,
+  // The number of pairings that are held, and of their flights.
+  pub readonly size: Size = 0,
+  pub readonly total_flights: Size = 0,
+  pub readonly storage: Storage,
+  removed: BitSet = BitSet.new(),
+  // Each id's pairing, or none once it has been removed.
+  pub readonly by_id: ProofOnly<List<Item?>> = proof_only([]),
+}
+  claim if @storage is :narrow(_) { @flight_count <= widths.max_narrow_count }
+  claim @next_id == @by_id.size and @size == count_of(@by_id)
+  claim @total_flights == flights_of(@by_id)
+
+pub spec fn count_of(by_id: [Item?]) -> Int { by_id.count(entry => entry is not none) }
+
+pub spec fn flights_of(by_id: [Item?]) -> Int {
+  by_id.sum(entry => if entry is some(item) { item.flights.size } else { 0 })
+}
+
+pub spec fn Ledger.item(self, id: Int) -> Item? {
+  if 0 <= id < @by_id.size { @by_id[id] } else { none }
+}
+
+// A segment has 2^segment_bits pairings. Only tests make it smaller.
+pub fn Ledger.new(flight_count: u32, segment_bits: archives.Bits = 16) -> Ledger {
+  claim result.flight_count == flight_count and result.by_id.size == 0
+
+  Ledger { flight_count, storage: Storage.new(flight_count, segment_bits) }
+}
+
+pub inline fn Ledger.add(edit self, cost: F16, flights: [u32]) {
+  proved require flights.size <= 65_535 and flights.all(flight => flight < @flight_count)
+
+  claim @flight_count == old @flight_count
+  claim @by_id == old @by_id + [some(Item { cost, flights })]
+
+  @storage.add(cost, flights)
+  @next_id += 1
+  @size += 1
+  @total_flights =
+    Size.of(@total_flights + flights.size) else panic("2^56 flights fit in no memory")
+  @by_id = proof_only(@by_id + [some(Item { cost, flights })])
+}
+
+// Returns where a pairing is in the storage, or none if it isn't held.
+inline fn Ledger.position_of(self, id: Int) -> Size? {
+  if 0 <= id < @next_id and not @removed.has(id) { id } else { none }
+}
+
+pub fn Ledger.has(self, id: Int) -> Bool {
+  claim result == (@item(id) is not none)
+
+  @position_of(id) is not none
+}
+
+pub inline fn Ledger.cost(self, id: Int) -> F16? {
+  claim result == @item(id)?.cost
+
+  @storage.cost(try @position_of(id))
+}
+
+pub inline fn Ledger.copy_flights(self, id: Int) -> List<u32>? {
+  claim result == @item(id)?.flights
+
+  @storage.copy_flights(try @position_of(id))
+}
+
+// Returns the ids of the held pairings whose stored cost is below their flights' prices, in rising
+// order.
+pub fn Ledger.screen(self, prices: Prices) -> List<Int> {
+  proved require prices.by_flight.size == @flight_count
+
+  claim result.strictly_sorted((a, b) => a < b)
+  claim every id: Int {
+    result.has(id) == (@item(id) is some(item) and item.is_kept(prices))
+  }
+
+  @ids_at(@storage.screen(prices))
+}
+
+// Returns the ids of the pairings at these positions, apart from those that have been removed.
+fn Ledger.ids_at(self, take positions: List<Int>) -> List<Int> {
+  if @size == @next_id { return positions }
+  positions.into_filtered(position => not @removed.has(position))
+}
+
+pub fn Ledger.remove(edit self, ids: [Int]) {
+  proved require ids.strictly_sorted((a, b) => a < b) and every id in ids { @item(id) is not none }
+
+  claim @flight_count == old @flight_count and @by_id.size == old @by_id.size
+  claim every id: Int {
+    @item(id) == if ids.has(id) { none } else { (old self).item(id) }
+  }
+
+  for id in ids {
+    position = @position_of(id) else never
+    @removed.add(position)
+    @size -= 1
+    @total_flights -= @storage.copy_flights(position).size
+    @by_id = proof_only(@by_id.with_item_at(id, none))
+  }
+}
