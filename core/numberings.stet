@@ -1,0 +1,102 @@
+// Leads from a pairing's position in the storage to its id, and back. Ids rise with positions.
+//
+// The first ids may be scattered, and are listed at a byte each. The rest are consecutive and take
+// no memory, and that is all of them until the storage has been compacted.
+
+must only panic explicitly
+
+// Listed ids that are within a byte's reach of the first, which is at position `start`.
+data Block { start: Size, first_id: Size }
+
+pub type Numbering {
+  pub readonly next_id: Size = 0,
+  // How many of the ids below next_id have no position.
+  skipped: Size = 0,
+  blocks: List<Block> = [],
+  // How far each listed id is above its block's first.
+  pub readonly offsets: List<u8> = [],
+  // The ids, by position.
+  pub readonly ids: ProofOnly<List<Int>> = proof_only([]),
+}
+  claim @ids.size + @skipped == @next_id and @offsets.size <= @ids.size
+  claim @ids.strictly_sorted((a, b) => a < b) and every id in @ids { 0 <= id < @next_id }
+
+pub fn Numbering.new() -> Numbering {
+  claim result.next_id == 0 and result.ids.size == 0
+
+  Numbering {}
+}
+
+// Returns how many positions there are.
+pub fn Numbering.size(self) -> Size {
+  claim result == @ids.size
+
+  @next_id - @skipped
+}
+
+// Gives the next position the next id.
+pub inline fn Numbering.push_next(edit self) {
+  claim @ids == old @ids + [old @next_id] and @next_id == old @next_id + 1
+
+  @ids = proof_only(@ids + [@next_id])
+  @next_id += 1
+}
+
+// Passes over the ids below this one. It can't come after push_next.
+pub inline fn Numbering.skip_to(edit self, id: Size) {
+  proved require @offsets.size == @ids.size and id >= @next_id
+
+  claim @ids == old @ids and @offsets.size == @ids.size and @next_id == id
+
+  @skipped = id - @offsets.size
+  @next_id = id
+}
+
+// Gives the next position this id. It can't come after push_next either.
+pub inline fn Numbering.push(edit self, id: Size) {
+  proved require @offsets.size == @ids.size and id >= @next_id
+
+  claim @ids == old @ids + [id] and @offsets.size == @ids.size and @next_id == id + 1
+
+  @skipped = id - @offsets.size
+  if @blocks.last() is some(block) and u8.of(id - block.first_id) is some(offset) {
+    @offsets.push(offset)
+  } else {
+    @blocks.push(Block { start: @offsets.size, first_id: id })
+    @offsets.push(0)
+  }
+
+  @ids = proof_only(@ids + [id])
+  @next_id = id + 1
+}
+
+pub inline fn Numbering.id_at(self, position: Size) -> Size {
+  proved require position < @ids.size
+
+  claim result == @ids[position]
+
+  if position >= @offsets.size { return position + @skipped }
+
+  k = @blocks.partition_point(block => block.start <= position) - 1
+  @blocks[k].first_id + @offsets[position]
+}
+
+pub inline fn Numbering.position_of(self, id: Int) -> Size? {
+  claim (result is not none) == @ids.has(id)
+  claim if result is some(position) { position < @ids.size and @ids[position] == id }
+
+  if id >= @next_id { return none }
+  if id >= @offsets.size + @skipped { id - @skipped } else { @listed_position_of(id) }
+}
+
+fn Numbering.listed_position_of(self, id: Int) -> Size? {
+  claim (result is not none) == @ids[..@offsets.size].has(id)
+  claim if result is some(position) { position < @ids.size and @ids[position] == id }
+
+  k = @blocks.partition_point(block => block.first_id <= id) - 1
+  block = try @blocks.get(k)
+  end = if k + 1 < @blocks.size { @blocks[k + 1].start } else { @offsets.size }
+  wanted = id - block.first_id
+  position = block.start + @offsets[block.start..end].partition_point(offset => offset < wanted)
+  if position < end and @offsets[position] == wanted { position } else { none }
+}
