@@ -179,7 +179,7 @@ pub fn Pool.new(flight_count: u32) -> Pool {
 pub fn Pool.next_id(self) -> Id {
   claim result == @added.size
 
-  @ledger.next_id
+  @ledger.next_id()
 }
 
 // Adds a pairing, and returns its id. A pairing that is refused leaves the pool as it was.
@@ -209,7 +209,7 @@ pub fn Pool.add(edit self, cost: F64, flights: [Flight]) -> Id fails AddError {
     fail :unknown_flight(flights.first_where(flight => flight >= @flight_count) else never)
   }
 
-  id = @ledger.next_id
+  id = @ledger.next_id()
   stored = costs.round_down(cost)
   @ledger.add(stored, flights)
   @size = @ledger.size
@@ -279,7 +279,7 @@ pub fn Pool.remove_ids(edit self, ids: [Id]) -> List<Id> fails RemoveError {
     every id: Id { result.has(id) == ((old self).holds(id) and ids.has(id)) }
   }
 
-  if ids.first_where(id => id < 0 or id >= @ledger.next_id) is some(id) { fail :unknown_id(id) }
+  if ids.first_where(id => id < 0 or id >= @ledger.next_id()) is some(id) { fail :unknown_id(id) }
 
   var held = ids.filter(id => @ledger.has(id))
   held.sort()

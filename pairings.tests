@@ -90,6 +90,53 @@ test "a pool holds little more than it reports, in whatever order it is filled" 
   }
 }
 
+// Which pairings a round of removals takes: one in `period`, or else all the others.
+data Cull { period: Int where 1 <= it <= 300, is_most: Bool, is_by_length: Bool }
+type Rounds = List<(Burst, Cull)> where it.size <= 5
+
+test "a pool that has had removals holds at most about twice what it reports" (
+  rounds: Rounds,
+  is_wide: Bool,
+) {
+  flight_count: u32 = if is_wide { 70_000 } else { 1 }
+  var pool = Pool { ..Pool.new(flight_count), ledger: Ledger.new(flight_count, segment_bits: 9) }
+  for done, (burst, cull) in rounds {
+    for _ in 0..100 * burst.hundreds { _ = pool.add(1.0, List.filled(burst.length, u32(0))) }
+
+    ids = List.filled_by(pool.next_id(), id => id)
+    _ = pool.remove_ids(ids.filter(id => {
+      key = if cull.is_by_length { (pool.flights(id) else []).size } else { id }
+      (key % cull.period == 0) != cull.is_most
+    }))
+
+    // The batch takes four more bytes for each of its pairings, and each length a little more.
+    allowance = pool.next_id() / 8 + 4 * 512 + 1000 * (done + 1)
+    expect bytes_held(pool) <= 2 * pool.storage_bytes() + allowance
+  }
+}
+
+test "pairings with no flights stay within that too, as they leave a few at a time" {
+  var pool = Pool { ..Pool.new(1), ledger: Ledger.new(1, segment_bits: 10) }
+  for _ in 0..20_000 { _ = pool.add(1.0, []) }
+  for first in 0..100 {
+    expect pool.remove_ids(List.filled_by(200, i => first + 100 * i)).size == 200
+    expect bytes_held(pool) <= 2 * pool.storage_bytes() + pool.next_id() / 8 + 5 * 1024
+  }
+
+  expect bytes_held(pool) == 0
+}
+
+test "removing a few ids in each round seldom moves the other pairings" {
+  var pool = Pool { ..Pool.new(1), ledger: Ledger.new(1, segment_bits: 10) }, moves = 0
+  for _ in 0..10_000 { _ = pool.add(1.0, [0, 0, 0]) }
+  for round in 0..300 {
+    ids = List.filled_by(10, i => round + 1000 * i)
+    if sim.bytes_allocated(() => { _ = pool.remove_ids(ids) }) > 10_000 { moves += 1 }
+  }
+
+  expect pool.size == 7000 and moves == 3
+}
+
 fn is_returned(cost: F64, duals: [F64]) -> Bool {
   var pool = Pool.new(u32(duals.size))
   id = pool.add(cost, List.filled_by(duals.size, flight => u32(flight)))

@@ -1,7 +1,8 @@
 // Which ids a pool holds, and their pairings.
 //
 // The storage only grows, so a removal marks its pairings, and a marked one is left out of every
-// answer.
+// answer. Once enough are marked, the others move to a new storage. That changes their positions,
+// and not their ids.
 
 must only panic explicitly
 
@@ -9,23 +10,32 @@ import bitset { BitSet }
 import half { F16 }
 import ./archives
 import ./items { Item }
+import ./numberings { Numbering }
 import ./prices { Prices }
 import ./stores { Storage }
 import ./widths
 
+// The storage is compacted once its marked pairings weigh more than the held ones over this. A
+// pairing with no flights reports 4 bytes and takes 7.25, so a lower number would take a pool of
+// those well past twice its report.
+const held_per_waste = 8
+
 pub type Ledger {
   pub readonly flight_count: u32,
-  pub readonly next_id: Size = 0,
+  segment_bits: archives.Bits,
   // The number of pairings that are held, and of their flights.
   pub readonly size: Size = 0,
   pub readonly total_flights: Size = 0,
   pub readonly storage: Storage,
+  numbering: Numbering = Numbering.new(),
+  // The positions of the marked pairings, and their weight.
   removed: BitSet = BitSet.new(),
+  waste: Size = 0,
   // Each id's pairing, or none once it has been removed.
   pub readonly by_id: ProofOnly<List<Item?>> = proof_only([]),
 }
   claim if @storage is :narrow(_) { @flight_count <= widths.max_narrow_count }
-  claim @next_id == @by_id.size and @size == count_of(@by_id)
+  claim @numbering.next_id == @by_id.size and @size == count_of(@by_id)
   claim @total_flights == flights_of(@by_id)
 
 pub spec fn count_of(by_id: [Item?]) -> Int { by_id.count(entry => entry is not none) }
@@ -42,7 +52,13 @@ pub spec fn Ledger.item(self, id: Int) -> Item? {
 pub fn Ledger.new(flight_count: u32, segment_bits: archives.Bits = 16) -> Ledger {
   claim result.flight_count == flight_count and result.by_id.size == 0
 
-  Ledger { flight_count, storage: Storage.new(flight_count, segment_bits) }
+  Ledger { flight_count, segment_bits, storage: Storage.new(flight_count, segment_bits) }
+}
+
+pub inline fn Ledger.next_id(self) -> Size {
+  claim result == @by_id.size
+
+  @numbering.next_id
 }
 
 pub inline fn Ledger.add(edit self, cost: F16, flights: [u32]) {
@@ -52,7 +68,7 @@ pub inline fn Ledger.add(edit self, cost: F16, flights: [u32]) {
   claim @by_id == old @by_id + [some(Item { cost, flights })]
 
   @storage.add(cost, flights)
-  @next_id += 1
+  @numbering.push_next()
   @size += 1
   @total_flights =
     Size.of(@total_flights + flights.size) else panic("2^56 flights fit in no memory")
@@ -61,7 +77,8 @@ pub inline fn Ledger.add(edit self, cost: F16, flights: [u32]) {
 
 // Returns where a pairing is in the storage, or none if it isn't held.
 inline fn Ledger.position_of(self, id: Int) -> Size? {
-  if 0 <= id < @next_id and not @removed.has(id) { id } else { none }
+  position = try @numbering.position_of(id)
+  if @removed.has(position) { none } else { position }
 }
 
 pub fn Ledger.has(self, id: Int) -> Bool {
@@ -97,8 +114,10 @@ pub fn Ledger.screen(self, prices: Prices) -> List<Int> {
 
 // Returns the ids of the pairings at these positions, apart from those that have been removed.
 fn Ledger.ids_at(self, take positions: List<Int>) -> List<Int> {
-  if @size == @next_id { return positions }
-  positions.into_filtered(position => not @removed.has(position))
+  if @size == @next_id() { return positions }
+  positions
+    .filter(position => not @removed.has(position))
+    .map(position => @numbering.id_at(position))
 }
 
 pub fn Ledger.remove(edit self, ids: [Int]) {
@@ -109,6 +128,7 @@ pub fn Ledger.remove(edit self, ids: [Int]) {
     @item(id) == if ids.has(id) { none } else { (old self).item(id) }
   }
 
+  weight_before = @weight()
   for id in ids {
     position = @position_of(id) else never
     @removed.add(position)
@@ -116,4 +136,25 @@ pub fn Ledger.remove(edit self, ids: [Int]) {
     @total_flights -= @storage.copy_flights(position).size
     @by_id = proof_only(@by_id.with_item_at(id, none))
   }
+
+  waste = @waste + weight_before - @weight()
+  if waste > @weight() / held_per_waste { @compact() } else { @waste = waste }
+}
+
+// Returns what the held pairings take, in units of a flight of two bytes.
+fn Ledger.weight(self) -> Int { 2 * @size + @total_flights }
+
+// Moves the held pairings to a new storage, and frees the old one.
+fn Ledger.compact(edit self) {
+  claim @flight_count == old @flight_count and @by_id == old @by_id
+
+  var storage = Storage.new(@flight_count, @segment_bits), numbering = Numbering.new()
+  for position in 0..@numbering.size() {
+    if @removed.has(position) { continue }
+    storage.add(@storage.cost(position), @storage.copy_flights(position))
+    numbering.push(@numbering.id_at(position))
+  }
+
+  numbering.skip_to(@next_id())
+  (@storage, @numbering, @removed, @waste) = (storage, numbering, BitSet.new(), 0)
 }
