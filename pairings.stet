@@ -11,6 +11,7 @@ part proofs/screening
 
 import half { F16 }
 import ./core/costs
+import ./core/criteria { FlightSet }
 import ./core/exact
 import ./core/items { Item }
 import ./core/ledgers { Ledger }
@@ -53,12 +54,13 @@ ScreenError is Shown {
   }
 }
 
-pub type RemoveError = unknown_id(Id)
+pub type RemoveError = unknown_id(Id) | unknown_flight(Flight)
 
 RemoveError is Shown {
   fn text(self) -> Text {
     match self {
       :unknown_id(id) => "the pool has never given the id {id}"
+      :unknown_flight(flight) => "flight {flight} isn't in the schedule"
     }
   }
 }
@@ -286,6 +288,34 @@ pub fn Pool.remove_ids(edit self, ids: [Id]) -> List<Id> fails RemoveError {
   held.dedup()
   @remove(held)
   held
+}
+
+// Removes every pairing that has any of these flights, and returns their ids in rising order. The
+// flights stay in the schedule.
+pub fn Pool.remove_by_flights(edit self, flights: [Flight]) -> List<Id> fails RemoveError {
+  claim fails == flights.any(flight => flight >= old @flight_count)
+  claim terminates
+  claim if fails { identical(self, old self) }
+  claim if succeeds { @has_lost(result, old self) }
+  claim if succeeds {
+    every id, pairing in @added {
+      result.has(id)
+        == ((old self).holds(id) and any flight in pairing.flights { flights.has(flight) })
+    }
+  }
+
+  if flights.first_where(flight => flight >= @flight_count) is some(flight) {
+    fail :unknown_flight(flight)
+  }
+
+  ids = if flights.is_empty() {
+    List<Id>()
+  } else {
+    @ledger.find(:has_flight(FlightSet.of(flights)))
+  }
+
+  @remove(ids)
+  ids
 }
 
 // Returns a pairing's cost as it is stored, or none if the pool doesn't hold that id.

@@ -8,7 +8,9 @@ must only panic explicitly
 
 import bitset { BitSet }
 import half { F16 }
+import parallel
 import ./archives
+import ./criteria { Criterion }
 import ./items { Item }
 import ./numberings { Numbering }
 import ./prices { Prices }
@@ -110,6 +112,25 @@ pub fn Ledger.screen(self, prices: Prices) -> List<Int> {
   }
 
   @ids_at(@storage.screen(prices))
+}
+
+// Returns the ids of the held pairings that meet a criterion, in rising order.
+pub fn Ledger.find(self, criterion: Criterion) -> List<Int> {
+  claim result.strictly_sorted((a, b) => a < b)
+  claim every id: Int {
+    result.has(id) == (@item(id) is some(item) and criterion.selects(item))
+  }
+
+  verdicts = parallel.filled_by(@numbering.size(), position => {
+    criterion.is_met(@storage.cost(position), @storage.copy_flights(position))
+  })
+
+  var positions = List<Int>()
+  for position, is_met in verdicts {
+    if is_met { positions.push(position) }
+  }
+
+  @ids_at(positions)
 }
 
 // Returns the ids of the pairings at these positions, apart from those that have been removed.

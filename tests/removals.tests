@@ -46,3 +46,27 @@ test "an emptied pool starts its gap again, and not its ids" {
   expect pool.add(1000.25, [1]) == 5
   expect pool.screen(duals) == Screening { ids: [5], storage_bytes: 6, largest_gap: 0.25 }
 }
+
+test "removing by flight leaves the flight in the schedule" {
+  var pool = five_pairings()
+  expect pool.remove_by_flights([]).is_empty()
+  expect pool.remove_by_flights([3]) == [1, 3] and pool.storage_bytes() == 18
+  expect pool.add(100.0, [3, 3]) == 5
+  expect pool.screen(duals).ids == [0, 2, 5]
+  expect pool.remove_by_flights([3, 1]) == [0, 2, 5]
+  expect pool.size == 1 and pool.stored_cost(4) == 500.0 and pool.storage_bytes() == 4
+}
+
+test "a flight that isn't in the schedule refuses the whole removal" {
+  var pool = five_pairings()
+  expect pool.remove_by_flights([1, 4]) fails :unknown_flight(4)
+  expect_untouched(pool)
+}
+
+test "flights that end in the same two bytes are told apart" {
+  var pool = Pool.new(0xffff_ffff)
+  flights: List<u32> = [0xfffe, 0x1_fffe, 0xffff_fffe]
+  for flight in flights { _ = pool.add(1.0, [0, flight]) }
+  id = each(0..3)
+  expect pool.remove_by_flights([flights[id], flights[id]]) == [id]
+}
