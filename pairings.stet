@@ -65,6 +65,18 @@ RemoveError is Shown {
   }
 }
 
+pub type PurgeError = bad_duals(ScreenError) | margin_not_finite | margin_is_negative
+
+PurgeError is Shown {
+  fn text(self) -> Text {
+    match self {
+      :bad_duals(problem) => problem.text()
+      :margin_not_finite => "the margin isn't finite"
+      :margin_is_negative => "the margin is negative"
+    }
+  }
+}
+
 pub data Screening {
   // The pairings that might have a negative reduced cost, in rising order.
   ids: List<Id>,
@@ -165,6 +177,24 @@ spec fn is_kept(pairing: Pairing, round: Prices) -> Bool {
   round.exceeds(prices.price_of(round.by_flight, pairing.flights), pairing.stored)
 }
 
+// Whether the true reduced cost is above the margin.
+spec fn is_above_margin(pairing: Pairing, duals: [F64], margin: F64) -> Bool {
+  exact.value(pairing.cost) - exact.total(duals, pairing.flights) > exact.value(margin)
+}
+
+// Whether the stored cost is above the most that the margin and the flights' duals count for.
+spec fn is_beyond_rounding(pairing: Pairing, duals: [F64], margin: F64) -> Bool {
+  most_margin = exact.value(margin) + prices.widest_tick(prices.highest(duals))
+  exact.is_above(pairing.stored, most_counted(pairing.flights, duals) + most_margin)
+}
+
+// Whether the stored cost is above the flights' prices plus the margin, rounded up to their step.
+spec fn is_purged(pairing: Pairing, round: Prices, margin: F64) -> Bool {
+  step = 1 << round.scale
+  steps = prices.price_of(round.by_flight, pairing.flights) + exact.value(margin).ceil_div(step)
+  exact.is_above(pairing.stored, steps * step)
+}
+
 // What a plain loop over the held pairings returns.
 spec fn Pool.plain_ids(self, round: Prices) -> [Int] {
   range_list(0, @added.size).filter(id => @holds(id) and is_kept(@added[id], round))
@@ -255,10 +285,7 @@ pub fn Pool.screen(self, duals: [F64]) -> Screening fails ScreenError {
     result.storage_bytes == @storage_bytes() and identical(result.largest_gap, @largest_gap)
   }
 
-  if duals.size != @flight_count { fail :wrong_dual_count(duals.size) }
-  if duals.find_where(dual => not dual.is_finite()) is some(flight) {
-    fail :dual_not_finite(flight)
-  }
+  if @problem_with(duals) is some(problem) { fail problem }
 
   round = prices.round_up(duals)
   ids = @kept_ids(round)
@@ -318,6 +345,50 @@ pub fn Pool.remove_by_flights(edit self, flights: [Flight]) -> List<Id> fails Re
   ids
 }
 
+// Removes every pairing whose stored cost is above the margin plus the duals of its flights, and
+// returns their ids in rising order. The duals count as they do in a screen, and the margin is
+// rounded up to their step. It is usually the best schedule's distance from the lower bound.
+pub fn Pool.purge(edit self, duals: [F64], margin: F64) -> List<Id> fails PurgeError {
+  claim fails
+    == (duals.size != old @flight_count
+      or duals.any(dual => not dual.is_finite())
+      or not margin.is_finite()
+      or margin < 0.0)
+  claim terminates
+  claim if fails { identical(self, old self) }
+  claim if succeeds { @has_lost(result, old self) }
+
+  // No pairing whose true reduced cost is at or below the margin is removed.
+  claim if succeeds {
+    every id, pairing in @added {
+      if result.has(id) { is_above_margin(pairing, duals, margin) }
+    }
+  }
+
+  // Removing nothing wouldn't do.
+  claim if succeeds {
+    every id, pairing in @added {
+      if @holds(id) { not is_beyond_rounding(pairing, duals, margin) }
+    }
+  }
+
+  claim if succeeds {
+    every id, pairing in @added {
+      result.has(id)
+        == ((old self).holds(id) and is_purged(pairing, prices.round_up(duals), margin))
+    }
+  }
+
+  if @problem_with(duals) is some(problem) { fail :bad_duals(problem) }
+  if not margin.is_finite() { fail :margin_not_finite }
+  if margin < 0.0 { fail :margin_is_negative }
+
+  round = prices.round_up(duals)
+  ids = @ledger.find(:too_dear(round, ticks.margin_of(margin, round.scale)))
+  @remove(ids)
+  ids
+}
+
 // Returns a pairing's cost as it is stored, or none if the pool doesn't hold that id.
 pub fn Pool.stored_cost(self, id: Id) -> F64? {
   claim (result is not none) == @holds(id)
@@ -345,6 +416,11 @@ pub fn Pool.storage_bytes(self) -> Int {
   claim result == 4 * @size + (if @flight_count <= 65_536 { 2 } else { 4 }) * total_flights
 
   bytes_per_pairing * @size + widths.bytes_per_flight(@flight_count) * @ledger.total_flights
+}
+
+fn Pool.problem_with(self, duals: [F64]) -> ScreenError? {
+  if duals.size != @flight_count { return :wrong_dual_count(duals.size) }
+  :dual_not_finite(try duals.find_where(dual => not dual.is_finite()))
 }
 
 fn Pool.kept_ids(self, round: Prices) -> List<Id> {

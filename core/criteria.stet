@@ -4,22 +4,51 @@ must only panic explicitly
 
 import bitset { BitSet }
 import half { F16 }
+import ./exact
 import ./items { Item }
+import ./prices { Prices }
+import ./ticks { Margin }
 
-pub type Criterion = has_flight(FlightSet)
+pub type Criterion = has_flight(FlightSet) | too_dear(Prices, Margin)
 
 pub spec fn Criterion.selects(self, item: Item) -> Bool {
   match self {
     :has_flight(set) => any flight in item.flights { set.all.has(flight) }
+    :too_dear(round, margin) => exact.is_above(
+      item.cost,
+      (prices.price_of(round.by_flight, item.flights) + margin) * (1 << round.scale),
+    )
   }
 }
 
+pub spec fn Criterion.suits(self, flight_count: Int) -> Bool {
+  if self is :too_dear(round, _) { round.by_flight.size == flight_count }
+}
+
 pub inline fn Criterion.is_met(self, cost: F16, flights: [u32]) -> Bool {
+  proved require flights.size <= 65_535
+  proved require if self is :too_dear(round, _) {
+    every flight in flights { flight < round.by_flight.size }
+  }
+
   claim result == @selects(Item { cost, flights })
 
   match self {
     :has_flight(set) => flights.any(flight => set.has(flight))
+    :too_dear(round, margin) => round.is_above(cost, price(flights, round) + margin)
   }
+}
+
+inline fn price(flights: [u32], round: Prices) -> Int {
+  proved require flights.size <= 65_535
+    and every flight in flights { flight < round.by_flight.size }
+
+  claim result == prices.price_of(round.by_flight, flights)
+    and result.abs() <= 65_535 * ticks.max_ticks
+
+  var total = 0
+  for flight in flights { total += round.by_flight[flight] }
+  total
 }
 
 // A bit for each flight's last two bytes rules most flights out, and is small for any schedule.

@@ -43,6 +43,10 @@ pub spec fn is_at_most(x: F16, limit: Int) -> Bool {
 
 pub spec fn is_below(x: F16, limit: Int) -> Bool { is_minus_infinity(x) or half_value(x) < limit }
 
+pub spec fn is_above(x: F16, limit: Int) -> Bool {
+  not is_minus_infinity(x) and half_value(x) > limit
+}
+
 // Whether x is the greatest half, short of infinity, that is at or below the limit.
 pub spec fn is_rounded_down(x: F16, limit: Int) -> Bool {
   is_at_most(x, limit) and every other: F16 {

@@ -116,6 +116,8 @@ pub fn Ledger.screen(self, prices: Prices) -> List<Int> {
 
 // Returns the ids of the held pairings that meet a criterion, in rising order.
 pub fn Ledger.find(self, criterion: Criterion) -> List<Int> {
+  proved require criterion.suits(@flight_count)
+
   claim result.strictly_sorted((a, b) => a < b)
   claim every id: Int {
     result.has(id) == (@item(id) is some(item) and criterion.selects(item))

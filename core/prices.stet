@@ -90,6 +90,16 @@ pub inline fn Prices.is_below(self, cost: F16, total: Int) -> Bool {
   costs.is_minus_infinity(cost) or coarse < total
 }
 
+// Whether a stored cost is more than a total of these prices. The comparison is exact.
+pub inline fn Prices.is_above(self, cost: F16, total: Int) -> Bool {
+  claim result == exact.is_above(cost, total * (1 << @scale))
+
+  // The signs make this round the cost up, where is_below rounds it down.
+  fine = -costs.to_ticks(cost)
+  coarse = @coarsen(fine)
+  not costs.is_minus_infinity(cost) and -coarse > total
+}
+
 // Does what is_below does, for two costs. One test of both sign bits finds the usual case, in which
 // neither cost is negative, and so neither is minus infinity.
 pub inline fn Prices.are_below(self, pair: F16Pair, first: Int, second: Int) -> (Bool, Bool) {

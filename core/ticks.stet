@@ -16,6 +16,12 @@ pub const max_ticks = 1 << 46
 
 pub type Ticks = Int where -max_ticks <= it <= max_ticks
 
+// No stored cost is this far above the sum of 65,535 counts, so a wider margin would change
+// nothing.
+pub const max_margin = 1 << 62
+
+pub type Margin = Int where 0 <= it <= max_margin
+
 // An F64's 53-bit significand is within max_ticks once it has lost this many bits.
 const spare_bits = 7
 
@@ -59,6 +65,21 @@ pub fn at_least(x: F64, scale: Scale) -> Ticks {
 
   parts = parts_of(x)
   -Parts { ..parts, is_negative: not parts.is_negative }.round_down(scale)
+}
+
+// Returns the fewest ticks that are at or above x without its sign, or max_margin if that is fewer.
+pub fn margin_of(x: F64, scale: Scale) -> Margin {
+  claim exact.magnitude(x) <= result * (1 << scale) or result == max_margin
+  claim (result - 1) * (1 << scale) < exact.magnitude(x)
+
+  parts = parts_of(x)
+  if parts.exponent <= scale {
+    return -shift_down(-parts.significand, scale - parts.exponent)
+  }
+
+  // A significand of 53 bits has room for 9 more.
+  gained = parts.exponent - scale
+  if gained <= 9 { parts.significand << gained } else { max_margin }
 }
 
 // Returns the finest scale at which x is below max_ticks.

@@ -39,3 +39,8 @@ test "rounding agrees with floor and ceil" (significand: Int, exponent: i8) {
   expect F64(at_most(x, scale)) == scaled.floor()
   expect F64(at_least(x, scale)) == scaled.ceil()
 }
+
+test "a margin agrees with ceil, as far as its limit" (significand: u64, exponent: i8) {
+  x = F64(significand).ldexp(Int(exponent))
+  expect F64(margin_of(x, finest_scale)) == min((x / tick).ceil(), F64(max_margin))
+}
