@@ -1,4 +1,5 @@
-// Compares a pool with a model that is written from SPEC.md, and uses nothing of the package's.
+// Compares a pool with a model that is written from SPEC.md and NOTES.md, and uses nothing of the
+// package's.
 //
 // The model counts in 2^-40ths, so its sums are exact, and are finer than the pool's rounding.
 import half { F16 }
@@ -12,7 +13,13 @@ type Flight = Int where 0 <= it < flight_count
 // miss it. The quarters are scaled up by as much as 2^15, to reach beyond the largest half.
 type Amount { quarters: Int where -12 <= it <= 12, hairs: Int where -1 <= it <= 1 }
 type Magnitude = Int where 0 <= it <= 15
-type Step = add(Amount, List<Flight>) | screen([Amount; flight_count])
+
+type Step =
+  | add(Amount, List<Flight>)
+  | screen([Amount; flight_count])
+  | remove_ids(List<u8>)
+  | remove_by_flights(Flight, Flight)
+  | purge([Amount; flight_count], Amount)
 
 data Pairing { cost: F64, flights: List<u32> }
 
@@ -28,30 +35,85 @@ fn half_below(cost: F64) -> F64 {
   F64(F16.from_bits(if cost < 0.0 { nearest.bits() + 1 } else { nearest.bits() - 1 }).to_f32())
 }
 
-fn check_screen(pool: Pool, model: [Pairing], duals: [F64]) {
+// A screen rounds each dual up to a multiple of 2^-24, and a purge does that to its margin too.
+fn rounded_up(x: F64) -> Int { units(x.ldexp(24).ceil().ldexp(-24)) }
+
+// A pairing's id is its place in the list, which is none once it has been removed.
+data Model { by_id: List<Pairing?> = [], largest_gap: F64 = 0.0 }
+
+fn Model.add(edit self, take pairing: Pairing) -> Int {
+  @largest_gap = max(@largest_gap, pairing.cost - half_below(pairing.cost))
+  @by_id.push(pairing)
+  @by_id.size - 1
+}
+
+fn Model.remove(edit self, is_removed: fn(Int, Pairing) -> Bool) -> List<Int> {
+  var ids = List<Int>()
+  for id, entry in @by_id {
+    if entry is some(pairing) and is_removed(id, pairing) { ids.push(id) }
+  }
+
+  for id in ids { @by_id[id] = none }
+  if @by_id.all(entry => entry is none) { @largest_gap = 0.0 }
+  ids
+}
+
+fn check_screen(pool: Pool, model: Model, duals: [F64]) {
   screening = pool.screen(duals)
   returned = Set.of(screening.ids)
-  var plain_ids = List<Int>(), largest_gap = 0.0
-  for id, pairing in model {
+  var plain_ids = List<Int>(), size = 0, bytes = 0
+  for id, entry in model.by_id {
+    pairing = entry else {
+      expect pool.stored_cost(id) is none and pool.flights(id) is none
+      continue
+    }
+
     true_total = pairing.flights.sum(flight => units(duals[flight]))
     if units(pairing.cost) < true_total { expect returned.has(id) }
 
-    // A screen rounds each dual up to a multiple of 2^-24.
     stored = half_below(pairing.cost)
-    total = pairing.flights.sum(flight => units(duals[flight].ldexp(24).ceil().ldexp(-24)))
+    total = pairing.flights.sum(flight => rounded_up(duals[flight]))
     if not stored.is_finite() or units(stored) < total { plain_ids.push(id) }
 
-    largest_gap = max(largest_gap, pairing.cost - stored)
+    (size, bytes) = (size + 1, bytes + 4 + 2 * pairing.flights.size)
     expect pool.stored_cost(id) == stored and pool.flights(id) == pairing.flights
   }
 
   expect screening.ids == plain_ids
-  expect screening.largest_gap == largest_gap
-  expect screening.storage_bytes == model.sum(pairing => 4 + 2 * pairing.flights.size)
+  expect screening.largest_gap == model.largest_gap
+  expect screening.storage_bytes == bytes
+  expect pool.size == size and pool.next_id() == model.by_id.size
 }
 
-test "a pool agrees with the model" (steps: List<Step>, magnitude: Magnitude) {
-  var pool = Pool.new(flight_count), model = List<Pairing>()
+fn check_remove_ids(edit pool: Pool, edit model: Model, ids: [Int]) {
+  if ids.any(id => id >= model.by_id.size) {
+    expect pool.remove_ids(ids) fails :unknown_id(_)
+  } else {
+    expect pool.remove_ids(ids) == model.remove((id, _) => ids.has(id))
+  }
+}
+
+fn check_remove_by_flights(edit pool: Pool, edit model: Model, flights: [u32]) {
+  expect pool.remove_by_flights(flights)
+    == model.remove((_, pairing) => pairing.flights.any(f => flights.has(f)))
+}
+
+fn check_purge(edit pool: Pool, edit model: Model, duals: [F64], margin: F64) {
+  removed = pool.purge(duals, margin)
+  for id in removed {
+    expect model.by_id[id] is some(pairing)
+      and units(pairing.cost) - pairing.flights.sum(flight => units(duals[flight])) > units(margin)
+  }
+
+  expect removed == model.remove((_, pairing) => {
+    stored = half_below(pairing.cost)
+    total = pairing.flights.sum(flight => rounded_up(duals[flight]))
+    stored.is_finite() and units(stored) > total + rounded_up(margin)
+  })
+}
+
+fn check_steps(steps: [Step], magnitude: Magnitude) {
+  var pool = Pool.new(flight_count), model = Model {}
   for step in steps {
     match step {
       :add(cost, flights) => {
@@ -60,27 +122,68 @@ test "a pool agrees with the model" (steps: List<Step>, magnitude: Magnitude) {
           flights: flights.first_items(20).map(f => u32(f)),
         }
 
-        expect pool.add(pairing.cost, pairing.flights) == model.size
-        model.push(pairing)
+        expect pool.add(pairing.cost, pairing.flights) == model.add(pairing)
       }
       :screen(duals) => check_screen(pool, model, duals.map(dual => dual.to_float(magnitude)))
+      :remove_ids(ids) => check_remove_ids(
+        edit pool,
+        edit model,
+        ids.first_items(3).map(id => Int(id) % (model.by_id.size + 1)),
+      )
+      :remove_by_flights(first, second) =>
+        check_remove_by_flights(edit pool, edit model, [u32(first), u32(second)])
+      :purge(duals, margin) => check_purge(
+        edit pool,
+        edit model,
+        duals.map(dual => dual.to_float(magnitude)),
+        margin.to_float(magnitude).abs(),
+      )
     }
+  }
+
+  check_screen(pool, model, [1.0, -0.5, 2.25, 0.0])
+}
+
+test "a pool agrees with the model" (steps: List<Step>, magnitude: Magnitude) {
+  check_steps(steps, magnitude)
+}
+
+// Removals keep a pool small, so this lets it grow.
+test "a pool that has no removal agrees with the model" (steps: List<Step>, magnitude: Magnitude) {
+  check_steps(steps.filter(step => step is :add(_, _) | :screen(_)), magnitude)
+}
+
+fn fill(edit pool: Pool, edit model: Model, next_id: Int) {
+  for id in model.by_id.size..next_id {
+    flights = List.filled_by(id % 12, k => u32((id / 12 + k * k) % flight_count))
+    pairing = Pairing { cost: F64(id * 37 % 5000) - 300.7, flights }
+    expect pool.add(pairing.cost, flights) == model.add(pairing)
   }
 }
 
 // The pool sorts each 65,536 pairings into a segment, and only sifts those.
 test "a pool agrees with the model before, at and after the end of a segment" {
   set_time_limit(120s)
-  var pool = Pool.new(flight_count), model = List<Pairing>()
+  var pool = Pool.new(flight_count), model = Model {}
   for size in [3001, 65_535, 65_536, 2 * 65_536 + 3001] {
-    for id in model.size..size {
-      flights = List.filled_by(id % 12, k => u32((id / 12 + k * k) % flight_count))
-      model.push(Pairing { cost: F64(id * 37 % 5000) - 300.7, flights })
-      _ = pool.add(model[id].cost, flights)
-    }
-
+    fill(edit pool, edit model, size)
     check_screen(pool, model, [410.3, -55.5, 902.25, 0.1])
   }
 
   check_screen(pool, model, [410.0, -1e5, 902.25, 0.0])
+}
+
+test "a pool agrees with the model as pairings leave its segments" {
+  set_time_limit(120s)
+  var pool = Pool.new(flight_count), model = Model {}
+  duals = [410.3, -55.5, 902.25, 0.1]
+  fill(edit pool, edit model, 90_000)
+  check_remove_ids(edit pool, edit model, [65_536, 0, 65_535, 89_999, 1, 0])
+  check_screen(pool, model, duals)
+  check_purge(edit pool, edit model, duals, 2500.0)
+  fill(edit pool, edit model, 100_000)
+  check_remove_ids(edit pool, edit model, [90_000, 89_998, 2, 1])
+  check_screen(pool, model, duals)
+  check_remove_by_flights(edit pool, edit model, [2])
+  check_screen(pool, model, duals)
 }
