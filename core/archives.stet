@@ -258,6 +258,19 @@ internal fn Archive.cost(self, id: Size) -> F16 {
   @entries[id].cost
 }
 
+internal inline fn Archive.length(self, id: Size) -> Size {
+  proved require id < @held.size
+
+  claim result == @held[id].flights.size
+
+  proof id_is_found(self, id)
+  rank = @entries[id].rank
+  segment = @segments[id >> @bits]
+  k = segment.run_of(rank)
+  proof segments.is_located(segment, k, rank - segment.runs[k].first_rank, @flights)
+  segment.runs[k].length
+}
+
 internal inline fn Archive.copy_flights(self, id: Size) -> List<u32> {
   proved require id < @held.size
 

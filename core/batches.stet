@@ -134,6 +134,14 @@ internal fn Batch.cost(self, slot: Slot) -> F16 {
   @groups[place.group].costs[place.row]
 }
 
+internal fn Batch.length(self, slot: Slot) -> Size {
+  proved require slot < @held.size
+
+  claim result == @held[slot].flights.size
+
+  @groups[@places[slot].group].length
+}
+
 internal fn Batch.copy_flights(self, slot: Slot) -> List<u32> {
   proved require slot < @held.size
 

@@ -22,6 +22,9 @@ import ./widths
 // those well past twice its report.
 const held_per_waste = 8
 
+// How many positions ahead to prefetch.
+const lookahead = 16
+
 pub type Ledger {
   pub readonly flight_count: u32,
   segment_bits: archives.Bits,
@@ -77,8 +80,15 @@ pub inline fn Ledger.add(edit self, cost: F16, flights: [u32]) {
   @by_id = proof_only(@by_id + [some(Item { cost, flights })])
 }
 
+// Whether nothing was ever removed, so that each id is its own position.
+inline fn Ledger.is_whole(self) -> Bool { @size == @next_id() }
+
 // Returns where a pairing is in the storage, or none if it isn't held.
 inline fn Ledger.position_of(self, id: Int) -> Size? {
+  if @is_whole() {
+    return if 0 <= id < @size { id } else { none }
+  }
+
   position = try @numbering.position_of(id)
   if @removed.has(position) { none } else { position }
 }
@@ -128,6 +138,7 @@ pub fn Ledger.find(self, criterion: Criterion) -> List<Int> {
   })
 
   var positions = List<Int>()
+  positions.reserve_exact(verdicts.count(is_met => is_met))
   for position, is_met in verdicts {
     if is_met { positions.push(position) }
   }
@@ -135,12 +146,18 @@ pub fn Ledger.find(self, criterion: Criterion) -> List<Int> {
   @ids_at(positions)
 }
 
-// Returns the ids of the pairings at these positions, apart from those that have been removed.
+// Turns rising positions into their ids, and drops those of the pairings that have been removed.
 fn Ledger.ids_at(self, take positions: List<Int>) -> List<Int> {
-  if @size == @next_id() { return positions }
-  positions
-    .filter(position => not @removed.has(position))
-    .map(position => @numbering.id_at(position))
+  if @is_whole() { return positions }
+
+  var ids = positions, cursor: Size = 0
+  ids.retain(position => not @removed.has(position))
+  for i in 0..ids.size {
+    if i + lookahead < ids.size { @numbering.prefetch(ids[i + lookahead]) }
+    ids[i] = @numbering.id_at(ids[i], edit cursor)
+  }
+
+  ids
 }
 
 pub fn Ledger.remove(edit self, ids: [Int]) {
@@ -156,7 +173,7 @@ pub fn Ledger.remove(edit self, ids: [Int]) {
     position = @position_of(id) else never
     @removed.add(position)
     @size -= 1
-    @total_flights -= @storage.copy_flights(position).size
+    @total_flights -= @storage.length(position)
     @by_id = proof_only(@by_id.with_item_at(id, none))
   }
 
@@ -172,10 +189,11 @@ fn Ledger.compact(edit self) {
   claim @flight_count == old @flight_count and @by_id == old @by_id
 
   var storage = Storage.new(@flight_count, @segment_bits), numbering = Numbering.new()
+  var cursor: Size = 0
   for position in 0..@numbering.size() {
     if @removed.has(position) { continue }
     storage.add(@storage.cost(position), @storage.copy_flights(position))
-    numbering.push(@numbering.id_at(position))
+    numbering.push(@numbering.id_at(position, edit cursor))
   }
 
   numbering.skip_to(@next_id())

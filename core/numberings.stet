@@ -70,16 +70,24 @@ pub inline fn Numbering.push(edit self, id: Size) {
   @next_id = id + 1
 }
 
-pub inline fn Numbering.id_at(self, position: Size) -> Size {
-  proved require position < @ids.size
+// Whether a walk that has got to this block can go on to the position. One starts at block 0.
+pub spec fn Numbering.reaches(self, cursor: Int, position: Int) -> Bool {
+  cursor == 0 or 0 <= cursor < @blocks.size and @blocks[cursor].start <= position
+}
 
-  claim result == @ids[position]
+// Returns a position's id, for a caller that takes them in rising order.
+pub inline fn Numbering.id_at(self, position: Size, edit cursor: Size) -> Size {
+  proved require position < @ids.size and @reaches(cursor, position)
+
+  claim result == @ids[position] and @reaches(cursor, position)
 
   if position >= @offsets.size { return position + @skipped }
 
-  k = @blocks.partition_point(block => block.start <= position) - 1
-  @blocks[k].first_id + @offsets[position]
+  while cursor + 1 < @blocks.size and @blocks[cursor + 1].start <= position { cursor += 1 }
+  @blocks[cursor].first_id + @offsets[position]
 }
+
+pub inline fn Numbering.prefetch(self, position: Int) { @offsets.prefetch(position) }
 
 pub inline fn Numbering.position_of(self, id: Int) -> Size? {
   claim (result is not none) == @ids.has(id)

@@ -1,7 +1,8 @@
 fn expect_ids(numbering: Numbering, ids: [Int]) {
   expect numbering.size() == ids.size
+  var cursor: Size = 0
   for position, id in ids {
-    expect numbering.id_at(position) == id and numbering.position_of(id) == position
+    expect numbering.id_at(position, edit cursor) == id and numbering.position_of(id) == position
     for near in [id - 256, id - 1, id + 1, id + 256] {
       expect numbering.position_of(near) == ids.find(near)
     }

@@ -1,4 +1,7 @@
 // All of a pool's pairings, by id.
+//
+// An id here, and in the layers below, counts the pairings of one storage. core/ledgers.stet calls
+// that a position, since it differs from the caller's id once pairings have been removed.
 
 must only panic explicitly
 
@@ -57,6 +60,14 @@ internal inline fn Store.cost(self, id: Size) -> F16 {
   claim result == @held()[id].cost
 
   if id < @archive.size() { @archive.cost(id) } else { @batch.cost(Slot(id - @archive.size())) }
+}
+
+internal inline fn Store.length(self, id: Size) -> Size {
+  proved require id < @held().size
+
+  claim result == @held()[id].flights.size
+
+  if id < @archive.size() { @archive.length(id) } else { @batch.length(Slot(id - @archive.size())) }
 }
 
 internal inline fn Store.copy_flights(self, id: Size) -> List<u32> {
@@ -219,6 +230,18 @@ pub inline fn Storage.cost(self, id: Size) -> F16 {
   match self {
     :narrow(store) => store.cost(id)
     :wide(store) => store.cost(id)
+  }
+}
+
+// Returns how many flights a pairing has.
+pub inline fn Storage.length(self, id: Size) -> Size {
+  proved require id < @held().size
+
+  claim result == @held()[id].flights.size
+
+  match self {
+    :narrow(store) => store.length(id)
+    :wide(store) => store.length(id)
   }
 }
 
