@@ -1,11 +1,13 @@
 // Times a solver's run: it fills a pool, and then in each round screens it, reads back what the
-// screen returned, and adds a thousandth as many pairings again.
+// screen returned, and adds a thousandth as many pairings again. It then times each kind of
+// removal, on what the one before has left.
 //
 // It prints a digest of every answer, so that two builds can be compared, and logs the times.
-import pairings { Flight, Pool }
+import pairings { Flight, Id, Pool }
 import random
 
 const rounds = 200
+const timed_screens = 20
 
 data Load { pairing_count: Size, flight_count: u32, longest: Int = 14, spike: F64? = none }
 
@@ -39,7 +41,38 @@ fn main() -> u8 {
     "{(Clock.monotonic() - start).ms()} ms: fill {filling.ms()}, screen {screening.ms()}, read {reading.ms()}"
   )
 
+  time_removals(edit pool, edit rng, load)
   0
+}
+
+fn time_removals(edit pool: Pool, edit rng: random.Rng, load: Load) {
+  duals = random_duals(edit rng, load)
+  last_id = pool.next_id() - 1
+  if last_id < 0 { return }
+
+  ids = List.filled_by(300, _ => rng.between(0, last_id))
+  time_removal("300 ids", edit pool, duals, (edit left) => left.remove_ids(ids))
+  time_removal("one flight", edit pool, duals, (edit left) => left.remove_by_flights([0]))
+  for margin in [9000.0, 6000.0, 3000.0, 1000.0] {
+    time_removal("margin {margin}", edit pool, duals, (edit left) => left.purge(duals, margin))
+  }
+}
+
+// It also times a screen of the pairings that are left.
+fn time_removal<E>(
+  name: Str,
+  edit pool: Pool,
+  duals: [F64],
+  remove: fn(edit Pool) -> List<Id> fails E,
+) {
+  start = Clock.monotonic()
+  removed = remove(edit pool)
+  done = Clock.monotonic()
+  var found = 0
+  for _ in 0..timed_screens { found = pool.screen(duals).ids.size }
+  screening = (Clock.monotonic() - done) / timed_screens
+  Console.print("{name}: {removed.size} removed, {pool.size} left, {found} ids")
+  Log.line("{name}: remove {done - start}, screen {screening}")
 }
 
 fn parse_load(numbers: [Int]) -> Load? {
