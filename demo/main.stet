@@ -1,4 +1,4 @@
-// Prices a small pool in two rounds, as a column generation solver would.
+// Prices a small pool in two rounds, as a column generation solver would, and then purges it.
 import pairings { Flight, Pool }
 
 const flight_names: List<Text> = ["BOS-ORD", "ORD-BOS", "ORD-DEN", "DEN-BOS"]
@@ -29,5 +29,13 @@ fn main() {
   price(pool, [1000.0, 1051.75, 1200.0, 1500.0])
 
   // It is stored as 2050, so here it gets through at +0.5, and the solver's own check drops it.
-  price(pool, [1000.0, 1051.0, 1600.0, 1800.0])
+  duals = [1000.0, 1051.0, 1600.0, 1800.0]
+  price(pool, duals)
+
+  // With a schedule in hand that is 400 above the lower bound, no pairing whose reduced cost is
+  // more than that can be in a better one.
+  margin = 400.0
+  removed = pool.purge(duals, margin)
+  Console.print("A purge with a margin of {margin} removes {removed}.")
+  Console.print("The pool now takes {pool.storage_bytes()} bytes. Its next id is {pool.next_id()}.")
 }
