@@ -7,7 +7,7 @@ pub module
 
 must only panic explicitly
 
-part proofs/screening
+part proofs/purging, proofs/screening
 
 import half { F16 }
 import ./core/costs
@@ -104,7 +104,7 @@ pub type Pool {
   // What the ledger still has of a pairing is what was added.
   claim agrees(@ledger.by_id, @added)
   claim every pairing in @added {
-    every flight in pairing.flights { flight < @flight_count }
+    pairing.flights.size <= 65_535 and every flight in pairing.flights { flight < @flight_count }
   }
   claim every pairing in @added {
     exact.is_rounded_down(pairing.stored, exact.value(pairing.cost))
@@ -116,6 +116,14 @@ pub type Pool {
     and every id in @emptied_at..@added.size { gap_of(@added[id]) <= @largest_gap }
   claim identical(@largest_gap, 0.0)
     or any id in @emptied_at..@added.size { identical(gap_of(@added[id]), @largest_gap) }
+  // An id always means the same pairing, and one that has left never comes back.
+  claim every pub method {
+    old @added.size <= @added.size
+      and identical(@added[..old @added.size], old @added)
+      and every id in 0..old @added.size {
+        if @holds(id) { (old self).holds(id) }
+      }
+  }
 
 spec fn agrees(by_id: [Item?], added: [Pairing]) -> Bool {
   by_id.size == added.size and every id, pairing in added {
@@ -353,7 +361,7 @@ pub fn Pool.purge(edit self, duals: [F64], margin: F64) -> List<Id> fails PurgeE
     == (duals.size != old @flight_count
       or duals.any(dual => not dual.is_finite())
       or not margin.is_finite()
-      or margin < 0.0)
+      or exact.value(margin) < 0)
   claim terminates
   claim if fails { identical(self, old self) }
   claim if succeeds { @has_lost(result, old self) }
@@ -381,10 +389,14 @@ pub fn Pool.purge(edit self, duals: [F64], margin: F64) -> List<Id> fails PurgeE
 
   if @problem_with(duals) is some(problem) { fail :bad_duals(problem) }
   if not margin.is_finite() { fail :margin_not_finite }
-  if margin < 0.0 { fail :margin_is_negative }
+  if ticks.is_below_zero(margin) { fail :margin_is_negative }
 
   round = prices.round_up(duals)
-  ids = @ledger.find(:too_dear(round, ticks.margin_of(margin, round.scale)))
+  ids = @dear_ids(round, margin)
+  prove every pairing in @added { is_judged(pairing, duals, round, margin) } by {
+    purge_judges(pairing, duals, margin)
+  }
+
   @remove(ids)
   ids
 }
@@ -431,6 +443,27 @@ fn Pool.kept_ids(self, round: Prices) -> List<Id> {
   ids = @ledger.screen(round)
   proof ids_are_plain(self, ids, round)
   ids
+}
+
+fn Pool.dear_ids(self, round: Prices, margin: F64) -> List<Id> {
+  proved require round.by_flight.size == @flight_count and exact.value(margin) >= 0
+
+  claim result.strictly_sorted((a, b) => a < b) and every id in result { @holds(id) }
+  claim every id, pairing in @added {
+    result.has(id) == (@holds(id) and is_purged(pairing, round, margin))
+  }
+
+  counted = ticks.margin_of(margin, round.scale)
+  spec criterion = criteria.Criterion.too_dear(round, counted)
+  prove every id, pairing in @added {
+    if @ledger.item(id) is some(item) {
+      criterion.selects(item) == is_purged(pairing, round, margin)
+    }
+  } by {
+    margin_is_wide_enough(pairing, round, margin, counted)
+  }
+
+  @ledger.find(:too_dear(round, counted))
 }
 
 fn Pool.remove(edit self, ids: [Id]) {

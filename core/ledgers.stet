@@ -42,6 +42,22 @@ pub type Ledger {
   claim if @storage is :narrow(_) { @flight_count <= widths.max_narrow_count }
   claim @numbering.next_id == @by_id.size and @size == count_of(@by_id)
   claim @total_flights == flights_of(@by_id)
+  claim every item in @storage.held() { fits(item, @flight_count) }
+  // Each position has its id's pairing unless it is marked, and each held id has a position.
+  claim @numbering.ids.size == @storage.held().size
+  claim every position, id in @numbering.ids {
+    @by_id[id] == if @removed.has(position) { none } else { some(@storage.held()[position]) }
+  }
+  claim every id, entry in @by_id { entry is none or @numbering.ids.has(id) }
+  claim every position: Int { position < @numbering.ids.size or not @removed.has(position) }
+  claim if @size == @by_id.size {
+    @numbering.ids.size == @size
+      and every position, id in @numbering.ids { id == position and not @removed.has(position) }
+  }
+
+spec fn fits(item: Item, flight_count: Int) -> Bool {
+  item.flights.size <= 65_535 and every flight in item.flights { flight < flight_count }
+}
 
 pub spec fn count_of(by_id: [Item?]) -> Int { by_id.count(entry => entry is not none) }
 
@@ -85,6 +101,13 @@ inline fn Ledger.is_whole(self) -> Bool { @size == @next_id() }
 
 // Returns where a pairing is in the storage, or none if it isn't held.
 inline fn Ledger.position_of(self, id: Int) -> Size? {
+  claim (result is not none) == (@item(id) is not none)
+  claim if result is some(position) {
+    position < @numbering.ids.size
+      and @numbering.ids[position] == id
+      and @item(id) == some(@storage.held()[position])
+  }
+
   if @is_whole() {
     return if 0 <= id < @size { id } else { none }
   }
@@ -140,6 +163,10 @@ pub fn Ledger.find(self, criterion: Criterion) -> List<Int> {
   var positions = List<Int>()
   positions.reserve_exact(verdicts.count(is_met => is_met))
   for position, is_met in verdicts {
+    invariant positions.strictly_sorted((a, b) => a < b)
+    invariant every found in positions { 0 <= found < position and verdicts[found] }
+    invariant every done in 0..position { not verdicts[done] or positions.has(done) }
+
     if is_met { positions.push(position) }
   }
 
@@ -148,11 +175,30 @@ pub fn Ledger.find(self, criterion: Criterion) -> List<Int> {
 
 // Turns rising positions into their ids, and drops those of the pairings that have been removed.
 fn Ledger.ids_at(self, take positions: List<Int>) -> List<Int> {
+  spec numbered = @numbering.ids
+  spec given = old positions
+
+  proved require positions.strictly_sorted((a, b) => a < b)
+  proved require every position in positions { 0 <= position < numbered.size }
+
+  claim result.strictly_sorted((a, b) => a < b)
+  claim every id in result {
+    @item(id) is not none and any position in given { numbered[position] == id }
+  }
+
+  claim every position in given { @removed.has(position) or result.has(numbered[position]) }
+
   if @is_whole() { return positions }
 
   var ids = positions, cursor: Size = 0
   ids.retain(position => not @removed.has(position))
+  spec held = ids
   for i in 0..ids.size {
+    invariant ids.size == held.size and (i == held.size or @numbering.reaches(cursor, held[i]))
+    invariant every k, position in held {
+      ids[k] == if k < i { numbered[position] } else { position }
+    }
+
     if i + lookahead < ids.size { @numbering.prefetch(ids[i + lookahead]) }
     ids[i] = @numbering.id_at(ids[i], edit cursor)
   }
@@ -168,17 +214,34 @@ pub fn Ledger.remove(edit self, ids: [Int]) {
     @item(id) == if ids.has(id) { none } else { (old self).item(id) }
   }
 
+  if ids.is_empty() { return }
+
   weight_before = @weight()
-  for id in ids {
-    position = @position_of(id) else never
-    @removed.add(position)
-    @size -= 1
-    @total_flights -= @storage.length(position)
-    @by_id = proof_only(@by_id.with_item_at(id, none))
+  for i, id in ids {
+    invariant @flight_count == old @flight_count and @by_id.size == old @by_id.size
+    invariant @size == old @size - i
+    invariant every other: Int {
+      @item(other) == if ids[..i].has(other) { none } else { (old self).item(other) }
+    }
+
+    @mark(id)
   }
 
   waste = @waste + weight_before - @weight()
   if waste > @weight() / held_per_waste { @compact() } else { @waste = waste }
+}
+
+inline fn Ledger.mark(edit self, id: Int) {
+  proved require @item(id) is not none
+
+  claim @flight_count == old @flight_count and @by_id == (old @by_id).with_item_at(id, none)
+  claim @size == old @size - 1
+
+  position = @position_of(id) else never
+  @removed.add(position)
+  @size -= 1
+  @total_flights -= @storage.length(position)
+  @by_id = proof_only(@by_id.with_item_at(id, none))
 }
 
 // Returns what the held pairings take, in units of a flight of two bytes.
@@ -186,11 +249,24 @@ fn Ledger.weight(self) -> Int { 2 * @size + @total_flights }
 
 // Moves the held pairings to a new storage, and frees the old one.
 fn Ledger.compact(edit self) {
+  proved require @size < @by_id.size
+
   claim @flight_count == old @flight_count and @by_id == old @by_id
 
   var storage = Storage.new(@flight_count, @segment_bits), numbering = Numbering.new()
   var cursor: Size = 0
   for position in 0..@numbering.size() {
+    invariant @numbering.reaches(cursor, position) and numbering.offsets.size == numbering.ids.size
+    invariant if storage is :narrow(_) { @flight_count <= widths.max_narrow_count }
+    invariant numbering.next_id
+      <= if position < @numbering.ids.size { @numbering.ids[position] } else { @by_id.size }
+    invariant numbering.ids.size == storage.held().size
+      and every item in storage.held() { fits(item, @flight_count) }
+    invariant every moved, id in numbering.ids { @item(id) == some(storage.held()[moved]) }
+    invariant every done in 0..position {
+      @removed.has(done) or numbering.ids.has(@numbering.ids[done])
+    }
+
     if @removed.has(position) { continue }
     storage.add(@storage.cost(position), @storage.copy_flights(position))
     numbering.push(@numbering.id_at(position, edit cursor))

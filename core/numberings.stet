@@ -20,6 +20,24 @@ pub type Numbering {
 }
   claim @ids.size + @skipped == @next_id and @offsets.size <= @ids.size
   claim @ids.strictly_sorted((a, b) => a < b) and every id in @ids { 0 <= id < @next_id }
+  claim every position, id in @ids {
+    if position < @offsets.size { id < @offsets.size + @skipped } else { id == position + @skipped }
+  }
+  claim if @blocks.size == 0 { @offsets.size == 0 } else { @blocks[0].start == 0 }
+  claim every k, block in @blocks {
+    lists(block, end_of(@blocks, k, @offsets.size), @offsets, @ids)
+  }
+
+spec fn end_of(blocks: [Block], k: Int, listed: Int) -> Int {
+  if 0 <= k + 1 < blocks.size { blocks[k + 1].start } else { listed }
+}
+
+// Whether the block has the ids from its start up to `end`.
+spec fn lists(block: Block, end: Int, offsets: [u8], ids: [Int]) -> Bool {
+  block.start < end <= min(offsets.size, ids.size)
+    and ids[block.start] == block.first_id
+    and every position in block.start..end { ids[position] == block.first_id + offsets[position] }
+}
 
 pub fn Numbering.new() -> Numbering {
   claim result.next_id == 0 and result.ids.size == 0
@@ -54,7 +72,7 @@ pub inline fn Numbering.skip_to(edit self, id: Size) {
 
 // Gives the next position this id. It can't come after push_next either.
 pub inline fn Numbering.push(edit self, id: Size) {
-  proved require @offsets.size == @ids.size and id >= @next_id
+  proved require @offsets.size == @ids.size and @next_id <= id < 1 << 56
 
   claim @ids == old @ids + [id] and @offsets.size == @ids.size and @next_id == id + 1
 
@@ -94,7 +112,10 @@ pub inline fn Numbering.position_of(self, id: Int) -> Size? {
   claim if result is some(position) { position < @ids.size and @ids[position] == id }
 
   if id >= @next_id { return none }
-  if id >= @offsets.size + @skipped { id - @skipped } else { @listed_position_of(id) }
+  if id < @offsets.size + @skipped { return @listed_position_of(id) }
+
+  prove @ids[id - @skipped] == id
+  id - @skipped
 }
 
 fn Numbering.listed_position_of(self, id: Int) -> Size? {

@@ -30,6 +30,8 @@ pub fn round_up(duals: [F64]) -> Prices {
     result.by_flight[flight] * (1 << result.scale) <= most_counted(dual, highest(duals))
   }
 
+  claim 1 << result.scale <= widest_tick(highest(duals))
+
   var scale: Scale = ticks.finest_scale
   for dual in duals {
     invariant scale == ticks.finest_scale or (1 << 45) * (1 << scale) <= highest(duals)
@@ -97,6 +99,8 @@ pub inline fn Prices.is_above(self, cost: F16, total: Int) -> Bool {
   // The signs make this round the cost up, where is_below rounds it down.
   fine = -costs.to_ticks(cost)
   coarse = @coarsen(fine)
+  proof shift_of_sum(@scale - ticks.finest_scale, ticks.finest_scale)
+  proof floor_keeps_order(fine, coarse, -total, 1 << (@scale - ticks.finest_scale), 1 << @scale)
   not costs.is_minus_infinity(cost) and -coarse > total
 }
 

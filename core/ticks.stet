@@ -48,6 +48,14 @@ fn parts_of(x: F64) -> Parts {
   Parts { is_negative, significand: fraction + (1 << 52), exponent: biased - 1 }
 }
 
+// Minus zero isn't negative.
+pub fn is_below_zero(x: F64) -> Bool {
+  claim result == (exact.value(x) < 0)
+
+  parts = parts_of(x)
+  parts.is_negative and parts.significand > 0
+}
+
 // Returns the most ticks that are at or below x. If x is out of range, it returns the nearer limit.
 pub fn at_most(x: F64, scale: Scale) -> Ticks {
   claim result * (1 << scale) <= exact.value(x) or result == -max_ticks
@@ -67,19 +75,36 @@ pub fn at_least(x: F64, scale: Scale) -> Ticks {
   -Parts { ..parts, is_negative: not parts.is_negative }.round_down(scale)
 }
 
-// Returns the fewest ticks that are at or above x without its sign, or max_margin if that is fewer.
+// Returns the fewest ticks that are at or above x, or max_margin if that is fewer.
 pub fn margin_of(x: F64, scale: Scale) -> Margin {
-  claim exact.magnitude(x) <= result * (1 << scale) or result == max_margin
-  claim (result - 1) * (1 << scale) < exact.magnitude(x)
+  proved require exact.value(x) >= 0
+
+  claim exact.value(x) <= result * (1 << scale) or result == max_margin
+  claim (result - 1) * (1 << scale) < exact.value(x)
 
   parts = parts_of(x)
   if parts.exponent <= scale {
-    return -shift_down(-parts.significand, scale - parts.exponent)
+    dropped = scale - parts.exponent
+    count = -shift_down(-parts.significand, dropped)
+    proof shift_of_sum(dropped, parts.exponent)
+    proof ceiling_scales(parts.significand, count, 1 << dropped, 1 << parts.exponent, 1 << scale)
+    return count
   }
 
   // A significand of 53 bits has room for 9 more.
   gained = parts.exponent - scale
-  if gained <= 9 { parts.significand << gained } else { max_margin }
+  proof shift_of_sum(gained, scale)
+  if gained <= 9 { return parts.significand << gained }
+
+  prove parts.significand * (1 << gained) >= max_margin
+  proof mul_monotonic(max_margin, parts.significand * (1 << gained), 1 << scale)
+  max_margin
+}
+
+proof fn ceiling_scales(n: Int, count: Int, ratio: Int, unit: Int, tick: Int) {
+  require unit > 0 and tick == ratio * unit and (count - 1) * ratio < n <= count * ratio
+
+  claim (count - 1) * tick < n * unit <= count * tick
 }
 
 // Returns the finest scale at which x is below max_ticks.

@@ -44,3 +44,7 @@ test "a margin agrees with ceil, as far as its limit" (significand: u64, exponen
   x = F64(significand).ldexp(Int(exponent))
   expect F64(margin_of(x, finest_scale)) == min((x / tick).ceil(), F64(max_margin))
 }
+
+test "a number is below zero just when the processor says so" (x: F64) {
+  if not x.is_nan() { expect is_below_zero(x) == (x < 0.0) }
+}

@@ -46,9 +46,21 @@ proof fn negative_is_kept(pairing: Pairing, duals: [F64], round: Prices) {
 
   claim if is_negative(pairing, duals) { is_kept(pairing, round) }
 
-  prove every n in 0..=pairing.flights.size {
-    exact.total(duals, pairing.flights[..n])
-      <= prices.price_of(round.by_flight, pairing.flights[..n]) * (1 << round.scale)
+  price_covers_duals(pairing.flights, duals, round)
+}
+
+proof fn price_covers_duals(flights: [Flight], duals: [F64], round: Prices) {
+  require round.by_flight.size == duals.size
+  require every flight, dual in duals {
+    exact.value(dual) <= round.by_flight[flight] * (1 << round.scale)
+  }
+
+  claim exact.total(duals, flights)
+    <= prices.price_of(round.by_flight, flights) * (1 << round.scale)
+
+  prove every n in 0..=flights.size {
+    exact.total(duals, flights[..n])
+      <= prices.price_of(round.by_flight, flights[..n]) * (1 << round.scale)
   }
 }
 
@@ -78,9 +90,21 @@ proof fn kept_is_within_rounding(pairing: Pairing, duals: [F64], round: Prices) 
 
   claim if is_kept(pairing, round) { is_within_rounding(pairing, duals) }
 
-  prove every n in 0..=pairing.flights.size {
-    prices.price_of(round.by_flight, pairing.flights[..n]) * (1 << round.scale)
-      <= most_counted(pairing.flights[..n], duals)
+  price_is_within_rounding(pairing.flights, duals, round)
+}
+
+proof fn price_is_within_rounding(flights: [Flight], duals: [F64], round: Prices) {
+  require round.by_flight.size == duals.size
+  require every flight, dual in duals {
+    round.by_flight[flight] * (1 << round.scale) <= prices.most_counted(dual, prices.highest(duals))
+  }
+
+  claim prices.price_of(round.by_flight, flights) * (1 << round.scale)
+    <= most_counted(flights, duals)
+
+  prove every n in 0..=flights.size {
+    prices.price_of(round.by_flight, flights[..n]) * (1 << round.scale)
+      <= most_counted(flights[..n], duals)
   }
 }
 
