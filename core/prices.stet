@@ -39,12 +39,24 @@ pub fn round_up(duals: [F64]) -> Prices {
     scale = max(scale, ticks.scale_to_cover(dual))
   }
 
-  by_flight = duals.map(dual => ticks.at_least(dual, scale))
+  by_flight = in_ticks(duals, scale)
 
   prove if scale == ticks.finest_scale { 1 << scale == exact.smallest_half() }
   proof tick_is_small(scale, highest(duals))
   proof highest_is_covered(duals, by_flight, 1 << scale)
   Prices { by_flight, scale }
+}
+
+inline fn in_ticks(duals: [F64], scale: Scale) -> List<Ticks> {
+  proved require every dual in duals { ticks.scale_to_cover(dual) <= scale }
+
+  claim result.size == duals.size
+  claim every flight, dual in duals { exact.value(dual) <= result[flight] * (1 << scale) }
+  claim every flight, dual in duals {
+    (result[flight] - 1) * (1 << scale) < exact.value(dual) or result[flight] == -ticks.max_ticks
+  }
+
+  duals.map(dual => ticks.at_least(dual, scale))
 }
 
 // Whether every dual is smaller in size than 2^22, which is 4,194,304.
