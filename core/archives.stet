@@ -267,7 +267,6 @@ internal inline fn Archive.length(self, id: Size) -> Size {
   rank = @entries[id].rank
   segment = @segments[id >> @bits]
   k = segment.run_of(rank)
-  proof segments.is_located(segment, k, rank - segment.runs[k].first_rank, @flights)
   segment.runs[k].length
 }
 

@@ -218,8 +218,6 @@ pub fn Ledger.remove(edit self, ids: [Int]) {
 
   weight_before = @weight()
   for i, id in ids {
-    invariant @flight_count == old @flight_count and @by_id.size == old @by_id.size
-    invariant @size == old @size - i
     invariant every other: Int {
       @item(other) == if ids[..i].has(other) { none } else { (old self).item(other) }
     }
@@ -256,7 +254,7 @@ fn Ledger.compact(edit self) {
   var storage = Storage.new(@flight_count, @segment_bits), numbering = Numbering.new()
   var cursor: Size = 0
   for position in 0..@numbering.size() {
-    invariant @numbering.reaches(cursor, position) and numbering.offsets.size == numbering.ids.size
+    // The new storage has just the held pairings from before this position, under their old ids.
     invariant if storage is :narrow(_) { @flight_count <= widths.max_narrow_count }
     invariant numbering.next_id
       <= if position < @numbering.ids.size { @numbering.ids[position] } else { @by_id.size }

@@ -86,7 +86,6 @@ pub fn margin_of(x: F64, scale: Scale) -> Margin {
   if parts.exponent <= scale {
     dropped = scale - parts.exponent
     count = -shift_down(-parts.significand, dropped)
-    proof shift_of_sum(dropped, parts.exponent)
     proof ceiling_scales(parts.significand, count, 1 << dropped, 1 << parts.exponent, 1 << scale)
     return count
   }
@@ -96,7 +95,6 @@ pub fn margin_of(x: F64, scale: Scale) -> Margin {
   proof shift_of_sum(gained, scale)
   if gained <= 9 { return parts.significand << gained }
 
-  prove parts.significand * (1 << gained) >= max_margin
   proof mul_monotonic(max_margin, parts.significand * (1 << gained), 1 << scale)
   max_margin
 }

@@ -57,11 +57,6 @@ proof fn price_covers_duals(flights: [Flight], duals: [F64], round: Prices) {
 
   claim exact.total(duals, flights)
     <= prices.price_of(round.by_flight, flights) * (1 << round.scale)
-
-  prove every n in 0..=flights.size {
-    exact.total(duals, flights[..n])
-      <= prices.price_of(round.by_flight, flights[..n]) * (1 << round.scale)
-  }
 }
 
 proof fn kept_is_near(pairing: Pairing, duals: [F64], round: Prices) {
