@@ -1,7 +1,8 @@
 # Notes
 
 ## Open questions
-None.
+- **Does the bound on memory cover the time inside a removal?** It is taken to hold between calls. A removal that compacts the pool holds the old and the new storage at once, which is up to about twice what the pool took before the call.
+- **Does it cover memory that the pool has freed, and Stet's runtime keeps for reuse?** It is taken not to, since a package has no call to release that. The runtime gives it to the system when the program next waits for a second or two. After 100 rounds that each add 200,000 pairings and remove all but 2,000, the pool holds 9 MB, and the process has 49 MB resident until it waits.
 
 ## Rules that must always hold
 1. A screen never discards a held pairing whose true reduced cost is negative, however slightly. That is its cost as it was given, minus the duals of its flights, with no rounding at all.
@@ -21,7 +22,7 @@ None.
 - An infinite cost is accepted. Plus infinity is stored as 65,504, which makes the largest gap infinite.
 - A cost that is stored as minus infinity is returned by every screen, and no purge removes it. If it was finite, the largest gap becomes infinite.
 - An empty pool reports no storage, and a largest gap of 0.
+- Screens get quicker as the pool shrinks, in steps, each time that it is compacted.
 - The reported storage leaves out the screen's index.
 - One huge dual may weaken a screen, or a purge, for every flight.
 - A margin of minus zero isn't negative, and counts as 0.
-- Removing a few hundred ids doesn't usually take a pass over the pool, and screens get quicker as the pool shrinks.

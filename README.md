@@ -14,6 +14,9 @@ fn main() {
 
   screening = pool.screen([1000.0, 1051.75, 1200.0, 1500.0])  // One dual for each flight.
   Console.print("{screening.ids} {screening.storage_bytes} {screening.largest_gap}")  // [0] 18 2
+
+  taken = pool.remove_ids(screening.ids)
+  Console.print("{taken} {pool.size} {pool.next_id()}")  // [0] 1 2
 }
 ```
 
@@ -22,15 +25,23 @@ fn main() {
 | `Pool.new(flight_count)` | Makes an empty pool. |
 | `add(cost, flights)` | Stores a pairing and returns its id: 0, then 1, and so on. It refuses a NaN cost, a flight that isn't in the schedule, or more than 65,535 flights in one pairing. |
 | `screen(duals)` | Returns the ids, in rising order, of every pairing that might have a negative reduced cost, with the storage used and the largest rounding gap. It refuses duals that aren't finite, or aren't one for each flight. |
-| `stored_cost(id)`, `flights(id)` | Read a pairing back, or return none for an unknown id. |
-| `size`, `storage_bytes()`, `largest_gap` | Describe the pool without a screen. |
+| `remove_ids(ids)` | Removes those pairings, passing over an id that is repeated or has already left. It refuses an id that the pool has never given. |
+| `remove_by_flights(flights)` | Removes every pairing that has any of them. They stay in the schedule. It refuses a flight that isn't in it. |
+| `purge(duals, margin)` | Removes every pairing whose stored cost is above the margin plus the duals of its flights. A tie stays. It refuses the duals that a screen does, and a margin that is negative or isn't finite. |
+| `stored_cost(id)`, `flights(id)` | Read a pairing back, or return none for an id that is unknown or removed. |
+| `size`, `storage_bytes()`, `largest_gap` | Describe the pool without a screen. The first two count the pairings that are held. A removal leaves the gap as it is, unless it empties the pool, and then it is 0. |
+| `next_id()` | Returns the id that the next pairing will get. No id is given twice, even if the pool has been emptied. |
 
-A reduced cost is a pairing's cost minus the duals of its flights. The pool doesn't keep true costs, so price the returned pairings yourself before you use them. demo/main.stet shows how: `stet run demo/main.stet`.
+Each removal returns the ids that it removed, in rising order. A call that is refused changes nothing.
+
+A reduced cost is a pairing's cost minus the duals of its flights. The pool doesn't keep true costs, so price the returned pairings yourself before you use them. demo/main.stet shows how, and then purges its pool: `stet run demo/main.stet`.
 
 ## What else gets through a screen
 - **Costs are rounded down,** to 11 significant bits. A cost above 65,504 is stored as 65,504. If many of yours are higher, divide all costs and duals by the same power of two. `largest_gap` is the most that any cost has lost.
 - **Duals are rounded up,** to multiples of 2^-24, and then added exactly. If the highest dual is 4,194,304 or more, that step grows for every flight, to at most the highest dual over 2^45. A dual of 10^12 makes it 1/64. In the benchmark below, one of 10^15 lets a tenth more pairings through, and one of 10^17 nearly all of them.
 - **A hugely negative dual is raised** to -2^46 steps, which is -4,194,304 or lower. It doesn't affect the other flights, but a pairing that has it gets through if its other duals make up that much.
+
+A purge rounds in the same three ways, and rounds its margin up to the duals' step. So it may keep a pairing that is too dear, and one huge dual weakens it for every flight.
 
 ## Size and speed
 A pairing takes 4 bytes, plus 2 for each flight, or 4 if the schedule has more than 65,536 flights. That is what `storage_bytes` counts. The screen's index takes about 2 more for each pairing, and the pool's buffers a few megabytes, in whatever order the pairings are added.
@@ -46,19 +57,39 @@ The benchmark adds ten million pairings of 2 to 14 flights. In each of 200 round
 | Reading back a pairing's flights and cost | 65 to 90 ns |
 | Memory at the end, with twelve million pairings | 284 MB, of which `storage_bytes` counts 240 |
 
+It then removes pairings from those twelve million, in this order. These times are from a slower day, when a screen of them all took 6.7 ms:
+
+| Removal | Pairings removed | Time | A screen afterwards |
+|-|-|-|-|
+| By id | 300 | 1 ms | 6.7 ms |
+| By one flight | 4,905 | 0.25 s | 6.7 ms |
+| A purge | 0.3 million | 0.27 s | 7.0 ms |
+| A purge that compacts | 2.1 million | 1.3 s | 6.9 ms |
+| Another | 4.9 million | 1.4 s | 5.3 ms |
+| Another | 3.8 million | 0.6 s | 2.2 ms |
+
+The first purges gain a screen little, since it already skips the dearest pairings.
+
+A removal marks its pairings. Once the marked ones take about an eighth as much as the held ones, that call also compacts the pool, by copying the held ones to new storage on one core. It holds both copies while it does, which takes the benchmark's peak to 510 MB. Between calls, a pool that has had removals takes at most about twice what it reports, plus a few megabytes, plus a bit for each id ever given.
+
+Stet's runtime keeps some freed memory for reuse, until the program next waits for a second or two. So a solver that never waits may see up to about 100 MB more as resident.
+
 To time yours, with 20,000 flights:
 
     stet build bench/main.stet -o tmp/bench && tmp/bench 10000000 20000
 
 ## What's proved
-These hold for every pool, of any size, and are claims on `Pool` in pairings.stet. They are about the exact numbers that the floats stand for, as core/exact.stet defines them.
-- A screen returns every pairing whose true reduced cost is negative, however slightly.
-- A screen returns exactly the ids of a plain loop, which compares one pairing's stored cost at a time with the sum of its rounded duals. That covers the sorting, the sieve and the last step, which takes costs two at a time.
+These hold for every pool, of any size and after any mix of adds and removals, and are claims on `Pool` in pairings.stet. They are about the exact numbers that the floats stand for, as core/exact.stet defines them.
+- A screen returns every held pairing whose true reduced cost is negative, however slightly.
+- A screen returns exactly the ids of a plain loop, which compares one held pairing's stored cost at a time with the sum of its rounded duals. That covers the sorting, the sieve and the last step, which takes costs two at a time.
 - A screen only returns a pairing if its stored cost is below the sum of its duals, with one step added for each flight. The step is 2^-24, or the highest dual over 2^45 once that dual is 4,194,304 or more. In that sum a hugely negative dual counts as -4,194,304, or as minus the highest dual if that is lower, and it changes nothing for the other flights.
 - Each stored cost is the nearest half at or below the true cost, and is never plus infinity.
-- Ids count up from 0, and an id keeps its stored cost and its flights, whatever is added later. `stored_cost` and `flights` return none for just the unknown ids.
-- `largest_gap` is the largest of each cost minus its stored cost, as F64s subtract, or 0 if there is none above that. `storage_bytes` is the count given above. A screen reports both.
-- `add` and `screen` refuse just what the table says, and a refused pairing changes nothing. Both always come to an end.
+- Ids count up from 0, and none is given twice. An id keeps its stored cost and its flights until a call returns it as removed, and it never comes back. `stored_cost` and `flights` return none for just the ids that aren't held.
+- Each removal returns just the ids that it removed, in rising order and once each. By id or by flight, those are exactly the held pairings that the table says.
+- A purge never removes a pairing whose true reduced cost is at or below the margin.
+- A purge removes exactly the held pairings whose stored cost is above the sum of their rounded duals and the rounded margin. So it leaves none whose stored cost is above the screen's bound on that sum, given above, plus the margin and one more step.
+- `largest_gap` is the largest of each cost minus its stored cost, as F64s subtract, of the pairings added since the pool was last empty, or 0 if there is none above that. `size` counts the held pairings, and `storage_bytes` is the count given above for them. A screen reports the gap and the storage.
+- `add`, `screen` and the removals refuse just what the table says, and a refused call changes nothing. They always come to an end.
 - No index, sum or conversion in the package is out of range, apart from the two counts below.
 
 The proofs assume that Stet's standard library does what it claims, that a parallel loop gives a plain loop's result, that memory doesn't run out, and that the calling task isn't canceled. They say nothing of time or memory, so `storage_bytes` is proved to be that count, and not to be the memory in use.
@@ -66,12 +97,13 @@ The proofs assume that Stet's standard library does what it claims, that a paral
 Proving the package from scratch takes about six minutes on four cores. The first `stet prove` of a program that imports it proves much of it again, in four to six. slow/importer.sh tries that.
 
 ## What's checked at run time
-`add` panics if the pool's count of pairings, or of all their flights, would pass 2^56.
+`add` panics if the pool's count of ids, or of its pairings' flights, would pass 2^56.
 
 ## What's only tested
 - That core/exact.stet reads a float's bits as the processor does, and that `stored_cost` turns a half into the same number as an F64. This is tried for every finite half, and for generated F64s.
-- Which error a refusal gives, and the flight or count in it.
+- Which error a refusal gives, and the id, flight or count in it.
 - That a reduced cost of exactly zero is discarded when the cost and duals need no rounding. The proved bound allows a step for each flight.
 - That a pool holds little more memory than `storage_bytes` counts. This is tried on small segments, with generated orders of adding.
+- That memory comes back after removals, and that removing a few ids seldom compacts the pool. test/memory.stet measures resident memory with millions of pairings, after a wait.
 - That the sieve rules pairings out early. One that ruled out none would give the same ids, more slowly.
 - The built program on real threads. The scripts in test/ compare it with a plain loop, on up to two million pairings.

@@ -13,4 +13,5 @@ cd solver
 stet add "$package" crew/pairings
 awk '/^```stet/ { inside = 1; next } /^```/ { inside = 0 } inside' "$package/README.md" > src/main.stet
 stet prove
-test "$(stet run)" = "[0] 18 2"
+test "$(stet run)" = "[0] 18 2
+[0] 1 2"
