@@ -16,7 +16,9 @@ fn main() {
   Console.print("{screening.ids} {screening.storage_bytes} {screening.largest_gap}")  // [0] 18 2
 
   taken = pool.remove_ids(screening.ids)
-  Console.print("{taken} {pool.size} {pool.next_id()}")  // [0] 1 2
+  canceled = pool.remove_by_flights([1])
+  too_dear = pool.purge([1000.0, 1051.75, 1200.0, 1500.0], 300.0)  // The margin is 300.
+  Console.print("{taken} {canceled} {too_dear} {pool.next_id()}")  // [0] [] [1] 2
 }
 ```
 
@@ -72,7 +74,7 @@ The first purges gain a screen little, since it already skips the dearest pairin
 
 A removal marks its pairings. Once the marked ones take about an eighth as much as the held ones, that call also compacts the pool, by copying the held ones to new storage on one core. It holds both copies while it does, which takes the benchmark's peak to 510 MB. Between calls, a pool that has had removals takes at most about twice what it reports, plus a few megabytes, plus a bit for each id ever given.
 
-Stet's runtime keeps some freed memory for reuse, until the program next waits for a second or two. So a solver that never waits may see up to about 100 MB more as resident.
+Stet's runtime keeps some freed memory for reuse, until the program next waits for a second or two. So a solver that never waits sees more as resident, which was 100 MB once ten million pairings had been purged in nine steps.
 
 To time yours, with 20,000 flights:
 
