@@ -31,6 +31,9 @@ pub spec fn half_units(x: F16) -> Int {
 // The value of 2^-24.
 pub spec fn smallest_half() -> Int { 1 << 1050 }
 
+// The value of 2^-24 of a cost unit. For a unit of at least 1, the division leaves no remainder.
+pub spec fn smallest_half_of(unit: F64) -> Int { value(unit) / (1 << 24) }
+
 pub spec fn half_value(x: F16) -> Int { half_units(x) * smallest_half() }
 
 pub spec fn is_finite(x: F16) -> Bool { ((x.bits() >> 10) & 0x1f) != 0x1f }

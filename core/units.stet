@@ -1,0 +1,64 @@
+// A cost unit, and division by it.
+//
+// Dividing floats rounds to the nearest, which may be the unsafe direction. So this divides their
+// significands as integers, and always rounds down.
+
+must only panic explicitly
+
+import ./exact
+
+pub const lowest = 1.0
+pub const highest = 1_000_000_000.0
+
+// A quotient has this many bits after its point, which is enough for the widest margin.
+pub const quotient_bits = 62
+
+const fraction_bits = 52
+const exponent_bias = 1023
+
+// A significand with its sign.
+pub type Dividend = Int where -(1 << 53) < it < 1 << 53
+
+// The amount is significand * 2^(exponent - 52).
+pub type Unit {
+  pub readonly amount: F64,
+  pub readonly significand: Int where 1 << 52 <= it < 1 << 53,
+  pub readonly exponent: Int where 0 <= it <= 29,
+  // Multiplying by this takes a small part of the time that dividing by the significand would.
+  reciprocal: Int where 0 <= it,
+}
+  claim lowest <= @amount <= highest
+  claim @step() == @significand * (1 << (@exponent + 998))
+  claim @reciprocal * @significand < 1 << 115 <= (@reciprocal + 1) * @significand
+
+pub const one = Unit.new(1.0)
+
+pub fn Unit.new(amount: F64) -> Unit {
+  proved require lowest <= amount <= highest
+
+  claim identical(result.amount, amount)
+
+  significand = Int(amount.bits() & ((1 << fraction_bits) - 1)) + (1 << fraction_bits)
+  Unit {
+    amount,
+    significand,
+    exponent: Int(amount.bits() >> fraction_bits) - exponent_bias,
+    reciprocal: Int(((i128(1) << 115) - 1) / significand),
+  }
+}
+
+// The exact value of 2^-24 of this unit.
+pub spec fn Unit.step(self) -> Int { exact.smallest_half_of(@amount) }
+
+// Returns n * 2^62 over the significand, rounded toward minus infinity.
+pub inline fn Unit.divide(self, n: Dividend) -> Int {
+  claim result * @significand <= n * (1 << quotient_bits) < (result + 1) * @significand
+
+  if @significand == 1 << fraction_bits { return n << (quotient_bits - fraction_bits) }
+
+  // The reciprocal is a little low, so a negative number takes the next one up. Either way the
+  // estimate is the quotient, or one less.
+  estimate = Int((i128(n) * @reciprocal + min(n, 0)) >> 53)
+  left = Int((i128(n) << quotient_bits) - i128(estimate) * @significand)
+  estimate + Int(left >= @significand)
+}
