@@ -17,6 +17,7 @@ import ./core/items { Item }
 import ./core/ledgers { Ledger }
 import ./core/prices { Prices }
 import ./core/ticks
+import ./core/units { Unit }
 import ./core/widths
 
 // The most flights in one pairing.
@@ -94,6 +95,7 @@ pub type Pool {
   // The most that a stored cost was below its true cost, of all the pairings that have been added
   // since the pool was last empty.
   pub readonly largest_gap: F64 = 0.0,
+  unit: Unit = units.one,
   ledger: Ledger,
   // Every pairing that was ever added, by id.
   pub readonly added: ProofOnly<List<Pairing>> = proof_only([]),
@@ -107,15 +109,15 @@ pub type Pool {
     pairing.flights.size <= 65_535 and every flight in pairing.flights { flight < @flight_count }
   }
   claim every pairing in @added {
-    exact.is_rounded_down(pairing.stored, exact.value(pairing.cost))
+    exact.is_rounded_down(pairing.stored, exact.value(pairing.cost), @unit.step())
   }
   claim 0 <= @emptied_at <= @added.size and (@size == 0) == (@emptied_at == @added.size)
   claim every id in 0..@emptied_at { @ledger.item(id) is none }
   // No gap since then is larger than the largest, and some pairing has that gap unless it is 0.
   claim @largest_gap >= 0.0
-    and every id in @emptied_at..@added.size { gap_of(@added[id]) <= @largest_gap }
+    and every id in @emptied_at..@added.size { gap_of(@added[id], @unit) <= @largest_gap }
   claim identical(@largest_gap, 0.0)
-    or any id in @emptied_at..@added.size { identical(gap_of(@added[id]), @largest_gap) }
+    or any id in @emptied_at..@added.size { identical(gap_of(@added[id], @unit), @largest_gap) }
   // An id always means the same pairing, and one that has left never comes back.
   claim every pub method {
     old @added.size <= @added.size
@@ -124,6 +126,7 @@ pub type Pool {
         if @holds(id) { (old self).holds(id) }
       }
   }
+  claim every pub method { identical(@unit, old @unit) }
 
 spec fn agrees(by_id: [Item?], added: [Pairing]) -> Bool {
   by_id.size == added.size and every id, pairing in added {
@@ -145,14 +148,18 @@ pub spec fn Pool.has_lost(self, ids: [Int], before: Pool) -> Bool {
     and (every id in ids { before.holds(id) })
     and (every id: Id { @holds(id) == (before.holds(id) and not ids.has(id)) })
     and @flight_count == before.flight_count
+    and identical(@unit, before.unit)
     and identical(@added, before.added)
     and identical(@largest_gap, if @size == 0 { 0.0 } else { before.largest_gap })
     and (@size == 0 or @emptied_at == before.emptied_at)
 }
 
+// A stored cost's number of units times the unit, as F64s multiply.
+spec fn in_money(stored: F16, unit: Unit) -> F64 { F64(stored.to_f32()) * unit.amount }
+
 // The cost minus the stored cost, as F64s subtract. Minus infinity is stored with no gap.
-spec fn gap_of(pairing: Pairing) -> F64 {
-  stored = F64(pairing.stored.to_f32())
+spec fn gap_of(pairing: Pairing, unit: Unit) -> F64 {
+  stored = in_money(pairing.stored, unit)
   if pairing.cost == stored { 0.0 } else { pairing.cost - stored }
 }
 
@@ -161,21 +168,21 @@ spec fn is_negative(pairing: Pairing, duals: [F64]) -> Bool {
   exact.value(pairing.cost) < exact.total(duals, pairing.flights)
 }
 
-// Whether the stored cost minus the duals is less than 2^-24 for each flight.
-spec fn is_nearly_negative(pairing: Pairing, duals: [F64]) -> Bool {
-  slack = pairing.flights.size * exact.smallest_half()
-  exact.is_below(pairing.stored, exact.total(duals, pairing.flights) + slack)
+// Whether the stored cost minus the duals is less than 2^-24 of a unit for each flight.
+spec fn is_nearly_negative(pairing: Pairing, duals: [F64], unit: Unit) -> Bool {
+  slack = pairing.flights.size * unit.step()
+  exact.is_below(pairing.stored, exact.total(duals, pairing.flights) + slack, unit.step())
 }
 
 // Whether the stored cost is below the most that the flights' duals count for. Of the other
 // flights' duals, that only depends on the highest.
-spec fn is_within_rounding(pairing: Pairing, duals: [F64]) -> Bool {
-  exact.is_below(pairing.stored, most_counted(pairing.flights, duals))
+spec fn is_within_rounding(pairing: Pairing, duals: [F64], unit: Unit) -> Bool {
+  exact.is_below(pairing.stored, most_counted(pairing.flights, duals, unit), unit.step())
 }
 
-spec fn most_counted(flights: [Flight], duals: [F64]) -> Int {
+spec fn most_counted(flights: [Flight], duals: [F64], unit: Unit) -> Int {
   flights.sum(flight => if flight < duals.size {
-    prices.most_counted(duals[flight], prices.highest(duals))
+    prices.most_counted(duals[flight], prices.highest(duals), unit.step())
   } else {
     0
   })
@@ -191,16 +198,17 @@ spec fn is_above_margin(pairing: Pairing, duals: [F64], margin: F64) -> Bool {
 }
 
 // Whether the stored cost is above the most that the margin and the flights' duals count for.
-spec fn is_beyond_rounding(pairing: Pairing, duals: [F64], margin: F64) -> Bool {
-  most_margin = exact.value(margin) + prices.widest_tick(prices.highest(duals))
-  exact.is_above(pairing.stored, most_counted(pairing.flights, duals) + most_margin)
+spec fn is_beyond_rounding(pairing: Pairing, duals: [F64], margin: F64, unit: Unit) -> Bool {
+  most_margin = exact.value(margin) + prices.widest_tick(prices.highest(duals), unit.step())
+  limit = most_counted(pairing.flights, duals, unit) + most_margin
+  exact.is_above(pairing.stored, limit, unit.step())
 }
 
 // Whether the stored cost is above the flights' prices plus the margin, rounded up to their step.
-spec fn is_purged(pairing: Pairing, round: Prices, margin: F64) -> Bool {
-  step = 1 << round.scale
-  steps = prices.price_of(round.by_flight, pairing.flights) + exact.value(margin).ceil_div(step)
-  exact.is_above(pairing.stored, steps * step)
+spec fn is_purged(pairing: Pairing, round: Prices, margin: F64, unit: Unit) -> Bool {
+  tick = ticks.worth(round.scale, unit)
+  count = prices.price_of(round.by_flight, pairing.flights) + exact.value(margin).ceil_div(tick)
+  exact.is_above(pairing.stored, count * tick, unit.step())
 }
 
 // What a plain loop over the held pairings returns.
@@ -211,6 +219,7 @@ spec fn Pool.plain_ids(self, round: Prices) -> [Int] {
 // Returns an empty pool, for a schedule whose flights are numbered from 0 to flight_count - 1.
 pub fn Pool.new(flight_count: u32) -> Pool {
   claim result.flight_count == flight_count and result.added.size == 0
+  claim identical(result.unit.amount, 1.0)
 
   Pool { flight_count, ledger: Ledger.new(flight_count) }
 }
@@ -250,10 +259,10 @@ pub fn Pool.add(edit self, cost: F64, flights: [Flight]) -> Id fails AddError {
   }
 
   id = @ledger.next_id()
-  stored = costs.round_down(cost)
+  stored = costs.round_down(cost, @unit)
   @ledger.add(stored, flights)
   @size = @ledger.size
-  gap = costs.gap(cost, stored)
+  gap = costs.gap(cost, stored, @unit)
   if gap > @largest_gap { @largest_gap = gap }
   @added = proof_only(@added + [Pairing { cost, stored, flights }])
   id
@@ -273,9 +282,9 @@ pub fn Pool.screen(self, duals: [F64]) -> Screening fails ScreenError {
   }
 
   // Returning every pairing wouldn't do.
-  claim if succeeds and prices.are_ordinary(duals) {
+  claim if succeeds and prices.are_ordinary(duals, @unit.step()) {
     every id, pairing in @added {
-      if result.ids.has(id) { is_nearly_negative(pairing, duals) }
+      if result.ids.has(id) { is_nearly_negative(pairing, duals, @unit) }
     }
   }
 
@@ -283,11 +292,11 @@ pub fn Pool.screen(self, duals: [F64]) -> Screening fails ScreenError {
   // dual raised.
   claim if succeeds {
     every id, pairing in @added {
-      if result.ids.has(id) { is_within_rounding(pairing, duals) }
+      if result.ids.has(id) { is_within_rounding(pairing, duals, @unit) }
     }
   }
 
-  claim if succeeds { result.ids == @plain_ids(prices.round_up(duals)) }
+  claim if succeeds { result.ids == @plain_ids(prices.round_up(duals, @unit)) }
 
   claim if succeeds {
     result.storage_bytes == @storage_bytes() and identical(result.largest_gap, @largest_gap)
@@ -295,11 +304,11 @@ pub fn Pool.screen(self, duals: [F64]) -> Screening fails ScreenError {
 
   if @problem_with(duals) is some(problem) { fail problem }
 
-  round = prices.round_up(duals)
+  round = prices.round_up(duals, @unit)
   ids = @kept_ids(round)
   prove every id, pairing in @added { ids.has(id) == (@holds(id) and is_kept(pairing, round)) }
-  prove every pairing in @added { is_screened(pairing, duals, round) } by {
-    plain_loop_screens(pairing, duals)
+  prove every pairing in @added { is_screened(pairing, duals, round, @unit) } by {
+    plain_loop_screens(pairing, duals, @unit)
   }
 
   Screening { ids, storage_bytes: @storage_bytes(), largest_gap: @largest_gap }
@@ -376,14 +385,15 @@ pub fn Pool.purge(edit self, duals: [F64], margin: F64) -> List<Id> fails PurgeE
   // Removing nothing wouldn't do.
   claim if succeeds {
     every id, pairing in @added {
-      if @holds(id) { not is_beyond_rounding(pairing, duals, margin) }
+      if @holds(id) { not is_beyond_rounding(pairing, duals, margin, @unit) }
     }
   }
 
   claim if succeeds {
     every id, pairing in @added {
       result.has(id)
-        == ((old self).holds(id) and is_purged(pairing, prices.round_up(duals), margin))
+        == ((old self).holds(id)
+          and is_purged(pairing, prices.round_up(duals, @unit), margin, @unit))
     }
   }
 
@@ -391,10 +401,10 @@ pub fn Pool.purge(edit self, duals: [F64], margin: F64) -> List<Id> fails PurgeE
   if not margin.is_finite() { fail :margin_not_finite }
   if ticks.is_below_zero(margin) { fail :margin_is_negative }
 
-  round = prices.round_up(duals)
+  round = prices.round_up(duals, @unit)
   ids = @dear_ids(round, margin)
-  prove every pairing in @added { is_judged(pairing, duals, round, margin) } by {
-    purge_judges(pairing, duals, margin)
+  prove every pairing in @added { is_judged(pairing, duals, round, margin, @unit) } by {
+    purge_judges(pairing, duals, margin, @unit)
   }
 
   @remove(ids)
@@ -404,9 +414,9 @@ pub fn Pool.purge(edit self, duals: [F64], margin: F64) -> List<Id> fails PurgeE
 // Returns a pairing's cost as it is stored, or none if the pool doesn't hold that id.
 pub fn Pool.stored_cost(self, id: Id) -> F64? {
   claim (result is not none) == @holds(id)
-  claim if result is some(cost) { identical(cost, F64(@added[id].stored.to_f32())) }
+  claim if result is some(cost) { identical(cost, in_money(@added[id].stored, @unit)) }
 
-  costs.to_f64(try @ledger.cost(id))
+  costs.to_money(try @ledger.cost(id), @unit)
 }
 
 // Returns a pairing's flights in the order that they were given, or none if the pool doesn't hold
@@ -450,17 +460,17 @@ fn Pool.dear_ids(self, round: Prices, margin: F64) -> List<Id> {
 
   claim result.strictly_sorted((a, b) => a < b) and every id in result { @holds(id) }
   claim every id, pairing in @added {
-    result.has(id) == (@holds(id) and is_purged(pairing, round, margin))
+    result.has(id) == (@holds(id) and is_purged(pairing, round, margin, @unit))
   }
 
-  counted = ticks.margin_of(margin, round.scale)
+  counted = ticks.margin_of(margin, round.scale, @unit)
   spec criterion = criteria.Criterion.too_dear(round, counted)
   prove every id, pairing in @added {
     if @ledger.item(id) is some(item) {
-      criterion.selects(item) == is_purged(pairing, round, margin)
+      criterion.selects(item) == is_purged(pairing, round, margin, @unit)
     }
   } by {
-    margin_is_wide_enough(pairing, round, margin, counted)
+    margin_is_wide_enough(pairing, round, margin, counted, @unit)
   }
 
   @ledger.find(:too_dear(round, counted))

@@ -8,6 +8,7 @@ must only panic explicitly
 import half { F16 }
 import ./exact
 import ./ticks { Ticks }
+import ./units { Unit }
 
 pub const largest_ticks = 65_504 << 24
 const largest_bits = 0x7bff
@@ -18,18 +19,18 @@ const fraction_bits = 10
 // An F64's exponent field is this much more than that of an equal half.
 const exponent_offset = 1023 - 15
 
-// Returns the nearest half at or below the cost, which mustn't be a NaN. That is 65,504 for any
-// greater cost, and minus infinity for a cost below -65,504.
-pub inline fn round_down(cost: F64) -> F16 {
-  claim exact.is_rounded_down(result, exact.value(cost))
+// Returns the nearest half at or below the cost's number of units. That is 65,504 for any greater
+// number, and minus infinity for one below -65,504. The cost mustn't be a NaN.
+pub inline fn round_down(cost: F64, unit: Unit = units.one) -> F16 {
+  claim exact.is_rounded_down(result, exact.value(cost), unit.step())
 
-  // For a positive half with an exponent, rounding down only drops the F64's last bits.
+  // With nothing to divide by, a positive half with an exponent only drops the F64's last bits.
   bits = Int(cost.bits() >> (52 - fraction_bits)) - (exponent_offset << fraction_bits)
-  if 1 << fraction_bits <= bits <= largest_bits {
+  if unit.is_one() and 1 << fraction_bits <= bits <= largest_bits {
     proof truncation_rounds_down(cost, F16.from_bits(u16(bits)), bits >> fraction_bits)
     F16.from_bits(u16(bits))
   } else {
-    round_any_down(cost)
+    round_any_down(cost, unit)
   }
 }
 
@@ -37,7 +38,7 @@ proof fn truncation_rounds_down(cost: F64, stored: F16, exponent: Int) {
   require 1 <= exponent <= 30 and exponent == Int(stored.bits()) >> 10
   require Int(cost.bits() >> 42) == Int(stored.bits()) + (exponent_offset << 10)
 
-  claim exact.is_rounded_down(stored, exact.value(cost))
+  claim exact.is_rounded_down(stored, exact.value(cost), exact.smallest_half())
 
   spec next = exact.half_units(stored) + (1 << (exponent - 1))
   prove exact.is_finite(stored)
@@ -52,21 +53,25 @@ proof fn truncation_rounds_down(cost: F64, stored: F16, exponent: Int) {
   }
 }
 
-fn round_any_down(cost: F64) -> F16 {
-  claim exact.is_rounded_down(result, exact.value(cost))
+fn round_any_down(cost: F64, unit: Unit) -> F16 {
+  claim exact.is_rounded_down(result, exact.value(cost), unit.step())
 
-  from_ticks(ticks.at_most(cost, ticks.finest_scale))
+  from_ticks(ticks.at_most(cost, ticks.finest_scale, unit))
 }
 
-// Returns how far a cost is above the half that it was stored as.
-pub fn gap(cost: F64, stored: F16) -> F64 {
+// Returns how far a cost is above what it reads back as.
+pub fn gap(cost: F64, stored: F16, unit: Unit = units.one) -> F64 {
   claim if not cost.is_nan() and (exact.is_finite(stored) or exact.is_minus_infinity(stored)) {
     not result.is_nan()
   }
 
   // Subtracting an infinite cost from itself would give a NaN.
-  if cost == to_f64(stored) { 0.0 } else { cost - to_f64(stored) }
+  money = to_money(stored, unit)
+  if cost == money { 0.0 } else { cost - money }
 }
+
+// The product is rounded to the nearest F64. That is never above the true cost, which is an F64.
+pub fn to_money(stored: F16, unit: Unit) -> F64 { to_f64(stored) * unit.amount }
 
 pub fn to_f64(stored: F16) -> F64 { F64(stored.to_f32()) }
 

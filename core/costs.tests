@@ -49,3 +49,17 @@ test "a lower cost has a lower sort key" (first: F64, second: F64) {
     expect sort_key(round_down(first)) < sort_key(round_down(second))
   }
 }
+
+// A fused multiply-add rounds once, so its sign is that of the exact difference.
+test "in any unit, the costs on either side of a half are stored on their own sides" {
+  unit = Unit.new(each(1.1, 100.0, 431_000.0 / 60_000.0, 1e9))
+  for bits in 1..=largest_bits {
+    (low, high) = (to_f64(F16.from_bits(u16(bits - 1))), to_f64(F16.from_bits(u16(bits))))
+    near = high * unit.amount
+    for cost in [near.nextafter(0.0), near, near.nextafter(1e300)] {
+      is_short = high.mul_add(unit.amount, -cost) > 0.0
+      expect to_f64(round_down(cost, unit)) == if is_short { low } else { high }
+      for signed in [cost, -cost] { expect to_money(round_down(signed, unit), unit) <= signed }
+    }
+  }
+}

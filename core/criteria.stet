@@ -17,6 +17,7 @@ pub spec fn Criterion.selects(self, item: Item) -> Bool {
     :too_dear(round, margin) => exact.is_above(
       item.cost,
       (prices.price_of(round.by_flight, item.flights) + margin) * (1 << round.scale),
+      exact.smallest_half(),
     )
   }
 }

@@ -40,20 +40,23 @@ pub spec fn is_finite(x: F16) -> Bool { ((x.bits() >> 10) & 0x1f) != 0x1f }
 
 pub spec fn is_minus_infinity(x: F16) -> Bool { x.bits() == 0xfc00 }
 
-pub spec fn is_at_most(x: F16, limit: Int) -> Bool {
-  is_minus_infinity(x) or is_finite(x) and half_value(x) <= limit
+// From here on, a half counts cost units, and `step` is the value of 2^-24 of one.
+pub spec fn is_at_most(x: F16, limit: Int, step: Int) -> Bool {
+  is_minus_infinity(x) or is_finite(x) and half_units(x) * step <= limit
 }
 
-pub spec fn is_below(x: F16, limit: Int) -> Bool { is_minus_infinity(x) or half_value(x) < limit }
+pub spec fn is_below(x: F16, limit: Int, step: Int) -> Bool {
+  is_minus_infinity(x) or half_units(x) * step < limit
+}
 
-pub spec fn is_above(x: F16, limit: Int) -> Bool {
-  not is_minus_infinity(x) and half_value(x) > limit
+pub spec fn is_above(x: F16, limit: Int, step: Int) -> Bool {
+  not is_minus_infinity(x) and half_units(x) * step > limit
 }
 
 // Whether x is the greatest half, short of infinity, that is at or below the limit.
-pub spec fn is_rounded_down(x: F16, limit: Int) -> Bool {
-  is_at_most(x, limit) and every other: F16 {
-    if is_finite(other) and half_value(other) <= limit {
+pub spec fn is_rounded_down(x: F16, limit: Int, step: Int) -> Bool {
+  is_at_most(x, limit, step) and every other: F16 {
+    if is_finite(other) and half_units(other) * step <= limit {
       is_finite(x) and half_units(other) <= half_units(x)
     }
   }

@@ -1,4 +1,5 @@
-// One round's dual prices, rounded up to whole ticks.
+// One round's dual prices, rounded up to whole ticks. Ticks and stored costs both count in cost
+// units, so nothing that compares them needs the unit.
 //
 // A sum of floats can round down, and so hide a reduced cost that is only just negative. A sum of
 // ticks is exact in any order, and is never below the sum of the true duals.
@@ -9,59 +10,66 @@ import half { F16, F16Pair }
 import ./costs
 import ./exact
 import ./ticks { Scale, Ticks }
+import ./units { Unit }
 
 pub type Prices { pub readonly by_flight: List<Ticks>, pub readonly scale: Scale }
 
 // Uses the finest tick at which the highest dual fits. A dual too low to fit is raised to the
 // limit, which is the safe direction, so a huge negative dual doesn't coarsen the others.
-pub fn round_up(duals: [F64]) -> Prices {
+pub fn round_up(duals: [F64], unit: Unit = units.one) -> Prices {
+  spec step = unit.step()
+
   claim result.by_flight.size == duals.size
   claim every flight, dual in duals {
-    exact.value(dual) <= result.by_flight[flight] * (1 << result.scale)
+    exact.value(dual) <= result.by_flight[flight] * ticks.worth(result.scale, unit)
   }
 
-  claim if are_ordinary(duals) {
+  claim if are_ordinary(duals, step) {
     result.scale == ticks.finest_scale and every flight, dual in duals {
-      result.by_flight[flight] * exact.smallest_half() <= exact.value(dual) + exact.smallest_half()
+      result.by_flight[flight] * step <= exact.value(dual) + step
     }
   }
 
   claim every flight, dual in duals {
-    result.by_flight[flight] * (1 << result.scale) <= most_counted(dual, highest(duals))
+    result.by_flight[flight] * ticks.worth(result.scale, unit)
+      <= most_counted(dual, highest(duals), step)
   }
 
-  claim 1 << result.scale <= widest_tick(highest(duals))
+  claim ticks.worth(result.scale, unit) <= widest_tick(highest(duals), step)
 
   var scale: Scale = ticks.finest_scale
   for dual in duals {
-    invariant scale == ticks.finest_scale or (1 << 45) * (1 << scale) <= highest(duals)
+    invariant scale == ticks.finest_scale or (1 << 45) * ticks.worth(scale, unit) <= highest(duals)
 
-    scale = max(scale, ticks.scale_to_cover(dual))
+    scale = max(scale, ticks.scale_to_cover(dual, unit))
   }
 
-  by_flight = in_ticks(duals, scale)
+  by_flight = in_ticks(duals, scale, unit)
 
-  prove if scale == ticks.finest_scale { 1 << scale == exact.smallest_half() }
-  proof tick_is_small(scale, highest(duals))
-  proof highest_is_covered(duals, by_flight, 1 << scale)
+  prove if scale == ticks.finest_scale { ticks.worth(scale, unit) == step }
+  proof tick_is_small(scale, highest(duals), unit)
+  proof highest_is_covered(duals, by_flight, ticks.worth(scale, unit))
   Prices { by_flight, scale }
 }
 
-inline fn in_ticks(duals: [F64], scale: Scale) -> List<Ticks> {
-  proved require every dual in duals { ticks.scale_to_cover(dual) <= scale }
+inline fn in_ticks(duals: [F64], scale: Scale, unit: Unit) -> List<Ticks> {
+  spec tick = ticks.worth(scale, unit)
+
+  proved require every dual in duals { ticks.scale_to_cover(dual, unit) <= scale }
 
   claim result.size == duals.size
-  claim every flight, dual in duals { exact.value(dual) <= result[flight] * (1 << scale) }
+  claim every flight, dual in duals { exact.value(dual) <= result[flight] * tick }
   claim every flight, dual in duals {
-    (result[flight] - 1) * (1 << scale) < exact.value(dual) or result[flight] == -ticks.max_ticks
+    (result[flight] - 1) * tick < exact.value(dual) or result[flight] == -ticks.max_ticks
   }
 
-  duals.map(dual => ticks.at_least(dual, scale))
+  duals.map(dual => ticks.at_least(dual, scale, unit))
 }
 
-// Whether every dual is smaller in size than 2^22, which is 4,194,304.
-pub spec fn are_ordinary(duals: [F64]) -> Bool {
-  every dual in duals { exact.magnitude(dual) < 1 << (22 + 1074) }
+// Whether every dual is smaller in size than 2^22 units, which is 4,194,304. Here and below, `step`
+// is the value of 2^-24 of a unit.
+pub spec fn are_ordinary(duals: [F64], step: Int) -> Bool {
+  every dual in duals { exact.magnitude(dual) < (1 << (22 + 24)) * step }
 }
 
 // The highest dual, or 0 if none is positive.
@@ -74,13 +82,15 @@ pub spec fn highest(duals: [F64]) -> Int {
 }
 
 // The most that a dual counts for in a round. A hugely negative one is raised, but never above
-// -2^22, or minus the highest. Rounding adds 2^-24, or the highest over 2^45 once that is 2^22.
-pub spec fn most_counted(dual: F64, highest_dual: Int) -> Int {
-  max(exact.value(dual), -max(1 << (22 + 1074), highest_dual)) + widest_tick(highest_dual)
+// -2^22 units, or minus the highest. Rounding adds a step, or the highest over 2^45 once that is
+// 2^22 units.
+pub spec fn most_counted(dual: F64, highest_dual: Int, step: Int) -> Int {
+  max(exact.value(dual), -max((1 << (22 + 24)) * step, highest_dual))
+    + widest_tick(highest_dual, step)
 }
 
-pub spec fn widest_tick(highest_dual: Int) -> Int {
-  if highest_dual < 1 << (22 + 1074) { exact.smallest_half() } else { highest_dual / (1 << 45) }
+pub spec fn widest_tick(highest_dual: Int, step: Int) -> Int {
+  if highest_dual < (1 << (22 + 24)) * step { step } else { highest_dual / (1 << 45) }
 }
 
 pub spec fn price_of(by_flight: [Ticks], flights: [u32]) -> Int {
@@ -90,7 +100,7 @@ pub spec fn price_of(by_flight: [Ticks], flights: [u32]) -> Int {
 pub spec fn Prices.exceeds(self, total: Int, cost: F16) -> Bool {
   opaque
 
-  exact.is_below(cost, total * (1 << @scale))
+  exact.is_below(cost, total * (1 << @scale), exact.smallest_half())
 }
 
 // Whether a stored cost is less than a total of these prices. The comparison is exact.
@@ -106,7 +116,7 @@ pub inline fn Prices.is_below(self, cost: F16, total: Int) -> Bool {
 
 // Whether a stored cost is more than a total of these prices. The comparison is exact.
 pub inline fn Prices.is_above(self, cost: F16, total: Int) -> Bool {
-  claim result == exact.is_above(cost, total * (1 << @scale))
+  claim result == exact.is_above(cost, total * (1 << @scale), exact.smallest_half())
 
   // The signs make this round the cost up, where is_below rounds it down.
   fine = -costs.to_ticks(cost)
@@ -148,12 +158,12 @@ proof fn floor_keeps_order(fine: Int, coarse: Int, total: Int, ratio: Int, tick:
   claim (coarse < total) == (fine * (1 << ticks.finest_scale) < total * tick)
 }
 
-proof fn tick_is_small(scale: Scale, highest_dual: Int) {
-  require scale == ticks.finest_scale or (1 << 45) * (1 << scale) <= highest_dual
+proof fn tick_is_small(scale: Scale, highest_dual: Int, unit: Unit) {
+  require scale == ticks.finest_scale or (1 << 45) * ticks.worth(scale, unit) <= highest_dual
 
-  claim exact.smallest_half() <= 1 << scale <= widest_tick(highest_dual)
+  claim 0 < unit.step() <= ticks.worth(scale, unit) <= widest_tick(highest_dual, unit.step())
 
-  if scale > ticks.finest_scale { shift_of_sum(scale - 1051, 1051) }
+  if scale > ticks.finest_scale { shift_of_sum(scale - 1051, 1) }
 }
 
 proof fn highest_is_covered(duals: [F64], by_flight: [Ticks], tick: Int) {

@@ -4,11 +4,12 @@
 must only panic explicitly
 
 import ./exact
+import ./units { Unit }
 
-// A tick is 2^scale times the smallest F64, which is 2^-1074.
+// A tick is 2^(scale - 1074) of a cost unit. The smallest F64 is 2^-1074.
 pub type Scale = Int where finest_scale <= it <= 2053
 
-// A tick at this scale is 2^-24, the smallest half. Every half is a whole number of them.
+// A tick at this scale is 2^-24 of a unit, the smallest half. Every half is a whole number of them.
 pub const finest_scale = 1050
 
 // This leaves room in an Int for the sum of 2^16 such counts, and for the difference of two sums.
@@ -56,83 +57,60 @@ pub fn is_below_zero(x: F64) -> Bool {
   parts.is_negative and parts.significand > 0
 }
 
-// Returns the most ticks that are at or below x. If x is out of range, it returns the nearer limit.
-pub fn at_most(x: F64, scale: Scale) -> Ticks {
-  claim result * (1 << scale) <= exact.value(x) or result == -max_ticks
-  claim exact.value(x) < (result + 1) * (1 << scale) or result == max_ticks
+// The exact value of one tick, in the caller's money.
+pub spec fn worth(scale: Scale, unit: Unit) -> Int { unit.step() * (1 << (scale - finest_scale)) }
 
-  parts_of(x).round_down(scale)
+// Returns the most ticks that are at or below x. If x is out of range, it returns the nearer limit.
+pub fn at_most(x: F64, scale: Scale, unit: Unit = units.one) -> Ticks {
+  claim result * worth(scale, unit) <= exact.value(x) or result == -max_ticks
+  claim exact.value(x) < (result + 1) * worth(scale, unit) or result == max_ticks
+
+  parts_of(x).round_down(scale, unit).clamp(-max_ticks, max_ticks)
 }
 
 // Returns the fewest ticks that are at or above x, or -max_ticks if x is lower still.
-pub fn at_least(x: F64, scale: Scale) -> Ticks {
-  proved require scale_to_cover(x) <= scale
+pub fn at_least(x: F64, scale: Scale, unit: Unit = units.one) -> Ticks {
+  proved require scale_to_cover(x, unit) <= scale
 
-  claim exact.value(x) <= result * (1 << scale)
-  claim (result - 1) * (1 << scale) < exact.value(x) or result == -max_ticks
+  claim exact.value(x) <= result * worth(scale, unit)
+  claim (result - 1) * worth(scale, unit) < exact.value(x) or result == -max_ticks
 
-  parts = parts_of(x)
-  -Parts { ..parts, is_negative: not parts.is_negative }.round_down(scale)
+  parts_of(x).round_up(scale, unit).clamp(-max_ticks, max_ticks)
 }
 
 // Returns the fewest ticks that are at or above x, or max_margin if that is fewer.
-pub fn margin_of(x: F64, scale: Scale) -> Margin {
+pub fn margin_of(x: F64, scale: Scale, unit: Unit = units.one) -> Margin {
   proved require exact.value(x) >= 0
 
-  claim exact.value(x) <= result * (1 << scale) or result == max_margin
-  claim (result - 1) * (1 << scale) < exact.value(x)
+  claim exact.value(x) <= result * worth(scale, unit) or result == max_margin
+  claim (result - 1) * worth(scale, unit) < exact.value(x)
 
-  parts = parts_of(x)
-  if parts.exponent <= scale {
-    dropped = scale - parts.exponent
-    count = -shift_down(-parts.significand, dropped)
-    proof ceiling_scales(parts.significand, count, 1 << dropped, 1 << parts.exponent, 1 << scale)
-    return count
-  }
-
-  // A significand of 53 bits has room for 9 more.
-  gained = parts.exponent - scale
-  proof shift_of_sum(gained, scale)
-  if gained <= 9 { return parts.significand << gained }
-
-  proof mul_monotonic(max_margin, parts.significand * (1 << gained), 1 << scale)
-  max_margin
-}
-
-proof fn ceiling_scales(n: Int, count: Int, ratio: Int, unit: Int, tick: Int) {
-  require unit > 0 and tick == ratio * unit and (count - 1) * ratio < n <= count * ratio
-
-  claim (count - 1) * tick < n * unit <= count * tick
+  min(parts_of(x).round_up(scale, unit), max_margin)
 }
 
 // Returns the finest scale at which x is below max_ticks.
-pub fn scale_to_cover(x: F64) -> Scale {
-  claim if exact.magnitude(x) < max_ticks * (1 << finest_scale) { result == finest_scale }
-  claim result == finest_scale or max_ticks / 2 * (1 << result) <= exact.value(x)
+pub fn scale_to_cover(x: F64, unit: Unit = units.one) -> Scale {
+  claim if exact.magnitude(x) < max_ticks * unit.step() { result == finest_scale }
+  claim result == finest_scale or max_ticks / 2 * worth(result, unit) <= exact.value(x)
 
   parts = parts_of(x)
-  proof shift_of_sum(parts.exponent, spare_bits)
-  proof if parts.exponent + spare_bits > finest_scale { shift_of_sum(parts.exponent - 1044, 1044) }
-  if parts.is_negative { finest_scale } else { max(finest_scale, parts.exponent + spare_bits) }
+  exponent = parts.exponent - unit.exponent - Int(parts.significand < unit.significand)
+  if parts.is_negative { finest_scale } else { max(finest_scale, exponent + spare_bits) }
 }
 
-fn Parts.round_down(self, scale: Scale) -> Ticks {
-  proved require @exponent == 0 or @significand >= 1 << 52
+inline fn Parts.round_up(self, scale: Scale, unit: Unit) -> Int {
+  -Parts { ..self, is_negative: not @is_negative }.round_down(scale, unit)
+}
 
-  spec value = (if @is_negative { -@significand } else { @significand }) * (1 << @exponent)
-
-  claim result * (1 << scale) <= value or @is_negative and scale - @exponent < spare_bits
-  claim if @is_negative and scale - @exponent < spare_bits { result == -max_ticks }
-  claim value < (result + 1) * (1 << scale) or result == max_ticks
-
-  dropped = scale - @exponent
-  if dropped < spare_bits {
-    proof shift_of_sum(@exponent - scale + spare_bits - 1, scale - spare_bits + 1)
-    return if @is_negative { -max_ticks } else { max_ticks }
+// Returns the most ticks that are at or below the number. Past max_margin in size, it may stop at
+// that.
+inline fn Parts.round_down(self, scale: Scale, unit: Unit) -> Int {
+  dropped = scale + unit.exponent + units.extra_bits - @exponent
+  if dropped < 0 {
+    return if @is_negative { -max_margin } else { max_margin }
   }
 
-  proof shift_of_sum(dropped, @exponent)
-  shift_down(if @is_negative { -@significand } else { @significand }, dropped)
+  shift_down(unit.divide(if @is_negative { -@significand } else { @significand }), dropped)
 }
 
 // Divides by 2^count, rounding toward minus infinity, for a count of any size.

@@ -10,10 +10,11 @@ import ./exact
 pub const lowest = 1.0
 pub const highest = 1_000_000_000.0
 
-// A quotient has this many bits after its point, which is enough for the widest margin.
-pub const quotient_bits = 62
+// A quotient has this many more bits than an F64's fraction, which is enough for the widest margin.
+pub const extra_bits = 10
 
 const fraction_bits = 52
+const quotient_bits = fraction_bits + extra_bits
 const exponent_bias = 1023
 
 // A significand with its sign.
@@ -50,11 +51,17 @@ pub fn Unit.new(amount: F64) -> Unit {
 // The exact value of 2^-24 of this unit.
 pub spec fn Unit.step(self) -> Int { exact.smallest_half_of(@amount) }
 
+pub inline fn Unit.is_one(self) -> Bool {
+  claim if result { @step() == exact.smallest_half() }
+
+  @amount.bits() == one.amount.bits()
+}
+
 // Returns n * 2^62 over the significand, rounded toward minus infinity.
 pub inline fn Unit.divide(self, n: Dividend) -> Int {
   claim result * @significand <= n * (1 << quotient_bits) < (result + 1) * @significand
 
-  if @significand == 1 << fraction_bits { return n << (quotient_bits - fraction_bits) }
+  if @significand == 1 << fraction_bits { return n << extra_bits }
 
   // The reciprocal is a little low, so a negative number takes the next one up. Either way the
   // estimate is the quotient, or one less.

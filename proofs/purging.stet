@@ -1,23 +1,23 @@
 // What a purge does with one pairing.
 part of pairings
 
-spec fn is_judged(pairing: Pairing, duals: [F64], round: Prices, margin: F64) -> Bool {
-  if is_purged(pairing, round, margin) {
+spec fn is_judged(pairing: Pairing, duals: [F64], round: Prices, margin: F64, unit: Unit) -> Bool {
+  if is_purged(pairing, round, margin, unit) {
     is_above_margin(pairing, duals, margin)
   } else {
-    not is_beyond_rounding(pairing, duals, margin)
+    not is_beyond_rounding(pairing, duals, margin, unit)
   }
 }
 
-proof fn purge_judges(pairing: Pairing, duals: [F64], margin: F64) {
-  spec round = prices.round_up(duals)
+proof fn purge_judges(pairing: Pairing, duals: [F64], margin: F64, unit: Unit) {
+  spec round = prices.round_up(duals, unit)
 
-  require exact.is_at_most(pairing.stored, exact.value(pairing.cost))
+  require exact.is_at_most(pairing.stored, exact.value(pairing.cost), unit.step())
 
-  claim is_judged(pairing, duals, round, margin)
+  claim is_judged(pairing, duals, round, margin, unit)
 
-  price_covers_duals(pairing.flights, duals, round)
-  price_is_within_rounding(pairing.flights, duals, round)
+  price_covers_duals(pairing.flights, duals, round, unit)
+  price_is_within_rounding(pairing.flights, duals, round, unit)
 }
 
 // Stopping the margin at max_margin changes no verdict.
@@ -26,16 +26,17 @@ proof fn margin_is_wide_enough(
   round: Prices,
   margin: F64,
   counted: ticks.Margin,
+  unit: Unit,
 ) {
-  spec step = 1 << round.scale
+  spec tick = ticks.worth(round.scale, unit)
   spec price = prices.price_of(round.by_flight, pairing.flights)
 
   require pairing.flights.size <= 65_535
-  require exact.value(margin) <= counted * step or counted == ticks.max_margin
-  require (counted - 1) * step < exact.value(margin)
+  require exact.value(margin) <= counted * tick or counted == ticks.max_margin
+  require (counted - 1) * tick < exact.value(margin)
 
-  claim is_purged(pairing, round, margin)
-    == exact.is_above(pairing.stored, (price + counted) * step)
+  claim is_purged(pairing, round, margin, unit)
+    == exact.is_above(pairing.stored, (price + counted) * (1 << round.scale), exact.smallest_half())
 
   if counted == ticks.max_margin {
     no_cost_is_above(pairing.stored, price + counted, round.scale)
@@ -45,7 +46,7 @@ proof fn margin_is_wide_enough(
 proof fn no_cost_is_above(cost: F16, steps: Int, scale: ticks.Scale) {
   require steps >= ticks.max_ticks
 
-  claim not exact.is_above(cost, steps * (1 << scale))
+  claim not exact.is_above(cost, steps * (1 << scale), exact.smallest_half())
 
   shift_of_sum(scale - ticks.finest_scale, ticks.finest_scale)
 }

@@ -7,99 +7,101 @@ pub proof fn plain_loop_screens_safely(cost: F64, flights: List<Flight>, duals: 
   spec round = prices.round_up(duals)
 
   claim if is_negative(pairing, duals) { is_kept(pairing, round) }
-  claim if prices.are_ordinary(duals) and is_kept(pairing, round) {
-    is_nearly_negative(pairing, duals)
+  claim if prices.are_ordinary(duals, exact.smallest_half()) and is_kept(pairing, round) {
+    is_nearly_negative(pairing, duals, units.one)
   }
 
-  claim if is_kept(pairing, round) { is_within_rounding(pairing, duals) }
+  claim if is_kept(pairing, round) { is_within_rounding(pairing, duals, units.one) }
 
-  plain_loop_screens(pairing, duals)
+  plain_loop_screens(pairing, duals, units.one)
 }
 
-spec fn is_screened(pairing: Pairing, duals: [F64], round: Prices) -> Bool {
+spec fn is_screened(pairing: Pairing, duals: [F64], round: Prices, unit: Unit) -> Bool {
   if is_kept(pairing, round) {
-    is_within_rounding(pairing, duals)
-      and (not prices.are_ordinary(duals) or is_nearly_negative(pairing, duals))
+    is_within_rounding(pairing, duals, unit)
+      and (not prices.are_ordinary(duals, unit.step()) or is_nearly_negative(pairing, duals, unit))
   } else {
     not is_negative(pairing, duals)
   }
 }
 
-proof fn plain_loop_screens(pairing: Pairing, duals: [F64]) {
-  spec round = prices.round_up(duals)
+proof fn plain_loop_screens(pairing: Pairing, duals: [F64], unit: Unit) {
+  spec round = prices.round_up(duals, unit)
 
-  require exact.is_at_most(pairing.stored, exact.value(pairing.cost))
+  require exact.is_at_most(pairing.stored, exact.value(pairing.cost), unit.step())
 
-  claim is_screened(pairing, duals, round)
+  claim is_screened(pairing, duals, round, unit)
 
-  negative_is_kept(pairing, duals, round)
-  kept_is_within_rounding(pairing, duals, round)
-  if prices.are_ordinary(duals) { kept_is_near(pairing, duals, round) }
+  negative_is_kept(pairing, duals, round, unit)
+  kept_is_within_rounding(pairing, duals, round, unit)
+  if prices.are_ordinary(duals, unit.step()) { kept_is_near(pairing, duals, round, unit) }
 }
 
-proof fn negative_is_kept(pairing: Pairing, duals: [F64], round: Prices) {
-  require exact.is_at_most(pairing.stored, exact.value(pairing.cost))
+proof fn negative_is_kept(pairing: Pairing, duals: [F64], round: Prices, unit: Unit) {
+  require exact.is_at_most(pairing.stored, exact.value(pairing.cost), unit.step())
   require round.by_flight.size == duals.size
   require every flight, dual in duals {
-    exact.value(dual) <= round.by_flight[flight] * (1 << round.scale)
+    exact.value(dual) <= round.by_flight[flight] * ticks.worth(round.scale, unit)
   }
 
   claim if is_negative(pairing, duals) { is_kept(pairing, round) }
 
-  price_covers_duals(pairing.flights, duals, round)
+  price_covers_duals(pairing.flights, duals, round, unit)
 }
 
-proof fn price_covers_duals(flights: [Flight], duals: [F64], round: Prices) {
+proof fn price_covers_duals(flights: [Flight], duals: [F64], round: Prices, unit: Unit) {
   require round.by_flight.size == duals.size
   require every flight, dual in duals {
-    exact.value(dual) <= round.by_flight[flight] * (1 << round.scale)
+    exact.value(dual) <= round.by_flight[flight] * ticks.worth(round.scale, unit)
   }
 
   claim exact.total(duals, flights)
-    <= prices.price_of(round.by_flight, flights) * (1 << round.scale)
+    <= prices.price_of(round.by_flight, flights) * ticks.worth(round.scale, unit)
 }
 
-proof fn kept_is_near(pairing: Pairing, duals: [F64], round: Prices) {
+proof fn kept_is_near(pairing: Pairing, duals: [F64], round: Prices, unit: Unit) {
   require round.by_flight.size == duals.size and round.scale == ticks.finest_scale
   require every flight, dual in duals {
-    round.by_flight[flight] * exact.smallest_half() <= exact.value(dual) + exact.smallest_half()
+    round.by_flight[flight] * unit.step() <= exact.value(dual) + unit.step()
   }
 
-  claim if is_kept(pairing, round) { is_nearly_negative(pairing, duals) }
+  claim if is_kept(pairing, round) { is_nearly_negative(pairing, duals, unit) }
 
   prove every n in 0..=pairing.flights.size {
-    prices.price_of(round.by_flight, pairing.flights[..n]) * exact.smallest_half()
-      <= exact.total(duals, pairing.flights[..n]) + n * exact.smallest_half()
+    prices.price_of(round.by_flight, pairing.flights[..n]) * unit.step()
+      <= exact.total(duals, pairing.flights[..n]) + n * unit.step()
   }
 
   spec price = prices.price_of(round.by_flight, pairing.flights)
-  prove price * exact.smallest_half()
-    <= exact.total(duals, pairing.flights) + pairing.flights.size * exact.smallest_half()
+  prove price * unit.step()
+    <= exact.total(duals, pairing.flights) + pairing.flights.size * unit.step()
 }
 
-proof fn kept_is_within_rounding(pairing: Pairing, duals: [F64], round: Prices) {
+proof fn kept_is_within_rounding(pairing: Pairing, duals: [F64], round: Prices, unit: Unit) {
   require round.by_flight.size == duals.size
   require every flight, dual in duals {
-    round.by_flight[flight] * (1 << round.scale) <= prices.most_counted(dual, prices.highest(duals))
+    round.by_flight[flight] * ticks.worth(round.scale, unit)
+      <= prices.most_counted(dual, prices.highest(duals), unit.step())
   }
 
-  claim if is_kept(pairing, round) { is_within_rounding(pairing, duals) }
+  claim if is_kept(pairing, round) { is_within_rounding(pairing, duals, unit) }
 
-  price_is_within_rounding(pairing.flights, duals, round)
+  price_is_within_rounding(pairing.flights, duals, round, unit)
 }
 
-proof fn price_is_within_rounding(flights: [Flight], duals: [F64], round: Prices) {
+proof fn price_is_within_rounding(flights: [Flight], duals: [F64], round: Prices, unit: Unit) {
   require round.by_flight.size == duals.size
   require every flight, dual in duals {
-    round.by_flight[flight] * (1 << round.scale) <= prices.most_counted(dual, prices.highest(duals))
+    round.by_flight[flight] * ticks.worth(round.scale, unit)
+      <= prices.most_counted(dual, prices.highest(duals), unit.step())
   }
 
-  claim prices.price_of(round.by_flight, flights) * (1 << round.scale)
-    <= most_counted(flights, duals)
+  claim prices.price_of(round.by_flight, flights) * ticks.worth(round.scale, unit)
+    <= most_counted(flights, duals, unit)
 
   prove every n in 0..=flights.size {
-    prices.price_of(round.by_flight, flights[..n]) * (1 << round.scale)
-      <= most_counted(flights[..n], duals)
+    prices.price_of(round.by_flight, flights[..n]) * ticks.worth(round.scale, unit)
+      <= most_counted(flights[..n], duals, unit)
   }
 }
 
