@@ -1,7 +1,8 @@
 // A compact pool of candidate crew pairings, for column generation.
 //
-// A pairing is a cost and a sequence of flights. Its cost is stored as a 16-bit float, rounded
-// down, so that a screen never discards a pairing whose true reduced cost is negative.
+// A pairing is a cost and a sequence of flights. Its cost is stored as a number of the pool's cost
+// units, in a 16-bit float. That is rounded down, so that a screen never discards a pairing whose
+// true reduced cost is negative. Every amount that goes in or comes out is in the caller's money.
 
 pub module
 
@@ -30,6 +31,18 @@ pub type Flight = u32
 
 // Pairings are numbered from 0, in the order that they were added. No id is given twice.
 pub type Id = Int
+
+pub type UnitError = unit_is_nan | unit_too_small(F64) | unit_too_large(F64)
+
+UnitError is Shown {
+  fn text(self) -> Text {
+    match self {
+      :unit_is_nan => "the cost unit isn't a number"
+      :unit_too_small(unit) => "the cost unit is {unit}, and has to be at least {units.lowest}"
+      :unit_too_large(unit) => "the cost unit is {unit}, and has to be at most {units.highest}"
+    }
+  }
+}
 
 pub type AddError = cost_is_nan | too_many_flights(Size) | unknown_flight(Flight)
 
@@ -85,7 +98,7 @@ pub data Screening {
   largest_gap: F64,
 }
 
-// What a caller added, and the half that stands for its cost. Only claims see these.
+// What a caller added, and the half that counts its cost's units. Only claims see these.
 pub spec data Pairing { cost: F64, stored: F16, flights: List<Flight> }
 
 pub type Pool {
@@ -217,12 +230,33 @@ spec fn Pool.plain_ids(self, round: Prices) -> [Int] {
 }
 
 // Returns an empty pool, for a schedule whose flights are numbered from 0 to flight_count - 1.
+// Its cost unit is 1.
 pub fn Pool.new(flight_count: u32) -> Pool {
   claim result.flight_count == flight_count and result.added.size == 0
-  claim identical(result.unit.amount, 1.0)
+  claim identical(result.cost_unit(), 1.0)
 
   Pool { flight_count, ledger: Ledger.new(flight_count) }
 }
+
+// Returns an empty pool that stores each cost as a number of units, which is at most 65,504. The
+// unit is any amount of the caller's money from 1 to 1,000,000,000, and needn't be whole.
+pub fn Pool.with_cost_unit(flight_count: u32, unit: F64) -> Pool fails UnitError {
+  claim succeeds == (1.0 <= unit <= 1_000_000_000.0)
+  claim if succeeds {
+    result.flight_count == flight_count
+      and result.added.size == 0
+      and identical(result.cost_unit(), unit)
+  }
+
+  if unit.is_nan() { fail :unit_is_nan }
+  if unit < units.lowest { fail :unit_too_small(unit) }
+  if unit > units.highest { fail :unit_too_large(unit) }
+
+  Pool { flight_count, unit: Unit.new(unit), ledger: Ledger.new(flight_count) }
+}
+
+// Returns the cost unit that the pool was made with.
+pub fn Pool.cost_unit(self) -> F64 { @unit.amount }
 
 // Returns the id that the next pairing will be given.
 pub fn Pool.next_id(self) -> Id {
@@ -411,7 +445,8 @@ pub fn Pool.purge(edit self, duals: [F64], margin: F64) -> List<Id> fails PurgeE
   ids
 }
 
-// Returns a pairing's cost as it is stored, or none if the pool doesn't hold that id.
+// Returns a pairing's cost as it is stored, which is its number of units times the unit, or none if
+// the pool doesn't hold that id.
 pub fn Pool.stored_cost(self, id: Id) -> F64? {
   claim (result is not none) == @holds(id)
   claim if result is some(cost) { identical(cost, in_money(@added[id].stored, @unit)) }
