@@ -65,7 +65,7 @@ pub fn at_most(x: F64, scale: Scale, unit: Unit = units.one) -> Ticks {
   claim result * worth(scale, unit) <= exact.value(x) or result == -max_ticks
   claim exact.value(x) < (result + 1) * worth(scale, unit) or result == max_ticks
 
-  parts_of(x).round_down(scale, unit).clamp(-max_ticks, max_ticks)
+  parts_of(x).round_down(scale, unit)
 }
 
 // Returns the fewest ticks that are at or above x, or -max_ticks if x is lower still.
@@ -75,7 +75,7 @@ pub fn at_least(x: F64, scale: Scale, unit: Unit = units.one) -> Ticks {
   claim exact.value(x) <= result * worth(scale, unit)
   claim (result - 1) * worth(scale, unit) < exact.value(x) or result == -max_ticks
 
-  parts_of(x).round_up(scale, unit).clamp(-max_ticks, max_ticks)
+  -parts_of(x).negated().round_down(scale, unit)
 }
 
 // Returns the fewest ticks that are at or above x, or max_margin if that is fewer.
@@ -85,7 +85,7 @@ pub fn margin_of(x: F64, scale: Scale, unit: Unit = units.one) -> Margin {
   claim exact.value(x) <= result * worth(scale, unit) or result == max_margin
   claim (result - 1) * worth(scale, unit) < exact.value(x)
 
-  min(parts_of(x).round_up(scale, unit), max_margin)
+  min(-parts_of(x).negated().divide(scale, unit), max_margin)
 }
 
 // Returns the finest scale at which x is below max_ticks.
@@ -98,19 +98,33 @@ pub fn scale_to_cover(x: F64, unit: Unit = units.one) -> Scale {
   if parts.is_negative { finest_scale } else { max(finest_scale, exponent + spare_bits) }
 }
 
-inline fn Parts.round_up(self, scale: Scale, unit: Unit) -> Int {
-  -Parts { ..self, is_negative: not @is_negative }.round_down(scale, unit)
+inline fn Parts.negated(self) -> Parts { Parts { ..self, is_negative: not @is_negative } }
+
+inline fn Parts.signed(self) -> units.Dividend {
+  if @is_negative { -@significand } else { @significand }
+}
+
+inline fn Parts.round_down(self, scale: Scale, unit: Unit) -> Ticks {
+  if not unit.is_one() { return @divide(scale, unit).clamp(-max_ticks, max_ticks) }
+
+  // With nothing to divide by, this rounds a screen's duals in less than half the time.
+  dropped = scale - @exponent
+  if dropped < spare_bits {
+    return if @is_negative { -max_ticks } else { max_ticks }
+  }
+
+  shift_down(@signed(), dropped)
 }
 
 // Returns the most ticks that are at or below the number. Past max_margin in size, it may stop at
 // that.
-inline fn Parts.round_down(self, scale: Scale, unit: Unit) -> Int {
+inline fn Parts.divide(self, scale: Scale, unit: Unit) -> Int {
   dropped = scale + unit.exponent + units.extra_bits - @exponent
   if dropped < 0 {
     return if @is_negative { -max_margin } else { max_margin }
   }
 
-  shift_down(unit.divide(if @is_negative { -@significand } else { @significand }), dropped)
+  shift_down(unit.divide(@signed()), dropped)
 }
 
 // Divides by 2^count, rounding toward minus infinity, for a count of any size.

@@ -61,11 +61,11 @@ pub inline fn Unit.is_one(self) -> Bool {
 pub inline fn Unit.divide(self, n: Dividend) -> Int {
   claim result * @significand <= n * (1 << quotient_bits) < (result + 1) * @significand
 
-  if @significand == 1 << fraction_bits { return n << extra_bits }
-
   // The reciprocal is a little low, so a negative number takes the next one up. Either way the
   // estimate is the quotient, or one less.
   estimate = Int((i128(n) * @reciprocal + min(n, 0)) >> 53)
-  left = Int((i128(n) << quotient_bits) - i128(estimate) * @significand)
+
+  // What is left is less than two significands, so the low 64 bits of each side are enough.
+  left = (n <<% quotient_bits) -% estimate *% @significand
   estimate + Int(left >= @significand)
 }
