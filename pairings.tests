@@ -68,6 +68,21 @@ test "a pool that is filled roughly in order of length stays near the storage th
   expect pool.storage_bytes() <= bytes_held(pool) <= pool.storage_bytes() * 11 / 10
 }
 
+test "a unit changes neither the reported storage nor the memory" {
+  var plain = Pool { ..Pool.new(9), ledger: Ledger.new(9, segment_bits: 9) }
+  var in_cents = Pool { ..Pool.with_cost_unit(9, 100.0), ledger: Ledger.new(9, segment_bits: 9) }
+  for id in 0..3000 {
+    flights = List.filled_by(id % 9, flight => u32(flight))
+    expect plain.add(F64(id), flights) == in_cents.add(100.0 * F64(id), flights)
+  }
+
+  expect in_cents.storage_bytes() == plain.storage_bytes()
+
+  // A test's first measurement is 16 bytes higher than its later ones, even of the same pool.
+  _ = bytes_held(plain)
+  expect bytes_held(in_cents) == bytes_held(plain)
+}
+
 // Pairings that are added one after another. The first few have the lengths of the earlier bursts.
 data Burst { length: Int where 0 <= it <= 100, hundreds: Int where 0 <= it <= 12 }
 type Bursts = List<Burst> where it.size <= 6
