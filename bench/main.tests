@@ -24,3 +24,15 @@ test "the timed removals leave a smaller pool"
   expect 0 < pool.size < 200 and pool.next_id() == 1000
   expect Console.out.utf8_lossy().lines().size == 6
 }
+
+test "a unit makes every amount larger, and so removes the same pairings"
+    with Console = FakeStdout.new(), Log = FakeLog.new() {
+  sizes = [1.0, 128.0].map(unit => {
+    var rng = random.new(1), pool = Pool.with_cost_unit(50, unit)
+    add_pairings(edit pool, edit rng, 1000, 14)
+    time_removals(edit pool, edit rng, Load { pairing_count: 1000, flight_count: 50 })
+    pool.size
+  })
+
+  expect sizes[0] == sizes[1]
+}
