@@ -8,7 +8,7 @@ pub module
 
 must only panic explicitly
 
-part proofs/purging, proofs/screening
+part proofs/counting, proofs/purging, proofs/screening
 
 import half { F16 }
 import ./core/costs
@@ -472,6 +472,8 @@ pub fn Pool.storage_bytes(self) -> Int {
   claim @size == @held_ids().size
   claim result == 4 * @size + (if @flight_count <= 65_536 { 2 } else { 4 }) * total_flights
 
+  // Without this step, the proof takes a longer search than an importer's `stet prove` makes.
+  proof held_add_up(self, @added.size)
   bytes_per_pairing * @size + widths.bytes_per_flight(@flight_count) * @ledger.total_flights
 }
 

@@ -71,7 +71,16 @@ pub fn gap(cost: F64, stored: F16, unit: Unit = units.one) -> F64 {
 }
 
 // The product is rounded to the nearest F64. That is never above the true cost, which is an F64.
-pub fn to_money(stored: F16, unit: Unit) -> F64 { to_f64(stored) * unit.amount }
+pub fn to_money(stored: F16, unit: Unit) -> F64 {
+  proof product_is_a_number(to_f64(stored), unit.amount)
+  to_f64(stored) * unit.amount
+}
+
+proof fn product_is_a_number(count: F64, amount: F64) {
+  require units.lowest <= amount <= units.highest
+
+  claim count.is_nan() or not (count * amount).is_nan()
+}
 
 pub fn to_f64(stored: F16) -> F64 { F64(stored.to_f32()) }
 

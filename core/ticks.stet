@@ -3,6 +3,9 @@
 
 must only panic explicitly
 
+part proofs/ticks
+
+import half { F16 }
 import ./exact
 import ./units { Unit }
 
@@ -33,10 +36,14 @@ type Parts {
   exponent: Int where 0 <= it <= 2046,
 }
 
+spec fn Parts.value(self) -> Int { @signed() * (1 << @exponent) }
+
+spec fn Parts.is_normal(self) -> Bool { @exponent == 0 or @significand >= 1 << 52 }
+
 fn parts_of(x: F64) -> Parts {
   claim exact.magnitude(x) == result.significand * (1 << result.exponent)
   claim exact.value(x) == if result.is_negative { -exact.magnitude(x) } else { exact.magnitude(x) }
-  claim result.exponent == 0 or result.significand >= 1 << 52
+  claim result.is_normal()
 
   bits = x.bits()
   is_negative = bits >> 63 == 1
@@ -58,7 +65,11 @@ pub fn is_below_zero(x: F64) -> Bool {
 }
 
 // The exact value of one tick, in the caller's money.
-pub spec fn worth(scale: Scale, unit: Unit) -> Int { unit.step() * (1 << (scale - finest_scale)) }
+pub spec fn worth(scale: Scale, unit: Unit) -> Int {
+  claim result > 0
+
+  unit.step() * (1 << (scale - finest_scale))
+}
 
 // Returns the most ticks that are at or below x. If x is out of range, it returns the nearer limit.
 pub fn at_most(x: F64, scale: Scale, unit: Unit = units.one) -> Ticks {
@@ -75,6 +86,7 @@ pub fn at_least(x: F64, scale: Scale, unit: Unit = units.one) -> Ticks {
   claim exact.value(x) <= result * worth(scale, unit)
   claim (result - 1) * worth(scale, unit) < exact.value(x) or result == -max_ticks
 
+  proof scale_covers(parts_of(x), scale, unit)
   -parts_of(x).negated().round_down(scale, unit)
 }
 
@@ -94,8 +106,14 @@ pub fn scale_to_cover(x: F64, unit: Unit = units.one) -> Scale {
   claim result == finest_scale or max_ticks / 2 * worth(result, unit) <= exact.value(x)
 
   parts = parts_of(x)
-  exponent = parts.exponent - unit.exponent - Int(parts.significand < unit.significand)
-  if parts.is_negative { finest_scale } else { max(finest_scale, exponent + spare_bits) }
+  scale = max(finest_scale, parts.lowest_scale(unit))
+  proof if scale > finest_scale { scale_is_needed(parts, scale, unit) }
+  if parts.is_negative { finest_scale } else { scale }
+}
+
+// Returns the scale at which the number's magnitude is just within max_ticks.
+inline fn Parts.lowest_scale(self, unit: Unit) -> Int {
+  @exponent - unit.exponent - Int(@significand < unit.significand) + spare_bits
 }
 
 inline fn Parts.negated(self) -> Parts { Parts { ..self, is_negative: not @is_negative } }
@@ -105,26 +123,61 @@ inline fn Parts.signed(self) -> units.Dividend {
 }
 
 inline fn Parts.round_down(self, scale: Scale, unit: Unit) -> Ticks {
-  if not unit.is_one() { return @divide(scale, unit).clamp(-max_ticks, max_ticks) }
+  spec tick = worth(scale, unit)
 
-  // With nothing to divide by, this rounds a screen's duals in less than half the time.
+  proved require @is_normal()
+
+  claim result * tick <= @value() or result == -max_ticks
+  claim @value() < (result + 1) * tick or result == max_ticks
+
+  if unit.is_one() {
+    proof shift_of_sum(scale - finest_scale, finest_scale)
+    return @shift(scale)
+  }
+
+  count = @divide(scale, unit)
+  proof clamp_keeps_bounds(@value(), count, tick)
+  count.clamp(-max_ticks, max_ticks)
+}
+
+// With a unit of 1 there is nothing to divide by, and this takes less than half the time.
+inline fn Parts.shift(self, scale: Scale) -> Ticks {
+  proved require @is_normal()
+
+  claim result * (1 << scale) <= @value() or result == -max_ticks
+  claim @value() < (result + 1) * (1 << scale) or result == max_ticks
+
   dropped = scale - @exponent
   if dropped < spare_bits {
+    proof shift_of_sum(@exponent - scale + spare_bits - 1, scale - spare_bits + 1)
     return if @is_negative { -max_ticks } else { max_ticks }
   }
 
+  proof shift_of_sum(dropped, @exponent)
   shift_down(@signed(), dropped)
 }
 
 // Returns the most ticks that are at or below the number. Past max_margin in size, it may stop at
 // that.
 inline fn Parts.divide(self, scale: Scale, unit: Unit) -> Int {
+  spec tick = worth(scale, unit)
+
+  proved require @is_normal()
+
+  claim result * tick <= @value() or result == -max_margin
+  claim @value() < (result + 1) * tick or result == max_margin
+  claim result > Int.min_value()
+
   dropped = scale + unit.exponent + units.extra_bits - @exponent
   if dropped < 0 {
+    proof is_past_any_margin(self, scale, unit)
     return if @is_negative { -max_margin } else { max_margin }
   }
 
-  shift_down(unit.divide(@signed()), dropped)
+  quotient = unit.divide(@signed())
+  count = shift_down(quotient, dropped)
+  proof count_is_exact(self, scale, unit, quotient, count)
+  count
 }
 
 // Divides by 2^count, rounding toward minus infinity, for a count of any size.

@@ -5,6 +5,8 @@
 
 must only panic explicitly
 
+part proofs/units
+
 import ./exact
 
 pub const lowest = 1.0
@@ -37,15 +39,13 @@ pub const one = Unit.new(1.0)
 pub fn Unit.new(amount: F64) -> Unit {
   proved require lowest <= amount <= highest
 
-  claim identical(result.amount, amount)
+  claim identical(result.amount, amount) and result.step() * (1 << 24) == exact.value(amount)
 
+  proof bits_are_in_range(amount)
   significand = Int(amount.bits() & ((1 << fraction_bits) - 1)) + (1 << fraction_bits)
-  Unit {
-    amount,
-    significand,
-    exponent: Int(amount.bits() >> fraction_bits) - exponent_bias,
-    reciprocal: Int(((i128(1) << 115) - 1) / significand),
-  }
+  exponent = Int(amount.bits() >> fraction_bits) - exponent_bias
+  proof step_is_whole(amount, significand, exponent)
+  Unit { amount, significand, exponent, reciprocal: Int(((i128(1) << 115) - 1) / significand) }
 }
 
 // The exact value of 2^-24 of this unit.
@@ -64,8 +64,10 @@ pub inline fn Unit.divide(self, n: Dividend) -> Int {
   // The reciprocal is a little low, so a negative number takes the next one up. Either way the
   // estimate is the quotient, or one less.
   estimate = Int((i128(n) * @reciprocal + min(n, 0)) >> 53)
+  proof estimate_is_close(n, @significand, @reciprocal, estimate)
 
   // What is left is less than two significands, so the low 64 bits of each side are enough.
   left = (n <<% quotient_bits) -% estimate *% @significand
+  prove left == n * (1 << quotient_bits) - estimate * @significand
   estimate + Int(left >= @significand)
 }

@@ -38,7 +38,9 @@ proof fn margin_is_wide_enough(
   claim is_purged(pairing, round, margin, unit)
     == exact.is_above(pairing.stored, (price + counted) * (1 << round.scale), exact.smallest_half())
 
+  ticks.unit_cancels(pairing.stored, price + exact.value(margin).ceil_div(tick), round.scale, unit)
   if counted == ticks.max_margin {
+    no_cost_is_above(pairing.stored, price + exact.value(margin).ceil_div(tick), round.scale)
     no_cost_is_above(pairing.stored, price + counted, round.scale)
   }
 }

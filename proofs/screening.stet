@@ -37,6 +37,16 @@ proof fn plain_loop_screens(pairing: Pairing, duals: [F64], unit: Unit) {
   if prices.are_ordinary(duals, unit.step()) { kept_is_near(pairing, duals, round, unit) }
 }
 
+// The plain loop compares in units, and this says the same in money.
+proof fn kept_is_below_price(pairing: Pairing, round: Prices, unit: Unit) {
+  spec price = prices.price_of(round.by_flight, pairing.flights)
+
+  claim is_kept(pairing, round)
+    == exact.is_below(pairing.stored, price * ticks.worth(round.scale, unit), unit.step())
+
+  ticks.unit_cancels(pairing.stored, price, round.scale, unit)
+}
+
 proof fn negative_is_kept(pairing: Pairing, duals: [F64], round: Prices, unit: Unit) {
   require exact.is_at_most(pairing.stored, exact.value(pairing.cost), unit.step())
   require round.by_flight.size == duals.size
@@ -47,6 +57,7 @@ proof fn negative_is_kept(pairing: Pairing, duals: [F64], round: Prices, unit: U
   claim if is_negative(pairing, duals) { is_kept(pairing, round) }
 
   price_covers_duals(pairing.flights, duals, round, unit)
+  kept_is_below_price(pairing, round, unit)
 }
 
 proof fn price_covers_duals(flights: [Flight], duals: [F64], round: Prices, unit: Unit) {
@@ -72,6 +83,7 @@ proof fn kept_is_near(pairing: Pairing, duals: [F64], round: Prices, unit: Unit)
       <= exact.total(duals, pairing.flights[..n]) + n * unit.step()
   }
 
+  kept_is_below_price(pairing, round, unit)
   spec price = prices.price_of(round.by_flight, pairing.flights)
   prove price * unit.step()
     <= exact.total(duals, pairing.flights) + pairing.flights.size * unit.step()
@@ -87,6 +99,7 @@ proof fn kept_is_within_rounding(pairing: Pairing, duals: [F64], round: Prices, 
   claim if is_kept(pairing, round) { is_within_rounding(pairing, duals, unit) }
 
   price_is_within_rounding(pairing.flights, duals, round, unit)
+  kept_is_below_price(pairing, round, unit)
 }
 
 proof fn price_is_within_rounding(flights: [Flight], duals: [F64], round: Prices, unit: Unit) {
