@@ -39,6 +39,7 @@ pub fn round_up(duals: [F64], unit: Unit = units.one) -> Prices {
 
   var scale: Scale = ticks.finest_scale
   for dual in duals {
+    // The tick only grows as far as some dual needs it to.
     invariant scale == ticks.finest_scale or (1 << 45) * ticks.worth(scale, unit) <= highest(duals)
 
     scale = max(scale, ticks.scale_to_cover(dual, unit))
@@ -162,8 +163,6 @@ proof fn tick_is_small(scale: Scale, highest_dual: Int, unit: Unit) {
   require scale == ticks.finest_scale or (1 << 45) * ticks.worth(scale, unit) <= highest_dual
 
   claim 0 < unit.step() <= ticks.worth(scale, unit) <= widest_tick(highest_dual, unit.step())
-
-  if scale > ticks.finest_scale { shift_of_sum(scale - 1051, 1) }
 }
 
 proof fn highest_is_covered(duals: [F64], by_flight: [Ticks], tick: Int) {

@@ -136,7 +136,6 @@ inline fn Parts.round_down(self, scale: Scale, unit: Unit) -> Ticks {
   }
 
   count = @divide(scale, unit)
-  proof clamp_keeps_bounds(@value(), count, tick)
   count.clamp(-max_ticks, max_ticks)
 }
 

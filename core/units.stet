@@ -41,7 +41,6 @@ pub fn Unit.new(amount: F64) -> Unit {
 
   claim identical(result.amount, amount) and result.step() * (1 << 24) == exact.value(amount)
 
-  proof bits_are_in_range(amount)
   significand = Int(amount.bits() & ((1 << fraction_bits) - 1)) + (1 << fraction_bits)
   exponent = Int(amount.bits() >> fraction_bits) - exponent_bias
   proof step_is_whole(amount, significand, exponent)
@@ -68,6 +67,8 @@ pub inline fn Unit.divide(self, n: Dividend) -> Int {
 
   // What is left is less than two significands, so the low 64 bits of each side are enough.
   left = (n <<% quotient_bits) -% estimate *% @significand
+
+  // So the wrapping loses nothing.
   prove left == n * (1 << quotient_bits) - estimate * @significand
   estimate + Int(left >= @significand)
 }

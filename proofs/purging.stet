@@ -40,7 +40,6 @@ proof fn margin_is_wide_enough(
 
   ticks.unit_cancels(pairing.stored, price + exact.value(margin).ceil_div(tick), round.scale, unit)
   if counted == ticks.max_margin {
-    no_cost_is_above(pairing.stored, price + exact.value(margin).ceil_div(tick), round.scale)
     no_cost_is_above(pairing.stored, price + counted, round.scale)
   }
 }

@@ -11,7 +11,6 @@ pub proof fn unit_cancels(cost: F16, count: Int, scale: Scale, unit: Unit) {
     == exact.is_above(cost, in_money, unit.step())
 
   spec (ratio, fine) = (1 << (scale - finest_scale), exact.half_units(cost))
-  shift_of_sum(scale - finest_scale, finest_scale)
   factor_keeps_order(fine, count, ratio, exact.smallest_half(), 1 << scale)
   factor_keeps_order(fine, count, ratio, unit.step(), worth(scale, unit))
 }
@@ -39,20 +38,8 @@ proof fn count_is_exact(parts: Parts, scale: Scale, unit: Unit, quotient: Int, c
   claim count * tick <= parts.value() < (count + 1) * tick
 
   worth_from_parts(scale, unit)
-  shift_of_sum(dropped, parts.exponent)
   shift_of_sum(scale + unit.exponent - 52, 62)
-  floors_compose(n, divisor, quotient, 1 << dropped, count)
   floor_scales(n, count, divisor * (1 << dropped), 1 << parts.exponent, tick)
-}
-
-proof fn floors_compose(n: Int, divisor: Int, quotient: Int, ratio: Int, count: Int) {
-  require divisor > 0 and quotient * divisor <= n * (1 << 62) < (quotient + 1) * divisor
-  require count * ratio <= quotient < (count + 1) * ratio
-
-  claim count * (divisor * ratio) <= n * (1 << 62) < (count + 1) * (divisor * ratio)
-
-  mul_monotonic(count * ratio, quotient, divisor)
-  mul_monotonic(quotient + 1, (count + 1) * ratio, divisor)
 }
 
 proof fn floor_scales(n: Int, count: Int, divisor: Int, power: Int, tick: Int) {
@@ -60,10 +47,6 @@ proof fn floor_scales(n: Int, count: Int, divisor: Int, power: Int, tick: Int) {
   require count * divisor <= n * (1 << 62) < (count + 1) * divisor
 
   claim count * tick <= n * power < (count + 1) * tick
-
-  multiply_both_sides(tick * (1 << 62), divisor * power, count)
-  mul_monotonic(count * divisor, n * (1 << 62), power)
-  mul_monotonic(n * (1 << 62) + 1, (count + 1) * divisor, power)
 }
 
 proof fn is_past_any_margin(parts: Parts, scale: Scale, unit: Unit) {
@@ -71,7 +54,6 @@ proof fn is_past_any_margin(parts: Parts, scale: Scale, unit: Unit) {
 
   claim max_margin * worth(scale, unit) < parts.significand * (1 << parts.exponent)
 
-  worth_from_parts(scale, unit)
   shift_of_sum(scale + unit.exponent - 52, 62)
   is_lower(unit.significand, scale + unit.exponent + 10, parts.significand, parts.exponent)
 }
@@ -82,11 +64,6 @@ proof fn is_lower(low: Int, low_exponent: Int, high: Int, high_exponent: Int) {
   require low_exponent < high_exponent or low < high
 
   claim low * (1 << low_exponent) < high * (1 << high_exponent)
-
-  spec gained = 1 << (high_exponent - low_exponent)
-  shift_of_sum(high_exponent - low_exponent, low_exponent)
-  prove low < high * gained by { cases low_exponent < high_exponent }
-  mul_monotonic(low + 1, high * gained, 1 << low_exponent)
 }
 
 proof fn scale_covers(parts: Parts, scale: Scale, unit: Unit) {
@@ -96,7 +73,6 @@ proof fn scale_covers(parts: Parts, scale: Scale, unit: Unit) {
 
   if not parts.is_negative {
     worth_from_parts(scale, unit)
-    shift_of_sum(scale + unit.exponent - 52, 46)
     is_lower(parts.significand, parts.exponent, unit.significand, scale + unit.exponent - 6)
   }
 }
@@ -109,18 +85,7 @@ proof fn scale_is_needed(parts: Parts, scale: Scale, unit: Unit) {
 
   worth_from_parts(scale, unit)
   shift_of_sum(scale + unit.exponent - 52, 45)
-  mul_monotonic(2, 1 << (scale - finest_scale), unit.step())
   if parts.significand != unit.significand {
     is_lower(unit.significand, scale + unit.exponent - 7, parts.significand, parts.exponent)
   }
-}
-
-proof fn clamp_keeps_bounds(value: Int, count: Int, tick: Int) {
-  spec clamped = count.clamp(-max_ticks, max_ticks)
-
-  require tick > 0 and (count * tick <= value or count == -max_margin)
-  require value < (count + 1) * tick or count == max_margin
-
-  claim clamped * tick <= value or clamped == -max_ticks
-  claim value < (clamped + 1) * tick or clamped == max_ticks
 }

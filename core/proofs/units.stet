@@ -1,12 +1,6 @@
 // Why a unit's parts stand for its amount, and its reciprocal for a division.
 part of units
 
-proof fn bits_are_in_range(amount: F64) {
-  require lowest <= amount <= highest
-
-  claim exponent_bias <= amount.bits() >> fraction_bits <= exponent_bias + 29
-}
-
 // This reads the sign and the exponent just as exact.value does. Stet's checker rejects the proof
 // that the prover finds when they are read as one number.
 proof fn step_is_whole(amount: F64, significand: Int, exponent: Int) {
@@ -18,13 +12,6 @@ proof fn step_is_whole(amount: F64, significand: Int, exponent: Int) {
   claim exact.smallest_half_of(amount) * (1 << 24) == exact.value(amount)
 
   shift_of_sum(exponent + 998, 24)
-  steps_divide(exact.value(amount), significand, 1 << (exponent + 1022), 1 << (exponent + 998))
-}
-
-proof fn steps_divide(value: Int, significand: Int, power: Int, lower_power: Int) {
-  require value == significand * power and power == lower_power * (1 << 24)
-
-  claim value / (1 << 24) == significand * lower_power and value % (1 << 24) == 0
 }
 
 proof fn estimate_is_close(n: Dividend, divisor: Int, reciprocal: Int, estimate: Int) {
@@ -35,9 +22,7 @@ proof fn estimate_is_close(n: Dividend, divisor: Int, reciprocal: Int, estimate:
 
   claim estimate * divisor <= n * (1 << quotient_bits) < (estimate + 2) * divisor
 
-  mul_monotonic(reciprocal * divisor, 1 << 115, n.abs())
-  mul_monotonic(1 << 115, (reciprocal + 1) * divisor, n.abs())
-  prove product * divisor <= n * (1 << 115) <= (product + n.abs()) * divisor by { cases n < 0 }
-  mul_monotonic(estimate * (1 << 53), product, divisor)
+  // The product is low by at most n's size, which is less than one after the shift.
+  prove product * divisor <= n * (1 << 115) <= (product + n.abs()) * divisor
   mul_monotonic(product + n.abs() + 1, (estimate + 2) * (1 << 53), divisor)
 }
