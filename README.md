@@ -19,12 +19,18 @@ fn main() {
   canceled = pool.remove_by_flights([1])
   too_dear = pool.purge([1000.0, 1051.75, 1200.0, 1500.0], 300.0)  // The margin is 300.
   Console.print("{taken} {canceled} {too_dear} {pool.next_id()}")  // [0] [] [1] 2
+
+  var in_cents = Pool.with_cost_unit(4, 100.0)
+  _ = in_cents.add(205_150.0, [0, 1])
+  Console.print("{in_cents.screen([100_000.0, 105_175.0, 0.0, 0.0]).ids} {in_cents.largest_gap}")  // [0] 150
 }
 ```
 
 | Call | What it does |
 |-|-|
-| `Pool.new(flight_count)` | Makes an empty pool. |
+| `Pool.new(flight_count)` | Makes an empty pool, with a cost unit of 1. |
+| `Pool.with_cost_unit(flight_count, unit)` | Makes an empty pool with that cost unit, which needn't be whole. It refuses anything but a number from 1 to 1,000,000,000. |
+| `cost_unit()` | Returns the unit, which never changes. |
 | `add(cost, flights)` | Stores a pairing and returns its id: 0, then 1, and so on. It refuses a NaN cost, a flight that isn't in the schedule, or more than 65,535 flights in one pairing. |
 | `screen(duals)` | Returns the ids, in rising order, of every pairing that might have a negative reduced cost, with the storage used and the largest rounding gap. It refuses duals that aren't finite, or aren't one for each flight. |
 | `remove_ids(ids)` | Removes those pairings, passing over an id that is repeated or has already left. It refuses an id that the pool has never given. |
@@ -38,10 +44,17 @@ Each removal returns the ids that it removed, in rising order. A call that is re
 
 A reduced cost is a pairing's cost minus the duals of its flights. The pool doesn't keep true costs, so price the returned pairings yourself before you use them. demo/main.stet shows how, and then purges its pool: `stet run demo/main.stet`.
 
+## Choosing a cost unit
+A pool stores each cost as a number of units, and can't store more than 65,504 of them. A dearer pairing looks cheaper than it is, so it gets through screens that should stop it. If you count in cents or yen, that may be nearly every pairing.
+
+Choose a unit that keeps your costs within 65,504 units of zero: 100 for cents if no pairing costs more than $65,504, or else the dearest cost that you expect over 60,000. If that is less than 1, you need no unit. It can't be changed later, so leave room. That costs nothing, since any cost of more than 1/16,384 of a unit keeps the same 11 significant bits. If `largest_gap` is well over 32 units, some cost didn't fit.
+
+You never convert. Costs, duals and margins go in, and stored costs and the gap come out, in your own money. A stored cost reads back as its number of units times the unit, as F64s multiply.
+
 ## What else gets through a screen
-- **Costs are rounded down,** to 11 significant bits. A cost above 65,504 is stored as 65,504. If many of yours are higher, divide all costs and duals by the same power of two. `largest_gap` is the most that any cost has lost.
-- **Duals are rounded up,** to multiples of 2^-24, and then added exactly. If the highest dual is 4,194,304 or more, that step grows for every flight, to at most the highest dual over 2^45. A dual of 10^12 makes it 1/64. In the benchmark below, one of 10^15 lets a tenth more pairings through, and one of 10^17 nearly all of them.
-- **A hugely negative dual is raised** to -2^46 steps, which is -4,194,304 or lower. It doesn't affect the other flights, but a pairing that has it gets through if its other duals make up that much.
+- **Costs are rounded down,** to 11 significant bits. A cost above 65,504 units is stored as that many, and one below -65,504 units as minus infinity. `largest_gap` is the most that any cost has lost.
+- **Duals are rounded up,** to multiples of 2^-24 of a unit, and then added exactly. If the highest dual is 4,194,304 units or more, that step grows for every flight, to at most the highest dual over 2^45. A dual of 10^12 units makes it 1/64 of a unit. In the benchmark below, one of 10^15 units lets a tenth more pairings through, and one of 10^17 nearly all of them.
+- **A hugely negative dual is raised** to -2^46 steps, which is -4,194,304 units or lower. It doesn't affect the other flights, but a pairing that has it gets through if its other duals make up that much.
 
 A purge rounds in the same three ways, and rounds its margin up to the duals' step. So it may keep a pairing that is too dear, and one huge dual weakens it for every flight.
 
@@ -59,7 +72,9 @@ The benchmark adds ten million pairings of 2 to 14 flights. In each of 200 round
 | Reading back a pairing's flights and cost | 65 to 90 ns |
 | Memory at the end, with twelve million pairings | 284 MB, of which `storage_bytes` counts 240 |
 
-It then removes pairings from those twelve million, in this order. These times are from a slower day, when a screen of them all took 6.7 ms:
+A cost unit changes neither the storage nor the memory. One other than 1 adds about 2.5 ns to a screen for each flight in the schedule, and under 10 ns to an `add`. In the benchmark, that is lost in the noise.
+
+The benchmark then removes pairings from its twelve million, in this order. These times are from a slower day, when a screen of them all took 6.7 ms:
 
 | Removal | Pairings removed | Time | A screen afterwards |
 |-|-|-|-|
@@ -80,18 +95,21 @@ To time yours, with 20,000 flights:
 
     stet build bench/main.stet -o tmp/bench && tmp/bench 10000000 20000
 
+To give it a cost unit, put `--unit 100` before the numbers.
+
 ## What's proved
-These hold for every pool, of any size and after any mix of adds and removals, and are claims on `Pool` in pairings.stet. They are about the exact numbers that the floats stand for, as core/exact.stet defines them.
+These hold for every pool, of any size, with any cost unit and after any mix of adds and removals, and are claims on `Pool` in pairings.stet. They are about the exact numbers that the floats stand for, in the caller's money, as core/exact.stet defines them.
 - A screen returns every held pairing whose true reduced cost is negative, however slightly.
 - A screen returns exactly the ids of a plain loop, which compares one held pairing's stored cost at a time with the sum of its rounded duals. That covers the sorting, the sieve and the last step, which takes costs two at a time.
-- A screen only returns a pairing if its stored cost is below the sum of its duals, with one step added for each flight. The step is 2^-24, or the highest dual over 2^45 once that dual is 4,194,304 or more. In that sum a hugely negative dual counts as -4,194,304, or as minus the highest dual if that is lower, and it changes nothing for the other flights.
-- Each stored cost is the nearest half at or below the true cost, and is never plus infinity.
+- A screen only returns a pairing if its stored cost is below the sum of its duals, with one step added for each flight. The step is 2^-24 of a unit, or the highest dual over 2^45 once that dual is 4,194,304 units or more. In that sum a hugely negative dual counts as -4,194,304 units, or as minus the highest dual if that is lower, and it changes nothing for the other flights.
+- Each stored cost's number of units is the nearest half at or below the true cost over the unit, and is never plus infinity. `stored_cost` returns that half times the unit, as F64s multiply.
+- A pool's unit is the one that it was made with, or 1 if it was given none, and never changes.
 - Ids count up from 0, and none is given twice. An id keeps its stored cost and its flights until a call returns it as removed, and it never comes back. `stored_cost` and `flights` return none for just the ids that aren't held.
 - Each removal returns just the ids that it removed, in rising order and once each. By id or by flight, those are exactly the held pairings that the table says.
 - A purge never removes a pairing whose true reduced cost is at or below the margin.
 - A purge removes exactly the held pairings whose stored cost is above the sum of their rounded duals and the rounded margin. So it leaves none whose stored cost is above the screen's bound on that sum, given above, plus the margin and one more step.
-- `largest_gap` is the largest of each cost minus its stored cost, as F64s subtract, of the pairings added since the pool was last empty, or 0 if there is none above that. `size` counts the held pairings, and `storage_bytes` is the count given above for them. A screen reports the gap and the storage.
-- `add`, `screen` and the removals refuse just what the table says, and a refused call changes nothing. They always come to an end.
+- `largest_gap` is the largest of each cost minus what `stored_cost` returns for it, as F64s subtract, of the pairings added since the pool was last empty, or 0 if there is none above that. `size` counts the held pairings, and `storage_bytes` is the count given above for them. A screen reports the gap and the storage.
+- `with_cost_unit`, `add`, `screen` and the removals refuse just what the table says, and a refused call changes nothing. Adding, screening and removing always come to an end.
 - No index, sum or conversion in the package is out of range, apart from the two counts below.
 
 The proofs assume that Stet's standard library does what it claims, that a parallel loop gives a plain loop's result, that memory doesn't run out, and that the calling task isn't canceled. They say nothing of time or memory, so `storage_bytes` is proved to be that count, and not to be the memory in use.
@@ -103,9 +121,10 @@ Proving the package from scratch takes about six minutes on four cores. The firs
 
 ## What's only tested
 - That core/exact.stet reads a float's bits as the processor does, and that `stored_cost` turns a half into the same number as an F64. This is tried for every finite half, and for generated F64s.
-- Which error a refusal gives, and the id, flight or count in it.
+- That what `stored_cost` returns is never above the true cost. That is proved of the exact product of the half and the unit, and rounding it to an F64 is only tested.
+- Which error a refusal gives, and the id, flight, count or unit in it.
 - That a reduced cost of exactly zero is discarded when the cost and duals need no rounding. The proved bound allows a step for each flight.
-- That a pool holds little more memory than `storage_bytes` counts. This is tried on small segments, with generated orders of adding.
+- That a pool holds little more memory than `storage_bytes` counts. This is tried on small segments, with generated orders of adding. Another test finds the same memory with a unit as without.
 - That memory comes back after removals, and that removing a few ids seldom compacts the pool. test/memory.stet measures resident memory with millions of pairings, after a wait.
 - That the sieve rules pairings out early. One that ruled out none would give the same ids, more slowly.
 - The built program on real threads. The scripts in test/ compare it with a plain loop, on up to two million pairings.

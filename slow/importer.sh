@@ -14,4 +14,5 @@ stet add "$package" crew/pairings
 awk '/^```stet/ { inside = 1; next } /^```/ { inside = 0 } inside' "$package/README.md" > src/main.stet
 stet prove
 test "$(stet run)" = "[0] 18 2
-[0] [] [1] 2"
+[0] [] [1] 2
+[0] 150"
