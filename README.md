@@ -72,7 +72,7 @@ The benchmark adds ten million pairings of 2 to 14 flights. In each of 200 round
 | Reading back a pairing's flights and cost | 65 to 90 ns |
 | Memory at the end, with twelve million pairings | 284 MB, of which `storage_bytes` counts 240 |
 
-A cost unit changes neither the storage nor the memory. One other than 1 adds about 2.5 ns to a screen for each flight in the schedule, and under 10 ns to an `add`. In the benchmark, that is lost in the noise.
+A cost unit changes neither the storage nor the memory. One other than 1 adds 2 to 4 ns to a screen for each flight in the schedule, and about 10 ns to an `add`. In the benchmark, that is lost in the noise.
 
 The benchmark then removes pairings from its twelve million, in this order. These times are from a slower day, when a screen of them all took 6.7 ms:
 
