@@ -98,19 +98,33 @@ To time yours, with 20,000 flights:
 To give it a cost unit, put `--unit 100` before the numbers.
 
 ## What's proved
-These hold for every pool, of any size, with any cost unit and after any mix of adds and removals, and are claims on `Pool` in pairings.stet. They are about the exact numbers that the floats stand for, in the caller's money, as core/exact.stet defines them.
+These hold for every pool, of any size, with any cost unit and after any mix of adds and removals. They are claims on `Pool` in pairings.stet. Amounts are in your money, and are the exact numbers that the floats stand for, as core/exact.stet defines them. So a stored cost here is exactly its number of units times the unit.
+
+Screens:
 - A screen returns every held pairing whose true reduced cost is negative, however slightly.
-- A screen returns exactly the ids of a plain loop, which compares one held pairing's stored cost at a time with the sum of its rounded duals. That covers the sorting, the sieve and the last step, which takes costs two at a time.
-- A screen only returns a pairing if its stored cost is below the sum of its duals, with one step added for each flight. The step is 2^-24 of a unit, or the highest dual over 2^45 once that dual is 4,194,304 units or more. In that sum a hugely negative dual counts as -4,194,304 units, or as minus the highest dual if that is lower, and it changes nothing for the other flights.
-- Each stored cost's number of units is the nearest half at or below the true cost over the unit, and is never plus infinity. `stored_cost` returns that half times the unit, as F64s multiply.
+- Though it takes costs two at a time, it returns exactly the ids of a plain loop. That loop takes one held pairing at a time, and keeps it if its stored cost is below the sum of its rounded duals.
+- It only returns a pairing whose stored cost is below the sum of its duals plus the allowance for rounding, which is given below.
+
+Removals:
+- Each removal returns just the ids that it removed, in rising order and once each.
+- `remove_ids` removes exactly the held pairings with those ids, and `remove_by_flights` exactly those with any of those flights.
+- A purge never removes a pairing whose true reduced cost is at or below the margin.
+- It removes exactly the held pairings whose stored cost is above the sum of their rounded duals and the rounded margin.
+- It leaves none whose stored cost is above the sum of its duals and the margin, plus the allowance for rounding.
+
+What the pool holds:
+- A cost's number of units is rounded down to the nearest 16-bit float, and is never stored as plus infinity. `stored_cost` returns that number times the unit, rounded to an F64.
 - A pool's unit is the one that it was made with, or 1 if it was given none, and never changes.
 - Ids count up from 0, and none is given twice. An id keeps its stored cost and its flights until a call returns it as removed, and it never comes back. `stored_cost` and `flights` return none for just the ids that aren't held.
-- Each removal returns just the ids that it removed, in rising order and once each. By id or by flight, those are exactly the held pairings that the table says.
-- A purge never removes a pairing whose true reduced cost is at or below the margin.
-- A purge removes exactly the held pairings whose stored cost is above the sum of their rounded duals and the rounded margin. So it leaves none whose stored cost is above the screen's bound on that sum, given above, plus the margin and one more step.
-- `largest_gap` is the largest of each cost minus what `stored_cost` returns for it, as F64s subtract, of the pairings added since the pool was last empty, or 0 if there is none above that. `size` counts the held pairings, and `storage_bytes` is the count given above for them. A screen reports the gap and the storage.
-- `with_cost_unit`, `add`, `screen` and the removals refuse just what the table says, and a refused call changes nothing. Adding, screening and removing always come to an end.
-- No index, sum or conversion in the package is out of range, apart from the two counts below.
+- `largest_gap` is the most that a true cost is above what `stored_cost` gives for it, rounded to an F64, or 0 if none is above. It covers every pairing added since the pool was last empty, held or not.
+- `size` counts the held pairings. `storage_bytes` is 4 for each of them, plus 2 for each of their flights, or 4 if the schedule has more than 65,536. A screen reports the same storage and gap as the pool does.
+
+Every call:
+- `with_cost_unit`, `add`, `screen` and the removals refuse just what the table of calls says, and a refused call changes nothing.
+- Adding, screening and removing always come to an end.
+- No index, sum or conversion in the package is out of range, apart from the two counts under "What's checked at run time".
+
+**The allowance for rounding** is one step for each of a pairing's flights, and one more for a purge's margin. A step is 2^-24 of a unit, or the highest dual over 2^45 once that dual is 4,194,304 units or more. The allowance also covers raising a hugely negative dual to -4,194,304 units, or to minus the highest dual if that is lower. That only affects the pairings that have its flight.
 
 The proofs assume that Stet's standard library does what it claims, that a parallel loop gives a plain loop's result, that memory doesn't run out, and that the calling task isn't canceled. They say nothing of time or memory, so `storage_bytes` is proved to be that count, and not to be the memory in use.
 
@@ -120,11 +134,11 @@ Proving the package from scratch takes about six minutes on four cores. The firs
 `add` panics if the pool's count of ids, or of its pairings' flights, would pass 2^56.
 
 ## What's only tested
-- That core/exact.stet reads a float's bits as the processor does, and that `stored_cost` turns a half into the same number as an F64. This is tried for every finite half, and for generated F64s.
-- That what `stored_cost` returns is never above the true cost. That is proved of the exact product of the half and the unit, and rounding it to an F64 is only tested.
+- That core/exact.stet reads a float's bits as the processor does, and that `stored_cost` turns a 16-bit float into the same number as an F64. This is tried for every finite 16-bit float, and for generated F64s.
+- That what `stored_cost` returns is never above the true cost. That is proved of the exact product of its number of units and the unit, and rounding it to an F64 is only tested.
 - Which error a refusal gives, and the id, flight, count or unit in it.
 - That a reduced cost of exactly zero is discarded when the cost and duals need no rounding. The proved bound allows a step for each flight.
 - That a pool holds little more memory than `storage_bytes` counts. This is tried on small segments, with generated orders of adding. Another test finds the same memory with a unit as without.
 - That memory comes back after removals, and that removing a few ids seldom compacts the pool. test/memory.stet measures resident memory with millions of pairings, after a wait.
-- That the sieve rules pairings out early. One that ruled out none would give the same ids, more slowly.
+- That a screen rules pairings out early. One that ruled out none would give the same ids, more slowly.
 - The built program on real threads. The scripts in test/ compare it with a plain loop, on up to two million pairings.
