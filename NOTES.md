@@ -16,6 +16,7 @@ None.
 10. A pool's cost unit is a number from 1 to 1,000,000,000, and never changes. It changes neither the reported storage nor the memory, nor which costs, duals and margins are refused.
 11. The caller never converts. Every amount that goes in or comes out is in its own money.
 12. A pool that is given no unit has a unit of 1. Its program needs no change for units, and pays nothing for them in answers, speed or memory.
+13. A screen reports exactly the step that it rounded the duals up to, in the caller's money. That is 2^-24 of a unit, doubled until the highest dual is less than 2^46 steps. It depends only on the duals and the unit, and a purge with those duals uses it too.
 
 ## Other rules
 - A reduced cost of exactly zero isn't negative, so such a pairing is discarded unless rounding lets it through.
@@ -24,9 +25,11 @@ None.
 - An infinite cost is accepted. Plus infinity is stored as 65,504 units, which makes the largest gap infinite.
 - A cost that is stored as minus infinity is returned by every screen, and no purge removes it. If it was finite, the largest gap becomes infinite.
 - An empty pool reports no storage, and a largest gap of 0.
-- Screens get quicker as the pool shrinks, in steps, each time that it is compacted.
+- Screens of a pool of millions get quicker as it shrinks, in steps, each time that it is compacted. A compaction may slow a small pool's screens by a fraction of a millisecond.
+- A unit other than 1 adds a few nanoseconds to a screen for each flight, even where that doubles a nearly empty pool's time.
 - The reported storage leaves out the screen's index.
-- One huge dual may weaken a screen, or a purge, for every flight.
+- One huge dual may weaken a screen, or a purge, for every flight. The screen's step shows that, and the gap doesn't.
+- A `Screening` that a caller builds has a step of 0.
 - A margin of minus zero isn't negative, and counts as 0.
 - A unit is the exact number that its F64 stands for. The F64 for 1.1 is a little above 1.1, so with that unit a cost of 1,100 is stored as 999.5 units.
 - Where a stored cost's units times the unit isn't an F64, it reads back as the nearest one, and the gap is measured from that. A screen and a purge go by the exact product.
