@@ -32,7 +32,7 @@ fn main() {
 | `Pool.with_cost_unit(flight_count, unit)` | Makes an empty pool with that cost unit, which needn't be whole. It refuses anything but a number from 1 to 1,000,000,000. |
 | `cost_unit()` | Returns the unit, which never changes. |
 | `add(cost, flights)` | Stores a pairing and returns its id: 0, then 1, and so on. It refuses a NaN cost, a flight that isn't in the schedule, or more than 65,535 flights in one pairing. |
-| `screen(duals)` | Returns the ids, in rising order, of every pairing that might have a negative reduced cost, with the storage used and the largest rounding gap. It refuses duals that aren't finite, or aren't one for each flight. |
+| `screen(duals)` | Returns the ids, in rising order, of every pairing that might have a negative reduced cost, with the storage used, the largest rounding gap, and the `step()` that it rounded the duals up to. It refuses duals that aren't finite, or aren't one for each flight. |
 | `remove_ids(ids)` | Removes those pairings, passing over an id that is repeated or has already left. It refuses an id that the pool has never given. |
 | `remove_by_flights(flights)` | Removes every pairing that has any of them. They stay in the schedule. It refuses a flight that isn't in it. |
 | `purge(duals, margin)` | Removes every pairing whose stored cost is above the margin plus the duals of its flights. A tie stays. It refuses the duals that a screen does, and a margin that is negative or isn't finite. |
@@ -41,6 +41,8 @@ fn main() {
 | `next_id()` | Returns the id that the next pairing will get. No id is given twice, even if the pool has been emptied. |
 
 Each removal returns the ids that it removed, in rising order. A call that is refused changes nothing.
+
+Two `Screening`s are equal if their ids, storage and gap are. The step is in a fourth field, `rounding`, which `==` leaves out, so compare `step()`s if you need to.
 
 A reduced cost is a pairing's cost minus the duals of its flights. The pool doesn't keep true costs, so price the returned pairings yourself before you use them. demo/main.stet shows how, and then purges its pool: `stet run demo/main.stet`.
 
@@ -53,10 +55,10 @@ You never convert. Costs, duals and margins go in, and stored costs and the gap 
 
 ## What else gets through a screen
 - **Costs are rounded down,** to 11 significant bits. A cost above 65,504 units is stored as that many, and one below -65,504 units as minus infinity. `largest_gap` is the most that any cost has lost.
-- **Duals are rounded up,** to multiples of 2^-24 of a unit, and then added exactly. If the highest dual is 4,194,304 units or more, that step grows for every flight, to at most the highest dual over 2^45. A dual of 10^12 units makes it 1/64 of a unit. In the benchmark below, one of 10^15 units lets a tenth more pairings through, and one of 10^17 nearly all of them.
+- **Duals are rounded up,** to multiples of 2^-24 of a unit, and then added exactly. That step is doubled, for every flight, until the highest dual is less than 2^46 steps, so it grows once that dual is 4,194,304 units or more. A dual of 10^12 units makes it 1/64 of a unit. In the benchmark below, one of 10^15 units lets a tenth more pairings through, and one of 10^17 nearly all of them. The gap doesn't show that, but `screening.step()` does. It is the step in your money, and each of a pairing's flights can lower its reduced cost by up to one step.
 - **A hugely negative dual is raised** to -2^46 steps, which is -4,194,304 units or lower. It doesn't affect the other flights, but a pairing that has it gets through if its other duals make up that much.
 
-A purge rounds in the same three ways, and rounds its margin up to the duals' step. So it may keep a pairing that is too dear, and one huge dual weakens it for every flight.
+A purge rounds in the same three ways, and rounds its margin up to the duals' step, which is the one that a screen reports for those duals. So it may keep a pairing that is too dear, and one huge dual weakens it for every flight.
 
 ## Size and speed
 A pairing takes 4 bytes, plus 2 for each flight, or 4 if the schedule has more than 65,536 flights. That is what `storage_bytes` counts. The screen's index takes about 2 more for each pairing, and the pool's buffers a few megabytes, in whatever order the pairings are added.
@@ -104,6 +106,7 @@ Screens:
 - A screen returns every held pairing whose true reduced cost is negative, however slightly.
 - Though it takes costs two at a time, it returns exactly the ids of a plain loop. That loop takes one held pairing at a time, and keeps it if its stored cost is below the sum of its rounded duals.
 - It only returns a pairing whose stored cost is below the sum of its duals plus the allowance for rounding, which is given below.
+- The step that it reports is exactly the one that it rounded the duals to, and that a purge with those duals uses. It is 2^-24 of a unit, doubled until the highest dual is less than 2^46 steps.
 
 Removals:
 - Each removal returns just the ids that it removed, in rising order and once each.

@@ -96,6 +96,30 @@ pub data Screening {
   ids: List<Id>,
   storage_bytes: Int,
   largest_gap: F64,
+  rounding: Rounding = Rounding {},
+}
+
+// Returns the step that the screen rounded the duals up to, in the caller's money. That is 2^-24 of
+// a unit, doubled until the highest dual is less than 2^46 steps. A purge with those duals uses the
+// same step. It is 0 for a Screening that no screen returned.
+pub fn Screening.step(self) -> F64 { @rounding.step }
+
+// Holds a screening's step, and keeps it out of `==`. So a caller can compare a screen's answer
+// with a Screening that has just the ids, the storage and the gap.
+pub type Rounding { step: F64 = 0.0 }
+
+Rounding is Equal {
+  fn equals(self, other: Self) -> Bool { true }
+}
+
+Rounding is Shown {
+  fn text(self) -> Text { "up to steps of {@step}" }
+}
+
+// This lets a caller save a Screening, as JSON or as bytes.
+pub Rounding is StandIn {
+  fn stand_in(self) -> F64 { @step }
+  fn from_stand_in(take step: F64) -> Rounding? { Rounding { step } }
 }
 
 // What a caller added, and the half that counts its cost's units. Only claims see these.
@@ -332,6 +356,14 @@ pub fn Pool.screen(self, duals: [F64]) -> Screening fails ScreenError {
 
   claim if succeeds { result.ids == @plain_ids(prices.round_up(duals, @unit)) }
 
+  // The reported step is the one that those ids came from, and only depends on the duals and the
+  // unit.
+  claim if succeeds {
+    scale = prices.round_up(duals, @unit).scale
+    exact.value(result.step()) == ticks.worth(scale, @unit)
+      and prices.is_scale_for(scale, duals, @unit)
+  }
+
   claim if succeeds {
     result.storage_bytes == @storage_bytes() and identical(result.largest_gap, @largest_gap)
   }
@@ -345,7 +377,8 @@ pub fn Pool.screen(self, duals: [F64]) -> Screening fails ScreenError {
     plain_loop_screens(pairing, duals, @unit)
   }
 
-  Screening { ids, storage_bytes: @storage_bytes(), largest_gap: @largest_gap }
+  rounding = Rounding { step: ticks.to_money(round.scale, @unit) }
+  Screening { ids, storage_bytes: @storage_bytes(), largest_gap: @largest_gap, rounding }
 }
 
 // Removes the pairings that have these ids, and returns the ids that it removed, in rising order.

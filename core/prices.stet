@@ -36,6 +36,7 @@ pub fn round_up(duals: [F64], unit: Unit = units.one) -> Prices {
   }
 
   claim ticks.worth(result.scale, unit) <= widest_tick(highest(duals), step)
+  claim is_scale_for(result.scale, duals, unit)
 
   var scale: Scale = ticks.finest_scale
   for dual in duals {
@@ -58,7 +59,7 @@ inline fn in_ticks(duals: [F64], scale: Scale, unit: Unit) -> List<Ticks> {
 
   proved require every dual in duals { ticks.scale_to_cover(dual, unit) <= scale }
 
-  claim result.size == duals.size
+  claim result.size == duals.size and every dual in duals { exact.value(dual) < (1 << 46) * tick }
   claim every flight, dual in duals { exact.value(dual) <= result[flight] * tick }
   claim every flight, dual in duals {
     (result[flight] - 1) * tick < exact.value(dual) or result[flight] == -ticks.max_ticks
@@ -80,6 +81,12 @@ pub spec fn highest(duals: [F64]) -> Int {
 
   last = duals.last() else return 0
   max(highest(duals[..duals.size - 1]), exact.value(last))
+}
+
+// Whether the tick has been doubled just until the highest dual is less than 2^46 of it.
+pub spec fn is_scale_for(scale: Scale, duals: [F64], unit: Unit) -> Bool {
+  highest(duals) < (1 << 46) * ticks.worth(scale, unit)
+    and (scale == ticks.finest_scale or highest(duals) >= (1 << 45) * ticks.worth(scale, unit))
 }
 
 // The most that a dual counts for in a round. A hugely negative one is raised, but never above

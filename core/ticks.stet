@@ -71,6 +71,17 @@ pub spec fn worth(scale: Scale, unit: Unit) -> Int {
   unit.step() * (1 << (scale - finest_scale))
 }
 
+// Returns one tick in the caller's money. It has the unit's significand, so an F64 holds it
+// exactly.
+pub fn to_money(scale: Scale, unit: Unit) -> F64 {
+  claim exact.value(result) == worth(scale, unit)
+
+  biased = scale + unit.exponent - 51
+  tick = F64.from_bits(u64((biased << 52) + unit.significand - (1 << 52)))
+  proof worth_from_parts(scale, unit)
+  tick
+}
+
 // Returns the most ticks that are at or below x. If x is out of range, it returns the nearer limit.
 pub fn at_most(x: F64, scale: Scale, unit: Unit = units.one) -> Ticks {
   claim result * worth(scale, unit) <= exact.value(x) or result == -max_ticks
@@ -104,6 +115,11 @@ pub fn margin_of(x: F64, scale: Scale, unit: Unit = units.one) -> Margin {
 pub fn scale_to_cover(x: F64, unit: Unit = units.one) -> Scale {
   claim if exact.magnitude(x) < max_ticks * unit.step() { result == finest_scale }
   claim result == finest_scale or max_ticks / 2 * worth(result, unit) <= exact.value(x)
+  claim every scale: Scale {
+    if scale >= result { exact.value(x) < max_ticks * worth(scale, unit) }
+  } by {
+    if scale >= result { scale_covers(parts_of(x), scale, unit) }
+  }
 
   parts = parts_of(x)
   scale = max(finest_scale, parts.lowest_scale(unit))

@@ -110,6 +110,7 @@ fn check_screen(pool: Pool, model: Model, duals: [F64]) {
   expect screening.ids == plain_ids
   expect screening.largest_gap == model.largest_gap
   expect screening.storage_bytes == bytes
+  expect model.exact(screening.step()) == model.step()
   expect pool.size == size and pool.next_id() == model.by_id.size
 }
 
