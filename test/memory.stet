@@ -2,11 +2,9 @@
 // they report.
 import arrays
 import pairings { Flight, Pool }
-import runtime
-import tasks
+import ./resident { megabyte }
 
 const flight_count = 20_000
-const megabyte = 1_000_000
 
 type Fault { problem: Text }
 
@@ -37,7 +35,7 @@ fn keep_one_in_a_hundred() {
 
   check(pool.size == 200_000 and pool.next_id() == 20_000_000, "the counts are wrong")
   check(pool.storage_bytes() == 4 * megabyte, "the reported storage is wrong")
-  check_memory(20 * megabyte)
+  resident.check_below(20 * megabyte, "one pairing in a hundred")
   for id in 0..pool.next_id() by 100 {
     check(
       pool.stored_cost(id) == cost_of(id) and pool.flights(id) == copy flights_of(id)[..],
@@ -53,23 +51,10 @@ fn shrink_by_purges(length: Size) {
   for id in 0..6_000_000 { _ = pool.add(cost_of(id), flights_of(id)[..length]) }
   for margin in [1779, 999, 0] {
     _ = pool.purge(List.filled(flight_count, 0.0), F64(margin))
-    check_memory(2 * pool.storage_bytes() + 8 * megabyte + pool.next_id() / 8)
+    limit = 2 * pool.storage_bytes() + 8 * megabyte + pool.next_id() / 8
+    resident.check_below(limit, "a margin of {margin}")
     check(pool.size == 3000 * (margin + 1), "a purge left the wrong number")
   }
-}
-
-// Stet's runtime keeps freed memory for reuse, and gives it to the system when the program waits.
-fn check_memory(limit: Int) {
-  for _ in 0..10 {
-    _ = tasks.sleep(2s)
-    if resident() < limit { return }
-  }
-
-  fail Fault { problem: "{resident()} bytes are resident, and the limit is {limit}" }
-}
-
-fn resident() -> Int {
-  runtime.read(:resident) else panic("a native program knows its memory")
 }
 
 fn check(holds: Bool, problem: Str) {
