@@ -10,7 +10,7 @@ None.
 4. The screen, which takes costs two at a time, returns exactly the ids that a plain loop over one held pairing at a time returns, after any mix of adds and removals.
 5. A screen does screen: it only returns a pairing if its reduced cost is negative once its cost is rounded down, its duals are rounded up, and any hugely negative dual is raised. Those steps and limits count in units.
 6. The size and the reported storage count just the pairings that are held. The largest gap is that of all the pairings added since the pool was last empty, held or not.
-7. A pool that has had no removal holds little more memory than it reports, in whatever order its pairings were added. One that has takes at most about twice what it reports, plus a few megabytes, plus one bit for each id ever given. The bound holds between calls, and leaves out memory that the pool has freed and the system hasn't yet taken back.
+7. A pool that has had no removal holds at most 1.25 times the storage that it reports, plus that storage again up to 10 MB, plus 3 bytes for each pairing, 250 for each different length in each 65,536 pairings, 6 for each flight of its longest pairing, and 1,000 more. That is in whatever order its pairings were added. One that has had a removal takes at most about twice what it reports, plus a few megabytes, plus one bit for each id ever given. The bound holds between calls, and leaves out memory that the pool has freed and the system hasn't yet taken back.
 8. A purge never removes a pairing whose true reduced cost is at or below the margin, however close it is.
 9. A removal returns just the ids that it removed, in rising order and once each. A call that is refused changes nothing.
 10. A pool's cost unit is a number from 1 to 1,000,000,000, and never changes. It changes neither the reported storage nor the memory, nor which costs, duals and margins are refused.

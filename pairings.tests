@@ -105,6 +105,20 @@ test "a pool holds little more than it reports, in whatever order it is filled" 
   }
 }
 
+// A copy has no spare room, so this counts all that the pool asks for. A list that grows counts
+// once, at its last size, and no segment fills, so nothing else is freed.
+test "a pool never makes room for much more than it reports" (bursts: Bursts, is_wide: Bool) {
+  var pool = Pool.new(if is_wide { 70_000 } else { 1 }), asked = 0, longest = 0
+  for done, burst in bursts {
+    flights = List.filled(burst.length, u32(0))
+    longest = max(longest, burst.length)
+    for _ in 0..100 * burst.hundreds {
+      asked += sim.bytes_allocated(() => { _ = pool.add(1.0, flights) })
+      expect asked <= pool.storage_bytes() * 5 / 4 + 3 * pool.size + 250 * (done + 2) + 6 * longest
+    }
+  }
+}
+
 // Which pairings a round of removals takes: one in `period`, or else all the others.
 data Cull { period: Int where 1 <= it <= 300, is_most: Bool, is_by_length: Bool }
 type Rounds = List<(Burst, Cull)> where it.size <= 5

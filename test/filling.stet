@@ -3,6 +3,9 @@ import pairings { Flight, Pool }
 import random
 import ./resident { megabyte }
 
+// What a program holds besides its pools.
+const program = 5 * megabyte
+
 // Some pools, each with `size` pairings of `shortest` to `longest` flights.
 data Load { pool_count: Int, size: Int, shortest: Int, longest: Int, flight_count: Int = 20_000 }
 
@@ -11,16 +14,44 @@ fn main() {
   check(Load { pool_count: 5000, size: 1000, shortest: 2, longest: 14 }, 180 * megabyte)
   check(Load { pool_count: 200, size: 30_000, shortest: 2, longest: 14 }, 180 * megabyte)
   check(Load { pool_count: 1, size: 65_535, shortest: 0, longest: 8000 }, 630 * megabyte)
+
+  var rng = random.new(1)
+  for _ in 0..20 { check(draw(edit rng)) }
 }
 
-fn check(load: Load, limit: Int) {
+// Any order of magnitude is as likely as another, from pools of one pairing to some of several
+// segments. There are enough pools for the program's own memory not to matter.
+fn draw(edit rng: random.Rng) -> Load {
+  loop {
+    (size, longest) = (up_to_power(18, edit rng), up_to_power(14, edit rng) - 1)
+    shortest = [0, 0, longest / 2, longest][rng.below(4)]
+    flight_count = [20_000, 70_000][rng.below(2)]
+    bytes = 1000 + size * (20 + 2 * (shortest + longest))
+    if bytes < 400 * megabyte {
+      return Load { pool_count: 50 * megabyte / bytes + 1, size, shortest, longest, flight_count }
+    }
+  }
+}
+
+fn up_to_power(bits: Int, edit rng: random.Rng) -> Int { rng.between(1, 1 << rng.between(1, bits)) }
+
+// What README.md says that one of the pools may hold.
+fn bound(pool: Pool, load: Load) -> Int {
+  reported = pool.storage_bytes()
+  lengths = min(load.longest - load.shortest + 1, load.size) * load.size.ceil_div(65_536)
+  reported * 5 / 4
+    + min(reported, 10 * megabyte)
+    + 3 * pool.size
+    + 250 * lengths
+    + 6 * load.longest
+    + 1000
+}
+
+fn check(load: Load, limit: Int = Int.max_value()) {
   pools = filled(load)
-  resident.check_below(limit, "{load}")
-  require_all_held(pools, load)
-}
+  resident.check_below(min(limit, program + pools.sum(pool => bound(pool, load))), "{load}")
 
-// This also keeps the pools alive until they have been measured.
-fn require_all_held(pools: [Pool], load: Load) {
+  // This keeps the pools alive until they have been measured.
   if pools.any(pool => pool.size != load.size) { panic("a pool lost a pairing") }
 }
 
