@@ -133,10 +133,9 @@ internal fn Archive.add(edit self, batch: Batch<W>) {
       @flights.grow_to(end, W.zero)
       @entries.grow_by(batch.size(), Entry { cost: F16.from_bits(0), rank: 0 })
     },
-    () => parallel.map(groups, rows => tiles.sort(rows)),
+    () => sort(groups, batch),
   )
 
-  prove every k, group in sorted { group.is_of(groups[k]) }
   proof sorting_keeps_all(groups, sorted, batch.held)
   segment = Segment.new(runs, sorted)
   _ = parallel.both_complete(
@@ -160,6 +159,15 @@ internal fn Archive.add(edit self, batch: Batch<W>) {
   @floor_count += segment.floors.size
   @segments.push(segment)
   @held = proof_only(@held + batch.held)
+}
+
+// Sorts each of a batch's groups by cost.
+fn sort<W: Width>(groups: [read Rows<W>], batch: Batch<W>) -> List<Sorted> {
+  proved require every rows in groups { batches.is_part_of(rows, batch.held) }
+
+  claim result.size == groups.size and every k, group in result { group.is_of(groups[k]) }
+
+  parallel.map(groups, rows => tiles.sort(rows, batch.costs_of(rows, 0, rows.slots.size)))
 }
 
 // Adds a segment's slots to `slots`, and fills in its entries.

@@ -6,30 +6,34 @@ import half { F16 }
 import parallel
 import ./items { Item }
 import ./prices { Prices }
-import ./rows { Length, Rows }
+import ./rooms
+import ./rows { Length, Rows, are_costs }
 import ./slots { Slot }
 import ./widths { Width }
 
 // A screen gives a core about this many flights at a time, and does fewer without other cores.
 const piece_size = 8192
 
-data Place { group: u16, row: Slot }
+// A group has no list of its own for costs. Short lists that grow side by side leave the
+// allocator's pages half empty, so the fewer there are, the better.
+data Entry { cost: F16, group: u16 }
 
 pub type Batch<W: Width> {
   pub readonly groups: List<Rows<W>> = [],
   group_by_length: List<u16?> = [],
-  // Where each slot's pairing is.
-  places: List<Place> = [],
+  // These are by slot.
+  entries: List<Entry> = [],
   // The pairings, by slot.
   pub readonly held: ProofOnly<List<Item>> = proof_only([]),
 }
-  claim @places.size == @held.size and @held.size <= slots.max_count
+  claim @entries.size == @held.size and @held.size <= slots.max_count
   claim @groups.sum(rows => rows.held.size) == @held.size
   claim every rows in @groups { rows.held.size > 0 and is_part_of(rows, @held) }
-  claim every slot, place in @places {
-    place.group < @groups.size
-      and place.row < @groups[place.group].slots.size
-      and @groups[place.group].slots[place.row] == slot
+  claim every rows in @groups { rows.slots.strictly_sorted((a, b) => a < b) }
+  claim every slot, entry in @entries {
+    entry.cost == @held[slot].cost
+      and entry.group < @groups.size
+      and @groups[entry.group].slots.has(Slot(slot))
   }
   claim is_index(@group_by_length, @groups)
 
@@ -66,7 +70,7 @@ internal fn Batch.new() -> Batch<W> {
 internal fn Batch.size(self) -> Size {
   claim result == @held.size
 
-  @places.size
+  @entries.size
 }
 
 internal inline fn Batch.add(edit self, cost: F16, flights: [u32]) {
@@ -78,8 +82,8 @@ internal inline fn Batch.add(edit self, cost: F16, flights: [u32]) {
   group = group_of(flights.size, edit @groups, edit @group_by_length)
   spec before = @groups
   edit rows = @groups[group]
-  slot = Slot(@places.size)
-  @places.push(Place { group, row: Slot(rows.slots.size) })
+  slot = Slot(@entries.size)
+  rooms.push(edit @entries, Entry { cost, group })
   rows.add(slot, cost, flights)
   @held = proof_only(@held + [Item { cost, flights }])
 }
@@ -103,8 +107,8 @@ inline fn group_of<W: Width>(
   // Each group has a length of its own, and none has this one.
   proof pigeonhole_in_range(groups.map(rows => rows.length) + [length], each => each, 0, 65_536)
   group = u16(groups.size)
-  groups.push(Rows<W>.new(length))
-  by_length.grow_to(length + 1, none)
+  rooms.push(edit groups, Rows<W>.new(length))
+  rooms.grow_to(edit by_length, length + 1, none)
   by_length[length] = group
   group
 }
@@ -130,8 +134,16 @@ internal fn Batch.cost(self, slot: Slot) -> F16 {
 
   claim result == @held[slot].cost
 
-  place = @places[slot]
-  @groups[place.group].costs[place.row]
+  @entries[slot].cost
+}
+
+// Returns the costs of one group's rows in start..end.
+internal inline fn Batch.costs_of(self, rows: Rows<W>, start: Size, end: Size) -> List<F16> {
+  proved require is_part_of(rows, @held) and start <= end <= rows.held.size
+
+  claim are_costs(result, rows.held[start..end])
+
+  rows.slots[start..end].map(slot => @entries[slot].cost)
 }
 
 internal fn Batch.length(self, slot: Slot) -> Size {
@@ -139,7 +151,7 @@ internal fn Batch.length(self, slot: Slot) -> Size {
 
   claim result == @held[slot].flights.size
 
-  @groups[@places[slot].group].length
+  @groups[@entries[slot].group].length
 }
 
 internal fn Batch.copy_flights(self, slot: Slot) -> List<u32> {
@@ -147,8 +159,8 @@ internal fn Batch.copy_flights(self, slot: Slot) -> List<u32> {
 
   claim result == @held[slot].flights
 
-  place = @places[slot]
-  @groups[place.group].copy_flights(place.row)
+  rows = @groups[@entries[slot].group]
+  rows.copy_flights(Slot(rows.slots.partition_point(earlier => earlier < slot)))
 }
 
 // Some of one group's rows.
@@ -177,23 +189,27 @@ spec fn Batch.is_piece(self, piece: Piece) -> Bool {
   piece.group < @groups.size and piece.start <= piece.end <= @groups[piece.group].slots.size
 }
 
-spec fn Piece.has(self, place: Place) -> Bool {
-  @group == place.group and @start <= place.row < @end
+spec fn Piece.has(self, group: Int, row: Int) -> Bool { @group == group and @start <= row < @end }
+
+spec fn Batch.is_covered(self, pieces: [Piece]) -> Bool {
+  every group, rows in @groups {
+    every row in 0..rows.slots.size { pieces.any(piece => piece.has(group, row)) }
+  }
 }
 
 fn Batch.pieces(self) -> List<Piece> {
   claim every piece in result { @is_piece(piece) }
-  claim every place in @places { result.any(piece => piece.has(place)) }
+  claim @is_covered(result)
 
   var pieces = List<Piece>()
   for group, rows in @groups {
     step = max(piece_size / max(rows.length, 1), 1)
     var start: Size = 0
     while start < rows.slots.size {
-      invariant every place in @places {
-        place.group > group
-          or place.group == group and place.row >= start
-          or pieces.any(piece => piece.has(place))
+      invariant every k, other in @groups {
+        every row in 0..other.slots.size {
+          k > group or k == group and row >= start or pieces.any(piece => piece.has(k, row))
+        }
       }
 
       end = min(start + step, rows.slots.size)
@@ -208,8 +224,10 @@ fn Batch.pieces(self) -> List<Piece> {
 // Whether `part` has all that a screen keeps of a piece, and nothing that it doesn't keep.
 spec fn Batch.is_answer(self, part: [Slot], piece: Piece, prices: Prices) -> Bool {
   (every slot in part { slot < @held.size and @held[slot].is_kept(prices) })
-    and every slot, place in @places {
-      if piece.has(place) and @held[slot].is_kept(prices) { part.has(Slot(slot)) }
+    and every group, rows in @groups {
+      every row, slot in rows.slots {
+        if piece.has(group, row) and @held[slot].is_kept(prices) { part.has(slot) }
+      }
     }
 }
 
@@ -218,7 +236,8 @@ fn Batch.screen_piece(self, piece: Piece, prices: Prices) -> List<Slot> {
 
   claim @is_answer(result, piece, prices)
 
-  @groups[piece.group].screen(piece.start, piece.end, prices)
+  rows = @groups[piece.group]
+  rows.screen(piece.start, piece.end, @costs_of(rows, piece.start, piece.end), prices)
 }
 
 proof fn pieces_join<W: Width>(
@@ -228,7 +247,7 @@ proof fn pieces_join<W: Width>(
   prices: Prices,
 ) {
   require kept.size == pieces.size
-  require every place in batch.places { pieces.any(piece => piece.has(place)) }
+  require batch.is_covered(pieces)
   require every k, part in kept { batch.is_answer(part, pieces[k], prices) }
 
   claim every slot: Slot {

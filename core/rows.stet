@@ -6,6 +6,7 @@ must only panic explicitly
 import half { F16 }
 import ./items { Item, lie_in }
 import ./prices { Prices, price_of }
+import ./rooms
 import ./screens
 import ./slots { Slot, max_count }
 import ./widths { Width }
@@ -17,19 +18,22 @@ pub type Length = Int where 0 <= it <= 65_535
 pub type Rows<W: Width> {
   pub readonly length: Length,
   pub readonly slots: List<Slot> = [],
-  pub readonly costs: List<F16> = [],
   // It has spare room at its end, so that adding a row seldom has to grow it.
   buffer: List<W> = [],
   pub readonly held: ProofOnly<List<Item>> = proof_only([]),
 }
-  claim @slots.size == @held.size and @costs.size == @held.size and @held.size <= max_count
-  claim every row, item in @held { item.cost == @costs[row] and item.flights.size == @length }
+  claim @slots.size == @held.size and @held.size <= max_count
+  claim every item in @held { item.flights.size == @length }
   claim @held.size * @length <= @buffer.size and are_rows(@held, @length, @buffer)
 
 pub spec fn are_rows<W: Width>(held: [Item], length: Int, stored: [W]) -> Bool {
   opaque
 
   every row, item in held { lie_in(item.flights, stored, row * length, 1) }
+}
+
+pub spec fn are_costs(costs: [F16], held: [Item]) -> Bool {
+  costs.size == held.size and every row, item in held { item.cost == costs[row] }
 }
 
 internal fn Rows.new(length: Length) -> Rows<W> {
@@ -46,17 +50,11 @@ internal inline fn Rows.add(edit self, slot: Slot, cost: F16, flights: [u32]) {
   claim @held == old @held + [Item { cost, flights }]
 
   start = @slots.size * @length
-  if start + flights.size > @buffer.size { grow(edit @buffer, @length) }
-  widths.store(flights, edit @buffer[start..start + flights.size])
-  @slots.push(slot)
-  @costs.push(cost)
+  end = start + flights.size
+  if end > @buffer.size { rooms.grow_to(edit @buffer, end, W.zero) }
+  widths.store(flights, edit @buffer[start..end])
+  rooms.push(edit @slots, slot)
   @held = proof_only(@held + [Item { cost, flights }])
-}
-
-fn grow<W: Width>(edit buffer: List<W>, length: Length) {
-  claim buffer.size >= old buffer.size + length and identical(buffer[..old buffer.size], old buffer)
-
-  buffer.grow_by(buffer.size / 8 + length, W.zero)
 }
 
 internal fn Rows.flights(self) -> [W] {
@@ -82,9 +80,10 @@ inline fn Rows.row_flights(self, row: Size) -> [W] {
   @buffer.chunk(row, @length)
 }
 
-// Returns the slots that a screen keeps, from the rows in start..end.
-internal fn Rows.screen(self, start: Size, end: Size, prices: Prices) -> List<Slot> {
+// Returns the slots that a screen keeps, from the rows in start..end, given those rows' costs.
+internal fn Rows.screen(self, start: Size, end: Size, costs: [F16], prices: Prices) -> List<Slot> {
   proved require start <= end <= @held.size and every item in @held { item.is_priced(prices) }
+  proved require are_costs(costs, @held[start..end])
 
   claim every row in start..end {
     if @held[row].is_kept(prices) { result.has(@slots[row]) }
@@ -95,7 +94,7 @@ internal fn Rows.screen(self, start: Size, end: Size, prices: Prices) -> List<Sl
   }
 
   totals = List.filled_by(end - start, i => @price(start + i, prices))
-  screens.two_at_a_time(@slots[start..end], @costs[start..end], totals, prices)
+  screens.two_at_a_time(@slots[start..end], costs, totals, prices)
 }
 
 inline fn Rows.price(self, row: Size, prices: Prices) -> Int {

@@ -8,15 +8,15 @@ fn passing(all_duals: [F64], length: Length, cost: F64, usual_cost: F64) -> List
     rows.add(Slot(i), costs.round_down(cost), List.filled(length, u32(i)))
   }
 
-  sifted(rows, all_duals, usual_cost)
+  sifted(rows, cost, all_duals, usual_cost)
 }
 
-fn sifted(rows: Rows<u16>, all_duals: [F64], usual_cost: F64) -> List<Slot> {
+fn sifted(rows: Rows<u16>, cost: F64, all_duals: [F64], usual_cost: F64) -> List<Slot> {
   length = rows.length
   prices = duals.round_up(all_duals)
   sieve = Sieve.new(prices, usual_cost, length)
   groups: List<read Rows<u16>> = [rows]
-  sorted = tiles.sort(rows)
+  sorted = tiles.sort(rows, List.filled(lanes, costs.round_down(cost)))
   var flights = List.filled(lanes * length, u16(0))
   tiles.lay_out(rows, sorted, edit flights)
   segment = Segment.new(tiles.runs_for(groups, 0), [sorted])
@@ -57,7 +57,7 @@ test "a pairing that is followed by itself passes with nothing to spare" {
     rows.add(Slot(i), costs.round_down(8192.0), flights)
   }
 
-  expect sifted(rows, all, 8192.0) == [5]
+  expect sifted(rows, 8192.0, all, 8192.0) == [5]
 }
 
 test "a cost of minus infinity always passes" {

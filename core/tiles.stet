@@ -11,7 +11,7 @@ part proofs/sorting, proofs/tiles
 import half { F16 }
 import ./costs
 import ./items { Item, lie_in }
-import ./rows { Length, Rows, are_rows }
+import ./rows { Length, Rows, are_costs, are_rows }
 import ./slots { Slot }
 import ./widths { Width }
 
@@ -190,12 +190,14 @@ pub spec fn Sorted.is_of<W: Width>(self, rows: Rows<W>) -> Bool {
     and every slot in rows.slots { @slots.has(slot) }
 }
 
-internal fn sort<W: Width>(rows: Rows<W>) -> Sorted {
+internal fn sort<W: Width>(rows: Rows<W>, stored: [F16]) -> Sorted {
+  proved require are_costs(stored, rows.held)
+
   claim result.is_of(rows)
 
-  order = cheapest_first(rows.costs)
+  order = cheapest_first(stored)
   spec held = order.map(row => rows.held[row])
-  (sorted_slots, sorted_costs) = (pick(rows.slots, order), pick(rows.costs, order))
+  (sorted_slots, sorted_costs) = (pick(rows.slots, order), pick(stored, order))
   Sorted { order, slots: sorted_slots, costs: sorted_costs, held: proof_only(held) }
 }
 

@@ -2,12 +2,12 @@ test "a run has each row's flights where `locate` says, with the cheapest first"
   count = each(0, 1, 32, 33, 95)
   length = each(0, 1, 3, max_tiled_length, max_tiled_length + 1)
   var rows = Rows<u16>.new(length)
-  for row in 0..count {
-    cost = costs.round_down(F64(row * 37 % 101) - 50.0)
+  stored = List.filled_by(count, row => costs.round_down(F64(row * 37 % 101) - 50.0))
+  for row, cost in stored {
     rows.add(Slot(2 * row), cost, List.filled_by(length, k => u32(10 * row + k)))
   }
 
-  sorted = sort(rows)
+  sorted = sort(rows, stored)
   var flights = List.filled(count * length, u16(0))
   lay_out(rows, sorted, edit flights)
   expect sorted.costs.map(cost => costs.to_f64(cost)).is_sorted()
@@ -19,7 +19,7 @@ test "a run has each row's flights where `locate` says, with the cheapest first"
     if i < run.tiled { expect run.rank_at(start + (length - 1) * step) == i }
     expect List.filled_by(length, k => flights[start + k * step].flight())
       == rows.copy_flights(slot / 2)
-    expect sorted.costs[i].bits() == rows.costs[slot / 2].bits()
+    expect sorted.costs[i].bits() == stored[slot / 2].bits()
   }
 }
 
