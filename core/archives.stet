@@ -116,6 +116,12 @@ internal fn Archive.segment_count(self) -> Size {
   @segments.size
 }
 
+// Whether its newest segment is a small part of it, in pairings and in flights.
+internal fn Archive.dwarfs_newest(self) -> Bool {
+  newest = @segments.last() else return false
+  @segments.size >= 16 and @flights.size - newest.runs[0].start <= @flights.size / 16
+}
+
 internal fn Archive.add(edit self, batch: Batch<W>) {
   proved require batch.held.size == 1 << @bits
 

@@ -21,6 +21,8 @@ data Entry { cost: F16, group: u16 }
 pub type Batch<W: Width> {
   pub readonly groups: List<Rows<W>> = [],
   group_by_length: List<u16?> = [],
+  // How many pairings of each length to make room for at once.
+  expected: List<u32> = [],
   // These are by slot.
   entries: List<Entry> = [],
   // The pairings, by slot.
@@ -67,6 +69,15 @@ internal fn Batch.new() -> Batch<W> {
   Batch {}
 }
 
+// Returns an empty batch that expects pairings like this one's, and so seldom has to grow.
+internal fn Batch.successor(self) -> Batch<W> {
+  claim result.held.size == 0
+
+  var expected = List.filled(@group_by_length.size, u32(0))
+  for rows in @groups { expected[rows.length] = u32(rows.slots.size) }
+  Batch { expected, entries: rooms.for_about(@size()) }
+}
+
 internal fn Batch.size(self) -> Size {
   claim result == @held.size
 
@@ -79,7 +90,7 @@ internal inline fn Batch.add(edit self, cost: F16, flights: [u32]) {
 
   claim @held == old @held + [Item { cost, flights }]
 
-  group = group_of(flights.size, edit @groups, edit @group_by_length)
+  group = group_of(flights.size, @expected, edit @groups, edit @group_by_length)
   spec before = @groups
   edit rows = @groups[group]
   slot = Slot(@entries.size)
@@ -91,6 +102,7 @@ internal inline fn Batch.add(edit self, cost: F16, flights: [u32]) {
 // Finds a length's group, or starts one. It isn't a method, since a batch has no empty group.
 inline fn group_of<W: Width>(
   length: Length,
+  expected: [u32],
   edit groups: List<Rows<W>>,
   edit by_length: List<u16?>,
 ) -> u16 {
@@ -107,7 +119,7 @@ inline fn group_of<W: Width>(
   // Each group has a length of its own, and none has this one.
   proof pigeonhole_in_range(groups.map(rows => rows.length) + [length], each => each, 0, 65_536)
   group = u16(groups.size)
-  rooms.push(edit groups, Rows<W>.new(length))
+  rooms.push(edit groups, Rows<W>.new(length, expected.get(length) else 0))
   rooms.grow_to(edit by_length, length + 1, none)
   by_length[length] = group
   group

@@ -27,3 +27,14 @@ pub fn grow_to<T: Plain>(edit list: List<T>, size: Size, filler: T) {
   list.reserve_exact(max(room - list.size, 0))
   list.grow_to(room, filler)
 }
+
+// Returns an empty list with room for `count` items, and a few more.
+internal fn for_about<T>(count: Size) -> List<T> {
+  proved require count <= 1 << 48
+
+  claim result.size == 0
+
+  var list = List<T>()
+  list.reserve_exact(room_for(count + count / 16))
+  list
+}

@@ -36,10 +36,11 @@ pub spec fn are_costs(costs: [F16], held: [Item]) -> Bool {
   costs.size == held.size and every row, item in held { item.cost == costs[row] }
 }
 
-internal fn Rows.new(length: Length) -> Rows<W> {
+// It has room for `expected` rows, and a few more.
+internal fn Rows.new(length: Length, expected: u32 = 0) -> Rows<W> {
   claim result.length == length and result.held.size == 0
 
-  Rows { length }
+  Rows { length, slots: rooms.for_about(expected), buffer: rooms.for_about(expected * length) }
 }
 
 internal inline fn Rows.add(edit self, slot: Slot, cost: F16, flights: [u32]) {

@@ -51,7 +51,8 @@ fn archive_batch<W: Width>(edit archive: Archive<W>, edit batch: Batch<W>) {
   archive.add(batch)
 
   // The old buffers aren't reused, since each would stay as large as its length had ever needed.
-  batch = Batch<W>.new()
+  // Room for as much again is only made where it is little beside the archive.
+  batch = if archive.dwarfs_newest() { batch.successor() } else { Batch<W>.new() }
 }
 
 internal inline fn Store.cost(self, id: Size) -> F16 {

@@ -1,4 +1,5 @@
 import random
+import sim
 import ./costs
 import ./prices as duals
 
@@ -37,4 +38,18 @@ test "a store agrees with the plain loop as it grows, whatever its segments' siz
   for id, pairing in added {
     expect (store.cost(id).bits(), store.copy_flights(id)) == pairing
   }
+}
+
+test "a large store makes room for its next batch at once, unless its last was far the longest" {
+  var store = Store<u16>.new(8)
+  for _ in 0..17 << 8 { store.add(costs.round_down(1.0), [1, 2, 3]) }
+  store.add(costs.round_down(1.0), [1, 2, 3])
+  expect sim.bytes_allocated(() => {
+    for _ in 2..1 << 8 { store.add(costs.round_down(1.0), [1, 2, 3]) }
+  }) == 0
+
+  long = List.filled(1000, u32(1))
+  for _ in 0..=1 << 8 { store.add(costs.round_down(1.0), long) }
+  expect store.batch.size() == 0
+  expect sim.bytes_allocated(() => store.add(costs.round_down(1.0), long)) < 10_000
 }
