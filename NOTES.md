@@ -17,6 +17,7 @@ None.
 11. The caller never converts. Every amount that goes in or comes out is in its own money.
 12. A pool that is given no unit has a unit of 1. Its program needs no change for units, and pays nothing for them in answers, speed or memory.
 13. A screen reports exactly the step that it rounded the duals up to, in the caller's money. That is 2^-24 of a unit, doubled until the highest dual is less than 2^46 steps. It depends only on the duals and the unit, and a purge with those duals uses it too.
+14. A few extreme costs don't slow the screening of the rest. In a pool of a million or more, up to a tenth of the pairings may have costs far from the rest, in either direction. A screen then takes at most twice as long as if they had never been added, apart from the time to return more ids. That holds with any unit, in any order of adding, and whether they are held or removed.
 
 ## Other rules
 - A reduced cost of exactly zero isn't negative, so such a pairing is discarded unless rounding lets it through.

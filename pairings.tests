@@ -1,3 +1,4 @@
+import random
 import sim
 
 test "a pairing reads back by its id" {
@@ -235,6 +236,66 @@ test "a hugely negative dual leaves the other flights alone, in sifted segments 
   }
 
   expect pool.screen([400.25, each(-4_194_304.0, -1e12, F64.min_value()), 600.0]).ids == wanted
+}
+
+// Pairings that cost 1,000 times 2^power, or minus that. An ordinary flight costs about 1,000.
+data Outliers {
+  power: Int where -24 <= it <= 30,
+  is_negative: Bool,
+  length: Int where 0 <= it <= 70,
+  are_fewer: Bool,
+  place: Place,
+  are_removed: Bool,
+}
+
+type Place = first | spread | last
+type UnitPower = Int where 0 <= it <= 24
+
+// Returns 8,192 ordinary pairings in small segments, with up to a ninth as many outliers.
+fn pool_with(far: Outliers?, unit: F64) -> Pool {
+  var pool = Pool { ..Pool.with_cost_unit(100, unit), ledger: Ledger.new(100, segment_bits: 9) }
+  var rng = random.new(1), ids = List<Id>()
+  for done in 0..=8192 {
+    if far is some(each_one) {
+      share = match each_one.place {
+        :first => 8192
+        :spread => done
+        :last => done / 8192 * 8192
+      }
+
+      while ids.size < share / if each_one.are_fewer { 900 } else { 9 } {
+        cost = (if each_one.is_negative { -1000.0 } else { 1000.0 }).ldexp(each_one.power)
+        ids.push(pool.add(cost, List.filled_by(each_one.length, k => u32((ids.size + k) % 100))))
+      }
+    }
+
+    if done == 8192 { break }
+    flights = List.filled_by(rng.between(7, 8), _ => u32(rng.below(100)))
+    _ = pool.add(F64(flights.size) * (800.0 + 400.0 * rng.float()), flights)
+  }
+
+  if far?.are_removed == true { _ = pool.remove_ids(ids) }
+  pool
+}
+
+// A screen lists each pairing that it has to price in full. So what it allocates measures its work,
+// whatever else the machine is doing. This leaves out the sieve's table, which any pool has.
+fn screening_work(pool: Pool) -> (Int, Int) {
+  duals = List.filled_by(100, flight => 11.0 * F64(flight * 37 % 100) - 50.0)
+  var count = 0
+  bytes = sim.bytes_allocated(() => { count = pool.screen(duals).ids.size })
+  (bytes - 2 * widths.max_narrow_count, count)
+}
+
+test "a tenth of the costs can be anything, and a screen does at most twice the work" (
+  far: Outliers,
+  unit_power: UnitPower,
+) {
+  set_time_limit(120s)
+  unit = F64(1 << unit_power)
+  (plain_work, plain_count) = screening_work(pool_with(none, unit))
+  (work, count) = screening_work(pool_with(far, unit))
+  expect work <= 2 * plain_work + 64 * (count - plain_count)
 }
 
 test "the longest pairing can have the most extreme duals" {
