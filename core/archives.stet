@@ -10,7 +10,6 @@ part proofs/archives
 import half { F16 }
 import parallel
 import ./batches { Batch }
-import ./costs
 import ./items { Item }
 import ./prices { Prices }
 import ./rows { Rows }
@@ -18,8 +17,9 @@ import ./screens
 import ./segments { Segment }
 import ./sieves { Candidate, Sieve }
 import ./slots { Slot }
+import ./tallies { Tally }
 import ./ticks
-import ./tiles { Run, Sorted }
+import ./tiles { Run, Sorted, lanes }
 import ./widths { Width }
 
 // All that reading a pairing back needs, besides its flights, is in one cache line.
@@ -36,13 +36,11 @@ pub type Archive<W: Width> {
   // These are by segment and rank.
   slots: List<Slot> = [],
   flights: List<W> = [],
-  // The sum of the finite floors, without their signs, and the number of floors.
-  floor_total: F64 = 0.0,
-  floor_count: Size = 0,
+  tally: Tally = Tally.new(),
   // The pairings, by id.
   pub readonly held: ProofOnly<List<Item>> = proof_only([]),
 }
-  claim @entries.size == @held.size and @slots.size == @held.size and @floor_count <= @held.size
+  claim @entries.size == @held.size and @slots.size == @held.size and @tally.total == @held.size
   claim @held.size == @segments.size * (1 << @bits)
   claim every segment in @segments { segment.lies_in(@flights) }
   claim are_indexed(@segments, 1 << @bits, @slots, @entries, @held)
@@ -155,14 +153,7 @@ internal fn Archive.add(edit self, batch: Batch<W>) {
   }
 
   proof one_segment_more(old self, segment, @slots, @entries, batch.held)
-  @floor_total += segment.floors.sum(floor => if costs.is_minus_infinity(floor) {
-    0.0
-  } else {
-    costs.to_f64(floor).abs()
-  })
-
-  prove @floor_count + segment.floors.size <= @entries.size
-  @floor_count += segment.floors.size
+  tally_costs(segment, sorted, edit @tally)
   @segments.push(segment)
   @held = proof_only(@held + batch.held)
 }
@@ -174,6 +165,27 @@ fn sort<W: Width>(groups: [read Rows<W>], batch: Batch<W>) -> List<Sorted> {
   claim result.size == groups.size and every k, group in result { group.is_of(groups[k]) }
 
   parallel.map(groups, rows => tiles.sort(rows, batch.costs_of(rows, 0, rows.slots.size)))
+}
+
+// Counts each 32 of a run as their middle one. That is only extreme if half of them are, so a tenth
+// of extreme costs never counts as more than a fifth.
+fn tally_costs(segment: Segment, sorted: [Sorted], edit tally: Tally) {
+  proved require is_made_of(segment, sorted) and tally.total + segment.size() <= 1 << 56
+
+  claim tally.total == old tally.total + segment.size()
+
+  for k, run in segment.runs {
+    invariant tally.total == old tally.total + if k == 0 { 0 } else { segment.runs[k - 1].end_rank }
+
+    var done: Size = 0
+    while done < run.count() {
+      invariant done <= run.count() and tally.total == old tally.total + run.first_rank + done
+
+      count = min(run.count() - done, lanes)
+      tally.add(sorted[k].costs[done + count / 2], run.length, count)
+      done += count
+    }
+  }
 }
 
 // Adds a segment's slots to `slots`, and fills in its entries.
@@ -318,8 +330,7 @@ internal fn Archive.sieve(self, prices: read Prices) -> Sieve {
 
   claim result.prices == prices
 
-  usual_length = min(@flights.size / max(@size(), 1) + 1, 65_535)
-  Sieve.new(prices, @floor_total / F64(max(@floor_count, 1)), usual_length)
+  Sieve.new(prices, @tally.usual())
 }
 
 // Returns the slots that a screen keeps in one segment, in rising order.

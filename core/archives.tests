@@ -1,5 +1,6 @@
 import random
 import ./prices as duals
+import ./costs
 
 const bits = 9
 

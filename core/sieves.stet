@@ -18,14 +18,15 @@ import ./prices { Prices }
 import ./rows { Length }
 import ./segments { Segment }
 import ./slots { Slot }
+import ./tallies
 import ./ticks
 import ./tiles { Run, lanes }
 import ./widths { Width }
 
 // These constants only affect speed.
 
-// The steps are sized so that a need of this many times the usual one still fits in 16 bits.
-const headroom = 8
+// A price counts as no lower than minus the usual cost of this many flights.
+const deepest = 8
 
 // A whole tile is priced until its average pairing is this many standard deviations past being
 // dropped, which leaves about a tenth of them to be followed one at a time.
@@ -51,15 +52,16 @@ spec fn covers(level: Int, price: Int, base: Int, shift: Size) -> Bool {
   level == 65_535 or price <= (level + base) * (1 << shift)
 }
 
-// The usual cost, without its sign, and the usual length only affect how much is ruled out.
-pub simd fn Sieve.new(prices: read Prices, usual_cost: F64, usual_length: Length) -> Sieve {
+// The usual cost of a flight is in ticks of the finest scale, and only affects how much is ruled
+// out.
+pub simd fn Sieve.new(prices: read Prices, usual_cost: tallies.Usual) -> Sieve {
   proved require prices.by_flight.size <= 1 << 32
 
   claim result.prices == prices
 
-  cost = ticks.at_most(usual_cost, prices.scale).clamp(0, costs.largest_ticks)
-  lowest = prices.by_flight.min().map(price => price.clamp(-cost, 0)) else 0
-  (shift, base) = steps_for(cost, lowest, usual_length)
+  cost = ticks.shift_down(usual_cost, prices.scale - ticks.finest_scale)
+  lowest = prices.by_flight.min().map(price => price.clamp(-deepest * cost, 0)) else 0
+  (shift, base) = steps_for(cost, lowest)
 
   var levels = List.filled(max(prices.by_flight.size, widths.max_narrow_count), u16(0))
   for flight, price in prices.by_flight { levels[flight] = level_of(price, base, shift) }
@@ -69,14 +71,14 @@ pub simd fn Sieve.new(prices: read Prices, usual_cost: F64, usual_length: Length
   Sieve { prices, shift, base, levels, top, likely_most }
 }
 
-// Returns a sieve's shift and base, given the usual cost and the lowest price that matters.
-inline fn steps_for(cost: Int, lowest: Int, usual_length: Length) -> (Size, Int) {
-  proved require 0 <= -lowest <= cost <= costs.largest_ticks
+// Returns a sieve's shift and base, given the usual cost of a flight and the lowest price that
+// matters. The steps are as fine as lets the usual need of the longest tile fit in 16 bits.
+inline fn steps_for(cost: tallies.Usual, lowest: Int) -> (Size, Int) {
+  proved require 0 <= -lowest <= deepest * cost
 
   claim result.0 <= 48 and -65_536 <= result.1 <= 0
 
-  prove 0 <= usual_length * -lowest <= 65_535 * costs.largest_ticks
-  range = headroom * (cost + usual_length * -lowest)
+  range = tiles.max_tiled_length * (cost - lowest)
   shift = max(u64(range).bit_width() - 16, 0)
   (shift, lowest >> shift)
 }
