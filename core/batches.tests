@@ -11,6 +11,17 @@ test "each pairing's cost and flights read back" (pairings: List<(u16, List<u8>)
   }
 }
 
+test "a long pairing passes if the top price only just reaches its cost" {
+  var batch = Batch<u16>.new()
+  for cost in [-1e9, 999.5, 1000.0, 1000.5, 1e9] {
+    for flight in 0..2 {
+      batch.add(costs.round_down(cost), List.filled(100, u32(flight)))
+    }
+  }
+
+  expect batch.screen(duals.round_up([10.000001, 9.0])) == [0, 1, 2, 4]
+}
+
 test "a full batch is screened in pieces, and its slots come back in order" {
   var batch = Batch<u16>.new(), wanted = List<Slot>()
   lengths = each(1, 3)

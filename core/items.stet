@@ -1,5 +1,6 @@
 // The terms in which every layer of the storage says what it holds, and what a screen keeps of it.
 import half { F16 }
+import ./costs
 import ./prices { Prices }
 import ./slots { Slot }
 import ./widths { Width }
@@ -40,6 +41,22 @@ pub spec fn lie_in<W: Width>(flights: [u32], stored: [W], start: Int, step: Int)
   every k, flight in flights {
     0 <= start + k * step < stored.size and stored[start + k * step].flight() == flight
   }
+}
+
+// If a screen keeps a pairing, the top price reaches its cost, and any lower one.
+pub proof fn kept_is_in_reach(item: Item, floor: F16, round: Prices) {
+  require item.is_priced(round) and item.is_kept(round)
+  require costs.sort_key(floor) <= costs.sort_key(item.cost)
+
+  claim costs.is_lowest(floor) or round.exceeds(item.flights.size * round.top, floor)
+
+  prove every n in 0..=item.flights.size {
+    prices.price_of(round.by_flight, item.flights[..n]) <= n * round.top
+  }
+
+  spec price = prices.price_of(round.by_flight, item.flights)
+  mul_monotonic(price, item.flights.size * round.top, 1 << round.scale)
+  costs.keys_follow_costs(floor, item.cost)
 }
 
 pub proof fn ids_join(ids: [Int], part: [Slot], held: [Item], round: Prices, from: Int, to: Int) {

@@ -16,9 +16,10 @@ inline fn Sieve.plan(self, segment: Segment) -> List<Job> {
     if run.tiled > 0 {
       spec before = jobs
       start = run.start - segment.runs[0].start
-      floors = segment.floors_of(k)[..run.tiled / lanes]
+      end = min(@reach(segment, k), run.tiled / lanes)
+      floors = segment.floors_of(k)[..end]
       @plan_run(u8(run.length), u32(start), floors, edit jobs)
-      proof one_run_more(self, segment, k, before, jobs[before.size..])
+      proof one_run_more(self, segment, k, end, before, jobs[before.size..])
     }
   }
 

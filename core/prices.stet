@@ -12,7 +12,12 @@ import ./exact
 import ./ticks { Scale, Ticks }
 import ./units { Unit }
 
-pub type Prices { pub readonly by_flight: List<Ticks>, pub readonly scale: Scale }
+pub type Prices {
+  pub readonly by_flight: List<Ticks>,
+  pub readonly scale: Scale,
+  pub readonly top: Ticks,
+}
+  claim every price in @by_flight { price <= @top }
 
 // Uses the finest tick at which the highest dual fits. A dual too low to fit is raised to the
 // limit, which is the safe direction, so a huge negative dual doesn't coarsen the others.
@@ -51,7 +56,14 @@ pub fn round_up(duals: [F64], unit: Unit = units.one) -> Prices {
   prove if scale == ticks.finest_scale { ticks.worth(scale, unit) == step }
   proof tick_is_small(scale, highest(duals), unit)
   proof highest_is_covered(duals, by_flight, ticks.worth(scale, unit))
-  Prices { by_flight, scale }
+  top = top_of(by_flight)
+  Prices { by_flight, scale, top }
+}
+
+simd fn top_of(by_flight: [Ticks]) -> Ticks {
+  claim every price in by_flight { price <= result }
+
+  by_flight.max() else 0
 }
 
 inline fn in_ticks(duals: [F64], scale: Scale, unit: Unit) -> List<Ticks> {
@@ -120,6 +132,14 @@ pub inline fn Prices.is_below(self, cost: F16, total: Int) -> Bool {
   proof shift_of_sum(@scale - ticks.finest_scale, ticks.finest_scale)
   proof floor_keeps_order(fine, coarse, total, 1 << (@scale - ticks.finest_scale), 1 << @scale)
   costs.is_minus_infinity(cost) or coarse < total
+}
+
+// Whether this many flights at the top price would make up a stored cost. If not, a screen keeps no
+// pairing of that length that costs as much or more.
+pub inline fn Prices.can_reach(self, cost: F16, length: u16) -> Bool {
+  claim result == (costs.is_lowest(cost) or @exceeds(length * @top, cost))
+
+  costs.is_lowest(cost) or @is_below(cost, length * @top)
 }
 
 // Whether a stored cost is more than a total of these prices. The comparison is exact.

@@ -14,6 +14,9 @@ import ./widths { Width }
 // The number of flights in a pairing.
 pub type Length = Int where 0 <= it <= 65_535
 
+// Pairings this short are priced in less time than a mispredicted test of their cost would take.
+const short_length = 16
+
 // Row i has the flights from i * length up to (i + 1) * length.
 pub type Rows<W: Width> {
   pub readonly length: Length,
@@ -94,8 +97,25 @@ internal fn Rows.screen(self, start: Size, end: Size, costs: [F16], prices: Pric
     any row in start..end { @slots[row] == slot and @held[row].is_kept(prices) }
   }
 
-  totals = List.filled_by(end - start, i => @price(start + i, prices))
+  totals = if @length <= short_length {
+    List.filled_by(end - start, i => @price(start + i, prices))
+  } else {
+    List.filled_by(end - start, i => @price_if_near(start + i, costs[i], prices))
+  }
+
   screens.two_at_a_time(@slots[start..end], costs, totals, prices)
+}
+
+// A pairing that is out of reach at the top price is given that, which rules it out just as well.
+inline fn Rows.price_if_near(self, row: Size, cost: F16, prices: Prices) -> Int {
+  proved require row < @held.size and @held[row].is_priced(prices) and cost == @held[row].cost
+
+  claim prices.exceeds(result, cost) == @held[row].is_kept(prices)
+
+  if prices.can_reach(cost, u16(@length)) { return @price(row, prices) }
+
+  proof if @held[row].is_kept(prices) { items.kept_is_in_reach(@held[row], cost, prices) }
+  @length * prices.top
 }
 
 inline fn Rows.price(self, row: Size, prices: Prices) -> Int {

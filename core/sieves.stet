@@ -204,6 +204,24 @@ internal fn Sieve.sift<W: Width>(self, flights: [W], segment: Segment) -> List<C
   found
 }
 
+// Returns how many of a run's floors the top price can reach. A need can't always say, since it
+// stops at 65,535.
+inline fn Sieve.reach(self, segment: Segment, k: Size) -> Size {
+  proved require k < segment.runs.size and segment.is_priced(@prices)
+
+  claim result <= segment.runs[k].floor_count()
+  claim every index, item in segment.by_run[k] {
+    if index >= result * lanes { not item.is_kept(@prices) }
+  } by {
+    if index >= result * lanes and item.is_kept(@prices) {
+      later_is_in_reach(segment, k, result, index, @prices)
+    }
+  }
+
+  length = u16(segment.runs[k].length)
+  segment.floors_of(k).partition_point(floor => @prices.can_reach(floor, length))
+}
+
 // Adds a run's pairings that aren't in tiles, until they cost too much for any flights.
 inline fn Sieve.push_untiled(self, segment: Segment, k: Size, edit found: List<Candidate>) {
   proved require k < segment.runs.size and segment.is_priced(@prices)
@@ -212,16 +230,7 @@ inline fn Sieve.push_untiled(self, segment: Segment, k: Size, edit found: List<C
   claim are_in(found, segment) and @has_untiled(found, segment, k + 1)
 
   run = segment.runs[k]
-  floors = segment.floors_of(k)
-  var end = run.tiled
-  while end < run.count() and @need(run.length, floors[end / lanes]) <= @most(run.length) {
-    end = min(end + lanes, run.count())
-  }
-
-  proof if end < run.count() {
-    rest_is_out_of_reach(self, segment, k, end / lanes, @need(run.length, floors[end / lanes]))
-  }
-
+  end = min(@reach(segment, k) * lanes, run.count())
   for index in run.tiled..end {
     invariant every done in run.tiled..index { has_rank(found, run.first_rank + done) }
 

@@ -60,6 +60,10 @@ test "a pairing that is followed by itself passes with nothing to spare" {
   expect sifted(rows, 8192.0, all, 8192.0) == [5]
 }
 
+test "a cost that the top price can't reach is ruled out, though its need stops at 65,535" {
+  expect passing(rising(), each(60, 65), 65_000.0, 60.0).is_empty()
+}
+
 test "a cost of minus infinity always passes" {
   expect passing(List.filled(lanes, -1e6), 2, -1e9, 1000.0).size == lanes
 }

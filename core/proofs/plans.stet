@@ -89,6 +89,19 @@ proof fn later_meet_need(sieve: Sieve, segment: Segment, k: Int, tile: Int, need
   }
 }
 
+proof fn later_is_in_reach(segment: Segment, k: Int, tile: Int, index: Int, round: Prices) {
+  require 0 <= k < segment.runs.size and segment.is_priced(round)
+  require 0 <= tile * lanes <= index < segment.by_run[k].size
+  require segment.by_run[k][index].is_kept(round)
+
+  spec floor = segment.by_run[k][tile * lanes].cost
+
+  claim costs.is_lowest(floor) or round.exceeds(segment.runs[k].length * round.top, floor)
+
+  prove segments.is_run_of(segment.runs[k], segment.by_run[k], segment.floors)
+  items.kept_is_in_reach(segment.by_run[k][index], floor, round)
+}
+
 proof fn rest_is_out_of_reach(sieve: Sieve, segment: Segment, k: Int, tile: Int, need: u16) {
   require 0 <= k < segment.runs.size and segment.is_priced(sieve.prices)
   require 0 <= tile * lanes < segment.by_run[k].size
@@ -102,12 +115,24 @@ proof fn rest_is_out_of_reach(sieve: Sieve, segment: Segment, k: Int, tile: Int,
   }
 }
 
-proof fn one_run_more(sieve: Sieve, segment: Segment, k: Size, before: [Job], added: [Job]) {
+proof fn one_run_more(
+  sieve: Sieve,
+  segment: Segment,
+  k: Size,
+  end: Size,
+  before: [Job],
+  added: [Job],
+) {
   require k < segment.runs.size and segment.is_priced(sieve.prices)
+  require end * lanes <= segment.runs[k].tiled
 
   spec run = segment.runs[k]
   spec start = segment.runs[0].start
-  spec floors = segment.floors_of(k)[..run.tiled / lanes]
+  spec floors = segment.floors_of(k)[..end]
+
+  require every index, item in segment.by_run[k] {
+    if end * lanes <= index < run.tiled { not item.is_kept(sieve.prices) }
+  }
 
   require sieve.is_plan(before, segment, k)
   require sieve.are_jobs(added, run.length, run.start - start, floors)
