@@ -10,7 +10,7 @@ part proofs/archives
 import half { F16 }
 import parallel
 import ./batches { Batch }
-import ./items { Item }
+import ./items { Item, Marks }
 import ./prices { Prices }
 import ./rows { Rows }
 import ./screens
@@ -333,14 +333,14 @@ internal fn Archive.sieve(self, prices: read Prices) -> Sieve {
   Sieve.new(prices, @tally.usual())
 }
 
-// Returns the slots that a screen keeps in one segment, in rising order.
-internal fn Archive.screen(self, index: Size, sieve: Sieve) -> List<Slot> {
+// Returns the unmarked slots that a screen keeps in one segment, in rising order.
+internal fn Archive.screen(self, index: Size, sieve: Sieve, marks: Marks) -> List<Slot> {
   spec size = 1 << @bits
 
-  proved require index * size + size <= @held.size
+  proved require index * size + size <= @held.size and marks.first_id == index * size
   proved require every item in @held { item.is_priced(sieve.prices) }
 
-  claim items.are_kept(result, @held[index * size..index * size + size], sieve.prices)
+  claim items.are_kept(result, @held[index * size..index * size + size], sieve.prices, marks)
 
   prove index < @segments.size and index << @bits == index * size
   (from, to) = (index << @bits, (index << @bits) + (1 << @bits))
@@ -352,6 +352,7 @@ internal fn Archive.screen(self, index: Size, sieve: Sieve) -> List<Slot> {
     @entries[from..to],
     proof_only(@held[from..to]),
     sieve,
+    marks,
   )
 }
 
@@ -362,21 +363,30 @@ fn screen_segment<W: Width>(
   entries: [Entry],
   held: ProofOnly<List<Item>>,
   sieve: Sieve,
+  marks: Marks,
 ) -> List<Slot> {
   proved require is_indexed(segment, ranked, entries, held) and segment.lies_in(flights)
   proved require every item in held { item.is_priced(sieve.prices) }
+  proved require marks.first_id + held.size <= 1 << 56
 
-  claim items.are_kept(result, held, sieve.prices)
+  claim items.are_kept(result, held, sieve.prices, marks)
 
   for i in 0..segment.floors.size by 32 { segment.floors.prefetch(i) }
 
   proof segment_is_priced(segment, ranked, entries, held, sieve.prices)
-  found = sieve.sift(flights, segment)
+
+  // A marked pairing that is cheap would get through all of the sieve, only to be dropped here.
+  var found = sieve.sift(flights, segment, skips_cheap: marks.are_any_below(ranked.size))
+  spec sifted = found
   prove every candidate in found { is_pairing(candidate, segment, ranked, held) } by {
     candidate_is_pairing(candidate, segment, ranked, entries, held)
   }
 
   for candidate in found { ranked.prefetch(candidate.rank) }
+  if marks.may_exist() {
+    found.retain(candidate => not marks.has(ranked[candidate.rank]))
+  }
+
   totals = found.map(candidate => price(segment, candidate, flights, sieve.prices))
   candidates = found.map(candidate => ranked[candidate.rank])
   prove every slot in candidates { leads_back(slot, entries, ranked, held) }
@@ -389,15 +399,18 @@ fn screen_segment<W: Width>(
   }
 
   prove every slot, item in held {
-    if item.is_kept(sieve.prices) { candidates.has(Slot(slot)) }
+    if item.is_kept(sieve.prices) and not marks.has(Slot(slot)) { candidates.has(Slot(slot)) }
   } by {
-    kept_is_candidate(segment, ranked, entries, held, sieve, found, slot)
+    kept_is_candidate(segment, ranked, entries, held, sieve, sifted, slot)
   }
 
   kept = screens.two_at_a_time(candidates, stored, totals, sieve.prices)
-  prove every slot in kept { slot < held.size and held[slot].is_kept(sieve.prices) }
+  prove every slot in kept {
+    slot < held.size and held[slot].is_kept(sieve.prices) and not marks.has(slot)
+  }
+
   prove every slot, item in held {
-    if item.is_kept(sieve.prices) { kept.has(Slot(slot)) }
+    if item.is_kept(sieve.prices) and not marks.has(Slot(slot)) { kept.has(Slot(slot)) }
   }
 
   slots.in_order(kept)

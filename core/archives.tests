@@ -1,3 +1,4 @@
+import bitset { BitSet }
 import random
 import ./prices as duals
 import ./costs
@@ -51,10 +52,15 @@ fn expect_agreement<W: Width>(market: Market, seed: Int) {
   both = List.filled_by(2, _ => market.batch<W>(edit rng, near))
   for batch in both { archive.add(batch) }
 
+  // The first segment has no marks.
+  marked = BitSet.of(List.filled_by(100, _ => Size((1 << bits) + rng.below(1 << bits))))
   for round in [near, market.duals(edit rng)] {
     prices = duals.round_up(round)
     sieve = archive.sieve(prices)
-    for k, batch in both { expect archive.screen(k, sieve) == batch.screen(prices) }
+    for k, batch in both {
+      marks = Marks { ids: marked, first_id: k << bits }
+      expect archive.screen(k, sieve, marks) == batch.screen(prices, marks)
+    }
   }
 
   for id in 0..archive.size() {

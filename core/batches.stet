@@ -4,7 +4,7 @@ must only panic explicitly
 
 import half { F16 }
 import parallel
-import ./items { Item }
+import ./items { Item, Marks }
 import ./prices { Prices }
 import ./rooms
 import ./rows { Length, Rows, are_costs }
@@ -178,22 +178,22 @@ internal fn Batch.copy_flights(self, slot: Slot) -> List<u32> {
 // Some of one group's rows.
 data Piece { group: Size, start: Size, end: Size }
 
-// Returns the slots that a screen keeps, in rising order.
-internal fn Batch.screen(self, prices: Prices) -> List<Slot> {
+// Returns the unmarked slots that a screen keeps, in rising order.
+internal fn Batch.screen(self, prices: Prices, marks: Marks) -> List<Slot> {
   proved require every item in @held { item.is_priced(prices) }
 
-  claim items.are_kept(result, @held, prices)
+  claim items.are_kept(result, @held, prices, marks)
 
   // With `map` in place of `filled_by`, this proves here, but not in a program that imports it.
   pieces = @pieces()
   kept = if @groups.sum(rows => rows.flights().size) <= piece_size {
-    List.filled_by(pieces.size, k => @screen_piece(pieces[k], prices))
+    List.filled_by(pieces.size, k => @screen_piece(pieces[k], prices, marks))
   } else {
-    parallel.filled_by(pieces.size, k => @screen_piece(pieces[k], prices))
+    parallel.filled_by(pieces.size, k => @screen_piece(pieces[k], prices, marks))
   }
 
   all = kept.flatten()
-  proof pieces_join(self, pieces, kept, prices)
+  proof pieces_join(self, pieces, kept, prices, marks)
   slots.in_order(all)
 }
 
@@ -234,22 +234,26 @@ fn Batch.pieces(self) -> List<Piece> {
 }
 
 // Whether `part` has all that a screen keeps of a piece, and nothing that it doesn't keep.
-spec fn Batch.is_answer(self, part: [Slot], piece: Piece, prices: Prices) -> Bool {
-  (every slot in part { slot < @held.size and @held[slot].is_kept(prices) })
+spec fn Batch.is_answer(self, part: [Slot], piece: Piece, prices: Prices, marks: Marks) -> Bool {
+  (every slot in part {
+    slot < @held.size and @held[slot].is_kept(prices) and not marks.has(slot)
+  })
     and every group, rows in @groups {
       every row, slot in rows.slots {
-        if piece.has(group, row) and @held[slot].is_kept(prices) { part.has(slot) }
+        if piece.has(group, row) and @held[slot].is_kept(prices) and not marks.has(slot) {
+          part.has(slot)
+        }
       }
     }
 }
 
-fn Batch.screen_piece(self, piece: Piece, prices: Prices) -> List<Slot> {
+fn Batch.screen_piece(self, piece: Piece, prices: Prices, marks: Marks) -> List<Slot> {
   proved require @is_piece(piece) and every item in @held { item.is_priced(prices) }
 
-  claim @is_answer(result, piece, prices)
+  claim @is_answer(result, piece, prices, marks)
 
   rows = @groups[piece.group]
-  rows.screen(piece.start, piece.end, @costs_of(rows, piece.start, piece.end), prices)
+  rows.screen(piece.start, piece.end, @costs_of(rows, piece.start, piece.end), prices, marks)
 }
 
 proof fn pieces_join<W: Width>(
@@ -257,13 +261,14 @@ proof fn pieces_join<W: Width>(
   pieces: [Piece],
   kept: [List<Slot>],
   prices: Prices,
+  marks: Marks,
 ) {
   require kept.size == pieces.size
   require batch.is_covered(pieces)
-  require every k, part in kept { batch.is_answer(part, pieces[k], prices) }
+  require every k, part in kept { batch.is_answer(part, pieces[k], prices, marks) }
 
   claim every slot: Slot {
     kept.flat_map(part => part).has(slot)
-      == (slot < batch.held.size and batch.held[slot].is_kept(prices))
+      == (slot < batch.held.size and batch.held[slot].is_kept(prices) and not marks.has(slot))
   }
 }

@@ -1,5 +1,11 @@
+import bitset { BitSet }
 import ./costs
 import ./prices as duals
+
+fn Batch.kept(self, round: [F64], marked: [Size] = []) -> List<Slot> {
+  ids = BitSet.of(marked)
+  @screen(duals.round_up(round), Marks { ids, first_id: 0 })
+}
 
 test "each pairing's cost and flights read back" (pairings: List<(u16, List<u8>)>) {
   var batch = Batch<u16>.new()
@@ -19,7 +25,8 @@ test "a long pairing passes if the top price only just reaches its cost" {
     }
   }
 
-  expect batch.screen(duals.round_up([10.000001, 9.0])) == [0, 1, 2, 4]
+  expect batch.kept([10.000001, 9.0]) == [0, 1, 2, 4]
+  expect batch.kept([10.000001, 9.0], marked: [1, 2, 3]) == [0, 4]
 }
 
 test "a full batch is screened in pieces, and its slots come back in order" {
@@ -33,5 +40,5 @@ test "a full batch is screened in pieces, and its slots come back in order" {
     if is_wanted { wanted.push(Slot(slot)) }
   }
 
-  expect batch.screen(duals.round_up([99.0, 10.0])) == wanted
+  expect batch.kept([99.0, 10.0]) == wanted
 }

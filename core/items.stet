@@ -1,4 +1,5 @@
 // The terms in which every layer of the storage says what it holds, and what a screen keeps of it.
+import bitset { BitSet }
 import half { F16 }
 import ./costs
 import ./prices { Prices }
@@ -20,20 +21,49 @@ pub spec fn Item.is_priced(self, round: Prices) -> Bool {
   every flight in @flights { flight < round.by_flight.size }
 }
 
-// Whether `found` is the positions of just the items that the plain loop keeps, in rising order.
-pub spec fn are_kept(found: [Slot], held: [Item], round: Prices) -> Bool {
+// Which of a batch's or a segment's pairings have been removed, and so are left out of a screen.
+pub data Marks { ids: read BitSet, first_id: Size }
+
+pub fn Marks.are_any_below(self, end: Size) -> Bool {
+  proved require @first_id + end <= 1 << 56
+
+  @ids.count_in(@first_id, @first_id + end) > 0
+}
+
+// Whether the storage may have any marks. Most never do, and needn't look for them.
+pub inline fn Marks.may_exist(self) -> Bool {
+  claim result or every slot: Slot { not @has(slot) }
+
+  not @ids.key().is_empty()
+}
+
+pub inline fn Marks.has(self, slot: Slot) -> Bool { @ids.has(@first_id + slot) }
+
+// Whether `found` is the positions of just the unmarked items that the plain loop keeps, in rising
+// order.
+pub spec fn are_kept(found: [Slot], held: [Item], round: Prices, marks: Marks) -> Bool {
   found.strictly_sorted((a, b) => a < b) and every slot: Slot {
-    found.has(slot) == (slot < held.size and held[slot].is_kept(round))
+    found.has(slot) == (slot < held.size and held[slot].is_kept(round) and not marks.has(slot))
   }
 }
 
 // The same for ids, as far as `end`.
-pub spec fn are_kept_ids(ids: [Int], held: [Item], round: Prices, end: Int) -> Bool {
+pub spec fn are_kept_ids(
+  ids: [Int],
+  held: [Item],
+  round: Prices,
+  marked: BitSet,
+  end: Int,
+) -> Bool {
   opaque
 
   ids.strictly_sorted((a, b) => a < b)
-    and (every id in ids { 0 <= id < min(end, held.size) and held[id].is_kept(round) })
-    and every id, item in held { id >= end or not item.is_kept(round) or ids.has(id) }
+    and (every id in ids {
+      0 <= id < min(end, held.size) and held[id].is_kept(round) and not marked.has(id)
+    })
+    and every id, item in held {
+      id >= end or not item.is_kept(round) or marked.has(id) or ids.has(id)
+    }
 }
 
 // Whether `stored` has these flights, with the first at `start` and each `step` after the last.
@@ -57,11 +87,4 @@ pub proof fn kept_is_in_reach(item: Item, floor: F16, round: Prices) {
   spec price = prices.price_of(round.by_flight, item.flights)
   mul_monotonic(price, item.flights.size * round.top, 1 << round.scale)
   costs.keys_follow_costs(floor, item.cost)
-}
-
-pub proof fn ids_join(ids: [Int], part: [Slot], held: [Item], round: Prices, from: Int, to: Int) {
-  require 0 <= from <= to <= held.size and to - from <= slots.max_count
-  require are_kept_ids(ids, held, round, from) and are_kept(part, held[from..to], round)
-
-  claim are_kept_ids(ids + part.map(slot => from + slot), held, round, to)
 }

@@ -144,7 +144,7 @@ pub fn Ledger.screen(self, prices: Prices) -> List<Int> {
     result.has(id) == (@item(id) is some(item) and item.is_kept(prices))
   }
 
-  @ids_at(@storage.screen(prices))
+  @ids_at(@storage.screen(prices, @removed))
 }
 
 // Returns the ids of the held pairings that meet a criterion, in rising order.

@@ -1,29 +1,82 @@
-// Decides which tiles to price, and how many columns of each.
+// Decides which pairings are candidates as they stand, which tiles to price, and how many columns
+// of each.
 part of sieves
 
-// Returns a job for each of a segment's tiles that is within reach.
-inline fn Sieve.plan(self, segment: Segment) -> List<Job> {
-  proved require segment.is_priced(@prices)
+// Makes a job for each of a run's tiles that is within reach. The pairings that aren't in tiles
+// become candidates, and with `skips_cheap` so do those in tiles whose need the mean level meets.
+inline fn Sieve.plan(
+  self,
+  segment: Segment,
+  k: Size,
+  skips_cheap: Bool,
+  edit jobs: List<Job>,
+  edit found: List<Candidate>,
+) {
+  proved require k < segment.runs.size and segment.is_priced(@prices)
+  proved require are_in(found, segment) and @is_plan(jobs, found, segment, k)
 
-  claim @is_plan(result, segment, segment.runs.size)
+  claim are_in(found, segment) and @is_plan(jobs, found, segment, k + 1)
 
-  var jobs = List<Job>()
-  jobs.reserve_exact(segment.floors.size)
-  for k, run in segment.runs {
-    // Each tiled pairing that a screen keeps, in the runs so far, has a job whose need it meets.
-    invariant @is_plan(jobs, segment, k)
+  run = segment.runs[k]
+  reach = @reach(segment, k)
+  floors = segment.floors_of(k)[..min(reach, run.tiled / lanes)]
+  cheap = if skips_cheap {
+    floors.find_where(floor => @need(run.length, floor) > run.length * @mean) else floors.size
+  } else {
+    0
+  }
 
-    if run.tiled > 0 {
-      spec before = jobs
-      start = run.start - segment.runs[0].start
-      end = min(@reach(segment, k), run.tiled / lanes)
-      floors = segment.floors_of(k)[..end]
-      @plan_run(u8(run.length), u32(start), floors, edit jobs)
-      proof one_run_more(self, segment, k, end, before, jobs[before.size..])
+  push_candidates(segment, k, 0, cheap * lanes, edit found)
+  push_candidates(segment, k, run.tiled, min(reach * lanes, run.count()), edit found)
+  if cheap < floors.size {
+    prove floors.size * lanes * run.length <= run.count() * run.length
+    proof tiles.runs_rise(segment.runs, segment.size())
+    start = run.start - segment.runs[0].start + cheap * lanes * run.length
+    @plan_run(u8(run.length), u32(start), floors[cheap..], edit jobs)
+    proof jobs_cover_tiles(self, segment, k, cheap, floors.size, jobs[(old jobs).size..])
+  }
+
+  proof plan_grows(self, segment, k, old jobs, old found, jobs, found)
+}
+
+// Returns how many of a run's floors the top price can reach. A need can't always say, since it
+// stops at 65,535.
+inline fn Sieve.reach(self, segment: Segment, k: Size) -> Size {
+  proved require k < segment.runs.size and segment.is_priced(@prices)
+
+  claim result <= segment.runs[k].floor_count()
+  claim every index, item in segment.by_run[k] {
+    if index >= result * lanes { not item.is_kept(@prices) }
+  } by {
+    if index >= result * lanes and item.is_kept(@prices) {
+      later_is_in_reach(segment, k, result, index, @prices)
     }
   }
 
-  jobs
+  length = u16(segment.runs[k].length)
+  segment.floors_of(k).partition_point(floor => @prices.can_reach(floor, length))
+}
+
+// Adds a run's pairings in from..to.
+inline fn push_candidates(
+  segment: Segment,
+  k: Size,
+  from: Size,
+  to: Size,
+  edit found: List<Candidate>,
+) {
+  proved require k < segment.runs.size and to <= segment.runs[k].count() and are_in(found, segment)
+
+  claim are_in(found, segment) and old found.size <= found.size
+  claim found[..old found.size] == old found
+  claim every index in from..to { has_rank(found, segment.runs[k].first_rank + index) }
+
+  run = segment.runs[k]
+  for index in from..to {
+    invariant every done in from..index { has_rank(found, run.first_rank + done) }
+
+    found.push(Candidate { run: u16(k), rank: Slot(run.first_rank + index) })
+  }
 }
 
 // A dearer tile is dropped sooner, so the depth falls along a run.

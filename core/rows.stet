@@ -4,7 +4,7 @@
 must only panic explicitly
 
 import half { F16 }
-import ./items { Item, lie_in }
+import ./items { Item, Marks, lie_in }
 import ./prices { Prices, price_of }
 import ./rooms
 import ./screens
@@ -84,26 +84,41 @@ inline fn Rows.row_flights(self, row: Size) -> [W] {
   @buffer.chunk(row, @length)
 }
 
-// Returns the slots that a screen keeps, from the rows in start..end, given those rows' costs.
-internal fn Rows.screen(self, start: Size, end: Size, costs: [F16], prices: Prices) -> List<Slot> {
+// Returns the unmarked slots that a screen keeps, from the rows in start..end, given those rows'
+// costs.
+internal fn Rows.screen(
+  self,
+  start: Size,
+  end: Size,
+  costs: [F16],
+  prices: Prices,
+  marks: Marks,
+) -> List<Slot> {
   proved require start <= end <= @held.size and every item in @held { item.is_priced(prices) }
   proved require are_costs(costs, @held[start..end])
 
   claim every row in start..end {
-    if @held[row].is_kept(prices) { result.has(@slots[row]) }
+    if @held[row].is_kept(prices) and not marks.has(@slots[row]) { result.has(@slots[row]) }
   }
 
   claim every slot in result {
-    any row in start..end { @slots[row] == slot and @held[row].is_kept(prices) }
+    not marks.has(slot)
+      and any row in start..end { @slots[row] == slot and @held[row].is_kept(prices) }
   }
 
   totals = if @length <= short_length {
     List.filled_by(end - start, i => @price(start + i, prices))
   } else {
-    List.filled_by(end - start, i => @price_if_near(start + i, costs[i], prices))
+    List.filled_by(end - start, i => if marks.has(@slots[start + i]) {
+      0
+    } else {
+      @price_if_near(start + i, costs[i], prices)
+    })
   }
 
-  screens.two_at_a_time(@slots[start..end], costs, totals, prices)
+  var kept = screens.two_at_a_time(@slots[start..end], costs, totals, prices)
+  if marks.may_exist() { kept.retain(slot => not marks.has(slot)) }
+  kept
 }
 
 // A pairing that is out of reach at the top price is given that, which rules it out just as well.

@@ -28,6 +28,9 @@ import ./widths { Width }
 // A price counts as no lower than minus the usual cost of this many flights.
 const deepest = 8
 
+// Toward the mean level, it counts as no higher than the usual cost of this many.
+const steepest = 4
+
 // A whole tile is priced until its average pairing is this many standard deviations past being
 // dropped, which leaves about a tenth of them to be followed one at a time.
 const margin = 1.0
@@ -41,6 +44,8 @@ pub type Sieve {
   // It has room for any two-byte flight, so that looking one up needs no test.
   levels: List<u16> where it.size >= widths.max_narrow_count,
   top: u16,
+  // The mean level, which a few huge prices don't raise by much.
+  mean: u16,
   // Item k is a total that k flights' levels seldom exceed.
   likely_most: List<u16> where it.size == tiles.max_tiled_length,
 }
@@ -68,7 +73,8 @@ pub simd fn Sieve.new(prices: read Prices, usual_cost: tallies.Usual) -> Sieve {
 
   used = levels[..prices.by_flight.size]
   (top, likely_most) = (used.max() else 0, likely_totals(used))
-  Sieve { prices, shift, base, levels, top, likely_most }
+  mean = mean_level(used, level_of(steepest * cost, base, shift))
+  Sieve { prices, shift, base, levels, top, mean, likely_most }
 }
 
 // Returns a sieve's shift and base, given the usual cost of a flight and the lowest price that
@@ -90,6 +96,19 @@ inline fn level_of(price: ticks.Ticks, base: Int, shift: Size) -> u16 {
 
   steps = -(-price >> shift)
   u16((steps - base).clamp(0, 65_535))
+}
+
+inline fn mean_level(levels: [u16], limit: u16) -> u16 {
+  proved require levels.size <= 1 << 32
+
+  var sum = 0
+  for i, level in levels {
+    invariant 0 <= sum <= i * 65_535
+
+    sum += min(level, limit)
+  }
+
+  u16(sum / max(levels.size, 1))
 }
 
 inline fn likely_totals(levels: [u16]) -> List<u16> {
@@ -159,83 +178,56 @@ pub spec fn has_rank(found: [Candidate], rank: Int) -> Bool {
   any candidate in found { candidate.rank == rank }
 }
 
-// Whether it has each of a run's pairings that a screen keeps, from one index on.
-pub spec fn Sieve.has_kept(self, found: [Candidate], run: Run, held: [Item], from: Int) -> Bool {
+// Whether it has each of a run's pairings that a screen keeps.
+pub spec fn Sieve.has_kept(self, found: [Candidate], run: Run, held: [Item]) -> Bool {
   every index, item in held {
-    if index >= from and item.is_kept(@prices) { has_rank(found, run.first_rank + index) }
+    if item.is_kept(@prices) { has_rank(found, run.first_rank + index) }
   }
 }
 
-// Returns the pairings of a segment that aren't ruled out, in no particular order.
-internal fn Sieve.sift<W: Width>(self, flights: [W], segment: Segment) -> List<Candidate> {
+// Returns the pairings of a segment that aren't ruled out, in no particular order. With
+// `skips_cheap`, it spends no time on the tiles in which it would rule out few.
+internal fn Sieve.sift<W: Width>(
+  self,
+  flights: [W],
+  segment: Segment,
+  skips_cheap: Bool = false,
+) -> List<Candidate> {
   proved require segment.lies_in(flights) and segment.is_priced(@prices)
 
   claim are_in(result, segment)
 
   // No pairing that the plain loop keeps is ruled out.
-  claim every k, run in segment.runs { @has_kept(result, run, segment.by_run[k], 0) }
+  claim every k, run in segment.runs { @has_kept(result, run, segment.by_run[k]) }
 
-  var found = List<Candidate>()
+  var found = List<Candidate>(), jobs = List<Job>()
   found.reserve(256)
+  jobs.reserve_exact(segment.floors.size)
   for k in 0..segment.runs.size {
-    invariant are_in(found, segment) and @has_untiled(found, segment, k)
+    // Each pairing that a screen keeps, in the runs so far, is a candidate or has a job.
+    invariant are_in(found, segment) and @is_plan(jobs, found, segment, k)
 
-    @push_untiled(segment, k, edit found)
+    @plan(segment, k, skips_cheap, edit jobs, edit found)
   }
 
   start = segment.runs[0].start
-  jobs = @plan(segment)
   prove every job in jobs { @can_read(flights[start..], job.start, job.stop()) } by {
     job_can_be_read(self, flights, segment, job)
   }
 
   finished = @finishers(flights[start..], jobs)
   for i, last in finished {
-    invariant are_in(found, segment) and @has_untiled(found, segment, segment.runs.size)
+    invariant are_in(found, segment) and @is_plan(jobs, found, segment, segment.runs.size)
     invariant every done in finished[..i] { has_position(found, segment, start + done) }
 
     found.push(candidate_at(segment, start + last))
   }
 
-  prove every k, run in segment.runs { @has_kept(found, run, segment.by_run[k], 0) } by {
+  prove every k, run in segment.runs { @has_kept(found, run, segment.by_run[k]) } by {
     run_is_sifted(self, flights, segment, k, jobs, finished, found)
   }
 
   found
-}
-
-// Returns how many of a run's floors the top price can reach. A need can't always say, since it
-// stops at 65,535.
-inline fn Sieve.reach(self, segment: Segment, k: Size) -> Size {
-  proved require k < segment.runs.size and segment.is_priced(@prices)
-
-  claim result <= segment.runs[k].floor_count()
-  claim every index, item in segment.by_run[k] {
-    if index >= result * lanes { not item.is_kept(@prices) }
-  } by {
-    if index >= result * lanes and item.is_kept(@prices) {
-      later_is_in_reach(segment, k, result, index, @prices)
-    }
-  }
-
-  length = u16(segment.runs[k].length)
-  segment.floors_of(k).partition_point(floor => @prices.can_reach(floor, length))
-}
-
-// Adds a run's pairings that aren't in tiles, until they cost too much for any flights.
-inline fn Sieve.push_untiled(self, segment: Segment, k: Size, edit found: List<Candidate>) {
-  proved require k < segment.runs.size and segment.is_priced(@prices)
-  proved require are_in(found, segment) and @has_untiled(found, segment, k)
-
-  claim are_in(found, segment) and @has_untiled(found, segment, k + 1)
-
-  run = segment.runs[k]
-  end = min(@reach(segment, k) * lanes, run.count())
-  for index in run.tiled..end {
-    invariant every done in run.tiled..index { has_rank(found, run.first_rank + done) }
-
-    found.push(Candidate { run: u16(k), rank: Slot(run.first_rank + index) })
-  }
 }
 
 // Returns the pairing that has the flight at a position in one of the tiles.

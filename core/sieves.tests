@@ -2,16 +2,28 @@ import ./prices as duals
 import ./rows { Rows }
 
 // Returns the pairings that pass, of one tile in which pairing i takes flight i at every turn.
-fn passing(all_duals: [F64], length: Length, cost: F64, usual_cost: F64) -> List<Slot> {
+fn passing(
+  all_duals: [F64],
+  length: Length,
+  cost: F64,
+  usual_cost: F64,
+  skips_cheap: Bool = false,
+) -> List<Slot> {
   var rows = Rows<u16>.new(length)
   for i in 0..lanes {
     rows.add(Slot(i), costs.round_down(cost), List.filled(length, u32(i)))
   }
 
-  sifted(rows, cost, all_duals, usual_cost)
+  sifted(rows, cost, all_duals, usual_cost, skips_cheap)
 }
 
-fn sifted(rows: Rows<u16>, cost: F64, all_duals: [F64], usual_cost: F64) -> List<Slot> {
+fn sifted(
+  rows: Rows<u16>,
+  cost: F64,
+  all_duals: [F64],
+  usual_cost: F64,
+  skips_cheap: Bool = false,
+) -> List<Slot> {
   length = rows.length
   prices = duals.round_up(all_duals)
   sieve = Sieve.new(prices, costs.to_ticks(costs.round_down(usual_cost)) / length)
@@ -20,7 +32,7 @@ fn sifted(rows: Rows<u16>, cost: F64, all_duals: [F64], usual_cost: F64) -> List
   var flights = List.filled(lanes * length, u16(0))
   tiles.lay_out(rows, sorted, edit flights)
   segment = Segment.new(tiles.runs_for(groups, 0), [sorted])
-  sieve.sift(flights, segment).map(candidate => candidate.rank).sorted()
+  sieve.sift(flights, segment, skips_cheap).map(candidate => candidate.rank).sorted()
 }
 
 fn rising() -> List<F64> { List.filled_by(lanes, i => 32.0 * F64(i)) }
@@ -62,6 +74,13 @@ test "a pairing that is followed by itself passes with nothing to spare" {
 
 test "a cost that the top price can't reach is ruled out, though its need stops at 65,535" {
   expect passing(rising(), each(60, 65), 65_000.0, 60.0).is_empty()
+}
+
+test "a tile is only skipped as cheap if ordinary duals would let much of it through" {
+  var all = rising()
+  all[0] = each(0.0, 1e9)
+  expect passing(all, 3, 1200.0, 2800.0, skips_cheap: true).size == lanes
+  expect passing(all, 3, 2800.0, 2800.0, skips_cheap: true) == passing(all, 3, 2800.0, 2800.0)
 }
 
 test "a cost of minus infinity always passes" {

@@ -5,11 +5,12 @@
 
 must only panic explicitly
 
+import bitset { BitSet }
 import half { F16 }
 import parallel
 import ./archives { Archive }
 import ./batches { Batch }
-import ./items { Item }
+import ./items { Item, Marks }
 import ./prices { Prices }
 import ./sieves { Sieve }
 import ./slots { Slot }
@@ -83,45 +84,38 @@ internal inline fn Store.copy_flights(self, id: Size) -> List<u32> {
   }
 }
 
-// Returns the ids of the pairings whose stored cost is below their flights' prices, in rising
-// order.
-internal fn Store.screen(self, prices: Prices) -> List<Int> {
+// Returns the ids of the unmarked pairings whose stored cost is below their flights' prices, in
+// rising order.
+internal fn Store.screen(self, prices: Prices, marked: BitSet) -> List<Int> {
   proved require prices.by_flight.size <= 1 << 32
   proved require every item in @held() { item.is_priced(prices) }
 
-  claim items.are_kept_ids(result, @held(), prices, @held().size)
+  claim items.are_kept_ids(result, @held(), prices, marked, @held().size)
 
   spec size = 1 << @archive.bits
-  kept = @screen_parts(prices)
+  kept = @screen_parts(prices, marked)
   var ids = List<Int>(), count: Size = 0
   for k, part in kept {
     invariant count <= k * size
 
-    proof part_is_small(self, part, k, prices)
+    proof part_is_small(self, part, k, prices, marked)
     count += part.size
   }
 
   ids.reserve_exact(count)
   for k, part in kept {
-    invariant items.are_kept_ids(ids, @held(), prices, min(k * size, @held().size))
+    invariant items.are_kept_ids(ids, @held(), prices, marked, min(k * size, @held().size))
 
     spec before = ids
     first_id = k << @archive.bits
-    prove first_id == k * size and @is_part(part, k, prices)
+    prove first_id == k * size and @is_part(part, k, prices, marked)
     for i, slot in part {
       invariant ids == before + part[..i].map(done => first_id + done)
 
       ids.push(first_id + slot)
     }
 
-    proof items.ids_join(
-      before,
-      part,
-      @held(),
-      prices,
-      first_id,
-      min(first_id + size, @held().size),
-    )
+    proof ids_join(self, before, part, k, prices, marked)
   }
 
   // A solver reads these back next, one at a time, and each would otherwise wait for memory twice.
@@ -130,15 +124,39 @@ internal fn Store.screen(self, prices: Prices) -> List<Int> {
 }
 
 // Whether these are the slots that a screen keeps in segment k, or in the batch if that is next.
-spec fn Store.is_part(self, part: [Slot], k: Int, prices: Prices) -> Bool {
+spec fn Store.is_part(self, part: [Slot], k: Int, prices: Prices, marked: BitSet) -> Bool {
   opaque
 
   (from, to) = (k * (1 << @archive.bits), min((k + 1) * (1 << @archive.bits), @held().size))
-  0 <= from <= @archive.held.size and items.are_kept(part, @held()[from..to], prices)
+  0 <= from <= @archive.held.size
+    and items.are_kept(part, @held()[from..to], prices, Marks { ids: marked, first_id: from })
 }
 
-proof fn part_is_small<W: Width>(store: Store<W>, part: [Slot], k: Int, prices: Prices) {
-  require store.is_part(part, k, prices)
+proof fn ids_join<W: Width>(
+  store: Store<W>,
+  ids: [Int],
+  part: [Slot],
+  k: Int,
+  prices: Prices,
+  marked: BitSet,
+) {
+  spec from = k * (1 << store.archive.bits)
+  spec to = min(from + (1 << store.archive.bits), store.held().size)
+
+  require store.is_part(part, k, prices, marked)
+  require items.are_kept_ids(ids, store.held(), prices, marked, from)
+
+  claim items.are_kept_ids(ids + part.map(slot => from + slot), store.held(), prices, marked, to)
+}
+
+proof fn part_is_small<W: Width>(
+  store: Store<W>,
+  part: [Slot],
+  k: Int,
+  prices: Prices,
+  marked: BitSet,
+) {
+  require store.is_part(part, k, prices, marked)
 
   claim part.size <= 1 << store.archive.bits
 
@@ -146,43 +164,43 @@ proof fn part_is_small<W: Width>(store: Store<W>, part: [Slot], k: Int, prices: 
 }
 
 // Returns the slots that a screen keeps in each segment, and then in the batch.
-inline fn Store.screen_parts(self, prices: Prices) -> List<List<Slot>> {
+inline fn Store.screen_parts(self, prices: Prices, marked: BitSet) -> List<List<Slot>> {
   proved require prices.by_flight.size <= 1 << 32
   proved require every item in @held() { item.is_priced(prices) }
 
   claim (result.size - 1) * (1 << @archive.bits) == @archive.held.size
-  claim every k, part in result { @is_part(part, k, prices) }
+  claim every k, part in result { @is_part(part, k, prices, marked) }
 
   count = @archive.segment_count()
-  if count == 0 { return [@screen_batch(prices)] }
+  if count == 0 { return [@screen_batch(prices, marked)] }
 
   sieve = @archive.sieve(prices)
   parallel.filled_by(count + 1, k => if k < count {
-    @screen_segment(k, sieve)
+    @screen_segment(k, sieve, marked)
   } else {
-    @screen_batch(prices)
+    @screen_batch(prices, marked)
   })
 }
 
-fn Store.screen_segment(self, k: Size, sieve: Sieve) -> List<Slot> {
+fn Store.screen_segment(self, k: Size, sieve: Sieve, marked: BitSet) -> List<Slot> {
   spec size = 1 << @archive.bits
 
   proved require k * size + size <= @archive.held.size
   proved require every item in @held() { item.is_priced(sieve.prices) }
 
-  claim @is_part(result, k, sieve.prices)
+  claim @is_part(result, k, sieve.prices, marked)
 
-  @archive.screen(k, sieve)
+  @archive.screen(k, sieve, Marks { ids: marked, first_id: k << @archive.bits })
 }
 
-fn Store.screen_batch(self, prices: Prices) -> List<Slot> {
+fn Store.screen_batch(self, prices: Prices, marked: BitSet) -> List<Slot> {
   proved require every item in @held() { item.is_priced(prices) }
 
   claim every k: Size {
-    if k * (1 << @archive.bits) == @archive.held.size { @is_part(result, k, prices) }
+    if k * (1 << @archive.bits) == @archive.held.size { @is_part(result, k, prices, marked) }
   }
 
-  @batch.screen(prices)
+  @batch.screen(prices, Marks { ids: marked, first_id: @archive.size() })
 }
 
 // A store of whichever width the schedule needs.
@@ -257,14 +275,14 @@ pub inline fn Storage.copy_flights(self, id: Size) -> List<u32> {
   }
 }
 
-pub fn Storage.screen(self, prices: Prices) -> List<Int> {
+pub fn Storage.screen(self, prices: Prices, marked: BitSet) -> List<Int> {
   proved require prices.by_flight.size <= 1 << 32
   proved require every item in @held() { item.is_priced(prices) }
 
-  claim items.are_kept_ids(result, @held(), prices, @held().size)
+  claim items.are_kept_ids(result, @held(), prices, marked, @held().size)
 
   match self {
-    :narrow(store) => store.screen(prices)
-    :wide(store) => store.screen(prices)
+    :narrow(store) => store.screen(prices, marked)
+    :wide(store) => store.screen(prices, marked)
   }
 }

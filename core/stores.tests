@@ -32,7 +32,7 @@ test "a store agrees with the plain loop as it grows, whatever its segments' siz
     }
 
     prices = duals.round_up(List.filled_by(20, _ => 1100.0 * rng.float() - 50.0))
-    expect store.screen(prices) == store.plain_screen(prices)
+    expect store.screen(prices, BitSet.new()) == store.plain_screen(prices)
   }
 
   for id, pairing in added {

@@ -112,7 +112,7 @@ proof fn kept_is_candidate(
 ) {
   require is_indexed(segment, ranked, entries, held)
   require 0 <= slot < held.size and held[slot].is_kept(sieve.prices)
-  require every k, run in segment.runs { sieve.has_kept(found, run, segment.by_run[k], 0) }
+  require every k, run in segment.runs { sieve.has_kept(found, run, segment.by_run[k]) }
 
   claim any candidate in found {
     candidate.rank < ranked.size and ranked[candidate.rank] == slot

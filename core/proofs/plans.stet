@@ -1,4 +1,5 @@
-// Why each pairing that a screen keeps is in a tile that has a job, and finishes.
+// Why each pairing that a screen keeps is a candidate, or is in a tile that has a job, and
+// finishes.
 part of sieves
 
 // Whether the job is for the tile at `start`, whose lowest cost is `floor`.
@@ -34,28 +35,31 @@ spec fn Sieve.is_planned(self, jobs: [Job], start: Int, item: Item) -> Bool {
   }
 }
 
-spec fn Sieve.plans_kept(self, jobs: [Job], run: Run, held: [Item], start: Int) -> Bool {
-  every index, item in held {
-    if index < run.tiled and item.is_kept(@prices) {
-      @is_planned(jobs, run.start - start + index / lanes * lanes * run.length, item)
-    }
+// Whether a run's pairing is in a tile that has a job whose need it meets.
+spec fn Sieve.has_job(self, jobs: [Job], segment: Segment, k: Int, index: Int) -> Bool {
+  require 0 <= k < segment.runs.size and 0 <= index < segment.by_run[k].size
+
+  run = segment.runs[k]
+  start = run.start - segment.runs[0].start + index / lanes * lanes * run.length
+  index < run.tiled and @is_planned(jobs, start, segment.by_run[k][index])
+}
+
+spec fn Sieve.are_jobs_in(self, jobs: [Job], segment: Segment) -> Bool {
+  start = segment.runs[0].start
+  every job in jobs {
+    @is_job(job) and is_tiled(segment, start + job.start, start + job.stop())
   }
 }
 
-// Whether the jobs are for the segment's tiles, and cover what a screen keeps of its first runs.
-spec fn Sieve.is_plan(self, jobs: [Job], segment: Segment, count: Int) -> Bool {
-  start = segment.runs[0].start
-  (every job in jobs {
-    @is_job(job) and is_tiled(segment, start + job.start, start + job.stop())
-  })
-    and every k, run in segment.runs {
-      k >= count or @plans_kept(jobs, run, segment.by_run[k], start)
+// Whether the jobs are for the segment's tiles, and with the candidates cover what a screen keeps
+// of its first runs.
+spec fn Sieve.is_plan(self, jobs: [Job], found: [Candidate], segment: Segment, count: Int) -> Bool {
+  @are_jobs_in(jobs, segment) and every k, run in segment.runs {
+    every index, item in segment.by_run[k] {
+      if k < count and item.is_kept(@prices) {
+        has_rank(found, run.first_rank + index) or @has_job(jobs, segment, k, index)
+      }
     }
-}
-
-spec fn Sieve.has_untiled(self, found: [Candidate], segment: Segment, count: Int) -> Bool {
-  every k, run in segment.runs {
-    k >= count or @has_kept(found, run, segment.by_run[k], run.tiled)
   }
 }
 
@@ -115,55 +119,79 @@ proof fn rest_is_out_of_reach(sieve: Sieve, segment: Segment, k: Int, tile: Int,
   }
 }
 
-proof fn one_run_more(
+// The jobs that plan_run makes for a run's tiles in from..to cover what a screen keeps of them.
+proof fn jobs_cover_tiles(
   sieve: Sieve,
   segment: Segment,
   k: Size,
-  end: Size,
-  before: [Job],
+  from: Size,
+  to: Size,
   added: [Job],
 ) {
   require k < segment.runs.size and segment.is_priced(sieve.prices)
-  require end * lanes <= segment.runs[k].tiled
+  require from < to and to * lanes <= segment.runs[k].tiled
 
   spec run = segment.runs[k]
-  spec start = segment.runs[0].start
-  spec floors = segment.floors_of(k)[..end]
+  spec start = run.start - segment.runs[0].start + from * lanes * run.length
+  spec floors = segment.floors_of(k)[from..to]
 
-  require every index, item in segment.by_run[k] {
-    if end * lanes <= index < run.tiled { not item.is_kept(sieve.prices) }
-  }
-
-  require sieve.is_plan(before, segment, k)
-  require sieve.are_jobs(added, run.length, run.start - start, floors)
+  require sieve.are_jobs(added, run.length, start, floors)
   require added.size == floors.size
     or sieve.need(run.length, floors[added.size]) > run.length * sieve.top
 
-  claim sieve.is_plan(before + added, segment, k + 1)
+  claim sieve.are_jobs_in(added, segment)
+  claim every index, item in segment.by_run[k] {
+    if from * lanes <= index < to * lanes and item.is_kept(sieve.prices) {
+      sieve.has_job(added, segment, k, index)
+    }
+  }
 
   prove every tile, job in added {
-    sieve.is_job(job) and is_tiled(segment, start + job.start, start + job.stop())
+    sieve.is_job(job)
+      and is_tiled(segment, segment.runs[0].start + job.start, segment.runs[0].start + job.stop())
   } by {
-    prove sieve.is_job_for(
-      job,
-      run.length,
-      run.start - start + tile * lanes * run.length,
-      floors[tile],
-    )
+    prove sieve.is_job_for(job, run.length, start + tile * lanes * run.length, floors[tile])
+    prove (from + tile + 1) * lanes * run.length <= run.tiled * run.length
   }
 
   if added.size < floors.size {
-    rest_is_out_of_reach(sieve, segment, k, added.size, sieve.need(run.length, floors[added.size]))
+    spec need = sieve.need(run.length, floors[added.size])
+    rest_is_out_of_reach(sieve, segment, k, from + added.size, need)
   }
 
   prove every index, item in segment.by_run[k] {
-    if index < run.tiled and item.is_kept(sieve.prices) {
-      sieve.is_planned(before + added, run.start - start + index / lanes * lanes * run.length, item)
+    if from * lanes <= index < to * lanes and item.is_kept(sieve.prices) {
+      sieve.has_job(added, segment, k, index)
     }
   } by {
-    spec tile = index / lanes
-    later_meet_need(sieve, segment, k, tile, added[tile].need, index)
+    spec tile = index / lanes - from
+    prove sieve.is_job_for(added[tile], run.length, start + tile * lanes * run.length, floors[tile])
+    later_meet_need(sieve, segment, k, from + tile, added[tile].need, index)
   }
+}
+
+// More jobs and candidates cover all that the earlier ones did.
+proof fn plan_grows(
+  sieve: Sieve,
+  segment: Segment,
+  k: Size,
+  old_jobs: [Job],
+  old_found: [Candidate],
+  jobs: [Job],
+  found: [Candidate],
+) {
+  require k < segment.runs.size and sieve.is_plan(old_jobs, old_found, segment, k)
+  require old_jobs.size <= jobs.size and jobs[..old_jobs.size] == old_jobs
+  require old_found.size <= found.size and found[..old_found.size] == old_found
+  require sieve.are_jobs_in(jobs[old_jobs.size..], segment)
+  require every index, item in segment.by_run[k] {
+    if item.is_kept(sieve.prices) {
+      has_rank(found, segment.runs[k].first_rank + index)
+        or sieve.has_job(jobs[old_jobs.size..], segment, k, index)
+    }
+  }
+
+  claim sieve.is_plan(jobs, found, segment, k + 1)
 }
 
 proof fn job_can_be_read<W: Width>(sieve: Sieve, flights: [W], segment: Segment, job: Job) {
@@ -227,8 +255,7 @@ proof fn run_is_sifted<W: Width>(
   spec start = segment.runs[0].start
 
   require 0 <= k < segment.runs.size and segment.lies_in(flights) and start <= flights.size
-  require sieve.is_plan(jobs, segment, segment.runs.size)
-  require sieve.has_untiled(found, segment, segment.runs.size)
+  require sieve.is_plan(jobs, found, segment, segment.runs.size)
   require every last in finished { has_position(found, segment, start + last) }
   require every job in jobs {
     every last: Size {
@@ -236,11 +263,11 @@ proof fn run_is_sifted<W: Width>(
     }
   }
 
-  claim sieve.has_kept(found, segment.runs[k], segment.by_run[k], 0)
+  claim sieve.has_kept(found, segment.runs[k], segment.by_run[k])
 
   spec run = segment.runs[k]
   prove every index, item in segment.by_run[k] {
-    if index < run.tiled and item.is_kept(sieve.prices) { has_rank(found, run.first_rank + index) }
+    if sieve.has_job(jobs, segment, k, index) { has_rank(found, run.first_rank + index) }
   } by {
     spec tile_start = run.start - start + index / lanes * lanes * run.length
     spec first = tile_start + index % lanes
