@@ -12,7 +12,7 @@ import parallel
 import ./batches { Batch }
 import ./items { Item, Marks }
 import ./prices { Prices }
-import ./rows { Rows }
+import ./rows { Rows, are_costs }
 import ./screens
 import ./segments { Segment }
 import ./sieves { Candidate, Sieve }
@@ -131,13 +131,16 @@ internal fn Archive.add(edit self, batch: Batch<W>) {
   end = runs[runs.size - 1].end
   first_id = @entries.size
 
+  // If other cores read the batch's entries, this one would wait for that memory as it next adds.
+  stored = groups.map(rows => batch.costs_of(rows, 0, rows.slots.size))
+
   // Waiting for new memory takes about as long as the sorts, and noting the ranks as laying out.
   (_, sorted) = parallel.both_complete(
     () => {
       @flights.grow_to(end, W.zero)
       @entries.grow_by(batch.size(), Entry { cost: F16.from_bits(0), rank: 0 })
     },
-    () => sort(groups, batch),
+    () => sort(groups, stored),
   )
 
   proof sorting_keeps_all(groups, sorted, batch.held)
@@ -158,13 +161,14 @@ internal fn Archive.add(edit self, batch: Batch<W>) {
   @held = proof_only(@held + batch.held)
 }
 
-// Sorts each of a batch's groups by cost.
-fn sort<W: Width>(groups: [read Rows<W>], batch: Batch<W>) -> List<Sorted> {
-  proved require every rows in groups { batches.is_part_of(rows, batch.held) }
+// Sorts each of a batch's groups, given its costs.
+fn sort<W: Width>(groups: [read Rows<W>], stored: [List<F16>]) -> List<Sorted> {
+  proved require stored.size == groups.size
+  proved require every k, rows in groups { are_costs(stored[k], rows.held) }
 
   claim result.size == groups.size and every k, group in result { group.is_of(groups[k]) }
 
-  parallel.map(groups, rows => tiles.sort(rows, batch.costs_of(rows, 0, rows.slots.size)))
+  parallel.filled_by(groups.size, k => tiles.sort(groups[k], stored[k]))
 }
 
 // Counts each 32 of a run as their middle one. That is only extreme if half of them are, so a tenth
