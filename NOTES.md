@@ -1,7 +1,9 @@
 # Notes
 
 ## Open questions
-None.
+Rule 14 has two exceptions, which README.md gives. Are they acceptable?
+- An extreme pairing of more than 64 flights is priced in full if the highest dual, on all its flights, would make up its stored cost. With no unit, a penalty of 10^9 is stored as 65,504, and a tenth of those with 100 flights each make a screen about ten times slower. As many ordinary pairings of that length would slow it too.
+- Where the duals are so low that a screen of a million takes 0.1 ms, a tenth of very cheap pairings that have been removed make it 1.9 to 2.3 times as long.
 
 ## Rules that must always hold
 1. A screen never discards a held pairing whose true reduced cost is negative, however slightly. That is its cost as it was given, minus the duals of its flights, with no rounding at all.

@@ -61,9 +61,31 @@ You never convert. Costs, duals and margins go in, and stored costs and the gap 
 A purge rounds in the same three ways, and rounds its margin up to the duals' step, which is the one that a screen reports for those duals. So it may keep a pairing that is too dear, and one huge dual weakens it for every flight.
 
 ## Size and speed
-A pairing takes 4 bytes, plus 2 for each flight, or 4 if the schedule has more than 65,536 flights. That is what `storage_bytes` counts. The screen's index takes about 2 more for each pairing, and the pool's buffers a few megabytes, in whatever order the pairings are added.
+A pairing takes 4 bytes, plus 2 for each flight, or 4 if the schedule has more than 65,536 flights. That is what `storage_bytes` counts. The screen's index takes about 2 more for each pairing. With no removal, and in whatever order the pairings are added, a pool holds at most the sum of these:
+
+| For | Bytes |
+|-|-|
+| Its pairings, and room to grow | 1.25 times `storage_bytes` |
+| The allocator's part-used pages | `storage_bytes` again, up to 10 million |
+| The index | 3 for each pairing |
+| Its lengths | 250 for each different length, in each 65,536 pairings |
+| Its longest pairing | 6 for each flight |
+| The pool itself | 1,000 |
+
+That is resident memory, once the program has waited, besides the 5 MB or less that the program holds with no pool. Most pools hold well under it. In millions of bytes:
+
+| Pools | Pairings in each | Flights in a pairing | They report | The program holds | The bound |
+|-|-|-|-|-|-|
+| 5,000 | 1,000 | 2 to 14 | 100 | 174 | 262 |
+| 200 | 30,000 | 2 to 14 | 120 | 153 | 289 |
+| 1 | 65,535 | 0 to 500 | 33 | 41 | 52 |
+| 1 | 65,535 | 0 to 8,000 | 524 | 611 | 667 |
 
 Each 65,536 pairings are sorted by length and cost, so the `add` that completes them takes about a millisecond, and uses all cores. It holds their flights twice while it does. A screen then stops pricing a pairing as soon as the round's highest dual couldn't make it negative. So it is quickest when few pairings are close, and no dual is far above the others. Pairings of more than 64 flights are only skipped by their cost.
+
+A few extreme costs, such as a penalty pairing for each flight, don't slow the screening of the rest. In a pool of a million or more, **up to a tenth of the pairings** may have costs far from the others, in either direction, with any unit and in any order. Removed pairings count toward that tenth until the pool is compacted. A screen then takes at most twice as long as if they had never been added, and usually 1.1 to 1.5 times, apart from 5 to 10 ns for each extra id that it returns. There are two exceptions:
+- A pairing of more than 64 flights is priced in full if the highest dual, on all its flights, would make up its stored cost. Choose a unit that fits your penalties, or a long one won't look dear.
+- If the duals are so low that a screen takes only 0.1 ms, a tenth of very cheap pairings that have been removed can add a little more than that again.
 
 The benchmark adds ten million pairings of 2 to 14 flights. In each of 200 rounds it then screens them, reads back the 3 in 1,000 that are returned, and adds 10,000 more. On a shared four-core Xeon, that takes 1.9 to 2.6 s:
 
@@ -141,7 +163,7 @@ Proving the package from scratch takes about six minutes on four cores. The firs
 - That what `stored_cost` returns is never above the true cost. That is proved of the exact product of its number of units and the unit, and rounding it to an F64 is only tested.
 - Which error a refusal gives, and the id, flight, count or unit in it.
 - That a reduced cost of exactly zero is discarded when the cost and duals need no rounding. The proved bound allows a step for each flight.
-- That a pool holds little more memory than `storage_bytes` counts. This is tried on small segments, with generated orders of adding. Another test finds the same memory with a unit as without.
+- The bound on a pool's memory. test/filling.stet measures resident memory for the four loads above and for drawn ones, and other tests count what a pool asks for, with generated orders of adding. Another test finds the same memory with a unit as without.
 - That memory comes back after removals, and that removing a few ids seldom compacts the pool. test/memory.stet measures resident memory with millions of pairings, after a wait.
-- That a screen rules pairings out early. One that ruled out none would give the same ids, more slowly.
+- That a screen rules pairings out early, even beside extreme costs. One that ruled out none would give the same ids, more slowly. test/penalties.stet times that in pools of millions, and another test weighs a screen's work with drawn costs, held or removed.
 - The built program on real threads. The scripts in test/ compare it with a plain loop, on up to two million pairings.

@@ -498,7 +498,7 @@ pub fn Pool.flights(self, id: Id) -> List<Flight>? {
 
 // Returns the bytes that the held pairings take: four each, and two for each of their flights, or
 // four if the schedule has more than 65,536. The screen's index, which is about two more for each
-// pairing, and the allocator's overhead are left out.
+// pairing, and the allocator's overhead are left out. README.md bounds those.
 pub fn Pool.storage_bytes(self) -> Int {
   spec total_flights = @held_ids().sum(id => @added[id].flights.size)
 
