@@ -1,4 +1,7 @@
 // The terms in which every layer of the storage says what it holds, and what a screen keeps of it.
+
+must only panic explicitly
+
 import bitset { BitSet }
 import half { F16 }
 import ./costs

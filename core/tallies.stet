@@ -8,7 +8,7 @@ import half { F16 }
 import ./costs
 import ./rows { Length }
 
-// No cost is 2^41 ticks or more, even counting minus infinity as its bits read.
+// No half reads as 2^41 ticks or more.
 const widest = 41
 
 pub type Usual = Int where 0 <= it <= 1 << (widest - 1)
@@ -32,7 +32,9 @@ pub inline fn Tally.add(edit self, cost: F16, length: Length, count: Size) {
 
   claim @total == old @total + count
 
-  width = u64(costs.to_ticks(cost).abs() / max(length, 1)).bit_width()
+  // Minus infinity passes at any step, so it has no say in their size.
+  size = if costs.is_minus_infinity(cost) { 0 } else { costs.to_ticks(cost).abs() }
+  width = u64(size / max(length, 1)).bit_width()
   @counts.grow_to(widest + 1, 0)
   @counts[width] += count
   @total += count

@@ -6,6 +6,7 @@ fn usual_of(pairings: [(F64, Length, Size)]) -> F64 {
 
 expect usual_of([]) == 0.0 and usual_of([(0.0, 3, 1)]) == 0.0
 expect usual_of([(-3300.0, 3, 1)]) == 1024.0 and usual_of([(3.0, 0, 1)]) == 2.0
+expect usual_of([(-1e9, 1, 70), (1100.0, 1, 30)]) == 1024.0
 
 test "a quarter of the costs can be anything" {
   far = each(0.0, 1e-7, 1e9, -60_000.0, -1e9)
