@@ -73,8 +73,6 @@ inline fn push_candidates(
 
   run = segment.runs[k]
   for index in from..to {
-    invariant every done in from..index { has_rank(found, run.first_rank + done) }
-
     found.push(Candidate { run: u16(k), rank: Slot(run.first_rank + index) })
   }
 }

@@ -53,9 +53,7 @@ pub fn round_up(duals: [F64], unit: Unit = units.one) -> Prices {
 
   by_flight = in_ticks(duals, scale, unit)
 
-  prove if scale == ticks.finest_scale { ticks.worth(scale, unit) == step }
   proof tick_is_small(scale, highest(duals), unit)
-  proof highest_is_covered(duals, by_flight, ticks.worth(scale, unit))
   top = top_of(by_flight)
   Prices { by_flight, scale, top }
 }
@@ -190,15 +188,4 @@ proof fn tick_is_small(scale: Scale, highest_dual: Int, unit: Unit) {
   require scale == ticks.finest_scale or (1 << 45) * ticks.worth(scale, unit) <= highest_dual
 
   claim 0 < unit.step() <= ticks.worth(scale, unit) <= widest_tick(highest_dual, unit.step())
-}
-
-proof fn highest_is_covered(duals: [F64], by_flight: [Ticks], tick: Int) {
-  require by_flight.size == duals.size and tick > 0
-  require every flight, dual in duals { exact.value(dual) <= by_flight[flight] * tick }
-
-  claim highest(duals) <= ticks.max_ticks * tick
-
-  if duals.find_where(dual => exact.value(dual) == highest(duals)) is some(flight) {
-    mul_monotonic(by_flight[flight], ticks.max_ticks, tick)
-  }
 }

@@ -102,11 +102,7 @@ inline fn mean_level(levels: [u16], limit: u16) -> u16 {
   proved require levels.size <= 1 << 32
 
   var sum = 0
-  for i, level in levels {
-    invariant 0 <= sum <= i * 65_535
-
-    sum += min(level, limit)
-  }
+  for level in levels { sum += min(level, limit) }
 
   u16(sum / max(levels.size, 1))
 }

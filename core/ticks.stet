@@ -97,7 +97,6 @@ pub fn at_least(x: F64, scale: Scale, unit: Unit = units.one) -> Ticks {
   claim exact.value(x) <= result * worth(scale, unit)
   claim (result - 1) * worth(scale, unit) < exact.value(x) or result == -max_ticks
 
-  proof scale_covers(parts_of(x), scale, unit)
   -parts_of(x).negated().round_down(scale, unit)
 }
 

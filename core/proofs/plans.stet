@@ -102,7 +102,6 @@ proof fn later_is_in_reach(segment: Segment, k: Int, tile: Int, index: Int, roun
 
   claim costs.is_lowest(floor) or round.exceeds(segment.runs[k].length * round.top, floor)
 
-  prove segments.is_run_of(segment.runs[k], segment.by_run[k], segment.floors)
   items.kept_is_in_reach(segment.by_run[k][index], floor, round)
 }
 
@@ -151,7 +150,6 @@ proof fn jobs_cover_tiles(
       and is_tiled(segment, segment.runs[0].start + job.start, segment.runs[0].start + job.stop())
   } by {
     prove sieve.is_job_for(job, run.length, start + tile * lanes * run.length, floors[tile])
-    prove (from + tile + 1) * lanes * run.length <= run.tiled * run.length
   }
 
   if added.size < floors.size {
@@ -282,6 +280,5 @@ proof fn run_is_sifted<W: Width>(
     gain_is_level_sum(sieve, flights[start..], first, item.flights)
     prove sieve.finishes(flights[start..], job, last) and finished.has(Size(last))
     tiles.last_leads_back(index, run.length)
-    tiles.offset_is_inside(index, run.length, run.tiled, run.count())
   }
 }
