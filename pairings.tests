@@ -106,6 +106,12 @@ test "a pool holds little more than it reports, in whatever order it is filled" 
   }
 }
 
+test "a short buffer is no more than an eighth too long, though it has room for a quarter" {
+  var pool = Pool.new(70_000)
+  for _ in 0..100 { _ = pool.add(1.0, List.filled(52, u32(0))) }
+  expect bytes_held(pool) <= pool.storage_bytes() * 9 / 8 + 4 * pool.size + 1000
+}
+
 // A copy has no spare room, so this counts all that the pool asks for. A list that grows counts
 // once, at its last size, and no segment fills, so nothing else is freed.
 test "a pool never makes room for much more than it reports" (bursts: Bursts, is_wide: Bool) {

@@ -19,13 +19,13 @@ pub inline fn push<T>(edit list: List<T>, take item: T) {
   list.push(item)
 }
 
-// Fills a list out to `size`, and to the end of the room that comes with that.
+// Fills a list out to `size`, and to as much as an eighth more if the room for that has space.
 pub fn grow_to<T: Plain>(edit list: List<T>, size: Size, filler: T) {
   claim list.size >= max(size, old list.size) and identical(list[..old list.size], old list)
 
   room = room_for(size)
   list.reserve_exact(max(room - list.size, 0))
-  list.grow_to(room, filler)
+  list.grow_to(min(room, size + size / 8), filler)
 }
 
 // Returns an empty list with room for `count` items, and a few more.
