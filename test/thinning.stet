@@ -1,0 +1,86 @@
+// Times screens of pools that have had removals, beside copies that had none.
+import pairings { Flight, Id, Pool }
+import random
+
+const flight_count = 20_000
+
+type Fault { problem: Text }
+
+Fault is Shown {
+  fn text(self) -> Text { @problem }
+}
+
+fn main() {
+  duals = duals_between(200.0, 1400.0)
+  late = late_pool(1_000_000, duals)
+  take_300("a million", late, duals)
+  compare("a canceled flight", late, duals, (edit pool) => pool.remove_by_flights([0]))
+  compare("a small purge", late, duals, (edit pool) => pool.purge(duals, 900.0))
+  tenth = List.filled_by(100_000, i => 10 * i)
+  compare("every tenth id", late, duals, (edit pool) => pool.remove_ids(tenth))
+
+  cents = duals.map(dual => 100.0 * dual)
+  take_300("a pool in cents", late_pool(1_000_000, cents, unit: 100.0), cents)
+  take_300("a wider spread", late_pool(1_000_000, duals, spread: 0.4), duals)
+  take_300("ten million", late_pool(10_000_000, duals), duals)
+}
+
+fn duals_between(low: F64, high: F64) -> List<F64> {
+  var rng = random.new(2)
+  List.filled_by(flight_count, _ => low + (high - low) * rng.float())
+}
+
+// Late in a solve, most pairings cost only a little more than their flights' duals.
+fn late_pool(size: Int, duals: [F64], unit: F64 = 1.0, spread: F64 = 0.08) -> Pool {
+  var pool = Pool.with_cost_unit(flight_count, unit), rng = random.new(1)
+  for _ in 0..size {
+    flights = List.filled_by(rng.between(4, 16), _ => Flight(rng.below(flight_count)))
+    _ = pool.add(flights.sum(flight => duals[flight]) * (0.9998 + spread * rng.float()), flights)
+  }
+
+  pool
+}
+
+fn take_300(name: Str, full: Pool, duals: [F64]) {
+  found = full.screen(duals).ids
+  ids = List.filled_by(300, i => found[i * found.size / 300])
+  compare("300 ids of {name}", full, duals, (edit pool) => pool.remove_ids(ids))
+}
+
+fn compare<E>(name: Str, full: Pool, duals: [F64], remove: fn(edit Pool) -> List<Id> fails E) {
+  var thinned = copy full
+  removed = Set.of(remove(edit thinned))
+  wanted = full.screen(duals).ids.filter(id => not removed.has(id))
+  if removed.size == 0 or thinned.screen(duals).ids != wanted {
+    fail Fault { problem: "after {name}, the ids are wrong" }
+  }
+
+  // Other scripts run beside this one and take its cores, so one slow reading proves nothing.
+  var readings = List<Text>()
+  for _ in 0..5 {
+    ratio = slowdown(full, thinned, duals)
+    if ratio <= 1.2 { return }
+    readings.push(ratio.to_fixed(2))
+  }
+
+  fail Fault { problem: "after {name}, a screen takes {readings.join(", ")} times as long" }
+}
+
+// Returns the ratio of the two pools' median times.
+fn slowdown(full: Pool, thinned: Pool, duals: [F64]) -> F64 {
+  var before = List<F64>(), after = List<F64>()
+  for _ in 0..61 {
+    before.push(seconds_to_screen(full, duals))
+    after.push(seconds_to_screen(thinned, duals))
+  }
+
+  median(after) / median(before)
+}
+
+fn median(times: [F64]) -> F64 { times.sorted_by(time => time)[times.size / 2] }
+
+fn seconds_to_screen(pool: Pool, duals: [F64]) -> F64 {
+  start = Clock.monotonic()
+  if pool.screen(duals).ids.size > pool.size { fail Fault { problem: "a screen has extra ids" } }
+  (Clock.monotonic() - start).float_seconds()
+}
