@@ -11,6 +11,12 @@ Fault is Shown {
 }
 
 fn main() {
+  late_in_a_solve()
+  just_short_of_a_segment()
+  leaving_the_penalties()
+}
+
+fn late_in_a_solve() {
   duals = duals_between(200.0, 1400.0)
   late = late_pool(1_000_000, duals)
   take_300("a million", late, duals)
@@ -23,6 +29,34 @@ fn main() {
   take_300("a pool in cents", late_pool(1_000_000, cents, unit: 100.0), cents)
   take_300("a wider spread", late_pool(1_000_000, duals, spread: 0.4), duals)
   take_300("ten million", late_pool(10_000_000, duals), duals)
+}
+
+// This pool is whole segments, and what is left of it is one pairing short of that.
+fn just_short_of_a_segment() {
+  var full = Pool.new(flight_count), rng = random.new(1)
+  for _ in 0..19 << 16 { add_ordinary(edit full, edit rng) }
+
+  ids = List.filled_by((3 << 16) + 1, i => 6 * i)
+  duals = duals_between(-50.0, 850.0)
+  compare("a compaction", full, duals, (edit pool) => pool.remove_ids(ids))
+}
+
+// The penalties go from a tenth of the pool to a third.
+fn leaving_the_penalties() {
+  var full = Pool.with_cost_unit(flight_count, 1e9 / 60_000.0), rng = random.new(1)
+  for id in 0..3_500_000 {
+    if id % 10 == 0 { _ = full.add(1e9, [0]) } else { add_ordinary(edit full, edit rng) }
+  }
+
+  ids = List.filled_by(full.size, id => id).filter(id => id % 10 > 2)
+  duals = duals_between(-50.0, 1050.0)
+  compare("most of the ordinary pairings", full, duals, (edit pool) => pool.remove_ids(ids))
+}
+
+// These are the benchmark's pairings.
+fn add_ordinary(edit pool: Pool, edit rng: random.Rng) {
+  flights = List.filled_by(rng.between(2, 14), _ => Flight(rng.below(flight_count)))
+  _ = pool.add(F64(flights.size) * (800.0 + 400.0 * rng.float()), flights)
 }
 
 fn duals_between(low: F64, high: F64) -> List<F64> {
