@@ -1,9 +1,7 @@
 # Notes
 
 ## Open questions
-Rule 14 has two exceptions, which README.md gives. Are they acceptable?
-- An extreme pairing of more than 64 flights is priced in full if the highest dual, on all its flights, would make up its stored cost. With no unit, a penalty of 10^9 is stored as 65,504, and a tenth of those with 100 flights each make a screen about ten times slower. As many ordinary pairings of that length would slow it too.
-- Where the duals are so low that a screen of a million takes 0.1 ms, a tenth of very cheap pairings that have been removed make it 1.9 to 2.3 times as long.
+None.
 
 ## Rules that must always hold
 1. A screen never discards a held pairing whose true reduced cost is negative, however slightly. That is its cost as it was given, minus the duals of its flights, with no rounding at all.
@@ -19,7 +17,10 @@ Rule 14 has two exceptions, which README.md gives. Are they acceptable?
 11. The caller never converts. Every amount that goes in or comes out is in its own money.
 12. A pool that is given no unit has a unit of 1. Its program needs no change for units, and pays nothing for them in answers, speed or memory.
 13. A screen reports exactly the step that it rounded the duals up to, in the caller's money. That is 2^-24 of a unit, doubled until the highest dual is less than 2^46 steps. It depends only on the duals and the unit, and a purge with those duals uses it too.
-14. A few extreme costs don't slow the screening of the rest. In a pool of a million or more, up to a tenth of the pairings may have costs far from the rest, in either direction. A screen then takes at most twice as long as if they had never been added, apart from the time to return more ids. That holds with any unit, in any order of adding, and whether they are held or removed.
+14. A few extreme costs don't slow the screening of the rest. In a pool of a million or more, up to a tenth of the pairings may have costs far from the rest, in either direction. A screen then takes at most twice as long as if they had never been added, apart from the time to return more ids. That holds with any unit, in any order of adding, and whether they are held or removed. There are two exceptions:
+    - An extreme pairing of more than 64 flights is priced in full if the highest dual, on all its flights, would make up its stored cost.
+    - Where the duals are so low that a screen of a million takes 0.1 ms, a tenth of very cheap pairings that have been removed may add a little more than that again.
+15. In a pool of a million or more, a screen after removals takes at most 1.2 times as long as it would have without them. That holds for all three kinds of removal, with any unit.
 
 ## Other rules
 - A reduced cost of exactly zero isn't negative, so such a pairing is discarded unless rounding lets it through.

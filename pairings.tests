@@ -284,10 +284,14 @@ fn pool_with(far: Outliers?, unit: F64) -> Pool {
   pool
 }
 
+fn ordinary_duals() -> List<F64> {
+  List.filled_by(100, flight => 11.0 * F64(flight * 37 % 100) - 50.0)
+}
+
 // A screen lists each pairing that it has to price in full. So what it allocates measures its work,
 // whatever else the machine is doing. This leaves out the sieve's table, which any pool has.
 fn screening_work(pool: Pool) -> (Int, Int) {
-  duals = List.filled_by(100, flight => 11.0 * F64(flight * 37 % 100) - 50.0)
+  duals = ordinary_duals()
   var count = 0
   bytes = sim.bytes_allocated(() => { count = pool.screen(duals).ids.size })
   (bytes - 2 * widths.max_narrow_count, count)
@@ -302,6 +306,78 @@ test "a tenth of the costs can be anything, and a screen does at most twice the 
   (plain_work, plain_count) = screening_work(pool_with(none, unit))
   (work, count) = screening_work(pool_with(far, unit))
   expect work <= 2 * plain_work + 64 * (count - plain_count)
+}
+
+// Early in a solve, a cost ignores its flights' duals. Late in one, it is only a little above them.
+data Solve {
+  is_late: Bool,
+  shortest: Int where 1 <= it <= 10,
+  // Each tenth pairing costs 2 to this power instead.
+  far_power: UnitPower?,
+  unit_power: UnitPower,
+  // How many pairings there are beyond whole segments.
+  extra: Int where 0 <= it < 4096,
+}
+
+fn Solve.add(self, edit pool: Pool, count: Int) {
+  var rng = random.new(pool.next_id())
+  duals = ordinary_duals()
+  for _ in 0..count {
+    flights = List.filled_by(@shortest + rng.below(2), _ => u32(rng.below(100)))
+    cost = if @far_power is some(power) and pool.next_id() % 10 == 0 {
+      F64(1 << power)
+    } else if @is_late {
+      flights.sum(flight => duals[flight]) * (0.9998 + 0.08 * rng.float())
+    } else {
+      F64(flights.size) * (800.0 + 400.0 * rng.float())
+    }
+
+    _ = pool.add(cost, flights)
+  }
+}
+
+type Removal = by_id | returned | all_but_far | by_flight | purge
+type Percent = Int where 1 <= it <= 75
+
+// A higher percentage takes more.
+fn Removal.apply(self, edit pool: Pool, percent: Percent) {
+  var rng = random.new(1)
+  duals = ordinary_duals()
+  ids = List.filled_by(pool.next_id(), id => id).filter(_ => rng.below(100) < percent)
+  _ = match self {
+    :by_id => pool.remove_ids(ids)
+    :returned => pool.remove_ids(pool.screen(duals).ids.filter(_ => rng.below(100) < percent))
+    :all_but_far => pool.remove_ids(ids.filter(id => id % 10 != 0))
+    :by_flight => pool.remove_by_flights(List.filled_by(percent.ceil_div(8), flight => u32(flight)))
+    :purge => pool.purge(duals, 6000.0 / F64(percent))
+  }
+}
+
+fn expect_little_more_work(solve: Solve, removal: Removal, percent: Percent, later: Int) {
+  unit = F64(1 << solve.unit_power)
+  var full = Pool { ..Pool.with_cost_unit(100, unit), ledger: Ledger.new(100, segment_bits: 12) }
+  solve.add(edit full, 8 * 4096 + solve.extra)
+  var thinned = copy full
+  removal.apply(edit thinned, percent)
+
+  // With less than a segment left, it is a small pool, which the limit doesn't cover.
+  if thinned.size < 4096 { return }
+
+  for count in [0, later] {
+    solve.add(edit full, count)
+    solve.add(edit thinned, count)
+    expect screening_work(thinned).0 <= screening_work(full).0 * 6 / 5
+  }
+}
+
+test "after any removal, a screen does at most a fifth more work than it would have" (
+  solve: Solve,
+  removal: Removal,
+  percent: Percent,
+  later: u8,
+) {
+  set_time_limit(120s)
+  expect_little_more_work(solve, removal, percent, 32 * Int(later))
 }
 
 test "the longest pairing can have the most extreme duals" {
