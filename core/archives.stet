@@ -378,9 +378,7 @@ fn screen_segment<W: Width>(
   for i in 0..segment.floors.size by 32 { segment.floors.prefetch(i) }
 
   proof segment_is_priced(segment, ranked, entries, held, sieve.prices)
-
-  // A marked pairing that is cheap would get through all of the sieve, only to be dropped here.
-  var found = sieve.sift(flights, segment, skips_cheap: marks.are_any_below(ranked.size))
+  var found = sieve.sift(flights, segment)
   spec sifted = found
   prove every candidate in found { is_pairing(candidate, segment, ranked, held) } by {
     candidate_is_pairing(candidate, segment, ranked, entries, held)
@@ -391,7 +389,7 @@ fn screen_segment<W: Width>(
     found.retain(candidate => not marks.has(ranked[candidate.rank]))
   }
 
-  totals = found.map(candidate => price(segment, candidate, flights, sieve.prices))
+  totals = found.map(candidate => sieves.price(segment, candidate, flights, sieve.prices))
   candidates = found.map(candidate => ranked[candidate.rank])
   prove every slot in candidates { leads_back(slot, entries, ranked, held) }
   stored = candidates.map(slot => entries[slot].cost)
@@ -418,33 +416,4 @@ fn screen_segment<W: Width>(
   }
 
   slots.in_order(kept)
-}
-
-// Returns the sum of a candidate's prices.
-inline fn price<W: Width>(
-  segment: Segment,
-  candidate: Candidate,
-  stored: [W],
-  round: Prices,
-) -> Int {
-  spec flights = item_of(candidate, segment).flights
-
-  proved require candidate.is_in(segment) and segment.lies_in(stored) and segment.is_priced(round)
-
-  claim result == prices.price_of(round.by_flight, flights)
-
-  run = segment.runs[candidate.run]
-  proof segments.is_located(segment, candidate.run, candidate.rank - run.first_rank, stored)
-  prove item_of(candidate, segment).is_priced(round)
-  (start, step) = run.locate(candidate.rank)
-  var total = 0
-  for i in 0..run.length {
-    invariant total == prices.price_of(round.by_flight, flights[..i])
-    invariant -i * ticks.max_ticks <= total <= i * ticks.max_ticks
-
-    prove start + i * step < stored.size and stored[start + i * step].flight() == flights[i]
-    total += round.by_flight[stored[start + i * step].flight()]
-  }
-
-  total
 }

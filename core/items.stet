@@ -27,12 +27,6 @@ pub spec fn Item.is_priced(self, round: Prices) -> Bool {
 // Which of a batch's or a segment's pairings have been removed, and so are left out of a screen.
 pub data Marks { ids: read BitSet, first_id: Size }
 
-pub fn Marks.are_any_below(self, end: Size) -> Bool {
-  proved require @first_id + end <= 1 << 56
-
-  @ids.count_in(@first_id, @first_id + end) > 0
-}
-
 // Whether the storage may have any marks. Most never do, and needn't look for them.
 pub inline fn Marks.may_exist(self) -> Bool {
   claim result or every slot: Slot { not @has(slot) }

@@ -3,16 +3,16 @@
 part of sieves
 
 // Makes a job for each of a run's tiles that is within reach. The pairings that aren't in tiles
-// become candidates, and with `skips_cheap` so do those in tiles whose need the mean level meets.
-inline fn Sieve.plan(
+// become candidates, and so do those in tiles that are too cheap to be worth sifting.
+inline fn Sieve.plan<W: Width>(
   self,
+  flights: [W],
   segment: Segment,
   k: Size,
-  skips_cheap: Bool,
   edit jobs: List<Job>,
   edit found: List<Candidate>,
 ) {
-  proved require k < segment.runs.size and segment.is_priced(@prices)
+  proved require k < segment.runs.size and segment.is_priced(@prices) and segment.lies_in(flights)
   proved require are_in(found, segment) and @is_plan(jobs, found, segment, k)
 
   claim are_in(found, segment) and @is_plan(jobs, found, segment, k + 1)
@@ -20,12 +20,7 @@ inline fn Sieve.plan(
   run = segment.runs[k]
   reach = @reach(segment, k)
   floors = segment.floors_of(k)[..min(reach, run.tiled / lanes)]
-  cheap = if skips_cheap {
-    floors.find_where(floor => @need(run.length, floor) > run.length * @mean) else floors.size
-  } else {
-    0
-  }
-
+  cheap = @cheap_tiles(flights, segment, k, floors)
   push_candidates(segment, k, 0, cheap * lanes, edit found)
   push_candidates(segment, k, run.tiled, min(reach * lanes, run.count()), edit found)
   if cheap < floors.size {
@@ -37,6 +32,39 @@ inline fn Sieve.plan(
   }
 
   proof plan_grows(self, segment, k, old jobs, old found, jobs, found)
+}
+
+// Returns how many of a run's first tiles would let most of their pairings through. A cost alone
+// can't say, since a cheap pairing's flights may have low prices too. So this prices one pairing in
+// each of a few tiles, ever further apart, until one is ruled out.
+inline fn Sieve.cheap_tiles<W: Width>(
+  self,
+  flights: [W],
+  segment: Segment,
+  k: Size,
+  floors: [F16],
+) -> Size {
+  proved require k < segment.runs.size and floors.size * lanes <= segment.runs[k].tiled
+  proved require segment.is_priced(@prices) and segment.lies_in(flights)
+
+  claim result <= floors.size
+
+  var count: Size = 0, tile: Size = 0
+  while tile < floors.size {
+    invariant count <= tile
+    decreases floors.size - count
+
+    // The lane varies, in case the pairings were added in a pattern.
+    rank = Slot(segment.runs[k].first_rank + tile * lanes + tile % lanes)
+    total = price(segment, Candidate { run: u16(k), rank }, flights, @prices)
+    if not @prices.is_below(floors[tile], total) { break }
+
+    count = tile + 1
+    tile = count + count / 8
+  }
+
+  // One that passes may be chance.
+  if count > 1 { count } else { 0 }
 }
 
 // Returns how many of a run's floors the top price can reach. A need can't always say, since it

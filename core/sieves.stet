@@ -28,9 +28,6 @@ import ./widths { Width }
 // A price counts as no lower than minus the usual cost of this many flights.
 const deepest = 8
 
-// Toward the mean level, it counts as no higher than the usual cost of this many.
-const steepest = 4
-
 // A whole tile is priced until its average pairing is this many standard deviations past being
 // dropped, which leaves about a tenth of them to be followed one at a time.
 const margin = 1.0
@@ -44,8 +41,6 @@ pub type Sieve {
   // It has room for any two-byte flight, so that looking one up needs no test.
   levels: List<u16> where it.size >= widths.max_narrow_count,
   top: u16,
-  // The mean level, which a few huge prices don't raise by much.
-  mean: u16,
   // Item k is a total that k flights' levels seldom exceed.
   likely_most: List<u16> where it.size == tiles.max_tiled_length,
 }
@@ -73,8 +68,7 @@ pub simd fn Sieve.new(prices: read Prices, usual_cost: tallies.Usual) -> Sieve {
 
   used = levels[..prices.by_flight.size]
   (top, likely_most) = (used.max() else 0, likely_totals(used))
-  mean = mean_level(used, level_of(steepest * cost, base, shift))
-  Sieve { prices, shift, base, levels, top, mean, likely_most }
+  Sieve { prices, shift, base, levels, top, likely_most }
 }
 
 // Returns a sieve's shift and base, given the usual cost of a flight and the lowest price that
@@ -96,15 +90,6 @@ inline fn level_of(price: ticks.Ticks, base: Int, shift: Size) -> u16 {
 
   steps = -(-price >> shift)
   u16((steps - base).clamp(0, 65_535))
-}
-
-inline fn mean_level(levels: [u16], limit: u16) -> u16 {
-  proved require levels.size <= 1 << 32
-
-  var sum = 0
-  for level in levels { sum += min(level, limit) }
-
-  u16(sum / max(levels.size, 1))
 }
 
 inline fn likely_totals(levels: [u16]) -> List<u16> {
@@ -166,6 +151,12 @@ pub spec fn Candidate.is_in(self, segment: Segment) -> Bool {
   @run < segment.runs.size and segment.runs[@run].first_rank <= @rank < segment.runs[@run].end_rank
 }
 
+pub spec fn item_of(candidate: Candidate, segment: Segment) -> Item {
+  require candidate.is_in(segment)
+
+  segment.by_run[candidate.run][candidate.rank - segment.runs[candidate.run].first_rank]
+}
+
 pub spec fn are_in(found: [Candidate], segment: Segment) -> Bool {
   every candidate in found { candidate.is_in(segment) }
 }
@@ -181,14 +172,9 @@ pub spec fn Sieve.has_kept(self, found: [Candidate], run: Run, held: [Item]) -> 
   }
 }
 
-// Returns the pairings of a segment that aren't ruled out, in no particular order. With
-// `skips_cheap`, it spends no time on the tiles in which it would rule out few.
-internal fn Sieve.sift<W: Width>(
-  self,
-  flights: [W],
-  segment: Segment,
-  skips_cheap: Bool = false,
-) -> List<Candidate> {
+// Returns the pairings of a segment that aren't ruled out, in no particular order. It isn't told
+// which have been removed, so a removal can't add to its work or to its result.
+internal fn Sieve.sift<W: Width>(self, flights: [W], segment: Segment) -> List<Candidate> {
   proved require segment.lies_in(flights) and segment.is_priced(@prices)
 
   claim are_in(result, segment)
@@ -203,7 +189,7 @@ internal fn Sieve.sift<W: Width>(
     // Each pairing that a screen keeps, in the runs so far, is a candidate or has a job.
     invariant are_in(found, segment) and @is_plan(jobs, found, segment, k)
 
-    @plan(segment, k, skips_cheap, edit jobs, edit found)
+    @plan(flights, segment, k, edit jobs, edit found)
   }
 
   start = segment.runs[0].start
@@ -242,4 +228,33 @@ inline fn candidate_at(segment: Segment, position: Size) -> Candidate {
 
   k = segment.runs.find_where(run => position < run.end) else never
   Candidate { run: u16(k), rank: segment.runs[k].rank_at(position) }
+}
+
+// Returns the sum of a candidate's prices.
+internal inline fn price<W: Width>(
+  segment: Segment,
+  candidate: Candidate,
+  stored: [W],
+  round: Prices,
+) -> Int {
+  spec flights = item_of(candidate, segment).flights
+
+  proved require candidate.is_in(segment) and segment.lies_in(stored) and segment.is_priced(round)
+
+  claim result == prices.price_of(round.by_flight, flights)
+
+  run = segment.runs[candidate.run]
+  proof segments.is_located(segment, candidate.run, candidate.rank - run.first_rank, stored)
+  prove item_of(candidate, segment).is_priced(round)
+  (start, step) = run.locate(candidate.rank)
+  var total = 0
+  for i in 0..run.length {
+    invariant total == prices.price_of(round.by_flight, flights[..i])
+    invariant -i * ticks.max_ticks <= total <= i * ticks.max_ticks
+
+    prove start + i * step < stored.size and stored[start + i * step].flight() == flights[i]
+    total += round.by_flight[stored[start + i * step].flight()]
+  }
+
+  total
 }

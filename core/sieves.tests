@@ -2,37 +2,25 @@ import ./prices as duals
 import ./rows { Rows }
 
 // Returns the pairings that pass, of one tile in which pairing i takes flight i at every turn.
-fn passing(
-  all_duals: [F64],
-  length: Length,
-  cost: F64,
-  usual_cost: F64,
-  skips_cheap: Bool = false,
-) -> List<Slot> {
+fn passing(all_duals: [F64], length: Length, cost: F64, usual_cost: F64) -> List<Slot> {
   var rows = Rows<u16>.new(length)
   for i in 0..lanes {
     rows.add(Slot(i), costs.round_down(cost), List.filled(length, u32(i)))
   }
 
-  sifted(rows, cost, all_duals, usual_cost, skips_cheap)
+  sifted(rows, cost, all_duals, usual_cost)
 }
 
-fn sifted(
-  rows: Rows<u16>,
-  cost: F64,
-  all_duals: [F64],
-  usual_cost: F64,
-  skips_cheap: Bool = false,
-) -> List<Slot> {
+fn sifted(rows: Rows<u16>, cost: F64, all_duals: [F64], usual_cost: F64) -> List<Slot> {
   length = rows.length
   prices = duals.round_up(all_duals)
   sieve = Sieve.new(prices, costs.to_ticks(costs.round_down(usual_cost)) / length)
   groups: List<read Rows<u16>> = [rows]
-  sorted = tiles.sort(rows, List.filled(lanes, costs.round_down(cost)))
-  var flights = List.filled(lanes * length, u16(0))
+  sorted = tiles.sort(rows, List.filled(rows.slots.size, costs.round_down(cost)))
+  var flights = List.filled(rows.slots.size * length, u16(0))
   tiles.lay_out(rows, sorted, edit flights)
   segment = Segment.new(tiles.runs_for(groups, 0), [sorted])
-  sieve.sift(flights, segment, skips_cheap).map(candidate => candidate.rank).sorted()
+  sieve.sift(flights, segment).map(candidate => candidate.rank).sorted()
 }
 
 fn rising() -> List<F64> { List.filled_by(lanes, i => 32.0 * F64(i)) }
@@ -76,11 +64,18 @@ test "a cost that the top price can't reach is ruled out, though its need stops 
   expect passing(rising(), each(60, 65), 65_000.0, 60.0).is_empty()
 }
 
-test "a tile is only skipped as cheap if ordinary duals would let much of it through" {
-  var all = rising()
-  all[0] = each(0.0, 1e9)
-  expect passing(all, 3, 1200.0, 2800.0, skips_cheap: true).size == lanes
-  expect passing(all, 3, 2800.0, 2800.0, skips_cheap: true) == passing(all, 3, 2800.0, 2800.0)
+test "tiles are only skipped as cheap if much of them would get through" {
+  // One pairing in `period` has a dual above its cost, or else nearly all of them have.
+  (period, do_most_pass) = (each(2, 8, 32), each(false, true))
+  var rows = Rows<u16>.new(1)
+  for i in 0..8 * lanes {
+    passes = if do_most_pass { i % (16 * period) != 20 } else { i % period == 0 }
+    rows.add(Slot(i), costs.round_down(100.0), [if passes { 1 } else { 0 }])
+  }
+
+  // The cost is below the mean dual either way.
+  found = sifted(rows, 100.0, [50.0, 150.0, each(1000.0, 1e9)], 100.0)
+  expect found.size == if do_most_pass { 8 * lanes } else { 8 * lanes / period }
 }
 
 test "a cost of minus infinity always passes" {

@@ -62,18 +62,12 @@ proof fn id_is_found<W: Width>(archive: Archive<W>, id: Size) {
   prove is_indexed_at(segment, from, to, archive.slots, archive.entries, archive.held)
 }
 
-spec fn item_of(candidate: Candidate, segment: Segment) -> Item {
-  require candidate.is_in(segment)
-
-  segment.by_run[candidate.run][candidate.rank - segment.runs[candidate.run].first_rank]
-}
-
 // Whether the candidate is the pairing that its rank's slot names.
 spec fn is_pairing(candidate: Candidate, segment: Segment, ranked: [Slot], held: [Item]) -> Bool {
   candidate.is_in(segment)
     and candidate.rank < ranked.size
     and ranked[candidate.rank] < held.size
-    and held[ranked[candidate.rank]] == item_of(candidate, segment)
+    and held[ranked[candidate.rank]] == sieves.item_of(candidate, segment)
 }
 
 proof fn candidate_is_pairing(
