@@ -12,6 +12,7 @@ Fault is Shown {
 
 fn main() {
   late_in_a_solve()
+  returning_most_ids()
   just_short_of_a_segment()
   leaving_the_penalties()
 }
@@ -29,6 +30,24 @@ fn late_in_a_solve() {
   take_300("a pool in cents", late_pool(1_000_000, cents, unit: 100.0), cents)
   take_300("a wider spread", late_pool(1_000_000, duals, spread: 0.4), duals)
   take_300("ten million", late_pool(10_000_000, duals), duals)
+}
+
+// The first removal only marks its pairings, and the second compacts the pool. Neither takes one
+// that the screen returns.
+fn returning_most_ids() {
+  var full = Pool.new(flight_count), rng = random.new(1), dear = List<Id>()
+  for id in 0..1_200_000 {
+    if id % 8 == 0 {
+      dear.push(full.add(60_000.0, [0; 8]))
+    } else {
+      add_ordinary(edit full, edit rng)
+    }
+  }
+
+  duals = duals_between(1000.0, 3000.0)
+  for count in [300, dear.size] {
+    compare("{count} dear ids", full, duals, (edit pool) => pool.remove_ids(dear[..count]))
+  }
 }
 
 // This pool is whole segments, and what is left of it is one pairing short of that.
