@@ -22,9 +22,6 @@ import ./widths
 // those well past twice its report.
 const held_per_waste = 8
 
-// How many positions ahead to prefetch.
-const lookahead = 16
-
 pub type Ledger {
   pub readonly flight_count: u32,
   segment_bits: archives.Bits,
@@ -144,7 +141,7 @@ pub fn Ledger.screen(self, prices: Prices) -> List<Int> {
     result.has(id) == (@item(id) is some(item) and item.is_kept(prices))
   }
 
-  @ids_at(@storage.screen(prices, @removed))
+  @numbering.ids_at(@storage.screen(prices, @removed))
 }
 
 // Returns the ids of the held pairings that meet a criterion, in rising order.
@@ -157,7 +154,8 @@ pub fn Ledger.find(self, criterion: Criterion) -> List<Int> {
   }
 
   verdicts = parallel.filled_by(@numbering.size(), position => {
-    criterion.is_met(@storage.cost(position), @storage.copy_flights(position))
+    not @removed.has(position)
+      and criterion.is_met(@storage.cost(position), @storage.copy_flights(position))
   })
 
   var positions = List<Int>()
@@ -170,40 +168,7 @@ pub fn Ledger.find(self, criterion: Criterion) -> List<Int> {
     if is_met { positions.push(position) }
   }
 
-  @ids_at(positions)
-}
-
-// Turns rising positions into their ids, and drops those of the pairings that have been removed.
-fn Ledger.ids_at(self, take positions: List<Int>) -> List<Int> {
-  spec numbered = @numbering.ids
-  spec given = old positions
-
-  proved require positions.strictly_sorted((a, b) => a < b)
-  proved require every position in positions { 0 <= position < numbered.size }
-
-  claim result.strictly_sorted((a, b) => a < b)
-  claim every id in result {
-    @item(id) is not none and any position in given { numbered[position] == id }
-  }
-
-  claim every position in given { @removed.has(position) or result.has(numbered[position]) }
-
-  if @is_whole() { return positions }
-
-  var ids = positions, cursor: Size = 0
-  ids.retain(position => not @removed.has(position))
-  spec held = ids
-  for i in 0..ids.size {
-    invariant ids.size == held.size and (i == held.size or @numbering.reaches(cursor, held[i]))
-    invariant every k, position in held {
-      ids[k] == if k < i { numbered[position] } else { position }
-    }
-
-    if i + lookahead < ids.size { @numbering.prefetch(ids[i + lookahead]) }
-    ids[i] = @numbering.id_at(ids[i], edit cursor)
-  }
-
-  ids
+  @numbering.ids_at(positions)
 }
 
 pub fn Ledger.remove(edit self, ids: [Int]) {

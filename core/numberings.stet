@@ -5,6 +5,12 @@
 
 must only panic explicitly
 
+// How many positions ahead to prefetch.
+const lookahead = 16
+
+// A core looks up this many positions at a time.
+const piece_size = 8192
+
 // Listed ids that are within a byte's reach of the first, which is at position `start`.
 data Block { start: Size, first_id: Size }
 
@@ -105,7 +111,48 @@ pub inline fn Numbering.id_at(self, position: Size, edit cursor: Size) -> Size {
   @blocks[cursor].first_id + @offsets[position]
 }
 
-pub inline fn Numbering.prefetch(self, position: Int) { @offsets.prefetch(position) }
+// Turns rising positions into their ids.
+pub fn Numbering.ids_at(self, take positions: List<Int>) -> List<Int> {
+  proved require @are_positions(positions)
+
+  claim @are_ids(result, old positions)
+
+  if @skipped == 0 and @offsets.is_empty() { return positions }
+
+  var ids = positions
+  ids.parallel_chunks(piece_size, (_, edit piece) => @look_up(edit piece))
+  ids
+}
+
+pub spec fn Numbering.are_positions(self, positions: [Int]) -> Bool {
+  positions.strictly_sorted((a, b) => a < b)
+    and every position in positions { 0 <= position < @ids.size }
+}
+
+pub spec fn Numbering.are_ids(self, ids: [Int], positions: [Int]) -> Bool {
+  ids.size == positions.size
+    and every k, position in positions { 0 <= position < @ids.size and ids[k] == @ids[position] }
+}
+
+fn Numbering.look_up(self, edit piece: [Int]) {
+  spec given = old piece
+
+  proved require @are_positions(piece)
+
+  claim @are_ids(piece, given)
+
+  first = piece.first() else return
+  var cursor: Size = max(@blocks.partition_point(block => block.start <= first) - 1, 0)
+  for i in 0..piece.size {
+    invariant piece.size == given.size and (i == given.size or @reaches(cursor, given[i]))
+    invariant every k, position in given {
+      piece[k] == if k < i { @ids[position] } else { position }
+    }
+
+    if i + lookahead < piece.size { @offsets.prefetch(piece[i + lookahead]) }
+    piece[i] = @id_at(piece[i], edit cursor)
+  }
+}
 
 pub inline fn Numbering.position_of(self, id: Int) -> Size? {
   claim (result is not none) == @ids.has(id)

@@ -1,5 +1,6 @@
 fn expect_ids(numbering: Numbering, ids: [Int]) {
   expect numbering.size() == ids.size
+  expect numbering.ids_at(List.filled_by(ids.size, position => position)) == ids
   var cursor: Size = 0
   for position, id in ids {
     expect numbering.id_at(position, edit cursor) == id and numbering.position_of(id) == position
@@ -41,4 +42,14 @@ test "a block reaches just 255 ids past its first" {
   for id in ids { numbering.push(id) }
   expect_ids(numbering, ids)
   expect numbering.blocks.size == block_count
+}
+
+test "many positions are looked up in pieces, which may start anywhere in a block" {
+  var numbering = Numbering.new()
+  for position in 0..5 * piece_size { numbering.push(3 * position) }
+  for _ in 0..3 * piece_size { numbering.push_next() }
+
+  positions = List.filled_by(4 * piece_size - 1, i => 2 * i + 1)
+  expect numbering.ids_at(positions)
+    == positions.map(position => position + 2 * min(position, 5 * piece_size - 1))
 }
