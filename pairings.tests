@@ -356,12 +356,12 @@ fn Removal.apply(self, edit pool: Pool, percent: Percent) {
 fn expect_little_more_work(solve: Solve, removal: Removal, percent: Percent, later: Int) {
   unit = F64(1 << solve.unit_power)
   var full = Pool { ..Pool.with_cost_unit(100, unit), ledger: Ledger.new(100, segment_bits: 12) }
-  solve.add(edit full, 8 * 4096 + solve.extra)
+  solve.add(edit full, 16 * 4096 + solve.extra)
   var thinned = copy full
   removal.apply(edit thinned, percent)
 
-  // With less than a segment left, it is a small pool, which the limit doesn't cover.
-  if thinned.size < 4096 { return }
+  // Sixteen segments stand for a million pairings. The limit doesn't cover a far smaller pool.
+  if thinned.size < 4096 or thinned.ledger.total_flights < 16 * 4096 { return }
 
   for count in [0, later] {
     solve.add(edit full, count)

@@ -22,6 +22,10 @@ import ./widths
 // those well past twice its report.
 const held_per_waste = 8
 
+// A compaction leaves at most one blank for this many held flights. That is under a byte for each,
+// which also keeps a pool within twice its report.
+const flights_per_blank = 8
+
 pub type Ledger {
   pub readonly flight_count: u32,
   segment_bits: archives.Bits,
@@ -30,7 +34,7 @@ pub type Ledger {
   pub readonly total_flights: Size = 0,
   pub readonly storage: Storage,
   numbering: Numbering = Numbering.new(),
-  // The positions of the marked pairings, and their weight.
+  // The positions of the marked pairings, and the weight of those since the last compaction.
   removed: BitSet = BitSet.new(),
   waste: Size = 0,
   // Each id's pairing, or none once it has been removed.
@@ -210,31 +214,56 @@ inline fn Ledger.mark(edit self, id: Int) {
 // Returns what the held pairings take, in units of a flight of two bytes.
 fn Ledger.weight(self) -> Int { 2 * @size + @total_flights }
 
-// Moves the held pairings to a new storage, and frees the old one.
+// Returns how many marked positions a compaction gives up. The batch is priced in full, so it must
+// stay as small as it would have been with no removal, now and after any later add. So only whole
+// segments' worth go, unless what is left is small.
+fn Ledger.droppable(self) -> Int {
+  marked = @numbering.size() - @size
+  archived = @numbering.size() >> @segment_bits << @segment_bits
+  whole = @removed.count_in(0, archived) >> @segment_bits << @segment_bits
+  is_small = @size < 1 << @segment_bits or marked - whole > @total_flights / flights_per_blank
+  if is_small { marked } else { whole }
+}
+
+// Moves the held pairings to a new storage, and frees the old one. A marked position that stays
+// gets a blank, which has no flights and no cost.
 fn Ledger.compact(edit self) {
   proved require @size < @by_id.size
 
   claim @flight_count == old @flight_count and @by_id == old @by_id
 
   var storage = Storage.new(@flight_count, @segment_bits), numbering = Numbering.new()
-  var cursor: Size = 0
+  var blanks = BitSet.new(), to_drop = @droppable(), cursor: Size = 0
   for position in 0..@numbering.size() {
-    // The new storage has just the held pairings from before this position, under their old ids.
+    // Besides blanks, the new storage has just the held pairings from before this position, under
+    // their old ids.
     invariant if storage is :narrow(_) { @flight_count <= widths.max_narrow_count }
     invariant numbering.next_id
       <= if position < @numbering.ids.size { @numbering.ids[position] } else { @by_id.size }
     invariant numbering.ids.size == storage.held().size
       and every item in storage.held() { fits(item, @flight_count) }
-    invariant every moved, id in numbering.ids { @item(id) == some(storage.held()[moved]) }
+    invariant every moved, id in numbering.ids {
+      @item(id) == if blanks.has(moved) { none } else { some(storage.held()[moved]) }
+    }
+
+    invariant every moved: Int { moved < numbering.ids.size or not blanks.has(moved) }
     invariant every done in 0..position {
       @removed.has(done) or numbering.ids.has(@numbering.ids[done])
     }
 
-    if @removed.has(position) { continue }
-    storage.add(@storage.cost(position), @storage.copy_flights(position))
+    if not @removed.has(position) {
+      storage.add(@storage.cost(position), @storage.copy_flights(position))
+    } else if to_drop > 0 {
+      to_drop -= 1
+      continue
+    } else {
+      blanks.add(numbering.size())
+      storage.add(F16.from_bits(0), [])
+    }
+
     numbering.push(@numbering.id_at(position, edit cursor))
   }
 
   numbering.skip_to(@next_id())
-  (@storage, @numbering, @removed, @waste) = (storage, numbering, BitSet.new(), 0)
+  (@storage, @numbering, @removed, @waste) = (storage, numbering, blanks, 0)
 }

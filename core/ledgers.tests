@@ -47,3 +47,14 @@ test "a ledger agrees with a plain list through adds and removals, whatever its 
     expect_agreement(ledger, plain, prices)
   }
 }
+
+test "a compaction gives up whole segments, until too few pairings are left for one" {
+  var ledger = Ledger.new(1, segment_bits: 3)
+  for _ in 0..83 { ledger.add(costs.round_down(1.0), [0; 8]) }
+
+  // The first of these takes two from the batch, which keeps its three positions.
+  for (from, to, positions) in [(60, 82, 67), (0, 13, 51), (13, 55, 6)] {
+    ledger.remove(List.filled_by(to - from, i => from + i))
+    expect (ledger.waste, ledger.numbering.size()) == (0, positions)
+  }
+}
