@@ -380,6 +380,13 @@ test "after any removal, a screen does at most a fifth more work than it would h
   expect_little_more_work(solve, removal, percent, 32 * Int(later))
 }
 
+test "that holds late in a solve, after a compaction, and when the far costs are what is left" {
+  early = Solve { is_late: false, shortest: 7, far_power: none, unit_power: 0, extra: 0 }
+  expect_little_more_work(Solve { ..early, is_late: true, shortest: each(1, 7) }, :by_id, 1, 0)
+  expect_little_more_work(early, :by_flight, 9, 0)
+  expect_little_more_work(Solve { ..early, far_power: 24, unit_power: 10 }, :all_but_far, 75, 5000)
+}
+
 test "the longest pairing can have the most extreme duals" {
   var pool = Pool.new(2)
   _ = pool.add(0.0, List.filled(max_flights, u32(0)))

@@ -36,7 +36,7 @@ pub type Archive<W: Width> {
   // These are by segment and rank.
   slots: List<Slot> = [],
   flights: List<W> = [],
-  tally: Tally = Tally.new(),
+  pub readonly tally: Tally = Tally.new(),
   // The pairings, by id.
   pub readonly held: ProofOnly<List<Item>> = proof_only([]),
 }
@@ -118,6 +118,13 @@ internal fn Archive.segment_count(self) -> Size {
 internal fn Archive.dwarfs_newest(self) -> Bool {
   newest = @segments.last() else return false
   @segments.size >= 16 and @flights.size - newest.runs[0].start <= @flights.size / 16
+}
+
+// Takes the tally of the archive that this one replaces, so that the sieve keeps its steps.
+internal fn Archive.inherit(edit self, earlier: Tally) {
+  claim @bits == old @bits and @held == old @held
+
+  @tally.inherit(earlier)
 }
 
 internal fn Archive.add(edit self, batch: Batch<W>) {

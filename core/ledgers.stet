@@ -264,6 +264,7 @@ fn Ledger.compact(edit self) {
     numbering.push(@numbering.id_at(position, edit cursor))
   }
 
+  storage.inherit(@storage.tally())
   numbering.skip_to(@next_id())
   (@storage, @numbering, @removed, @waste) = (storage, numbering, blanks, 0)
 }

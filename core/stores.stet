@@ -14,6 +14,7 @@ import ./items { Item, Marks }
 import ./prices { Prices }
 import ./sieves { Sieve }
 import ./slots { Slot }
+import ./tallies { Tally }
 import ./widths { Width }
 
 // A core's own cache holds about this many lines, which is 2 MB.
@@ -238,6 +239,22 @@ pub inline fn Storage.add(edit self, cost: F16, flights: [u32]) {
   match edit self {
     :narrow(store) => store.add(cost, flights)
     :wide(store) => store.add(cost, flights)
+  }
+}
+
+pub fn Storage.tally(self) -> Tally {
+  match self {
+    :narrow(store) => store.archive.tally
+    :wide(store) => store.archive.tally
+  }
+}
+
+pub fn Storage.inherit(edit self, earlier: Tally) {
+  claim @held() == (old self).held() and (self is :narrow(_)) == (old self is :narrow(_))
+
+  match edit self {
+    :narrow(store) => store.archive.inherit(earlier)
+    :wide(store) => store.archive.inherit(earlier)
   }
 }
 

@@ -17,6 +17,8 @@ pub type Tally {
   // Item k counts those whose number of ticks has k bits. It is empty until one is counted.
   counts: List<Size> = [],
   pub readonly total: Size = 0,
+  // What the counts of ordinary costs were before a compaction. Each weighs at least that much.
+  inherited: List<Size> = [],
 }
   claim @counts.size <= widest + 1 and @counts.sum() == @total
 
@@ -43,13 +45,30 @@ pub inline fn Tally.add(edit self, cost: F16, length: Length, count: Size) {
 // Returns a power of two, in ticks of the finest scale, or else 0. Three quarters of the pairings
 // cost less than twice that for each flight, and a quarter at least that, leaving out the signs.
 pub fn Tally.usual(self) -> Usual {
-  var counted: Size = 0
-  for width, count in @counts {
-    invariant counted == @counts[..width].sum()
-
-    counted += count
-    if counted >= @total - @total / 4 { return (1 << width) / 2 }
+  var all = 0, counted = 0
+  for width in 0..=widest { all += @weight(width) }
+  for width in 0..=widest {
+    counted += @weight(width)
+    if counted >= all - all / 4 { return (1 << width) / 2 }
   }
 
   0
+}
+
+fn Tally.weight(self, width: Int) -> Size {
+  max(@counts.get(width) else 0, @inherited.get(width) else 0)
+}
+
+// Goes on counting an earlier tally's pairings of about the usual cost, so that removing them
+// doesn't make an extreme cost usual. It lets them go once they are at most a fifth of its own.
+pub fn Tally.inherit(edit self, earlier: Tally) {
+  claim @total == old @total
+
+  middle = u64(earlier.usual()).bit_width()
+  var near = 0
+  for step in -1..=1 { near += @counts.get(middle + step) else 0 }
+  if near <= @total / 5 { return }
+
+  @inherited =
+    List.filled_by(middle + 2, width => if width < middle - 1 { 0 } else { earlier.weight(width) })
 }
