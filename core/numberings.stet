@@ -113,14 +113,25 @@ pub inline fn Numbering.id_at(self, position: Size, edit cursor: Size) -> Size {
 
 // Turns rising positions into their ids.
 pub fn Numbering.ids_at(self, take positions: List<Int>) -> List<Int> {
+  spec given = old positions
+
   proved require @are_positions(positions)
 
-  claim @are_ids(result, old positions)
+  claim @are_ids(result, given)
 
   if @skipped == 0 and @offsets.is_empty() { return positions }
 
   var ids = positions
-  ids.parallel_chunks(piece_size, (_, edit piece) => @look_up(edit piece))
+  ids.parallel_chunks(piece_size, (start, edit piece) => {
+    invariant ids.size == given.size and every k, position in given {
+      ids[k] == if k < start { @ids[position] } else { position }
+    }
+
+    prove start + piece.size <= given.size
+    prove every k, position in piece { position == given[start + k] }
+    @look_up(edit piece)
+  })
+
   ids
 }
 
