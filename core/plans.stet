@@ -34,9 +34,10 @@ inline fn Sieve.plan<W: Width>(
   proof plan_grows(self, segment, k, old jobs, old found, jobs, found)
 }
 
-// Returns how many of a run's first tiles would let most of their pairings through. A cost alone
-// can't say, since a cheap pairing's flights may have low prices too. So this prices one pairing in
-// each of a few tiles, ever further apart, until one is ruled out.
+// Returns how many of a run's first tiles cost far less than usual, and would let most of their
+// pairings through. A cost alone can't say, since a cheap pairing's flights may have low prices
+// too. So this prices one pairing in each of a few tiles, ever further apart, until one is ruled
+// out.
 inline fn Sieve.cheap_tiles<W: Width>(
   self,
   flights: [W],
@@ -49,13 +50,14 @@ inline fn Sieve.cheap_tiles<W: Width>(
 
   claim result <= floors.size
 
+  run = segment.runs[k]
   var count: Size = 0, tile: Size = 0
-  while tile < floors.size {
+  while tile < floors.size and @need(run.length, floors[tile]) <= run.length * @bargain {
     invariant count <= tile
     decreases floors.size - count
 
     // The lane varies, in case the pairings were added in a pattern.
-    rank = Slot(segment.runs[k].first_rank + tile * lanes + tile % lanes)
+    rank = Slot(run.first_rank + tile * lanes + tile % lanes)
     total = price(segment, Candidate { run: u16(k), rank }, flights, @prices)
     if not @prices.is_below(floors[tile], total) { break }
 

@@ -21,7 +21,7 @@ pub type Prices {
 
 // Uses the finest tick at which the highest dual fits. A dual too low to fit is raised to the
 // limit, which is the safe direction, so a huge negative dual doesn't coarsen the others.
-pub fn round_up(duals: [F64], unit: Unit = units.one) -> Prices {
+pub inline fn round_up(duals: [F64], unit: Unit = units.one) -> Prices {
   spec step = unit.step()
 
   claim result.by_flight.size == duals.size

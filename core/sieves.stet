@@ -41,6 +41,8 @@ pub type Sieve {
   // It has room for any two-byte flight, so that looking one up needs no test.
   levels: List<u16> where it.size >= widths.max_narrow_count,
   top: u16,
+  // The level of half the usual cost of a flight.
+  bargain: u16,
   // Item k is a total that k flights' levels seldom exceed.
   likely_most: List<u16> where it.size == tiles.max_tiled_length,
 }
@@ -68,7 +70,8 @@ pub simd fn Sieve.new(prices: read Prices, usual_cost: tallies.Usual) -> Sieve {
 
   used = levels[..prices.by_flight.size]
   (top, likely_most) = (used.max() else 0, likely_totals(used))
-  Sieve { prices, shift, base, levels, top, likely_most }
+  bargain = level_of(cost / 2, base, shift)
+  Sieve { prices, shift, base, levels, top, bargain, likely_most }
 }
 
 // Returns a sieve's shift and base, given the usual cost of a flight and the lowest price that

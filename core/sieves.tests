@@ -73,8 +73,8 @@ test "tiles are only skipped as cheap if much of them would get through" {
     rows.add(Slot(i), costs.round_down(100.0), [if passes { 1 } else { 0 }])
   }
 
-  // The cost is below the mean dual either way.
-  found = sifted(rows, 100.0, [50.0, 150.0, each(1000.0, 1e9)], 100.0)
+  // Either way, the cost is far below the usual one and the mean dual.
+  found = sifted(rows, 100.0, [50.0, 150.0, each(1000.0, 1e9)], 1000.0)
   expect found.size == if do_most_pass { 8 * lanes } else { 8 * lanes / period }
 }
 
