@@ -19,8 +19,8 @@ None.
 13. A screen reports exactly the step that it rounded the duals up to, in the caller's money. That is 2^-24 of a unit, doubled until the highest dual is less than 2^46 steps. It depends only on the duals and the unit, and a purge with those duals uses it too.
 14. A few extreme costs don't slow the screening of the rest. In a pool of a million or more, up to a tenth of the pairings may have costs far from the rest, in either direction. A screen then takes at most twice as long as if they had never been added, apart from the time to return more ids. That holds with any unit, in any order of adding, and whether they are held or removed. There are two exceptions:
     - An extreme pairing of more than 64 flights is priced in full if the highest dual, on all its flights, would make up its stored cost.
-    - Where the duals are so low that a screen of a million takes 0.1 ms, a tenth of very cheap pairings that have been removed may add a little more than that again.
-15. In a pool of a million or more, a screen after removals takes at most 1.2 times as long as it would have without them. That holds for all three kinds of removal, with any unit.
+    - Where the duals are so low that a screen of a million takes 0.1 ms, a tenth of very cheap pairings that have been removed may add a little more than that again. Where the duals would rule many of those out, the pool may screen as slowly as it did while it held them, until it is compacted.
+15. In a pool of a million or more, a screen after removals takes at most 1.2 times as long as it would have without them. That holds for all three kinds of removal, with any unit, and whether or not they compact the pool.
 
 ## Other rules
 - A reduced cost of exactly zero isn't negative, so such a pairing is discarded unless rounding lets it through.

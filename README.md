@@ -83,9 +83,11 @@ That is resident memory, once the program has waited, besides the 5 MB or less t
 
 Each 65,536 pairings are sorted by length and cost, so the `add` that completes them takes about a millisecond, and uses all cores. It holds their flights twice while it does. A screen then stops pricing a pairing as soon as the round's highest dual couldn't make it negative. So it is quickest when few pairings are close, and no dual is far above the others. Pairings of more than 64 flights are only skipped by their cost.
 
-A few extreme costs, such as a penalty pairing for each flight, don't slow the screening of the rest. In a pool of a million or more, **up to a tenth of the pairings** may have costs far from the others, in either direction, with any unit and in any order. Removed pairings count toward that tenth until the pool is compacted. A screen then takes at most twice as long as if they had never been added, and usually 1.1 to 1.5 times, apart from 5 to 10 ns for each extra id that it returns. There are two exceptions:
+A few extreme costs, such as a penalty pairing for each flight, don't slow the screening of the rest. In a pool of a million or more, **up to a tenth of the pairings** may have costs far from the others, in either direction, with any unit and in any order. Removed ones count toward that tenth until the pool is compacted. A screen then takes at most twice as long as if they had never been added, and usually 1.1 to 1.5 times, apart from 5 to 10 ns for each extra id that it returns. There are two exceptions:
 - A pairing of more than 64 flights is priced in full if the highest dual, on all its flights, would make up its stored cost. Choose a unit that fits your penalties, or a long one won't look dear.
-- If the duals are so low that a screen takes only 0.1 ms, a tenth of very cheap pairings that have been removed can add a little more than that again.
+- If the duals are so low that a screen takes only 0.1 ms, a tenth of very cheap pairings that have been removed can add a little more than that again. Where the duals would rule many of those out, the pool may screen as slowly as it did while it held them, until it is compacted.
+
+Removals don't slow later screens. In a pool of a million or more, a screen after removals takes **at most 1.2 times as long** as it would have without them, and usually 1.05 times or less. That holds for all three kinds of removal, with any unit, and whether or not they compact the pool. A pool that is cut down to fewer than 65,536 pairings, or to about a million flights in all, may take a fraction of a millisecond more.
 
 The benchmark adds ten million pairings of 2 to 14 flights. In each of 200 rounds it then screens them, reads back the 3 in 1,000 that are returned, and adds 10,000 more. On a shared four-core Xeon, that takes 1.9 to 2.6 s:
 
@@ -166,4 +168,5 @@ Proving the package from scratch takes about six minutes on four cores. The firs
 - The bound on a pool's memory. test/filling.stet measures resident memory for the four loads above and for drawn ones, and other tests count what a pool asks for, with generated orders of adding. Another test finds the same memory with a unit as without.
 - That memory comes back after removals, and that removing a few ids seldom compacts the pool. test/memory.stet measures resident memory with millions of pairings, after a wait.
 - That a screen rules pairings out early, even beside extreme costs. One that ruled out none would give the same ids, more slowly. test/penalties.stet times that in pools of millions, and another test weighs a screen's work with drawn costs, held or removed.
+- The limit of 1.2 times on a screen after removals. test/thinning.stet times that in pools of one to ten million, and another test weighs a screen's work after drawn removals.
 - The built program on real threads. The scripts in test/ compare it with a plain loop, on up to two million pairings.
