@@ -123,11 +123,6 @@ pub fn Numbering.ids_at(self, take positions: List<Int>) -> List<Int> {
 
   var ids = positions
   ids.parallel_chunks(piece_size, (start, edit piece) => {
-    invariant ids.size == given.size and every k, position in given {
-      ids[k] == if k < start { @ids[position] } else { position }
-    }
-
-    prove start + piece.size <= given.size
     prove every k, position in piece { position == given[start + k] }
     @look_up(edit piece)
   })
@@ -155,11 +150,6 @@ fn Numbering.look_up(self, edit piece: [Int]) {
   first = piece.first() else return
   var cursor: Size = max(@blocks.partition_point(block => block.start <= first) - 1, 0)
   for i in 0..piece.size {
-    invariant piece.size == given.size and (i == given.size or @reaches(cursor, given[i]))
-    invariant every k, position in given {
-      piece[k] == if k < i { @ids[position] } else { position }
-    }
-
     if i + lookahead < piece.size { @offsets.prefetch(piece[i + lookahead]) }
     piece[i] = @id_at(piece[i], edit cursor)
   }

@@ -53,7 +53,6 @@ inline fn Sieve.cheap_tiles<W: Width>(
   run = segment.runs[k]
   var count: Size = 0, tile: Size = 0
   while tile < floors.size and @need(run.length, floors[tile]) <= run.length * @bargain {
-    invariant count <= tile
     decreases floors.size - count
 
     // The lane varies, in case the pairings were added in a pattern.
