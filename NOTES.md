@@ -29,7 +29,7 @@ None.
 - An infinite cost is accepted. Plus infinity is stored as 65,504 units, which makes the largest gap infinite.
 - A cost that is stored as minus infinity is returned by every screen, and no purge removes it. If it was finite, the largest gap becomes infinite.
 - An empty pool reports no storage, and a largest gap of 0.
-- Screens of a pool of millions get quicker as it shrinks, in steps, each time that it is compacted. A compaction may slow a small pool's screens by a fraction of a millisecond.
+- Screens of a pool of millions get quicker as it shrinks, in steps, each time that it is compacted. A compaction that leaves fewer than 65,536 pairings, or only about a million flights in all, may slow screens by a fraction of a millisecond, however large the pool was.
 - A unit other than 1 adds a few nanoseconds to a screen for each flight, even where that doubles a nearly empty pool's time.
 - The reported storage leaves out the screen's index.
 - One huge dual may weaken a screen, or a purge, for every flight. The screen's step shows that, and the gap doesn't.
