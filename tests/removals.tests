@@ -31,6 +31,15 @@ test "removing by id passes over repeats, and ids that have left" {
   expect pool.next_id() == 5
 }
 
+test "the same pairing gets a new id each time that it is added" {
+  var pool = Pool.new(2)
+  expect pool.add(2051.5, [0, 1]) == 0 and pool.add(2051.5, [0, 1]) == 1
+  expect pool.screen(duals[..2]) == Screening { ids: [0, 1], storage_bytes: 16, largest_gap: 1.5 }
+  expect pool.remove_ids([0]) == [0]
+  expect pool.screen(duals[..2]) == Screening { ids: [1], storage_bytes: 8, largest_gap: 1.5 }
+  expect pool.add(2051.5, [0, 1]) == 2
+}
+
 test "an id that was never given refuses the whole removal" {
   var pool = five_pairings()
   expect pool.remove_ids([0, 5]) fails :unknown_id(5)
@@ -153,4 +162,25 @@ test "removals reach across the segments of a large pool" {
   expect pool.remove_by_flights([0]) == List.filled_by(200, i => 1000 * i)
   expect pool.screen(prices).ids == List.filled_by(200, i => 1000 * i + 1)
   expect pool.next_id() == 200_000
+}
+
+test "removed pairings stay out of every answer after a compaction of several segments" {
+  set_time_limit(120s)
+  var pool = Pool.new(1000)
+  ids = List.filled_by(400_000, id => pool.add(F64(1000 + id % 1000), [u32(id % 1000); 8]))
+  fifths = ids.filter(id => id % 5 == 0)
+  expect fifths.size == 80_000 and pool.remove_ids(fifths) == fifths
+  expect pool.size == 320_000 and pool.storage_bytes() == 6_400_000
+  for id in [5, 399_995] {
+    expect pool.stored_cost(id) is none and pool.flights(id) is none
+  }
+
+  expect pool.stored_cost(399_996) == 1996.0
+  expect pool.remove_ids(fifths).is_empty() and pool.remove_by_flights([0, 995]).is_empty()
+
+  prices = List.filled(1000, 125.5)
+  negative = ids.filter(id => 1 <= id % 1000 <= 3)
+  expect negative.size == 1200 and pool.screen(prices).ids == negative
+  expect pool.purge(prices, 0.0).size == 318_400
+  expect pool.size == 1600 and pool.next_id() == 400_000
 }

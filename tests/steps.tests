@@ -54,6 +54,20 @@ test "the step is the unit's 2^-24, doubled until the highest dual is less than 
   expect Pool.with_cost_unit(u32(finite.size), unit).screen(finite).step() == step
 }
 
+test "a hugely negative dual counts as -2^46 steps, in a screen and in a purge" {
+  (third, is_returned, is_purged) =
+    each((194_405.0, true, false), (194_404.0, false, false), (194_403.0, false, true))
+  var pool = Pool.new(3)
+  id = pool.add(100.0, [0, 1, 2])
+  duals = [-1e9, 4e6, third]
+  expect pool.screen(duals).ids == [id].filter(_ => is_returned)
+  expect pool.purge(duals, 0.0) == [id].filter(_ => is_purged)
+}
+
+test "a screening that a caller builds has a step of 0" {
+  expect Screening { ids: [0], storage_bytes: 6, largest_gap: 1.5 }.step() == 0.0
+}
+
 data Saved { screening: Screening }
 
 Saved is Json

@@ -85,6 +85,15 @@ test "the largest unit is accepted" {
   expect pool.stored_cost(0) == 3_000_000_000_000.0 and pool.largest_gap == 500_000_000.0
 }
 
+test "a unit that is too large rounds ordinary costs and duals coarsely" {
+  var pool = Pool.with_cost_unit(1, 1_000_000_000.0)
+  for cost in [2051.5, 50.0] { _ = pool.add(cost, [0]) }
+  expect stored_costs(pool) == [2026.55792236328125, 0.0] and pool.largest_gap == 50.0
+  expect pool.screen([0.0]).ids.is_empty()
+  expect pool.screen([1.0]).ids == [1] and pool.screen([1.0]).step() == 59.604644775390625
+  expect pool.screen([2026.0]).ids == [1] and pool.screen([2027.0]).ids == [0, 1]
+}
+
 test "a unit holds across the segments of a large pool, and when it is compacted" {
   set_time_limit(120s)
   var pool = Pool.with_cost_unit(1000, 1000.0)
