@@ -31,41 +31,45 @@ pub type Archive<W: Width> {
   // A segment has 2^bits pairings.
   pub readonly bits: Bits,
   segments: List<Segment> = [],
-  // These are by id.
+  // These are by position.
   entries: List<Entry> = [],
   // These are by segment and rank.
   slots: List<Slot> = [],
   flights: List<W> = [],
   pub readonly tally: Tally = Tally.new(),
-  // The pairings, by id.
-  pub readonly held: ProofOnly<List<Item>> = proof_only([]),
+  // The pairings, by position.
+  pub readonly contents: ProofOnly<List<Item>> = proof_only([]),
 }
-  claim @entries.size == @held.size and @slots.size == @held.size and @tally.total == @held.size
-  claim @held.size == @segments.size * (1 << @bits)
+  claim @entries.size == @contents.size
+    and @slots.size == @contents.size
+    and @tally.total == @contents.size
+  claim @contents.size == @segments.size * (1 << @bits)
   claim every segment in @segments { segment.lies_in(@flights) }
-  claim are_indexed(@segments, 1 << @bits, @slots, @entries, @held)
+  claim are_indexed(@segments, 1 << @bits, @slots, @entries, @contents)
 
-// Whether a segment has the pairings in `held`, with `slots` and `entries` to lead from a rank to
-// its slot and back.
-spec fn is_indexed(segment: Segment, slots: [Slot], entries: [Entry], held: [Item]) -> Bool {
+// Whether a segment has the pairings in `contents`, with `slots` and `entries` to lead from a rank
+// to its slot and back.
+spec fn is_indexed(segment: Segment, slots: [Slot], entries: [Entry], contents: [Item]) -> Bool {
   opaque
 
-  slots.size == held.size
-    and entries.size == held.size
-    and segment.size() == held.size
-    and (every k, run in segment.runs { has_slots(run, segment.by_run[k], slots, held) })
-    and every slot in 0..held.size { leads_back(slot, entries, slots, held) }
+  slots.size == contents.size
+    and entries.size == contents.size
+    and segment.size() == contents.size
+    and (every k, run in segment.runs { has_slots(run, segment.by_run[k], slots, contents) })
+    and every slot in 0..contents.size { leads_back(slot, entries, slots, contents) }
 }
 
-spec fn has_slots(run: Run, in_run: [Item], slots: [Slot], held: [Item]) -> Bool {
+spec fn has_slots(run: Run, in_run: [Item], slots: [Slot], contents: [Item]) -> Bool {
   every index, item in in_run {
-    slots.get(run.first_rank + index) is some(slot) and slot < held.size and held[slot] == item
+    slots.get(run.first_rank + index) is some(slot)
+      and slot < contents.size
+      and contents[slot] == item
   }
 }
 
-spec fn leads_back(slot: Int, entries: [Entry], slots: [Slot], held: [Item]) -> Bool {
-  0 <= slot < min(entries.size, held.size)
-    and entries[slot].cost == held[slot].cost
+spec fn leads_back(slot: Int, entries: [Entry], slots: [Slot], contents: [Item]) -> Bool {
+  0 <= slot < min(entries.size, contents.size)
+    and entries[slot].cost == contents[slot].cost
     and entries[slot].rank < slots.size
     and slots[entries[slot].rank] == slot
 }
@@ -75,12 +79,12 @@ spec fn are_indexed(
   size: Int,
   slots: [Slot],
   entries: [Entry],
-  held: [Item],
+  contents: [Item],
 ) -> Bool {
   opaque
 
   every k, segment in all {
-    is_indexed_at(segment, k * size, k * size + size, slots, entries, held)
+    is_indexed_at(segment, k * size, k * size + size, slots, entries, contents)
   }
 }
 
@@ -90,26 +94,26 @@ spec fn is_indexed_at(
   to: Int,
   slots: [Slot],
   entries: [Entry],
-  held: [Item],
+  contents: [Item],
 ) -> Bool {
-  0 <= from <= to <= min(held.size, min(slots.size, entries.size))
-    and is_indexed(segment, slots[from..to], entries[from..to], held[from..to])
+  0 <= from <= to <= min(contents.size, min(slots.size, entries.size))
+    and is_indexed(segment, slots[from..to], entries[from..to], contents[from..to])
 }
 
 internal fn Archive.new(bits: Bits) -> Archive<W> {
-  claim result.bits == bits and result.held.size == 0
+  claim result.bits == bits and result.contents.size == 0
 
   Archive { bits }
 }
 
 internal fn Archive.size(self) -> Size {
-  claim result == @held.size
+  claim result == @contents.size
 
   @entries.size
 }
 
 internal fn Archive.segment_count(self) -> Size {
-  claim result * (1 << @bits) == @held.size
+  claim result * (1 << @bits) == @contents.size
 
   @segments.size
 }
@@ -122,21 +126,21 @@ internal fn Archive.dwarfs_newest(self) -> Bool {
 
 // Takes the tally of the archive that this one replaces, so that the sieve keeps its steps.
 internal fn Archive.inherit(edit self, earlier: Tally) {
-  claim @bits == old @bits and @held == old @held
+  claim @bits == old @bits and @contents == old @contents
 
   @tally.inherit(earlier)
 }
 
 internal fn Archive.add(edit self, batch: Batch<W>) {
-  proved require batch.held.size == 1 << @bits
+  proved require batch.contents.size == 1 << @bits
 
-  claim @bits == old @bits and @held == old @held + batch.held
+  claim @bits == old @bits and @contents == old @contents + batch.contents
 
   groups = batch.groups_by_length()
   runs = tiles.runs_for(groups, @flights.size)
   prove runs.size > 0
   end = runs[runs.size - 1].end
-  first_id = @entries.size
+  first_position = @entries.size
 
   // If other cores read the batch's entries, this one would wait for that memory as it next adds.
   stored = groups.map(rows => batch.costs_of(rows, 0, rows.slots.size))
@@ -150,10 +154,10 @@ internal fn Archive.add(edit self, batch: Batch<W>) {
     () => sort(groups, stored),
   )
 
-  proof sorting_keeps_all(groups, sorted, batch.held)
+  proof sorting_keeps_all(groups, sorted, batch.contents)
   segment = Segment.new(runs, sorted)
   _ = parallel.both_complete(
-    () => note_ranks(segment, sorted, batch.held, edit @slots, edit @entries[first_id..]),
+    () => note_ranks(segment, sorted, batch.contents, edit @slots, edit @entries[first_position..]),
     () => lay_out(segment, groups, sorted, edit @flights),
   )
 
@@ -162,16 +166,16 @@ internal fn Archive.add(edit self, batch: Batch<W>) {
     segments.still_lies_in(earlier, old @flights, @flights)
   }
 
-  proof one_segment_more(old self, segment, @slots, @entries, batch.held)
+  proof one_segment_more(old self, segment, @slots, @entries, batch.contents)
   tally_costs(segment, sorted, edit @tally)
   @segments.push(segment)
-  @held = proof_only(@held + batch.held)
+  @contents = proof_only(@contents + batch.contents)
 }
 
 // Sorts each of a batch's groups, given its costs.
 fn sort<W: Width>(groups: [read Rows<W>], stored: [List<F16>]) -> List<Sorted> {
   proved require stored.size == groups.size
-  proved require every k, rows in groups { are_costs(stored[k], rows.held) }
+  proved require every k, rows in groups { are_costs(stored[k], rows.contents) }
 
   claim result.size == groups.size and every k, group in result { group.is_of(groups[k]) }
 
@@ -203,32 +207,36 @@ fn tally_costs(segment: Segment, sorted: [Sorted], edit tally: Tally) {
 fn note_ranks(
   segment: Segment,
   sorted: [Sorted],
-  held: ProofOnly<List<Item>>,
+  contents: ProofOnly<List<Item>>,
   edit slots: List<Slot>,
   edit entries: [Entry],
 ) {
-  spec first_id = old slots.size
+  spec first_position = old slots.size
 
-  proved require is_made_of(segment, sorted) and have_all(sorted, held)
-  proved require entries.size == held.size and segment.size() == held.size
+  proved require is_made_of(segment, sorted) and have_all(sorted, contents)
+  proved require entries.size == contents.size and segment.size() == contents.size
 
-  claim slots.size == first_id + held.size and slots[..first_id] == old slots
-  claim is_indexed(segment, slots[first_id..], entries, held)
+  claim slots.size == first_position + contents.size and slots[..first_position] == old slots
+  claim is_indexed(segment, slots[first_position..], entries, contents)
 
   for k, group in sorted {
-    invariant slots.size == first_id + if k == 0 { 0 } else { segment.runs[k - 1].end_rank }
+    invariant slots.size == first_position + if k == 0 { 0 } else { segment.runs[k - 1].end_rank }
 
     invariant every done in 0..k {
-      every slot in sorted[done].slots { leads_back(slot, entries, slots[first_id..], held) }
+      every slot in sorted[done].slots {
+        leads_back(slot, entries, slots[first_position..], contents)
+      }
     }
 
-    spec ranked = slots[first_id..]
+    spec ranked = slots[first_position..]
     run = segment.runs[k]
     slots.extend(group.slots)
-    note_run(run.first_rank, group, proof_only(ranked), held, edit entries)
+    note_run(run.first_rank, group, proof_only(ranked), contents, edit entries)
   }
 
-  prove every slot in 0..held.size { leads_back(slot, entries, slots[first_id..], held) }
+  prove every slot in 0..contents.size {
+    leads_back(slot, entries, slots[first_position..], contents)
+  }
 }
 
 // Fills in the entries of one run, which comes after the slots in `ranked`.
@@ -236,17 +244,17 @@ inline fn note_run(
   first_rank: Slot,
   group: Sorted,
   ranked: ProofOnly<List<Slot>>,
-  held: ProofOnly<List<Item>>,
+  contents: ProofOnly<List<Item>>,
   edit entries: [Entry],
 ) {
   spec all = ranked + group.slots
 
   proved require ranked.size == first_rank and all.size <= slots.max_count
-  proved require is_from(group, held) and entries.size == held.size
+  proved require is_from(group, contents) and entries.size == contents.size
 
-  claim every slot in group.slots { leads_back(slot, entries, all, held) }
+  claim every slot in group.slots { leads_back(slot, entries, all, contents) }
   claim every slot, entry in entries {
-    entry == (old entries)[slot] or leads_back(slot, entries, all, held)
+    entry == (old entries)[slot] or leads_back(slot, entries, all, contents)
   }
 
   for i, slot in group.slots {
@@ -278,48 +286,50 @@ fn lay_out<W: Width>(
   prove every k, run in runs { bounds[k] == run.start and bounds[k + 1] == run.end }
   parallel.parts(edit flights, bounds, (k, edit out) => {
     invariant identical(flights[..start], (old flights)[..start])
-    invariant every done in 0..k { segments.run_lies_in(runs[done], sorted[done].held, flights) }
+    invariant every done in 0..k {
+      segments.run_lies_in(runs[done], sorted[done].contents, flights)
+    }
 
     tiles.lay_out(groups[k], sorted[k], edit out)
   })
 }
 
-internal fn Archive.prefetch(self, id: Int) { @entries.prefetch(id) }
+internal fn Archive.prefetch(self, position: Int) { @entries.prefetch(position) }
 
-internal fn Archive.cost(self, id: Size) -> F16 {
-  proved require id < @held.size
+internal fn Archive.cost(self, position: Size) -> F16 {
+  proved require position < @contents.size
 
-  claim result == @held[id].cost
+  claim result == @contents[position].cost
 
-  proof id_is_found(self, id)
-  @entries[id].cost
+  proof position_is_found(self, position)
+  @entries[position].cost
 }
 
-internal inline fn Archive.length(self, id: Size) -> Size {
-  proved require id < @held.size
+internal inline fn Archive.length(self, position: Size) -> Size {
+  proved require position < @contents.size
 
-  claim result == @held[id].flights.size
+  claim result == @contents[position].flights.size
 
-  proof id_is_found(self, id)
-  rank = @entries[id].rank
-  segment = @segments[id >> @bits]
+  proof position_is_found(self, position)
+  rank = @entries[position].rank
+  segment = @segments[position >> @bits]
   k = segment.run_of(rank)
   segment.runs[k].length
 }
 
-internal inline fn Archive.copy_flights(self, id: Size) -> List<u32> {
-  proved require id < @held.size
+internal inline fn Archive.copy_flights(self, position: Size) -> List<u32> {
+  proved require position < @contents.size
 
-  claim result == @held[id].flights
+  claim result == @contents[position].flights
 
-  proof id_is_found(self, id)
-  rank = @entries[id].rank
-  segment = @segments[id >> @bits]
+  proof position_is_found(self, position)
+  rank = @entries[position].rank
+  segment = @segments[position >> @bits]
   k = segment.run_of(rank)
   run = segment.runs[k]
   proof segments.is_located(segment, k, rank - run.first_rank, @flights)
   (start, step) = run.locate(rank)
-  copy_spaced(@flights, start, step, run.length, proof_only(@held[id].flights))
+  copy_spaced(@flights, start, step, run.length, proof_only(@contents[position].flights))
 }
 
 inline fn copy_spaced<W: Width>(
@@ -348,20 +358,20 @@ internal fn Archive.sieve(self, prices: read Prices) -> Sieve {
 internal fn Archive.screen(self, index: Size, sieve: Sieve, marks: Marks) -> List<Slot> {
   spec size = 1 << @bits
 
-  proved require index * size + size <= @held.size and marks.first_id == index * size
-  proved require every item in @held { item.is_priced(sieve.prices) }
+  proved require index * size + size <= @contents.size and marks.first_position == index * size
+  proved require every item in @contents { item.is_priced(sieve.prices) }
 
-  claim items.are_kept(result, @held[index * size..index * size + size], sieve.prices, marks)
+  claim items.are_kept(result, @contents[index * size..index * size + size], sieve.prices, marks)
 
   prove index < @segments.size and index << @bits == index * size
   (from, to) = (index << @bits, (index << @bits) + (1 << @bits))
-  prove is_indexed_at(@segments[index], from, to, @slots, @entries, @held)
+  prove is_indexed_at(@segments[index], from, to, @slots, @entries, @contents)
   screen_segment(
     @segments[index],
     @flights,
     @slots[from..to],
     @entries[from..to],
-    proof_only(@held[from..to]),
+    proof_only(@contents[from..to]),
     sieve,
     marks,
   )
@@ -372,23 +382,23 @@ fn screen_segment<W: Width>(
   flights: [W],
   ranked: [Slot],
   entries: [Entry],
-  held: ProofOnly<List<Item>>,
+  contents: ProofOnly<List<Item>>,
   sieve: Sieve,
   marks: Marks,
 ) -> List<Slot> {
-  proved require is_indexed(segment, ranked, entries, held) and segment.lies_in(flights)
-  proved require every item in held { item.is_priced(sieve.prices) }
-  proved require marks.first_id + held.size <= 1 << 56
+  proved require is_indexed(segment, ranked, entries, contents) and segment.lies_in(flights)
+  proved require every item in contents { item.is_priced(sieve.prices) }
+  proved require marks.first_position + contents.size <= 1 << 56
 
-  claim items.are_kept(result, held, sieve.prices, marks)
+  claim items.are_kept(result, contents, sieve.prices, marks)
 
   for i in 0..segment.floors.size by 32 { segment.floors.prefetch(i) }
 
-  proof segment_is_priced(segment, ranked, entries, held, sieve.prices)
+  proof segment_is_priced(segment, ranked, entries, contents, sieve.prices)
   var found = sieve.sift(flights, segment)
   spec sifted = found
-  prove every candidate in found { is_pairing(candidate, segment, ranked, held) } by {
-    candidate_is_pairing(candidate, segment, ranked, entries, held)
+  prove every candidate in found { is_pairing(candidate, segment, ranked, contents) } by {
+    candidate_is_pairing(candidate, segment, ranked, entries, contents)
   }
 
   for candidate in found { ranked.prefetch(candidate.rank) }
@@ -398,27 +408,27 @@ fn screen_segment<W: Width>(
 
   totals = found.map(candidate => sieves.price(segment, candidate, flights, sieve.prices))
   candidates = found.map(candidate => ranked[candidate.rank])
-  prove every slot in candidates { leads_back(slot, entries, ranked, held) }
+  prove every slot in candidates { leads_back(slot, entries, ranked, contents) }
   stored = candidates.map(slot => entries[slot].cost)
   prove every i, slot in candidates {
-    held[slot].is_kept(sieve.prices) == sieve.prices.exceeds(totals[i], stored[i])
+    contents[slot].is_kept(sieve.prices) == sieve.prices.exceeds(totals[i], stored[i])
   } by {
-    prove is_pairing(found[i], segment, ranked, held) and slot == ranked[found[i].rank]
-    prove stored[i] == held[slot].cost
+    prove is_pairing(found[i], segment, ranked, contents) and slot == ranked[found[i].rank]
+    prove stored[i] == contents[slot].cost
   }
 
-  prove every slot, item in held {
+  prove every slot, item in contents {
     if item.is_kept(sieve.prices) and not marks.has(Slot(slot)) { candidates.has(Slot(slot)) }
   } by {
-    kept_is_candidate(segment, ranked, entries, held, sieve, sifted, slot)
+    kept_is_candidate(segment, ranked, entries, contents, sieve, sifted, slot)
   }
 
   kept = screens.two_at_a_time(candidates, stored, totals, sieve.prices)
   prove every slot in kept {
-    slot < held.size and held[slot].is_kept(sieve.prices) and not marks.has(slot)
+    slot < contents.size and contents[slot].is_kept(sieve.prices) and not marks.has(slot)
   }
 
-  prove every slot, item in held {
+  prove every slot, item in contents {
     if item.is_kept(sieve.prices) and not marks.has(Slot(slot)) { kept.has(Slot(slot)) }
   }
 

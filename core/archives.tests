@@ -58,15 +58,15 @@ fn expect_agreement<W: Width>(market: Market, seed: Int) {
     prices = duals.round_up(round)
     sieve = archive.sieve(prices)
     for k, batch in both {
-      marks = Marks { ids: marked, first_id: k << bits }
+      marks = Marks { positions: marked, first_position: k << bits }
       expect archive.screen(k, sieve, marks) == batch.screen(prices, marks)
     }
   }
 
-  for id in 0..archive.size() {
-    (batch, slot) = (both[id >> bits], Slot(id % (1 << bits)))
-    expect archive.cost(id).bits() == batch.cost(slot).bits()
-    expect archive.copy_flights(id) == batch.copy_flights(slot)
+  for position in 0..archive.size() {
+    (batch, slot) = (both[position >> bits], Slot(position % (1 << bits)))
+    expect archive.cost(position).bits() == batch.cost(slot).bits()
+    expect archive.copy_flights(position) == batch.copy_flights(slot)
   }
 }
 

@@ -1,4 +1,4 @@
-// Up to 65,536 pairings with consecutive ids, in a group for each length.
+// Up to 65,536 pairings with consecutive positions, in a group for each length.
 
 must only panic explicitly
 
@@ -26,30 +26,32 @@ pub type Batch<W: Width> {
   // These are by slot.
   entries: List<Entry> = [],
   // The pairings, by slot.
-  pub readonly held: ProofOnly<List<Item>> = proof_only([]),
+  pub readonly contents: ProofOnly<List<Item>> = proof_only([]),
 }
-  claim @entries.size == @held.size and @held.size <= slots.max_count
-  claim @groups.sum(rows => rows.held.size) == @held.size
-  claim every rows in @groups { rows.held.size > 0 and is_part_of(rows, @held) }
+  claim @entries.size == @contents.size and @contents.size <= slots.max_count
+  claim @groups.sum(rows => rows.contents.size) == @contents.size
+  claim every rows in @groups { rows.contents.size > 0 and is_part_of(rows, @contents) }
   claim every rows in @groups { rows.slots.strictly_sorted((a, b) => a < b) }
   claim every slot, entry in @entries {
-    entry.cost == @held[slot].cost
+    entry.cost == @contents[slot].cost
       and entry.group < @groups.size
       and @groups[entry.group].slots.has(Slot(slot))
   }
   claim is_index(@group_by_length, @groups)
 
 // Whether each row is the pairing that its slot names.
-pub spec fn is_part_of<W: Width>(rows: Rows<W>, held: [Item]) -> Bool {
-  every row, slot in rows.slots { slot < held.size and rows.held[row] == held[slot] }
+pub spec fn is_part_of<W: Width>(rows: Rows<W>, contents: [Item]) -> Bool {
+  every row, slot in rows.slots {
+    slot < contents.size and rows.contents[row] == contents[slot]
+  }
 }
 
 // Whether the groups share out all the pairings, with the shortest first and no group empty.
-pub spec fn is_split<W: Width>(groups: [read Rows<W>], held: [Item]) -> Bool {
-  groups.sum(rows => rows.held.size) == held.size
-    and (every rows in groups { rows.held.size > 0 and is_part_of(rows, held) })
+pub spec fn is_split<W: Width>(groups: [read Rows<W>], contents: [Item]) -> Bool {
+  groups.sum(rows => rows.contents.size) == contents.size
+    and (every rows in groups { rows.contents.size > 0 and is_part_of(rows, contents) })
     and (every slot: Slot {
-      slot >= held.size or any rows in groups { rows.slots.has(slot) }
+      slot >= contents.size or any rows in groups { rows.slots.has(slot) }
     })
     and every k in 1..groups.size { groups[k - 1].length <= groups[k].length }
 }
@@ -64,14 +66,14 @@ spec fn is_index<W: Width>(by_length: [u16?], groups: [Rows<W>]) -> Bool {
 }
 
 internal fn Batch.new() -> Batch<W> {
-  claim result.held.size == 0
+  claim result.contents.size == 0
 
   Batch {}
 }
 
 // Returns an empty batch that expects pairings like this one's, and so seldom has to grow.
 internal fn Batch.successor(self) -> Batch<W> {
-  claim result.held.size == 0
+  claim result.contents.size == 0
 
   var expected = List.filled(@group_by_length.size, u32(0))
   for rows in @groups { expected[rows.length] = u32(rows.slots.size) }
@@ -79,16 +81,16 @@ internal fn Batch.successor(self) -> Batch<W> {
 }
 
 internal fn Batch.size(self) -> Size {
-  claim result == @held.size
+  claim result == @contents.size
 
   @entries.size
 }
 
 internal inline fn Batch.add(edit self, cost: F16, flights: [u32]) {
-  proved require @held.size < slots.max_count and flights.size <= 65_535
+  proved require @contents.size < slots.max_count and flights.size <= 65_535
   proved require flights.all(flight => flight < W.limit)
 
-  claim @held == old @held + [Item { cost, flights }]
+  claim @contents == old @contents + [Item { cost, flights }]
 
   group = group_of(flights.size, @expected, edit @groups, edit @group_by_length)
   spec before = @groups
@@ -96,7 +98,7 @@ internal inline fn Batch.add(edit self, cost: F16, flights: [u32]) {
   slot = Slot(@entries.size)
   rooms.push(edit @entries, Entry { cost, group })
   rows.add(slot, cost, flights)
-  @held = proof_only(@held + [Item { cost, flights }])
+  @contents = proof_only(@contents + [Item { cost, flights }])
 }
 
 // Finds a length's group, or starts one. It isn't a method, since a batch has no empty group.
@@ -111,7 +113,7 @@ inline fn group_of<W: Width>(
   claim is_index(by_length, groups) and result < groups.size and groups[result].length == length
   claim identical(groups, old groups)
     or result == old groups.size
-      and groups[result].held.size == 0
+      and groups[result].contents.size == 0
       and identical(groups, old groups + [groups[result]])
 
   if length < by_length.size and by_length[length] is some(group) { return group }
@@ -127,12 +129,13 @@ inline fn group_of<W: Width>(
 
 // Returns the groups, with the shortest first.
 internal fn Batch.groups_by_length(self) -> List<read Rows<W>> {
-  claim is_split(result, @held)
+  claim is_split(result, @contents)
 
   var used = List<read Rows<W>>()
   for at, rows in @groups {
-    invariant used.sum(found => found.held.size) == @groups[..at].sum(found => found.held.size)
-    invariant every found in used { found.held.size > 0 and is_part_of(found, @held) }
+    invariant used.sum(found => found.contents.size)
+      == @groups[..at].sum(found => found.contents.size)
+    invariant every found in used { found.contents.size > 0 and is_part_of(found, @contents) }
 
     used.push(rows)
   }
@@ -142,34 +145,34 @@ internal fn Batch.groups_by_length(self) -> List<read Rows<W>> {
 }
 
 internal fn Batch.cost(self, slot: Slot) -> F16 {
-  proved require slot < @held.size
+  proved require slot < @contents.size
 
-  claim result == @held[slot].cost
+  claim result == @contents[slot].cost
 
   @entries[slot].cost
 }
 
 // Returns the costs of one group's rows in start..end.
 internal inline fn Batch.costs_of(self, rows: Rows<W>, start: Size, end: Size) -> List<F16> {
-  proved require is_part_of(rows, @held) and start <= end <= rows.held.size
+  proved require is_part_of(rows, @contents) and start <= end <= rows.contents.size
 
-  claim are_costs(result, rows.held[start..end])
+  claim are_costs(result, rows.contents[start..end])
 
   rows.slots[start..end].map(slot => @entries[slot].cost)
 }
 
 internal fn Batch.length(self, slot: Slot) -> Size {
-  proved require slot < @held.size
+  proved require slot < @contents.size
 
-  claim result == @held[slot].flights.size
+  claim result == @contents[slot].flights.size
 
   @groups[@entries[slot].group].length
 }
 
 internal fn Batch.copy_flights(self, slot: Slot) -> List<u32> {
-  proved require slot < @held.size
+  proved require slot < @contents.size
 
-  claim result == @held[slot].flights
+  claim result == @contents[slot].flights
 
   rows = @groups[@entries[slot].group]
   rows.copy_flights(Slot(rows.slots.partition_point(earlier => earlier < slot)))
@@ -180,9 +183,9 @@ data Piece { group: Size, start: Size, end: Size }
 
 // Returns the unmarked slots that a screen keeps, in rising order.
 internal fn Batch.screen(self, prices: Prices, marks: Marks) -> List<Slot> {
-  proved require every item in @held { item.is_priced(prices) }
+  proved require every item in @contents { item.is_priced(prices) }
 
-  claim items.are_kept(result, @held, prices, marks)
+  claim items.are_kept(result, @contents, prices, marks)
 
   // With `map` in place of `filled_by`, this proves here, but not in a program that imports it.
   pieces = @pieces()
@@ -236,11 +239,11 @@ fn Batch.pieces(self) -> List<Piece> {
 // Whether `part` has all that a screen keeps of a piece, and nothing that it doesn't keep.
 spec fn Batch.is_answer(self, part: [Slot], piece: Piece, prices: Prices, marks: Marks) -> Bool {
   (every slot in part {
-    slot < @held.size and @held[slot].is_kept(prices) and not marks.has(slot)
+    slot < @contents.size and @contents[slot].is_kept(prices) and not marks.has(slot)
   })
     and every group, rows in @groups {
       every row, slot in rows.slots {
-        if piece.has(group, row) and @held[slot].is_kept(prices) and not marks.has(slot) {
+        if piece.has(group, row) and @contents[slot].is_kept(prices) and not marks.has(slot) {
           part.has(slot)
         }
       }
@@ -248,7 +251,7 @@ spec fn Batch.is_answer(self, part: [Slot], piece: Piece, prices: Prices, marks:
 }
 
 fn Batch.screen_piece(self, piece: Piece, prices: Prices, marks: Marks) -> List<Slot> {
-  proved require @is_piece(piece) and every item in @held { item.is_priced(prices) }
+  proved require @is_piece(piece) and every item in @contents { item.is_priced(prices) }
 
   claim @is_answer(result, piece, prices, marks)
 
@@ -269,6 +272,8 @@ proof fn pieces_join<W: Width>(
 
   claim every slot: Slot {
     kept.flat_map(part => part).has(slot)
-      == (slot < batch.held.size and batch.held[slot].is_kept(prices) and not marks.has(slot))
+      == (slot < batch.contents.size
+        and batch.contents[slot].is_kept(prices)
+        and not marks.has(slot))
   }
 }

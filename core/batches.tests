@@ -3,8 +3,8 @@ import ./costs
 import ./prices as duals
 
 fn Batch.kept(self, round: [F64], marked: [Size] = []) -> List<Slot> {
-  ids = BitSet.of(marked)
-  @screen(duals.round_up(round), Marks { ids, first_id: 0 })
+  positions = BitSet.of(marked)
+  @screen(duals.round_up(round), Marks { positions, first_position: 0 })
 }
 
 test "each pairing's cost and flights read back" (pairings: List<(u16, List<u8>)>) {

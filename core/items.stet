@@ -1,4 +1,5 @@
-// The terms in which every layer of the storage says what it holds, and what a screen keeps of it.
+// The terms in which every layer of the storage says what it contains, and what a screen keeps of
+// it.
 
 must only panic explicitly
 
@@ -25,41 +26,44 @@ pub spec fn Item.is_priced(self, round: Prices) -> Bool {
 }
 
 // Which of a batch's or a segment's pairings have been removed, and so are left out of a screen.
-pub data Marks { ids: read BitSet, first_id: Size }
+pub data Marks { positions: read BitSet, first_position: Size }
 
 // Whether the storage may have any marks. Most never do, and needn't look for them.
 pub inline fn Marks.may_exist(self) -> Bool {
   claim result or every slot: Slot { not @has(slot) }
 
-  not @ids.key().is_empty()
+  not @positions.key().is_empty()
 }
 
-pub inline fn Marks.has(self, slot: Slot) -> Bool { @ids.has(@first_id + slot) }
+pub inline fn Marks.has(self, slot: Slot) -> Bool { @positions.has(@first_position + slot) }
 
-// Whether `found` is the positions of just the unmarked items that the plain loop keeps, in rising
+// Whether `found` is the slots of just the unmarked items that the plain loop keeps, in rising
 // order.
-pub spec fn are_kept(found: [Slot], held: [Item], round: Prices, marks: Marks) -> Bool {
+pub spec fn are_kept(found: [Slot], contents: [Item], round: Prices, marks: Marks) -> Bool {
   found.strictly_sorted((a, b) => a < b) and every slot: Slot {
-    found.has(slot) == (slot < held.size and held[slot].is_kept(round) and not marks.has(slot))
+    found.has(slot)
+      == (slot < contents.size and contents[slot].is_kept(round) and not marks.has(slot))
   }
 }
 
-// The same for ids, as far as `end`.
-pub spec fn are_kept_ids(
-  ids: [Int],
-  held: [Item],
+// The same for positions, as far as `end`.
+pub spec fn are_kept_positions(
+  positions: [Int],
+  contents: [Item],
   round: Prices,
   marked: BitSet,
   end: Int,
 ) -> Bool {
   opaque
 
-  ids.strictly_sorted((a, b) => a < b)
-    and (every id in ids {
-      0 <= id < min(end, held.size) and held[id].is_kept(round) and not marked.has(id)
+  positions.strictly_sorted((a, b) => a < b)
+    and (every position in positions {
+      0 <= position < min(end, contents.size)
+        and contents[position].is_kept(round)
+        and not marked.has(position)
     })
-    and every id, item in held {
-      id >= end or not item.is_kept(round) or marked.has(id) or ids.has(id)
+    and every position, item in contents {
+      position >= end or not item.is_kept(round) or marked.has(position) or positions.has(position)
     }
 }
 

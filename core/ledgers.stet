@@ -43,11 +43,11 @@ pub type Ledger {
   claim if @storage is :narrow(_) { @flight_count <= widths.max_narrow_count }
   claim @numbering.next_id == @by_id.size and @size == count_of(@by_id)
   claim @total_flights == flights_of(@by_id)
-  claim every item in @storage.held() { fits(item, @flight_count) }
+  claim every item in @storage.contents() { fits(item, @flight_count) }
   // Each position has its id's pairing unless it is marked, and each held id has a position.
-  claim @numbering.ids.size == @storage.held().size
+  claim @numbering.ids.size == @storage.contents().size
   claim every position, id in @numbering.ids {
-    @by_id[id] == if @removed.has(position) { none } else { some(@storage.held()[position]) }
+    @by_id[id] == if @removed.has(position) { none } else { some(@storage.contents()[position]) }
   }
   claim every id, entry in @by_id { entry is none or @numbering.ids.has(id) }
   claim every position: Int { position < @numbering.ids.size or not @removed.has(position) }
@@ -106,7 +106,7 @@ inline fn Ledger.position_of(self, id: Int) -> Size? {
   claim if result is some(position) {
     position < @numbering.ids.size
       and @numbering.ids[position] == id
-      and @item(id) == some(@storage.held()[position])
+      and @item(id) == some(@storage.contents()[position])
   }
 
   if @is_whole() {
@@ -240,10 +240,10 @@ fn Ledger.compact(edit self) {
     invariant if storage is :narrow(_) { @flight_count <= widths.max_narrow_count }
     invariant numbering.next_id
       <= if position < @numbering.ids.size { @numbering.ids[position] } else { @by_id.size }
-    invariant numbering.ids.size == storage.held().size
-      and every item in storage.held() { fits(item, @flight_count) }
+    invariant numbering.ids.size == storage.contents().size
+      and every item in storage.contents() { fits(item, @flight_count) }
     invariant every moved, id in numbering.ids {
-      @item(id) == if blanks.has(moved) { none } else { some(storage.held()[moved]) }
+      @item(id) == if blanks.has(moved) { none } else { some(storage.contents()[moved]) }
     }
 
     invariant every moved: Int { moved < numbering.ids.size or not blanks.has(moved) }

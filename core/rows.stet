@@ -23,25 +23,25 @@ pub type Rows<W: Width> {
   pub readonly slots: List<Slot> = [],
   // It has spare room at its end, so that adding a row seldom has to grow it.
   buffer: List<W> = [],
-  pub readonly held: ProofOnly<List<Item>> = proof_only([]),
+  pub readonly contents: ProofOnly<List<Item>> = proof_only([]),
 }
-  claim @slots.size == @held.size and @held.size <= max_count
-  claim every item in @held { item.flights.size == @length }
-  claim @held.size * @length <= @buffer.size and are_rows(@held, @length, @buffer)
+  claim @slots.size == @contents.size and @contents.size <= max_count
+  claim every item in @contents { item.flights.size == @length }
+  claim @contents.size * @length <= @buffer.size and are_rows(@contents, @length, @buffer)
 
-pub spec fn are_rows<W: Width>(held: [Item], length: Int, stored: [W]) -> Bool {
+pub spec fn are_rows<W: Width>(contents: [Item], length: Int, stored: [W]) -> Bool {
   opaque
 
-  every row, item in held { lie_in(item.flights, stored, row * length, 1) }
+  every row, item in contents { lie_in(item.flights, stored, row * length, 1) }
 }
 
-pub spec fn are_costs(costs: [F16], held: [Item]) -> Bool {
-  costs.size == held.size and every row, item in held { item.cost == costs[row] }
+pub spec fn are_costs(costs: [F16], contents: [Item]) -> Bool {
+  costs.size == contents.size and every row, item in contents { item.cost == costs[row] }
 }
 
 // It has room for `expected` rows, and a few more.
 internal fn Rows.new(length: Length, expected: u32 = 0) -> Rows<W> {
-  claim result.length == length and result.held.size == 0
+  claim result.length == length and result.contents.size == 0
 
   Rows { length, slots: rooms.for_about(expected), buffer: rooms.for_about(expected * length) }
 }
@@ -51,35 +51,35 @@ internal inline fn Rows.add(edit self, slot: Slot, cost: F16, flights: [u32]) {
   proved require flights.all(flight => flight < W.limit)
 
   claim @length == old @length and @slots == old @slots + [slot]
-  claim @held == old @held + [Item { cost, flights }]
+  claim @contents == old @contents + [Item { cost, flights }]
 
   start = @slots.size * @length
   end = start + flights.size
   if end > @buffer.size { rooms.grow_to(edit @buffer, end, W.zero) }
   widths.store(flights, edit @buffer[start..end])
   rooms.push(edit @slots, slot)
-  @held = proof_only(@held + [Item { cost, flights }])
+  @contents = proof_only(@contents + [Item { cost, flights }])
 }
 
 internal fn Rows.flights(self) -> [W] {
-  claim result.size == @held.size * @length and are_rows(@held, @length, result)
+  claim result.size == @contents.size * @length and are_rows(@contents, @length, result)
 
   @buffer[..@slots.size * @length]
 }
 
 internal fn Rows.copy_flights(self, row: Slot) -> List<u32> {
-  proved require row < @held.size
+  proved require row < @contents.size
 
-  claim result == @held[row].flights
+  claim result == @contents[row].flights
 
   @row_flights(row).map(stored => stored.flight())
 }
 
 inline fn Rows.row_flights(self, row: Size) -> [W] {
-  proved require row < @held.size
+  proved require row < @contents.size
 
   claim result.size == @length
-    and every k, stored in result { stored.flight() == @held[row].flights[k] }
+    and every k, stored in result { stored.flight() == @contents[row].flights[k] }
 
   @buffer.chunk(row, @length)
 }
@@ -94,16 +94,17 @@ internal fn Rows.screen(
   prices: Prices,
   marks: Marks,
 ) -> List<Slot> {
-  proved require start <= end <= @held.size and every item in @held { item.is_priced(prices) }
-  proved require are_costs(costs, @held[start..end])
+  proved require start <= end <= @contents.size
+    and every item in @contents { item.is_priced(prices) }
+  proved require are_costs(costs, @contents[start..end])
 
   claim every row in start..end {
-    if @held[row].is_kept(prices) and not marks.has(@slots[row]) { result.has(@slots[row]) }
+    if @contents[row].is_kept(prices) and not marks.has(@slots[row]) { result.has(@slots[row]) }
   }
 
   claim every slot in result {
     not marks.has(slot)
-      and any row in start..end { @slots[row] == slot and @held[row].is_kept(prices) }
+      and any row in start..end { @slots[row] == slot and @contents[row].is_kept(prices) }
   }
 
   totals = if @length <= short_length {
@@ -123,20 +124,22 @@ internal fn Rows.screen(
 
 // A pairing that is out of reach at the top price is given that, which rules it out just as well.
 inline fn Rows.price_if_near(self, row: Size, cost: F16, prices: Prices) -> Int {
-  proved require row < @held.size and @held[row].is_priced(prices) and cost == @held[row].cost
+  proved require row < @contents.size
+    and @contents[row].is_priced(prices)
+    and cost == @contents[row].cost
 
-  claim prices.exceeds(result, cost) == @held[row].is_kept(prices)
+  claim prices.exceeds(result, cost) == @contents[row].is_kept(prices)
 
   if prices.can_reach(cost, u16(@length)) { return @price(row, prices) }
 
-  proof if @held[row].is_kept(prices) { items.kept_is_in_reach(@held[row], cost, prices) }
+  proof if @contents[row].is_kept(prices) { items.kept_is_in_reach(@contents[row], cost, prices) }
   @length * prices.top
 }
 
 inline fn Rows.price(self, row: Size, prices: Prices) -> Int {
-  proved require row < @held.size and @held[row].is_priced(prices)
+  proved require row < @contents.size and @contents[row].is_priced(prices)
 
-  claim result == price_of(prices.by_flight, @held[row].flights)
+  claim result == price_of(prices.by_flight, @contents[row].flights)
 
   var total = 0
   for stored in @row_flights(row) { total += prices.by_flight[stored.flight()] }

@@ -21,25 +21,25 @@ pub type Segment {
   claim @by_run.size == @runs.size and @floors.size <= @runs[@runs.size - 1].end_rank
   claim every k, run in @runs { is_run_of(run, @by_run[k], @floors) }
 
-pub spec fn is_run_of(run: Run, held: [Item], floors: [F16]) -> Bool {
-  tiles.is_by_cost(held)
-    and (every item in held { item.flights.size == run.length })
-    and has_floors(run, held, floors)
+pub spec fn is_run_of(run: Run, contents: [Item], floors: [F16]) -> Bool {
+  tiles.is_by_cost(contents)
+    and (every item in contents { item.flights.size == run.length })
+    and has_floors(run, contents, floors)
 }
 
-spec fn has_floors(run: Run, held: [Item], floors: [F16]) -> Bool {
-  held.size == run.count()
+spec fn has_floors(run: Run, contents: [Item], floors: [F16]) -> Bool {
+  contents.size == run.count()
     and run.first_floor + run.floor_count() <= floors.size
     and every tile in 0..run.floor_count() {
-      floors[run.first_floor + tile] == held[tile * lanes].cost
+      floors[run.first_floor + tile] == contents[tile * lanes].cost
     }
 }
 
 pub spec fn Segment.size(self) -> Int { @runs[@runs.size - 1].end_rank }
 
 pub spec fn Segment.is_priced(self, round: Prices) -> Bool {
-  every held in @by_run {
-    every item in held { item.is_priced(round) }
+  every contents in @by_run {
+    every item in contents { item.is_priced(round) }
   }
 }
 
@@ -48,20 +48,20 @@ pub spec fn Segment.lies_in<W: Width>(self, flights: [W]) -> Bool {
   every k, run in @runs { run_lies_in(run, @by_run[k], flights) }
 }
 
-pub spec fn run_lies_in<W: Width>(run: Run, held: [Item], flights: [W]) -> Bool {
+pub spec fn run_lies_in<W: Width>(run: Run, contents: [Item], flights: [W]) -> Bool {
   run.start <= run.end <= flights.size
-    and tiles.is_laid_out(held, run.length, held.size, flights[run.start..run.end])
+    and tiles.is_laid_out(contents, run.length, contents.size, flights[run.start..run.end])
 }
 
 pub fn Segment.new(take runs: List<Run>, sorted: [Sorted]) -> Segment {
   proved require runs.size > 0 and tiles.are_consecutive(runs, runs[runs.size - 1].end_rank)
   proved require sorted.size == runs.size
-    and every k, run in runs { run.count() == sorted[k].held.size }
+    and every k, run in runs { run.count() == sorted[k].contents.size }
   proved require every k, run in runs {
-    every item in sorted[k].held { item.flights.size == run.length }
+    every item in sorted[k].contents { item.flights.size == run.length }
   }
 
-  claim result.runs == runs and every k, group in sorted { result.by_run[k] == group.held }
+  claim result.runs == runs and every k, group in sorted { result.by_run[k] == group.contents }
 
   last = runs[runs.size - 1]
   var floors = List<F16>()
@@ -69,12 +69,12 @@ pub fn Segment.new(take runs: List<Run>, sorted: [Sorted]) -> Segment {
   for k, group in sorted {
     invariant k == 0 or floors.size == runs[k - 1].first_floor + runs[k - 1].floor_count()
     invariant floors.size <= if k == 0 { 0 } else { runs[k - 1].end_rank }
-    invariant every done in 0..k { has_floors(runs[done], sorted[done].held, floors) }
+    invariant every done in 0..k { has_floors(runs[done], sorted[done].contents, floors) }
 
     floors.append(List.filled_by(runs[k].floor_count(), tile => group.costs[tile * lanes]))
   }
 
-  Segment { runs, floors, by_run: proof_only(sorted.map(group => group.held)) }
+  Segment { runs, floors, by_run: proof_only(sorted.map(group => group.contents)) }
 }
 
 // Returns the floors of the run at this position.

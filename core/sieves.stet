@@ -169,8 +169,8 @@ pub spec fn has_rank(found: [Candidate], rank: Int) -> Bool {
 }
 
 // Whether it has each of a run's pairings that a screen keeps.
-pub spec fn Sieve.has_kept(self, found: [Candidate], run: Run, held: [Item]) -> Bool {
-  every index, item in held {
+pub spec fn Sieve.has_kept(self, found: [Candidate], run: Run, contents: [Item]) -> Bool {
+  every index, item in contents {
     if item.is_kept(@prices) { has_rank(found, run.first_rank + index) }
   }
 }

@@ -1,4 +1,4 @@
-// A slot is a pairing's position among the consecutive ids of one batch.
+// A slot is a pairing's position, counted from the start of its batch or segment.
 
 must only panic explicitly
 

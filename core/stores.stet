@@ -1,7 +1,7 @@
-// All of a pool's pairings, by id.
+// The pairings that have been stored, by position.
 //
-// An id here, and in the layers below, counts the pairings of one storage. core/ledgers.stet calls
-// that a position, since it differs from the caller's id once pairings have been removed.
+// The storage only grows, so its contents include pairings that the pool no longer holds. Neither
+// it nor the layers below know of ids: core/ledgers.stet leads from those to positions.
 
 must only panic explicitly
 
@@ -18,20 +18,20 @@ import ./tallies { Tally }
 import ./widths { Width }
 
 // A core's own cache holds about this many lines, which is 2 MB.
-const cached_ids = 1 << 15
+const cached_entries = 1 << 15
 
 pub type Store<W: Width> {
   archive: Archive<W>,
   // The newest pairings, which move to the archive once they fill a segment.
   batch: Batch<W>,
 }
-  claim @batch.held.size < 1 << @archive.bits
+  claim @batch.contents.size < 1 << @archive.bits
 
-// The pairings, by id.
-pub spec fn Store.held(self) -> [Item] { @archive.held + @batch.held }
+// The pairings, by position.
+pub spec fn Store.contents(self) -> [Item] { @archive.contents + @batch.contents }
 
 internal fn Store.new(segment_bits: archives.Bits) -> Store<W> {
-  claim result.held().size == 0
+  claim result.contents().size == 0
 
   Store { archive: Archive<W>.new(segment_bits), batch: Batch<W>.new() }
 }
@@ -39,16 +39,16 @@ internal fn Store.new(segment_bits: archives.Bits) -> Store<W> {
 internal inline fn Store.add(edit self, cost: F16, flights: [u32]) {
   proved require flights.size <= 65_535 and flights.all(flight => flight < W.limit)
 
-  claim @held() == (old self).held() + [Item { cost, flights }]
+  claim @contents() == (old self).contents() + [Item { cost, flights }]
 
   @batch.add(cost, flights)
   if @batch.size() == 1 << @archive.bits { archive_batch(edit @archive, edit @batch) }
 }
 
 fn archive_batch<W: Width>(edit archive: Archive<W>, edit batch: Batch<W>) {
-  proved require batch.held.size == 1 << archive.bits
+  proved require batch.contents.size == 1 << archive.bits
 
-  claim archive.held == old archive.held + old batch.held and batch.held.size == 0
+  claim archive.contents == old archive.contents + old batch.contents and batch.contents.size == 0
 
   archive.add(batch)
 
@@ -57,45 +57,53 @@ fn archive_batch<W: Width>(edit archive: Archive<W>, edit batch: Batch<W>) {
   batch = if archive.dwarfs_newest() { batch.successor() } else { Batch<W>.new() }
 }
 
-internal inline fn Store.cost(self, id: Size) -> F16 {
-  proved require id < @held().size
+internal inline fn Store.cost(self, position: Size) -> F16 {
+  proved require position < @contents().size
 
-  claim result == @held()[id].cost
+  claim result == @contents()[position].cost
 
-  if id < @archive.size() { @archive.cost(id) } else { @batch.cost(Slot(id - @archive.size())) }
-}
-
-internal inline fn Store.length(self, id: Size) -> Size {
-  proved require id < @held().size
-
-  claim result == @held()[id].flights.size
-
-  if id < @archive.size() { @archive.length(id) } else { @batch.length(Slot(id - @archive.size())) }
-}
-
-internal inline fn Store.copy_flights(self, id: Size) -> List<u32> {
-  proved require id < @held().size
-
-  claim result == @held()[id].flights
-
-  if id < @archive.size() {
-    @archive.copy_flights(id)
+  if position < @archive.size() {
+    @archive.cost(position)
   } else {
-    @batch.copy_flights(Slot(id - @archive.size()))
+    @batch.cost(Slot(position - @archive.size()))
   }
 }
 
-// Returns the ids of the unmarked pairings whose stored cost is below their flights' prices, in
-// rising order.
+internal inline fn Store.length(self, position: Size) -> Size {
+  proved require position < @contents().size
+
+  claim result == @contents()[position].flights.size
+
+  if position < @archive.size() {
+    @archive.length(position)
+  } else {
+    @batch.length(Slot(position - @archive.size()))
+  }
+}
+
+internal inline fn Store.copy_flights(self, position: Size) -> List<u32> {
+  proved require position < @contents().size
+
+  claim result == @contents()[position].flights
+
+  if position < @archive.size() {
+    @archive.copy_flights(position)
+  } else {
+    @batch.copy_flights(Slot(position - @archive.size()))
+  }
+}
+
+// Returns the positions of the unmarked pairings whose stored cost is below their flights' prices,
+// in rising order.
 internal fn Store.screen(self, prices: Prices, marked: BitSet) -> List<Int> {
   proved require prices.by_flight.size <= 1 << 32
-  proved require every item in @held() { item.is_priced(prices) }
+  proved require every item in @contents() { item.is_priced(prices) }
 
-  claim items.are_kept_ids(result, @held(), prices, marked, @held().size)
+  claim items.are_kept_positions(result, @contents(), prices, marked, @contents().size)
 
   spec size = 1 << @archive.bits
   kept = @screen_parts(prices, marked)
-  var ids = List<Int>(), count: Size = 0
+  var positions = List<Int>(), count: Size = 0
   for k, part in kept {
     invariant count <= k * size
 
@@ -103,51 +111,66 @@ internal fn Store.screen(self, prices: Prices, marked: BitSet) -> List<Int> {
     count += part.size
   }
 
-  ids.reserve_exact(count)
+  positions.reserve_exact(count)
   for k, part in kept {
-    invariant items.are_kept_ids(ids, @held(), prices, marked, min(k * size, @held().size))
+    invariant items.are_kept_positions(
+      positions,
+      @contents(),
+      prices,
+      marked,
+      min(k * size, @contents().size),
+    )
 
-    spec before = ids
-    first_id = k << @archive.bits
-    prove first_id == k * size and @is_part(part, k, prices, marked)
+    spec before = positions
+    first_position = k << @archive.bits
+    prove first_position == k * size and @is_part(part, k, prices, marked)
     for i, slot in part {
-      invariant ids == before + part[..i].map(done => first_id + done)
+      invariant positions == before + part[..i].map(done => first_position + done)
 
-      ids.push(first_id + slot)
+      positions.push(first_position + slot)
     }
 
-    proof ids_join(self, before, part, k, prices, marked)
+    proof positions_join(self, before, part, k, prices, marked)
   }
 
   // A solver reads these back next, one at a time, and each would otherwise wait for memory twice.
-  for id in reverse ids.first_items(cached_ids) { @archive.prefetch(id) }
-  ids
+  for position in reverse positions.first_items(cached_entries) { @archive.prefetch(position) }
+  positions
 }
 
 // Whether these are the slots that a screen keeps in segment k, or in the batch if that is next.
 spec fn Store.is_part(self, part: [Slot], k: Int, prices: Prices, marked: BitSet) -> Bool {
   opaque
 
-  (from, to) = (k * (1 << @archive.bits), min((k + 1) * (1 << @archive.bits), @held().size))
-  0 <= from <= @archive.held.size
-    and items.are_kept(part, @held()[from..to], prices, Marks { ids: marked, first_id: from })
+  (from, to) = (k * (1 << @archive.bits), min((k + 1) * (1 << @archive.bits), @contents().size))
+  0 <= from <= @archive.contents.size
+    and items.are_kept(part, @contents()[from..to], prices, Marks {
+      positions: marked,
+      first_position: from,
+    })
 }
 
-proof fn ids_join<W: Width>(
+proof fn positions_join<W: Width>(
   store: Store<W>,
-  ids: [Int],
+  positions: [Int],
   part: [Slot],
   k: Int,
   prices: Prices,
   marked: BitSet,
 ) {
   spec from = k * (1 << store.archive.bits)
-  spec to = min(from + (1 << store.archive.bits), store.held().size)
+  spec to = min(from + (1 << store.archive.bits), store.contents().size)
 
   require store.is_part(part, k, prices, marked)
-  require items.are_kept_ids(ids, store.held(), prices, marked, from)
+  require items.are_kept_positions(positions, store.contents(), prices, marked, from)
 
-  claim items.are_kept_ids(ids + part.map(slot => from + slot), store.held(), prices, marked, to)
+  claim items.are_kept_positions(
+    positions + part.map(slot => from + slot),
+    store.contents(),
+    prices,
+    marked,
+    to,
+  )
 }
 
 proof fn part_is_small<W: Width>(
@@ -167,9 +190,9 @@ proof fn part_is_small<W: Width>(
 // Returns the slots that a screen keeps in each segment, and then in the batch.
 inline fn Store.screen_parts(self, prices: Prices, marked: BitSet) -> List<List<Slot>> {
   proved require prices.by_flight.size <= 1 << 32
-  proved require every item in @held() { item.is_priced(prices) }
+  proved require every item in @contents() { item.is_priced(prices) }
 
-  claim (result.size - 1) * (1 << @archive.bits) == @archive.held.size
+  claim (result.size - 1) * (1 << @archive.bits) == @archive.contents.size
   claim every k, part in result { @is_part(part, k, prices, marked) }
 
   count = @archive.segment_count()
@@ -186,22 +209,22 @@ inline fn Store.screen_parts(self, prices: Prices, marked: BitSet) -> List<List<
 fn Store.screen_segment(self, k: Size, sieve: Sieve, marked: BitSet) -> List<Slot> {
   spec size = 1 << @archive.bits
 
-  proved require k * size + size <= @archive.held.size
-  proved require every item in @held() { item.is_priced(sieve.prices) }
+  proved require k * size + size <= @archive.contents.size
+  proved require every item in @contents() { item.is_priced(sieve.prices) }
 
   claim @is_part(result, k, sieve.prices, marked)
 
-  @archive.screen(k, sieve, Marks { ids: marked, first_id: k << @archive.bits })
+  @archive.screen(k, sieve, Marks { positions: marked, first_position: k << @archive.bits })
 }
 
 fn Store.screen_batch(self, prices: Prices, marked: BitSet) -> List<Slot> {
-  proved require every item in @held() { item.is_priced(prices) }
+  proved require every item in @contents() { item.is_priced(prices) }
 
   claim every k: Size {
-    if k * (1 << @archive.bits) == @archive.held.size { @is_part(result, k, prices, marked) }
+    if k * (1 << @archive.bits) == @archive.contents.size { @is_part(result, k, prices, marked) }
   }
 
-  @batch.screen(prices, Marks { ids: marked, first_id: @archive.size() })
+  @batch.screen(prices, Marks { positions: marked, first_position: @archive.size() })
 }
 
 // A store of whichever width the schedule needs.
@@ -210,16 +233,16 @@ fn Store.screen_batch(self, prices: Prices, marked: BitSet) -> List<Slot> {
 // those are internal, and the package reaches them through this type.
 pub type Storage = narrow(Store<u16>) | wide(Store<u32>)
 
-pub spec fn Storage.held(self) -> [Item] {
+pub spec fn Storage.contents(self) -> [Item] {
   match self {
-    :narrow(store) => store.held()
-    :wide(store) => store.held()
+    :narrow(store) => store.contents()
+    :wide(store) => store.contents()
   }
 }
 
 // A segment has 2^segment_bits pairings. Only tests make it smaller.
 pub fn Storage.new(flight_count: u32, segment_bits: archives.Bits = 16) -> Storage {
-  claim result.held().size == 0
+  claim result.contents().size == 0
   claim (result is :narrow(_)) == (flight_count <= widths.max_narrow_count)
 
   if flight_count <= widths.max_narrow_count {
@@ -233,7 +256,7 @@ pub inline fn Storage.add(edit self, cost: F16, flights: [u32]) {
   proved require flights.size <= 65_535
   proved require self is :wide(_) or flights.all(flight => flight < widths.max_narrow_count)
 
-  claim @held() == (old self).held() + [Item { cost, flights }]
+  claim @contents() == (old self).contents() + [Item { cost, flights }]
   claim (self is :narrow(_)) == (old self is :narrow(_))
 
   match edit self {
@@ -250,7 +273,7 @@ pub fn Storage.tally(self) -> Tally {
 }
 
 pub fn Storage.inherit(edit self, earlier: Tally) {
-  claim @held() == (old self).held() and (self is :narrow(_)) == (old self is :narrow(_))
+  claim @contents() == (old self).contents() and (self is :narrow(_)) == (old self is :narrow(_))
 
   match edit self {
     :narrow(store) => store.archive.inherit(earlier)
@@ -258,45 +281,45 @@ pub fn Storage.inherit(edit self, earlier: Tally) {
   }
 }
 
-pub inline fn Storage.cost(self, id: Size) -> F16 {
-  proved require id < @held().size
+pub inline fn Storage.cost(self, position: Size) -> F16 {
+  proved require position < @contents().size
 
-  claim result == @held()[id].cost
+  claim result == @contents()[position].cost
 
   match self {
-    :narrow(store) => store.cost(id)
-    :wide(store) => store.cost(id)
+    :narrow(store) => store.cost(position)
+    :wide(store) => store.cost(position)
   }
 }
 
 // Returns how many flights a pairing has.
-pub inline fn Storage.length(self, id: Size) -> Size {
-  proved require id < @held().size
+pub inline fn Storage.length(self, position: Size) -> Size {
+  proved require position < @contents().size
 
-  claim result == @held()[id].flights.size
+  claim result == @contents()[position].flights.size
 
   match self {
-    :narrow(store) => store.length(id)
-    :wide(store) => store.length(id)
+    :narrow(store) => store.length(position)
+    :wide(store) => store.length(position)
   }
 }
 
-pub inline fn Storage.copy_flights(self, id: Size) -> List<u32> {
-  proved require id < @held().size
+pub inline fn Storage.copy_flights(self, position: Size) -> List<u32> {
+  proved require position < @contents().size
 
-  claim result == @held()[id].flights
+  claim result == @contents()[position].flights
 
   match self {
-    :narrow(store) => store.copy_flights(id)
-    :wide(store) => store.copy_flights(id)
+    :narrow(store) => store.copy_flights(position)
+    :wide(store) => store.copy_flights(position)
   }
 }
 
 pub fn Storage.screen(self, prices: Prices, marked: BitSet) -> List<Int> {
   proved require prices.by_flight.size <= 1 << 32
-  proved require every item in @held() { item.is_priced(prices) }
+  proved require every item in @contents() { item.is_priced(prices) }
 
-  claim items.are_kept_ids(result, @held(), prices, marked, @held().size)
+  claim items.are_kept_positions(result, @contents(), prices, marked, @contents().size)
 
   match self {
     :narrow(store) => store.screen(prices, marked)

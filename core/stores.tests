@@ -5,13 +5,13 @@ import ./prices as duals
 
 // The plain loop, which reads back and prices one pairing at a time.
 fn Store.plain_screen(self, prices: Prices) -> List<Int> {
-  var ids = List<Int>()
-  for id in 0..@archive.size() + @batch.size() {
-    total = @copy_flights(id).sum(flight => prices.by_flight[flight])
-    if prices.is_below(@cost(id), total) { ids.push(id) }
+  var positions = List<Int>()
+  for position in 0..@archive.size() + @batch.size() {
+    total = @copy_flights(position).sum(flight => prices.by_flight[flight])
+    if prices.is_below(@cost(position), total) { positions.push(position) }
   }
 
-  ids
+  positions
 }
 
 test "a store agrees with the plain loop as it grows, whatever its segments' size" (
@@ -35,8 +35,8 @@ test "a store agrees with the plain loop as it grows, whatever its segments' siz
     expect store.screen(prices, BitSet.new()) == store.plain_screen(prices)
   }
 
-  for id, pairing in added {
-    expect (store.cost(id).bits(), store.copy_flights(id)) == pairing
+  for position, pairing in added {
+    expect (store.cost(position).bits(), store.copy_flights(position)) == pairing
   }
 }
 

@@ -53,11 +53,11 @@ pub spec fn stride(index: Int, tiled: Int) -> Int {
 }
 
 // Whether `stored` is a run of these pairings, as far as the first `count` go.
-pub spec fn is_laid_out<W: Width>(held: [Item], length: Int, count: Int, stored: [W]) -> Bool {
+pub spec fn is_laid_out<W: Width>(contents: [Item], length: Int, count: Int, stored: [W]) -> Bool {
   opaque
 
-  tiled = in_tiles(length, held.size)
-  every index, item in held {
+  tiled = in_tiles(length, contents.size)
+  every index, item in contents {
     item.flights.size == length
       and (index >= count
         or lie_in(item.flights, stored, offset(index, length, tiled), stride(index, tiled)))
@@ -84,20 +84,22 @@ pub const max_tiled_size = slots.max_count * (max_tiled_length + lanes)
 
 // Returns a run for each group, one after another from `start`.
 internal fn runs_for<W: Width>(groups: [read Rows<W>], start: Size) -> List<Run> {
-  spec count = groups.sum(rows => rows.held.size)
+  spec count = groups.sum(rows => rows.contents.size)
 
   proved require start <= 1 << 48 and 0 < count <= slots.max_count
-  proved require every rows in groups { rows.held.size > 0 }
+  proved require every rows in groups { rows.contents.size > 0 }
   proved require every k in 1..groups.size { groups[k - 1].length <= groups[k].length }
 
   claim result.size == groups.size and are_consecutive(result, count) and result[0].start == start
   claim every k, run in result {
-    run.length == groups[k].length and run.count() == groups[k].held.size
+    run.length == groups[k].length and run.count() == groups[k].contents.size
   }
 
   var runs = List<Run>(), end = start, rank: Size = 0, floor: Size = 0
   for at, rows in groups {
-    invariant runs.size == at and rank == groups[..at].sum(done => done.held.size) and floor <= rank
+    invariant runs.size == at
+      and rank == groups[..at].sum(done => done.contents.size)
+      and floor <= rank
     invariant at == 0 or are_consecutive(runs, rank) and runs[0].start == start
     invariant at == 0 or runs[at - 1].end == end
     invariant floor
@@ -167,38 +169,44 @@ pub type Sorted {
   pub readonly order: List<Slot>,
   pub readonly slots: List<Slot>,
   pub readonly costs: List<F16>,
-  pub readonly held: ProofOnly<List<Item>>,
+  pub readonly contents: ProofOnly<List<Item>>,
 }
-  claim @order.size == @held.size and @slots.size == @held.size and @costs.size == @held.size
-  claim every index, item in @held { item.cost == @costs[index] }
-  claim is_by_cost(@held)
+  claim @order.size == @contents.size
+    and @slots.size == @contents.size
+    and @costs.size == @contents.size
+  claim every index, item in @contents { item.cost == @costs[index] }
+  claim is_by_cost(@contents)
 
-pub spec fn is_by_cost(held: [Item]) -> Bool {
+pub spec fn is_by_cost(contents: [Item]) -> Bool {
   opaque
 
-  every j in 0..held.size {
-    every i in 0..j { costs.sort_key(held[i].cost) <= costs.sort_key(held[j].cost) }
+  every j in 0..contents.size {
+    every i in 0..j {
+      costs.sort_key(contents[i].cost) <= costs.sort_key(contents[j].cost)
+    }
   }
 }
 
 // Whether it has these rows, and all of them.
 pub spec fn Sorted.is_of<W: Width>(self, rows: Rows<W>) -> Bool {
-  @held.size == rows.held.size
+  @contents.size == rows.contents.size
     and (every index, row in @order {
-      row < rows.held.size and @slots[index] == rows.slots[row] and @held[index] == rows.held[row]
+      row < rows.contents.size
+        and @slots[index] == rows.slots[row]
+        and @contents[index] == rows.contents[row]
     })
     and every slot in rows.slots { @slots.has(slot) }
 }
 
 internal fn sort<W: Width>(rows: Rows<W>, stored: [F16]) -> Sorted {
-  proved require are_costs(stored, rows.held)
+  proved require are_costs(stored, rows.contents)
 
   claim result.is_of(rows)
 
   order = cheapest_first(stored)
-  spec held = order.map(row => rows.held[row])
+  spec contents = order.map(row => rows.contents[row])
   (sorted_slots, sorted_costs) = (pick(rows.slots, order), pick(stored, order))
-  Sorted { order, slots: sorted_slots, costs: sorted_costs, held: proof_only(held) }
+  Sorted { order, slots: sorted_slots, costs: sorted_costs, contents: proof_only(contents) }
 }
 
 inline fn pick<T: Plain>(all: [T], order: [Slot]) -> List<T> {
@@ -293,9 +301,9 @@ fn plain_cheapest_first(stored: [F16]) -> List<Slot> {
 
 // Writes the rows' flights to `out` as a run, in their sorted order.
 internal simd fn lay_out<W: Width>(rows: Rows<W>, sorted: Sorted, edit out: [W]) {
-  proved require sorted.is_of(rows) and rows.held.size * rows.length <= out.size
+  proved require sorted.is_of(rows) and rows.contents.size * rows.length <= out.size
 
-  claim is_laid_out(sorted.held, rows.length, sorted.held.size, out)
+  claim is_laid_out(sorted.contents, rows.length, sorted.contents.size, out)
 
   (flights, length, order) = (rows.flights(), rows.length, sorted.order[..])
 
@@ -305,18 +313,18 @@ internal simd fn lay_out<W: Width>(rows: Rows<W>, sorted: Sorted, edit out: [W])
   count = tile_count(length, order.size)
   for tile in 0..count {
     // The pairings of the earlier tiles are in place.
-    invariant is_laid_out(sorted.held, length, tile * lanes, out)
+    invariant is_laid_out(sorted.contents, length, tile * lanes, out)
 
     spec before = out
     first = tile * lanes
     fill_tile(flights, order[first..first + lanes], length, first * length, edit out)
-    proof one_tile_more(sorted.held, order, length, tile, flights, before, out)
+    proof one_tile_more(sorted.contents, order, length, tile, flights, before, out)
   }
 
   for i in count * lanes..order.size {
     spec before = out
     out.chunk(i, length).copy_from(flights.chunk(order[i], length))
-    proof laid_out_stays(sorted.held, length, i, before, out)
+    proof laid_out_stays(sorted.contents, length, i, before, out)
   }
 }
 

@@ -35,22 +35,22 @@ pub proof fn offset_is_inside(index: Int, length: Length, tiled: Int, count: Int
 }
 
 proof fn laid_out_stays<W: Width>(
-  held: [Item],
+  contents: [Item],
   length: Length,
   count: Int,
   before: [W],
   after: [W],
 ) {
-  require is_laid_out(held, length, count, before) and before.size == after.size
-  require 0 <= count and (count >= in_tiles(length, held.size) or count % lanes == 0)
+  require is_laid_out(contents, length, count, before) and before.size == after.size
+  require 0 <= count and (count >= in_tiles(length, contents.size) or count % lanes == 0)
   require count * length <= after.size
   require every at in 0..count * length { identical(after[at], before[at]) }
 
-  claim is_laid_out(held, length, count, after)
+  claim is_laid_out(contents, length, count, after)
 }
 
 proof fn one_tile_more<W: Width>(
-  held: [Item],
+  contents: [Item],
   order: [Slot],
   length: Length,
   tile: Int,
@@ -60,14 +60,16 @@ proof fn one_tile_more<W: Width>(
 ) {
   spec first = tile * lanes
 
-  require order.size == held.size and 0 <= first and first + lanes <= in_tiles(length, held.size)
-  require every index, row in order { is_row(held[index], row, length, flights) }
-  require is_laid_out(held, length, first, before) and before.size == after.size
+  require order.size == contents.size
+    and 0 <= first
+    and first + lanes <= in_tiles(length, contents.size)
+  require every index, row in order { is_row(contents[index], row, length, flights) }
+  require is_laid_out(contents, length, first, before) and before.size == after.size
   require first * length <= after.size
   require every at in 0..first * length { identical(after[at], before[at]) }
   require is_tile(flights, order[first..first + lanes], length, length, first * length, after)
 
-  claim is_laid_out(held, length, first + lanes, after)
+  claim is_laid_out(contents, length, first + lanes, after)
 }
 
 pub spec fn column_at(at: Int, length: Int) -> Int {
