@@ -10,7 +10,7 @@ part proofs/archives
 import half { F16 }
 import parallel
 import ./batches { Batch }
-import ./items { Item, Marks }
+import ./items { Item, RemovedSlots }
 import ./prices { Prices }
 import ./rows { Rows, are_costs }
 import ./screens
@@ -354,14 +354,14 @@ internal fn Archive.sieve(self, prices: read Prices) -> Sieve {
   Sieve.new(prices, @tally.usual())
 }
 
-// Returns the unmarked slots that a screen keeps in one segment, in rising order.
-internal fn Archive.screen(self, index: Size, sieve: Sieve, marks: Marks) -> List<Slot> {
+// Returns the slots of the held pairings that a screen keeps in one segment, in rising order.
+internal fn Archive.screen(self, index: Size, sieve: Sieve, removed: RemovedSlots) -> List<Slot> {
   spec size = 1 << @bits
 
-  proved require index * size + size <= @contents.size and marks.first_position == index * size
+  proved require index * size + size <= @contents.size and removed.first_position == index * size
   proved require every item in @contents { item.is_priced(sieve.prices) }
 
-  claim items.are_kept(result, @contents[index * size..index * size + size], sieve.prices, marks)
+  claim items.are_kept(result, @contents[index * size..index * size + size], sieve.prices, removed)
 
   prove index < @segments.size and index << @bits == index * size
   (from, to) = (index << @bits, (index << @bits) + (1 << @bits))
@@ -373,7 +373,7 @@ internal fn Archive.screen(self, index: Size, sieve: Sieve, marks: Marks) -> Lis
     @entries[from..to],
     proof_only(@contents[from..to]),
     sieve,
-    marks,
+    removed,
   )
 }
 
@@ -384,13 +384,13 @@ fn screen_segment<W: Width>(
   entries: [Entry],
   contents: ProofOnly<List<Item>>,
   sieve: Sieve,
-  marks: Marks,
+  removed: RemovedSlots,
 ) -> List<Slot> {
   proved require is_indexed(segment, ranked, entries, contents) and segment.lies_in(flights)
   proved require every item in contents { item.is_priced(sieve.prices) }
-  proved require marks.first_position + contents.size <= 1 << 56
+  proved require removed.first_position + contents.size <= 1 << 56
 
-  claim items.are_kept(result, contents, sieve.prices, marks)
+  claim items.are_kept(result, contents, sieve.prices, removed)
 
   for i in 0..segment.floors.size by 32 { segment.floors.prefetch(i) }
 
@@ -402,8 +402,8 @@ fn screen_segment<W: Width>(
   }
 
   for candidate in found { ranked.prefetch(candidate.rank) }
-  if marks.may_exist() {
-    found.retain(candidate => not marks.has(ranked[candidate.rank]))
+  if removed.may_exist() {
+    found.retain(candidate => not removed.has(ranked[candidate.rank]))
   }
 
   totals = found.map(candidate => sieves.price(segment, candidate, flights, sieve.prices))
@@ -418,18 +418,18 @@ fn screen_segment<W: Width>(
   }
 
   prove every slot, item in contents {
-    if item.is_kept(sieve.prices) and not marks.has(Slot(slot)) { candidates.has(Slot(slot)) }
+    if item.is_kept(sieve.prices) and not removed.has(Slot(slot)) { candidates.has(Slot(slot)) }
   } by {
     kept_is_candidate(segment, ranked, entries, contents, sieve, sifted, slot)
   }
 
   kept = screens.two_at_a_time(candidates, stored, totals, sieve.prices)
   prove every slot in kept {
-    slot < contents.size and contents[slot].is_kept(sieve.prices) and not marks.has(slot)
+    slot < contents.size and contents[slot].is_kept(sieve.prices) and not removed.has(slot)
   }
 
   prove every slot, item in contents {
-    if item.is_kept(sieve.prices) and not marks.has(Slot(slot)) { kept.has(Slot(slot)) }
+    if item.is_kept(sieve.prices) and not removed.has(Slot(slot)) { kept.has(Slot(slot)) }
   }
 
   slots.in_order(kept)

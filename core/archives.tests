@@ -52,14 +52,14 @@ fn expect_agreement<W: Width>(market: Market, seed: Int) {
   both = List.filled_by(2, _ => market.batch<W>(edit rng, near))
   for batch in both { archive.add(batch) }
 
-  // The first segment has no marks.
-  marked = BitSet.of(List.filled_by(100, _ => Size((1 << bits) + rng.below(1 << bits))))
+  // Nothing is removed from the first segment.
+  removed = BitSet.of(List.filled_by(100, _ => Size((1 << bits) + rng.below(1 << bits))))
   for round in [near, market.duals(edit rng)] {
     prices = duals.round_up(round)
     sieve = archive.sieve(prices)
     for k, batch in both {
-      marks = Marks { positions: marked, first_position: k << bits }
-      expect archive.screen(k, sieve, marks) == batch.screen(prices, marks)
+      in_segment = RemovedSlots { removed, first_position: k << bits }
+      expect archive.screen(k, sieve, in_segment) == batch.screen(prices, in_segment)
     }
   }
 

@@ -4,7 +4,7 @@ must only panic explicitly
 
 import half { F16 }
 import parallel
-import ./items { Item, Marks }
+import ./items { Item, RemovedSlots }
 import ./prices { Prices }
 import ./rooms
 import ./rows { Length, Rows, are_costs }
@@ -181,22 +181,22 @@ internal fn Batch.copy_flights(self, slot: Slot) -> List<u32> {
 // Some of one group's rows.
 data Piece { group: Size, start: Size, end: Size }
 
-// Returns the unmarked slots that a screen keeps, in rising order.
-internal fn Batch.screen(self, prices: Prices, marks: Marks) -> List<Slot> {
+// Returns the slots of the held pairings that a screen keeps, in rising order.
+internal fn Batch.screen(self, prices: Prices, removed: RemovedSlots) -> List<Slot> {
   proved require every item in @contents { item.is_priced(prices) }
 
-  claim items.are_kept(result, @contents, prices, marks)
+  claim items.are_kept(result, @contents, prices, removed)
 
   // With `map` in place of `filled_by`, this proves here, but not in a program that imports it.
   pieces = @pieces()
   kept = if @groups.sum(rows => rows.flights().size) <= piece_size {
-    List.filled_by(pieces.size, k => @screen_piece(pieces[k], prices, marks))
+    List.filled_by(pieces.size, k => @screen_piece(pieces[k], prices, removed))
   } else {
-    parallel.filled_by(pieces.size, k => @screen_piece(pieces[k], prices, marks))
+    parallel.filled_by(pieces.size, k => @screen_piece(pieces[k], prices, removed))
   }
 
   all = kept.flatten()
-  proof pieces_join(self, pieces, kept, prices, marks)
+  proof pieces_join(self, pieces, kept, prices, removed)
   slots.in_order(all)
 }
 
@@ -237,26 +237,32 @@ fn Batch.pieces(self) -> List<Piece> {
 }
 
 // Whether `part` has all that a screen keeps of a piece, and nothing that it doesn't keep.
-spec fn Batch.is_answer(self, part: [Slot], piece: Piece, prices: Prices, marks: Marks) -> Bool {
+spec fn Batch.is_answer(
+  self,
+  part: [Slot],
+  piece: Piece,
+  prices: Prices,
+  removed: RemovedSlots,
+) -> Bool {
   (every slot in part {
-    slot < @contents.size and @contents[slot].is_kept(prices) and not marks.has(slot)
+    slot < @contents.size and @contents[slot].is_kept(prices) and not removed.has(slot)
   })
     and every group, rows in @groups {
       every row, slot in rows.slots {
-        if piece.has(group, row) and @contents[slot].is_kept(prices) and not marks.has(slot) {
+        if piece.has(group, row) and @contents[slot].is_kept(prices) and not removed.has(slot) {
           part.has(slot)
         }
       }
     }
 }
 
-fn Batch.screen_piece(self, piece: Piece, prices: Prices, marks: Marks) -> List<Slot> {
+fn Batch.screen_piece(self, piece: Piece, prices: Prices, removed: RemovedSlots) -> List<Slot> {
   proved require @is_piece(piece) and every item in @contents { item.is_priced(prices) }
 
-  claim @is_answer(result, piece, prices, marks)
+  claim @is_answer(result, piece, prices, removed)
 
   rows = @groups[piece.group]
-  rows.screen(piece.start, piece.end, @costs_of(rows, piece.start, piece.end), prices, marks)
+  rows.screen(piece.start, piece.end, @costs_of(rows, piece.start, piece.end), prices, removed)
 }
 
 proof fn pieces_join<W: Width>(
@@ -264,16 +270,16 @@ proof fn pieces_join<W: Width>(
   pieces: [Piece],
   kept: [List<Slot>],
   prices: Prices,
-  marks: Marks,
+  removed: RemovedSlots,
 ) {
   require kept.size == pieces.size
   require batch.is_covered(pieces)
-  require every k, part in kept { batch.is_answer(part, pieces[k], prices, marks) }
+  require every k, part in kept { batch.is_answer(part, pieces[k], prices, removed) }
 
   claim every slot: Slot {
     kept.flat_map(part => part).has(slot)
       == (slot < batch.contents.size
         and batch.contents[slot].is_kept(prices)
-        and not marks.has(slot))
+        and not removed.has(slot))
   }
 }

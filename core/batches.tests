@@ -2,9 +2,9 @@ import bitset { BitSet }
 import ./costs
 import ./prices as duals
 
-fn Batch.kept(self, round: [F64], marked: [Size] = []) -> List<Slot> {
-  positions = BitSet.of(marked)
-  @screen(duals.round_up(round), Marks { positions, first_position: 0 })
+fn Batch.kept(self, round: [F64], without: [Size] = []) -> List<Slot> {
+  removed = BitSet.of(without)
+  @screen(duals.round_up(round), RemovedSlots { removed, first_position: 0 })
 }
 
 test "each pairing's cost and flights read back" (pairings: List<(u16, List<u8>)>) {
@@ -26,7 +26,7 @@ test "a long pairing passes if the top price only just reaches its cost" {
   }
 
   expect batch.kept([10.000001, 9.0]) == [0, 1, 2, 4]
-  expect batch.kept([10.000001, 9.0], marked: [1, 2, 3]) == [0, 4]
+  expect batch.kept([10.000001, 9.0], without: [1, 2, 3]) == [0, 4]
 }
 
 test "a full batch is screened in pieces, and its slots come back in order" {

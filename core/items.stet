@@ -1,5 +1,4 @@
-// The terms in which every layer of the storage says what it contains, and what a screen keeps of
-// it.
+// The terms in which each layer of the storage says what it contains, and what a screen keeps.
 
 must only panic explicitly
 
@@ -25,24 +24,28 @@ pub spec fn Item.is_priced(self, round: Prices) -> Bool {
   every flight in @flights { flight < round.by_flight.size }
 }
 
-// Which of a batch's or a segment's pairings have been removed, and so are left out of a screen.
-pub data Marks { positions: read BitSet, first_position: Size }
+// A batch's or a segment's view of the removed positions, which a screen leaves out.
+pub data RemovedSlots { removed: read BitSet, first_position: Size }
 
-// Whether the storage may have any marks. Most never do, and needn't look for them.
-pub inline fn Marks.may_exist(self) -> Bool {
+// Whether anything may have been removed from the storage. If not, a screen needn't look.
+pub inline fn RemovedSlots.may_exist(self) -> Bool {
   claim result or every slot: Slot { not @has(slot) }
 
-  not @positions.key().is_empty()
+  not @removed.key().is_empty()
 }
 
-pub inline fn Marks.has(self, slot: Slot) -> Bool { @positions.has(@first_position + slot) }
+pub inline fn RemovedSlots.has(self, slot: Slot) -> Bool { @removed.has(@first_position + slot) }
 
-// Whether `found` is the slots of just the unmarked items that the plain loop keeps, in rising
-// order.
-pub spec fn are_kept(found: [Slot], contents: [Item], round: Prices, marks: Marks) -> Bool {
+// Whether `found` is the slots of just the held items that the plain loop keeps, in rising order.
+pub spec fn are_kept(
+  found: [Slot],
+  contents: [Item],
+  round: Prices,
+  removed: RemovedSlots,
+) -> Bool {
   found.strictly_sorted((a, b) => a < b) and every slot: Slot {
     found.has(slot)
-      == (slot < contents.size and contents[slot].is_kept(round) and not marks.has(slot))
+      == (slot < contents.size and contents[slot].is_kept(round) and not removed.has(slot))
   }
 }
 
@@ -51,7 +54,7 @@ pub spec fn are_kept_positions(
   positions: [Int],
   contents: [Item],
   round: Prices,
-  marked: BitSet,
+  removed: BitSet,
   end: Int,
 ) -> Bool {
   opaque
@@ -60,10 +63,10 @@ pub spec fn are_kept_positions(
     and (every position in positions {
       0 <= position < min(end, contents.size)
         and contents[position].is_kept(round)
-        and not marked.has(position)
+        and not removed.has(position)
     })
     and every position, item in contents {
-      position >= end or not item.is_kept(round) or marked.has(position) or positions.has(position)
+      position >= end or not item.is_kept(round) or removed.has(position) or positions.has(position)
     }
 }
 

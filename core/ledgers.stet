@@ -1,8 +1,9 @@
 // Which ids a pool holds, and their pairings.
 //
-// The storage only grows, so a removal marks its pairings, and a marked one is left out of every
-// answer. Once enough are marked, the others move to a new storage. That changes their positions,
-// and not their ids.
+// The storage only grows, so a removed pairing stays in it at first. Its position goes into
+// `removed`, which keeps it out of every answer. Once those waste enough memory, a compaction moves
+// the held pairings to a new storage, which changes their positions and not their ids. Some removed
+// positions may move too, as blanks, and are still in `removed` afterwards.
 
 must only panic explicitly
 
@@ -17,7 +18,7 @@ import ./prices { Prices }
 import ./stores { Storage }
 import ./widths
 
-// The storage is compacted once its marked pairings weigh more than the held ones over this. A
+// The storage is compacted once its removed pairings weigh more than the held ones over this. A
 // pairing with no flights reports 4 bytes and takes 7.25, so a lower number would take a pool of
 // those well past twice its report.
 const held_per_waste = 8
@@ -34,8 +35,9 @@ pub type Ledger {
   pub readonly total_flights: Size = 0,
   pub readonly storage: Storage,
   numbering: Numbering = Numbering.new(),
-  // The positions of the marked pairings, and the weight of those since the last compaction.
+  // The positions in the storage that have no held pairing.
   removed: BitSet = BitSet.new(),
+  // The weight of the pairings that have been removed since the last compaction.
   waste: Size = 0,
   // Each id's pairing, or none once it has been removed.
   pub readonly by_id: ProofOnly<List<Item?>> = proof_only([]),
@@ -44,7 +46,7 @@ pub type Ledger {
   claim @numbering.next_id == @by_id.size and @size == count_of(@by_id)
   claim @total_flights == flights_of(@by_id)
   claim every item in @storage.contents() { fits(item, @flight_count) }
-  // Each position has its id's pairing unless it is marked, and each held id has a position.
+  // Each position has its id's pairing unless it is removed, and each held id has a position.
   claim @numbering.ids.size == @storage.contents().size
   claim every position, id in @numbering.ids {
     @by_id[id] == if @removed.has(position) { none } else { some(@storage.contents()[position]) }
@@ -98,7 +100,7 @@ pub inline fn Ledger.add(edit self, cost: F16, flights: [u32]) {
 }
 
 // Whether nothing was ever removed, so that each id is its own position.
-inline fn Ledger.is_whole(self) -> Bool { @size == @next_id() }
+inline fn Ledger.holds_every_id(self) -> Bool { @size == @next_id() }
 
 // Returns where a pairing is in the storage, or none if it isn't held.
 inline fn Ledger.position_of(self, id: Int) -> Size? {
@@ -109,7 +111,7 @@ inline fn Ledger.position_of(self, id: Int) -> Size? {
       and @item(id) == some(@storage.contents()[position])
   }
 
-  if @is_whole() {
+  if @holds_every_id() {
     return if 0 <= id < @size { id } else { none }
   }
 
@@ -191,14 +193,14 @@ pub fn Ledger.remove(edit self, ids: [Int]) {
       @item(other) == if ids[..i].has(other) { none } else { (old self).item(other) }
     }
 
-    @mark(id)
+    @remove_one(id)
   }
 
   waste = @waste + weight_before - @weight()
   if waste > @weight() / held_per_waste { @compact() } else { @waste = waste }
 }
 
-inline fn Ledger.mark(edit self, id: Int) {
+inline fn Ledger.remove_one(edit self, id: Int) {
   proved require @item(id) is not none
 
   claim @flight_count == old @flight_count and @by_id == (old @by_id).with_item_at(id, none)
@@ -211,29 +213,38 @@ inline fn Ledger.mark(edit self, id: Int) {
   @by_id = proof_only(@by_id.with_item_at(id, none))
 }
 
-// Returns what the held pairings take, in units of a flight of two bytes.
+// Returns how many two-byte flights would take as much memory as the held pairings.
 fn Ledger.weight(self) -> Int { 2 * @size + @total_flights }
 
-// Returns how many marked positions a compaction gives up. The batch is priced in full, so it must
-// stay as small as it would have been with no removal, now and after any later add. So only whole
-// segments' worth go, unless what is left is small.
-fn Ledger.droppable(self) -> Int {
-  marked = @numbering.size() - @size
-  archived = @numbering.size() >> @segment_bits << @segment_bits
-  whole = @removed.count_in(0, archived) >> @segment_bits << @segment_bits
-  is_small = @size < 1 << @segment_bits or marked - whole > @total_flights / flights_per_blank
-  if is_small { marked } else { whole }
+// Returns how many removed positions a compaction gives up. A screen prices the whole batch, which
+// is what is left over from full segments. Giving up only full segments' worth keeps that as small
+// as it would have been with no removal, now and after any later add.
+fn Ledger.positions_to_drop(self) -> Int {
+  removed_count = @numbering.size() - @size
+  archived_count = @round_down_to_segments(@numbering.size())
+  by_segments = @round_down_to_segments(@removed.count_in(0, archived_count))
+  if @can_afford_blanks(removed_count - by_segments) { by_segments } else { removed_count }
 }
 
-// Moves the held pairings to a new storage, and frees the old one. A marked position that stays
-// gets a blank, which has no flights and no cost.
+// Whether the pool stays within its bound on memory if it keeps this many blanks. One that has been
+// cut down small can't, and puts up with a larger batch instead.
+fn Ledger.can_afford_blanks(self, count: Int) -> Bool {
+  @size >= @segment_size() and count <= @total_flights / flights_per_blank
+}
+
+inline fn Ledger.segment_size(self) -> Size { 1 << @segment_bits }
+
+inline fn Ledger.round_down_to_segments(self, count: Int) -> Int { count - count % @segment_size() }
+
+// Moves the held pairings to a new storage, and frees the old one. A removed position that isn't
+// given up gets a blank, which has no flights and no cost.
 fn Ledger.compact(edit self) {
   proved require @size < @by_id.size
 
   claim @flight_count == old @flight_count and @by_id == old @by_id
 
   var storage = Storage.new(@flight_count, @segment_bits), numbering = Numbering.new()
-  var blanks = BitSet.new(), to_drop = @droppable(), cursor: Size = 0
+  var removed = BitSet.new(), to_drop = @positions_to_drop(), cursor: Size = 0
   for position in 0..@numbering.size() {
     // Besides blanks, the new storage has just the held pairings from before this position, under
     // their old ids.
@@ -243,10 +254,10 @@ fn Ledger.compact(edit self) {
     invariant numbering.ids.size == storage.contents().size
       and every item in storage.contents() { fits(item, @flight_count) }
     invariant every moved, id in numbering.ids {
-      @item(id) == if blanks.has(moved) { none } else { some(storage.contents()[moved]) }
+      @item(id) == if removed.has(moved) { none } else { some(storage.contents()[moved]) }
     }
 
-    invariant every moved: Int { moved < numbering.ids.size or not blanks.has(moved) }
+    invariant every moved: Int { moved < numbering.ids.size or not removed.has(moved) }
     invariant every done in 0..position {
       @removed.has(done) or numbering.ids.has(@numbering.ids[done])
     }
@@ -257,7 +268,7 @@ fn Ledger.compact(edit self) {
       to_drop -= 1
       continue
     } else {
-      blanks.add(numbering.size())
+      removed.add(numbering.size())
       storage.add(F16.from_bits(0), [])
     }
 
@@ -266,5 +277,5 @@ fn Ledger.compact(edit self) {
 
   storage.inherit(@storage.tally())
   numbering.skip_to(@next_id())
-  (@storage, @numbering, @removed, @waste) = (storage, numbering, blanks, 0)
+  (@storage, @numbering, @removed, @waste) = (storage, numbering, removed, 0)
 }

@@ -32,7 +32,7 @@ test "a ledger agrees with a plain list through adds and removals, whatever its 
       plain.push(Kept { cost: cost.bits(), flights })
     }
 
-    // The small shares only mark their pairings, and the large ones compact the storage.
+    // Only the large shares compact the storage.
     share = [0.01, 0.05, 0.1, 0.5, 0.99, 1.0][rng.below(6)]
     var ids = List<Int>()
     for id, edit entry in plain {

@@ -4,7 +4,7 @@
 must only panic explicitly
 
 import half { F16 }
-import ./items { Item, Marks, lie_in }
+import ./items { Item, RemovedSlots, lie_in }
 import ./prices { Prices, price_of }
 import ./rooms
 import ./screens
@@ -84,33 +84,33 @@ inline fn Rows.row_flights(self, row: Size) -> [W] {
   @buffer.chunk(row, @length)
 }
 
-// Returns the unmarked slots that a screen keeps, from the rows in start..end, given those rows'
-// costs.
+// Returns the slots of the held pairings that a screen keeps, from the rows in start..end, given
+// those rows' costs.
 internal fn Rows.screen(
   self,
   start: Size,
   end: Size,
   costs: [F16],
   prices: Prices,
-  marks: Marks,
+  removed: RemovedSlots,
 ) -> List<Slot> {
   proved require start <= end <= @contents.size
     and every item in @contents { item.is_priced(prices) }
   proved require are_costs(costs, @contents[start..end])
 
   claim every row in start..end {
-    if @contents[row].is_kept(prices) and not marks.has(@slots[row]) { result.has(@slots[row]) }
+    if @contents[row].is_kept(prices) and not removed.has(@slots[row]) { result.has(@slots[row]) }
   }
 
   claim every slot in result {
-    not marks.has(slot)
+    not removed.has(slot)
       and any row in start..end { @slots[row] == slot and @contents[row].is_kept(prices) }
   }
 
   totals = if @length <= short_length {
     List.filled_by(end - start, i => @price(start + i, prices))
   } else {
-    List.filled_by(end - start, i => if marks.has(@slots[start + i]) {
+    List.filled_by(end - start, i => if removed.has(@slots[start + i]) {
       0
     } else {
       @price_if_near(start + i, costs[i], prices)
@@ -118,7 +118,7 @@ internal fn Rows.screen(
   }
 
   var kept = screens.two_at_a_time(@slots[start..end], costs, totals, prices)
-  if marks.may_exist() { kept.retain(slot => not marks.has(slot)) }
+  if removed.may_exist() { kept.retain(slot => not removed.has(slot)) }
   kept
 }
 

@@ -10,7 +10,7 @@ import half { F16 }
 import parallel
 import ./archives { Archive }
 import ./batches { Batch }
-import ./items { Item, Marks }
+import ./items { Item, RemovedSlots }
 import ./prices { Prices }
 import ./sieves { Sieve }
 import ./slots { Slot }
@@ -93,21 +93,21 @@ internal inline fn Store.copy_flights(self, position: Size) -> List<u32> {
   }
 }
 
-// Returns the positions of the unmarked pairings whose stored cost is below their flights' prices,
+// Returns the positions of the held pairings whose stored cost is below their flights' prices,
 // in rising order.
-internal fn Store.screen(self, prices: Prices, marked: BitSet) -> List<Int> {
+internal fn Store.screen(self, prices: Prices, removed: BitSet) -> List<Int> {
   proved require prices.by_flight.size <= 1 << 32
   proved require every item in @contents() { item.is_priced(prices) }
 
-  claim items.are_kept_positions(result, @contents(), prices, marked, @contents().size)
+  claim items.are_kept_positions(result, @contents(), prices, removed, @contents().size)
 
   spec size = 1 << @archive.bits
-  kept = @screen_parts(prices, marked)
+  kept = @screen_parts(prices, removed)
   var positions = List<Int>(), count: Size = 0
   for k, part in kept {
     invariant count <= k * size
 
-    proof part_is_small(self, part, k, prices, marked)
+    proof part_is_small(self, part, k, prices, removed)
     count += part.size
   }
 
@@ -117,20 +117,20 @@ internal fn Store.screen(self, prices: Prices, marked: BitSet) -> List<Int> {
       positions,
       @contents(),
       prices,
-      marked,
+      removed,
       min(k * size, @contents().size),
     )
 
     spec before = positions
     first_position = k << @archive.bits
-    prove first_position == k * size and @is_part(part, k, prices, marked)
+    prove first_position == k * size and @is_part(part, k, prices, removed)
     for i, slot in part {
       invariant positions == before + part[..i].map(done => first_position + done)
 
       positions.push(first_position + slot)
     }
 
-    proof positions_join(self, before, part, k, prices, marked)
+    proof positions_join(self, before, part, k, prices, removed)
   }
 
   // A solver reads these back next, one at a time, and each would otherwise wait for memory twice.
@@ -139,13 +139,13 @@ internal fn Store.screen(self, prices: Prices, marked: BitSet) -> List<Int> {
 }
 
 // Whether these are the slots that a screen keeps in segment k, or in the batch if that is next.
-spec fn Store.is_part(self, part: [Slot], k: Int, prices: Prices, marked: BitSet) -> Bool {
+spec fn Store.is_part(self, part: [Slot], k: Int, prices: Prices, removed: BitSet) -> Bool {
   opaque
 
   (from, to) = (k * (1 << @archive.bits), min((k + 1) * (1 << @archive.bits), @contents().size))
   0 <= from <= @archive.contents.size
-    and items.are_kept(part, @contents()[from..to], prices, Marks {
-      positions: marked,
+    and items.are_kept(part, @contents()[from..to], prices, RemovedSlots {
+      removed,
       first_position: from,
     })
 }
@@ -156,19 +156,19 @@ proof fn positions_join<W: Width>(
   part: [Slot],
   k: Int,
   prices: Prices,
-  marked: BitSet,
+  removed: BitSet,
 ) {
   spec from = k * (1 << store.archive.bits)
   spec to = min(from + (1 << store.archive.bits), store.contents().size)
 
-  require store.is_part(part, k, prices, marked)
-  require items.are_kept_positions(positions, store.contents(), prices, marked, from)
+  require store.is_part(part, k, prices, removed)
+  require items.are_kept_positions(positions, store.contents(), prices, removed, from)
 
   claim items.are_kept_positions(
     positions + part.map(slot => from + slot),
     store.contents(),
     prices,
-    marked,
+    removed,
     to,
   )
 }
@@ -178,9 +178,9 @@ proof fn part_is_small<W: Width>(
   part: [Slot],
   k: Int,
   prices: Prices,
-  marked: BitSet,
+  removed: BitSet,
 ) {
-  require store.is_part(part, k, prices, marked)
+  require store.is_part(part, k, prices, removed)
 
   claim part.size <= 1 << store.archive.bits
 
@@ -188,43 +188,43 @@ proof fn part_is_small<W: Width>(
 }
 
 // Returns the slots that a screen keeps in each segment, and then in the batch.
-inline fn Store.screen_parts(self, prices: Prices, marked: BitSet) -> List<List<Slot>> {
+inline fn Store.screen_parts(self, prices: Prices, removed: BitSet) -> List<List<Slot>> {
   proved require prices.by_flight.size <= 1 << 32
   proved require every item in @contents() { item.is_priced(prices) }
 
   claim (result.size - 1) * (1 << @archive.bits) == @archive.contents.size
-  claim every k, part in result { @is_part(part, k, prices, marked) }
+  claim every k, part in result { @is_part(part, k, prices, removed) }
 
   count = @archive.segment_count()
-  if count == 0 { return [@screen_batch(prices, marked)] }
+  if count == 0 { return [@screen_batch(prices, removed)] }
 
   sieve = @archive.sieve(prices)
   parallel.filled_by(count + 1, k => if k < count {
-    @screen_segment(k, sieve, marked)
+    @screen_segment(k, sieve, removed)
   } else {
-    @screen_batch(prices, marked)
+    @screen_batch(prices, removed)
   })
 }
 
-fn Store.screen_segment(self, k: Size, sieve: Sieve, marked: BitSet) -> List<Slot> {
+fn Store.screen_segment(self, k: Size, sieve: Sieve, removed: BitSet) -> List<Slot> {
   spec size = 1 << @archive.bits
 
   proved require k * size + size <= @archive.contents.size
   proved require every item in @contents() { item.is_priced(sieve.prices) }
 
-  claim @is_part(result, k, sieve.prices, marked)
+  claim @is_part(result, k, sieve.prices, removed)
 
-  @archive.screen(k, sieve, Marks { positions: marked, first_position: k << @archive.bits })
+  @archive.screen(k, sieve, RemovedSlots { removed, first_position: k << @archive.bits })
 }
 
-fn Store.screen_batch(self, prices: Prices, marked: BitSet) -> List<Slot> {
+fn Store.screen_batch(self, prices: Prices, removed: BitSet) -> List<Slot> {
   proved require every item in @contents() { item.is_priced(prices) }
 
   claim every k: Size {
-    if k * (1 << @archive.bits) == @archive.contents.size { @is_part(result, k, prices, marked) }
+    if k * (1 << @archive.bits) == @archive.contents.size { @is_part(result, k, prices, removed) }
   }
 
-  @batch.screen(prices, Marks { positions: marked, first_position: @archive.size() })
+  @batch.screen(prices, RemovedSlots { removed, first_position: @archive.size() })
 }
 
 // A store of whichever width the schedule needs.
@@ -315,14 +315,14 @@ pub inline fn Storage.copy_flights(self, position: Size) -> List<u32> {
   }
 }
 
-pub fn Storage.screen(self, prices: Prices, marked: BitSet) -> List<Int> {
+pub fn Storage.screen(self, prices: Prices, removed: BitSet) -> List<Int> {
   proved require prices.by_flight.size <= 1 << 32
   proved require every item in @contents() { item.is_priced(prices) }
 
-  claim items.are_kept_positions(result, @contents(), prices, marked, @contents().size)
+  claim items.are_kept_positions(result, @contents(), prices, removed, @contents().size)
 
   match self {
-    :narrow(store) => store.screen(prices, marked)
-    :wide(store) => store.screen(prices, marked)
+    :narrow(store) => store.screen(prices, removed)
+    :wide(store) => store.screen(prices, removed)
   }
 }

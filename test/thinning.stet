@@ -32,8 +32,7 @@ fn late_in_a_solve() {
   take_300("ten million", late_pool(10_000_000, duals), duals)
 }
 
-// The first removal only marks its pairings, and the second compacts the pool. Neither takes one
-// that the screen returns.
+// Only the second removal compacts the pool. Neither takes a pairing that the screen returns.
 fn returning_most_ids() {
   var full = Pool.new(flight_count), rng = random.new(1), dear = List<Id>()
   for id in 0..1_200_000 {
