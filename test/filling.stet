@@ -10,13 +10,13 @@ const program = 5 * megabyte
 data Load { pool_count: Int, size: Int, shortest: Int, longest: Int, flight_count: Int = 20_000 }
 
 fn main() {
-  check(Load { pool_count: 1, size: 65_535, shortest: 0, longest: 500 }, 45 * megabyte)
-  check(Load { pool_count: 5000, size: 1000, shortest: 2, longest: 14 }, 180 * megabyte)
-  check(Load { pool_count: 200, size: 30_000, shortest: 2, longest: 14 }, 180 * megabyte)
-  check(Load { pool_count: 1, size: 65_535, shortest: 0, longest: 8000 }, 630 * megabyte)
+  check_load(Load { pool_count: 1, size: 65_535, shortest: 0, longest: 500 }, 45 * megabyte)
+  check_load(Load { pool_count: 5000, size: 1000, shortest: 2, longest: 14 }, 180 * megabyte)
+  check_load(Load { pool_count: 200, size: 30_000, shortest: 2, longest: 14 }, 180 * megabyte)
+  check_load(Load { pool_count: 1, size: 65_535, shortest: 0, longest: 8000 }, 630 * megabyte)
 
   var rng = random.new(1)
-  for _ in 0..20 { check(draw(edit rng)) }
+  for _ in 0..20 { check_load(draw(edit rng)) }
 }
 
 // Any order of magnitude is as likely as another, from pools of one pairing to some of several
@@ -47,7 +47,7 @@ fn bound(pool: Pool, load: Load) -> Int {
     + 1000
 }
 
-fn check(load: Load, limit: Int = Int.max_value()) {
+fn check_load(load: Load, limit: Int = Int.max_value()) {
   pools = filled(load)
   resident.check_below(min(limit, program + pools.sum(pool => bound(pool, load))), "{load}")
 

@@ -2,15 +2,10 @@
 // they report.
 import arrays
 import pairings { Flight, Pool }
+import ./checks { check }
 import ./resident { megabyte }
 
 const flight_count = 20_000
-
-type Fault { problem: Text }
-
-Fault is Shown {
-  fn text(self) -> Text { @problem }
-}
 
 fn main() {
   keep_one_in_a_hundred()
@@ -55,8 +50,4 @@ fn shrink_by_purges(length: Size) {
     resident.check_below(limit, "a margin of {margin}")
     check(pool.size == 3000 * (margin + 1), "a purge left the wrong number")
   }
-}
-
-fn check(holds: Bool, problem: Str) {
-  if not holds { fail Fault { problem } }
 }

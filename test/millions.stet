@@ -1,10 +1,11 @@
 // Screens two million pairings on real threads, and compares the ids with those of a plain loop.
 import pairings { Pool }
 import random
+import ./checks { check }
 
 const pairing_count = 2_000_000
 
-fn main() -> u8 {
+fn main() {
   for (flight_count, unit) in [(20_000, 1.0), (200_000, 1.0), (20_000, 100.0), (200_000, 2.5)] {
     var rng = random.new(1), expected = List<Int>()
     var pool = Pool.with_cost_unit(u32(flight_count), unit)
@@ -17,19 +18,10 @@ fn main() -> u8 {
       cost = total + (40.0 * rng.float() - 4.0) * unit
       id = pool.add(cost, flights)
       stored = pool.stored_cost(id) else panic("the pairing was just added")
-      if stored > cost { return complain("pairing {id} is stored above its cost") }
+      check(stored <= cost, "pairing {id} is stored above its cost")
       if stored < total { expected.push(id) }
     }
 
-    if pool.screen(duals).ids != expected {
-      return complain("the ids differ from the plain loop's")
-    }
+    check(pool.screen(duals).ids == expected, "the ids differ from the plain loop's")
   }
-
-  0
-}
-
-fn complain(problem: Str) -> u8 {
-  Log.line("{problem}")
-  1
 }

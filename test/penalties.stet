@@ -1,14 +1,9 @@
 // Times screens of pools that have some pairings with extreme costs, beside pools that never did.
 import pairings { Flight, Id, Pool }
 import random
+import ./checks { check }
 
 const flight_count = 20_000
-
-type Fault { problem: Text }
-
-Fault is Shown {
-  fn text(self) -> Text { @problem }
-}
 
 fn main() {
   for (size, penalty) in [(1_000_000, 1e9), (10_000_000, 1e10)] {
@@ -69,7 +64,7 @@ fn duals() -> List<F64> {
 
 // Other scripts run beside this one and take its cores, so it goes by each pool's quickest screen.
 fn compare(name: Str, plain: Pool, pool: Pool, round: [F64], ids: [Id]) {
-  if pool.screen(round).ids != ids { fail Fault { problem: "with {name}, the ids are wrong" } }
+  check(pool.screen(round).ids == ids, "with {name}, the ids are wrong")
 
   var without = 1h, with_them = 1h
   for _ in 0..200 {
@@ -77,13 +72,11 @@ fn compare(name: Str, plain: Pool, pool: Pool, round: [F64], ids: [Id]) {
     with_them = min(with_them, time(pool, round))
   }
 
-  if with_them > 2 * without {
-    fail Fault { problem: "with {name}, a screen takes {with_them} in place of {without}" }
-  }
+  check(with_them <= 2 * without, "with {name}, a screen takes {with_them} in place of {without}")
 }
 
 fn time(pool: Pool, round: [F64]) -> Duration {
   start = Clock.monotonic()
-  if pool.screen(round).ids.is_empty() { fail Fault { problem: "a screen returned nothing" } }
+  check(not pool.screen(round).ids.is_empty(), "a screen returned nothing")
   Clock.monotonic() - start
 }

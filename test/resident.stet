@@ -1,16 +1,9 @@
 // Measures the process's resident memory, for the scripts beside it.
 import runtime
 import tasks
+import ./checks { check }
 
 pub const megabyte = 1_000_000
-
-pub type TooLarge { held: Int, limit: Int, what: Text }
-
-TooLarge is Shown {
-  fn text(self) -> Text {
-    "{@held} bytes are resident for {@what}, and the limit is {@limit}"
-  }
-}
 
 // Stet's runtime keeps freed memory for reuse, and gives it to the system when the program waits.
 pub fn check_below(limit: Int, what: Str) {
@@ -19,7 +12,7 @@ pub fn check_below(limit: Int, what: Str) {
     _ = tasks.sleep(2s)
   }
 
-  if bytes() >= limit { fail TooLarge { held: bytes(), limit, what } }
+  check(bytes() < limit, "{bytes()} bytes are resident for {what}, and the limit is {limit}")
 }
 
 fn bytes() -> Int {

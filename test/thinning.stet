@@ -1,14 +1,9 @@
 // Times screens of pools that have had removals, beside copies that had none.
 import pairings { Flight, Id, Pool }
 import random
+import ./checks { Fault, check }
 
 const flight_count = 20_000
-
-type Fault { problem: Text }
-
-Fault is Shown {
-  fn text(self) -> Text { @problem }
-}
 
 fn main() {
   late_in_a_solve()
@@ -103,9 +98,7 @@ fn compare<E>(name: Str, full: Pool, duals: [F64], remove: fn(edit Pool) -> List
   var thinned = copy full
   removed = Set.of(remove(edit thinned))
   wanted = full.screen(duals).ids.filter(id => not removed.has(id))
-  if removed.size == 0 or thinned.screen(duals).ids != wanted {
-    fail Fault { problem: "after {name}, the ids are wrong" }
-  }
+  check(removed.size > 0 and thinned.screen(duals).ids == wanted, "after {name}, the ids are wrong")
 
   // Other scripts run beside this one and take its cores, so one slow reading proves nothing.
   var readings = List<Text>()
@@ -133,6 +126,6 @@ fn median(times: [F64]) -> F64 { times.sorted_by(time => time)[times.size / 2] }
 
 fn seconds_to_screen(pool: Pool, duals: [F64]) -> F64 {
   start = Clock.monotonic()
-  if pool.screen(duals).ids.size > pool.size { fail Fault { problem: "a screen has extra ids" } }
+  check(pool.screen(duals).ids.size <= pool.size, "a screen has extra ids")
   (Clock.monotonic() - start).float_seconds()
 }
