@@ -2,8 +2,7 @@
 import pairings { Flight, Id, Pool }
 import random
 import ./checks { Fault, check }
-
-const flight_count = 20_000
+import ./timing { add_ordinary, duals_between, fill, flight_count, ordinary_duals }
 
 fn main() {
   late_in_a_solve()
@@ -46,8 +45,8 @@ fn returning_most_ids() {
 
 // This pool is whole segments, and what is left of it is one pairing short of that.
 fn just_short_of_a_segment() {
-  var full = Pool.new(flight_count), rng = random.new(1)
-  for _ in 0..19 << 16 { add_ordinary(edit full, edit rng) }
+  var full = Pool.new(flight_count)
+  fill(edit full, 19 << 16)
 
   ids = List.filled_by((3 << 16) + 1, i => 6 * i)
   duals = duals_between(-50.0, 850.0)
@@ -62,19 +61,8 @@ fn leaving_the_penalties() {
   }
 
   ids = List.filled_by(full.size, id => id).filter(id => id % 10 > 2)
-  duals = duals_between(-50.0, 1050.0)
+  duals = ordinary_duals()
   compare("most of the ordinary pairings", full, duals, (edit pool) => pool.remove_ids(ids))
-}
-
-// These are the benchmark's pairings.
-fn add_ordinary(edit pool: Pool, edit rng: random.Rng) {
-  flights = List.filled_by(rng.between(2, 14), _ => Flight(rng.below(flight_count)))
-  _ = pool.add(F64(flights.size) * (800.0 + 400.0 * rng.float()), flights)
-}
-
-fn duals_between(low: F64, high: F64) -> List<F64> {
-  var rng = random.new(2)
-  List.filled_by(flight_count, _ => low + (high - low) * rng.float())
 }
 
 // Late in a solve, most pairings cost only a little more than their flights' duals.
@@ -103,29 +91,11 @@ fn compare<E>(name: Str, full: Pool, duals: [F64], remove: fn(edit Pool) -> List
   // Other scripts run beside this one and take its cores, so one slow reading proves nothing.
   var readings = List<Text>()
   for _ in 0..5 {
-    ratio = slowdown(full, thinned, duals)
+    (before, after) = timing.time_screens(full, thinned, duals, 61)
+    ratio = after.median / before.median
     if ratio <= 1.2 { return }
     readings.push(ratio.to_fixed(2))
   }
 
   fail Fault { problem: "after {name}, a screen takes {readings.join(", ")} times as long" }
-}
-
-// Returns the ratio of the two pools' median times.
-fn slowdown(full: Pool, thinned: Pool, duals: [F64]) -> F64 {
-  var before = List<F64>(), after = List<F64>()
-  for _ in 0..61 {
-    before.push(seconds_to_screen(full, duals))
-    after.push(seconds_to_screen(thinned, duals))
-  }
-
-  median(after) / median(before)
-}
-
-fn median(times: [F64]) -> F64 { times.sorted_by(time => time)[times.size / 2] }
-
-fn seconds_to_screen(pool: Pool, duals: [F64]) -> F64 {
-  start = Clock.monotonic()
-  check(pool.screen(duals).ids.size <= pool.size, "a screen has extra ids")
-  (Clock.monotonic() - start).float_seconds()
 }
