@@ -406,7 +406,8 @@ fn screen_segment<W: Width>(
     found.retain(candidate => not removed.has(ranked[candidate.rank]))
   }
 
-  totals = found.map(candidate => sieves.price(segment, candidate, flights, sieve.prices))
+  totals =
+    found.map(candidate => segment.price(candidate.run, candidate.rank, flights, sieve.prices))
   candidates = found.map(candidate => ranked[candidate.rank])
   prove every slot in candidates { leads_back(slot, entries, ranked, contents) }
   stored = candidates.map(slot => entries[slot].cost)

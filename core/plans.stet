@@ -2,6 +2,15 @@
 // of each.
 part of sieves
 
+// These constants only affect speed.
+
+// The search for cheap tiles skips one tile for this many that it has found. So it samples few of a
+// long run, and misses at most that share of them.
+const cheap_tiles_per_skip = 8
+
+// One sample that passes may be chance, so a lone cheap tile is sifted like any other.
+const min_cheap_tiles = 2
+
 // Makes a job for each of a run's tiles that is within reach. The pairings that aren't in tiles
 // become candidates, and so do those in tiles that are too cheap to be worth sifting.
 inline fn Sieve.plan<W: Width>(
@@ -35,9 +44,11 @@ inline fn Sieve.plan<W: Width>(
 }
 
 // Returns how many of a run's first tiles cost far less than usual, and would let most of their
-// pairings through. A cost alone can't say, since a cheap pairing's flights may have low prices
-// too. So this prices one pairing in each of a few tiles, ever further apart, until one is ruled
-// out.
+// pairings through. Sifting those would follow each pairing to its end for nothing, even one that
+// has been removed, and that a screen would otherwise never price.
+//
+// A cost alone can't say, since a cheap pairing's flights may have low prices too. So this samples
+// one pairing in each of a few tiles, ever further apart, until one is ruled out.
 inline fn Sieve.cheap_tiles<W: Width>(
   self,
   flights: [W],
@@ -52,20 +63,19 @@ inline fn Sieve.cheap_tiles<W: Width>(
 
   run = segment.runs[k]
   var count: Size = 0, tile: Size = 0
-  while tile < floors.size and @need(run.length, floors[tile]) <= run.length * @bargain {
+  while tile < floors.size and @need(run.length, floors[tile]) <= run.length * @cheap_level {
     decreases floors.size - count
 
     // The lane varies, in case the pairings were added in a pattern.
     rank = Slot(run.first_rank + tile * lanes + tile % lanes)
-    total = price(segment, Candidate { run: u16(k), rank }, flights, @prices)
+    total = segment.price(k, rank, flights, @prices)
     if not @prices.is_below(floors[tile], total) { break }
 
     count = tile + 1
-    tile = count + count / 8
+    tile = count + count / cheap_tiles_per_skip
   }
 
-  // One that passes may be chance.
-  if count > 1 { count } else { 0 }
+  if count >= min_cheap_tiles { count } else { 0 }
 }
 
 // Returns how many of a run's floors the top price can reach. A need can't always say, since it

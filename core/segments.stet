@@ -6,6 +6,7 @@ import half { F16 }
 import ./items { Item }
 import ./prices { Prices }
 import ./slots { Slot }
+import ./ticks
 import ./tiles { Run, Sorted, lanes }
 import ./widths { Width }
 
@@ -95,6 +96,37 @@ pub inline fn Segment.run_of(self, rank: Slot) -> Size {
   claim result < @runs.size and @runs[result].first_rank <= rank < @runs[result].end_rank
 
   @runs.find_where(run => rank < run.end_rank) else never
+}
+
+// Returns the exact sum of a pairing's prices, given its run and its rank.
+internal inline fn Segment.price<W: Width>(
+  self,
+  k: Size,
+  rank: Slot,
+  stored: [W],
+  round: Prices,
+) -> Int {
+  proved require k < @runs.size and @runs[k].first_rank <= rank < @runs[k].end_rank
+  proved require @lies_in(stored) and @is_priced(round)
+
+  spec item = @by_run[k][rank - @runs[k].first_rank]
+
+  claim result == prices.price_of(round.by_flight, item.flights)
+
+  run = @runs[k]
+  proof is_located(self, k, rank - run.first_rank, stored)
+  prove item.is_priced(round)
+  (start, step) = run.locate(rank)
+  var total = 0
+  for i in 0..run.length {
+    invariant total == prices.price_of(round.by_flight, item.flights[..i])
+    invariant -i * ticks.max_ticks <= total <= i * ticks.max_ticks
+
+    prove start + i * step < stored.size and stored[start + i * step].flight() == item.flights[i]
+    total += round.by_flight[stored[start + i * step].flight()]
+  }
+
+  total
 }
 
 // A pairing's flights are where `locate` says.

@@ -4,6 +4,8 @@
 // A pairing's need is the least that its levels add up to if a screen keeps it. The sieve takes one
 // level after another from that need, and drops the pairing once its other flights couldn't make up
 // the rest, even at the top level. Both limits at 65,535 err toward keeping a pairing.
+//
+// What is left are only candidates. The archive prices those exactly, and decides which to keep.
 
 must only panic explicitly
 
@@ -41,8 +43,8 @@ pub type Sieve {
   // It has room for any two-byte flight, so that looking one up needs no test.
   levels: List<u16> where it.size >= widths.max_narrow_count,
   top: u16,
-  // The level of half the usual cost of a flight.
-  bargain: u16,
+  // A tile whose need is at most this for each flight may be too cheap to be worth sifting.
+  cheap_level: u16,
   // Item k is a total that k flights' levels seldom exceed.
   likely_most: List<u16> where it.size == tiles.max_tiled_length,
 }
@@ -70,8 +72,8 @@ pub simd fn Sieve.new(prices: read Prices, usual_cost: tallies.Usual) -> Sieve {
 
   used = levels[..prices.by_flight.size]
   (top, likely_most) = (used.max() else 0, likely_totals(used))
-  bargain = level_of(cost / 2, base, shift)
-  Sieve { prices, shift, base, levels, top, bargain, likely_most }
+  cheap_level = level_of(cost / 2, base, shift)
+  Sieve { prices, shift, base, levels, top, cheap_level, likely_most }
 }
 
 // Returns a sieve's shift and base, given the usual cost of a flight and the lowest price that
@@ -231,33 +233,4 @@ inline fn candidate_at(segment: Segment, position: Size) -> Candidate {
 
   k = segment.runs.find_where(run => position < run.end) else never
   Candidate { run: u16(k), rank: segment.runs[k].rank_at(position) }
-}
-
-// Returns the sum of a candidate's prices.
-internal inline fn price<W: Width>(
-  segment: Segment,
-  candidate: Candidate,
-  stored: [W],
-  round: Prices,
-) -> Int {
-  spec flights = item_of(candidate, segment).flights
-
-  proved require candidate.is_in(segment) and segment.lies_in(stored) and segment.is_priced(round)
-
-  claim result == prices.price_of(round.by_flight, flights)
-
-  run = segment.runs[candidate.run]
-  proof segments.is_located(segment, candidate.run, candidate.rank - run.first_rank, stored)
-  prove item_of(candidate, segment).is_priced(round)
-  (start, step) = run.locate(candidate.rank)
-  var total = 0
-  for i in 0..run.length {
-    invariant total == prices.price_of(round.by_flight, flights[..i])
-    invariant -i * ticks.max_ticks <= total <= i * ticks.max_ticks
-
-    prove start + i * step < stored.size and stored[start + i * step].flight() == flights[i]
-    total += round.by_flight[stored[start + i * step].flight()]
-  }
-
-  total
 }
