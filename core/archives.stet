@@ -124,8 +124,8 @@ internal fn Archive.dwarfs_newest(self) -> Bool {
   @segments.size >= 16 and @flights.size - newest.runs[0].start <= @flights.size / 16
 }
 
-// Takes the tally of the archive that this one replaces, so that the sieve keeps its steps.
-internal fn Archive.inherit(edit self, earlier: Tally) {
+// Takes the tally of the archive that this one replaces.
+internal fn Archive.inherit_tally(edit self, earlier: Tally) {
   claim @bits == old @bits and @contents == old @contents
 
   @tally.inherit(earlier)
@@ -182,8 +182,6 @@ fn sort<W: Width>(groups: [read Rows<W>], stored: [List<F16>]) -> List<Sorted> {
   parallel.filled_by(groups.size, k => tiles.sort(groups[k], stored[k]))
 }
 
-// Counts each 32 of a run as their middle one. That is only extreme if half of them are, so a tenth
-// of extreme costs never counts as more than a fifth.
 fn tally_costs(segment: Segment, sorted: [Sorted], edit tally: Tally) {
   proved require is_made_of(segment, sorted) and tally.total + segment.size() <= 1 << 56
 
@@ -192,14 +190,7 @@ fn tally_costs(segment: Segment, sorted: [Sorted], edit tally: Tally) {
   for k, run in segment.runs {
     invariant tally.total == old tally.total + if k == 0 { 0 } else { segment.runs[k - 1].end_rank }
 
-    var done: Size = 0
-    while done < run.count() {
-      invariant done <= run.count() and tally.total == old tally.total + run.first_rank + done
-
-      count = min(run.count() - done, lanes)
-      tally.add(sorted[k].costs[done + count / 2], run.length, count)
-      done += count
-    }
+    tally.add_run(sorted[k].costs, run.length)
   }
 }
 

@@ -275,7 +275,7 @@ fn Ledger.compact(edit self) {
     numbering.push(@numbering.id_at(position, edit cursor))
   }
 
-  storage.inherit(@storage.tally())
+  storage.inherit_tally(@storage)
   numbering.skip_to(@next_id())
   (@storage, @numbering, @removed, @waste) = (storage, numbering, removed, 0)
 }

@@ -25,13 +25,8 @@ import ./ticks
 import ./tiles { Run, lanes }
 import ./widths { Width }
 
-// These constants only affect speed.
-
-// A price counts as no lower than minus the usual cost of this many flights.
-const deepest = 8
-
 // A whole tile is priced until its average pairing is this many standard deviations past being
-// dropped, which leaves about a tenth of them to be followed one at a time.
+// dropped, which leaves about a tenth of them to be followed one at a time. It only affects speed.
 const margin = 1.0
 
 pub type Sieve {
@@ -56,36 +51,22 @@ spec fn covers(level: Int, price: Int, base: Int, shift: Size) -> Bool {
   level == 65_535 or price <= (level + base) * (1 << shift)
 }
 
-// The usual cost of a flight is in ticks of the finest scale, and only affects how much is ruled
-// out.
-pub simd fn Sieve.new(prices: read Prices, usual_cost: tallies.Usual) -> Sieve {
+// The usual cost only affects how much is ruled out. core/tallies.stet says how.
+pub simd fn Sieve.new(prices: read Prices, usual_cost: tallies.UsualCost) -> Sieve {
   proved require prices.by_flight.size <= 1 << 32
 
   claim result.prices == prices
 
-  cost = ticks.shift_down(usual_cost, prices.scale - ticks.finest_scale)
-  lowest = prices.by_flight.min().map(price => price.clamp(-deepest * cost, 0)) else 0
-  (shift, base) = steps_for(cost, lowest)
+  tuning = tallies.tuning_for(usual_cost, prices)
+  (shift, base) = (tuning.shift, tuning.base)
 
   var levels = List.filled(max(prices.by_flight.size, widths.max_narrow_count), u16(0))
   for flight, price in prices.by_flight { levels[flight] = level_of(price, base, shift) }
 
   used = levels[..prices.by_flight.size]
   (top, likely_most) = (used.max() else 0, likely_totals(used))
-  cheap_level = level_of(cost / 2, base, shift)
+  cheap_level = level_of(tuning.cheap_cost, base, shift)
   Sieve { prices, shift, base, levels, top, cheap_level, likely_most }
-}
-
-// Returns a sieve's shift and base, given the usual cost of a flight and the lowest price that
-// matters. The steps are as fine as lets the usual need of the longest tile fit in 16 bits.
-inline fn steps_for(cost: tallies.Usual, lowest: Int) -> (Size, Int) {
-  proved require 0 <= -lowest <= deepest * cost
-
-  claim result.0 <= 48 and -65_536 <= result.1 <= 0
-
-  range = tiles.max_tiled_length * (cost - lowest)
-  shift = max(u64(range).bit_width() - 16, 0)
-  (shift, lowest >> shift)
 }
 
 inline fn level_of(price: ticks.Ticks, base: Int, shift: Size) -> u16 {

@@ -265,19 +265,20 @@ pub inline fn Storage.add(edit self, cost: F16, flights: [u32]) {
   }
 }
 
-pub fn Storage.tally(self) -> Tally {
+fn Storage.tally(self) -> Tally {
   match self {
     :narrow(store) => store.archive.tally
     :wide(store) => store.archive.tally
   }
 }
 
-pub fn Storage.inherit(edit self, earlier: Tally) {
+// Keeps the usual cost of the storage that this one replaces, as core/tallies.stet explains.
+pub fn Storage.inherit_tally(edit self, earlier: Storage) {
   claim @contents() == (old self).contents() and (self is :narrow(_)) == (old self is :narrow(_))
 
   match edit self {
-    :narrow(store) => store.archive.inherit(earlier)
-    :wide(store) => store.archive.inherit(earlier)
+    :narrow(store) => store.archive.inherit_tally(earlier.tally())
+    :wide(store) => store.archive.inherit_tally(earlier.tally())
   }
 }
 

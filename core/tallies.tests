@@ -25,5 +25,5 @@ test "a cost stays usual through removals, until a fifth or less of what is left
 test "extreme costs that were removed aren't inherited" {
   var tally = tally_of([(1100.0, 1, 500)])
   tally.inherit(tally_of([(1100.0, 1, 900), (60_000.0, 1, 290)]))
-  expect List.filled_by(widest + 1, width => tally.weight(width)).filter(n => n > 0) == [900]
+  expect List.filled_by(last_bucket + 1, bucket => tally.weight(bucket)).filter(n => n > 0) == [900]
 }
