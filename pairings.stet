@@ -146,7 +146,7 @@ pub type Pool {
     pairing.flights.size <= 65_535 and every flight in pairing.flights { flight < @flight_count }
   }
   claim every pairing in @added {
-    exact.is_rounded_down(pairing.stored, exact.value(pairing.cost), @unit.step())
+    exact.is_rounded_down(pairing.stored, exact.value(pairing.cost), @unit.finest_step())
   }
   claim 0 <= @emptied_at <= @added.size and (@size == 0) == (@emptied_at == @added.size)
   claim every id in 0..@emptied_at { @ledger.item(id) is none }
@@ -207,19 +207,19 @@ spec fn is_negative(pairing: Pairing, duals: [F64]) -> Bool {
 
 // Whether the stored cost minus the duals is less than 2^-24 of a unit for each flight.
 spec fn is_nearly_negative(pairing: Pairing, duals: [F64], unit: Unit) -> Bool {
-  slack = pairing.flights.size * unit.step()
-  exact.is_below(pairing.stored, exact.total(duals, pairing.flights) + slack, unit.step())
+  slack = pairing.flights.size * unit.finest_step()
+  exact.is_below(pairing.stored, exact.total(duals, pairing.flights) + slack, unit.finest_step())
 }
 
 // Whether the stored cost is below the most that the flights' duals count for. Of the other
 // flights' duals, that only depends on the highest.
 spec fn is_within_rounding(pairing: Pairing, duals: [F64], unit: Unit) -> Bool {
-  exact.is_below(pairing.stored, most_counted(pairing.flights, duals, unit), unit.step())
+  exact.is_below(pairing.stored, most_counted(pairing.flights, duals, unit), unit.finest_step())
 }
 
 spec fn most_counted(flights: [Flight], duals: [F64], unit: Unit) -> Int {
   flights.sum(flight => if flight < duals.size {
-    prices.most_counted(duals[flight], prices.highest(duals), unit.step())
+    prices.most_counted(duals[flight], prices.highest(duals), unit.finest_step())
   } else {
     0
   })
@@ -236,16 +236,16 @@ spec fn is_above_margin(pairing: Pairing, duals: [F64], margin: F64) -> Bool {
 
 // Whether the stored cost is above the most that the margin and the flights' duals count for.
 spec fn is_beyond_rounding(pairing: Pairing, duals: [F64], margin: F64, unit: Unit) -> Bool {
-  most_margin = exact.value(margin) + prices.widest_tick(prices.highest(duals), unit.step())
+  most_margin = exact.value(margin) + prices.widest_tick(prices.highest(duals), unit.finest_step())
   limit = most_counted(pairing.flights, duals, unit) + most_margin
-  exact.is_above(pairing.stored, limit, unit.step())
+  exact.is_above(pairing.stored, limit, unit.finest_step())
 }
 
 // Whether the stored cost is above the flights' prices plus the margin, rounded up to their step.
 spec fn is_purged(pairing: Pairing, round: Prices, margin: F64, unit: Unit) -> Bool {
   tick = ticks.worth(round.scale, unit)
   count = prices.price_of(round.by_flight, pairing.flights) + exact.value(margin).ceil_div(tick)
-  exact.is_above(pairing.stored, count * tick, unit.step())
+  exact.is_above(pairing.stored, count * tick, unit.finest_step())
 }
 
 // What a plain loop over the held pairings returns.
@@ -340,7 +340,7 @@ pub fn Pool.screen(self, duals: [F64]) -> Screening fails ScreenError {
   }
 
   // Returning every pairing wouldn't do.
-  claim if succeeds and prices.are_ordinary(duals, @unit.step()) {
+  claim if succeeds and prices.are_ordinary(duals, @unit.finest_step()) {
     every id, pairing in @added {
       if result.ids.has(id) { is_nearly_negative(pairing, duals, @unit) }
     }
@@ -505,7 +505,7 @@ pub fn Pool.storage_bytes(self) -> Int {
   claim @size == @held_ids().size
   claim result == 4 * @size + (if @flight_count <= 65_536 { 2 } else { 4 }) * total_flights
 
-  // Without this step, the proof takes a longer search than an importer's `stet prove` makes.
+  // Without this lemma, the proof takes a longer search than an importer's `stet prove` makes.
   proof held_add_up(self, @added.size)
   bytes_per_pairing * @size + widths.bytes_per_flight(@flight_count) * @ledger.total_flights
 }

@@ -319,22 +319,22 @@ internal inline fn Archive.copy_flights(self, position: Size) -> List<u32> {
   k = segment.run_of(rank)
   run = segment.runs[k]
   proof segments.is_located(segment, k, rank - run.first_rank, @flights)
-  (start, step) = run.locate(rank)
-  copy_spaced(@flights, start, step, run.length, proof_only(@contents[position].flights))
+  (start, stride) = run.locate(rank)
+  copy_spaced(@flights, start, stride, run.length, proof_only(@contents[position].flights))
 }
 
 inline fn copy_spaced<W: Width>(
   stored: [W],
   start: Size,
-  step: Size,
+  stride: Size,
   length: Size,
   flights: ProofOnly<List<u32>>,
 ) -> List<u32> {
-  proved require flights.size == length and items.lie_in(flights, stored, start, step)
+  proved require flights.size == length and items.lie_in(flights, stored, start, stride)
 
   claim result == flights
 
-  List.filled_by(length, i => stored[start + i * step].flight())
+  List.filled_by(length, i => stored[start + i * stride].flight())
 }
 
 internal fn Archive.sieve(self, prices: read Prices) -> Sieve {

@@ -218,7 +218,7 @@ fn Batch.pieces(self) -> List<Piece> {
 
   var pieces = List<Piece>()
   for group, rows in @groups {
-    step = max(piece_size / max(rows.length, 1), 1)
+    rows_per_piece = max(piece_size / max(rows.length, 1), 1)
     var start: Size = 0
     while start < rows.slots.size {
       invariant every k, other in @groups {
@@ -227,7 +227,7 @@ fn Batch.pieces(self) -> List<Piece> {
         }
       }
 
-      end = min(start + step, rows.slots.size)
+      end = min(start + rows_per_piece, rows.slots.size)
       pieces.push(Piece { group, start, end })
       start = end
     }

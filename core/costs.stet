@@ -22,7 +22,7 @@ const exponent_offset = 1023 - 15
 // Returns the nearest half at or below the cost's number of units. That is 65,504 for any greater
 // number, and minus infinity for one below -65,504. The cost mustn't be a NaN.
 pub inline fn round_down(cost: F64, unit: Unit = units.one) -> F16 {
-  claim exact.is_rounded_down(result, exact.value(cost), unit.step())
+  claim exact.is_rounded_down(result, exact.value(cost), unit.finest_step())
 
   // With nothing to divide by, a positive half with an exponent only drops the F64's last bits.
   bits = Int(cost.bits() >> (52 - fraction_bits)) - (exponent_offset << fraction_bits)
@@ -40,21 +40,21 @@ proof fn truncation_rounds_down(cost: F64, stored: F16, exponent: Int) {
 
   claim exact.is_rounded_down(stored, exact.value(cost), exact.smallest_half())
 
-  spec next = exact.half_units(stored) + (1 << (exponent - 1))
+  spec next = exact.finest_steps_in(stored) + (1 << (exponent - 1))
   prove exact.is_finite(stored)
   prove exact.half_value(stored) <= exact.value(cost) < next * exact.smallest_half() by {
     cases exponent
   }
 
   prove every other: F16 {
-    if exact.is_finite(other) and exact.half_units(other) < next {
-      exact.half_units(other) <= exact.half_units(stored)
+    if exact.is_finite(other) and exact.finest_steps_in(other) < next {
+      exact.finest_steps_in(other) <= exact.finest_steps_in(stored)
     }
   }
 }
 
 fn round_any_down(cost: F64, unit: Unit) -> F16 {
-  claim exact.is_rounded_down(result, exact.value(cost), unit.step())
+  claim exact.is_rounded_down(result, exact.value(cost), unit.finest_step())
 
   from_ticks(ticks.at_most(cost, ticks.finest_scale, unit))
 }
@@ -96,7 +96,7 @@ pub inline fn is_lowest(stored: F16) -> Bool { stored.bits() >= minus_infinity_b
 
 // Returns a finite half's exact value, in ticks of the finest scale.
 pub inline fn to_ticks(stored: F16) -> Int {
-  claim result == exact.half_units(stored)
+  claim result == exact.finest_steps_in(stored)
 
   size = size_in_ticks(stored.bits() & (sign_bit - 1))
   if stored.bits() >= sign_bit { -size } else { size }
@@ -112,10 +112,10 @@ pub inline fn size_in_ticks(bits: u16) -> Int {
 
 fn from_ticks(count: Ticks) -> F16 {
   claim exact.is_minus_infinity(result)
-    or exact.is_finite(result) and exact.half_units(result) <= count
+    or exact.is_finite(result) and exact.finest_steps_in(result) <= count
   claim every other: F16 {
-    if exact.is_finite(other) and exact.half_units(other) <= count {
-      exact.is_finite(result) and exact.half_units(other) <= exact.half_units(result)
+    if exact.is_finite(other) and exact.finest_steps_in(other) <= count {
+      exact.is_finite(result) and exact.finest_steps_in(other) <= exact.finest_steps_in(result)
     }
   }
 
@@ -133,6 +133,6 @@ fn from_ticks(count: Ticks) -> F16 {
 pub proof fn keys_follow_costs(low: F16, high: F16) {
   require sort_key(low) <= sort_key(high)
 
-  claim exact.half_units(low) <= exact.half_units(high)
+  claim exact.finest_steps_in(low) <= exact.finest_steps_in(high)
   claim is_lowest(low) or not exact.is_minus_infinity(high)
 }

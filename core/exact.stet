@@ -20,12 +20,12 @@ pub spec fn total(duals: [F64], flights: [u32]) -> Int {
   flights.sum(flight => if flight < duals.size { value(duals[flight]) } else { 0 })
 }
 
-// A finite half's value, in units of 2^-24.
-pub spec fn half_units(x: F16) -> Int {
+// A finite half's value, as a multiple of 2^-24.
+pub spec fn finest_steps_in(x: F16) -> Int {
   exponent = Int((x.bits() >> 10) & 0x1f)
   fraction = Int(x.bits() & 0x3ff)
-  units = if exponent == 0 { fraction } else { (1024 + fraction) << (exponent - 1) }
-  if x.bits() >> 15 == 1 { -units } else { units }
+  count = if exponent == 0 { fraction } else { (1024 + fraction) << (exponent - 1) }
+  if x.bits() >> 15 == 1 { -count } else { count }
 }
 
 // The value of 2^-24.
@@ -34,30 +34,30 @@ pub spec fn smallest_half() -> Int { 1 << 1050 }
 // The value of 2^-24 of a cost unit. For a unit of at least 1, the division leaves no remainder.
 pub spec fn smallest_half_of(unit: F64) -> Int { value(unit) / (1 << 24) }
 
-pub spec fn half_value(x: F16) -> Int { half_units(x) * smallest_half() }
+pub spec fn half_value(x: F16) -> Int { finest_steps_in(x) * smallest_half() }
 
 pub spec fn is_finite(x: F16) -> Bool { ((x.bits() >> 10) & 0x1f) != 0x1f }
 
 pub spec fn is_minus_infinity(x: F16) -> Bool { x.bits() == 0xfc00 }
 
-// From here on, a half counts cost units, and `step` is the value of 2^-24 of one.
-pub spec fn is_at_most(x: F16, limit: Int, step: Int) -> Bool {
-  is_minus_infinity(x) or is_finite(x) and half_units(x) * step <= limit
+// From here on, a half counts cost units, and `finest_step` is the value of 2^-24 of one.
+pub spec fn is_at_most(x: F16, limit: Int, finest_step: Int) -> Bool {
+  is_minus_infinity(x) or is_finite(x) and finest_steps_in(x) * finest_step <= limit
 }
 
-pub spec fn is_below(x: F16, limit: Int, step: Int) -> Bool {
-  is_minus_infinity(x) or half_units(x) * step < limit
+pub spec fn is_below(x: F16, limit: Int, finest_step: Int) -> Bool {
+  is_minus_infinity(x) or finest_steps_in(x) * finest_step < limit
 }
 
-pub spec fn is_above(x: F16, limit: Int, step: Int) -> Bool {
-  not is_minus_infinity(x) and half_units(x) * step > limit
+pub spec fn is_above(x: F16, limit: Int, finest_step: Int) -> Bool {
+  not is_minus_infinity(x) and finest_steps_in(x) * finest_step > limit
 }
 
 // Whether x is the greatest half, short of infinity, that is at or below the limit.
-pub spec fn is_rounded_down(x: F16, limit: Int, step: Int) -> Bool {
-  is_at_most(x, limit, step) and every other: F16 {
-    if is_finite(other) and half_units(other) * step <= limit {
-      is_finite(x) and half_units(other) <= half_units(x)
+pub spec fn is_rounded_down(x: F16, limit: Int, finest_step: Int) -> Bool {
+  is_at_most(x, limit, finest_step) and every other: F16 {
+    if is_finite(other) and finest_steps_in(other) * finest_step <= limit {
+      is_finite(x) and finest_steps_in(other) <= finest_steps_in(x)
     }
   }
 }

@@ -70,10 +70,10 @@ pub spec fn are_kept_positions(
     }
 }
 
-// Whether `stored` has these flights, with the first at `start` and each `step` after the last.
-pub spec fn lie_in<W: Width>(flights: [u32], stored: [W], start: Int, step: Int) -> Bool {
+// Whether `stored` has these flights, with the first at `start` and each `stride` after the last.
+pub spec fn lie_in<W: Width>(flights: [u32], stored: [W], start: Int, stride: Int) -> Bool {
   every k, flight in flights {
-    0 <= start + k * step < stored.size and stored[start + k * step].flight() == flight
+    0 <= start + k * stride < stored.size and stored[start + k * stride].flight() == flight
   }
 }
 

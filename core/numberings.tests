@@ -36,8 +36,8 @@ test "scattered ids, and the consecutive ones after them, lead to their position
 }
 
 test "a block reaches just 255 ids past its first" {
-  (step, block_count) = each((1, 3), (255, 300), (256, 600), (1 << 40, 600))
-  ids = List.filled_by(600, i => 7 + i * step)
+  (spacing, block_count) = each((1, 3), (255, 300), (256, 600), (1 << 40, 600))
+  ids = List.filled_by(600, i => 7 + i * spacing)
   var numbering = Numbering.new()
   for id in ids { numbering.push(id) }
   expect_ids(numbering, ids)

@@ -22,25 +22,25 @@ pub type Prices {
 // Uses the finest tick at which the highest dual fits. A dual too low to fit is raised to the
 // limit, which is the safe direction, so a huge negative dual doesn't coarsen the others.
 pub inline fn round_up(duals: [F64], unit: Unit = units.one) -> Prices {
-  spec step = unit.step()
+  spec finest_step = unit.finest_step()
 
   claim result.by_flight.size == duals.size
   claim every flight, dual in duals {
     exact.value(dual) <= result.by_flight[flight] * ticks.worth(result.scale, unit)
   }
 
-  claim if are_ordinary(duals, step) {
+  claim if are_ordinary(duals, finest_step) {
     result.scale == ticks.finest_scale and every flight, dual in duals {
-      result.by_flight[flight] * step <= exact.value(dual) + step
+      result.by_flight[flight] * finest_step <= exact.value(dual) + finest_step
     }
   }
 
   claim every flight, dual in duals {
     result.by_flight[flight] * ticks.worth(result.scale, unit)
-      <= most_counted(dual, highest(duals), step)
+      <= most_counted(dual, highest(duals), finest_step)
   }
 
-  claim ticks.worth(result.scale, unit) <= widest_tick(highest(duals), step)
+  claim ticks.worth(result.scale, unit) <= widest_tick(highest(duals), finest_step)
   claim is_scale_for(result.scale, duals, unit)
 
   var scale: Scale = ticks.finest_scale
@@ -78,10 +78,10 @@ inline fn in_ticks(duals: [F64], scale: Scale, unit: Unit) -> List<Ticks> {
   duals.map(dual => ticks.at_least(dual, scale, unit))
 }
 
-// Whether every dual is smaller in size than 2^22 units, which is 4,194,304. Here and below, `step`
-// is the value of 2^-24 of a unit.
-pub spec fn are_ordinary(duals: [F64], step: Int) -> Bool {
-  every dual in duals { exact.magnitude(dual) < (1 << (22 + 24)) * step }
+// Whether every dual is smaller in size than 2^22 units, which is 4,194,304. Here and below,
+// `finest_step` is the value of 2^-24 of a unit.
+pub spec fn are_ordinary(duals: [F64], finest_step: Int) -> Bool {
+  every dual in duals { exact.magnitude(dual) < (1 << (22 + 24)) * finest_step }
 }
 
 // The highest dual, or 0 if none is positive.
@@ -100,15 +100,15 @@ pub spec fn is_scale_for(scale: Scale, duals: [F64], unit: Unit) -> Bool {
 }
 
 // The most that a dual counts for in a round. A hugely negative one is raised, but never above
-// -2^22 units, or minus the highest. Rounding adds a step, or the highest over 2^45 once that is
-// 2^22 units.
-pub spec fn most_counted(dual: F64, highest_dual: Int, step: Int) -> Int {
-  max(exact.value(dual), -max((1 << (22 + 24)) * step, highest_dual))
-    + widest_tick(highest_dual, step)
+// -2^22 units, or minus the highest. Rounding adds the finest step, or the highest over 2^45 once
+// that is 2^22 units.
+pub spec fn most_counted(dual: F64, highest_dual: Int, finest_step: Int) -> Int {
+  max(exact.value(dual), -max((1 << (22 + 24)) * finest_step, highest_dual))
+    + widest_tick(highest_dual, finest_step)
 }
 
-pub spec fn widest_tick(highest_dual: Int, step: Int) -> Int {
-  if highest_dual < (1 << (22 + 24)) * step { step } else { highest_dual / (1 << 45) }
+pub spec fn widest_tick(highest_dual: Int, finest_step: Int) -> Int {
+  if highest_dual < (1 << (22 + 24)) * finest_step { finest_step } else { highest_dual / (1 << 45) }
 }
 
 pub spec fn price_of(by_flight: [Ticks], flights: [u32]) -> Int {
@@ -187,5 +187,8 @@ proof fn floor_keeps_order(fine: Int, coarse: Int, total: Int, ratio: Int, tick:
 proof fn tick_is_small(scale: Scale, highest_dual: Int, unit: Unit) {
   require scale == ticks.finest_scale or (1 << 45) * ticks.worth(scale, unit) <= highest_dual
 
-  claim 0 < unit.step() <= ticks.worth(scale, unit) <= widest_tick(highest_dual, unit.step())
+  claim 0
+    < unit.finest_step()
+    <= ticks.worth(scale, unit)
+    <= widest_tick(highest_dual, unit.finest_step())
 }

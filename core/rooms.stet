@@ -1,5 +1,5 @@
-// Grows lists in small steps. A list that is left to itself doubles, and so may take twice what its
-// items need.
+// Grows lists a little at a time. A list that is left to itself doubles, and so may take twice what
+// its items need.
 
 must only panic explicitly
 
@@ -8,8 +8,8 @@ must only panic explicitly
 inline fn room_for(count: Size) -> Int {
   claim count <= result <= 2 * count
 
-  width = u64(count).bit_width()
-  dropped = max(width - if width > 13 { 4 } else { 3 }, 0)
+  bits = u64(count).bit_width()
+  dropped = max(bits - if bits > 13 { 4 } else { 3 }, 0)
   -(-count >> dropped) << dropped
 }
 

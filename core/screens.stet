@@ -1,4 +1,4 @@
-// The last step of every screen, which compares stored costs with their flights' total prices.
+// The last stage of every screen, which compares stored costs with their flights' total prices.
 
 must only panic explicitly
 

@@ -11,7 +11,7 @@ import ./tiles { Run, Sorted, lanes }
 import ./widths { Width }
 
 pub type Segment {
-  // The shortest is first, so a search for a pairing's run takes no more steps than it has flights.
+  // The shortest is first, so a search for a pairing's run tries no more runs than it has flights.
   pub readonly runs: List<Run>,
   // The lowest cost of each 32 pairings, for one run after another.
   pub readonly floors: List<F16>,
@@ -116,14 +116,15 @@ internal inline fn Segment.price<W: Width>(
   run = @runs[k]
   proof is_located(self, k, rank - run.first_rank, stored)
   prove item.is_priced(round)
-  (start, step) = run.locate(rank)
+  (start, stride) = run.locate(rank)
   var total = 0
   for i in 0..run.length {
     invariant total == prices.price_of(round.by_flight, item.flights[..i])
     invariant -i * ticks.max_ticks <= total <= i * ticks.max_ticks
 
-    prove start + i * step < stored.size and stored[start + i * step].flight() == item.flights[i]
-    total += round.by_flight[stored[start + i * step].flight()]
+    prove start + i * stride < stored.size
+      and stored[start + i * stride].flight() == item.flights[i]
+    total += round.by_flight[stored[start + i * stride].flight()]
   }
 
   total

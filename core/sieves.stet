@@ -1,6 +1,6 @@
 // Rules out most of a run's pairings cheaply, and never one that a screen should keep.
 //
-// A flight's level is its price above a common base, rounded up to a 16-bit count of coarse steps.
+// A flight's level is its price above a common base, rounded up to a 16-bit count of notches.
 // A pairing's need is the least that its levels add up to if a screen keeps it. The sieve takes one
 // level after another from that need, and drops the pairing once its other flights couldn't make up
 // the rest, even at the top level. Both limits at 65,535 err toward keeping a pairing.
@@ -27,13 +27,13 @@ import ./widths { Width }
 
 // A whole tile is priced until its average pairing is this many standard deviations past being
 // dropped, which leaves about a tenth of them to be followed one at a time. It only affects speed.
-const margin = 1.0
+const deviations = 1.0
 
 pub type Sieve {
   pub readonly prices: read Prices,
-  // A step is 2^shift of the prices' ticks.
+  // A notch is 2^shift of the prices' ticks.
   shift: Int where 0 <= it <= 48,
-  // This is in steps, and is never above 0.
+  // This is in notches, and is never above 0.
   base: Int where -65_536 <= it <= 0,
   // It has room for any two-byte flight, so that looking one up needs no test.
   levels: List<u16> where it.size >= widths.max_narrow_count,
@@ -74,8 +74,8 @@ inline fn level_of(price: ticks.Ticks, base: Int, shift: Size) -> u16 {
 
   claim covers(result, price, base, shift)
 
-  steps = -(-price >> shift)
-  u16((steps - base).clamp(0, 65_535))
+  notches = -(-price >> shift)
+  u16((notches - base).clamp(0, 65_535))
 }
 
 inline fn likely_totals(levels: [u16]) -> List<u16> {
@@ -94,7 +94,7 @@ inline fn likely_totals(levels: [u16]) -> List<u16> {
   variance = max(F64(squares) / count - mean * mean, 0.0)
   List.filled_by(
     tiles.max_tiled_length,
-    k => u16((F64(k) * mean + margin * (F64(k) * variance).sqrt()).to_int_clamped(0, 65_535)),
+    k => u16((F64(k) * mean + deviations * (F64(k) * variance).sqrt()).to_int_clamped(0, 65_535)),
   )
 }
 
@@ -118,10 +118,10 @@ inline fn Sieve.need(self, length: Length, floor: F16) -> u16 {
   claim @is_need(result, length, floor)
 
   fine = costs.to_ticks(floor)
-  steps = ticks.shift_down(fine, @prices.scale - ticks.finest_scale + @shift)
-  need = u16((steps + 1 - length * @base).clamp(0, 65_535))
+  notches = ticks.shift_down(fine, @prices.scale - ticks.finest_scale + @shift)
+  need = u16((notches + 1 - length * @base).clamp(0, 65_535))
   proof if need > 0 {
-    steps_are_below(need + length * @base - 1, steps, fine, @prices.scale, @shift)
+    notches_are_below(need + length * @base - 1, notches, fine, @prices.scale, @shift)
   }
 
   if costs.is_lowest(floor) { 0 } else { need }

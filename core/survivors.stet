@@ -16,7 +16,7 @@ const follow_at = 64
 
 // A pairing that is followed by itself. From the top, it has how far its other flights could exceed
 // its need, 8 bits for how many those are, and 24 for where the next is in the segment. So one
-// addition takes a step, and it turns negative when the pairing is ruled out.
+// addition advances it, and it turns negative when the pairing is ruled out.
 type Survivor = Int where -(1 << 60) <= it <= 1 << 60
 
 const position_bits = 0xff_ffff
@@ -64,7 +64,7 @@ simd fn Sieve.finishers<W: Width>(self, flights: [W], jobs: [Job]) -> List<Size>
 
       // Each pairing so far that meets its need is a survivor, or has finished.
       invariant @tracks(flights, jobs[..i + 1], survivors[..count], finished)
-      decreases steps_left(survivors[..count])
+      decreases advances_left(survivors[..count])
 
       count = @follow(flights, proof_only(jobs), edit survivors[..count], edit finished)
     }
@@ -72,7 +72,7 @@ simd fn Sieve.finishers<W: Width>(self, flights: [W], jobs: [Job]) -> List<Size>
 
   while count > 0 {
     invariant @tracks(flights, jobs, survivors[..count], finished)
-    decreases steps_left(survivors[..count])
+    decreases advances_left(survivors[..count])
 
     count = @follow(flights, proof_only(jobs), edit survivors[..count], edit finished)
   }
@@ -180,18 +180,18 @@ inline fn Sieve.follow<W: Width>(
   proved require are_in_tiles(jobs, survivors, finished)
 
   claim result <= survivors.size and are_in_tiles(jobs, survivors[..result], finished)
-  claim steps_left(survivors[..result]) + survivors.size <= steps_left(old survivors)
+  claim advances_left(survivors[..result]) + survivors.size <= advances_left(old survivors)
   claim every last: Size {
     if @is_tracked(flights, last, old survivors, old finished) {
       @is_tracked(flights, last, survivors[..result], finished)
     }
   }
 
-  step = lanes - (1 << 24) - (Int(@top) << 32)
+  advance = lanes - (1 << 24) - (Int(@top) << 32)
   var count: Size = 0
   for i in 0..survivors.size {
     invariant count <= i and survivors[i..] == (old survivors)[i..]
-    invariant steps_left(survivors[..count]) + i <= steps_left((old survivors)[..i])
+    invariant advances_left(survivors[..count]) + i <= advances_left((old survivors)[..i])
     invariant every last: Size {
       if @is_tracked(flights, last, (old survivors)[..i], old finished) {
         @is_tracked(flights, last, survivors[..count], finished)
@@ -209,8 +209,8 @@ inline fn Sieve.follow<W: Width>(
       continue
     }
 
-    proof one_step(self, flights, jobs, survivor)
-    next = survivor + step + (Int(@levels[flights[position].flight()]) << 32)
+    proof one_advance(self, flights, jobs, survivor)
+    next = survivor + advance + (Int(@levels[flights[position].flight()]) << 32)
     survivors[count] = next
 
     // This is all ones if the pairing is ruled out, and then nothing is fetched.

@@ -68,7 +68,7 @@ pub fn is_below_zero(x: F64) -> Bool {
 pub spec fn worth(scale: Scale, unit: Unit) -> Int {
   claim result > 0
 
-  unit.step() * (1 << (scale - finest_scale))
+  unit.finest_step() * (1 << (scale - finest_scale))
 }
 
 // Returns one tick in the caller's money. It has the unit's significand, so an F64 holds it
@@ -112,7 +112,7 @@ pub fn margin_of(x: F64, scale: Scale, unit: Unit = units.one) -> Margin {
 
 // Returns the finest scale at which x is below max_ticks.
 pub fn scale_to_cover(x: F64, unit: Unit = units.one) -> Scale {
-  claim if exact.magnitude(x) < max_ticks * unit.step() { result == finest_scale }
+  claim if exact.magnitude(x) < max_ticks * unit.finest_step() { result == finest_scale }
   claim result == finest_scale or max_ticks / 2 * worth(result, unit) <= exact.value(x)
   claim every scale: Scale {
     if scale >= result { exact.value(x) < max_ticks * worth(scale, unit) }

@@ -149,7 +149,7 @@ pub spec fn index_at(at: Int, length: Int) -> Int {
   if length > 0 { at / (lanes * length) * lanes + at % lanes } else { 0 }
 }
 
-// Returns the position of a pairing's first flight, and the step from each flight to the next.
+// Returns the position of a pairing's first flight, and the stride from each flight to the next.
 pub inline fn Run.locate(self, rank: Slot) -> (Size, Size) {
   proved require @first_rank <= rank < @end_rank
 

@@ -15,9 +15,9 @@ test "a run has each row's flights where `locate` says, with the cheapest first"
   groups: List<read Rows<u16>> = [rows]
   run = runs_for(groups, 0)[0]
   for i, slot in sorted.slots {
-    (start, step) = run.locate(Slot(i))
-    if i < run.tiled { expect run.rank_at(start + (length - 1) * step) == i }
-    expect List.filled_by(length, k => flights[start + k * step].flight())
+    (start, stride) = run.locate(Slot(i))
+    if i < run.tiled { expect run.rank_at(start + (length - 1) * stride) == i }
+    expect List.filled_by(length, k => flights[start + k * stride].flight())
       == rows.copy_flights(slot / 2)
     expect sorted.costs[i].bits() == stored[slot / 2].bits()
   }
@@ -25,6 +25,6 @@ test "a run has each row's flights where `locate` says, with the cheapest first"
 
 test "close costs are counted into the order that a plain sort gives" (near: List<u8>, first: u16) {
   set_time_limit(120s)
-  stored = near.map(step => F16.from_bits(first +% u16(step % 8)))
+  stored = near.map(rise => F16.from_bits(first +% u16(rise % 8)))
   expect cheapest_first(stored) == plain_cheapest_first(stored)
 }

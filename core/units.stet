@@ -31,7 +31,7 @@ pub type Unit {
   reciprocal: Int where 0 <= it,
 }
   claim lowest <= @amount <= highest
-  claim @step() == @significand * (1 << (@exponent + 998))
+  claim @finest_step() == @significand * (1 << (@exponent + 998))
   claim @reciprocal * @significand < 1 << 115 <= (@reciprocal + 1) * @significand
 
 pub const one = Unit.new(1.0)
@@ -39,19 +39,19 @@ pub const one = Unit.new(1.0)
 pub fn Unit.new(amount: F64) -> Unit {
   proved require lowest <= amount <= highest
 
-  claim identical(result.amount, amount) and result.step() * (1 << 24) == exact.value(amount)
+  claim identical(result.amount, amount) and result.finest_step() * (1 << 24) == exact.value(amount)
 
   significand = Int(amount.bits() & ((1 << fraction_bits) - 1)) + (1 << fraction_bits)
   exponent = Int(amount.bits() >> fraction_bits) - exponent_bias
-  proof step_is_whole(amount, significand, exponent)
+  proof finest_step_is_whole(amount, significand, exponent)
   Unit { amount, significand, exponent, reciprocal: Int(((i128(1) << 115) - 1) / significand) }
 }
 
 // The exact value of 2^-24 of this unit.
-pub spec fn Unit.step(self) -> Int { exact.smallest_half_of(@amount) }
+pub spec fn Unit.finest_step(self) -> Int { exact.smallest_half_of(@amount) }
 
 pub inline fn Unit.is_one(self) -> Bool {
-  claim if result { @step() == exact.smallest_half() }
+  claim if result { @finest_step() == exact.smallest_half() }
 
   @amount.bits() == one.amount.bits()
 }

@@ -12,7 +12,7 @@ spec fn is_judged(pairing: Pairing, duals: [F64], round: Prices, margin: F64, un
 proof fn purge_judges(pairing: Pairing, duals: [F64], margin: F64, unit: Unit) {
   spec round = prices.round_up(duals, unit)
 
-  require exact.is_at_most(pairing.stored, exact.value(pairing.cost), unit.step())
+  require exact.is_at_most(pairing.stored, exact.value(pairing.cost), unit.finest_step())
 
   claim is_judged(pairing, duals, round, margin, unit)
 
@@ -44,10 +44,10 @@ proof fn margin_is_wide_enough(
   }
 }
 
-proof fn no_cost_is_above(cost: F16, steps: Int, scale: ticks.Scale) {
-  require steps >= ticks.max_ticks
+proof fn no_cost_is_above(cost: F16, count: Int, scale: ticks.Scale) {
+  require count >= ticks.max_ticks
 
-  claim not exact.is_above(cost, steps * (1 << scale), exact.smallest_half())
+  claim not exact.is_above(cost, count * (1 << scale), exact.smallest_half())
 
   shift_of_sum(scale - ticks.finest_scale, ticks.finest_scale)
 }

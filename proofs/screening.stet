@@ -19,7 +19,8 @@ pub proof fn plain_loop_screens_safely(cost: F64, flights: List<Flight>, duals: 
 spec fn is_screened(pairing: Pairing, duals: [F64], round: Prices, unit: Unit) -> Bool {
   if is_kept(pairing, round) {
     is_within_rounding(pairing, duals, unit)
-      and (not prices.are_ordinary(duals, unit.step()) or is_nearly_negative(pairing, duals, unit))
+      and (not prices.are_ordinary(duals, unit.finest_step())
+        or is_nearly_negative(pairing, duals, unit))
   } else {
     not is_negative(pairing, duals)
   }
@@ -28,13 +29,13 @@ spec fn is_screened(pairing: Pairing, duals: [F64], round: Prices, unit: Unit) -
 proof fn plain_loop_screens(pairing: Pairing, duals: [F64], unit: Unit) {
   spec round = prices.round_up(duals, unit)
 
-  require exact.is_at_most(pairing.stored, exact.value(pairing.cost), unit.step())
+  require exact.is_at_most(pairing.stored, exact.value(pairing.cost), unit.finest_step())
 
   claim is_screened(pairing, duals, round, unit)
 
   negative_is_kept(pairing, duals, round, unit)
   kept_is_within_rounding(pairing, duals, round, unit)
-  if prices.are_ordinary(duals, unit.step()) { kept_is_near(pairing, duals, round, unit) }
+  if prices.are_ordinary(duals, unit.finest_step()) { kept_is_near(pairing, duals, round, unit) }
 }
 
 // The plain loop compares in units, and this says the same in money.
@@ -42,13 +43,13 @@ proof fn kept_is_below_price(pairing: Pairing, round: Prices, unit: Unit) {
   spec price = prices.price_of(round.by_flight, pairing.flights)
 
   claim is_kept(pairing, round)
-    == exact.is_below(pairing.stored, price * ticks.worth(round.scale, unit), unit.step())
+    == exact.is_below(pairing.stored, price * ticks.worth(round.scale, unit), unit.finest_step())
 
   ticks.unit_cancels(pairing.stored, price, round.scale, unit)
 }
 
 proof fn negative_is_kept(pairing: Pairing, duals: [F64], round: Prices, unit: Unit) {
-  require exact.is_at_most(pairing.stored, exact.value(pairing.cost), unit.step())
+  require exact.is_at_most(pairing.stored, exact.value(pairing.cost), unit.finest_step())
   require round.by_flight.size == duals.size
   require every flight, dual in duals {
     exact.value(dual) <= round.by_flight[flight] * ticks.worth(round.scale, unit)
@@ -73,27 +74,27 @@ proof fn price_covers_duals(flights: [Flight], duals: [F64], round: Prices, unit
 proof fn kept_is_near(pairing: Pairing, duals: [F64], round: Prices, unit: Unit) {
   require round.by_flight.size == duals.size and round.scale == ticks.finest_scale
   require every flight, dual in duals {
-    round.by_flight[flight] * unit.step() <= exact.value(dual) + unit.step()
+    round.by_flight[flight] * unit.finest_step() <= exact.value(dual) + unit.finest_step()
   }
 
   claim if is_kept(pairing, round) { is_nearly_negative(pairing, duals, unit) }
 
   prove every n in 0..=pairing.flights.size {
-    prices.price_of(round.by_flight, pairing.flights[..n]) * unit.step()
-      <= exact.total(duals, pairing.flights[..n]) + n * unit.step()
+    prices.price_of(round.by_flight, pairing.flights[..n]) * unit.finest_step()
+      <= exact.total(duals, pairing.flights[..n]) + n * unit.finest_step()
   }
 
   kept_is_below_price(pairing, round, unit)
   spec price = prices.price_of(round.by_flight, pairing.flights)
-  prove price * unit.step()
-    <= exact.total(duals, pairing.flights) + pairing.flights.size * unit.step()
+  prove price * unit.finest_step()
+    <= exact.total(duals, pairing.flights) + pairing.flights.size * unit.finest_step()
 }
 
 proof fn kept_is_within_rounding(pairing: Pairing, duals: [F64], round: Prices, unit: Unit) {
   require round.by_flight.size == duals.size
   require every flight, dual in duals {
     round.by_flight[flight] * ticks.worth(round.scale, unit)
-      <= prices.most_counted(dual, prices.highest(duals), unit.step())
+      <= prices.most_counted(dual, prices.highest(duals), unit.finest_step())
   }
 
   claim if is_kept(pairing, round) { is_within_rounding(pairing, duals, unit) }
@@ -106,7 +107,7 @@ proof fn price_is_within_rounding(flights: [Flight], duals: [F64], round: Prices
   require round.by_flight.size == duals.size
   require every flight, dual in duals {
     round.by_flight[flight] * ticks.worth(round.scale, unit)
-      <= prices.most_counted(dual, prices.highest(duals), unit.step())
+      <= prices.most_counted(dual, prices.highest(duals), unit.finest_step())
   }
 
   claim prices.price_of(round.by_flight, flights) * ticks.worth(round.scale, unit)

@@ -1,10 +1,10 @@
 // Why a pairing that a screen keeps has levels that meet its need.
 part of sieves
 
-proof fn steps_are_below(fewer: Int, steps: Int, fine: Int, scale: ticks.Scale, shift: Size) {
+proof fn notches_are_below(fewer: Int, notches: Int, fine: Int, scale: ticks.Scale, shift: Size) {
   spec dropped = scale - ticks.finest_scale + shift
 
-  require fewer <= steps and steps * (1 << dropped) <= fine
+  require fewer <= notches and notches * (1 << dropped) <= fine
 
   claim fewer * (1 << shift) * (1 << scale) <= fine * exact.smallest_half()
 
@@ -37,11 +37,11 @@ proof fn kept_meets_need(sieve: Sieve, item: Item, need: u16, floor: F16) {
   claim need <= sieve.level_sum(item.flights) <= item.flights.size * sieve.top
 
   spec (sum, lift) = (sieve.level_sum(item.flights), item.flights.size * sieve.base)
-  spec (step, tick) = (1 << sieve.shift, 1 << sieve.prices.scale)
+  spec (notch, tick) = (1 << sieve.shift, 1 << sieve.prices.scale)
   spec price = prices.price_of(sieve.prices.by_flight, item.flights)
   levels_cover_prices(sieve, item.flights)
   if sum < need {
     costs.keys_follow_costs(floor, item.cost)
-    prove (need + lift - 1) * step * tick <= exact.half_value(item.cost) < price * tick
+    prove (need + lift - 1) * notch * tick <= exact.half_value(item.cost) < price * tick
   }
 }

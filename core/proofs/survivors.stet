@@ -13,8 +13,8 @@ spec fn slack_of(survivor: Int) -> Int { survivor / (1 << 32) }
 // The position one column past the pairing's last flight.
 spec fn stop_of(survivor: Int) -> Int { position_of(survivor) + rest_of(survivor) * lanes }
 
-// A survivor takes at most a step for each of its other flights, and one to finish.
-spec fn steps_left(survivors: [Survivor]) -> Int {
+// A survivor takes at most an advance for each of its other flights, and one to finish.
+spec fn advances_left(survivors: [Survivor]) -> Int {
   claim result >= 0
 
   survivors.sum(survivor => max(rest_of(survivor), 0) + 1)
@@ -147,7 +147,7 @@ spec fn Sieve.tracks<W: Width>(
   }
 }
 
-spec fn Sieve.stepped<W: Width>(self, flights: [W], survivor: Int) -> Int {
+spec fn Sieve.advanced<W: Width>(self, flights: [W], survivor: Int) -> Int {
   survivor + lanes - (1 << 24) + (@level_at(flights, position_of(survivor)) - @top) * (1 << 32)
 }
 
@@ -187,13 +187,13 @@ proof fn gain_is_limited<W: Width>(sieve: Sieve, flights: [W], at: Int, count: I
   if count > 0 { gain_is_limited(sieve, flights, at + lanes, count - 1) }
 }
 
-// A step stays in the pairing's lane, and never rules out one that is due.
-proof fn one_step<W: Width>(sieve: Sieve, flights: [W], jobs: [Job], survivor: Int) {
+// An advance stays in the pairing's lane, and never rules out one that is due.
+proof fn one_advance<W: Width>(sieve: Sieve, flights: [W], jobs: [Job], survivor: Int) {
   require every job in jobs { sieve.can_read(flights, job.start, job.stop()) }
   require is_followed(jobs, survivor) and rest_of(survivor) > 0
 
   spec position = position_of(survivor)
-  spec next = sieve.stepped(flights, survivor)
+  spec next = sieve.advanced(flights, survivor)
 
   claim position < flights.size and flights[position].flight() < sieve.levels.size
   claim -(1 << 59) <= next < survivor and (next < 0 or is_followed(jobs, next))

@@ -6,20 +6,20 @@ pub proof fn unit_cancels(cost: F16, count: Int, scale: Scale, unit: Unit) {
   spec (in_units, in_money) = (count * (1 << scale), count * worth(scale, unit))
 
   claim exact.is_below(cost, in_units, exact.smallest_half())
-    == exact.is_below(cost, in_money, unit.step())
+    == exact.is_below(cost, in_money, unit.finest_step())
   claim exact.is_above(cost, in_units, exact.smallest_half())
-    == exact.is_above(cost, in_money, unit.step())
+    == exact.is_above(cost, in_money, unit.finest_step())
 
-  spec (ratio, fine) = (1 << (scale - finest_scale), exact.half_units(cost))
+  spec (ratio, fine) = (1 << (scale - finest_scale), exact.finest_steps_in(cost))
   factor_keeps_order(fine, count, ratio, exact.smallest_half(), 1 << scale)
-  factor_keeps_order(fine, count, ratio, unit.step(), worth(scale, unit))
+  factor_keeps_order(fine, count, ratio, unit.finest_step(), worth(scale, unit))
 }
 
-proof fn factor_keeps_order(fine: Int, count: Int, ratio: Int, step: Int, tick: Int) {
-  require step > 0 and tick == step * ratio
+proof fn factor_keeps_order(fine: Int, count: Int, ratio: Int, finest_step: Int, tick: Int) {
+  require finest_step > 0 and tick == finest_step * ratio
 
-  claim (fine * step < count * tick) == (fine < count * ratio)
-  claim (fine * step > count * tick) == (fine > count * ratio)
+  claim (fine * finest_step < count * tick) == (fine < count * ratio)
+  claim (fine * finest_step > count * tick) == (fine > count * ratio)
 }
 
 proof fn worth_from_parts(scale: Scale, unit: Unit) {
@@ -80,7 +80,7 @@ proof fn scale_covers(parts: Parts, scale: Scale, unit: Unit) {
 proof fn scale_is_needed(parts: Parts, scale: Scale, unit: Unit) {
   require parts.is_normal() and finest_scale < scale and scale == parts.lowest_scale(unit)
 
-  claim 2 * unit.step() <= worth(scale, unit)
+  claim 2 * unit.finest_step() <= worth(scale, unit)
   claim max_ticks / 2 * worth(scale, unit) <= parts.significand * (1 << parts.exponent)
 
   worth_from_parts(scale, unit)

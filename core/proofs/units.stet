@@ -3,7 +3,7 @@ part of units
 
 // This reads the sign and the exponent just as exact.value does. Stet's checker rejects the proof
 // that the prover finds when they are read as one number.
-proof fn step_is_whole(amount: F64, significand: Int, exponent: Int) {
+proof fn finest_step_is_whole(amount: F64, significand: Int, exponent: Int) {
   require amount.bits() >> 63 == 0
   require exponent >= 0 and Int((amount.bits() >> 52) & 0x7ff) == exponent + exponent_bias
   require significand == Int(amount.bits() & 0xf_ffff_ffff_ffff) + (1 << 52)
