@@ -17,7 +17,7 @@ import ./core/exact
 import ./core/items { Item }
 import ./core/ledgers { Ledger }
 import ./core/prices { Prices }
-import ./core/ticks
+import ./core/steps
 import ./core/units { Unit }
 import ./core/widths
 
@@ -236,16 +236,16 @@ spec fn is_above_margin(pairing: Pairing, duals: [F64], margin: F64) -> Bool {
 
 // Whether the stored cost is above the most that the margin and the flights' duals count for.
 spec fn is_beyond_rounding(pairing: Pairing, duals: [F64], margin: F64, unit: Unit) -> Bool {
-  most_margin = exact.value(margin) + prices.widest_tick(prices.highest(duals), unit.finest_step())
+  most_margin = exact.value(margin) + prices.widest_step(prices.highest(duals), unit.finest_step())
   limit = most_counted(pairing.flights, duals, unit) + most_margin
   exact.is_above(pairing.stored, limit, unit.finest_step())
 }
 
 // Whether the stored cost is above the flights' prices plus the margin, rounded up to their step.
 spec fn is_purged(pairing: Pairing, round: Prices, margin: F64, unit: Unit) -> Bool {
-  tick = ticks.worth(round.scale, unit)
-  count = prices.price_of(round.by_flight, pairing.flights) + exact.value(margin).ceil_div(tick)
-  exact.is_above(pairing.stored, count * tick, unit.finest_step())
+  step = steps.worth(round.scale, unit)
+  count = prices.price_of(round.by_flight, pairing.flights) + exact.value(margin).ceil_div(step)
+  exact.is_above(pairing.stored, count * step, unit.finest_step())
 }
 
 // What a plain loop over the held pairings returns.
@@ -360,7 +360,7 @@ pub fn Pool.screen(self, duals: [F64]) -> Screening fails ScreenError {
   // unit.
   claim if succeeds {
     scale = prices.round_up(duals, @unit).scale
-    exact.value(result.step()) == ticks.worth(scale, @unit)
+    exact.value(result.step()) == steps.worth(scale, @unit)
       and prices.is_scale_for(scale, duals, @unit)
   }
 
@@ -377,7 +377,7 @@ pub fn Pool.screen(self, duals: [F64]) -> Screening fails ScreenError {
     plain_loop_screens(pairing, duals, @unit)
   }
 
-  rounding = Rounding { step: ticks.to_money(round.scale, @unit) }
+  rounding = Rounding { step: steps.to_money(round.scale, @unit) }
   Screening { ids, storage_bytes: @storage_bytes(), largest_gap: @largest_gap, rounding }
 }
 
@@ -466,7 +466,7 @@ pub fn Pool.purge(edit self, duals: [F64], margin: F64) -> List<Id> fails PurgeE
 
   if @problem_with(duals) is some(problem) { fail :bad_duals(problem) }
   if not margin.is_finite() { fail :margin_not_finite }
-  if ticks.is_below_zero(margin) { fail :margin_is_negative }
+  if steps.is_below_zero(margin) { fail :margin_is_negative }
 
   round = prices.round_up(duals, @unit)
   ids = @dear_ids(round, margin)
@@ -533,7 +533,7 @@ fn Pool.dear_ids(self, round: Prices, margin: F64) -> List<Id> {
     result.has(id) == (@holds(id) and is_purged(pairing, round, margin, @unit))
   }
 
-  counted = ticks.margin_of(margin, round.scale, @unit)
+  counted = steps.margin_of(margin, round.scale, @unit)
   spec criterion = criteria.Criterion.too_dear(round, counted)
   prove every id, pairing in @added {
     if @ledger.item(id) is some(item) {

@@ -17,8 +17,8 @@ import ./screens
 import ./segments { Segment }
 import ./sieves { Candidate, Sieve }
 import ./slots { Slot }
+import ./steps
 import ./tallies { Tally }
-import ./ticks
 import ./tiles { Run, Sorted, lanes }
 import ./widths { Width }
 

@@ -1,16 +1,16 @@
 // Costs as 16-bit floats. std's conversion rounds to the nearest, which may be up, so this module
 // rounds down for itself.
 //
-// Past its sign, a half's bits are (dropped << 10) + kept, and its size is kept << dropped ticks.
+// Past its sign, a half's bits are (dropped << 10) + kept, and its size is kept << dropped steps.
 
 must only panic explicitly
 
 import half { F16 }
 import ./exact
-import ./ticks { Ticks }
+import ./steps { Steps }
 import ./units { Unit }
 
-pub const largest_ticks = 65_504 << 24
+pub const largest_steps = 65_504 << 24
 const largest_bits = 0x7bff
 const minus_infinity_bits = 0xfc00
 const sign_bit = 0x8000
@@ -56,7 +56,7 @@ proof fn truncation_rounds_down(cost: F64, stored: F16, exponent: Int) {
 fn round_any_down(cost: F64, unit: Unit) -> F16 {
   claim exact.is_rounded_down(result, exact.value(cost), unit.finest_step())
 
-  from_ticks(ticks.at_most(cost, ticks.finest_scale, unit))
+  from_steps(steps.at_most(cost, steps.finest_scale, unit))
 }
 
 // Returns how far a cost is above what it reads back as.
@@ -94,23 +94,23 @@ pub inline fn is_minus_infinity(stored: F16) -> Bool { stored.bits() == minus_in
 // Whether nothing sorts before it but NaNs.
 pub inline fn is_lowest(stored: F16) -> Bool { stored.bits() >= minus_infinity_bits }
 
-// Returns a finite half's exact value, in ticks of the finest scale.
-pub inline fn to_ticks(stored: F16) -> Int {
+// Returns a finite half's exact value, in steps of the finest scale.
+pub inline fn to_steps(stored: F16) -> Int {
   claim result == exact.finest_steps_in(stored)
 
-  size = size_in_ticks(stored.bits() & (sign_bit - 1))
+  size = size_in_steps(stored.bits() & (sign_bit - 1))
   if stored.bits() >= sign_bit { -size } else { size }
 }
 
 // Does the same for the bits of a half that isn't negative.
-pub inline fn size_in_ticks(bits: u16) -> Int {
+pub inline fn size_in_steps(bits: u16) -> Int {
   proved require bits < sign_bit
 
   dropped = max((Int(bits) >> fraction_bits) - 1, 0)
   (Int(bits) - (dropped << fraction_bits)) << dropped
 }
 
-fn from_ticks(count: Ticks) -> F16 {
+fn from_steps(count: Steps) -> F16 {
   claim exact.is_minus_infinity(result)
     or exact.is_finite(result) and exact.finest_steps_in(result) <= count
   claim every other: F16 {
@@ -119,8 +119,8 @@ fn from_ticks(count: Ticks) -> F16 {
     }
   }
 
-  if count >= largest_ticks { return F16.from_bits(largest_bits) }
-  if count < -largest_ticks { return F16.from_bits(minus_infinity_bits) }
+  if count >= largest_steps { return F16.from_bits(largest_bits) }
+  if count < -largest_steps { return F16.from_bits(minus_infinity_bits) }
 
   // The shift rounds a negative count away from zero. If that carries out of the fraction, it goes
   // into the exponent, as it should.

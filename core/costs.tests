@@ -37,10 +37,10 @@ test "the gap is what rounding lost" {
   expect gap(-F64.infinity(), round_down(-F64.infinity())) == 0.0
 }
 
-test "every finite half's ticks are the value that std gives it" {
+test "every finite half's steps are the value that std gives it" {
   for bits in 0..1 << 16 {
     cost = F16.from_bits(u16(bits))
-    if to_f64(cost).is_finite() { expect F64(to_ticks(cost)) == to_f64(cost) * 16_777_216.0 }
+    if to_f64(cost).is_finite() { expect F64(to_steps(cost)) == to_f64(cost) * 16_777_216.0 }
   }
 }
 

@@ -7,7 +7,7 @@ import half { F16 }
 import ./exact
 import ./items { Item }
 import ./prices { Prices }
-import ./ticks { Margin }
+import ./steps { Margin }
 
 pub type Criterion = has_flight(FlightSet) | too_dear(Prices, Margin)
 
@@ -45,7 +45,7 @@ inline fn price(flights: [u32], round: Prices) -> Int {
     and every flight in flights { flight < round.by_flight.size }
 
   claim result == prices.price_of(round.by_flight, flights)
-    and result.abs() <= 65_535 * ticks.max_ticks
+    and result.abs() <= 65_535 * steps.max_steps
 
   var total = 0
   for flight in flights { total += round.by_flight[flight] }

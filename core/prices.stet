@@ -1,81 +1,81 @@
-// One round's dual prices, rounded up to whole ticks. Ticks and stored costs both count in cost
+// One round's dual prices, rounded up to whole steps. Steps and stored costs both count in cost
 // units, so nothing that compares them needs the unit.
 //
 // A sum of floats can round down, and so hide a reduced cost that is only just negative. A sum of
-// ticks is exact in any order, and is never below the sum of the true duals.
+// steps is exact in any order, and is never below the sum of the true duals.
 
 must only panic explicitly
 
 import half { F16, F16Pair }
 import ./costs
 import ./exact
-import ./ticks { Scale, Ticks }
+import ./steps { Scale, Steps }
 import ./units { Unit }
 
 pub type Prices {
-  pub readonly by_flight: List<Ticks>,
+  pub readonly by_flight: List<Steps>,
   pub readonly scale: Scale,
-  pub readonly top: Ticks,
+  pub readonly top: Steps,
 }
   claim every price in @by_flight { price <= @top }
 
-// Uses the finest tick at which the highest dual fits. A dual too low to fit is raised to the
+// Uses the finest step at which the highest dual fits. A dual too low to fit is raised to the
 // limit, which is the safe direction, so a huge negative dual doesn't coarsen the others.
 pub inline fn round_up(duals: [F64], unit: Unit = units.one) -> Prices {
   spec finest_step = unit.finest_step()
 
   claim result.by_flight.size == duals.size
   claim every flight, dual in duals {
-    exact.value(dual) <= result.by_flight[flight] * ticks.worth(result.scale, unit)
+    exact.value(dual) <= result.by_flight[flight] * steps.worth(result.scale, unit)
   }
 
   claim if are_ordinary(duals, finest_step) {
-    result.scale == ticks.finest_scale and every flight, dual in duals {
+    result.scale == steps.finest_scale and every flight, dual in duals {
       result.by_flight[flight] * finest_step <= exact.value(dual) + finest_step
     }
   }
 
   claim every flight, dual in duals {
-    result.by_flight[flight] * ticks.worth(result.scale, unit)
+    result.by_flight[flight] * steps.worth(result.scale, unit)
       <= most_counted(dual, highest(duals), finest_step)
   }
 
-  claim ticks.worth(result.scale, unit) <= widest_tick(highest(duals), finest_step)
+  claim steps.worth(result.scale, unit) <= widest_step(highest(duals), finest_step)
   claim is_scale_for(result.scale, duals, unit)
 
-  var scale: Scale = ticks.finest_scale
+  var scale: Scale = steps.finest_scale
   for dual in duals {
-    // The tick only grows as far as some dual needs it to.
-    invariant scale == ticks.finest_scale or (1 << 45) * ticks.worth(scale, unit) <= highest(duals)
+    // The step only grows as far as some dual needs it to.
+    invariant scale == steps.finest_scale or (1 << 45) * steps.worth(scale, unit) <= highest(duals)
 
-    scale = max(scale, ticks.scale_to_cover(dual, unit))
+    scale = max(scale, steps.scale_to_cover(dual, unit))
   }
 
-  by_flight = in_ticks(duals, scale, unit)
+  by_flight = in_steps(duals, scale, unit)
 
-  proof tick_is_small(scale, highest(duals), unit)
+  proof step_is_small(scale, highest(duals), unit)
   top = top_of(by_flight)
   Prices { by_flight, scale, top }
 }
 
-simd fn top_of(by_flight: [Ticks]) -> Ticks {
+simd fn top_of(by_flight: [Steps]) -> Steps {
   claim every price in by_flight { price <= result }
 
   by_flight.max() else 0
 }
 
-inline fn in_ticks(duals: [F64], scale: Scale, unit: Unit) -> List<Ticks> {
-  spec tick = ticks.worth(scale, unit)
+inline fn in_steps(duals: [F64], scale: Scale, unit: Unit) -> List<Steps> {
+  spec step = steps.worth(scale, unit)
 
-  proved require every dual in duals { ticks.scale_to_cover(dual, unit) <= scale }
+  proved require every dual in duals { steps.scale_to_cover(dual, unit) <= scale }
 
-  claim result.size == duals.size and every dual in duals { exact.value(dual) < (1 << 46) * tick }
-  claim every flight, dual in duals { exact.value(dual) <= result[flight] * tick }
+  claim result.size == duals.size and every dual in duals { exact.value(dual) < (1 << 46) * step }
+  claim every flight, dual in duals { exact.value(dual) <= result[flight] * step }
   claim every flight, dual in duals {
-    (result[flight] - 1) * tick < exact.value(dual) or result[flight] == -ticks.max_ticks
+    (result[flight] - 1) * step < exact.value(dual) or result[flight] == -steps.max_steps
   }
 
-  duals.map(dual => ticks.at_least(dual, scale, unit))
+  duals.map(dual => steps.at_least(dual, scale, unit))
 }
 
 // Whether every dual is smaller in size than 2^22 units, which is 4,194,304. Here and below,
@@ -93,10 +93,10 @@ pub spec fn highest(duals: [F64]) -> Int {
   max(highest(duals[..duals.size - 1]), exact.value(last))
 }
 
-// Whether the tick has been doubled just until the highest dual is less than 2^46 of it.
+// Whether the step has been doubled just until the highest dual is less than 2^46 of it.
 pub spec fn is_scale_for(scale: Scale, duals: [F64], unit: Unit) -> Bool {
-  highest(duals) < (1 << 46) * ticks.worth(scale, unit)
-    and (scale == ticks.finest_scale or highest(duals) >= (1 << 45) * ticks.worth(scale, unit))
+  highest(duals) < (1 << 46) * steps.worth(scale, unit)
+    and (scale == steps.finest_scale or highest(duals) >= (1 << 45) * steps.worth(scale, unit))
 }
 
 // The most that a dual counts for in a round. A hugely negative one is raised, but never above
@@ -104,14 +104,14 @@ pub spec fn is_scale_for(scale: Scale, duals: [F64], unit: Unit) -> Bool {
 // that is 2^22 units.
 pub spec fn most_counted(dual: F64, highest_dual: Int, finest_step: Int) -> Int {
   max(exact.value(dual), -max((1 << (22 + 24)) * finest_step, highest_dual))
-    + widest_tick(highest_dual, finest_step)
+    + widest_step(highest_dual, finest_step)
 }
 
-pub spec fn widest_tick(highest_dual: Int, finest_step: Int) -> Int {
+pub spec fn widest_step(highest_dual: Int, finest_step: Int) -> Int {
   if highest_dual < (1 << (22 + 24)) * finest_step { finest_step } else { highest_dual / (1 << 45) }
 }
 
-pub spec fn price_of(by_flight: [Ticks], flights: [u32]) -> Int {
+pub spec fn price_of(by_flight: [Steps], flights: [u32]) -> Int {
   flights.sum(flight => by_flight.get(flight) else 0)
 }
 
@@ -125,10 +125,10 @@ pub spec fn Prices.exceeds(self, total: Int, cost: F16) -> Bool {
 pub inline fn Prices.is_below(self, cost: F16, total: Int) -> Bool {
   claim result == @exceeds(total, cost)
 
-  fine = costs.to_ticks(cost)
+  fine = costs.to_steps(cost)
   coarse = @coarsen(fine)
-  proof shift_of_sum(@scale - ticks.finest_scale, ticks.finest_scale)
-  proof floor_keeps_order(fine, coarse, total, 1 << (@scale - ticks.finest_scale), 1 << @scale)
+  proof shift_of_sum(@scale - steps.finest_scale, steps.finest_scale)
+  proof floor_keeps_order(fine, coarse, total, 1 << (@scale - steps.finest_scale), 1 << @scale)
   costs.is_minus_infinity(cost) or coarse < total
 }
 
@@ -145,10 +145,10 @@ pub inline fn Prices.is_above(self, cost: F16, total: Int) -> Bool {
   claim result == exact.is_above(cost, total * (1 << @scale), exact.smallest_half())
 
   // The signs make this round the cost up, where is_below rounds it down.
-  fine = -costs.to_ticks(cost)
+  fine = -costs.to_steps(cost)
   coarse = @coarsen(fine)
-  proof shift_of_sum(@scale - ticks.finest_scale, ticks.finest_scale)
-  proof floor_keeps_order(fine, coarse, -total, 1 << (@scale - ticks.finest_scale), 1 << @scale)
+  proof shift_of_sum(@scale - steps.finest_scale, steps.finest_scale)
+  proof floor_keeps_order(fine, coarse, -total, 1 << (@scale - steps.finest_scale), 1 << @scale)
   not costs.is_minus_infinity(cost) and -coarse > total
 }
 
@@ -161,34 +161,34 @@ pub inline fn Prices.are_below(self, pair: F16Pair, first: Int, second: Int) -> 
     return (@is_below(pair.first(), first), @is_below(pair.second(), second))
   }
 
-  prove costs.size_in_ticks(pair.first().bits()) == costs.to_ticks(pair.first())
-  prove costs.size_in_ticks(pair.second().bits()) == costs.to_ticks(pair.second())
+  prove costs.size_in_steps(pair.first().bits()) == costs.to_steps(pair.first())
+  prove costs.size_in_steps(pair.second().bits()) == costs.to_steps(pair.second())
   prove @is_below(pair.first(), first) == @exceeds(first, pair.first())
   prove @is_below(pair.second(), second) == @exceeds(second, pair.second())
   (
-    @coarsen(costs.size_in_ticks(pair.first().bits())) < first,
-    @coarsen(costs.size_in_ticks(pair.second().bits())) < second,
+    @coarsen(costs.size_in_steps(pair.first().bits())) < first,
+    @coarsen(costs.size_in_steps(pair.second().bits())) < second,
   )
 }
 
-// Converts ticks of the finest scale to these prices' ticks, rounding down.
+// Converts steps of the finest scale to these prices' steps, rounding down.
 inline fn Prices.coarsen(self, fine: Int) -> Int {
-  ticks.shift_down(fine, @scale - ticks.finest_scale)
+  steps.shift_down(fine, @scale - steps.finest_scale)
 }
 
-// Rounding a count down to coarser ticks doesn't change which whole numbers of those it is below.
-proof fn floor_keeps_order(fine: Int, coarse: Int, total: Int, ratio: Int, tick: Int) {
-  require ratio > 0, tick == ratio * (1 << ticks.finest_scale)
+// Rounding a count down to coarser steps doesn't change which whole numbers of those it is below.
+proof fn floor_keeps_order(fine: Int, coarse: Int, total: Int, ratio: Int, step: Int) {
+  require ratio > 0, step == ratio * (1 << steps.finest_scale)
   require coarse * ratio <= fine < (coarse + 1) * ratio
 
-  claim (coarse < total) == (fine * (1 << ticks.finest_scale) < total * tick)
+  claim (coarse < total) == (fine * (1 << steps.finest_scale) < total * step)
 }
 
-proof fn tick_is_small(scale: Scale, highest_dual: Int, unit: Unit) {
-  require scale == ticks.finest_scale or (1 << 45) * ticks.worth(scale, unit) <= highest_dual
+proof fn step_is_small(scale: Scale, highest_dual: Int, unit: Unit) {
+  require scale == steps.finest_scale or (1 << 45) * steps.worth(scale, unit) <= highest_dual
 
   claim 0
     < unit.finest_step()
-    <= ticks.worth(scale, unit)
-    <= widest_tick(highest_dual, unit.finest_step())
+    <= steps.worth(scale, unit)
+    <= widest_step(highest_dual, unit.finest_step())
 }

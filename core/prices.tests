@@ -3,14 +3,14 @@ const one = 1 << 24
 expect round_up([]).by_flight.is_empty()
 expect round_up([1.0, -2.5, 0.0, 1e-20, -1e-20]).by_flight == [one, -5 * one / 2, 0, 1, 0]
 
-test "a huge positive dual makes the ticks coarser" {
+test "a huge positive dual makes the steps coarser" {
   prices = round_up([1.0, F64(1 << 30)])
-  expect prices.scale == ticks.finest_scale + 9
+  expect prices.scale == steps.finest_scale + 9
   expect prices.by_flight == [one >> 9, 1 << 45]
 }
 
 test "a huge negative dual leaves the others alone" {
-  expect round_up([1.0, -1e300]).by_flight == [one, -ticks.max_ticks]
+  expect round_up([1.0, -1e300]).by_flight == [one, -steps.max_steps]
 }
 
 test "a cost that equals the total isn't below it" {

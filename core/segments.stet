@@ -6,7 +6,7 @@ import half { F16 }
 import ./items { Item }
 import ./prices { Prices }
 import ./slots { Slot }
-import ./ticks
+import ./steps
 import ./tiles { Run, Sorted, lanes }
 import ./widths { Width }
 
@@ -120,7 +120,7 @@ internal inline fn Segment.price<W: Width>(
   var total = 0
   for i in 0..run.length {
     invariant total == prices.price_of(round.by_flight, item.flights[..i])
-    invariant -i * ticks.max_ticks <= total <= i * ticks.max_ticks
+    invariant -i * steps.max_steps <= total <= i * steps.max_steps
 
     prove start + i * stride < stored.size
       and stored[start + i * stride].flight() == item.flights[i]

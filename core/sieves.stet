@@ -20,8 +20,8 @@ import ./prices { Prices }
 import ./rows { Length }
 import ./segments { Segment }
 import ./slots { Slot }
+import ./steps
 import ./tallies
-import ./ticks
 import ./tiles { Run, lanes }
 import ./widths { Width }
 
@@ -31,7 +31,7 @@ const deviations = 1.0
 
 pub type Sieve {
   pub readonly prices: read Prices,
-  // A notch is 2^shift of the prices' ticks.
+  // A notch is 2^shift of the prices' steps.
   shift: Int where 0 <= it <= 48,
   // This is in notches, and is never above 0.
   base: Int where -65_536 <= it <= 0,
@@ -69,7 +69,7 @@ pub simd fn Sieve.new(prices: read Prices, usual_cost: tallies.UsualCost) -> Sie
   Sieve { prices, shift, base, levels, top, cheap_level, likely_most }
 }
 
-inline fn level_of(price: ticks.Ticks, base: Int, shift: Size) -> u16 {
+inline fn level_of(price: steps.Steps, base: Int, shift: Size) -> u16 {
   proved require -65_536 <= base <= 0 and shift <= 48
 
   claim covers(result, price, base, shift)
@@ -117,8 +117,8 @@ spec fn Sieve.is_need(self, need: Int, length: Int, floor: F16) -> Bool {
 inline fn Sieve.need(self, length: Length, floor: F16) -> u16 {
   claim @is_need(result, length, floor)
 
-  fine = costs.to_ticks(floor)
-  notches = ticks.shift_down(fine, @prices.scale - ticks.finest_scale + @shift)
+  fine = costs.to_steps(floor)
+  notches = steps.shift_down(fine, @prices.scale - steps.finest_scale + @shift)
   need = u16((notches + 1 - length * @base).clamp(0, 65_535))
   proof if need > 0 {
     notches_are_below(need + length * @base - 1, notches, fine, @prices.scale, @shift)

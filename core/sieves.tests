@@ -14,7 +14,7 @@ fn passing(all_duals: [F64], length: Length, cost: F64, usual_cost: F64) -> List
 fn sifted(rows: Rows<u16>, cost: F64, all_duals: [F64], usual_cost: F64) -> List<Slot> {
   length = rows.length
   prices = duals.round_up(all_duals)
-  sieve = Sieve.new(prices, costs.to_ticks(costs.round_down(usual_cost)) / length)
+  sieve = Sieve.new(prices, costs.to_steps(costs.round_down(usual_cost)) / length)
   groups: List<read Rows<u16>> = [rows]
   sorted = tiles.sort(rows, List.filled(rows.slots.size, costs.round_down(cost)))
   var flights = List.filled(rows.slots.size * length, u16(0))

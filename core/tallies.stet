@@ -12,10 +12,10 @@ import half { F16 }
 import ./costs
 import ./prices { Prices }
 import ./rows { Length }
-import ./ticks
+import ./steps
 import ./tiles { lanes }
 
-// No half reads as 2^41 ticks or more.
+// No half reads as 2^41 steps or more.
 const last_bucket = 41
 
 // One pairing in ten may have an extreme cost, and `add_run` counts those as at most one in this
@@ -33,11 +33,11 @@ const ordinary_reach = 1
 // hugely negative dual doesn't coarsen it.
 const lowest_price_in_flights = 8
 
-// This is in ticks of the finest scale.
+// This is in steps of the finest scale.
 pub type UsualCost = Int where 0 <= it <= 1 << (last_bucket - 1)
 
 // Counts pairings by their cost for each flight, without its sign. Bucket k has those whose number
-// of ticks has k bits.
+// of steps has k bits.
 pub type Tally {
   // These are by bucket. The list is empty until a pairing is counted.
   counts: List<Size> = [],
@@ -77,7 +77,7 @@ inline fn Tally.add(edit self, cost: F16, length: Length, count: Size) {
   claim @total == old @total + count
 
   // Minus infinity passes any sieve, so it mustn't make one coarser.
-  size = if costs.is_minus_infinity(cost) { 0 } else { costs.to_ticks(cost).abs() }
+  size = if costs.is_minus_infinity(cost) { 0 } else { costs.to_steps(cost).abs() }
   @counts.grow_to(last_bucket + 1, 0)
   @counts[bucket_of(size / max(length, 1))] += count
   @total += count
@@ -121,19 +121,19 @@ pub fn Tally.inherit(edit self, earlier: Tally) {
     List.filled_by(last + 1, bucket => if bucket < first { 0 } else { earlier.weight(bucket) })
 }
 
-// All that a sieve takes from the usual cost. It counts prices in notches of 2^shift ticks, from a
+// All that a sieve takes from the usual cost. It counts prices in notches of 2^shift steps, from a
 // base that is in notches too.
 pub data Tuning {
   shift: Int where 0 <= it <= 48,
   base: Int where -65_536 <= it <= 0,
   // Only a tile that costs at most this for each flight is sampled, in case it isn't worth sifting.
   // It is half the usual cost, so that an ordinary run pays for no sample.
-  cheap_cost: ticks.Ticks,
+  cheap_cost: steps.Steps,
 }
 
 // The notches are as fine as lets the usual need of the longest tile fit in a level's 16 bits.
 pub inline fn tuning_for(usual_cost: UsualCost, prices: Prices) -> Tuning {
-  cost: UsualCost = ticks.shift_down(usual_cost, prices.scale - ticks.finest_scale)
+  cost: UsualCost = steps.shift_down(usual_cost, prices.scale - steps.finest_scale)
   lowest = (prices.by_flight.min() else 0).clamp(-lowest_price_in_flights * cost, 0)
   range = tiles.max_tiled_length * (cost - lowest)
   shift = max(u64(range).bit_width() - 16, 0)

@@ -25,29 +25,29 @@ proof fn margin_is_wide_enough(
   pairing: Pairing,
   round: Prices,
   margin: F64,
-  counted: ticks.Margin,
+  counted: steps.Margin,
   unit: Unit,
 ) {
-  spec tick = ticks.worth(round.scale, unit)
+  spec step = steps.worth(round.scale, unit)
   spec price = prices.price_of(round.by_flight, pairing.flights)
 
   require pairing.flights.size <= 65_535
-  require exact.value(margin) <= counted * tick or counted == ticks.max_margin
-  require (counted - 1) * tick < exact.value(margin)
+  require exact.value(margin) <= counted * step or counted == steps.max_margin
+  require (counted - 1) * step < exact.value(margin)
 
   claim is_purged(pairing, round, margin, unit)
     == exact.is_above(pairing.stored, (price + counted) * (1 << round.scale), exact.smallest_half())
 
-  ticks.unit_cancels(pairing.stored, price + exact.value(margin).ceil_div(tick), round.scale, unit)
-  if counted == ticks.max_margin {
+  steps.unit_cancels(pairing.stored, price + exact.value(margin).ceil_div(step), round.scale, unit)
+  if counted == steps.max_margin {
     no_cost_is_above(pairing.stored, price + counted, round.scale)
   }
 }
 
-proof fn no_cost_is_above(cost: F16, count: Int, scale: ticks.Scale) {
-  require count >= ticks.max_ticks
+proof fn no_cost_is_above(cost: F16, count: Int, scale: steps.Scale) {
+  require count >= steps.max_steps
 
   claim not exact.is_above(cost, count * (1 << scale), exact.smallest_half())
 
-  shift_of_sum(scale - ticks.finest_scale, ticks.finest_scale)
+  shift_of_sum(scale - steps.finest_scale, steps.finest_scale)
 }

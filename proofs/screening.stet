@@ -43,16 +43,16 @@ proof fn kept_is_below_price(pairing: Pairing, round: Prices, unit: Unit) {
   spec price = prices.price_of(round.by_flight, pairing.flights)
 
   claim is_kept(pairing, round)
-    == exact.is_below(pairing.stored, price * ticks.worth(round.scale, unit), unit.finest_step())
+    == exact.is_below(pairing.stored, price * steps.worth(round.scale, unit), unit.finest_step())
 
-  ticks.unit_cancels(pairing.stored, price, round.scale, unit)
+  steps.unit_cancels(pairing.stored, price, round.scale, unit)
 }
 
 proof fn negative_is_kept(pairing: Pairing, duals: [F64], round: Prices, unit: Unit) {
   require exact.is_at_most(pairing.stored, exact.value(pairing.cost), unit.finest_step())
   require round.by_flight.size == duals.size
   require every flight, dual in duals {
-    exact.value(dual) <= round.by_flight[flight] * ticks.worth(round.scale, unit)
+    exact.value(dual) <= round.by_flight[flight] * steps.worth(round.scale, unit)
   }
 
   claim if is_negative(pairing, duals) { is_kept(pairing, round) }
@@ -64,15 +64,15 @@ proof fn negative_is_kept(pairing: Pairing, duals: [F64], round: Prices, unit: U
 proof fn price_covers_duals(flights: [Flight], duals: [F64], round: Prices, unit: Unit) {
   require round.by_flight.size == duals.size
   require every flight, dual in duals {
-    exact.value(dual) <= round.by_flight[flight] * ticks.worth(round.scale, unit)
+    exact.value(dual) <= round.by_flight[flight] * steps.worth(round.scale, unit)
   }
 
   claim exact.total(duals, flights)
-    <= prices.price_of(round.by_flight, flights) * ticks.worth(round.scale, unit)
+    <= prices.price_of(round.by_flight, flights) * steps.worth(round.scale, unit)
 }
 
 proof fn kept_is_near(pairing: Pairing, duals: [F64], round: Prices, unit: Unit) {
-  require round.by_flight.size == duals.size and round.scale == ticks.finest_scale
+  require round.by_flight.size == duals.size and round.scale == steps.finest_scale
   require every flight, dual in duals {
     round.by_flight[flight] * unit.finest_step() <= exact.value(dual) + unit.finest_step()
   }
@@ -93,7 +93,7 @@ proof fn kept_is_near(pairing: Pairing, duals: [F64], round: Prices, unit: Unit)
 proof fn kept_is_within_rounding(pairing: Pairing, duals: [F64], round: Prices, unit: Unit) {
   require round.by_flight.size == duals.size
   require every flight, dual in duals {
-    round.by_flight[flight] * ticks.worth(round.scale, unit)
+    round.by_flight[flight] * steps.worth(round.scale, unit)
       <= prices.most_counted(dual, prices.highest(duals), unit.finest_step())
   }
 
@@ -106,15 +106,15 @@ proof fn kept_is_within_rounding(pairing: Pairing, duals: [F64], round: Prices, 
 proof fn price_is_within_rounding(flights: [Flight], duals: [F64], round: Prices, unit: Unit) {
   require round.by_flight.size == duals.size
   require every flight, dual in duals {
-    round.by_flight[flight] * ticks.worth(round.scale, unit)
+    round.by_flight[flight] * steps.worth(round.scale, unit)
       <= prices.most_counted(dual, prices.highest(duals), unit.finest_step())
   }
 
-  claim prices.price_of(round.by_flight, flights) * ticks.worth(round.scale, unit)
+  claim prices.price_of(round.by_flight, flights) * steps.worth(round.scale, unit)
     <= most_counted(flights, duals, unit)
 
   prove every n in 0..=flights.size {
-    prices.price_of(round.by_flight, flights[..n]) * ticks.worth(round.scale, unit)
+    prices.price_of(round.by_flight, flights[..n]) * steps.worth(round.scale, unit)
       <= most_counted(flights[..n], duals, unit)
   }
 }

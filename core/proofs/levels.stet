@@ -1,15 +1,15 @@
 // Why a pairing that a screen keeps has levels that meet its need.
 part of sieves
 
-proof fn notches_are_below(fewer: Int, notches: Int, fine: Int, scale: ticks.Scale, shift: Size) {
-  spec dropped = scale - ticks.finest_scale + shift
+proof fn notches_are_below(fewer: Int, notches: Int, fine: Int, scale: steps.Scale, shift: Size) {
+  spec dropped = scale - steps.finest_scale + shift
 
   require fewer <= notches and notches * (1 << dropped) <= fine
 
   claim fewer * (1 << shift) * (1 << scale) <= fine * exact.smallest_half()
 
   shift_of_sum(shift, scale)
-  shift_of_sum(dropped, ticks.finest_scale)
+  shift_of_sum(dropped, steps.finest_scale)
   multiply_both_sides((1 << shift) * (1 << scale), (1 << dropped) * exact.smallest_half(), fewer)
 }
 
@@ -37,11 +37,11 @@ proof fn kept_meets_need(sieve: Sieve, item: Item, need: u16, floor: F16) {
   claim need <= sieve.level_sum(item.flights) <= item.flights.size * sieve.top
 
   spec (sum, lift) = (sieve.level_sum(item.flights), item.flights.size * sieve.base)
-  spec (notch, tick) = (1 << sieve.shift, 1 << sieve.prices.scale)
+  spec (notch, step) = (1 << sieve.shift, 1 << sieve.prices.scale)
   spec price = prices.price_of(sieve.prices.by_flight, item.flights)
   levels_cover_prices(sieve, item.flights)
   if sum < need {
     costs.keys_follow_costs(floor, item.cost)
-    prove (need + lift - 1) * notch * tick <= exact.half_value(item.cost) < price * tick
+    prove (need + lift - 1) * notch * step <= exact.half_value(item.cost) < price * step
   }
 }

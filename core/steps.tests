@@ -1,34 +1,34 @@
-const tick = 1.0 / 16_777_216.0
+const step = 1.0 / 16_777_216.0
 
-test "a whole number of ticks isn't rounded" (count: i32) {
-  x = F64(count) * tick
+test "a whole number of steps isn't rounded" (count: i32) {
+  x = F64(count) * step
   expect at_most(x, finest_scale) == count
   expect at_least(x, finest_scale) == count
 }
 
 test "the smallest floats round away from zero on one side only" {
-  tiny = each(F64.from_bits(1), F64.smallest_normal(), 1e-30, tick.nextafter(0.0))
+  tiny = each(F64.from_bits(1), F64.smallest_normal(), 1e-30, step.nextafter(0.0))
   expect at_most(tiny, finest_scale) == 0 and at_least(tiny, finest_scale) == 1
   expect at_most(-tiny, finest_scale) == -1 and at_least(-tiny, finest_scale) == 0
 }
 
-test "both zeros are no ticks" {
+test "both zeros are no steps" {
   zero = each(0.0, -0.0)
   expect at_most(zero, finest_scale) == 0 and at_least(zero, finest_scale) == 0
 }
 
 test "a number that is out of range stops at the limit" {
   huge = each(4_194_304.0, 1e300, F64.infinity())
-  expect at_most(huge, finest_scale) == max_ticks
-  expect at_most(-huge, finest_scale) == -max_ticks
-  expect at_least(-huge, finest_scale) == -max_ticks
+  expect at_most(huge, finest_scale) == max_steps
+  expect at_most(-huge, finest_scale) == -max_steps
+  expect at_least(-huge, finest_scale) == -max_steps
 }
 
 test "the scale grows only for a large positive number" {
   expect scale_to_cover(4_194_303.9) == finest_scale
   expect scale_to_cover(4_194_304.0) == finest_scale + 1
   expect scale_to_cover(-1e300) == finest_scale
-  expect at_least(F64.max_value(), scale_to_cover(F64.max_value())) == max_ticks
+  expect at_least(F64.max_value(), scale_to_cover(F64.max_value())) == max_steps
 }
 
 // Scaling by a power of two is exact for these, so the processor's floor and ceil are a reference.
@@ -42,7 +42,7 @@ test "rounding agrees with floor and ceil" (significand: Int, exponent: i8) {
 
 test "a margin agrees with ceil, as far as its limit" (significand: u64, exponent: i8) {
   x = F64(significand).ldexp(Int(exponent))
-  expect F64(margin_of(x, finest_scale)) == min((x / tick).ceil(), F64(max_margin))
+  expect F64(margin_of(x, finest_scale)) == min((x / step).ceil(), F64(max_margin))
 }
 
 test "a number is below zero just when the processor says so" (x: F64) {
@@ -52,14 +52,14 @@ test "a number is below zero just when the processor says so" (x: F64) {
 type WholeUnit = Int where 1 <= it <= 1_000_000_000
 
 // A number that is near a multiple of the unit is the hardest to round.
-test "rounding to ticks of a unit agrees with integer division" (
+test "rounding to steps of a unit agrees with integer division" (
   multiple: i16,
   offset: i8,
   whole: WholeUnit,
 ) {
   unit = Unit.new(F64(whole))
   count = Int(multiple) * whole + offset
-  x = F64(count) * tick
+  x = F64(count) * step
   expect at_most(x, finest_scale, unit) == count.floor_div(whole)
   expect at_least(x, finest_scale, unit) == count.ceil_div(whole)
   expect margin_of(x.abs(), finest_scale + 3, unit) == count.abs().ceil_div(8 * whole)
@@ -75,9 +75,9 @@ test "the scale grows at 4,194,304 units" {
   unit = Unit.new(each(1.1, 100.0, 1e9))
   limit = 4_194_304.0 * unit.amount
   expect scale_to_cover(limit.nextafter(0.0), unit) == finest_scale
-  expect at_least(limit.nextafter(0.0), finest_scale, unit) == max_ticks
+  expect at_least(limit.nextafter(0.0), finest_scale, unit) == max_steps
   expect scale_to_cover(limit, unit) == finest_scale + 1
-  expect at_least(-limit.nextafter(1e300), finest_scale, unit) == -max_ticks
+  expect at_least(-limit.nextafter(1e300), finest_scale, unit) == -max_steps
 }
 
 test "a margin in a unit is exact beyond an F64's 53 bits, as far as its limit" {

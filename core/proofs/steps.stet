@@ -1,7 +1,7 @@
-// Why dividing significands and shifting the quotient gives an exact count of ticks.
-part of ticks
+// Why dividing significands and shifting the quotient gives an exact count of steps.
+part of steps
 
-// A count of ticks compares with a half in money as it does in units.
+// A count of steps compares with a half in money as it does in units.
 pub proof fn unit_cancels(cost: F16, count: Int, scale: Scale, unit: Unit) {
   spec (in_units, in_money) = (count * (1 << scale), count * worth(scale, unit))
 
@@ -15,11 +15,11 @@ pub proof fn unit_cancels(cost: F16, count: Int, scale: Scale, unit: Unit) {
   factor_keeps_order(fine, count, ratio, unit.finest_step(), worth(scale, unit))
 }
 
-proof fn factor_keeps_order(fine: Int, count: Int, ratio: Int, finest_step: Int, tick: Int) {
-  require finest_step > 0 and tick == finest_step * ratio
+proof fn factor_keeps_order(fine: Int, count: Int, ratio: Int, finest_step: Int, step: Int) {
+  require finest_step > 0 and step == finest_step * ratio
 
-  claim (fine * finest_step < count * tick) == (fine < count * ratio)
-  claim (fine * finest_step > count * tick) == (fine > count * ratio)
+  claim (fine * finest_step < count * step) == (fine < count * ratio)
+  claim (fine * finest_step > count * step) == (fine > count * ratio)
 }
 
 proof fn worth_from_parts(scale: Scale, unit: Unit) {
@@ -30,23 +30,23 @@ proof fn worth_from_parts(scale: Scale, unit: Unit) {
 
 proof fn count_is_exact(parts: Parts, scale: Scale, unit: Unit, quotient: Int, count: Int) {
   spec dropped = scale + unit.exponent + units.extra_bits - parts.exponent
-  spec (n, divisor, tick) = (parts.signed(), unit.significand, worth(scale, unit))
+  spec (n, divisor, step) = (parts.signed(), unit.significand, worth(scale, unit))
 
   require dropped >= 0 and count * (1 << dropped) <= quotient < (count + 1) * (1 << dropped)
   require quotient * divisor <= n * (1 << 62) < (quotient + 1) * divisor
 
-  claim count * tick <= parts.value() < (count + 1) * tick
+  claim count * step <= parts.value() < (count + 1) * step
 
   worth_from_parts(scale, unit)
   shift_of_sum(scale + unit.exponent - 52, 62)
-  floor_scales(n, count, divisor * (1 << dropped), 1 << parts.exponent, tick)
+  floor_scales(n, count, divisor * (1 << dropped), 1 << parts.exponent, step)
 }
 
-proof fn floor_scales(n: Int, count: Int, divisor: Int, power: Int, tick: Int) {
-  require power > 0 and tick * (1 << 62) == divisor * power
+proof fn floor_scales(n: Int, count: Int, divisor: Int, power: Int, step: Int) {
+  require power > 0 and step * (1 << 62) == divisor * power
   require count * divisor <= n * (1 << 62) < (count + 1) * divisor
 
-  claim count * tick <= n * power < (count + 1) * tick
+  claim count * step <= n * power < (count + 1) * step
 }
 
 proof fn is_past_any_margin(parts: Parts, scale: Scale, unit: Unit) {
@@ -69,7 +69,7 @@ proof fn is_lower(low: Int, low_exponent: Int, high: Int, high_exponent: Int) {
 proof fn scale_covers(parts: Parts, scale: Scale, unit: Unit) {
   require parts.is_negative or parts.lowest_scale(unit) <= scale
 
-  claim parts.value() < max_ticks * worth(scale, unit)
+  claim parts.value() < max_steps * worth(scale, unit)
 
   if not parts.is_negative {
     worth_from_parts(scale, unit)
@@ -81,7 +81,7 @@ proof fn scale_is_needed(parts: Parts, scale: Scale, unit: Unit) {
   require parts.is_normal() and finest_scale < scale and scale == parts.lowest_scale(unit)
 
   claim 2 * unit.finest_step() <= worth(scale, unit)
-  claim max_ticks / 2 * worth(scale, unit) <= parts.significand * (1 << parts.exponent)
+  claim max_steps / 2 * worth(scale, unit) <= parts.significand * (1 << parts.exponent)
 
   worth_from_parts(scale, unit)
   shift_of_sum(scale + unit.exponent - 52, 45)

@@ -1,24 +1,24 @@
-// Rounds an F64 to a whole number of ticks, in a chosen direction. Ticks are integers, so adding
-// and comparing them loses nothing more.
+// Rounds an F64 to a whole number of steps, in a chosen direction. Those are integers, so adding
+// and comparing them loses nothing more. A screen reports the step that it used to its caller.
 
 must only panic explicitly
 
-part proofs/ticks
+part proofs/steps
 
 import half { F16 }
 import ./exact
 import ./units { Unit }
 
-// A tick is 2^(scale - 1074) of a cost unit. The smallest F64 is 2^-1074.
+// A step is 2^(scale - 1074) of a cost unit. The smallest F64 is 2^-1074.
 pub type Scale = Int where finest_scale <= it <= 2053
 
-// A tick at this scale is 2^-24 of a unit, the smallest half. Every half is a whole number of them.
+// A step at this scale is 2^-24 of a unit, the smallest half. Every half is a whole number of them.
 pub const finest_scale = 1050
 
 // This leaves room in an Int for the sum of 2^16 such counts, and for the difference of two sums.
-pub const max_ticks = 1 << 46
+pub const max_steps = 1 << 46
 
-pub type Ticks = Int where -max_ticks <= it <= max_ticks
+pub type Steps = Int where -max_steps <= it <= max_steps
 
 // No stored cost is this far above the sum of 65,535 counts, so a wider margin would change
 // nothing.
@@ -26,7 +26,7 @@ pub const max_margin = 1 << 62
 
 pub type Margin = Int where 0 <= it <= max_margin
 
-// An F64's 53-bit significand is within max_ticks once it has lost this many bits.
+// An F64's 53-bit significand is within max_steps once it has lost this many bits.
 const spare_bits = 7
 
 // An F64 taken apart. Its magnitude is significand * 2^exponent times the smallest F64.
@@ -64,43 +64,43 @@ pub fn is_below_zero(x: F64) -> Bool {
   parts.is_negative and parts.significand > 0
 }
 
-// The exact value of one tick, in the caller's money.
+// The exact value of one step, in the caller's money.
 pub spec fn worth(scale: Scale, unit: Unit) -> Int {
   claim result > 0
 
   unit.finest_step() * (1 << (scale - finest_scale))
 }
 
-// Returns one tick in the caller's money. It has the unit's significand, so an F64 holds it
+// Returns one step in the caller's money. It has the unit's significand, so an F64 holds it
 // exactly.
 pub fn to_money(scale: Scale, unit: Unit) -> F64 {
   claim exact.value(result) == worth(scale, unit)
 
   biased = scale + unit.exponent - 51
-  tick = F64.from_bits(u64((biased << 52) + unit.significand - (1 << 52)))
+  step = F64.from_bits(u64((biased << 52) + unit.significand - (1 << 52)))
   proof worth_from_parts(scale, unit)
-  tick
+  step
 }
 
-// Returns the most ticks that are at or below x. If x is out of range, it returns the nearer limit.
-pub fn at_most(x: F64, scale: Scale, unit: Unit = units.one) -> Ticks {
-  claim result * worth(scale, unit) <= exact.value(x) or result == -max_ticks
-  claim exact.value(x) < (result + 1) * worth(scale, unit) or result == max_ticks
+// Returns the most steps that are at or below x. If x is out of range, it returns the nearer limit.
+pub fn at_most(x: F64, scale: Scale, unit: Unit = units.one) -> Steps {
+  claim result * worth(scale, unit) <= exact.value(x) or result == -max_steps
+  claim exact.value(x) < (result + 1) * worth(scale, unit) or result == max_steps
 
   parts_of(x).round_down(scale, unit)
 }
 
-// Returns the fewest ticks that are at or above x, or -max_ticks if x is lower still.
-pub fn at_least(x: F64, scale: Scale, unit: Unit = units.one) -> Ticks {
+// Returns the fewest steps that are at or above x, or -max_steps if x is lower still.
+pub fn at_least(x: F64, scale: Scale, unit: Unit = units.one) -> Steps {
   proved require scale_to_cover(x, unit) <= scale
 
   claim exact.value(x) <= result * worth(scale, unit)
-  claim (result - 1) * worth(scale, unit) < exact.value(x) or result == -max_ticks
+  claim (result - 1) * worth(scale, unit) < exact.value(x) or result == -max_steps
 
   -parts_of(x).negated().round_down(scale, unit)
 }
 
-// Returns the fewest ticks that are at or above x, or max_margin if that is fewer.
+// Returns the fewest steps that are at or above x, or max_margin if that is fewer.
 pub fn margin_of(x: F64, scale: Scale, unit: Unit = units.one) -> Margin {
   proved require exact.value(x) >= 0
 
@@ -110,12 +110,12 @@ pub fn margin_of(x: F64, scale: Scale, unit: Unit = units.one) -> Margin {
   min(-parts_of(x).negated().divide(scale, unit), max_margin)
 }
 
-// Returns the finest scale at which x is below max_ticks.
+// Returns the finest scale at which x is below max_steps.
 pub fn scale_to_cover(x: F64, unit: Unit = units.one) -> Scale {
-  claim if exact.magnitude(x) < max_ticks * unit.finest_step() { result == finest_scale }
-  claim result == finest_scale or max_ticks / 2 * worth(result, unit) <= exact.value(x)
+  claim if exact.magnitude(x) < max_steps * unit.finest_step() { result == finest_scale }
+  claim result == finest_scale or max_steps / 2 * worth(result, unit) <= exact.value(x)
   claim every scale: Scale {
-    if scale >= result { exact.value(x) < max_ticks * worth(scale, unit) }
+    if scale >= result { exact.value(x) < max_steps * worth(scale, unit) }
   } by {
     if scale >= result { scale_covers(parts_of(x), scale, unit) }
   }
@@ -126,7 +126,7 @@ pub fn scale_to_cover(x: F64, unit: Unit = units.one) -> Scale {
   if parts.is_negative { finest_scale } else { scale }
 }
 
-// Returns the scale at which the number's magnitude is just within max_ticks.
+// Returns the scale at which the number's magnitude is just within max_steps.
 inline fn Parts.lowest_scale(self, unit: Unit) -> Int {
   @exponent - unit.exponent - Int(@significand < unit.significand) + spare_bits
 }
@@ -137,13 +137,13 @@ inline fn Parts.signed(self) -> units.Dividend {
   if @is_negative { -@significand } else { @significand }
 }
 
-inline fn Parts.round_down(self, scale: Scale, unit: Unit) -> Ticks {
-  spec tick = worth(scale, unit)
+inline fn Parts.round_down(self, scale: Scale, unit: Unit) -> Steps {
+  spec step = worth(scale, unit)
 
   proved require @is_normal()
 
-  claim result * tick <= @value() or result == -max_ticks
-  claim @value() < (result + 1) * tick or result == max_ticks
+  claim result * step <= @value() or result == -max_steps
+  claim @value() < (result + 1) * step or result == max_steps
 
   if unit.is_one() {
     proof shift_of_sum(scale - finest_scale, finest_scale)
@@ -151,35 +151,35 @@ inline fn Parts.round_down(self, scale: Scale, unit: Unit) -> Ticks {
   }
 
   count = @divide(scale, unit)
-  count.clamp(-max_ticks, max_ticks)
+  count.clamp(-max_steps, max_steps)
 }
 
 // With a unit of 1 there is nothing to divide by, and this takes less than half the time.
-inline fn Parts.shift(self, scale: Scale) -> Ticks {
+inline fn Parts.shift(self, scale: Scale) -> Steps {
   proved require @is_normal()
 
-  claim result * (1 << scale) <= @value() or result == -max_ticks
-  claim @value() < (result + 1) * (1 << scale) or result == max_ticks
+  claim result * (1 << scale) <= @value() or result == -max_steps
+  claim @value() < (result + 1) * (1 << scale) or result == max_steps
 
   dropped = scale - @exponent
   if dropped < spare_bits {
     proof shift_of_sum(@exponent - scale + spare_bits - 1, scale - spare_bits + 1)
-    return if @is_negative { -max_ticks } else { max_ticks }
+    return if @is_negative { -max_steps } else { max_steps }
   }
 
   proof shift_of_sum(dropped, @exponent)
   shift_down(@signed(), dropped)
 }
 
-// Returns the most ticks that are at or below the number. Past max_margin in size, it may stop at
+// Returns the most steps that are at or below the number. Past max_margin in size, it may stop at
 // that.
 inline fn Parts.divide(self, scale: Scale, unit: Unit) -> Int {
-  spec tick = worth(scale, unit)
+  spec step = worth(scale, unit)
 
   proved require @is_normal()
 
-  claim result * tick <= @value() or result == -max_margin
-  claim @value() < (result + 1) * tick or result == max_margin
+  claim result * step <= @value() or result == -max_margin
+  claim @value() < (result + 1) * step or result == max_margin
   claim result > Int.min_value()
 
   dropped = scale + unit.exponent + units.extra_bits - @exponent
