@@ -7,7 +7,7 @@ import parallel
 import ./items { Item, RemovedSlots }
 import ./prices { Prices }
 import ./rooms
-import ./rows { Length, Rows, are_costs }
+import ./rows { Length, Rows, are_costs, max_length }
 import ./slots { Slot }
 import ./widths { Width }
 
@@ -87,7 +87,7 @@ internal fn Batch.size(self) -> Size {
 }
 
 internal inline fn Batch.add(edit self, cost: F16, flights: [u32]) {
-  proved require @contents.size < slots.max_count and flights.size <= 65_535
+  proved require @contents.size < slots.max_count and flights.size <= max_length
   proved require flights.all(flight => flight < W.limit)
 
   claim @contents == old @contents + [Item { cost, flights }]
@@ -119,7 +119,12 @@ inline fn group_of<W: Width>(
   if length < by_length.size and by_length[length] is some(group) { return group }
 
   // Each group has a length of its own, and none has this one.
-  proof pigeonhole_in_range(groups.map(rows => rows.length) + [length], each => each, 0, 65_536)
+  proof pigeonhole_in_range(
+    groups.map(rows => rows.length) + [length],
+    each => each,
+    0,
+    max_length + 1,
+  )
   group = u16(groups.size)
   rooms.push(edit groups, Rows<W>.new(length, expected.get(length) else 0))
   rooms.grow_to(edit by_length, length + 1, none)

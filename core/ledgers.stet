@@ -15,6 +15,7 @@ import ./criteria { Criterion }
 import ./items { Item }
 import ./numberings { Numbering }
 import ./prices { Prices }
+import ./rows { max_length }
 import ./stores { Storage }
 import ./widths
 
@@ -59,7 +60,7 @@ pub type Ledger {
   }
 
 spec fn fits(item: Item, flight_count: Int) -> Bool {
-  item.flights.size <= 65_535 and every flight in item.flights { flight < flight_count }
+  item.flights.size <= max_length and every flight in item.flights { flight < flight_count }
 }
 
 pub spec fn count_of(by_id: [Item?]) -> Int { by_id.count(entry => entry is not none) }
@@ -86,7 +87,7 @@ pub inline fn Ledger.next_id(self) -> Size {
 }
 
 pub inline fn Ledger.add(edit self, cost: F16, flights: [u32]) {
-  proved require flights.size <= 65_535 and flights.all(flight => flight < @flight_count)
+  proved require flights.size <= max_length and flights.all(flight => flight < @flight_count)
 
   claim @flight_count == old @flight_count
   claim @by_id == old @by_id + [some(Item { cost, flights })]

@@ -79,7 +79,7 @@ inline fn Sieve.cheap_tiles<W: Width>(
 }
 
 // Returns how many of a run's floors the top price can reach. A need can't always say, since it
-// stops at 65,535.
+// stops at max_level.
 inline fn Sieve.reach(self, segment: Segment, k: Size) -> Size {
   proved require k < segment.runs.size and segment.is_priced(@prices)
 
@@ -136,7 +136,7 @@ simd fn Sieve.plan_run(self, length: u8, start: u32, floors: [F16], edit jobs: L
 
     depth = length - rest
     most = @most(rest)
-    survivor = ((rest * @top) << 32) + (rest << 24) + depth * lanes
+    survivor = pack(slack: rest * @top, rest: rest, position: depth * lanes)
 
     // From this need on, one column fewer is enough. With none left, the tile is out of reach.
     limit = (rest + 1) * @top + @likely_most[depth - 1] + 1

@@ -11,8 +11,11 @@ import ./screens
 import ./slots { Slot, max_count }
 import ./widths { Width }
 
+// The most flights in a pairing. A batch numbers its groups, one for each length, in two bytes.
+pub const max_length = 65_535
+
 // The number of flights in a pairing.
-pub type Length = Int where 0 <= it <= 65_535
+pub type Length = Int where 0 <= it <= max_length
 
 // Pairings this short are priced in less time than a mispredicted test of their cost would take.
 const short_length = 16

@@ -3,7 +3,7 @@
 // A flight's level is its price above a common base, rounded up to a 16-bit count of notches.
 // A pairing's need is the least that its levels add up to if a screen keeps it. The sieve takes one
 // level after another from that need, and drops the pairing once its other flights couldn't make up
-// the rest, even at the top level. Both limits at 65,535 err toward keeping a pairing.
+// the rest, even at the top level.
 //
 // What is left are only candidates. The archive prices those exactly, and decides which to keep.
 
@@ -24,6 +24,10 @@ import ./steps
 import ./tallies
 import ./tiles { Run, lanes }
 import ./widths { Width }
+
+// Levels and needs both stop here, to fit in 16 bits. Either way, that errs toward keeping a
+// pairing.
+const max_level = 65_535
 
 // A whole tile is priced until its average pairing is this many standard deviations past being
 // dropped, which leaves about a tenth of them to be followed one at a time. It only affects speed.
@@ -48,7 +52,7 @@ pub type Sieve {
 
 // Whether a level is at or above a price, or is enough for any need.
 spec fn covers(level: Int, price: Int, base: Int, shift: Size) -> Bool {
-  level == 65_535 or price <= (level + base) * (1 << shift)
+  level == max_level or price <= (level + base) * (1 << shift)
 }
 
 // The usual cost only affects how much is ruled out. core/tallies.stet says how.
@@ -75,7 +79,7 @@ inline fn level_of(price: steps.Steps, base: Int, shift: Size) -> u16 {
   claim covers(result, price, base, shift)
 
   notches = -(-price >> shift)
-  u16((notches - base).clamp(0, 65_535))
+  u16((notches - base).clamp(0, max_level))
 }
 
 inline fn likely_totals(levels: [u16]) -> List<u16> {
@@ -94,7 +98,9 @@ inline fn likely_totals(levels: [u16]) -> List<u16> {
   variance = max(F64(squares) / count - mean * mean, 0.0)
   List.filled_by(
     tiles.max_tiled_length,
-    k => u16((F64(k) * mean + deviations * (F64(k) * variance).sqrt()).to_int_clamped(0, 65_535)),
+    k => u16(
+      (F64(k) * mean + deviations * (F64(k) * variance).sqrt()).to_int_clamped(0, max_level)
+    ),
   )
 }
 
@@ -119,7 +125,7 @@ inline fn Sieve.need(self, length: Length, floor: F16) -> u16 {
 
   fine = costs.to_steps(floor)
   notches = steps.shift_down(fine, @prices.scale - steps.finest_scale + @shift)
-  need = u16((notches + 1 - length * @base).clamp(0, 65_535))
+  need = u16((notches + 1 - length * @base).clamp(0, max_level))
   proof if need > 0 {
     notches_are_below(need + length * @base - 1, notches, fine, @prices.scale, @shift)
   }
@@ -128,7 +134,7 @@ inline fn Sieve.need(self, length: Length, floor: F16) -> u16 {
 }
 
 // Returns the most that `count` flights can take from a need.
-inline fn Sieve.most(self, count: Length) -> u16 { u16(min(count * @top, 65_535)) }
+inline fn Sieve.most(self, count: Length) -> u16 { u16(min(count * @top, max_level)) }
 
 // A pairing that isn't ruled out, with its run's position in the segment.
 pub data Candidate { run: u16, rank: Slot }

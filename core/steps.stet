@@ -13,14 +13,14 @@ import ./units { Unit }
 pub type Scale = Int where finest_scale <= it <= 2053
 
 // A step at this scale is 2^-24 of a unit, the smallest half. Every half is a whole number of them.
-pub const finest_scale = 1050
+pub const finest_scale = units.f64_places - units.half_places
 
 // This leaves room in an Int for the sum of 2^16 such counts, and for the difference of two sums.
 pub const max_steps = 1 << 46
 
 pub type Steps = Int where -max_steps <= it <= max_steps
 
-// No stored cost is this far above the sum of 65,535 counts, so a wider margin would change
+// No stored cost is this far above the longest pairing's price, so a wider margin would change
 // nothing.
 pub const max_margin = 1 << 62
 
@@ -76,7 +76,8 @@ pub spec fn worth(scale: Scale, unit: Unit) -> Int {
 pub fn to_money(scale: Scale, unit: Unit) -> F64 {
   claim exact.value(result) == worth(scale, unit)
 
-  biased = scale + unit.exponent - 51
+  exponent = unit.exponent + scale - units.f64_places
+  biased = exponent + units.exponent_bias
   step = F64.from_bits(u64((biased << 52) + unit.significand - (1 << 52)))
   proof worth_from_parts(scale, unit)
   step

@@ -12,6 +12,7 @@ import ./archives { Archive }
 import ./batches { Batch }
 import ./items { Item, RemovedSlots }
 import ./prices { Prices }
+import ./rows { max_length }
 import ./sieves { Sieve }
 import ./slots { Slot }
 import ./tallies { Tally }
@@ -37,7 +38,7 @@ internal fn Store.new(segment_bits: archives.Bits) -> Store<W> {
 }
 
 internal inline fn Store.add(edit self, cost: F16, flights: [u32]) {
-  proved require flights.size <= 65_535 and flights.all(flight => flight < W.limit)
+  proved require flights.size <= max_length and flights.all(flight => flight < W.limit)
 
   claim @contents() == (old self).contents() + [Item { cost, flights }]
 
@@ -253,7 +254,7 @@ pub fn Storage.new(flight_count: u32, segment_bits: archives.Bits = 16) -> Stora
 }
 
 pub inline fn Storage.add(edit self, cost: F16, flights: [u32]) {
-  proved require flights.size <= 65_535
+  proved require flights.size <= max_length
   proved require self is :wide(_) or flights.all(flight => flight < widths.max_narrow_count)
 
   claim @contents() == (old self).contents() + [Item { cost, flights }]

@@ -14,19 +14,36 @@ const eager_lanes = 6
 // Survivors are followed once there are this many.
 const follow_at = 64
 
-// A pairing that is followed by itself. From the top, it has how far its other flights could exceed
-// its need, 8 bits for how many those are, and 24 for where the next is in the segment. So one
-// addition advances it, and it turns negative when the pairing is ruled out.
+// A pairing that is followed by itself. Its three fields share one Int, so one addition advances
+// them all. From the lowest bit up, they are:
+// - its position, which is where its next flight is in the segment
+// - its rest, which is how many flights it has left
+// - its slack, which is how far those could exceed its need. So a survivor turns negative when it
+//   is ruled out.
 type Survivor = Int where -(1 << 60) <= it <= 1 << 60
 
-const position_bits = 0xff_ffff
-const rest_bits = 0xff00_0000
+// These have room for tiles.max_tiled_size and tiles.max_tiled_length.
+const position_bits = 24
+const rest_bits = 8
+
+const one_rest = 1 << position_bits
+const one_slack = one_rest << rest_bits
+const position_mask = one_rest - 1
+const rest_mask = one_slack - one_rest
+
+// Returns the survivor that has these fields, or what to add to one to change them by this much.
+inline fn pack(slack: Int, rest: Int = 0, position: Int = 0) -> Int {
+  proved require slack.abs() <= tiles.max_tiled_length * max_level
+  proved require rest.abs() < 1 << rest_bits and 0 <= position < 1 << position_bits
+
+  slack * one_slack + rest * one_rest + position
+}
 
 // Says how much of a tile to price. `survivor` is what its first lane will then be if it needs no
 // more, so the position in that is where to stop. A lane survives if it needs at most `most`.
 data Job { survivor: Int where 0 <= it < 1 << 58, start: u32, need: u16, most: u16 }
 
-inline fn Job.end(self) -> Size { @survivor & position_bits }
+inline fn Job.end(self) -> Size { @survivor & position_mask }
 
 // Returns the position of the last flight of each pairing that meets its need.
 simd fn Sieve.finishers<W: Width>(self, flights: [W], jobs: [Job]) -> List<Size> {
@@ -163,7 +180,7 @@ inline fn copy_next(
 
   proof lowest_bit_goes(left)
   lane = left.trailing_zeros() % lanes
-  out[i] = job.survivor + lane - (Int(needs[lane]) << 32)
+  out[i] = job.survivor + pack(slack: -Int(needs[lane]), position: lane)
   left &= left -% 1
 }
 
@@ -187,7 +204,7 @@ inline fn Sieve.follow<W: Width>(
     }
   }
 
-  advance = lanes - (1 << 24) - (Int(@top) << 32)
+  advance = pack(slack: -Int(@top), rest: -1, position: lanes)
   var count: Size = 0
   for i in 0..survivors.size {
     invariant count <= i and survivors[i..] == (old survivors)[i..]
@@ -203,14 +220,14 @@ inline fn Sieve.follow<W: Width>(
 
     // The masks below pick out the fields that the claims define by division.
     proof fields_are_bits(survivor)
-    position = survivor & position_bits
-    if (survivor & rest_bits) == 0 {
+    position = survivor & position_mask
+    if (survivor & rest_mask) == 0 {
       finished.push(position - lanes)
       continue
     }
 
     proof one_advance(self, flights, jobs, survivor)
-    next = survivor + advance + (Int(@levels[flights[position].flight()]) << 32)
+    next = survivor + advance + pack(slack: @levels[flights[position].flight()])
     survivors[count] = next
 
     // This is all ones if the pairing is ruled out, and then nothing is fetched.

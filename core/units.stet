@@ -17,7 +17,15 @@ pub const extra_bits = 10
 
 const fraction_bits = 52
 const quotient_bits = fraction_bits + extra_bits
-const exponent_bias = 1023
+pub const exponent_bias = 1023
+
+// The smallest F64 and the smallest half are this many binary places below 1.
+pub const f64_places = 1074
+pub const half_places = 24
+
+// A unit's finest step is its significand times 2^(exponent - fraction_bits - half_places). An
+// exact value counts smallest F64s, so there the power is the exponent plus this.
+pub const finest_step_offset = f64_places - fraction_bits - half_places
 
 // A significand with its sign.
 pub type Dividend = Int where -(1 << 53) < it < 1 << 53
@@ -31,7 +39,7 @@ pub type Unit {
   reciprocal: Int where 0 <= it,
 }
   claim lowest <= @amount <= highest
-  claim @finest_step() == @significand * (1 << (@exponent + 998))
+  claim @finest_step() == @significand * (1 << (@exponent + finest_step_offset))
   claim @reciprocal * @significand < 1 << 115 <= (@reciprocal + 1) * @significand
 
 pub const one = Unit.new(1.0)

@@ -19,7 +19,7 @@ proof fn levels_cover_prices(sieve: Sieve, flights: [u32]) {
   spec sum = sieve.level_sum(flights)
 
   claim 0 <= sum <= flights.size * sieve.top
-  claim sum >= 65_535
+  claim sum >= max_level
     or prices.price_of(sieve.prices.by_flight, flights)
       <= (sum + flights.size * sieve.base) * (1 << sieve.shift)
 

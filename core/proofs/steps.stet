@@ -25,7 +25,7 @@ proof fn factor_keeps_order(fine: Int, count: Int, ratio: Int, finest_step: Int,
 proof fn worth_from_parts(scale: Scale, unit: Unit) {
   claim worth(scale, unit) == unit.significand * (1 << (scale + unit.exponent - 52))
 
-  shift_of_sum(unit.exponent + 998, scale - finest_scale)
+  shift_of_sum(unit.exponent + units.finest_step_offset, scale - finest_scale)
 }
 
 proof fn count_is_exact(parts: Parts, scale: Scale, unit: Unit, quotient: Int, count: Int) {

@@ -30,7 +30,7 @@ spec fn Sieve.is_job(self, job: Job) -> Bool {
     and (job.end() - job.start) % lanes == 0
     and job.stop() < 1 << 23
     and slack_of(job.survivor) == rest_of(job.survivor) * @top
-    and job.most == min(slack_of(job.survivor), 65_535)
+    and job.most == min(slack_of(job.survivor), max_level)
 }
 
 // Whether there is a level for each flight in from..to.
@@ -154,8 +154,8 @@ spec fn Sieve.advanced<W: Width>(self, flights: [W], survivor: Int) -> Int {
 proof fn fields_are_bits(survivor: Survivor) {
   require survivor >= 0
 
-  claim survivor & position_bits == position_of(survivor)
-  claim ((survivor & rest_bits) == 0) == (rest_of(survivor) == 0)
+  claim survivor & position_mask == position_of(survivor)
+  claim ((survivor & rest_mask) == 0) == (rest_of(survivor) == 0)
 }
 
 proof fn fields_pack(survivor: Int, slack: Int, rest: Int, position: Int) {

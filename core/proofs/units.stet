@@ -8,10 +8,10 @@ proof fn finest_step_is_whole(amount: F64, significand: Int, exponent: Int) {
   require exponent >= 0 and Int((amount.bits() >> 52) & 0x7ff) == exponent + exponent_bias
   require significand == Int(amount.bits() & 0xf_ffff_ffff_ffff) + (1 << 52)
 
-  claim exact.smallest_half_of(amount) == significand * (1 << (exponent + 998))
+  claim exact.smallest_half_of(amount) == significand * (1 << (exponent + finest_step_offset))
   claim exact.smallest_half_of(amount) * (1 << 24) == exact.value(amount)
 
-  shift_of_sum(exponent + 998, 24)
+  shift_of_sum(exponent + finest_step_offset, 24)
 }
 
 proof fn estimate_is_close(n: Dividend, divisor: Int, reciprocal: Int, estimate: Int) {
