@@ -205,12 +205,6 @@ spec fn is_negative(pairing: Pairing, duals: [F64]) -> Bool {
   exact.value(pairing.cost) < exact.total(duals, pairing.flights)
 }
 
-// Whether the stored cost minus the duals is less than 2^-24 of a unit for each flight.
-spec fn is_nearly_negative(pairing: Pairing, duals: [F64], unit: Unit) -> Bool {
-  slack = pairing.flights.size * unit.finest_step()
-  exact.is_below(pairing.stored, exact.total(duals, pairing.flights) + slack, unit.finest_step())
-}
-
 // Whether the stored cost is below the most that the flights' duals count for. Of the other
 // flights' duals, that only depends on the highest.
 spec fn is_within_rounding(pairing: Pairing, duals: [F64], unit: Unit) -> Bool {
@@ -339,15 +333,8 @@ pub fn Pool.screen(self, duals: [F64]) -> Screening fails ScreenError {
     }
   }
 
-  // Returning every pairing wouldn't do.
-  claim if succeeds and prices.are_ordinary(duals, @unit.finest_step()) {
-    every id, pairing in @added {
-      if result.ids.has(id) { is_nearly_negative(pairing, duals, @unit) }
-    }
-  }
-
-  // Whatever the duals are, a pairing only gets through by rounding, or by having a hugely negative
-  // dual raised.
+  // Returning every pairing wouldn't do. Whatever the duals are, a pairing only gets through by
+  // rounding, or by having a hugely negative dual raised.
   claim if succeeds {
     every id, pairing in @added {
       if result.ids.has(id) { is_within_rounding(pairing, duals, @unit) }

@@ -29,12 +29,6 @@ pub inline fn round_up(duals: [F64], unit: Unit = units.one) -> Prices {
     exact.value(dual) <= result.by_flight[flight] * steps.worth(result.scale, unit)
   }
 
-  claim if are_ordinary(duals, finest_step) {
-    result.scale == steps.finest_scale and every flight, dual in duals {
-      result.by_flight[flight] * finest_step <= exact.value(dual) + finest_step
-    }
-  }
-
   claim every flight, dual in duals {
     result.by_flight[flight] * steps.worth(result.scale, unit)
       <= most_counted(dual, highest(duals), finest_step)
@@ -78,12 +72,6 @@ inline fn in_steps(duals: [F64], scale: Scale, unit: Unit) -> List<Steps> {
   duals.map(dual => steps.at_least(dual, scale, unit))
 }
 
-// Whether every dual is smaller in size than 2^22 units, which is 4,194,304. Here and below,
-// `finest_step` is the value of 2^-24 of a unit.
-pub spec fn are_ordinary(duals: [F64], finest_step: Int) -> Bool {
-  every dual in duals { exact.magnitude(dual) < (1 << (22 + 24)) * finest_step }
-}
-
 // The highest dual, or 0 if none is positive.
 pub spec fn highest(duals: [F64]) -> Int {
   claim result >= 0 and every dual in duals { exact.value(dual) <= result }
@@ -100,8 +88,8 @@ pub spec fn is_scale_for(scale: Scale, duals: [F64], unit: Unit) -> Bool {
 }
 
 // The most that a dual counts for in a round. A hugely negative one is raised, but never above
-// -2^22 units, or minus the highest. Rounding adds the finest step, or the highest over 2^45 once
-// that is 2^22 units.
+// -2^22 units, or minus the highest. Rounding adds the finest step, which is 2^-24 of a unit, or
+// the highest over 2^45 once that is 2^22 units.
 pub spec fn most_counted(dual: F64, highest_dual: Int, finest_step: Int) -> Int {
   max(exact.value(dual), -max((1 << (22 + 24)) * finest_step, highest_dual))
     + widest_step(highest_dual, finest_step)

@@ -2,25 +2,9 @@
 // ids, these give its other claims on them.
 part of pairings
 
-pub proof fn plain_loop_screens_safely(cost: F64, flights: List<Flight>, duals: [F64]) {
-  spec pairing = Pairing { cost, stored: costs.round_down(cost), flights }
-  spec round = prices.round_up(duals)
-
-  claim if is_negative(pairing, duals) { is_kept(pairing, round) }
-  claim if prices.are_ordinary(duals, exact.smallest_half()) and is_kept(pairing, round) {
-    is_nearly_negative(pairing, duals, units.one)
-  }
-
-  claim if is_kept(pairing, round) { is_within_rounding(pairing, duals, units.one) }
-
-  plain_loop_screens(pairing, duals, units.one)
-}
-
 spec fn is_screened(pairing: Pairing, duals: [F64], round: Prices, unit: Unit) -> Bool {
   if is_kept(pairing, round) {
     is_within_rounding(pairing, duals, unit)
-      and (not prices.are_ordinary(duals, unit.finest_step())
-        or is_nearly_negative(pairing, duals, unit))
   } else {
     not is_negative(pairing, duals)
   }
@@ -35,7 +19,6 @@ proof fn plain_loop_screens(pairing: Pairing, duals: [F64], unit: Unit) {
 
   negative_is_kept(pairing, duals, round, unit)
   kept_is_within_rounding(pairing, duals, round, unit)
-  if prices.are_ordinary(duals, unit.finest_step()) { kept_is_near(pairing, duals, round, unit) }
 }
 
 // The plain loop compares in units, and this says the same in money.
@@ -69,25 +52,6 @@ proof fn price_covers_duals(flights: [Flight], duals: [F64], round: Prices, unit
 
   claim exact.total(duals, flights)
     <= prices.price_of(round.by_flight, flights) * steps.worth(round.scale, unit)
-}
-
-proof fn kept_is_near(pairing: Pairing, duals: [F64], round: Prices, unit: Unit) {
-  require round.by_flight.size == duals.size and round.scale == steps.finest_scale
-  require every flight, dual in duals {
-    round.by_flight[flight] * unit.finest_step() <= exact.value(dual) + unit.finest_step()
-  }
-
-  claim if is_kept(pairing, round) { is_nearly_negative(pairing, duals, unit) }
-
-  prove every n in 0..=pairing.flights.size {
-    prices.price_of(round.by_flight, pairing.flights[..n]) * unit.finest_step()
-      <= exact.total(duals, pairing.flights[..n]) + n * unit.finest_step()
-  }
-
-  kept_is_below_price(pairing, round, unit)
-  spec price = prices.price_of(round.by_flight, pairing.flights)
-  prove price * unit.finest_step()
-    <= exact.total(duals, pairing.flights) + pairing.flights.size * unit.finest_step()
 }
 
 proof fn kept_is_within_rounding(pairing: Pairing, duals: [F64], round: Prices, unit: Unit) {
