@@ -1,30 +1,52 @@
 # pairings
-A compact pool of candidate crew pairings for column generation. It stores each cost as a 16-bit float, rounded down, so that a screen against dual prices never discards a pairing whose true reduced cost is negative.
+This Stet package keeps millions of candidate crew pairings in little memory, and quickly finds the ones that could improve a crew schedule. It is for solvers that use column generation.
 
-## Using it
-Add this folder to your project with `stet add DIR crew/pairings`. Then:
+A **pairing** is a sequence of flights that one crew could fly, together with what that would cost. A solver chooses pairings that cover every flight as cheaply as it can, and works in rounds. Each round gives every flight a **dual**, which is the price that the current solution puts on covering that flight. A pairing's **reduced cost** is its cost minus the duals of its flights. Only a pairing whose reduced cost is negative can improve the solution, and looking for those is called pricing.
+
+A pool stores each cost as a 16-bit float, rounded down. Its **screen** takes a round's duals, and returns every pairing that might have a negative reduced cost. It never misses one, but rounding can let others through. The pool doesn't keep the true costs, so check the returned pairings against your own.
+
+## One round of pricing
+Make a project, and add this package to it, where DIR is this folder:
+
+    stet new solver tool empty
+    cd solver
+    stet add DIR crew/pairings
+
+Put this in src/main.stet:
 
 ```stet
 import crew/pairings { Pool }
 
 fn main() {
+  true_costs = [2051.5, 4310.0, 2701.0]
   var pool = Pool.new(4)  // The flights are numbered 0 to 3.
-  _ = pool.add(2051.5, [0, 1])  // This is id 0.
-  _ = pool.add(4310.0, [0, 2, 3])  // This is id 1.
+  _ = pool.add(true_costs[0], [0, 1])  // This is id 0.
+  _ = pool.add(true_costs[1], [0, 2, 3])
+  _ = pool.add(true_costs[2], [2, 3])
 
-  screening = pool.screen([1000.0, 1051.75, 1200.0, 1500.0])  // One dual for each flight.
-  Console.print("{screening.ids} {screening.storage_bytes} {screening.largest_gap}")  // [0] 18 2
+  duals = [1000.0, 1051.75, 1200.0, 1500.5]  // There is one for each flight.
+  screening = pool.screen(duals)
+  Console.print("The screen returns {screening.ids}.")
 
-  taken = pool.remove_ids(screening.ids)
-  canceled = pool.remove_by_flights([1])
-  too_dear = pool.purge([1000.0, 1051.75, 1200.0, 1500.0], 300.0)  // The margin is 300.
-  Console.print("{taken} {canceled} {too_dear} {pool.next_id()}")  // [0] [] [1] 2
-
-  var in_cents = Pool.with_cost_unit(4, 100.0)
-  _ = in_cents.add(205_150.0, [0, 1])
-  Console.print("{in_cents.screen([100_000.0, 105_175.0, 0.0, 0.0]).ids} {in_cents.largest_gap}")  // [0] 150
+  for id in screening.ids {
+    flights = pool.flights(id) else panic("a screen only returns the pool's ids")
+    reduced_cost = true_costs[id] - flights.sum(flight => duals[flight])
+    if reduced_cost < 0.0 { Console.print("Pairing {id} has a reduced cost of {reduced_cost}.") }
+  }
 }
 ```
+
+Then `stet run` prints:
+
+```text
+The screen returns [0, 2].
+Pairing 0 has a reduced cost of -0.25.
+```
+
+Pairing 1 is far too dear, so the screen discards it. Pairing 2 gets through because its cost is stored as 2,700, and the program's own check then drops it. For two rounds and a purge, run `stet run demo/main.stet` in this folder.
+
+## The calls
+A cost's **gap** is how much it lost when it was rounded down. A pairing is **held** from when it is added until it is removed.
 
 | Call | What it does |
 |-|-|
@@ -44,14 +66,14 @@ Each removal returns the ids that it removed, in rising order. A call that is re
 
 Two `Screening`s are equal if their ids, storage and gap are. The step is in a fourth field, `rounding`, which `==` leaves out, so compare `step()`s if you need to.
 
-A reduced cost is a pairing's cost minus the duals of its flights. The pool doesn't keep true costs, so price the returned pairings yourself before you use them. demo/main.stet shows how, and then purges its pool: `stet run demo/main.stet`.
-
 ## Choosing a cost unit
 A pool stores each cost as a number of units, and can't store more than 65,504 of them. A dearer pairing looks cheaper than it is, so it gets through screens that should stop it. If you count in cents or yen, that may be nearly every pairing.
 
-Choose a unit that keeps your costs within 65,504 units of zero: 100 for cents if no pairing costs more than $65,504, or else the dearest cost that you expect over 60,000. If that is less than 1, you need no unit. It can't be changed later, so leave room. That costs nothing, since any cost of more than 1/16,384 of a unit keeps the same 11 significant bits. If `largest_gap` is well over 32 units, some cost didn't fit.
+Choose a unit that keeps your costs within 65,504 units of zero: 100 for cents if no pairing costs more than $65,504, or else the dearest cost that you expect divided by 60,000. If that is less than 1, you need no unit. It can't be changed later, so leave some room. If `largest_gap` is well over 32 units, some cost didn't fit.
 
-You never convert. Costs, duals and margins go in, and stored costs and the gap come out, in your own money. A stored cost reads back as its number of units times the unit, as F64s multiply.
+**A unit can also be too large.** Nothing is rounded more finely than to 2^-24 of a unit. So a larger unit rounds every dual up further, and a cost of less than 1/16,384 of a unit keeps fewer than its usual 11 significant bits. With a unit of a billion, that step is about 59.6: a cost of 50 is stored as 0, and a dual of 1 counts as 59.6. No negative pairing is lost, but many more get through. In one pool of 100,000 pairings in dollars, a unit of a billion let 60,096 through, against 1,353. Check that `screening.step()` is far smaller than the reduced costs that matter to you.
+
+You never convert. Costs, duals and margins go in, and stored costs and the gap come out, in your own money. A stored cost reads back as its number of units times the unit, rounded to the nearest F64, and the gap is measured from that. A screen and a purge go by the exact product.
 
 ## What else gets through a screen
 - **Costs are rounded down,** to 11 significant bits. A cost above 65,504 units is stored as that many, and one below -65,504 units as minus infinity. `largest_gap` is the most that any cost has lost.
@@ -61,7 +83,11 @@ You never convert. Costs, duals and margins go in, and stored costs and the gap 
 A purge rounds in the same three ways, and rounds its margin up to the duals' step, which is the one that a screen reports for those duals. So it may keep a pairing that is too dear, and one huge dual weakens it for every flight.
 
 ## Size and speed
-A pairing takes 4 bytes, plus 2 for each flight, or 4 if the schedule has more than 65,536 flights. That is what `storage_bytes` counts. The screen's index takes about 2 more for each pairing. With no removal, and in whatever order the pairings are added, a pool holds at most the sum of these:
+
+### Memory
+A pairing takes 4 bytes, plus 2 for each flight, or 4 if the schedule has more than 65,536 flights. That is what `storage_bytes` counts. It leaves out the screen's index, which takes about 2 more for each pairing. A cost unit changes neither the storage nor the memory.
+
+With no removal, and in whatever order the pairings are added, a pool holds at most the sum of these:
 
 | For | Bytes |
 |-|-|
@@ -72,56 +98,43 @@ A pairing takes 4 bytes, plus 2 for each flight, or 4 if the schedule has more t
 | Its longest pairing | 6 for each flight |
 | The pool itself | 1,000 |
 
-That is resident memory, once the program has waited, besides the 5 MB or less that the program holds with no pool. Most pools hold well under it. In millions of bytes:
+A pool that has had removals takes at most about twice what it reports, plus a few megabytes, plus a bit for each id ever given.
 
-| Pools | Pairings in each | Flights in a pairing | They report | The program holds | The bound |
-|-|-|-|-|-|-|
-| 5,000 | 1,000 | 2 to 14 | 100 | 174 | 262 |
-| 200 | 30,000 | 2 to 14 | 120 | 153 | 289 |
-| 1 | 65,535 | 0 to 500 | 33 | 41 | 52 |
-| 1 | 65,535 | 0 to 8,000 | 524 | 611 | 667 |
+Both bounds are on resident memory between calls, besides the 5 MB or less that a program holds with no pool. They leave out freed memory, which Stet's runtime keeps until the program next waits for a second or two. Two calls need more while they run:
+- The `add` that completes each 65,536 pairings sorts them on all cores, and holds their flights twice.
+- Once removed pairings take about an eighth as much as the held ones, a removal **compacts** the pool. It copies the held ones to new storage on one core, and holds both copies.
 
-Each 65,536 pairings are sorted by length and cost, so the `add` that completes them takes about a millisecond, and uses all cores. It holds their flights twice while it does. A screen then stops pricing a pairing as soon as the round's highest dual couldn't make it negative. So it is quickest when few pairings are close, and no dual is far above the others. Pairings of more than 64 flights are only skipped by their cost.
+### Time
+A screen stops pricing a pairing as soon as the round's highest dual couldn't make it negative. So it is quickest when few pairings are close, and no dual is far above the others. Pairings of more than 64 flights are only skipped by their cost. A unit other than 1 adds a few nanoseconds to a screen for each flight in the schedule, which can double a nearly empty pool's time.
 
-A few extreme costs, such as a penalty pairing for each flight, don't slow the screening of the rest. In a pool of a million or more, **up to a tenth of the pairings** may have costs far from the others, in either direction, with any unit and in any order. Removed ones count toward that tenth until the pool is compacted. A screen then takes at most twice as long as if they had never been added, and usually 1.1 to 1.5 times, apart from 5 to 10 ns for each extra id that it returns. There are two exceptions:
+Two bounds hold in a pool of a million or more, with any unit.
+
+**With up to a tenth of extreme costs, a screen takes at most twice as long** as if they had never been added, apart from the time to return more ids. Those costs, such as a penalty for each flight, may be far above or far below the rest, and added in any order. Removed ones count toward that tenth until the pool is compacted. There are two exceptions:
 - A pairing of more than 64 flights is priced in full if the highest dual, on all its flights, would make up its stored cost. Choose a unit that fits your penalties, or a long one won't look dear.
-- If the duals are so low that a screen takes only 0.1 ms, a tenth of very cheap pairings that have been removed can add a little more than that again. Where the duals would rule many of those out, the pool may screen as slowly as it did while it held them, until it is compacted.
+- If the duals are so low that a screen of a million takes only 0.1 ms, a tenth of very cheap pairings that have been removed can add a little more than that again. Where the duals would rule many of those out, the pool may screen as slowly as it did while it held them, until it is compacted.
 
-Removals don't slow later screens. In a pool of a million or more, a screen after removals takes **at most 1.2 times as long** as it would have without them, and usually 1.05 times or less. That holds for all three kinds of removal, with any unit, and whether or not they compact the pool. A pool that is cut down to fewer than 65,536 pairings, or to about a million flights in all, may take a fraction of a millisecond more.
+**After removals, a screen takes at most 1.2 times as long** as it would have without them. That holds for all three kinds of removal, whether or not they compact the pool. There is one exception: a pool that is cut down to fewer than 65,536 pairings, or to about a million flights in all, may take a fraction of a millisecond more.
 
-The benchmark adds ten million pairings of 2 to 14 flights. In each of 200 rounds it then screens them, reads back the 3 in 1,000 that are returned, and adds 10,000 more. On a shared four-core Xeon, that takes 1.9 to 2.6 s:
-
-| | |
-|-|-|
-| Making up and adding the ten million | 0.5 s |
-| A screen | 4 to 6 ms, or 17 ms on one core |
-| Reading back a pairing's flights and cost | 65 to 90 ns |
-| Memory at the end, with twelve million pairings | 284 MB, of which `storage_bytes` counts 240 |
-
-A cost unit changes neither the storage nor the memory. One other than 1 adds 2 to 4 ns to a screen for each flight in the schedule, and about 10 ns to an `add`. In the benchmark, that is lost in the noise.
-
-The benchmark then removes pairings from its twelve million, in this order. These times are from a slower day, when a screen of them all took 6.7 ms:
-
-| Removal | Pairings removed | Time | A screen afterwards |
-|-|-|-|-|
-| By id | 300 | 1 ms | 6.7 ms |
-| By one flight | 4,905 | 0.25 s | 6.7 ms |
-| A purge | 0.3 million | 0.27 s | 7.0 ms |
-| A purge that compacts | 2.1 million | 1.3 s | 6.9 ms |
-| Another | 4.9 million | 1.4 s | 5.3 ms |
-| Another | 3.8 million | 0.6 s | 2.2 ms |
-
-The first purges gain a screen little, since it already skips the dearest pairings.
-
-A removal marks its pairings. Once the marked ones take about an eighth as much as the held ones, that call also compacts the pool, by copying the held ones to new storage on one core. It holds both copies while it does, which takes the benchmark's peak to 510 MB. Between calls, a pool that has had removals takes at most about twice what it reports, plus a few megabytes, plus a bit for each id ever given.
-
-Stet's runtime keeps some freed memory for reuse, until the program next waits for a second or two. So a solver that never waits sees more as resident, which was 100 MB once ten million pairings had been purged in nine steps.
-
-To time yours, with 20,000 flights:
+### Measurements
+The benchmark adds ten million pairings of 2 to 14 flights, in a schedule of 20,000. In each of 200 rounds it screens them, reads back the 3 in 1,000 that are returned, and adds 10,000 more. It then removes pairings from its twelve million. To run it:
 
     stet build bench/main.stet -o tmp/bench && tmp/bench 10000000 20000
 
-To give it a cost unit, put `--unit 100` before the numbers.
+To give it a cost unit, put `--unit 100` before the numbers. These are the medians of five runs, on a shared machine with four cores:
+
+| Job | Time | A screen afterwards |
+|-|-|-|
+| Making up and adding the ten million | 0.47 s | |
+| A round's screen | 3.7 ms | |
+| Reading back a pairing's flights and cost | 90 ns | |
+| Removing 300 by id | 0.6 ms | 3.9 ms |
+| Removing 4,905 by one flight | 0.17 s | 3.7 ms |
+| Purging 0.3 million | 0.19 s | 3.7 ms |
+| Purging 2.1 million more, which compacts | 0.90 s | 3.5 ms |
+| Purging 4.9 million more, which compacts | 0.84 s | 2.3 ms |
+| Purging 3.8 million more, which compacts | 0.44 s | 1.0 ms |
+
+The first purges gain a screen little, since it already skips the dearest pairings. The twelve million take 284 MB, of which `storage_bytes` counts 240, and a compaction takes the peak to 510 MB.
 
 ## What's proved
 These hold for every pool, of any size, with any cost unit and after any mix of adds and removals. They are claims on `Pool` in pairings.stet. Amounts are in your money, and are the exact numbers that the floats stand for, as core/exact.stet defines them. So a stored cost here is exactly its number of units times the unit.
@@ -151,7 +164,7 @@ Every call:
 - Adding, screening and removing always come to an end.
 - No index, sum or conversion in the package is out of range, apart from the two counts under "What's checked at run time".
 
-**The allowance for rounding** is one step for each of a pairing's flights, and one more for a purge's margin. A step is 2^-24 of a unit, or the highest dual over 2^45 once that dual is 4,194,304 units or more. The allowance also covers raising a hugely negative dual to -4,194,304 units, or to minus the highest dual if that is lower. That only affects the pairings that have its flight.
+**The allowance for rounding** is one step for each of a pairing's flights, and one more for a purge's margin. A step is 2^-24 of a unit, or the highest dual divided by 2^45 once that dual is 4,194,304 units or more. The allowance also covers raising a hugely negative dual to -4,194,304 units, or to minus the highest dual if that is lower. That only affects the pairings that have its flight.
 
 The proofs assume that Stet's standard library does what it claims, that a parallel loop gives a plain loop's result, that memory doesn't run out, and that the calling task isn't canceled. They say nothing of time or memory, so `storage_bytes` is proved to be that count, and not to be the memory in use.
 
@@ -161,12 +174,14 @@ Proving the package from scratch takes about six minutes on four cores. The firs
 `add` panics if the pool's count of ids, or of its pairings' flights, would pass 2^56.
 
 ## What's only tested
-- That core/exact.stet reads a float's bits as the processor does, and that `stored_cost` turns a 16-bit float into the same number as an F64. This is tried for every finite 16-bit float, and for generated F64s.
-- That what `stored_cost` returns is never above the true cost. That is proved of the exact product of its number of units and the unit, and rounding it to an F64 is only tested.
-- Which error a refusal gives, and the id, flight, count or unit in it.
-- That a reduced cost of exactly zero is discarded when the cost and duals need no rounding. The proved bound allows a step for each flight.
-- The bound on a pool's memory. test/filling.stet measures resident memory for the four loads above and for drawn ones, and other tests count what a pool asks for, with generated orders of adding. Another test finds the same memory with a unit as without.
-- That memory comes back after removals, and that removing a few ids seldom compacts the pool. test/memory.stet measures resident memory with millions of pairings, after a wait.
-- That a screen rules pairings out early, even beside extreme costs. One that ruled out none would give the same ids, more slowly. test/penalties.stet times that in pools of millions, and another test weighs a screen's work with drawn costs, held or removed.
-- The limit of 1.2 times on a screen after removals. test/thinning.stet times that in pools of one to ten million, and another test weighs a screen's work after drawn removals.
-- The built program on real threads. The scripts in test/ compare it with a plain loop, on up to two million pairings.
+- The proofs rely on core/exact.stet reading a float's bits as the processor does, and on `stored_cost` turning a 16-bit float into the same number as an F64. Tests try that for every finite 16-bit float, and for generated F64s.
+- What `stored_cost` returns is never above the true cost. That is proved of the exact product of its number of units and the unit, and rounding it to an F64 is only tested.
+- A refusal gives the right error, with the right id, flight, count or unit in it.
+- A reduced cost of exactly zero is discarded when the cost and duals need no rounding. The proved bound allows a step for each flight.
+- A pool with no removal stays within its bound on memory. test/filling.stet measures resident memory for thousands of small pools, for very long pairings and for drawn loads. tests/memory.tests counts what a pool asks for, with generated orders of adding, and finds the same memory with a unit as without.
+- Memory comes back after removals, and removing a few ids seldom compacts the pool. test/memory.stet measures resident memory with millions of pairings, after a wait.
+- A screen rules pairings out early, even beside extreme costs. One that ruled out none would give the same ids, more slowly. test/penalties.stet times that in pools of millions, and tests/work.tests weighs a screen's work with drawn costs, held or removed.
+- A screen after removals stays within its bound of 1.2 times. test/thinning.stet times that in pools of one to ten million, and tests/work.tests weighs a screen's work after drawn removals.
+- The built program gives the right answers on real threads. The scripts in test/ compare it with a plain loop, on up to two million pairings.
+
+To run every proof and test, use `stet prove --thorough` and then `stet test --thorough --scripts`.
