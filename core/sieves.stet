@@ -21,7 +21,7 @@ import ./rows { Length }
 import ./segments { Segment }
 import ./slots { Slot }
 import ./steps
-import ./tallies
+import ./tallies { Base, Shift, UsualCost }
 import ./tiles { Run, lanes }
 import ./widths { Width }
 
@@ -35,10 +35,8 @@ const deviations = 1.0
 
 pub type Sieve {
   pub readonly prices: read Prices,
-  // A notch is 2^shift of the prices' steps.
-  shift: Int where 0 <= it <= 48,
-  // This is in notches, and is never above 0.
-  base: Int where -65_536 <= it <= 0,
+  shift: Shift,
+  base: Base,
   // It has room for any two-byte flight, so that looking one up needs no test.
   levels: List<u16> where it.size >= widths.max_narrow_count,
   top: u16,
@@ -56,7 +54,7 @@ spec fn covers(level: Int, price: Int, base: Int, shift: Size) -> Bool {
 }
 
 // The usual cost only affects how much is ruled out. core/tallies.stet says how.
-pub simd fn Sieve.new(prices: read Prices, usual_cost: tallies.UsualCost) -> Sieve {
+pub simd fn Sieve.new(prices: read Prices, usual_cost: UsualCost) -> Sieve {
   proved require prices.by_flight.size <= 1 << 32
 
   claim result.prices == prices
@@ -73,9 +71,7 @@ pub simd fn Sieve.new(prices: read Prices, usual_cost: tallies.UsualCost) -> Sie
   Sieve { prices, shift, base, levels, top, cheap_level, likely_most }
 }
 
-inline fn level_of(price: steps.Steps, base: Int, shift: Size) -> u16 {
-  proved require -65_536 <= base <= 0 and shift <= 48
-
+inline fn level_of(price: steps.Steps, base: Base, shift: Shift) -> u16 {
   claim covers(result, price, base, shift)
 
   notches = -(-price >> shift)

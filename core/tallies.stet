@@ -121,11 +121,16 @@ pub fn Tally.inherit(edit self, earlier: Tally) {
     List.filled_by(last + 1, bucket => if bucket < first { 0 } else { earlier.weight(bucket) })
 }
 
-// All that a sieve takes from the usual cost. It counts prices in notches of 2^shift steps, from a
-// base that is in notches too.
+// A sieve counts prices in notches of 2^shift steps.
+pub type Shift = Int where 0 <= it <= 48
+
+// The price of a sieve's level 0, in notches. A price of 0 is within a level's 16 bits of it.
+pub type Base = Int where -(1 << 16) <= it <= 0
+
+// All that a sieve takes from the usual cost.
 pub data Tuning {
-  shift: Int where 0 <= it <= 48,
-  base: Int where -65_536 <= it <= 0,
+  shift: Shift,
+  base: Base,
   // Only a tile that costs at most this for each flight is sampled, in case it isn't worth sifting.
   // It is half the usual cost, so that an ordinary run pays for no sample.
   cheap_cost: steps.Steps,
