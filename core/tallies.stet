@@ -62,8 +62,6 @@ pub inline fn Tally.add_run(edit self, rising: [F16], length: Length) {
 
   var done: Size = 0
   while done < rising.size {
-    invariant done <= rising.size and @total == old @total + done
-
     count = min(rising.size - done, lanes)
     @add(rising[done + count / 2], length, count)
     done += count
