@@ -168,7 +168,7 @@ Every call:
 
 The proofs assume that Stet's standard library does what it claims, that a parallel loop gives a plain loop's result, that memory doesn't run out, and that the calling task isn't canceled. They say nothing of time or memory, so `storage_bytes` is proved to be that count, and not to be the memory in use.
 
-Proving the package from scratch takes about six minutes on four cores. The first `stet prove` of a program that imports it proves much of it again, in four to seven. slow/importer.sh tries that.
+Proving the package from scratch takes a few minutes on four cores. The first `stet prove` of a program that imports it proves much of it again, and takes about as long. slow/importer.sh tries that.
 
 ## What's checked at run time
 `add` panics if the pool's count of ids, or of its pairings' flights, would pass 2^56.
